@@ -1,0 +1,23 @@
+// What a shirt looks like. A form shows the message that follows each `where`.
+
+pub type Title = Text
+  where not it.is_blank() and it.char_count() <= 60, "Enter a name of up to 60 characters."
+
+pub type Note = Text where it.char_count() <= 500, "Keep this to 500 characters."
+
+pub table Color | label: Str | cloth: Literal | ink: Literal {
+  navy          | "Navy"     | "#22335f"      | "#ffffff"
+  royal         | "Royal"    | "#2a5bd7"      | "#ffffff"
+  sky           | "Sky"      | "#9ccbee"      | "#16233f"
+  forest        | "Forest"   | "#1f5c42"      | "#ffffff"
+  gold          | "Gold"     | "#f2b632"      | "#2b2108"
+  orange        | "Orange"   | "#ef7a35"      | "#2b1405"
+  red           | "Red"      | "#c62f35"      | "#ffffff"
+  maroon        | "Maroon"   | "#6e1f35"      | "#ffffff"
+  purple        | "Purple"   | "#5b3b94"      | "#ffffff"
+  black         | "Black"    | "#222327"      | "#ffffff"
+  gray          | "Gray"     | "#b4b7bd"      | "#1c1d21"
+  white         | "White"    | "#fafafa"      | "#1c1d21"
+}
+
+pub data Design { title: Title, description: Note = "", color: Color = :navy }

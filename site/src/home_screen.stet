@@ -1,0 +1,28 @@
+// The first screen, which has a card for each group order.
+import icons { Icon }
+import ../../src/runs { ShownRun }
+import ./layout { Shell }
+import ./shirt { ShirtPicture }
+
+view HomeScreen() at "/" in Shell {
+  live all_runs = await Server.runs.list()
+
+  <header><h1>"Group orders"</h1></header>
+  if @all_runs.is_empty() {
+    <div class="empty">
+      <Icon name={icons.shirt}/>
+      <h2>"No shirts yet"</h2>
+      <p>"When an organizer starts a group order, it will be here."</p>
+    </div>
+  }
+  <ul class="run-cards">
+    for run in @all_runs { <RunCard run={run}/> }
+  </ul>
+}
+
+view RunCard(run: ShownRun) {
+  <li class="card run-card">
+    <ShirtPicture title={run.design.title} color={run.design.color}/>
+    <h3>{run.design.title}</h3>
+  </li>
+}
