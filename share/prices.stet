@@ -1,0 +1,123 @@
+// The printer's prices, the bill that they give, and the spares that would lower it. Amounts that
+// are worked out are Ints, in cents.
+
+pub type Money = Decimal(2)
+
+// These limits are far above any real quote, and keep every bill well inside an Int.
+pub type Price = Money where 0 < it <= 100_000, "Enter a price from 0.01 to 100,000."
+pub type Fee = Money where 0 <= it <= 100_000, "Enter an amount from 0 to 100,000."
+pub type Count = Int where 0 <= it <= 100_000
+pub type Threshold = Int where 2 <= it <= 100_000, "Enter a quantity from 2 to 100,000."
+
+pub table Currency | code: Str {
+  usd              | "USD"
+  eur              | "EUR"
+  gbp              | "GBP"
+  cad              | "CAD"
+  aud              | "AUD"
+  nzd              | "NZD"
+  chf              | "CHF"
+}
+
+// From `quantity` shirts on, every shirt costs `price`.
+pub data Break { quantity: Threshold, price: Price }
+
+pub data Quote {
+  currency: Currency = :usd,
+  base_price: Price,
+  breaks: List<Break> = [],
+  setup_fee: Fee = 0,  // Paid once, for screens and shipping.
+} where are_in_order(base_price, breaks), "Each break needs more shirts and a lower price."
+
+pub fn are_in_order(base_price: Price, breaks: [Break]) -> Bool {
+  claim if result {
+    every later in 0..breaks.size {
+      breaks[later].price < base_price
+        and every earlier in 0..later { breaks[later].price < breaks[earlier].price }
+    }
+  }
+
+  for at, next in breaks {
+    is_step_down = breaks[..at].all(it => it.quantity < next.quantity and it.price > next.price)
+    if not is_step_down or next.price >= base_price { return false }
+  }
+
+  true
+}
+
+// What the printer asks for each of `count` shirts.
+pub fn Quote.price_at(self, count: Count) -> Price {
+  // It's the lowest price that `count` has earned.
+  claim result == @base_price or any it in @breaks { it.quantity <= count and it.price == result }
+  claim result <= @base_price
+  claim every it in @breaks {
+    if it.quantity <= count { result <= it.price }
+  }
+
+  @breaks.last_where(it => it.quantity <= count)?.price else @base_price
+}
+
+pub fn Quote.next_break(self, count: Count) -> Break? {
+  @breaks.first_where(it => it.quantity > count)
+}
+
+pub fn Quote.bill(self, count: Count) -> Size {
+  if count == 0 { 0 } else { @setup_fee.units + @price_at(count).units * count }
+}
+
+// How many spares to add to `count` shirts. Between two breaks each shirt adds to the bill, so only
+// the breaks themselves are worth trying.
+pub fn Quote.best_spares(self, count: Count) -> Count {
+  claim count + result <= 100_000
+
+  // Spares are suggested only when they make the bill strictly lower.
+  claim if result > 0 { @bill(count + result) < @bill(count) }
+
+  // No quantity is cheaper, and none that's smaller is as cheap.
+  claim every other: Count {
+    if other >= count { @bill(count + result) <= @bill(other) }
+  }
+
+  claim every other: Count {
+    if count <= other < count + result { @bill(count + result) < @bill(other) }
+  }
+
+  var best: Count = count
+  for at, next in @breaks {
+    invariant best >= count and not @is_better(count, best)
+    invariant every tried in @breaks[..at] {
+      if tried.quantity > count { not @is_better(tried.quantity, best) }
+    }
+
+    if next.quantity > count and @is_better(next.quantity, best) { best = next.quantity }
+  }
+
+  prove every other: Count {
+    if other >= count { not @is_better(other, best) }
+  } by {
+    only_breaks_matter(self, count, best, other)
+  }
+
+  best - count
+}
+
+// Whether `count` shirts cost less than `other`, or are fewer for the same money.
+fn Quote.is_better(self, count: Count, other: Count) -> Bool {
+  @bill(count) < @bill(other) or (@bill(count) == @bill(other) and count < other)
+}
+
+// Any quantity costs at least as much as the last break that it has reached.
+proof fn only_breaks_matter(quote: Quote, count: Count, best: Count, other: Count) {
+  require not quote.is_better(count, best)
+  require every tried in quote.breaks {
+    if tried.quantity > count { not quote.is_better(tried.quantity, best) }
+  }
+
+  claim if other >= count { not quote.is_better(other, best) }
+
+  if other < count { return }
+  reached = quote.breaks.last_where(it => it.quantity <= other)?.quantity else 0
+  start: Count = max(count, reached)
+  prove quote.price_at(start) == quote.price_at(other)
+  prove quote.bill(start) <= quote.bill(other)
+}
