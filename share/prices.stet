@@ -4,10 +4,12 @@
 pub type Money = Decimal(2)
 
 // These limits are far above any real quote, and keep every bill well inside an Int.
+pub const max_count = 100_000
+
 pub type Price = Money where 0 < it <= 100_000, "Enter a price from 0.01 to 100,000."
 pub type Fee = Money where 0 <= it <= 100_000, "Enter an amount from 0 to 100,000."
-pub type Count = Int where 0 <= it <= 100_000
-pub type Threshold = Int where 2 <= it <= 100_000, "Enter a quantity from 2 to 100,000."
+pub type Count = Int where 0 <= it <= max_count
+pub type Threshold = Int where 2 <= it <= max_count, "Enter a quantity from 2 to 100,000."
 
 pub table Currency | code: Str {
   usd              | "USD"
@@ -68,7 +70,7 @@ pub fn Quote.bill(self, count: Count) -> Size {
 // How many spares to add to `count` shirts. Between two breaks each shirt adds to the bill, so only
 // the breaks themselves are worth trying.
 pub fn Quote.best_spares(self, count: Count) -> Count {
-  claim count + result <= 100_000
+  claim count + result <= max_count
 
   // Spares are suggested only when they make the bill strictly lower.
   claim if result > 0 { @bill(count + result) < @bill(count) }
