@@ -24,10 +24,14 @@ pub table Currency | code: Str {
 // From `quantity` shirts on, every shirt costs `price`.
 pub data Break { quantity: Threshold, price: Price }
 
+pub const max_breaks = 10
+
+pub type Breaks = List<Break> where it.size <= max_breaks, "Enter up to 10 price breaks."
+
 pub data Quote {
   currency: Currency = :usd,
   base_price: Price,
-  breaks: List<Break> = [],
+  breaks: Breaks = [],
   setup_fee: Fee = 0,  // Paid once, for screens and shipping.
 } where are_in_order(base_price, breaks), "Each break needs more shirts and a lower price."
 

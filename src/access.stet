@@ -16,3 +16,22 @@ pub fn check_may_start_run(user: User) {
     fail calls.forbidden("Only an organizer can start a group order.")
   }
 }
+
+pub fn run(db: State, _user: User, id: Str) -> Run {
+  db.runs.get(id)
+    else fail calls.not_found("There's no such group order. It may have been deleted.")
+}
+
+// Someone who is no longer an organizer loses their group orders too.
+pub fn manages(user: User, saved: Run) -> Bool {
+  saved.organizer_id == user.id and may_start_run(user)
+}
+
+pub fn run_to_manage(db: State, user: User, id: Str) -> Run {
+  saved = run(db, user, id)
+  if not manages(user, saved) {
+    fail calls.forbidden("Only this group order's organizer can do that.")
+  }
+
+  saved
+}

@@ -1,12 +1,45 @@
-// Setting up a group order.
+// Setting up a group order, editing it and deleting it.
+import calls { Edit }
 import server/backend { Tx, User }
-import ../share/design { Design }
+import ../share/details { Details }
 import ./access
 import ./state { Run, State }
 
-export mutation start(user: User, edit db: State, edit tx: Tx, design: Design) -> Text {
+export query may_start(user: User) -> Bool { access.may_start_run(user) }
+
+export mutation start(user: User, edit db: State, edit tx: Tx, wanted: Details) -> Text {
   access.check_may_start_run(user)
+  check_deadline(wanted, tx.now)
   id = tx.new_id()
-  db.runs.insert(id, Run { organizer_id: user.id, design })
+  db.runs.insert(id, Run { organizer_id: user.id, details: wanted })
   id
+}
+
+export query to_edit(user: User, db: State, id: Text) -> Details {
+  access.run_to_manage(db, user, id).details
+}
+
+export mutation update(
+  user: User,
+  edit db: State,
+  edit tx: Tx,
+  id: Text,
+  change: Edit<Details>,
+) -> Details {
+  run = access.run_to_manage(db, user, id)
+  wanted = change.over(run.details)
+  if wanted.deadline != run.details.deadline { check_deadline(wanted, tx.now) }
+  db.runs.put(id, Run { ..run, details: wanted })
+  wanted
+}
+
+export mutation delete(user: User, edit db: State, id: Text) {
+  _ = access.run_to_manage(db, user, id)
+  db.runs.remove(id)
+}
+
+fn check_deadline(wanted: Details, now: Moment) {
+  if wanted.is_past_deadline(now) {
+    fail calls.invalid("That deadline has already passed.", field: "deadline")
+  }
 }

@@ -3,7 +3,7 @@
 import server/members
 import server/saved_state
 import server/store
-import ../share/design { Design }
+import ../share/details { Details }
 import ./roles { Role }
 
 // A form shows the message that follows each `where`.
@@ -11,7 +11,7 @@ pub type UserName = Text
   where not it.is_blank() and it.char_count() <= 100, "Enter a name of up to 100 characters."
 
 // A group order. The code calls it a run, as a printer would, to tell it from one person's order.
-pub data Run { organizer_id: Text, design: Design }
+pub data Run { organizer_id: Text, details: Details }
 
 pub type State {
   // By user id. Show these to others, and not email addresses.
@@ -56,5 +56,8 @@ pub State is saved_state.Stored {
       id => { id == tx.user_id and tx.role >= Role.organizer.rank() },
     )
     tx.guard_rule("only an organizer starts a group order, in their own name", is_organizer)
+
+    only_own_runs = runs.all_old_rows(before.runs, run => run.organizer_id == tx.user_id)
+    tx.guard_rule("only its organizer changes a group order", only_own_runs)
   }
 }

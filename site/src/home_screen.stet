@@ -22,7 +22,7 @@ view HomeScreen() at "/" in Shell {
 
 view RunCard(run: ShownRun) {
   <li class="card run-card">
-    <ShirtPicture title={run.design.title} color={run.design.color}/>
-    <h3>{run.design.title}</h3>
+    <ShirtPicture title={run.details.design.title} color={run.details.design.color}/>
+    <h3>{run.details.design.title}</h3>
   </li>
 }

@@ -1,5 +1,5 @@
 // A drawing of a shirt, with its name on the chest.
-import ../../share/design { Color }
+import ../../share/details { Color }
 
 const outline = "M70 14 Q100 32 130 14 L160 25 Q166 28 170 34 L194 70 L166 87 L153 69 L155 182 Q100 190 45 182 L47 69 L34 87 L6 70 L30 34 Q34 28 40 25 Z"
 

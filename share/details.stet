@@ -1,4 +1,6 @@
-// What a shirt looks like. A form shows the message that follows each `where`.
+// What an organizer enters about a group order. A form shows the message that follows each `where`.
+import ./prices { Quote }
+import ./sizes { Sizes }
 
 pub type Title = Text
   where not it.is_blank() and it.char_count() <= 60, "Enter a name of up to 60 characters."
@@ -21,3 +23,15 @@ pub table Color | label: Str | cloth: Literal | ink: Literal {
 }
 
 pub data Design { title: Title, description: Note = "", color: Color = :navy }
+
+pub data Details {
+  design: Design,
+  sizes: Sizes,
+  quote: Quote,
+  deadline: Moment? = none,
+  payment_note: Note = "",
+}
+
+pub fn Details.is_past_deadline(self, now: Moment) -> Bool {
+  @deadline is some(deadline) and now >= deadline
+}
