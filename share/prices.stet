@@ -8,7 +8,7 @@ pub const max_count = 100_000
 
 pub type Price = Money where 0 < it <= 100_000, "Enter a price from 0.01 to 100,000."
 pub type Fee = Money where 0 <= it <= 100_000, "Enter an amount from 0 to 100,000."
-pub type Count = Int where 0 <= it <= max_count
+pub type Count = Int where 0 <= it <= max_count, "Enter a number of shirts."
 pub type Threshold = Int where 2 <= it <= max_count, "Enter a quantity from 2 to 100,000."
 
 pub table Currency | code: Str {

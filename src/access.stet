@@ -3,8 +3,10 @@
 
 import calls
 import server/backend { User }
+import server/private_rows
+import ../share/sizes { SizeName }
 import ./roles { Role }
-import ./state { Run, State }
+import ./state { Run, Shirt, State }
 
 // Every member may know of every group order. The newest comes first.
 pub fn runs(db: State, _user: User) -> List<(Text, Run)> { db.runs.all().reversed().to_list() }
@@ -34,4 +36,40 @@ pub fn run_to_manage(db: State, user: User, id: Str) -> Run {
   }
 
   saved
+}
+
+// Returns why members can't order now, or none if they can. The page is told this too.
+pub fn order_refusal(saved: Run, now: Moment) -> Str? {
+  if saved.details.is_past_deadline(now) {
+    return "The deadline has passed. Ask the organizer if you need a change."
+  }
+
+  none
+}
+
+pub fn run_to_order_from(db: State, user: User, id: Str, now: Moment) -> Run {
+  saved = run(db, user, id)
+  if order_refusal(saved, now) is some(reason) { fail calls.invalid(reason) }
+  saved
+}
+
+// The shirts in one order, or none of them if the user may not see those. No query or mutation has
+// another way to anyone's sizes.
+pub fn shirts(db: State, user: User, run_id: Str, buyer_id: Str) -> List<Shirt> {
+  claim if not result.is_empty() {
+    buyer_id == user.id or db.runs.row(run_id)?.organizer_id == user.id
+  }
+
+  is_organizer = db.runs.get(run_id) is some(saved) and manages(user, saved)
+  if buyer_id != user.id and not is_organizer { return [] }
+  stored = db.shirts.get((run_id, buyer_id)) else return []
+  stored.read(private_rows.read_as(buyer_id)) else panic("shirts are their buyer's")
+}
+
+// The size of each shirt that's been ordered, for the organizer.
+pub fn ordered_sizes(db: State, user: User, run_id: Str) -> List<SizeName> {
+  _ = run_to_manage(db, user, run_id)
+  db.orders_in(run_id)
+    .flat_map(order => shirts(db, user, run_id, order.buyer_id))
+    .map(shirt => shirt.size)
 }

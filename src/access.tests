@@ -2,7 +2,7 @@ import server/access_test { Customer }
 import server/scenarios { anonymous }
 import server/two_worlds
 import ./account { joined, signed_in }
-import ./club { tee }
+import ./club { change_details, lines, order, placing, started, tee }
 import ./main { play }
 import ./people { invited }
 import ./setup
@@ -13,14 +13,16 @@ test "each route keeps users apart" with scenarios {
   set_time_limit(5m)
   access_test.run(play, set_up_users, [
     :shared("/_calls/account/join"),
+    :shared("/_calls/orders/place"),
+    :shared("/_calls/orders/withdraw"),
     :shared("/_calls/reset/*"),
     :shared("/_calls/runs/list"),
+    :shared("/_calls/runs/one"),
   ])
 }
 
 // The test above lets a `:shared` route send anything. This one plays a scene twice, changing only
-// a secret, and fails if any route then sends an outsider something different. Copy it for each
-// thing that your app hides, such as a private title or a bid.
+// a secret, and fails if any route then sends an outsider something different.
 test "only staff can tell what a member's email address is" with scenarios {
   set_time_limit(5m)
   two_worlds.run(play, worlds => {
@@ -30,6 +32,20 @@ test "only staff can tell what a member's email address is" with scenarios {
       outsiders: [bo, anonymous()],
       () => admin.post_call(Server.people.invite("Ann", "ann@example.com", :member)),
       () => admin.post_call(Server.people.invite("Ann", "amy@example.com", :member)),
+    )
+  })
+}
+
+test "only its organizer can tell which sizes a member has ordered" with scenarios {
+  set_time_limit(5m)
+  two_worlds.run(play, worlds => {
+    ((_, id), ann, bo) = (started(), joined("ann"), joined("bo"))
+    order(bo, id, lines(m: 1))
+    _ = worlds.secretly_either(
+      owner: ann,
+      outsiders: [bo, signed_in("admin"), anonymous()],
+      () => ann.post_call(placing(id, lines(s: 1, m: 1))),
+      () => ann.post_call(placing(id, lines(l: 2))),
     )
   })
 }
@@ -47,7 +63,9 @@ fn set_up_users(name: Str) -> Customer {
   expect signed_out.post("/_calls/sign_out", "").status() == 204
   ((clerk, _), (leaver, leaver_id)) =
     (invited("clerk-{name}", :organizer), invited("left-{name}", :organizer))
-  _ = clerk.send(Server.setup.start(tee))
+  id = clerk.send(Server.setup.start(tee))
+  change_details(clerk, id, tee)
+  order(user, id, lines(m: 1))
   Customer {
     people: [user],
     staff: [copy admin, copy clerk],  // They may see every user's data.

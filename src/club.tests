@@ -1,9 +1,12 @@
 // The club that the scenes share.
-import calls { CallError, Edit }
+import calls { CallError, Edit, ExportCall, Seen }
 import server/scenarios { TestClient }
 import ../share/details { Design, Details }
-import ../share/prices { Break, Quote }
+import ../share/prices { Break, Count, Quote }
+import ../share/sizes { Line, Lines }
+import ./orders
 import ./people { invited }
+import ./runs
 import ./setup
 
 // $20 each, $16 from 12 shirts and $12.50 from 24, with $25 for setting up.
@@ -27,4 +30,24 @@ pub fn started() -> (TestClient, Text) {
 pub fn change_details(organizer: TestClient, id: Str, wanted: Details) fails CallError {
   saved = organizer.send(Server.setup.to_edit(id))
   _ = organizer.send(Server.setup.update(id, Edit.of(saved, wanted)))
+}
+
+pub fn lines(s: Count = 0, m: Count = 0, l: Count = 0) -> Lines {
+  [
+    Line { size: "S", quantity: s },
+    Line { size: "M", quantity: m },
+    Line { size: "L", quantity: l },
+  ]
+}
+
+// The call for someone's first order of the tee.
+pub fn placing(id: Str, wanted: Lines) -> ExportCall<Lines> {
+  Server.orders.place(id, Seen.of(tee.quote), Edit.of(lines(), wanted))
+}
+
+// Places or changes an order, from a screen that's up to date.
+pub fn order(buyer: TestClient, id: Str, wanted: Lines) fails CallError {
+  run = buyer.send(Server.runs.one(id))
+  saved = sizes.tally(run.details.sizes, (run.my_order?.shirts else []).map(shirt => shirt.size))
+  _ = buyer.send(Server.orders.place(id, Seen.of(run.details.quote), Edit.of(saved, wanted)))
 }

@@ -1,16 +1,60 @@
-// What every member sees of the group orders.
-import server/backend { User }
+// What every member sees of the group orders: each design, its prices, the overall count, and their
+// own order.
+import server/backend { Now, User }
 import ../share/details { Details }
+import ../share/prices { Count }
+import ../share/sizes { SizeName }
 import ./access
 import ./account
-import ./state { Run, State }
+import ./shares
+import ./state { Order, Run, Shirt, State }
 
-pub data ShownRun { key id: Text, organizer: Text, details: Details }
-
-export query list(user: User, db: State) -> List<ShownRun> {
-  access.runs(db, user).map(((id, run)) => shown(db, id, run))
+pub data ShownRun {
+  key id: Text,
+  organizer: Text,
+  is_mine: Bool,
+  details: Details,
+  count: Count,
+  is_taking_orders: Bool,
+  my_order: MyOrder?,
 }
 
-fn shown(db: State, id: Str, run: Run) -> ShownRun {
-  ShownRun { id, organizer: account.name_of(db, run.organizer_id), details: run.details }
+// The shares are in cents. `best_share` is what it would be with the suggested spares.
+pub data MyOrder { shirts: List<ShownShirt>, share: Int, best_share: Int }
+
+pub data ShownShirt { size: SizeName }
+
+pub fn shown_shirts(shirts: [Shirt]) -> List<ShownShirt> {
+  shirts.map(shirt => ShownShirt { size: shirt.size })
+}
+
+export query list(user: User, now: Now, db: State) -> List<ShownRun> {
+  access.runs(db, user).map(((id, run)) => shown(db, user, now, id, run))
+}
+
+export query one(user: User, now: Now, db: State, id: Text) -> ShownRun {
+  shown(db, user, now, id, access.run(db, user, id))
+}
+
+fn shown(db: State, user: User, now: Moment, id: Str, run: Run) -> ShownRun {
+  ShownRun {
+    id,
+    organizer: account.name_of(db, run.organizer_id),
+    is_mine: access.manages(user, run),
+    details: run.details,
+    count: run.count,
+    is_taking_orders: access.order_refusal(run, now) is none,
+    my_order: my_order(run, db.orders_in(id), user.id, access.shirts(db, user, id, user.id)),
+  }
+}
+
+fn my_order(run: Run, orders: [Order], buyer_id: Str, shirts: [Shirt]) -> MyOrder? {
+  at = try orders.find_where(order => order.buyer_id == buyer_id)
+  counts = orders.map(order => Size(order.count))
+  quote = run.details.quote
+  MyOrder {
+    shirts: shown_shirts(shirts),
+    share: shares.split(run.bill(), counts)[at],
+    best_share: shares.split(quote.bill(run.count + quote.best_spares(run.count)), counts)[at],
+  }
 }

@@ -29,12 +29,21 @@ export mutation update(
   run = access.run_to_manage(db, user, id)
   wanted = change.over(run.details)
   if wanted.deadline != run.details.deadline { check_deadline(wanted, tx.now) }
+  for size in access.ordered_sizes(db, user, id) {
+    if not wanted.sizes.has(size) {
+      fail calls.invalid("Someone has ordered {size}, so that size has to stay.", field: "sizes")
+    }
+  }
+
   db.runs.put(id, Run { ..run, details: wanted })
   wanted
 }
 
 export mutation delete(user: User, edit db: State, id: Text) {
-  _ = access.run_to_manage(db, user, id)
+  if access.run_to_manage(db, user, id).count > 0 {
+    fail calls.invalid("People have ordered this shirt. Remove their orders before you delete it.")
+  }
+
   db.runs.remove(id)
 }
 

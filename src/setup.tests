@@ -1,4 +1,6 @@
+import test_tabs { BrowserTab, css }
 import server/scenarios { wait }
+import ../share/details { Design }
 import ./account { joined, signed_in }
 import ./club { change_details, started, tee }
 import ./main { play }
@@ -47,5 +49,71 @@ test "a new deadline can't be in the past, but one that has passed doesn't stop 
     change_details(olga, id, soon)
     wait(2h)
     change_details(olga, id, Details { ..soon, payment_note: "Cash" })
+  })
+}
+
+// ## Through the page
+
+fn add_break(tab: BrowserTab, number: Int, quantity: Str, price: Str) {
+  tab.click("Add a price break")
+  tab.type("Break {number} quantity", quantity)
+  tab.type("Break {number} price", price)
+}
+
+test "an organizer enters a design, its sizes and its price breaks" with test_tabs {
+  play(() => {
+    admin = signed_in("admin")
+    tab = admin.open_tab("/")
+    tab.click("Start a group order")
+    tab.type("Name", "Club tee")
+    tab.click("Forest")
+    tab.click("Remove: 2XL")
+    for size in ["Tall", "XS"] {
+      tab.type("Sizes", size)
+      tab.press_in("Sizes", "enter")
+    }
+
+    tab.type("Starting price", "20")
+    tab.type("Setup and shipping", "25")
+    add_break(tab, 1, "12", "16")
+    add_break(tab, 2, "24", "17")
+    tab.click("Open for orders")
+    expect tab.has_text(css("form"), "Each break needs more shirts and a lower price.")
+
+    tab.type("Break 2 price", "12.50")
+    tab.click("Open for orders")
+    expect tab.is_visible("Edit")
+    expect admin.send(Server.runs.list())[0].details == Details {
+      ..tee,
+      design: Design { title: "Club tee", color: :forest },
+      sizes: ["XS", "S", "M", "L", "XL", "Tall"],
+    }
+  })
+}
+
+test "an organizer removes a break, and then deletes the group order" with test_tabs {
+  play(() => {
+    (olga, id) = started()
+    tab = olga.open_tab("/shirts/{id}/edit")
+    tab.click("Remove break 1")
+    tab.click("Save")
+    expect olga.send(Server.runs.one(id)).details.quote.breaks.map(it => Int(it.quantity)) == [24]
+
+    tab.click("Edit")
+    tab.click("Delete group order")
+    tab.click("Delete")
+    expect tab.is_visible("No shirts yet")
+  })
+}
+
+test "a member is offered no way to start or edit a group order" with test_tabs {
+  play(() => {
+    _ = started()
+    tab = joined("ann").open_tab("/")
+    expect not tab.is_visible("Start a group order")
+    tab.click("Club tee")
+    expect tab.has_text(css("hgroup"), "Organized by olga") and not tab.is_visible("Edit")
+    tab.visit("/new")
+    expect tab.has_text(css("main"), "Only an organizer") and tab.count(css("form")) == 0
   })
 }

@@ -1,25 +1,43 @@
 // What the server saves, and the rules that it follows. Rows are held in memory, and each change is
 // synced to a log on disk before the reply is sent.
 import server/members
+import server/private_rows { Private }
 import server/saved_state
 import server/store
 import ../share/details { Details }
+import ../share/prices { Count }
+import ../share/sizes { SizeName }
 import ./roles { Role }
+import ./rules
 
 // A form shows the message that follows each `where`.
 pub type UserName = Text
   where not it.is_blank() and it.char_count() <= 100, "Enter a name of up to 100 characters."
 
 // A group order. The code calls it a run, as a printer would, to tell it from one person's order.
-pub data Run { organizer_id: Text, details: Details }
+pub data Run { organizer_id: Text, details: Details, count: Count = 0 }
+
+pub fn Run.bill(self) -> Size { @details.quote.bill(@count) }
+
+// One person's order. Its sizes are in a table of their own, so that working out everyone's shares
+// never reads them.
+pub data Order { run_id: Text, buyer_id: Text, count: Count } where count > 0
+
+pub data Shirt { size: SizeName }
 
 pub type State {
   // By user id. Show these to others, and not email addresses.
   pub names: store.Table<Text, UserName> = store.Table(),
   pub runs: store.Table<Text, Run> = store.Table(),  // by id
+
+  // These two are by the run's id and the buyer's.
+  pub orders: store.Table<(Text, Text), Order> = store.Table(),
+  pub shirts: store.Table<(Text, Text), Private<List<Shirt>>> = store.Table(),
 }
 
 pub State is store.Tables
+
+pub fn State.orders_in(self, run_id: Str) -> List<Order> { @orders.all().under(run_id).values() }
 
 pub const database = saved_state.Database<State>.new()
 
@@ -42,22 +60,50 @@ pub State is saved_state.Stored {
   // This runs after every change, whichever mutation, job or sign-up made it. If a rule is broken,
   // nothing is saved.
   fn rules(before: State, after: State, edit tx: saved_state.Tx) {
-    State { names, runs } = after
+    State { names: _, runs: _, orders: _, shirts: _ } = after  // A new table needs rules too.
 
-    only_own_name = names.all_changes(before.names, (member_id, _, _) => member_id == tx.user_id)
+    tx.guard_rule("only staff can set someone else's name", rules.only_own_name(before, after, tx))
+
+    kept_starts = tx.keeps_rule(
+      "only an organizer starts a group order, in their own name",
+      rules.only_organizers_start(before, after, tx),
+    )
+    proved require kept_starts
+
+    kept_runs = tx.keeps_rule(
+      "only its organizer changes a group order",
+      rules.only_own_runs(before, after, tx),
+    )
+    proved require kept_runs
+
+    kept_orders = tx.keeps_rule(
+      "nobody orders in another member's name",
+      rules.only_own_orders(before, after, tx),
+    )
+    proved require kept_orders
+
+    kept_deadline = tx.keeps_rule(
+      "no member changes an order after the deadline",
+      rules.ordered_in_time(before, after, tx),
+    )
+    proved require kept_deadline
+
     tx.guard_rule(
-      "only staff can set someone else's name",
-      only_own_name or tx.role >= Role.organizer.rank(),
+      "every shirt is in a size that's offered",
+      rules.only_offered_sizes(before, after),
     )
-
-    is_organizer = runs.all_new_values(
-      before.runs,
-      run => run.organizer_id,
-      id => { id == tx.user_id and tx.role >= Role.organizer.rank() },
+    tx.guard_rule(
+      "an order has as many shirts as it says",
+      rules.orders_match_shirts(before, after),
     )
-    tx.guard_rule("only an organizer starts a group order, in their own name", is_organizer)
+  }
 
-    only_own_runs = runs.all_old_rows(before.runs, run => run.organizer_id == tx.user_id)
-    tx.guard_rule("only its organizer changes a group order", only_own_runs)
+  // A release also tests these on the rows that it starts with.
+  fn invariants(before: State, after: State, edit checks: saved_state.Checks) {
+    kept_counts = checks.keeps_rule(
+      "the overall count is the sum of everyone's shirts",
+      rules.counts_add_up(before, after),
+    )
+    proved require kept_counts
   }
 }

@@ -1,31 +1,106 @@
-// These tests break each rule in `State.rules` on purpose. The mutations never do, so nothing else
-// would notice if a rule were weakened or removed.
+// These tests break each rule on purpose. The mutations never do, so nothing else would notice if a
+// rule were weakened or removed.
 import ./club { tee }
 
-// Returns whether the rules let `user_id` make this edit.
-fn is_allowed(user_id: Str, role: Int = 0, make_edit: fn(edit State)) -> Bool {
-  var before = State {}
-  before.runs.put("tee", Run { organizer_id: "olga", details: tee })
-  var after = copy before, tx = saved_state.fake_tx(user_id, Moment.epoch(), role)
+const now = Moment.epoch()
+
+// Olga organizes a tee, and a cap whose deadline has just come. Ann has ordered an M of each.
+fn sample_state() -> State {
+  var db = State {}
+  db.runs.put("tee", Run { organizer_id: "olga", details: tee })
+  db.runs.put("cap", Run { organizer_id: "olga", details: Details { ..tee, deadline: now } })
+  for id in db.runs.all().keys() { force_order(edit db, id, "ann", ["M"]) }
+  db
+}
+
+// Sets or removes an order, with none of the mutations' checks.
+fn force_order(edit db: State, run_id: Str, buyer_id: Str, chosen: [SizeName]) {
+  key: (Text, Text) = (run_id, buyer_id)
+  more = chosen.size - (db.orders.get(key)?.count else 0)
+  edit_run(edit db, run_id, run => { run.count += more })
+  if chosen.is_empty() {
+    db.orders.remove(key)
+    db.shirts.remove(key)
+  } else {
+    db.orders.put(key, Order { run_id, buyer_id, count: chosen.size })
+    db.shirts.put(key, Private(buyer_id, chosen.map(size => Shirt { size })))
+  }
+}
+
+fn edit_run(edit db: State, id: Str, change: fn(edit Run)) { _ = db.runs.update(id, change) }
+
+table role_of(user_id: Str) -> Role {
+  "olga" or "omar" => :organizer
+  "admin"          => :admin
+  else             => :member
+}
+
+// Returns the name of the rule that this edit breaks, or "" if it breaks none.
+fn broken_by(user_id: Str, make_edit: fn(edit State)) -> Text {
+  before = sample_state()
+  var after = copy before, tx = saved_state.fake_tx(user_id, now, role_of(user_id).rank())
   make_edit(edit after)
   saved_state.run_rules(before, after, edit tx)
-  tx.broken_rule is none  // It's an Error, whose text() is the rule's message, or else its name.
+  if tx.broken_rule is some(rule) { "{rule.text()}" } else { "" }
 }
 
 test "only staff can set someone else's name" {
-  expect is_allowed("ann", current => current.names.put("ann", "Ann"))
-  expect not is_allowed("bo", current => current.names.put("ann", "Ann"))
-  expect is_allowed("bo", Role.organizer.rank(), current => current.names.put("ann", "Ann"))
+  expect broken_by(each("ann", "olga"), db => db.names.put("ann", "Ann")) == ""
+  expect broken_by("bo", db => db.names.put("ann", "Ann")).contains("someone else's name")
 }
 
 test "only an organizer starts a group order, in their own name" {
-  olgas = Run { organizer_id: "olga", details: tee }
-  expect is_allowed("olga", Role.organizer.rank(), db => db.runs.put("cap", olgas))
-  expect not is_allowed("olga", db => db.runs.put("cap", olgas))
-  expect not is_allowed("omar", Role.organizer.rank(), db => db.runs.put("cap", olgas))
+  rule = "only an organizer starts"
+  (olgas, anns) =
+    (Run { organizer_id: "olga", details: tee }, Run { organizer_id: "ann", details: tee })
+  expect broken_by("olga", db => db.runs.put("new", olgas)) == ""
+  expect broken_by("omar", db => db.runs.put("new", olgas)).contains(rule)
+  expect broken_by("ann", db => db.runs.put("new", anns)).contains(rule)
 }
 
 test "only its organizer changes a group order" {
-  expect is_allowed("olga", Role.organizer.rank(), db => db.runs.remove("tee"))
-  expect not is_allowed("omar", Role.organizer.rank(), db => db.runs.remove("tee"))
+  user_id = each("olga", "omar", "ann", "admin")
+  broken = broken_by(user_id, db => edit_run(edit db, "tee", run => {
+    run.details.payment_note = "Pay me"
+  }))
+
+  expect if user_id == "olga" { broken == "" } else { broken.contains("only its organizer") }
+}
+
+test "nobody orders in another member's name" {
+  rule = "another member's"
+  expect broken_by("ann", db => force_order(edit db, "tee", "ann", ["L"])) == ""
+  expect broken_by("olga", db => force_order(edit db, "tee", "ann", [])) == ""
+  expect broken_by("bo", db => force_order(edit db, "tee", "ann", [])).contains(rule)
+  expect broken_by(each("bo", "olga"), db => force_order(edit db, "tee", each("ann", "cy"), ["L"]))
+    .contains(rule)
+}
+
+test "no member changes an order after the deadline" {
+  expect broken_by("ann", db => force_order(edit db, "cap", "ann", ["L"])).contains("deadline")
+  expect broken_by("ann", db => force_order(edit db, "cap", "ann", [])).contains("deadline")
+}
+
+test "every shirt is in a size that's offered" {
+  expect broken_by("ann", db => force_order(edit db, "tee", "ann", ["XXS"])).contains("offered")
+  expect broken_by("olga", db => edit_run(edit db, "tee", run => { run.details.sizes = ["S"] }))
+    .contains("offered")
+}
+
+test "the overall count is the sum of everyone's shirts" {
+  expect broken_by("ann", db => edit_run(edit db, "tee", run => { run.count = 24 }))
+    .contains("overall count")
+}
+
+test "a group order that has orders can't be deleted" {
+  expect broken_by("olga", db => db.runs.remove("tee")) != ""
+}
+
+test "an order has as many shirts as it says, which are its buyer's" {
+  (rule, medium) = ("as many shirts", Shirt { size: "M" })
+  expect broken_by("ann", db => db.shirts.remove(("tee", "ann"))).contains(rule)
+  expect broken_by("ann", db => db.shirts.put(("tee", "ann"), Private("ann", [medium, medium])))
+    .contains(rule)
+  expect broken_by("ann", db => db.shirts.put(("tee", "ann"), Private("bo", [medium])))
+    .contains(rule)
 }

@@ -1,13 +1,22 @@
 // The first screen, which has a card for each group order.
 import icons { Icon }
 import ../../src/runs { ShownRun }
+import ../../src/setup
 import ./layout { Shell }
 import ./shirt { ShirtPicture }
 
 view HomeScreen() at "/" in Shell {
   live all_runs = await Server.runs.list()
+  live may_start = await Server.setup.may_start()
 
-  <header><h1>"Group orders"</h1></header>
+  <header>
+    <hgroup>
+      <h1>"Group orders"</h1><p>"The more shirts the club orders, the less each one costs."</p>
+    </hgroup>
+    if @may_start {
+      <a class="button primary" href="/new"><Icon name={icons.plus}/>"Start a group order"</a>
+    }
+  </header>
   if @all_runs.is_empty() {
     <div class="empty">
       <Icon name={icons.shirt}/>
@@ -23,6 +32,6 @@ view HomeScreen() at "/" in Shell {
 view RunCard(run: ShownRun) {
   <li class="card run-card">
     <ShirtPicture title={run.details.design.title} color={run.details.design.color}/>
-    <h3>{run.details.design.title}</h3>
+    <h3><a href="/shirts/{run.id}">{run.details.design.title}</a></h3>
   </li>
 }

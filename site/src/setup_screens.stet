@@ -1,0 +1,71 @@
+// The screens where an organizer starts a group order, and edits one.
+import editing { Draft }
+import router
+import widgets/dialog
+import ../../share/details { Details }
+import ../../src/setup
+import ./details_fields { DetailsFields }
+import ./layout { Shell }
+import ./sizes_field { usual_sizes }
+
+view StartScreen() at "/new" in Shell {
+  live may_start = await Server.setup.may_start()
+  var draft = Draft<Details>.blank().preset((edit new) => new.sizes.set(usual_sizes))
+
+  <title>"Start a group order"</title>
+  <h1>"Start a group order"</h1>
+  if not @may_start {
+    <p class="alert">"Only an organizer can start a group order. An admin can make you one."</p>
+    return
+  }
+  <form
+    class="setup"
+    edits={edit @draft}
+    key={1}
+    on.submit={
+      id = await Server.setup.start(form)
+      router.push("/shirts/{id}")
+    }
+  >
+    <DetailsFields draft={edit @draft}/>
+    <footer>
+      <button class="primary">"Open for orders"</button>
+      <button type="button" on.click={router.push("/")}>"Cancel"</button>
+    </footer>
+  </form>
+}
+
+view EditScreen(id: Text) at "/shirts/{id}/edit" in Shell {
+  live saved = await Server.setup.to_edit(id)
+  var draft = Draft.of(@saved)
+
+  action delete() {
+    skip if running
+
+    if await dialog.confirm("Delete this group order?", accept: "Delete", is_destructive: true) {
+      await Server.setup.delete(id)
+      router.push("/")
+    }
+  }
+
+  <title>"Edit the group order"</title>
+  <h1>"Edit the group order"</h1>
+  <form
+    class="setup"
+    edits={edit @draft}
+    key={id}
+    on.submit={
+      await Server.setup.update(id, form)
+      router.push("/shirts/{id}")
+    }
+  >
+    <DetailsFields draft={edit @draft}/>
+    <footer>
+      <button class="primary">"Save"</button>
+      <button type="button" on.click={router.push("/shirts/{id}")}>"Cancel"</button>
+      <button type="button" class="ghost danger end" on.click={delete()}>
+        "Delete group order"
+      </button>
+    </footer>
+  </form>
+}

@@ -1,0 +1,78 @@
+// Placing, changing and withdrawing one person's order.
+import calls { Edit, Seen }
+import server/backend { Tx, User }
+import server/private_rows { Private }
+import ../share/prices { Count, Quote }
+import ../share/sizes { Lines, max_per_order }
+import ./access
+import ./state { Order, Run, Shirt, State }
+
+// `seen` has the prices that the member was shown, so that nobody orders at prices they haven't
+// read.
+export mutation place(
+  user: User,
+  edit db: State,
+  edit tx: Tx,
+  id: Text,
+  seen: Seen<Quote>,
+  change: Edit<Lines>,
+) -> Lines {
+  run = access.run_to_order_from(db, user, id, tx.now)
+  seen.check_unchanged(
+    run.details.quote,
+    message: "The prices have changed. Look them over, and try again.",
+  )
+  wanted = change.over(saved_lines(db, user, id, user.id))
+  save(edit db, id, user.id, shirts_for(run, wanted))
+  saved_lines(db, user, id, user.id)
+}
+
+export mutation withdraw(user: User, edit db: State, edit tx: Tx, id: Text, seen: Seen<Lines>) {
+  _ = access.run_to_order_from(db, user, id, tx.now)
+  seen.check_unchanged(saved_lines(db, user, id, user.id))
+  discard(edit db, id, user.id)
+}
+
+fn saved_lines(db: State, user: User, run_id: Str, buyer_id: Str) -> Lines {
+  offered = access.run(db, user, run_id).details.sizes
+  sizes.tally(offered, access.shirts(db, user, run_id, buyer_id).map(shirt => shirt.size))
+}
+
+pub fn check_offered(run: Run, wanted: Lines) {
+  for line in wanted {
+    if line.quantity > 0 and not run.details.sizes.has(line.size) {
+      fail calls.invalid("This shirt doesn't come in {line.size}.")
+    }
+  }
+}
+
+fn shirts_for(run: Run, wanted: Lines) -> List<Shirt> {
+  check_offered(run, wanted)
+  if sizes.total(wanted) == 0 { fail calls.invalid("Choose at least one shirt.") }
+  if sizes.total(wanted) > max_per_order {
+    fail calls.invalid("One person can order up to {max_per_order} shirts.")
+  }
+
+  sizes.one_by_one(wanted).map(size => Shirt { size })
+}
+
+// Saves an order in place of any that its buyer had.
+fn save(edit db: State, run_id: Str, buyer_id: Str, take shirts: List<Shirt>) {
+  discard(edit db, run_id, buyer_id)
+  add_to_count(edit db, run_id, shirts.size)
+  db.orders.put((run_id, buyer_id), Order { run_id, buyer_id, count: shirts.size })
+  db.shirts.put((run_id, buyer_id), Private(buyer_id, shirts))
+}
+
+fn discard(edit db: State, run_id: Str, buyer_id: Str) {
+  order = db.orders.get((run_id, buyer_id)) else return
+  add_to_count(edit db, order.run_id, -order.count)
+  db.orders.remove((run_id, buyer_id))
+  db.shirts.remove((run_id, buyer_id))
+}
+
+fn add_to_count(edit db: State, run_id: Str, more: Int) {
+  var run = db.runs.get(run_id) else panic("an order's run exists")
+  run.count = Count.of(run.count + more) else fail calls.invalid("This group order is full.")
+  db.runs.put(run_id, run)
+}

@@ -1,0 +1,95 @@
+// The rules that every change has to follow. Each function says whether going from `before` to
+// `after` keeps one of them. `State.rules` names them, and says which are proved.
+import server/private_rows { Private }
+import server/saved_state { Tx }
+import ../share/sizes { SizeName }
+import ./roles { Role }
+import ./state { Run, Shirt, State }
+
+fn organizes(db: State, tx: Tx, run_id: Str) -> Bool {
+  db.runs.get(run_id)?.organizer_id == tx.user_id
+}
+
+fn inside(stored: Private<List<Shirt>>?) -> List<Shirt> {
+  row = stored else return []
+  row.read(private_rows.read_as(row.owner)) else panic("a row's owner can read it")
+}
+
+fn sizes_in(stored: Private<List<Shirt>>?) -> List<SizeName> { inside(stored).map(it => it.size) }
+
+pub fn only_own_name(before: State, after: State, tx: Tx) -> Bool {
+  tx.role >= Role.organizer.rank()
+    or after.names.all_changes(before.names, (member_id, _, _) => member_id == tx.user_id)
+}
+
+// ## Group orders
+
+pub fn only_organizers_start(before: State, after: State, tx: Tx) -> Bool {
+  after.runs.all_new_values(
+    before.runs,
+    run => run.organizer_id,
+    id => id == tx.user_id and tx.role >= Role.organizer.rank(),
+  )
+}
+
+// Anyone's order changes the count.
+pub fn only_own_runs(before: State, after: State, tx: Tx) -> Bool {
+  after.runs.all_changes(before.runs, (_, old_run, new_run) => {
+    was = old_run else return true
+    was.organizer_id == tx.user_id
+      or (new_run is some(run) and run == Run { ..was, count: run.count })
+  })
+}
+
+// ## Orders
+
+pub fn only_own_orders(before: State, after: State, tx: Tx) -> Bool {
+  after.shirts.all_changes(before.shirts, (key, _, new_shirts) => {
+    (run_id, buyer_id) = key
+    buyer_id == tx.user_id or (new_shirts is none and organizes(before, tx, run_id))
+  })
+}
+
+pub fn ordered_in_time(before: State, after: State, tx: Tx) -> Bool {
+  after.shirts.all_changes(before.shirts, (key, _, _) => {
+    run = before.runs.get(key.0) else return false
+    run.organizer_id == tx.user_id or not run.details.is_past_deadline(tx.now)
+  })
+}
+
+// This can be broken by ordering a size, or by no longer offering one.
+pub fn only_offered_sizes(before: State, after: State) -> Bool {
+  after.shirts.all_changes(before.shirts, (key, _, shirts) => are_offered(after, key.0, shirts))
+    and after.runs.all_changes(before.runs, (id, old_run, new_run) => {
+      old_run?.details.sizes == new_run?.details.sizes
+        or after.shirts.all().under(id).values().all(shirts => are_offered(after, id, shirts))
+    })
+}
+
+fn are_offered(db: State, run_id: Str, shirts: Private<List<Shirt>>?) -> Bool {
+  sizes_in(shirts).all(size => db.runs.get(run_id) is some(run) and run.details.sizes.has(size))
+}
+
+pub fn counts_add_up(before: State, after: State) -> Bool {
+  after.orders.totals_match(
+    before.orders,
+    key: order => order.run_id,
+    amount: order => order.count,
+    totals: after.runs,
+    totals_before: before.runs,
+    total: run => run.count,
+  )
+}
+
+pub fn orders_match_shirts(before: State, after: State) -> Bool {
+  after.orders.all_changes(before.orders, (key, _, _) => order_matches_shirts(after, key))
+    and after.shirts.all_changes(before.shirts, (key, _, _) => order_matches_shirts(after, key))
+}
+
+fn order_matches_shirts(db: State, key: (Text, Text)) -> Bool {
+  order = db.orders.get(key) else return not db.shirts.has(key)
+  shirts = db.shirts.get(key) else return false
+  key == (order.run_id, order.buyer_id)
+    and shirts.owner == order.buyer_id
+    and inside(shirts).size == order.count
+}
