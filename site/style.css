@@ -29,3 +29,38 @@ form.setup { max-width: none }
 @media (max-width: 52rem) {
   .with-preview { grid-template-columns: minmax(0, 1fr) }
 }
+
+/* The list of group orders */
+.run-cards { display: grid; grid-template-columns: repeat(auto-fill, minmax(min(100%, 28rem), 1fr)); gap: 1rem; padding: 0; list-style: none }
+.run-card { position: relative; display: grid; grid-template-columns: 32% minmax(0, 1fr); gap: 1.25rem; align-items: start }
+.run-card:hover { border-color: var(--primary) }
+.run-card .stack { --gap: .6rem }
+.run-card h3 { font-size: 1.15rem }
+.run-card h3 a { color: inherit; text-decoration: none }
+.run-card h3 a::after { content: ""; position: absolute; inset: 0 }
+
+/* One group order */
+h1, h3, .note { overflow-wrap: anywhere }
+.note { white-space: pre-line }
+.overview { display: grid; grid-template-columns: minmax(0, 2fr) minmax(0, 3fr); gap: 1.5rem; align-items: start }
+.figures { display: flex; flex-wrap: wrap; justify-content: space-between; gap: .5rem 2rem; margin: 0 }
+.figures dt { color: var(--muted-foreground) }
+.figures dd { margin: 0; font-size: 2.2rem; font-weight: 750; line-height: 1.15; letter-spacing: -.02em }
+.figures .price { color: var(--primary-text) }
+.price-card .distance { font-size: 1.05rem; font-weight: 600 }
+
+.ladder { display: grid; grid-template-columns: repeat(auto-fit, minmax(3.4rem, 1fr)); gap: .75rem .3rem; margin: 0; padding: 0; list-style: none }
+.ladder li { display: grid; margin: 0; color: var(--muted-foreground) }
+.ladder .bar { margin-block-end: .35rem }
+.ladder strong { font-weight: 500 }
+.ladder [aria-current] strong { color: var(--primary-text); font-weight: 750 }
+.bar { height: .6rem; overflow: hidden; border-radius: 1rem; background: var(--border) }
+.bar div { height: 100%; background: var(--primary) }
+
+.advice { display: flex; gap: .75rem; align-items: center; padding: .75rem 1rem; border-radius: var(--radius); background: var(--muted) }
+.advice svg { flex: none; width: 1.4rem; height: 1.4rem }
+.advice.saves { background: color-mix(in oklab, #f2b632 24%, var(--card)) }
+
+@media (max-width: 52rem) {
+  .overview { grid-template-columns: minmax(0, 1fr) }
+}

@@ -1,8 +1,8 @@
-import test_tabs { css, open_tab }
-import server/scenarios { anonymous }
+import test_tabs { BrowserTab, css, open_tab }
+import server/scenarios { anonymous, wait }
 import ../share/details { Design }
 import ./account { join_by_form, joined, signed_in }
-import ./club { tee }
+import ./club { lines, order, started, tee }
 import ./main { play }
 import ./setup
 
@@ -23,5 +23,47 @@ test "members see the newest group order first, and visitors see none" with scen
     _ = admin.send(Server.setup.start(Details { ..tee, design: Design { title: "Summer tee" } }))
     expect joined("ann").open_tab("/").texts(css(".run-card h3")) == ["Summer tee", "Club tee"]
     expect anonymous().send(Server.runs.list()) fails e and e.kind is :signed_out
+  })
+}
+
+fn price_figures(tab: BrowserTab) -> List<Text> { tab.texts(css(".price-card dd, .distance")) }
+
+test "a member watches the price fall as others order" with scenarios, test_tabs {
+  play(() => {
+    ((_, id), bo) = (started(), joined("bo"))
+    tab = joined("ann").open_tab("/shirts/{id}")
+    expect price_figures(tab) == ["$20.00", "0 shirts", "12 more and every shirt drops to $16.00."]
+    expect tab.texts(css(".ladder strong, .ladder small"))
+      == ["$20.00", "1–11", "$16.00", "12–23", "$12.50", "24+"]
+    expect tab.count(css(".advice")) == 0
+
+    order(bo, id, lines(m: 12))
+    wait(3s)
+    expect price_figures(tab) == ["$16.00", "12 shirts", "12 more and every shirt drops to $12.50."]
+    expect tab.texts(css(".ladder [aria-current] small")) == ["12–23"]
+    expect [1, 2, 3].map(
+      step => tab.attribute(css(".ladder li:nth-child({step}) .bar div"), "style") else ""
+    ) == ["width: 100%;", "width: 7%;", "width: 0%;"]
+
+    order(bo, id, lines(m: 24))
+    wait(3s)
+    expect price_figures(tab) == ["$12.50", "24 shirts", "That's the printer's lowest price."]
+  })
+}
+
+test "spares are suggested as soon as they'd lower the bill" with scenarios, test_tabs {
+  play(() => {
+    ((_, id), bo) = (started(), joined("bo"))
+    order(bo, id, lines(m: 18))
+    tab = joined("ann").open_tab("/")
+    expect tab.texts(css(".count, .distance"))
+      == ["18 shirts ordered", "6 more and every shirt drops to $12.50."]
+    tab.click("Club tee")
+    expect tab.is_visible("Spares wouldn't help")
+
+    order(bo, id, lines(m: 19))
+    wait(3s)
+    expect tab.is_visible("Adding 5 spares would save $4.00")
+    expect tab.is_visible("The bill is $325.00 for 24 shirts, and $329.00 for 19.")
   })
 }

@@ -3,7 +3,10 @@ import icons { Icon }
 import ../../src/runs { ShownRun }
 import ../../src/setup
 import ./layout { Shell }
+import ./price_card { Ladder }
 import ./shirt { ShirtPicture }
+import ./stage_badge { StageBadge }
+import ./words
 
 view HomeScreen() at "/" in Shell {
   live all_runs = await Server.runs.list()
@@ -32,6 +35,13 @@ view HomeScreen() at "/" in Shell {
 view RunCard(run: ShownRun) {
   <li class="card run-card">
     <ShirtPicture title={run.details.design.title} color={run.details.design.color}/>
-    <h3><a href="/shirts/{run.id}">{run.details.design.title}</a></h3>
+    <div class="stack">
+      <h3><a href="/shirts/{run.id}">{run.details.design.title}</a></h3>
+      <p class="row">
+        <StageBadge run={run}/><span class="muted count">"{words.shirts(run.count)} ordered"</span>
+      </p>
+      <Ladder quote={run.details.quote} count={run.count}/>
+      <p class="distance">{words.distance_to_break(run.details.quote, run.count)}</p>
+    </div>
   </li>
 }

@@ -1,19 +1,37 @@
 // One group order.
 import icons { Icon }
-import ../../src/runs
+import ../../src/runs { ShownRun }
 import ./layout { Shell }
+import ./price_card { PriceCard }
 import ./shirt { ShirtPicture }
+import ./stage_badge { StageBadge }
 
 view RunScreen(id: Text) at "/shirts/{id}" in Shell {
   live run = await Server.runs.one(id)
-  live design = @run.details.design
 
-  <title>{@design.title}</title>
+  <title>{@run.details.design.title}</title>
   <header>
-    <hgroup><h1>{@design.title}</h1><p>"Organized by {@run.organizer}"</p></hgroup>
+    <hgroup>
+      <h1>{@run.details.design.title}</h1>
+      <p class="row"><StageBadge run={@run}/><span>"Organized by {@run.organizer}"</span></p>
+    </hgroup>
     if @run.is_mine {
       <a class="button" href="/shirts/{id}/edit"><Icon name={icons.pencil}/>"Edit"</a>
     }
   </header>
-  <ShirtPicture title={@design.title} color={@design.color}/>
+  <Overview run={@run}/>
+}
+
+view Overview(run: ShownRun) {
+  live design = run.details.design
+
+  <div class="overview">
+    <div class="stack">
+      <ShirtPicture title={@design.title} color={@design.color}/>
+      if not @design.description.is_blank() { <p class="note muted">{@design.description}</p> }
+    </div>
+    <div class="stack">
+      <PriceCard run={run}/>
+    </div>
+  </div>
 }

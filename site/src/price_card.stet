@@ -1,0 +1,84 @@
+// The current price, how far off the next break is, and whether spares would help.
+import icons { Icon }
+import ../../share/prices { Count, Price, Quote }
+import ../../src/runs { ShownRun }
+import ./words { money }
+
+pub view PriceCard(run: ShownRun) {
+  live quote = run.details.quote
+
+  <div class="card stack price-card">
+    <dl class="figures">
+      <div>
+        <dt>"Price per shirt"</dt>
+        <dd class="price">{money(@quote.price_at(run.count).units, @quote)}</dd>
+      </div>
+      <div><dt>"Ordered"</dt><dd class="count">{words.shirts(run.count)}</dd></div>
+    </dl>
+    <p class="distance">{words.distance_to_break(@quote, run.count)}</p>
+    <Ladder quote={@quote} count={run.count}/>
+    if run.count > 0 { <SparesAdvice quote={@quote} count={run.count}/> }
+  </div>
+}
+
+// One price, and the quantities that it's for. The last step has no `next`.
+data Step { start: Int, next: Int?, price: Price }
+
+fn steps(quote: Quote) -> List<Step> {
+  starts: List<Count> = [Count(1)] + quote.breaks.map(it => Count(it.quantity))
+  starts.map(start => Step {
+    start,
+    next: quote.next_break(start)?.quantity,
+    price: quote.price_at(start),
+  })
+}
+
+fn Step.label(self) -> Text {
+  last = (@next else return "{@start}+") - 1
+  if last == @start { "{last}" } else { "{@start}–{last}" }
+}
+
+// How far `count` has come from this step's start to the next one's.
+fn Step.percent_done(self, count: Int) -> Int {
+  if count < @start { return 0 }
+  next = @next else return 100
+  min(100, (count - @start + 1) * 100 / (next - @start + 1))
+}
+
+pub view Ladder(quote: Quote, count: Count) {
+  <ol class="ladder" aria-label="Price breaks">
+    for step in steps(quote) key step.start {
+      <li aria-current={if step.price == quote.price_at(count) { "step" }}>
+        <div class="bar"><div style.width="{step.percent_done(count)}%"></div></div>
+        <strong>{money(step.price.units, quote)}</strong>
+        <small>{step.label()}</small>
+      </li>
+    }
+  </ol>
+}
+
+pub view SparesAdvice(quote: Quote, count: Count) {
+  live spares = quote.best_spares(count)
+  live plain = quote.bill(count)
+  live padded = quote.bill(count + @spares)
+
+  <div class="advice" class.saves={@spares > 0}>
+    if @spares > 0 {
+      <Icon name={icons.sparkles}/>
+      <div>
+        <strong>
+          "Adding {words.spares(@spares)} would save {money(@plain - @padded, quote)}"
+        </strong>
+        <p>
+          "The bill is {money(@padded, quote)} for {words.shirts(count + @spares)}, and {money(@plain, quote)} for {count}."
+        </p>
+      </div>
+    } else {
+      <Icon name={icons.scale}/>
+      <div>
+        <strong>"Spares wouldn't help"</strong>
+        <p>"No larger order has a lower bill than this one."</p>
+      </div>
+    }
+  </div>
+}

@@ -1,0 +1,13 @@
+// How far along a group order is.
+import locale
+import ../../src/runs { ShownRun }
+
+pub view StageBadge(run: ShownRun) {
+  if not run.is_taking_orders {
+    <span class="badge warning">"Deadline passed"</span>
+  } else if run.details.deadline is some(deadline) {
+    <span class="badge primary">"Order by {locale.date_time(deadline)}"</span>
+  } else {
+    <span class="badge primary">"Taking orders"</span>
+  }
+}
