@@ -38,6 +38,7 @@ form.setup { max-width: none }
 .run-card h3 { font-size: 1.15rem }
 .run-card h3 a { color: inherit; text-decoration: none }
 .run-card h3 a::after { content: ""; position: absolute; inset: 0 }
+.run-card .mine { display: flex; gap: .4rem; align-items: center; font-weight: 600 }
 
 /* One group order */
 h1, h3, .note { overflow-wrap: anywhere }
@@ -47,6 +48,8 @@ h1, h3, .note { overflow-wrap: anywhere }
 .figures dt { color: var(--muted-foreground) }
 .figures dd { margin: 0; font-size: 2.2rem; font-weight: 750; line-height: 1.15; letter-spacing: -.02em }
 .figures .price { color: var(--primary-text) }
+.my-order .figures dd { font-size: 1.35rem }
+.my-order form { max-width: none }
 .price-card .distance { font-size: 1.05rem; font-weight: 600 }
 
 .ladder { display: grid; grid-template-columns: repeat(auto-fit, minmax(3.4rem, 1fr)); gap: .75rem .3rem; margin: 0; padding: 0; list-style: none }

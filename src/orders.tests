@@ -1,4 +1,5 @@
 import tasks
+import test_tabs { css }
 import server/scenarios { anonymous, kill, start, wait }
 import ../share/details { Details }
 import ../share/sizes { Line }
@@ -102,5 +103,71 @@ test "an order is counted once, though it's sent again after the server is kille
     start([])
     _ = same_call.send(placing(id, lines(m: 2)))
     expect ann.send(Server.runs.one(id)).count == 2
+  })
+}
+
+// ## Through the page
+
+test "a member orders, changes their mind, and withdraws" with test_tabs {
+  play(() => {
+    (_, id) = started()
+    order(joined("bo"), id, lines(m: 7))
+    tab = joined("ann").open_tab("/shirts/{id}")
+    tab.click("Order")
+    expect tab.is_visible("Choose at least one shirt.")
+
+    for size in ["L", "S", "L"] { tab.click("One more {size}") }
+    tab.click("Order 3 shirts")
+
+    // These are three tenths of $225, and of the $217 that 12 shirts would cost.
+    expect tab.texts(css(".my-order dd")) == ["S, 2 × L", "$67.50", "$65.10"]
+
+    tab.click("One fewer L")
+    tab.click("Save changes")
+    expect tab.texts(css(".my-order dd")) == ["S, L", "$45.54"]
+    tab.click("Group orders")
+    expect tab.is_visible("Yours: S, L for $45.54")
+
+    tab.click("Club tee")
+    tab.click("Withdraw my order")
+    tab.click("Withdraw")
+    expect tab.texts(css(".count")) == ["7 shirts"] and tab.value("How many L") == "0"
+  })
+}
+
+test "an order is placed once, whatever the network does" with test_tabs {
+  play(() => {
+    (_, id) = started()
+    tab = joined("ann").open_tab("/shirts/{id}")
+    tab.type("How many M", "2")
+    tab.set_network(each(:lost_request(1), :lost_reply(1), :repeat(5s)))
+    tab.click("Order 2 shirts")
+    wait(45s)
+    expect tab.texts(css(".count, .my-order dd")) == ["2 shirts", "2 × M", "$65.00"]
+  })
+}
+
+test "a member who is choosing sizes is stopped once if the prices change" with test_tabs {
+  play(() => {
+    (olga, id) = started()
+    tab = joined("ann").open_tab("/shirts/{id}")
+    tab.click("One more M")
+    change_details(olga, id, Details { ..tee, quote: Quote { base_price: 90 } })
+    wait(5s)
+    tab.click("Order 1 shirt")
+    expect tab.has_text(css("main"), "has changed") and tab.is_visible("0 shirts")
+    tab.click("Order 1 shirt")
+    expect tab.texts(css(".my-order dd")) == ["M", "$90.00"]
+  })
+}
+
+test "the form goes when the deadline comes" with test_tabs {
+  play(() => {
+    (olga, id) = started()
+    change_details(olga, id, Details { ..tee, deadline: Clock.now() + 1m })
+    tab = joined("ann").open_tab("/shirts/{id}")
+    expect tab.has_text(css("hgroup"), "Order by Mar 1, 2027, 9:01") and tab.is_visible("Order")
+    wait(65s)
+    expect tab.is_visible("Deadline passed") and not tab.is_visible("Order")
   })
 }

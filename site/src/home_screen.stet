@@ -3,6 +3,7 @@ import icons { Icon }
 import ../../src/runs { ShownRun }
 import ../../src/setup
 import ./layout { Shell }
+import ./my_order { my_lines }
 import ./price_card { Ladder }
 import ./shirt { ShirtPicture }
 import ./stage_badge { StageBadge }
@@ -42,6 +43,12 @@ view RunCard(run: ShownRun) {
       </p>
       <Ladder quote={run.details.quote} count={run.count}/>
       <p class="distance">{words.distance_to_break(run.details.quote, run.count)}</p>
+      if run.my_order is some(order) {
+        <p class="mine">
+          <Icon name={icons.circle_check}/>
+          "Yours: {words.size_list(my_lines(run))} for {words.money(order.share, run.details.quote)}"
+        </p>
+      }
     </div>
   </li>
 }

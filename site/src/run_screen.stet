@@ -2,6 +2,7 @@
 import icons { Icon }
 import ../../src/runs { ShownRun }
 import ./layout { Shell }
+import ./my_order { MyOrderCard }
 import ./price_card { PriceCard }
 import ./shirt { ShirtPicture }
 import ./stage_badge { StageBadge }
@@ -32,6 +33,7 @@ view Overview(run: ShownRun) {
     </div>
     <div class="stack">
       <PriceCard run={run}/>
+      <MyOrderCard run={run}/>
     </div>
   </div>
 }

@@ -1,12 +1,21 @@
 // Phrases that several screens use.
 import locale
 import ../../share/prices { Count, Quote }
+import ../../share/sizes { Lines }
 
 pub fn money(cents: Int, quote: Quote) -> Text { locale.money_minor(cents, quote.currency.code) }
 
 pub fn shirts(count: Int) -> Text { count.with_noun("shirt", "shirts") }
 
 pub fn spares(count: Int) -> Text { count.with_noun("spare", "spares") }
+
+// Such as "S, 2 × L".
+pub fn size_list(lines: Lines) -> Text {
+  wanted = lines.filter(line => line.quantity > 0)
+  wanted
+    .map(line => if line.quantity == 1 { "{line.size}" } else { "{line.quantity} × {line.size}" })
+    .join(", ")
+}
 
 pub fn distance_to_break(quote: Quote, count: Count) -> Text {
   next = quote.next_break(count) else return "That's the printer's lowest price."

@@ -1,0 +1,78 @@
+// A member's own order.
+import calls
+import editing { Draft }
+import widgets/dialog
+import widgets/toasts
+import ../../share/sizes { Lines }
+import ../../src/orders
+import ../../src/runs { MyOrder, ShownRun }
+import ./size_steppers { SizeSteppers }
+import ./words { money }
+
+pub fn my_lines(run: ShownRun) -> Lines {
+  sizes.tally(run.details.sizes, (run.my_order?.shirts else []).map(shirt => shirt.size))
+}
+
+pub view MyOrderCard(run: ShownRun) {
+  <div class="card stack my-order">
+    <h2>"Your order"</h2>
+    if run.my_order is some(order) { <Summary run={run} order={order}/> }
+    if run.is_taking_orders {
+      <OrderForm run={run}/>
+    } else if run.my_order is none {
+      <p class="muted">"You didn't order this shirt. If you'd like one, ask {run.organizer}."</p>
+    }
+  </div>
+}
+
+view Summary(run: ShownRun, order: MyOrder) {
+  live quote = run.details.quote
+
+  <dl class="figures">
+    <div><dt>"You've ordered"</dt><dd>{words.size_list(my_lines(run))}</dd></div>
+    <div><dt>"Your share so far"</dt><dd>{money(order.share, @quote)}</dd></div>
+    if order.best_share < order.share {
+      <div>
+        <dt>"With the spares"</dt><dd class="success">{money(order.best_share, @quote)}</dd>
+      </div>
+    }
+  </dl>
+}
+
+view OrderForm(run: ShownRun) {
+  live saved = my_lines(run)
+  live prices = calls.deciding_on(run.details.quote)
+  live withdrawal = calls.deciding_on(@saved)
+  var draft = Draft.of(@saved)
+
+  action withdraw() {
+    skip if running
+
+    if await dialog.confirm("Withdraw your order?", accept: "Withdraw", is_destructive: true) {
+      await Server.orders.withdraw(run.id, @withdrawal.seen)
+    }
+  }
+
+  <form
+    edits={edit @draft}
+    key={run.id}
+    on.submit={
+      await Server.orders.place(run.id, @prices.seen, form)
+      toasts.show("Your order is saved.", kind: :success)
+    }
+  >
+    <SizeSteppers lines={edit @draft}/>
+    <div class="row">
+      if run.my_order is none {
+        wanted = size_steppers.total(@draft)
+        <button class="primary">
+          if wanted == 0 { "Order" } else { "Order {words.shirts(wanted)}" }
+        </button>
+        <span class="muted">"You pay your share of the bill once the order has closed."</span>
+      } else {
+        <button class="primary" disabled={@draft.value() == @saved}>"Save changes"</button>
+        <button type="button" class="ghost" on.click={withdraw()}>"Withdraw my order"</button>
+      }
+    </div>
+  </form>
+}
