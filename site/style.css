@@ -60,6 +60,11 @@ h1, h3, .note { overflow-wrap: anywhere }
 .bar { height: .6rem; overflow: hidden; border-radius: 1rem; background: var(--border) }
 .bar div { height: 100%; background: var(--primary) }
 
+.bill { display: grid; gap: .35rem; margin: 0; font-variant-numeric: tabular-nums }
+.bill div { display: flex; justify-content: space-between; gap: 1rem }
+.bill dt, .bill dd { margin: 0; color: inherit; font: inherit }
+.bill div:last-child { padding-block-start: .4rem; border-block-start: 1px solid var(--border); font-weight: 700 }
+
 .advice { display: flex; gap: .75rem; align-items: center; padding: .75rem 1rem; border-radius: var(--radius); background: var(--muted) }
 .advice svg { flex: none; width: 1.4rem; height: 1.4rem }
 .advice.saves { background: color-mix(in oklab, #f2b632 24%, var(--card)) }

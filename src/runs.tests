@@ -67,3 +67,38 @@ test "spares are suggested as soon as they'd lower the bill" with scenarios, tes
     expect tab.is_visible("The bill is $325.00 for 24 shirts, and $329.00 for 19.")
   })
 }
+
+test "the graph drops at each break, and marks the bill with spares and without"
+    with scenarios, test_tabs {
+  play(() => {
+    ((_, id), ann) = (started(), joined("ann"))
+    order(ann, id, lines(m: 21))
+    tab = ann.open_tab("/shirts/{id}")
+    expect tab.texts(css(".chart text")) == ["12", "24", "21 for $361.00", "24 for $325.00"]
+
+    // It's 376 units across for 28 shirts, and 140 up for the $393 that 23 shirts cost.
+    expect tab.attribute(css(".chart .line"), "points")
+      == "25,150 159,79 173,89 320,26 334,51 388,33"
+    expect ["cx", "cy"].map(name => tab.attribute(css(".chart .now"), name) else "")
+      == ["294", "38"]
+    expect ["cx", "cy"].map(name => tab.attribute(css(".chart .padded"), name) else "")
+      == ["334", "51"]
+  })
+}
+
+test "the bill is shown line by line" with scenarios, test_tabs {
+  play(() => {
+    ((_, id), ann) = (started(), joined("ann"))
+    tab = ann.open_tab("/shirts/{id}")
+    expect tab.is_visible(
+      "Nobody has ordered yet. The shirts will share $25.00 for setup and shipping."
+    )
+    order(ann, id, lines(m: 13))
+    wait(3s)
+    expect tab.texts(css(".bill dt, .bill dd"))
+      == ["13 shirts at $16.00", "$208.00", "Setup and shipping", "$25.00", "Total", "$233.00"]
+    expect tab.is_visible(
+      "That's $17.92 for each shirt that was ordered, and $0.01 more for 4 of them."
+    )
+  })
+}

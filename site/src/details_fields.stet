@@ -3,6 +3,7 @@ import editing { Draft }
 import icons { Icon }
 import ../../share/details { Color, Details }
 import ../../share/prices { Currency, Quote, max_breaks }
+import ./bill_chart { BillChart }
 import ./layout { Field }
 import ./shirt { ShirtPicture }
 import ./sizes_field { SizesField }
@@ -32,6 +33,11 @@ pub view DetailsFields(edit draft: Draft<Details>) {
       <h2>"The printer's prices"</h2>
       <QuoteFields quote={edit @draft.quote}/>
     </div>
+    if @draft.quote.value() is some(quote) {
+      <BillChart quote={quote}/>
+    } else {
+      <p class="empty">"Once the prices are filled in, a graph of the bill will be here."</p>
+    }
   </div>
   <div class="card stack">
     <h2>"Ordering and paying"</h2>

@@ -1,6 +1,8 @@
 // One group order.
 import icons { Icon }
 import ../../src/runs { ShownRun }
+import ./bill_card { BillCard }
+import ./bill_chart { BillChart }
 import ./layout { Shell }
 import ./my_order { MyOrderCard }
 import ./price_card { PriceCard }
@@ -30,10 +32,18 @@ view Overview(run: ShownRun) {
     <div class="stack">
       <ShirtPicture title={@design.title} color={@design.color}/>
       if not @design.description.is_blank() { <p class="note muted">{@design.description}</p> }
+      <div class="card">
+        <BillChart
+          quote={run.details.quote}
+          count={run.count}
+          spares={run.details.quote.best_spares(run.count)}
+        />
+      </div>
     </div>
     <div class="stack">
       <PriceCard run={run}/>
       <MyOrderCard run={run}/>
+      <BillCard quote={run.details.quote} count={run.count}/>
     </div>
   </div>
 }

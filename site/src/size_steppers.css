@@ -1,4 +1,4 @@
-.steppers { display: grid; grid-template-columns: repeat(auto-fill, minmax(6.9rem, 1fr)); gap: .5rem }
+.steppers { display: grid; grid-template-columns: repeat(auto-fill, minmax(6rem, 1fr)); gap: .5rem }
 
 .stepper {
   display: grid;
