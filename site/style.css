@@ -72,3 +72,14 @@ h1, h3, .note { overflow-wrap: anywhere }
 @media (max-width: 52rem) {
   .overview { grid-template-columns: minmax(0, 1fr) }
 }
+
+/* The organizer's tabs */
+.size-counts { display: grid; grid-template-columns: minmax(0, 2fr) minmax(0, 1fr); gap: 1.5rem; align-items: start }
+
+@media (max-width: 52rem) {
+  .size-counts { grid-template-columns: minmax(0, 1fr) }
+}
+
+@media print {
+  .screen-only, [role=tablist] { display: none }
+}

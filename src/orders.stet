@@ -5,6 +5,7 @@ import server/private_rows { Private }
 import ../share/prices { Count, Quote }
 import ../share/sizes { Lines, max_per_order }
 import ./access
+import ./runs { ShownShirt }
 import ./state { Order, Run, Shirt, State }
 
 // `seen` has the prices that the member was shown, so that nobody orders at prices they haven't
@@ -31,6 +32,19 @@ export mutation withdraw(user: User, edit db: State, edit tx: Tx, id: Text, seen
   _ = access.run_to_order_from(db, user, id, tx.now)
   seen.check_unchanged(saved_lines(db, user, id, user.id))
   discard(edit db, id, user.id)
+}
+
+// The organizer can still do this after the deadline.
+export mutation remove(
+  user: User,
+  edit db: State,
+  id: Text,
+  buyer_id: Text,
+  seen: Seen<List<ShownShirt>>,
+) {
+  _ = access.run_to_manage(db, user, id)
+  seen.check_unchanged(runs.shown_shirts(access.shirts(db, user, id, buyer_id)))
+  discard(edit db, id, buyer_id)
 }
 
 fn saved_lines(db: State, user: User, run_id: Str, buyer_id: Str) -> Lines {

@@ -6,6 +6,7 @@ import ./account_mail
 import ./orders
 import ./people
 import ./reset
+import ./roster
 import ./runs
 import ./setup
 import ./state { database }
@@ -23,6 +24,7 @@ pub fn add(edit router: backend.Router) {
   orders.add_routes(edit router)
   people.add_routes(edit router)
   reset.add_routes(edit router)
+  roster.add_routes(edit router)
   runs.add_routes(edit router)
   setup.add_routes(edit router)
   backend.add_sign_out(edit router, database)

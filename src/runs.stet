@@ -1,5 +1,6 @@
 // What every member sees of the group orders: each design, its prices, the overall count, and their
 // own order.
+import fields
 import server/backend { Now, User }
 import ../share/details { Details }
 import ../share/prices { Count }
@@ -23,6 +24,7 @@ pub data ShownRun {
 pub data MyOrder { shirts: List<ShownShirt>, share: Int, best_share: Int }
 
 pub data ShownShirt { size: SizeName }
+pub ShownShirt is fields.Fields
 
 pub fn shown_shirts(shirts: [Shirt]) -> List<ShownShirt> {
   shirts.map(shirt => ShownShirt { size: shirt.size })

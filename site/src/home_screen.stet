@@ -3,7 +3,6 @@ import icons { Icon }
 import ../../src/runs { ShownRun }
 import ../../src/setup
 import ./layout { Shell }
-import ./my_order { my_lines }
 import ./price_card { Ladder }
 import ./shirt { ShirtPicture }
 import ./stage_badge { StageBadge }
@@ -46,7 +45,7 @@ view RunCard(run: ShownRun) {
       if run.my_order is some(order) {
         <p class="mine">
           <Icon name={icons.circle_check}/>
-          "Yours: {words.size_list(my_lines(run))} for {words.money(order.share, run.details.quote)}"
+          "Yours: {words.size_list(run, order.shirts)} for {words.money(order.share, run.details.quote)}"
         </p>
       }
     </div>

@@ -9,7 +9,7 @@ import ../../src/runs { MyOrder, ShownRun }
 import ./size_steppers { SizeSteppers }
 import ./words { money }
 
-pub fn my_lines(run: ShownRun) -> Lines {
+fn my_lines(run: ShownRun) -> Lines {
   sizes.tally(run.details.sizes, (run.my_order?.shirts else []).map(shirt => shirt.size))
 }
 
@@ -29,7 +29,7 @@ view Summary(run: ShownRun, order: MyOrder) {
   live quote = run.details.quote
 
   <dl class="figures">
-    <div><dt>"You've ordered"</dt><dd>{words.size_list(my_lines(run))}</dd></div>
+    <div><dt>"You've ordered"</dt><dd>{words.size_list(run, order.shirts)}</dd></div>
     <div><dt>"Your share so far"</dt><dd>{money(order.share, @quote)}</dd></div>
     if order.best_share < order.share {
       <div>

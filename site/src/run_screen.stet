@@ -1,15 +1,25 @@
-// One group order.
+// One group order. Members get its overview, and its organizer gets two more tabs.
 import icons { Icon }
+import widgets/tabs
+import ../../src/roster
 import ../../src/runs { ShownRun }
 import ./bill_card { BillCard }
 import ./bill_chart { BillChart }
+import ./buyers_table { BuyersTable }
 import ./layout { Shell }
 import ./my_order { MyOrderCard }
 import ./price_card { PriceCard }
 import ./shirt { ShirtPicture }
+import ./size_counts { SizeCounts }
 import ./stage_badge { StageBadge }
 
-view RunScreen(id: Text) at "/shirts/{id}" in Shell {
+table Tab  | label: Str {
+  overview | "Overview"
+  orders   | "Orders"
+  sizes    | "Count by size"
+}
+
+view RunScreen(id: Text, edit tab: Tab = :overview) at "/shirts/{id}" in Shell {
   live run = await Server.runs.one(id)
 
   <title>{@run.details.design.title}</title>
@@ -22,7 +32,33 @@ view RunScreen(id: Text) at "/shirts/{id}" in Shell {
       <a class="button" href="/shirts/{id}/edit"><Icon name={icons.pencil}/>"Edit"</a>
     }
   </header>
-  <Overview run={@run}/>
+  if @run.is_mine {
+    <OrganizerTabs run={@run} selected={edit @tab}/>
+  } else {
+    <Overview run={@run}/>
+  }
+}
+
+view OrganizerTabs(run: ShownRun, edit selected: Tab) {
+  live loaded = Server.roster.get(run.id)
+
+  <tabs.Tabs
+    id="run"
+    aria-label="Views"
+    items={Tab.all}
+    selected={@selected}
+    on.select={@selected = value}
+  >
+    view label(item) { {item.label} }
+  </tabs.Tabs>
+  <tabs.Panel id="run" class="stack">
+    match (@selected, @loaded) {
+      (:overview, _) => <Overview run={run}/>
+      (:orders, some(everyone)) => <BuyersTable run={run} buyers={everyone.buyers}/>
+      (:sizes, some(everyone)) => <SizeCounts run={run} counts={everyone.by_size}/>
+      (_, none) => <p class="muted">"Loading…"</p>
+    }
+  </tabs.Panel>
 }
 
 view Overview(run: ShownRun) {

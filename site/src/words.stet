@@ -1,7 +1,8 @@
 // Phrases that several screens use.
 import locale
 import ../../share/prices { Count, Quote }
-import ../../share/sizes { Lines }
+import ../../share/sizes
+import ../../src/runs { ShownRun, ShownShirt }
 
 pub fn money(cents: Int, quote: Quote) -> Text { locale.money_minor(cents, quote.currency.code) }
 
@@ -10,7 +11,8 @@ pub fn shirts(count: Int) -> Text { count.with_noun("shirt", "shirts") }
 pub fn spares(count: Int) -> Text { count.with_noun("spare", "spares") }
 
 // Such as "S, 2 × L".
-pub fn size_list(lines: Lines) -> Text {
+pub fn size_list(run: ShownRun, chosen: [ShownShirt]) -> Text {
+  lines = sizes.tally(run.details.sizes, chosen.map(shirt => shirt.size))
   wanted = lines.filter(line => line.quantity > 0)
   wanted
     .map(line => if line.quantity == 1 { "{line.size}" } else { "{line.quantity} × {line.size}" })

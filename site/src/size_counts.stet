@@ -1,0 +1,58 @@
+// The count by size, which is what the printer needs.
+import icons { Icon }
+import extra/data_table { column }
+import widgets/toasts
+import ../../src/roster { SizeCount }
+import ../../src/runs { ShownRun }
+import ./bill_card { BillCard }
+import ./words
+
+pub view SizeCounts(run: ShownRun, counts: List<SizeCount>) {
+  live columns = [
+    column("size", "Size", sortable: false),
+    column("bar", "Popularity", has_data: false),
+    column("ordered", "Ordered", sortable: false),
+  ]
+  live table = data_table.table(counts, row => row.size, @columns, is_paged: false)
+  live most = max(1, counts.map(row => row.ordered).max() else 0)
+
+  action copy_counts() {
+    skip if running
+
+    if await Clipboard.write(for_printer(run, counts)) {
+      toasts.show("Copied. Paste it into your message to the printer.", kind: :success)
+    } else {
+      toasts.show("Your browser wouldn't let this page copy.", kind: :error)
+    }
+  }
+
+  <div class="size-counts">
+    <div class="card stack">
+      <data_table.Table table={@table} label="Shirts of each size" cards={false}>
+        view cell(row, field) {
+          match field {
+            "bar" => <div class="bar"><div style.width="{row.ordered * 100 / @most}%"></div></div>
+            else => "{@table.cell_text(row, field)}"
+          }
+        }
+      </data_table.Table>
+      <div class="row screen-only">
+        <button on.click={copy_counts()}>
+          <Icon name={icons.clipboard_copy}/>"Copy for the printer"
+        </button>
+        <button class="ghost" on.click={Window.print()}><Icon name={icons.printer}/>"Print"</button>
+      </div>
+    </div>
+    <BillCard quote={run.details.quote} count={run.count}/>
+  </div>
+}
+
+fn for_printer(run: ShownRun, counts: [SizeCount]) -> Text {
+  design = run.details.design
+  var text = "{design.title} ({design.color.label})\n"
+  for row in counts {
+    if row.ordered > 0 { text.add("{row.size}: {row.ordered}\n") }
+  }
+
+  text + "Total: {words.shirts(counts.sum(row => row.ordered))}"
+}

@@ -1,0 +1,65 @@
+import calls { Seen }
+import test_tabs { css }
+import server/scenarios { anonymous }
+import ./account { joined, signed_in }
+import ./club { lines, order, started }
+import ./main { play }
+import ./orders
+import ./people { invited }
+
+with scenarios
+
+test "the organizer sees everyone's sizes and shares, and the count by size" with test_tabs {
+  play(() => {
+    (olga, id) = started()
+    tab = olga.open_tab("/shirts/{id}")
+    tab.click("Orders")
+    expect tab.is_visible("Nobody has ordered yet.")
+
+    // The bill is $233, so the first four shirts are $17.93 and the other nine $17.92.
+    order(joined("bo"), id, lines(l: 3))
+    order(joined("ann"), id, lines(s: 1, l: 9))
+    tab.reload()
+    expect tab.texts(css("td:not(:last-child)"))
+      == ["ann", "S, 9 × L", "$179.21", "bo", "3 × L", "$53.79"]
+    tab.type("Find a name", "bo")
+    expect tab.texts(css("td:first-child")) == ["bo"]
+
+    tab.click("Count by size")
+    expect tab.texts(css("td:not(:nth-child(2))")) == ["S", "1", "M", "0", "L", "12"]
+    tab.click("Copy for the printer")
+    expect tab.copied() == "Club tee (Navy)\nS: 1\nL: 12\nTotal: 13 shirts"
+  })
+}
+
+test "the organizer removes an order, unless it has changed since she saw it" with test_tabs {
+  play(() => {
+    ((olga, id), ann) = (started(), joined("ann"))
+    order(ann, id, lines(m: 1))
+    seen = copy olga.send(Server.roster.get(id)).buyers[0]
+    order(ann, id, lines(m: 2))
+    expect olga.send(Server.orders.remove(id, seen.id, Seen.of(seen.shirts))) fails e
+      and e.code == "changed_elsewhere"
+
+    tab = olga.open_tab("/shirts/{id}?tab=orders")
+    tab.click("Remove ann's order")
+    tab.click("Remove order")
+    expect tab.is_visible("Nobody has ordered yet.") and ann.send(Server.runs.one(id)).count == 0
+  })
+}
+
+test "nobody else sees the roster or removes an order" with test_tabs {
+  play(() => {
+    (olga, id) = started()
+    order(joined("ann"), id, lines(m: 1))
+    anns = copy olga.send(Server.roster.get(id)).buyers[0]
+    expect anonymous().send(Server.roster.get(id)) fails e and e.kind is :signed_out
+    for other in [joined("bo"), invited("omar", :organizer).0, signed_in("admin")] {
+      expect other.send(Server.roster.get(id)) fails e and e.kind is :forbidden
+      expect other.send(Server.orders.remove(id, anns.id, Seen.of(anns.shirts))) fails e
+        and e.kind is :forbidden
+      tab = other.open_tab("/shirts/{id}?tab=orders")
+      expect tab.is_visible("1 shirt") and not tab.is_visible("Orders")
+    }
+  })
+}
