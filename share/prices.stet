@@ -71,6 +71,11 @@ pub fn Quote.bill(self, count: Count) -> Size {
   if count == 0 { 0 } else { @setup_fee.units + @price_at(count).units * count }
 }
 
+// Whether adding `spares` to `count` shirts makes the bill strictly lower.
+pub fn Quote.is_lowered_by(self, count: Count, spares: Size) -> Bool {
+  Count.of(count + spares) is some(padded) and @bill(padded) < @bill(count)
+}
+
 // How many spares to add to `count` shirts. Between two breaks each shirt adds to the bill, so only
 // the breaks themselves are worth trying.
 pub fn Quote.best_spares(self, count: Count) -> Count {

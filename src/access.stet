@@ -38,8 +38,23 @@ pub fn run_to_manage(db: State, user: User, id: Str) -> Run {
   saved
 }
 
+const has_closed = "This group order has closed."
+
+pub fn open_run_to_manage(db: State, user: User, id: Str) -> Run {
+  saved = run_to_manage(db, user, id)
+  if saved.stage is not :open { fail calls.invalid(has_closed) }
+  saved
+}
+
+pub fn closed_run_to_manage(db: State, user: User, id: Str) -> Run {
+  saved = run_to_manage(db, user, id)
+  if saved.stage is :open { fail calls.invalid("This group order is still open.") }
+  saved
+}
+
 // Returns why members can't order now, or none if they can. The page is told this too.
 pub fn order_refusal(saved: Run, now: Moment) -> Str? {
+  if saved.stage is not :open { return has_closed }
   if saved.details.is_past_deadline(now) {
     return "The deadline has passed. Ask the organizer if you need a change."
   }

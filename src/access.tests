@@ -1,10 +1,15 @@
+import calls { Seen }
 import server/access_test { Customer }
-import server/scenarios { anonymous }
+import server/scenarios { TestClient, anonymous }
 import server/two_worlds
+import ../share/details { Details }
 import ./account { joined, signed_in }
-import ./club { change_details, lines, order, placing, started, tee }
+import ./club { change_details, close_run, seen_standing, lines, order, placing, started, tee }
 import ./main { play }
 import ./people { invited }
+import ./closing
+import ./orders
+import ./roster
 import ./setup
 
 // This fails if a user can see or change what's another's, or use what's only for staff. It finds
@@ -47,12 +52,14 @@ test "only its organizer can tell which sizes a member has ordered" with scenari
       () => ann.post_call(placing(id, lines(s: 1, m: 1))),
       () => ann.post_call(placing(id, lines(l: 2))),
     )
+    bo.send(Server.orders.withdraw(id, Seen.of(lines(m: 1))))
+    order(bo, id, lines(l: 1))
   })
 }
 
 const only_for_organizers: List<Text> = [
   "/_calls/people/*", "/_calls/setup/start", "/_calls/setup/to_edit", "/_calls/setup/update",
-  "/_calls/setup/delete", "/_calls/roster/*", "/_calls/orders/remove",
+  "/_calls/setup/delete", "/_calls/roster/*", "/_calls/orders/remove", "/_calls/closing/*",
 ]
 
 // List what a lower role may use after `except`, so that a route that's added later is refused too.
@@ -68,9 +75,7 @@ fn set_up_users(name: Str) -> Customer {
   expect signed_out.post("/_calls/sign_out", "").status() == 204
   ((clerk, _), (leaver, leaver_id)) =
     (invited("clerk-{name}", :organizer), invited("left-{name}", :organizer))
-  id = clerk.send(Server.setup.start(tee))
-  change_details(clerk, id, tee)
-  order(user, id, lines(m: 1))
+  go_through_each_stage(clerk, user)
   Customer {
     people: [user],
     staff: [copy admin, copy clerk],  // They may see every user's data.
@@ -78,4 +83,16 @@ fn set_up_users(name: Str) -> Customer {
     refused: [(signed_out, "/_calls/account/my_name"), (clerk, only_for_admins)],
     leavers: [(leaver, admin.new_call(Server.people.set_disabled(leaver_id, true)))],
   }
+}
+
+// Sends the calls whose arguments the test can't make up.
+fn go_through_each_stage(organizer: TestClient, member: TestClient) {
+  id = organizer.send(Server.setup.start(tee))
+  change_details(organizer, id, Details { ..tee, deadline: Clock.now() + 240h })
+  order(member, id, lines(m: 1))
+  buyer = copy organizer.send(Server.roster.get(id)).buyers[0]
+  organizer.send(Server.orders.remove(id, buyer.id, Seen.of(buyer.shirts)))
+  order(member, id, lines(m: 11))
+  close_run(organizer, id, lines(l: 1))
+  organizer.send(Server.closing.reopen(id, seen_standing(organizer, id)))
 }

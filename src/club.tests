@@ -4,6 +4,7 @@ import server/scenarios { TestClient }
 import ../share/details { Design, Details }
 import ../share/prices { Break, Count, Quote }
 import ../share/sizes { Line, Lines }
+import ./closing { Standing }
 import ./orders
 import ./people { invited }
 import ./runs
@@ -50,4 +51,13 @@ pub fn order(buyer: TestClient, id: Str, wanted: Lines) fails CallError {
   run = buyer.send(Server.runs.one(id))
   saved = sizes.tally(run.details.sizes, (run.my_order?.shirts else []).map(shirt => shirt.size))
   _ = buyer.send(Server.orders.place(id, Seen.of(run.details.quote), Edit.of(saved, wanted)))
+}
+
+pub fn seen_standing(viewer: TestClient, id: Str) -> Seen<Standing> {
+  run = viewer.send(Server.runs.one(id))
+  Seen.of(Standing { count: run.count, quote: run.details.quote, reopenings: run.reopenings })
+}
+
+pub fn close_run(organizer: TestClient, id: Str, spares: Lines) fails CallError {
+  organizer.send(Server.closing.close(id, seen_standing(organizer, id), spares))
 }

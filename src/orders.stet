@@ -42,7 +42,7 @@ export mutation remove(
   buyer_id: Text,
   seen: Seen<List<ShownShirt>>,
 ) {
-  _ = access.run_to_manage(db, user, id)
+  _ = access.open_run_to_manage(db, user, id)
   seen.check_unchanged(runs.shown_shirts(access.shirts(db, user, id, buyer_id)))
   discard(edit db, id, buyer_id)
 }

@@ -14,7 +14,7 @@ pub data Roster { buyers: List<Buyer>, by_size: List<SizeCount> }
 pub data Buyer { key id: Text, name: Text, shirts: List<ShownShirt>, share: Int }
 pub Buyer is fields.Fields
 
-pub data SizeCount { key size: SizeName, ordered: Int }
+pub data SizeCount { key size: SizeName, ordered: Int, spares: Int }
 pub SizeCount is fields.Fields
 
 export query get(user: User, db: State, id: Text) -> Roster {
@@ -35,6 +35,7 @@ export query get(user: User, db: State, id: Text) -> Roster {
   by_size = run.details.sizes.map(size => SizeCount {
     size,
     ordered: all_shirts.count(shirt => shirt.size == size),
+    spares: run.spares.count(spare => spare == size),
   })
 
   Roster { buyers, by_size }

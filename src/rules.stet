@@ -10,6 +10,8 @@ fn organizes(db: State, tx: Tx, run_id: Str) -> Bool {
   db.runs.get(run_id)?.organizer_id == tx.user_id
 }
 
+fn is_open(db: State, run_id: Str) -> Bool { db.runs.get(run_id)?.stage == :open }
+
 fn inside(stored: Private<List<Shirt>>?) -> List<Shirt> {
   row = stored else return []
   row.read(private_rows.read_as(row.owner)) else panic("a row's owner can read it")
@@ -39,6 +41,36 @@ pub fn only_own_runs(before: State, after: State, tx: Tx) -> Bool {
     was.organizer_id == tx.user_id
       or (new_run is some(run) and run == Run { ..was, count: run.count })
   })
+}
+
+pub fn spares_lower_the_bill(before: State, after: State) -> Bool {
+  after.runs.all_new_values(
+    before.runs,
+    run => run.spares.is_empty() or run.bill() < run.details.quote.bill(run.count),
+    is_fair => is_fair,
+  )
+}
+
+pub fn closed_is_settled(before: State, after: State) -> Bool {
+  same_bill = after.runs.all_changes(before.runs, (_, old_run, new_run) => {
+    (some(was), some(run)) = (old_run, new_run) else return true
+    was.stage is :open
+      or run.stage is :open
+      or (run.details.quote == was.details.quote
+        and run.details.sizes == was.details.sizes
+        and run.count == was.count
+        and run.spares == was.spares)
+  })
+
+  same_counts = after.orders.all_changes(before.orders, (key, old_order, new_order) => {
+    is_open(before, key.0) or old_order?.count == new_order?.count
+  })
+
+  same_sizes = after.shirts.all_changes(before.shirts, (key, old_shirts, new_shirts) => {
+    is_open(before, key.0) or sizes_in(old_shirts) == sizes_in(new_shirts)
+  })
+
+  same_bill and same_counts and same_sizes
 }
 
 // ## Orders

@@ -8,7 +8,7 @@ import ../share/sizes { SizeName }
 import ./access
 import ./account
 import ./shares
-import ./state { Order, Run, Shirt, State }
+import ./state { Order, Run, Shirt, Stage, State }
 
 pub data ShownRun {
   key id: Text,
@@ -16,6 +16,9 @@ pub data ShownRun {
   is_mine: Bool,
   details: Details,
   count: Count,
+  stage: Stage,
+  spares: Count,  // How many were bought. Their sizes would hint at other people's.
+  reopenings: Int,
   is_taking_orders: Bool,
   my_order: MyOrder?,
 }
@@ -45,6 +48,9 @@ fn shown(db: State, user: User, now: Moment, id: Str, run: Run) -> ShownRun {
     is_mine: access.manages(user, run),
     details: run.details,
     count: run.count,
+    stage: run.stage,
+    spares: run.spares.size,
+    reopenings: run.reopenings,
     is_taking_orders: access.order_refusal(run, now) is none,
     my_order: my_order(run, db.orders_in(id), user.id, access.shirts(db, user, id, user.id)),
   }

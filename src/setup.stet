@@ -29,6 +29,11 @@ export mutation update(
   run = access.run_to_manage(db, user, id)
   wanted = change.over(run.details)
   if wanted.deadline != run.details.deadline { check_deadline(wanted, tx.now) }
+  if run.stage is not :open
+      and (wanted.quote != run.details.quote or wanted.sizes != run.details.sizes) {
+    fail calls.invalid("This group order has closed. Reopen it to change its prices or sizes.")
+  }
+
   for size in access.ordered_sizes(db, user, id) {
     if not wanted.sizes.has(size) {
       fail calls.invalid("Someone has ordered {size}, so that size has to stay.", field: "sizes")

@@ -5,7 +5,7 @@ import server/private_rows { Private }
 import server/saved_state
 import server/store
 import ../share/details { Details }
-import ../share/prices { Count }
+import ../share/prices { Count, max_count }
 import ../share/sizes { SizeName }
 import ./roles { Role }
 import ./rules
@@ -14,10 +14,19 @@ import ./rules
 pub type UserName = Text
   where not it.is_blank() and it.char_count() <= 100, "Enter a name of up to 100 characters."
 
-// A group order. The code calls it a run, as a printer would, to tell it from one person's order.
-pub data Run { organizer_id: Text, details: Details, count: Count = 0 }
+pub type Stage = open | closed
 
-pub fn Run.bill(self) -> Size { @details.quote.bill(@count) }
+// A group order. The code calls it a run, as a printer would, to tell it from one person's order.
+pub data Run {
+  organizer_id: Text,
+  details: Details,
+  count: Count = 0,  // The shirts that people have ordered, without the spares.
+  stage: Stage = :open,
+  spares: List<SizeName> = [],  // These are chosen at the closing.
+  reopenings: Int = 0,
+} where count + spares.size <= max_count and (stage is not :open or spares.is_empty())
+
+pub fn Run.bill(self) -> Size { @details.quote.bill(@count + @spares.size) }
 
 // One person's order. Its sizes are in a table of their own, so that working out everyone's shares
 // never reads them.
@@ -88,6 +97,12 @@ pub State is saved_state.Stored {
     )
     proved require kept_deadline
 
+    kept_closed = tx.keeps_rule(
+      "nobody's share changes while a group order is closed",
+      rules.closed_is_settled(before, after),
+    )
+    proved require kept_closed
+
     tx.guard_rule(
       "every shirt is in a size that's offered",
       rules.only_offered_sizes(before, after),
@@ -105,5 +120,11 @@ pub State is saved_state.Stored {
       rules.counts_add_up(before, after),
     )
     proved require kept_counts
+
+    kept_spares = checks.keeps_rule(
+      "spares are bought only if they make the bill strictly lower",
+      rules.spares_lower_the_bill(before, after),
+    )
+    proved require kept_spares
   }
 }

@@ -4,12 +4,15 @@ import ./club { tee }
 
 const now = Moment.epoch()
 
-// Olga organizes a tee, and a cap whose deadline has just come. Ann has ordered an M of each.
+// Olga organizes an open tee, a cap whose deadline has just come, and a vest that has closed. Ann
+// has ordered an M of each.
 fn sample_state() -> State {
   var db = State {}
   db.runs.put("tee", Run { organizer_id: "olga", details: tee })
   db.runs.put("cap", Run { organizer_id: "olga", details: Details { ..tee, deadline: now } })
+  db.runs.put("vest", Run { organizer_id: "olga", details: tee })
   for id in db.runs.all().keys() { force_order(edit db, id, "ann", ["M"]) }
+  edit_run(edit db, "vest", run => { run.stage = :closed })
   db
 }
 
@@ -103,4 +106,26 @@ test "an order has as many shirts as it says, which are its buyer's" {
     .contains(rule)
   expect broken_by("ann", db => db.shirts.put(("tee", "ann"), Private("bo", [medium])))
     .contains(rule)
+}
+
+test "nobody's share changes while a group order is closed" {
+  rule = "nobody's share"
+  expect broken_by("bo", db => force_order(edit db, "vest", "bo", ["L"])).contains(rule)
+  expect broken_by("ann", db => force_order(edit db, "vest", "ann", ["L"])).contains(rule)
+  expect broken_by("olga", db => force_order(edit db, "vest", "ann", [])).contains(rule)
+  expect broken_by("olga", db => edit_run(edit db, "vest", run => {
+    run.details.quote.setup_fee = 0
+  })).contains(rule)
+}
+
+test "spares are bought only if they make the bill strictly lower" {
+  // One shirt is $20, so two at $10 are no cheaper.
+  price = each(prices.Money(10), prices.Money(9))
+  broken = broken_by("olga", db => edit_run(edit db, "tee", run => {
+    run.details.quote.breaks = [prices.Break { quantity: 2, price }]
+    run.stage = :closed
+    run.spares = ["M"]
+  }))
+
+  expect if price < 10 { broken == "" } else { broken.contains("strictly lower") }
 }

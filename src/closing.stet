@@ -1,0 +1,46 @@
+// Closing a group order, which settles the bill and everyone's share, and reopening one.
+import calls { Seen }
+import server/backend { User }
+import ../share/prices { Count, Quote }
+import ../share/sizes { Lines }
+import ./access
+import ./orders
+import ./state { Run, State }
+
+// What the organizer's decision rests on. If an order comes in meanwhile, they're asked again.
+pub data Standing { count: Count, quote: Quote, reopenings: Int }
+
+fn standing(run: Run) -> Standing {
+  Standing { count: run.count, quote: run.details.quote, reopenings: run.reopenings }
+}
+
+export mutation close(
+  user: User,
+  edit db: State,
+  id: Text,
+  seen: Seen<Standing>,
+  wanted_spares: Lines,
+) {
+  run = access.open_run_to_manage(db, user, id)
+  seen.check_unchanged(standing(run), message: "The bill has changed. Look it over, and try again.")
+  if run.count == 0 {
+    fail calls.invalid("Nobody has ordered yet, so there's nothing to close.")
+  }
+
+  orders.check_offered(run, wanted_spares)
+  if sizes.total(wanted_spares) > prices.max_count { fail calls.invalid("That's too many spares.") }
+  spares = sizes.one_by_one(wanted_spares)
+  if not spares.is_empty() and not run.details.quote.is_lowered_by(run.count, spares.size) {
+    fail calls.invalid(
+      "Those spares wouldn't lower the bill, so members can't be charged for them."
+    )
+  }
+
+  db.runs.put(id, Run { ..run, stage: :closed, spares })
+}
+
+export mutation reopen(user: User, edit db: State, id: Text, seen: Seen<Standing>) {
+  run = access.closed_run_to_manage(db, user, id)
+  seen.check_unchanged(standing(run))
+  db.runs.put(id, Run { ..run, stage: :open, spares: [], reopenings: run.reopenings + 1 })
+}

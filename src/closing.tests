@@ -1,0 +1,130 @@
+import tasks
+import server/scenarios { kill, start }
+import ../share/details { Details }
+import ../share/prices { Break }
+import ../share/sizes { Line }
+import ./account { joined, signed_in }
+import ./club { change_details, close_run, lines, order, placing, seen_standing, started, tee }
+import ./main { play }
+import ./people { invited }
+import ./roster
+import ./runs
+
+with scenarios
+
+test "closing with spares lowers every share, and they add up to the bill after a restart" {
+  play(() => {
+    (olga, id) = started()
+    buyers = ["ann", "bo", "cy"].map(name => joined(name))
+    for i, buyer in buyers { order(buyer, id, lines(m: [1, 3, 7][i])) }
+
+    // Eleven shirts are $245, and twelve are $217.
+    expect olga.send(Server.roster.get(id)).buyers.map(it => it.share) == [2228, 6683, 15_589]
+    close_run(olga, id, lines(l: 1))
+    kill()
+    start([])
+    owed = [1973, 5919, 13_808]
+    expect olga.send(Server.roster.get(id)).buyers.map(it => it.share) == owed
+    for i, buyer in buyers {
+      expect buyer.send(Server.runs.one(id)).my_order?.share == owed[i]
+    }
+  })
+}
+
+test "spares are refused unless they make the bill strictly lower" {
+  play(() => {
+    (olga, id) = started()
+    expect close_run(olga, id, lines()) fails e and e.message.contains("Nobody has ordered")
+
+    // Eight shirts and ten are both $80.
+    quote = Quote { base_price: 10, breaks: [Break { quantity: 10, price: 8 }] }
+    change_details(olga, id, Details { ..tee, quote })
+    order(olga, id, lines(m: 8))
+    for spares in 1..=3 {
+      expect close_run(olga, id, lines(m: spares)) fails e and e.message.contains("wouldn't lower")
+    }
+
+    order(olga, id, lines(m: 9))
+    expect close_run(olga, id, lines(m: 100_000)) fails e and e.kind is :invalid
+    expect close_run(olga, id, [Line { size: "XXS", quantity: 1 }]) fails e
+      and e.message.contains("doesn't come in")
+    close_run(olga, id, lines(m: 2))
+  })
+}
+
+test "once it's closed, no order, price or size changes until it's reopened" {
+  play(() => {
+    ((olga, id), ann) = (started(), joined("ann"))
+    order(ann, id, lines(m: 11))
+    anns = copy olga.send(Server.roster.get(id)).buyers[0]
+    close_run(olga, id, lines(m: 1))
+
+    closed = "This group order has closed."
+    expect order(ann, id, lines(l: 11)) fails e and e.message == closed
+    expect order(joined("bo"), id, lines(l: 1)) fails e and e.message == closed
+    expect ann.send(Server.orders.withdraw(id, Seen.of(lines(m: 11)))) fails e
+      and e.message == closed
+    expect olga.send(Server.orders.remove(id, anns.id, Seen.of(anns.shirts))) fails e
+      and e.message == closed
+    expect close_run(olga, id, lines()) fails e and e.message == closed
+    for wanted in [
+      Details { ..tee, sizes: ["M"] },
+      Details { ..tee, quote: Quote { base_price: 9 } },
+    ] {
+      expect change_details(olga, id, wanted) fails e and e.message.contains("Reopen")
+    }
+
+    change_details(olga, id, Details { ..tee, payment_note: "Cash" })
+    olga.send(Server.closing.reopen(id, seen_standing(olga, id)))
+    expect ann.send(Server.runs.one(id)).spares == 0
+    order(ann, id, lines(l: 11))
+  })
+}
+
+test "nobody else closes or reopens it" {
+  play(() => {
+    ((olga, id), ann) = (started(), joined("ann"))
+    order(ann, id, lines(m: 1))
+    others = [ann, invited("omar", :organizer).0, signed_in("admin")]
+    for other in others {
+      expect close_run(other, id, lines()) fails e and e.kind is :forbidden
+    }
+
+    close_run(olga, id, lines())
+    for other in others {
+      expect other.send(Server.closing.reopen(id, seen_standing(other, id))) fails e
+        and e.kind is :forbidden
+    }
+  })
+}
+
+test "a Close that arrives late doesn't undo a reopening" {
+  play(() => {
+    (olga, id) = started()
+    order(olga, id, lines(m: 1))
+    late = Server.closing.close(id, seen_standing(olga, id), lines())
+    close_run(olga, id, lines())
+    olga.send(Server.closing.reopen(id, seen_standing(olga, id)))
+    expect olga.send(late) fails e and e.code == "changed_elsewhere"
+  })
+}
+
+test "if an order races the closing, just one of them goes through" {
+  play(() => {
+    ((olga, id), bo) = (started(), joined("bo"))
+    order(olga, id, lines(m: 11))
+    closing = Server.closing.close(id, seen_standing(olga, id), lines(m: 1))
+    simulate(only: [], () => {
+      replies = tasks.map_index(2, i => if i == 0 {
+        olga.post_call(closing)
+      } else {
+        bo.post_call(placing(id, lines(s: 1)))
+      })
+
+      expect replies.count(reply => reply.status() == 200) == 1
+    })
+
+    run = bo.send(Server.runs.one(id))
+    expect (run.stage, run.count, run.spares) is (:closed, 11, 1) | (:open, 12, 0)
+  })
+}
