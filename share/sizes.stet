@@ -30,3 +30,16 @@ pub fn one_by_one(lines: Lines) -> List<SizeName> {
 
 // This stops a slip of the finger from dragging everyone's price down.
 pub const max_per_order = 50
+
+// Suggests sizes for the spares, in proportion to those that were `ordered`. Any that are left over
+// go to the sizes that lost most by rounding down, one each.
+pub fn spread(spares: Count, ordered: Lines) -> Lines {
+  whole = max(1, total(ordered))
+  suggested: Lines = ordered.map(line => Line { ..line, quantity: spares * line.quantity / whole })
+  left_over = spares - total(suggested)
+  next_up = ordered.sorted_by(line => -(spares * line.quantity % whole)).map(line => line.size)
+  suggested.map(line => {
+    gets_one = next_up.find(line.size) is some(rank) and rank < left_over
+    Line { ..line, quantity: line.quantity + (if gets_one { 1 } else { 0 }) }
+  })
+}

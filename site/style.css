@@ -67,7 +67,7 @@ h1, h3, .note { overflow-wrap: anywhere }
 
 .advice { display: flex; gap: .75rem; align-items: center; padding: .75rem 1rem; border-radius: var(--radius); background: var(--muted) }
 .advice svg { flex: none; width: 1.4rem; height: 1.4rem }
-.advice.saves { background: color-mix(in oklab, #f2b632 24%, var(--card)) }
+.advice.stands-out { background: color-mix(in oklab, #f2b632 24%, var(--card)) }
 
 @media (max-width: 52rem) {
   .overview { grid-template-columns: minmax(0, 1fr) }

@@ -1,5 +1,6 @@
 import tasks
-import server/scenarios { kill, start }
+import test_tabs { css }
+import server/scenarios { kill, start, wait }
 import ../share/details { Details }
 import ../share/prices { Break }
 import ../share/sizes { Line }
@@ -126,5 +127,72 @@ test "if an order races the closing, just one of them goes through" {
 
     run = bo.send(Server.runs.one(id))
     expect (run.stage, run.count, run.spares) is (:closed, 11, 1) | (:open, 12, 0)
+  })
+}
+
+// ## Through the page
+
+test "the organizer picks the spares' sizes, closes, and gets the printer's count" with test_tabs {
+  play(() => {
+    ((olga, id), ann) = (started(), joined("ann"))
+    change_details(olga, id, Details { ..tee, payment_note: "Cash on Tuesday" })
+    order(ann, id, lines(s: 1, m: 5))
+    order(joined("bo"), id, lines(l: 4))
+    (desk, anns) = (olga.open_tab("/shirts/{id}"), ann.open_tab("/shirts/{id}"))
+    desk.click("Close the order…")
+    desk.click(css("dialog [aria-label='One fewer L']"))
+    expect desk.is_visible("1 spare wouldn't lower the bill.")
+      and desk.is_disabled("Close with 1 spare")
+    desk.click(css("dialog [aria-label='One more S']"))
+    expect desk.texts(css("dialog .bill dd")) == ["$160.00", "$32.00", "$25.00", "$217.00"]
+    desk.click("Close with 2 spares")
+
+    expect desk.texts(css("td:not(:nth-child(2))"))
+      == ["S", "1", "1", "2", "M", "5", "1", "6", "L", "4", "0", "4"]
+    desk.click("Copy for the printer")
+    expect desk.copied() == "Club tee (Navy)\nS: 2\nM: 6\nL: 4\nTotal: 12 shirts"
+
+    wait(3s)
+    expect anns.texts(css(".price-card dd, .distance"))
+      == ["$16.00", "10 shirts", "Adding 2 spares saved the club $8.00."]
+    expect anns.texts(css(".my-order dd")) == ["S, 5 × M", "$130.20"]
+    expect anns.is_visible("Cash on Tuesday") and not anns.is_visible("Save changes")
+  })
+}
+
+test "the organizer closes without the spares, edits a note, and reopens" with test_tabs {
+  play(() => {
+    (olga, id) = started()
+    order(olga, id, lines(m: 10))
+    desk = olga.open_tab("/shirts/{id}")
+    desk.click("Close the order…")
+    desk.click("Leave them out")
+    desk.click("Close without spares")
+    expect desk.texts(css(".bill dd")) == ["$200.00", "$25.00", "$225.00"]
+
+    desk.click("Edit")
+    expect desk.is_disabled("Starting price")
+    desk.type("How to pay (optional)", "Cash")
+    desk.click("Save")
+    expect desk.is_visible("Cash") and desk.texts(css(".my-order dd")) == ["10 × M", "$225.00"]
+    desk.click("Reopen")
+    desk.click("Reopen it")
+    expect desk.is_visible("Taking orders")
+  })
+}
+
+test "an order that comes in during the closing changes the spares, and asks again" with test_tabs {
+  play(() => {
+    ((olga, id), bo) = (started(), joined("bo"))
+    order(olga, id, lines(m: 10))
+    desk = olga.open_tab("/shirts/{id}")
+    desk.click("Close the order…")
+    order(bo, id, lines(s: 1))
+    wait(5s)
+    desk.click("Close with 1 spare")
+    expect desk.has_text(css("dialog"), "has changed")
+      and bo.send(Server.runs.one(id)).stage is :open
+    desk.click("Close with 1 spare")
+    expect bo.send(Server.runs.one(id)).spares == 1
   })
 }

@@ -1,11 +1,12 @@
 // The bill, line by line, and how it's split.
 import ../../share/prices { Count, Quote }
+import ../../src/runs { ShownRun }
 import ./words { money }
 
-pub view BillCard(quote: Quote, count: Count, spares: Count = 0) {
+pub view BillCard(run: ShownRun) {
   <div class="card stack">
     <h2>"The bill"</h2>
-    <Bill quote={quote} count={count} spares={spares}/>
+    <Bill quote={run.details.quote} count={run.count} spares={run.spares}/>
   </div>
 }
 

@@ -8,7 +8,8 @@ import ./layout { Field }
 import ./shirt { ShirtPicture }
 import ./sizes_field { SizesField }
 
-pub view DetailsFields(edit draft: Draft<Details>) {
+// The sizes and prices of a group order that `is_closed` can't change.
+pub view DetailsFields(edit draft: Draft<Details>, is_closed: Bool = false) {
   <div class="card with-preview">
     <div class="stack">
       <h2>"The shirt"</h2>
@@ -21,7 +22,7 @@ pub view DetailsFields(edit draft: Draft<Details>) {
         ></textarea>
       </label>
       <ColorField color={edit @draft.design.color}/>
-      <SizesField offered={edit @draft.sizes}/>
+      <fieldset disabled={is_closed}><SizesField offered={edit @draft.sizes}/></fieldset>
     </div>
     <ShirtPicture
       title={@draft.design.title.text()}
@@ -31,7 +32,12 @@ pub view DetailsFields(edit draft: Draft<Details>) {
   <div class="card with-preview">
     <div class="stack">
       <h2>"The printer's prices"</h2>
-      <QuoteFields quote={edit @draft.quote}/>
+      if is_closed {
+        <p class="alert">"To change the prices or sizes, reopen the order."</p>
+      }
+      <fieldset class="stack" disabled={is_closed}>
+        <QuoteFields quote={edit @draft.quote}/>
+      </fieldset>
     </div>
     if @draft.quote.value() is some(quote) {
       <BillChart quote={quote}/>

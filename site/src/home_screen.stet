@@ -40,8 +40,8 @@ view RunCard(run: ShownRun) {
       <p class="row">
         <StageBadge run={run}/><span class="muted count">"{words.shirts(run.count)} ordered"</span>
       </p>
-      <Ladder quote={run.details.quote} count={run.count}/>
-      <p class="distance">{words.distance_to_break(run.details.quote, run.count)}</p>
+      <Ladder quote={run.details.quote} count={run.count + run.spares}/>
+      <p class="distance">{words.progress(run)}</p>
       if run.my_order is some(order) {
         <p class="mine">
           <Icon name={icons.circle_check}/>

@@ -1,11 +1,13 @@
 // A member's own order.
 import calls
 import editing { Draft }
+import icons
 import widgets/dialog
 import widgets/toasts
 import ../../share/sizes { Lines }
 import ../../src/orders
 import ../../src/runs { MyOrder, ShownRun }
+import ./advice { Advice }
 import ./size_steppers { SizeSteppers }
 import ./words { money }
 
@@ -30,13 +32,21 @@ view Summary(run: ShownRun, order: MyOrder) {
 
   <dl class="figures">
     <div><dt>"You've ordered"</dt><dd>{words.size_list(run, order.shirts)}</dd></div>
-    <div><dt>"Your share so far"</dt><dd>{money(order.share, @quote)}</dd></div>
-    if order.best_share < order.share {
+    <div>
+      <dt>
+        if run.stage is :open { "Your share so far" } else { "Your share" }
+      </dt>
+      <dd>{money(order.share, @quote)}</dd>
+    </div>
+    if run.stage is :open and order.best_share < order.share {
       <div>
         <dt>"With the spares"</dt><dd class="success">{money(order.best_share, @quote)}</dd>
       </div>
     }
   </dl>
+  if run.stage is not :open {
+    <Advice icon={icons.wallet} title="Pay {run.organizer}">{run.details.payment_note}</Advice>
+  }
 }
 
 view OrderForm(run: ShownRun) {

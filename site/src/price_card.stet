@@ -1,7 +1,8 @@
 // The current price, how far off the next break is, and whether spares would help.
-import icons { Icon }
+import icons
 import ../../share/prices { Count, Price, Quote }
 import ../../src/runs { ShownRun }
+import ./advice { Advice }
 import ./words { money }
 
 pub view PriceCard(run: ShownRun) {
@@ -11,13 +12,13 @@ pub view PriceCard(run: ShownRun) {
     <dl class="figures">
       <div>
         <dt>"Price per shirt"</dt>
-        <dd class="price">{money(@quote.price_at(run.count).units, @quote)}</dd>
+        <dd class="price">{money(@quote.price_at(run.count + run.spares).units, @quote)}</dd>
       </div>
       <div><dt>"Ordered"</dt><dd class="count">{words.shirts(run.count)}</dd></div>
     </dl>
-    <p class="distance">{words.distance_to_break(@quote, run.count)}</p>
-    <Ladder quote={@quote} count={run.count}/>
-    if run.count > 0 { <SparesAdvice quote={@quote} count={run.count}/> }
+    <p class="distance">{words.progress(run)}</p>
+    <Ladder quote={@quote} count={run.count + run.spares}/>
+    if run.stage is :open and run.count > 0 { <SparesAdvice quote={@quote} count={run.count}/> }
   </div>
 }
 
@@ -62,23 +63,18 @@ pub view SparesAdvice(quote: Quote, count: Count) {
   live plain = quote.bill(count)
   live padded = quote.bill(count + @spares)
 
-  <div class="advice" class.saves={@spares > 0}>
-    if @spares > 0 {
-      <Icon name={icons.sparkles}/>
-      <div>
-        <strong>
-          "Adding {words.spares(@spares)} would save {money(@plain - @padded, quote)}"
-        </strong>
-        <p>
-          "The bill is {money(@padded, quote)} for {words.shirts(count + @spares)}, and {money(@plain, quote)} for {count}."
-        </p>
-      </div>
-    } else {
-      <Icon name={icons.scale}/>
-      <div>
-        <strong>"Spares wouldn't help"</strong>
-        <p>"No larger order has a lower bill than this one."</p>
-      </div>
-    }
-  </div>
+  if @spares > 0 {
+    <Advice
+      icon={icons.sparkles}
+      title="Adding {words.spares(@spares)} would save {money(@plain - @padded, quote)}"
+      stands_out={true}
+    >
+      "The bill is {money(@padded, quote)} for {words.shirts(count + @spares)}, "
+      "and {money(@plain, quote)} for {count}."
+    </Advice>
+  } else {
+    <Advice icon={icons.scale} title="Spares wouldn't help">
+      "No larger order has a lower bill than this one."
+    </Advice>
+  }
 }

@@ -1,5 +1,4 @@
 // One group order. Members get its overview, and its organizer gets two more tabs.
-import icons { Icon }
 import widgets/tabs
 import ../../src/roster
 import ../../src/runs { ShownRun }
@@ -8,6 +7,7 @@ import ./bill_chart { BillChart }
 import ./buyers_table { BuyersTable }
 import ./layout { Shell }
 import ./my_order { MyOrderCard }
+import ./organizer_buttons { OrganizerButtons }
 import ./price_card { PriceCard }
 import ./shirt { ShirtPicture }
 import ./size_counts { SizeCounts }
@@ -29,7 +29,7 @@ view RunScreen(id: Text, edit tab: Tab = :overview) at "/shirts/{id}" in Shell {
       <p class="row"><StageBadge run={@run}/><span>"Organized by {@run.organizer}"</span></p>
     </hgroup>
     if @run.is_mine {
-      <a class="button" href="/shirts/{id}/edit"><Icon name={icons.pencil}/>"Edit"</a>
+      <OrganizerButtons run={@run} on.closed={@tab = :sizes}/>
     }
   </header>
   if @run.is_mine {
@@ -72,14 +72,16 @@ view Overview(run: ShownRun) {
         <BillChart
           quote={run.details.quote}
           count={run.count}
-          spares={run.details.quote.best_spares(run.count)}
+          spares={
+            if run.stage is :open { run.details.quote.best_spares(run.count) } else { run.spares }
+          }
         />
       </div>
     </div>
     <div class="stack">
       <PriceCard run={run}/>
       <MyOrderCard run={run}/>
-      <BillCard quote={run.details.quote} count={run.count}/>
+      <BillCard run={run}/>
     </div>
   </div>
 }

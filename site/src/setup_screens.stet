@@ -3,6 +3,7 @@ import editing { Draft }
 import router
 import widgets/dialog
 import ../../share/details { Details }
+import ../../src/runs
 import ../../src/setup
 import ./details_fields { DetailsFields }
 import ./layout { Shell }
@@ -37,6 +38,7 @@ view StartScreen() at "/new" in Shell {
 
 view EditScreen(id: Text) at "/shirts/{id}/edit" in Shell {
   live saved = await Server.setup.to_edit(id)
+  live run = await Server.runs.one(id)
   var draft = Draft.of(@saved)
 
   action delete() {
@@ -59,7 +61,7 @@ view EditScreen(id: Text) at "/shirts/{id}/edit" in Shell {
       router.push("/shirts/{id}")
     }
   >
-    <DetailsFields draft={edit @draft}/>
+    <DetailsFields draft={edit @draft} is_closed={@run.stage is not :open}/>
     <footer>
       <button class="primary">"Save"</button>
       <button type="button" on.click={router.push("/shirts/{id}")}>"Cancel"</button>

@@ -12,6 +12,8 @@ pub view SizeCounts(run: ShownRun, counts: List<SizeCount>) {
     column("size", "Size", sortable: false),
     column("bar", "Popularity", has_data: false),
     column("ordered", "Ordered", sortable: false),
+    column("spares", "Spares", sortable: false, hidden: run.spares == 0),
+    column("to_print", "To print", hidden: run.spares == 0, numeric: true, has_data: false),
   ]
   live table = data_table.table(counts, row => row.size, @columns, is_paged: false)
   live most = max(1, counts.map(row => row.ordered).max() else 0)
@@ -32,6 +34,7 @@ pub view SizeCounts(run: ShownRun, counts: List<SizeCount>) {
         view cell(row, field) {
           match field {
             "bar" => <div class="bar"><div style.width="{row.ordered * 100 / @most}%"></div></div>
+            "to_print" => <strong>"{to_print(row)}"</strong>
             else => "{@table.cell_text(row, field)}"
           }
         }
@@ -43,16 +46,18 @@ pub view SizeCounts(run: ShownRun, counts: List<SizeCount>) {
         <button class="ghost" on.click={Window.print()}><Icon name={icons.printer}/>"Print"</button>
       </div>
     </div>
-    <BillCard quote={run.details.quote} count={run.count}/>
+    <BillCard run={run}/>
   </div>
 }
+
+fn to_print(row: SizeCount) -> Int { row.ordered + row.spares }
 
 fn for_printer(run: ShownRun, counts: [SizeCount]) -> Text {
   design = run.details.design
   var text = "{design.title} ({design.color.label})\n"
   for row in counts {
-    if row.ordered > 0 { text.add("{row.size}: {row.ordered}\n") }
+    if to_print(row) > 0 { text.add("{row.size}: {to_print(row)}\n") }
   }
 
-  text + "Total: {words.shirts(counts.sum(row => row.ordered))}"
+  text + "Total: {words.shirts(counts.sum(to_print))}"
 }

@@ -1,6 +1,6 @@
 // Phrases that several screens use.
 import locale
-import ../../share/prices { Count, Quote }
+import ../../share/prices { Quote }
 import ../../share/sizes
 import ../../src/runs { ShownRun, ShownShirt }
 
@@ -19,7 +19,15 @@ pub fn size_list(run: ShownRun, chosen: [ShownShirt]) -> Text {
     .join(", ")
 }
 
-pub fn distance_to_break(quote: Quote, count: Count) -> Text {
+// How far off the next break is, or how things ended.
+pub fn progress(run: ShownRun) -> Text {
+  (quote, count) = (run.details.quote, run.count)
+  if run.spares > 0 {
+    saving = quote.bill(count) - quote.bill(count + run.spares)
+    return "Adding {spares(run.spares)} saved the club {money(saving, quote)}."
+  }
+
+  if run.stage is not :open { return "The order has closed, so this price is final." }
   next = quote.next_break(count) else return "That's the printer's lowest price."
   "{next.quantity - count} more and every shirt drops to {money(next.price.units, quote)}."
 }
