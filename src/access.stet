@@ -4,7 +4,6 @@
 import calls
 import server/backend { User }
 import server/private_rows
-import ../share/sizes { SizeName }
 import ./roles { Role }
 import ./state { Run, Shirt, State }
 
@@ -81,10 +80,8 @@ pub fn shirts(db: State, user: User, run_id: Str, buyer_id: Str) -> List<Shirt> 
   stored.read(private_rows.read_as(buyer_id)) else panic("shirts are their buyer's")
 }
 
-// The size of each shirt that's been ordered, for the organizer.
-pub fn ordered_sizes(db: State, user: User, run_id: Str) -> List<SizeName> {
+// Every shirt that's been ordered, for the organizer.
+pub fn all_shirts(db: State, user: User, run_id: Str) -> List<Shirt> {
   _ = run_to_manage(db, user, run_id)
-  db.orders_in(run_id)
-    .flat_map(order => shirts(db, user, run_id, order.buyer_id))
-    .map(shirt => shirt.size)
+  db.orders_in(run_id).flat_map(order => shirts(db, user, run_id, order.buyer_id))
 }

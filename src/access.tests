@@ -8,6 +8,7 @@ import ./club { change_details, close_run, seen_standing, lines, order, placing,
 import ./main { play }
 import ./people { invited }
 import ./closing
+import ./handout { OrderRef, ShirtRef }
 import ./orders
 import ./roster
 import ./setup
@@ -60,6 +61,7 @@ test "only its organizer can tell which sizes a member has ordered" with scenari
 const only_for_organizers: List<Text> = [
   "/_calls/people/*", "/_calls/setup/start", "/_calls/setup/to_edit", "/_calls/setup/update",
   "/_calls/setup/delete", "/_calls/roster/*", "/_calls/orders/remove", "/_calls/closing/*",
+  "/_calls/handout/*",
 ]
 
 // List what a lower role may use after `except`, so that a route that's added later is refused too.
@@ -95,4 +97,9 @@ fn go_through_each_stage(organizer: TestClient, member: TestClient) {
   order(member, id, lines(m: 11))
   close_run(organizer, id, lines(l: 1))
   organizer.send(Server.closing.reopen(id, seen_standing(organizer, id)))
+  close_run(organizer, id, lines(l: 1))
+  organizer.send(Server.handout.announce_arrival(id, "At the clubhouse"))
+  theirs = OrderRef { run_id: id, buyer_id: buyer.id, reopenings: 1 }
+  organizer.send(Server.handout.set_paid(theirs, true))
+  organizer.send(Server.handout.set_collected(ShirtRef { order: theirs, position: 0 }, true))
 }

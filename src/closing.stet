@@ -42,5 +42,16 @@ export mutation close(
 export mutation reopen(user: User, edit db: State, id: Text, seen: Seen<Standing>) {
   run = access.closed_run_to_manage(db, user, id)
   seen.check_unchanged(standing(run))
-  db.runs.put(id, Run { ..run, stage: :open, spares: [], reopenings: run.reopenings + 1 })
+  if db.orders_in(id).any(order => order.is_paid)
+      or access.all_shirts(db, user, id).any(shirt => shirt.is_collected) {
+    fail calls.invalid("Someone has already paid or collected. Untick them before you reopen it.")
+  }
+
+  db.runs.put(id, Run {
+    ..run,
+    stage: :open,
+    spares: [],
+    pickup_note: "",
+    reopenings: run.reopenings + 1,
+  })
 }

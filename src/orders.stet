@@ -80,6 +80,7 @@ fn save(edit db: State, run_id: Str, buyer_id: Str, take shirts: List<Shirt>) {
 
 fn discard(edit db: State, run_id: Str, buyer_id: Str) {
   order = db.orders.get((run_id, buyer_id)) else return
+  if order.is_paid { panic("nobody pays while a group order is open") }
   add_to_count(edit db, order.run_id, -order.count)
   db.orders.remove((run_id, buyer_id))
   db.shirts.remove((run_id, buyer_id))

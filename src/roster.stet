@@ -11,7 +11,7 @@ import ./state { State }
 pub data Roster { buyers: List<Buyer>, by_size: List<SizeCount> }
 
 // `share` is in cents.
-pub data Buyer { key id: Text, name: Text, shirts: List<ShownShirt>, share: Int }
+pub data Buyer { key id: Text, name: Text, shirts: List<ShownShirt>, share: Int, is_paid: Bool }
 pub Buyer is fields.Fields
 
 pub data SizeCount { key size: SizeName, ordered: Int, spares: Int }
@@ -28,6 +28,7 @@ export query get(user: User, db: State, id: Text) -> Roster {
       name: account.name_of(db, order.buyer_id),
       shirts: runs.shown_shirts(access.shirts(db, user, id, order.buyer_id)),
       share: owed[at],
+      is_paid: order.is_paid,
     })
   }
 

@@ -4,6 +4,7 @@ import server/http
 import ./account
 import ./account_mail
 import ./closing
+import ./handout
 import ./orders
 import ./people
 import ./reset
@@ -23,6 +24,7 @@ pub fn config() -> http.Config {
 pub fn add(edit router: backend.Router) {
   account.add_routes(edit router)
   closing.add_routes(edit router)
+  handout.add_routes(edit router)
   orders.add_routes(edit router)
   people.add_routes(edit router)
   reset.add_routes(edit router)

@@ -75,10 +75,13 @@ pub fn closed_is_settled(before: State, after: State) -> Bool {
 
 // ## Orders
 
+// The organizer can remove an order or tick off its shirts, but can't choose its sizes.
 pub fn only_own_orders(before: State, after: State, tx: Tx) -> Bool {
-  after.shirts.all_changes(before.shirts, (key, _, new_shirts) => {
+  after.shirts.all_changes(before.shirts, (key, old_shirts, new_shirts) => {
     (run_id, buyer_id) = key
-    buyer_id == tx.user_id or (new_shirts is none and organizes(before, tx, run_id))
+    buyer_id == tx.user_id
+      or (organizes(before, tx, run_id)
+        and (new_shirts is none or sizes_in(new_shirts) == sizes_in(old_shirts)))
   })
 }
 
@@ -124,4 +127,41 @@ fn order_matches_shirts(db: State, key: (Text, Text)) -> Bool {
   key == (order.run_id, order.buyer_id)
     and shirts.owner == order.buyer_id
     and inside(shirts).size == order.count
+}
+
+// ## Ticking off
+
+fn may_tick(db: State, tx: Tx, run_id: Str) -> Bool {
+  organizes(db, tx, run_id) and not is_open(db, run_id)
+}
+
+// The positions of the shirts that have been collected.
+fn collected(stored: Private<List<Shirt>>?) -> List<Int> {
+  var positions = List<Int>()
+  for position, shirt in inside(stored) {
+    if shirt.is_collected { positions.push(position) }
+  }
+
+  positions
+}
+
+pub fn organizer_ticks_payments(before: State, after: State, tx: Tx) -> Bool {
+  after.orders.all_changes(before.orders, (key, old_order, new_order) => {
+    (old_order?.is_paid else false) == (new_order?.is_paid else false) or may_tick(after, tx, key.0)
+  })
+}
+
+pub fn organizer_ticks_shirts(before: State, after: State, tx: Tx) -> Bool {
+  after.shirts.all_changes(before.shirts, (key, old_shirts, new_shirts) => {
+    collected(old_shirts) == collected(new_shirts) or may_tick(after, tx, key.0)
+  })
+}
+
+pub fn reopened_without_ticks(before: State, after: State) -> Bool {
+  after.runs.all_changes(before.runs, (id, _, _) => {
+    if is_open(before, id) or not is_open(after, id) { return true }
+    after.orders_in(id).all(
+      order => not order.is_paid and collected(after.shirts.get((id, order.buyer_id))).is_empty()
+    )
+  })
 }

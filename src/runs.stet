@@ -19,18 +19,19 @@ pub data ShownRun {
   stage: Stage,
   spares: Count,  // How many were bought. Their sizes would hint at other people's.
   reopenings: Int,
+  pickup_note: Text,
   is_taking_orders: Bool,
   my_order: MyOrder?,
 }
 
 // The shares are in cents. `best_share` is what it would be with the suggested spares.
-pub data MyOrder { shirts: List<ShownShirt>, share: Int, best_share: Int }
+pub data MyOrder { shirts: List<ShownShirt>, share: Int, best_share: Int, is_paid: Bool }
 
-pub data ShownShirt { size: SizeName }
+pub data ShownShirt { size: SizeName, is_collected: Bool }
 pub ShownShirt is fields.Fields
 
 pub fn shown_shirts(shirts: [Shirt]) -> List<ShownShirt> {
-  shirts.map(shirt => ShownShirt { size: shirt.size })
+  shirts.map(shirt => ShownShirt { size: shirt.size, is_collected: shirt.is_collected })
 }
 
 export query list(user: User, now: Now, db: State) -> List<ShownRun> {
@@ -51,6 +52,7 @@ fn shown(db: State, user: User, now: Moment, id: Str, run: Run) -> ShownRun {
     stage: run.stage,
     spares: run.spares.size,
     reopenings: run.reopenings,
+    pickup_note: run.pickup_note,
     is_taking_orders: access.order_refusal(run, now) is none,
     my_order: my_order(run, db.orders_in(id), user.id, access.shirts(db, user, id, user.id)),
   }
@@ -64,5 +66,6 @@ fn my_order(run: Run, orders: [Order], buyer_id: Str, shirts: [Shirt]) -> MyOrde
     shirts: shown_shirts(shirts),
     share: shares.split(run.bill(), counts)[at],
     best_share: shares.split(quote.bill(run.count + quote.best_spares(run.count)), counts)[at],
+    is_paid: orders[at].is_paid,
   }
 }

@@ -34,9 +34,12 @@ export mutation update(
     fail calls.invalid("This group order has closed. Reopen it to change its prices or sizes.")
   }
 
-  for size in access.ordered_sizes(db, user, id) {
-    if not wanted.sizes.has(size) {
-      fail calls.invalid("Someone has ordered {size}, so that size has to stay.", field: "sizes")
+  for shirt in access.all_shirts(db, user, id) {
+    if not wanted.sizes.has(shirt.size) {
+      fail calls.invalid(
+        "Someone has ordered {shirt.size}, so that size has to stay.",
+        field: "sizes",
+      )
     }
   }
 

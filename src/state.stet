@@ -4,7 +4,7 @@ import server/members
 import server/private_rows { Private }
 import server/saved_state
 import server/store
-import ../share/details { Details }
+import ../share/details { Details, Note }
 import ../share/prices { Count, max_count }
 import ../share/sizes { SizeName }
 import ./roles { Role }
@@ -14,7 +14,7 @@ import ./rules
 pub type UserName = Text
   where not it.is_blank() and it.char_count() <= 100, "Enter a name of up to 100 characters."
 
-pub type Stage = open | closed
+pub type Stage = open | closed | arrived
 
 // A group order. The code calls it a run, as a printer would, to tell it from one person's order.
 pub data Run {
@@ -24,15 +24,16 @@ pub data Run {
   stage: Stage = :open,
   spares: List<SizeName> = [],  // These are chosen at the closing.
   reopenings: Int = 0,
+  pickup_note: Note = "",
 } where count + spares.size <= max_count and (stage is not :open or spares.is_empty())
 
 pub fn Run.bill(self) -> Size { @details.quote.bill(@count + @spares.size) }
 
 // One person's order. Its sizes are in a table of their own, so that working out everyone's shares
 // never reads them.
-pub data Order { run_id: Text, buyer_id: Text, count: Count } where count > 0
+pub data Order { run_id: Text, buyer_id: Text, count: Count, is_paid: Bool = false } where count > 0
 
-pub data Shirt { size: SizeName }
+pub data Shirt { size: SizeName, is_collected: Bool = false }
 
 pub type State {
   // By user id. Show these to others, and not email addresses.
@@ -102,6 +103,21 @@ pub State is saved_state.Stored {
       rules.closed_is_settled(before, after),
     )
     proved require kept_closed
+
+    kept_payments = tx.keeps_rule(
+      "only its organizer ticks off payments, after the closing",
+      rules.organizer_ticks_payments(before, after, tx),
+    )
+    proved require kept_payments
+
+    tx.guard_rule(
+      "only its organizer ticks off shirts, after the closing",
+      rules.organizer_ticks_shirts(before, after, tx),
+    )
+    tx.guard_rule(
+      "a group order isn't reopened while anything is ticked off",
+      rules.reopened_without_ticks(before, after),
+    )
 
     tx.guard_rule(
       "every shirt is in a size that's offered",

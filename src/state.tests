@@ -40,7 +40,10 @@ table role_of(user_id: Str) -> Role {
 
 // Returns the name of the rule that this edit breaks, or "" if it breaks none.
 fn broken_by(user_id: Str, make_edit: fn(edit State)) -> Text {
-  before = sample_state()
+  broken_from(sample_state(), user_id, make_edit)
+}
+
+fn broken_from(before: State, user_id: Str, make_edit: fn(edit State)) -> Text {
   var after = copy before, tx = saved_state.fake_tx(user_id, now, role_of(user_id).rank())
   make_edit(edit after)
   saved_state.run_rules(before, after, edit tx)
@@ -128,4 +131,27 @@ test "spares are bought only if they make the bill strictly lower" {
   }))
 
   expect if price < 10 { broken == "" } else { broken.contains("strictly lower") }
+}
+
+type Tick = payment | shirt
+
+fn tick_off(edit db: State, run_id: Str, tick: Tick) {
+  match tick {
+    :payment => _ = db.orders.update((run_id, "ann"), order => { order.is_paid = true })
+    :shirt =>
+      db.shirts.put((run_id, "ann"), Private("ann", [Shirt { size: "M", is_collected: true }]))
+  }
+}
+
+test "only its organizer ticks things off, after the closing" (tick: Tick) {
+  expect broken_by("olga", db => tick_off(edit db, "vest", tick)) == ""
+  expect broken_by("olga", db => tick_off(edit db, "tee", tick)).contains("ticks off")
+  expect broken_by("ann", db => tick_off(edit db, "vest", tick)).contains("ticks off")
+}
+
+test "a group order isn't reopened while anything is ticked off" (tick: Tick) {
+  var ticked = sample_state()
+  tick_off(edit ticked, "vest", tick)
+  expect broken_from(ticked, "olga", db => edit_run(edit db, "vest", run => { run.stage = :open }))
+    .contains("reopened")
 }
