@@ -1,5 +1,6 @@
 import tasks
-import server/scenarios { TestClient }
+import test_tabs { css }
+import server/scenarios { TestClient, wait }
 import ./account { joined, signed_in }
 import ./closing
 import ./club { close_run, lines, order, seen_standing, started }
@@ -73,5 +74,47 @@ test "a tick stops a reopening, and a reopening stops a tick that was meant for 
     expect olga.send(Server.handout.announce_arrival(id, "")) fails e and e.kind is :invalid
     close_run(olga, id, lines())
     expect olga.send(tick) fails e and e.message.contains("may have changed")
+  })
+}
+
+// ## Through the page
+
+test "the organizer hands out shirts, and a member's page follows" with test_tabs {
+  play(() => {
+    (olga, ann, anns) = closed()
+    desk = olga.open_tab("/shirts/{anns.run_id}?tab=orders")
+    phone = ann.open_tab("/shirts/{anns.run_id}")
+    expect phone.texts(css(".badge, .advice strong"))
+      == ["At the printer", "Please pay olga $56.67"]
+
+    desk.click("The shirts are here…")
+    desk.type("Where and when to collect them", "At the clubhouse")
+    desk.click("Tell everyone who ordered")
+    desk.click("ann has collected shirt 2, L")
+    desk.click("ann has paid")
+    wait(3s)
+    expect desk.texts(css(".stats dd")) == ["1 of 3", "$56.67", "$28.33"]
+    expect phone.texts(css(".badge, .advice strong"))
+      == ["Shirts are here", "You've paid", "Ready to collect: S"]
+    expect phone.is_visible("At the clubhouse")
+
+    desk.click("Hide those who are done")
+    expect desk.texts(css("td:first-child")) == ["ann", "bo"]
+    desk.click("ann has collected shirt 1, S")
+    wait(3s)
+    expect desk.texts(css("td:first-child")) == ["bo"]
+    expect phone.is_visible("You've collected your order")
+  })
+}
+
+test "a tick goes back if it can't be saved" with test_tabs {
+  play(() => {
+    (olga, _, anns) = closed()
+    desk = olga.open_tab("/shirts/{anns.run_id}?tab=orders")
+    desk.set_network(:offline)
+    desk.click("bo has collected shirt 1, M")
+    expect desk.is_checked("bo has collected shirt 1, M")
+    wait(1m)
+    expect not desk.is_checked("bo has collected shirt 1, M")
   })
 }

@@ -80,8 +80,12 @@ fn save(edit db: State, run_id: Str, buyer_id: Str, take shirts: List<Shirt>) {
 
 fn discard(edit db: State, run_id: Str, buyer_id: Str) {
   order = db.orders.get((run_id, buyer_id)) else return
+
+  // The rules see to both of these, but their proofs start from any rows at all.
+  if order.run_id != run_id { panic("an order is saved under its own run") }
   if order.is_paid { panic("nobody pays while a group order is open") }
-  add_to_count(edit db, order.run_id, -order.count)
+
+  add_to_count(edit db, run_id, -order.count)
   db.orders.remove((run_id, buyer_id))
   db.shirts.remove((run_id, buyer_id))
 }

@@ -1,34 +1,75 @@
 // The organizer's list of who has ordered what.
 import calls
 import icons { Icon }
-import extra/data_table { column }
+import extra/data_table { Column, column }
 import widgets/dialog
 import ../../src/orders
 import ../../src/roster { Buyer }
 import ../../src/runs { ShownRun }
+import ./ticks { CollectedBoxes, PaidBox }
 import ./words { money }
 
-pub view BuyersTable(run: ShownRun, buyers: List<Buyer>) {
-  live columns = [
-    column("name", "Name"),
-    column("sizes", "Shirts", cell_class: "wrap", has_data: false),
-    column("share", "Share", searchable: false),
-    data_table.actions_column("Remove"),
-  ]
-  live table = data_table.table(buyers, buyer => buyer.id, @columns, default_sort: "name")
+fn columns(run: ShownRun) -> List<Column> {
+  (name, share) = (column("name", "Name"), column("share", "Share", searchable: false))
+  if run.stage is :open {
+    shirts = column("sizes", "Shirts", cell_class: "wrap", has_data: false)
+    [name, shirts, share, data_table.actions_column("Remove")]
+  } else {
+    shirts = column("collected", "Collected", cell_class: "wrap", has_data: false)
+    [name, shirts, share, column("is_paid", "Payment", searchable: false)]
+  }
+}
 
-  <div class="row"><data_table.Search table={@table} label="Find a name"/></div>
-  <data_table.Table table={@table} label="Everyone's orders" empty="Nobody has ordered yet.">
+fn is_settled(buyer: Buyer) -> Bool {
+  buyer.is_paid and buyer.shirts.all(shirt => shirt.is_collected)
+}
+
+pub view BuyersTable(run: ShownRun, buyers: List<Buyer>) {
+  var hides_settled = false
+  live shown = buyers.filter(buyer => not (@hides_settled and is_settled(buyer)))
+  live table =
+    data_table.table(@shown, buyer => buyer.id, columns(run), default_sort: "name", is_paged: false)
+
+  if run.stage is not :open { <Progress run={run} buyers={buyers}/> }
+  <div class="row screen-only">
+    <data_table.Search table={@table} label="Find a name"/>
+    if run.stage is not :open {
+      <label class="end">
+        <input type="checkbox" role="switch" checked={edit @hides_settled}/>
+        "Hide those who are done"
+      </label>
+    }
+  </div>
+  <data_table.Table
+    table={@table}
+    label="Everyone's orders"
+    empty={
+      if buyers.is_empty() { "Nobody has ordered yet." } else { "Everyone has paid and collected." }
+    }
+  >
     view cell(buyer, field) {
       match field {
         "name" => "{buyer.name}"
         "sizes" => "{words.size_list(run, buyer.shirts)}"
+        "collected" => <CollectedBoxes run={run} buyer={buyer}/>
         "share" => "{money(buyer.share, run.details.quote)}"
+        "is_paid" => <PaidBox run={run} buyer={buyer}/>
         else => <RemoveButton run_id={run.id} buyer={buyer}/>
       }
     }
   </data_table.Table>
-  <data_table.Footer table={@table}/>
+}
+
+view Progress(run: ShownRun, buyers: List<Buyer>) {
+  live collected = buyers.sum(buyer => buyer.shirts.count(shirt => shirt.is_collected))
+  live paid = buyers.filter(buyer => buyer.is_paid).sum(buyer => buyer.share)
+  live owed = buyers.filter(buyer => not buyer.is_paid).sum(buyer => buyer.share)
+
+  <dl class="stats">
+    <div><dt>"Shirts collected"</dt><dd>"{@collected} of {run.count}"</dd></div>
+    <div><dt>"Paid so far"</dt><dd>{money(@paid, run.details.quote)}</dd></div>
+    <div><dt>"Still owed"</dt><dd>{money(@owed, run.details.quote)}</dd></div>
+  </dl>
 }
 
 view RemoveButton(run_id: Text, buyer: Buyer) {

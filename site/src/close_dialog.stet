@@ -19,6 +19,8 @@ pub view CloseDialog(run: ShownRun, ordered: Lines, on.cancel, on.done) {
   live quote = run.details.quote
   live suggested = @quote.best_spares(run.count)
   live decision = calls.deciding_on(standing(run))
+
+  // allow(unchecked-edit): This starts from a suggestion, and `decision` guards against changes.
   var draft = Draft.of(sizes.spread(@suggested, ordered))
   live chosen = Count.of(size_steppers.total(@draft)) else prices.max_count
   live is_allowed = @chosen == 0 or @quote.is_lowered_by(run.count, @chosen)

@@ -44,8 +44,39 @@ view Summary(run: ShownRun, order: MyOrder) {
       </div>
     }
   </dl>
-  if run.stage is not :open {
-    <Advice icon={icons.wallet} title="Pay {run.organizer}">{run.details.payment_note}</Advice>
+  if run.stage is not :open { <Payment run={run} order={order}/> }
+  if run.stage is :arrived or order.shirts.any(shirt => shirt.is_collected) {
+    <Pickup run={run} order={order}/>
+  }
+}
+
+view Payment(run: ShownRun, order: MyOrder) {
+  if order.is_paid {
+    <Advice icon={icons.circle_check} title="You've paid">"Thank you."</Advice>
+  } else {
+    <Advice
+      icon={icons.wallet}
+      title="Please pay {run.organizer} {money(order.share, run.details.quote)}"
+      stands_out={true}
+    >
+      {run.details.payment_note}
+    </Advice>
+  }
+}
+
+view Pickup(run: ShownRun, order: MyOrder) {
+  live waiting = order.shirts.filter(shirt => not shirt.is_collected)
+
+  if @waiting.is_empty() {
+    <Advice icon={icons.circle_check} title="You've collected your order">"Wear it well."</Advice>
+  } else {
+    <Advice
+      icon={icons.package_open}
+      title="Ready to collect: {words.size_list(run, @waiting)}"
+      stands_out={true}
+    >
+      {run.pickup_note}
+    </Advice>
   }
 }
 

@@ -4,6 +4,7 @@ import icons { Icon }
 import widgets/dialog
 import ../../share/sizes { Line }
 import ../../src/closing
+import ../../src/handout
 import ../../src/roster
 import ../../src/runs { ShownRun }
 import ./close_dialog { CloseDialog, standing }
@@ -20,6 +21,7 @@ pub view OrganizerButtons(run: ShownRun, on.closed) {
       </button>
     } else {
       <ReopenButton run={run}/>
+      <ArrivalButton run={run}/>
     }
   </div>
   if @is_closing and @loaded is some(everyone) {
@@ -48,4 +50,37 @@ view ReopenButton(run: ShownRun) {
   }
 
   <button on.click={reopen()}><Icon name={icons.lock_open}/>"Reopen"</button>
+}
+
+view ArrivalButton(run: ShownRun) {
+  var is_open = false
+
+  <button class.primary={run.stage is :closed} on.click={@is_open = true}>
+    <Icon name={icons.package_open}/>
+    if run.stage is :closed { "The shirts are here…" } else { "Change the pickup…" }
+  </button>
+  if @is_open {
+    <dialog.Dialog aria-label="Pickup" on.close={@is_open = false}>
+      <form
+        on.submit={
+          await Server.handout.announce_arrival(run.id, form)
+          @is_open = false
+        }
+      >
+        <h2>"The shirts are here"</h2>
+        <label>
+          "Where and when to collect them"
+          <textarea
+            name="pickup_note"
+            value={run.pickup_note}
+            placeholder="At the clubhouse, on Tuesdays from 6"
+          ></textarea>
+        </label>
+        <footer>
+          <button type="button" on.click={@is_open = false}>"Cancel"</button>
+          <button class="primary">"Tell everyone who ordered"</button>
+        </footer>
+      </form>
+    </dialog.Dialog>
+  }
 }

@@ -3,7 +3,9 @@ import locale
 import ../../src/runs { ShownRun }
 
 pub view StageBadge(run: ShownRun) {
-  if run.stage is :closed {
+  if run.stage is :arrived {
+    <span class="badge success">"Shirts are here"</span>
+  } else if run.stage is :closed {
     <span class="badge">"At the printer"</span>
   } else if not run.is_taking_orders {
     <span class="badge warning">"Deadline passed"</span>
