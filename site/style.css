@@ -6,6 +6,8 @@
 :root { --radius: 10px }
 
 .sign-in { width: 100%; max-width: 24rem; margin-inline: auto }
+.sign-in .shirt { width: 10rem; margin-inline: auto }
+.sign-in hgroup { text-align: center }
 .signed-out { visibility: hidden }
 .sign-in-again { width: 26rem; border: 0; background: none; box-shadow: none }
 .sign-in-again[open] { display: grid; gap: 1rem }
@@ -32,13 +34,18 @@ form.setup { max-width: none }
 
 /* The list of group orders */
 .run-cards { display: grid; grid-template-columns: repeat(auto-fill, minmax(min(100%, 28rem), 1fr)); gap: 1rem; padding: 0; list-style: none }
-.run-card { position: relative; display: grid; grid-template-columns: 32% minmax(0, 1fr); gap: 1.25rem; align-items: start }
+.run-card { position: relative; display: grid; grid-template: auto 1fr / 30% minmax(0, 1fr); gap: .8rem 1.25rem; align-items: start }
+.run-card > :first-child { grid-row: span 2 }
 .run-card:hover { border-color: var(--primary) }
 .run-card .stack { --gap: .6rem }
 .run-card h3 { font-size: 1.15rem }
 .run-card h3 a { color: inherit; text-decoration: none }
 .run-card h3 a::after { content: ""; position: absolute; inset: 0 }
-.run-card .mine { display: flex; gap: .4rem; align-items: center; font-weight: 600 }
+
+@media (max-width: 36rem) {
+  .run-card > :first-child { grid-row: auto }
+  .run-card > :last-child { grid-column: 1 / -1 }
+}
 
 /* One group order */
 h1, h3, .note { overflow-wrap: anywhere }
@@ -70,14 +77,20 @@ h1, h3, .note { overflow-wrap: anywhere }
 .advice.stands-out { background: color-mix(in oklab, #f2b632 24%, var(--card)) }
 
 @media (max-width: 52rem) {
-  .overview { grid-template-columns: minmax(0, 1fr) }
+  .overview { grid-template-columns: minmax(0, 1fr); gap: 1rem }
+  .overview > .stack { display: contents }
+  .overview .shirt { width: min(100%, 17rem); margin-inline: auto }
+  .overview .graph { order: 1 }
 }
 
 /* The organizer's tabs */
+.toolbar { justify-content: space-between; row-gap: .75rem }
 .size-counts { display: grid; grid-template-columns: minmax(0, 2fr) minmax(0, 1fr); gap: 1.5rem; align-items: start }
 
 @media (max-width: 52rem) {
   .size-counts { grid-template-columns: minmax(0, 1fr) }
+  .stats { grid-template-columns: repeat(3, auto); gap: 1rem }
+  .stats dd { font-size: 1.3rem }
 }
 
 @media print {

@@ -104,6 +104,10 @@ test "the organizer hands out shirts, and a member's page follows" with test_tab
     wait(3s)
     expect desk.texts(css("td:first-child")) == ["bo"]
     expect phone.is_visible("You've collected your order")
+    phone.click("Group orders")
+    expect phone.texts(css(".mine > *")) == ["Yours: S, L for $56.67"]
+    expect signed_in("bo").open_tab("/").texts(css("h2, .mine > *"))
+      == ["Closed", "Yours: M for $28.33", "To pay", "To collect"]
   })
 }
 

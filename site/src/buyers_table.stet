@@ -31,10 +31,10 @@ pub view BuyersTable(run: ShownRun, buyers: List<Buyer>) {
     data_table.table(@shown, buyer => buyer.id, columns(run), default_sort: "name", is_paged: false)
 
   if run.stage is not :open { <Progress run={run} buyers={buyers}/> }
-  <div class="row screen-only">
+  <div class="row toolbar screen-only">
     <data_table.Search table={@table} label="Find a name"/>
     if run.stage is not :open {
-      <label class="end">
+      <label>
         <input type="checkbox" role="switch" checked={edit @hides_settled}/>
         "Hide those who are done"
       </label>

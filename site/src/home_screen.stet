@@ -1,6 +1,6 @@
 // The first screen, which has a card for each group order.
 import icons { Icon }
-import ../../src/runs { ShownRun }
+import ../../src/runs { MyOrder, ShownRun }
 import ../../src/setup
 import ./layout { Shell }
 import ./price_card { Ladder }
@@ -11,6 +11,8 @@ import ./words
 view HomeScreen() at "/" in Shell {
   live all_runs = await Server.runs.list()
   live may_start = await Server.setup.may_start()
+  live open_runs = @all_runs.filter(run => run.stage is :open)
+  live closed_runs = @all_runs.filter(run => run.stage is not :open)
 
   <header>
     <hgroup>
@@ -27,8 +29,16 @@ view HomeScreen() at "/" in Shell {
       <p>"When an organizer starts a group order, it will be here."</p>
     </div>
   }
+  if not @open_runs.is_empty() { <RunCards shown={@open_runs}/> }
+  if not @closed_runs.is_empty() {
+    <h2>"Closed"</h2>
+    <RunCards shown={@closed_runs}/>
+  }
+}
+
+view RunCards(shown: [ShownRun]) {
   <ul class="run-cards">
-    for run in @all_runs { <RunCard run={run}/> }
+    for run in shown { <RunCard run={run}/> }
   </ul>
 }
 
@@ -38,16 +48,26 @@ view RunCard(run: ShownRun) {
     <div class="stack">
       <h3><a href="/shirts/{run.id}">{run.details.design.title}</a></h3>
       <p class="row">
-        <StageBadge run={run}/><span class="muted count">"{words.shirts(run.count)} ordered"</span>
+        <StageBadge run={run}/>
+        <span class="muted count">"{words.shirts(run.count)} ordered"</span>
       </p>
-      <Ladder quote={run.details.quote} count={run.count + run.spares}/>
+    </div>
+    <div class="stack">
+      if run.stage is :open { <Ladder quote={run.details.quote} count={run.count}/> }
       <p class="distance">{words.progress(run)}</p>
-      if run.my_order is some(order) {
-        <p class="mine">
-          <Icon name={icons.circle_check}/>
-          "Yours: {words.size_list(run, order.shirts)} for {words.money(order.share, run.details.quote)}"
-        </p>
-      }
+      if run.my_order is some(order) { <Mine run={run} order={order}/> }
     </div>
   </li>
+}
+
+view Mine(run: ShownRun, order: MyOrder) {
+  live share = words.money(order.share, run.details.quote)
+
+  <p class="row mine">
+    <strong>"Yours: {words.size_list(run, order.shirts)} for {@share}"</strong>
+    if run.stage is not :open and not order.is_paid { <span class="badge warning">"To pay"</span> }
+    if run.stage is :arrived and order.shirts.any(shirt => not shirt.is_collected) {
+      <span class="badge warning">"To collect"</span>
+    }
+  </p>
 }

@@ -53,6 +53,10 @@ view Summary(run: ShownRun, order: MyOrder) {
 view Payment(run: ShownRun, order: MyOrder) {
   if order.is_paid {
     <Advice icon={icons.circle_check} title="You've paid">"Thank you."</Advice>
+  } else if run.is_mine {
+    <Advice icon={icons.wallet} title="Members pay you, so tick off your own share under Orders">
+      {run.details.payment_note}
+    </Advice>
   } else {
     <Advice
       icon={icons.wallet}

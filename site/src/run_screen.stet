@@ -68,7 +68,7 @@ view Overview(run: ShownRun) {
     <div class="stack">
       <ShirtPicture title={@design.title} color={@design.color}/>
       if not @design.description.is_blank() { <p class="note muted">{@design.description}</p> }
-      <div class="card">
+      <div class="card graph">
         <BillChart
           quote={run.details.quote}
           count={run.count}
@@ -79,8 +79,10 @@ view Overview(run: ShownRun) {
       </div>
     </div>
     <div class="stack">
-      <PriceCard run={run}/>
+      // Once the price is final, what to pay and collect matters more.
+      if run.stage is :open { <PriceCard run={run}/> }
       <MyOrderCard run={run}/>
+      if run.stage is not :open { <PriceCard run={run}/> }
       <BillCard run={run}/>
     </div>
   </div>

@@ -65,9 +65,11 @@ view EditScreen(id: Text) at "/shirts/{id}/edit" in Shell {
     <footer>
       <button class="primary">"Save"</button>
       <button type="button" on.click={router.push("/shirts/{id}")}>"Cancel"</button>
-      <button type="button" class="ghost danger end" on.click={delete()}>
-        "Delete group order"
-      </button>
+      if @run.count == 0 {
+        <button type="button" class="ghost danger end" on.click={delete()}>
+          "Delete group order"
+        </button>
+      }
     </footer>
   </form>
 }
