@@ -60,8 +60,8 @@ test "only its organizer can tell which sizes a member has ordered" with scenari
 
 const only_for_organizers: List<Text> = [
   "/_calls/people/*", "/_calls/setup/start", "/_calls/setup/to_edit", "/_calls/setup/update",
-  "/_calls/setup/delete", "/_calls/roster/*", "/_calls/orders/remove", "/_calls/closing/*",
-  "/_calls/handout/*",
+  "/_calls/setup/delete", "/_calls/roster/*", "/_calls/orders/remove", "/_calls/orders/add_guest",
+  "/_calls/closing/*", "/_calls/handout/*",
 ]
 
 // List what a lower role may use after `except`, so that a route that's added later is refused too.
@@ -94,7 +94,8 @@ fn go_through_each_stage(organizer: TestClient, member: TestClient) {
   order(member, id, lines(m: 1))
   buyer = copy organizer.send(Server.roster.get(id)).buyers[0]
   organizer.send(Server.orders.remove(id, buyer.id, Seen.of(buyer.shirts)))
-  order(member, id, lines(m: 11))
+  order(member, id, lines(m: 10))
+  organizer.send(Server.orders.add_guest(id, "A guest", lines(s: 1)))
   close_run(organizer, id, lines(l: 1))
   organizer.send(Server.closing.reopen(id, seen_standing(organizer, id)))
   close_run(organizer, id, lines(l: 1))

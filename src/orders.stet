@@ -6,7 +6,7 @@ import ../share/prices { Count, Quote }
 import ../share/sizes { Lines, max_per_order }
 import ./access
 import ./runs { ShownShirt }
-import ./state { Order, Run, Shirt, State }
+import ./state { Order, Run, Shirt, State, UserName }
 
 // `seen` has the prices that the member was shown, so that nobody orders at prices they haven't
 // read.
@@ -34,7 +34,21 @@ export mutation withdraw(user: User, edit db: State, edit tx: Tx, id: Text, seen
   discard(edit db, id, user.id)
 }
 
-// The organizer can still do this after the deadline.
+// The organizer can still add and remove orders after the deadline.
+export mutation add_guest(
+  user: User,
+  edit db: State,
+  edit tx: Tx,
+  id: Text,
+  name: UserName,
+  wanted: Lines,
+) {
+  run = access.open_run_to_manage(db, user, id)
+  guest_id = tx.new_id()
+  if db.names.has(guest_id) { panic("a new id isn't a member's") }
+  save(edit db, id, guest_id, shirts_for(run, wanted), guest_name: name)
+}
+
 export mutation remove(
   user: User,
   edit db: State,
@@ -71,10 +85,16 @@ fn shirts_for(run: Run, wanted: Lines) -> List<Shirt> {
 }
 
 // Saves an order in place of any that its buyer had.
-fn save(edit db: State, run_id: Str, buyer_id: Str, take shirts: List<Shirt>) {
+fn save(
+  edit db: State,
+  run_id: Str,
+  buyer_id: Str,
+  take shirts: List<Shirt>,
+  guest_name: UserName? = none,
+) {
   discard(edit db, run_id, buyer_id)
   add_to_count(edit db, run_id, shirts.size)
-  db.orders.put((run_id, buyer_id), Order { run_id, buyer_id, count: shirts.size })
+  db.orders.put((run_id, buyer_id), Order { run_id, buyer_id, count: shirts.size, guest_name })
   db.shirts.put((run_id, buyer_id), Private(buyer_id, shirts))
 }
 

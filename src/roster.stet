@@ -11,7 +11,15 @@ import ./state { State }
 pub data Roster { buyers: List<Buyer>, by_size: List<SizeCount> }
 
 // `share` is in cents.
-pub data Buyer { key id: Text, name: Text, shirts: List<ShownShirt>, share: Int, is_paid: Bool }
+pub data Buyer {
+  key id: Text,
+  name: Text,
+  is_guest: Bool,
+  shirts: List<ShownShirt>,
+  share: Int,
+  is_paid: Bool,
+}
+
 pub Buyer is fields.Fields
 
 pub data SizeCount { key size: SizeName, ordered: Int, spares: Int }
@@ -25,7 +33,8 @@ export query get(user: User, db: State, id: Text) -> Roster {
   for at, order in orders {
     buyers.push(Buyer {
       id: order.buyer_id,
-      name: account.name_of(db, order.buyer_id),
+      name: order.guest_name else account.name_of(db, order.buyer_id),
+      is_guest: order.guest_name is not none,
       shirts: runs.shown_shirts(access.shirts(db, user, id, order.buyer_id)),
       share: owed[at],
       is_paid: order.is_paid,

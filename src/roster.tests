@@ -1,6 +1,6 @@
 import calls { Seen }
 import test_tabs { css }
-import server/scenarios { anonymous }
+import server/scenarios { anonymous, wait }
 import ./account { joined, signed_in }
 import ./club { lines, order, started }
 import ./main { play }
@@ -48,7 +48,26 @@ test "the organizer removes an order, unless it has changed since she saw it" wi
   })
 }
 
-test "nobody else sees the roster or removes an order" with test_tabs {
+test "the organizer orders for guests, once each though a reply is lost" with test_tabs {
+  play(() => {
+    (olga, id) = started()
+    order(joined("ann"), id, lines(m: 2))
+    tab = olga.open_tab("/shirts/{id}?tab=orders")
+    for (name, size) in [("Gran", "S"), ("Coach", "L")] {
+      tab.click("Order for a guest…")
+      tab.type("Their name", name)
+      tab.click("One more {size}")
+      tab.set_network(:lost_reply(1), only: "add_guest")
+      tab.click("Add their order")
+      wait(45s)
+    }
+
+    expect tab.texts(css("td:not(:last-child)"))
+      == ["ann", "2 × M", "$52.50", "Coach Guest", "L", "$26.25", "Gran Guest", "S", "$26.25"]
+  })
+}
+
+test "nobody else sees the roster, or adds or removes an order" with test_tabs {
   play(() => {
     (olga, id) = started()
     order(joined("ann"), id, lines(m: 1))
@@ -57,6 +76,8 @@ test "nobody else sees the roster or removes an order" with test_tabs {
     for other in [joined("bo"), invited("omar", :organizer).0, signed_in("admin")] {
       expect other.send(Server.roster.get(id)) fails e and e.kind is :forbidden
       expect other.send(Server.orders.remove(id, anns.id, Seen.of(anns.shirts))) fails e
+        and e.kind is :forbidden
+      expect other.send(Server.orders.add_guest(id, "Gran", lines(s: 1))) fails e
         and e.kind is :forbidden
       tab = other.open_tab("/shirts/{id}?tab=orders")
       expect tab.is_visible("1 shirt") and not tab.is_visible("Orders")

@@ -75,13 +75,14 @@ pub fn closed_is_settled(before: State, after: State) -> Bool {
 
 // ## Orders
 
-// The organizer can remove an order or tick off its shirts, but can't choose its sizes.
+// The organizer can order for a guest, and remove a member's order or tick off its shirts.
 pub fn only_own_orders(before: State, after: State, tx: Tx) -> Bool {
   after.shirts.all_changes(before.shirts, (key, old_shirts, new_shirts) => {
     (run_id, buyer_id) = key
-    buyer_id == tx.user_id
-      or (organizes(before, tx, run_id)
-        and (new_shirts is none or sizes_in(new_shirts) == sizes_in(old_shirts)))
+    if buyer_id == tx.user_id { return true }
+    if not organizes(before, tx, run_id) { return false }
+    is_guest = not after.names.has(buyer_id)
+    is_guest or new_shirts is none or sizes_in(new_shirts) == sizes_in(old_shirts)
   })
 }
 

@@ -31,7 +31,13 @@ pub fn Run.bill(self) -> Size { @details.quote.bill(@count + @spares.size) }
 
 // One person's order. Its sizes are in a table of their own, so that working out everyone's shares
 // never reads them.
-pub data Order { run_id: Text, buyer_id: Text, count: Count, is_paid: Bool = false } where count > 0
+pub data Order {
+  run_id: Text,
+  buyer_id: Text,
+  count: Count,
+  guest_name: UserName? = none,  // A guest has no account, and their id is made for this order.
+  is_paid: Bool = false,
+} where count > 0
 
 pub data Shirt { size: SizeName, is_collected: Bool = false }
 

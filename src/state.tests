@@ -8,6 +8,7 @@ const now = Moment.epoch()
 // has ordered an M of each.
 fn sample_state() -> State {
   var db = State {}
+  for id in ["ann", "bo", "cy", "olga"] { db.names.put(id, "A member") }
   db.runs.put("tee", Run { organizer_id: "olga", details: tee })
   db.runs.put("cap", Run { organizer_id: "olga", details: Details { ..tee, deadline: now } })
   db.runs.put("vest", Run { organizer_id: "olga", details: tee })
@@ -75,6 +76,8 @@ test "only its organizer changes a group order" {
 
 test "nobody orders in another member's name" {
   rule = "another member's"
+  expect broken_by("olga", db => force_order(edit db, "tee", "guest", ["L"])) == ""
+  expect broken_by("bo", db => force_order(edit db, "tee", "guest", ["L"])).contains(rule)
   expect broken_by("ann", db => force_order(edit db, "tee", "ann", ["L"])) == ""
   expect broken_by("olga", db => force_order(edit db, "tee", "ann", [])) == ""
   expect broken_by("bo", db => force_order(edit db, "tee", "ann", [])).contains(rule)

@@ -6,6 +6,7 @@ import widgets/dialog
 import ../../src/orders
 import ../../src/roster { Buyer }
 import ../../src/runs { ShownRun }
+import ./guest_dialog { GuestDialog }
 import ./ticks { CollectedBoxes, PaidBox }
 import ./words { money }
 
@@ -25,6 +26,7 @@ fn is_settled(buyer: Buyer) -> Bool {
 }
 
 pub view BuyersTable(run: ShownRun, buyers: List<Buyer>) {
+  var is_adding_guest = false
   var hides_settled = false
   live shown = buyers.filter(buyer => not (@hides_settled and is_settled(buyer)))
   live table =
@@ -33,7 +35,11 @@ pub view BuyersTable(run: ShownRun, buyers: List<Buyer>) {
   if run.stage is not :open { <Progress run={run} buyers={buyers}/> }
   <div class="row toolbar screen-only">
     <data_table.Search table={@table} label="Find a name"/>
-    if run.stage is not :open {
+    if run.stage is :open {
+      <button on.click={@is_adding_guest = true}>
+        <Icon name={icons.user_plus}/>"Order for a guest…"
+      </button>
+    } else {
       <label>
         <input type="checkbox" role="switch" checked={edit @hides_settled}/>
         "Hide those who are done"
@@ -49,7 +55,10 @@ pub view BuyersTable(run: ShownRun, buyers: List<Buyer>) {
   >
     view cell(buyer, field) {
       match field {
-        "name" => "{buyer.name}"
+        "name" => {
+          "{buyer.name}"
+          if buyer.is_guest { " " <span class="badge">"Guest"</span> }
+        }
         "sizes" => "{words.size_list(run, buyer.shirts)}"
         "collected" => <CollectedBoxes run={run} buyer={buyer}/>
         "share" => "{money(buyer.share, run.details.quote)}"
@@ -58,6 +67,9 @@ pub view BuyersTable(run: ShownRun, buyers: List<Buyer>) {
       }
     }
   </data_table.Table>
+  if @is_adding_guest {
+    <GuestDialog run={run} on.close={@is_adding_guest = false}/>
+  }
 }
 
 view Progress(run: ShownRun, buyers: List<Buyer>) {
