@@ -1,9 +1,10 @@
 // Closing a group order, which settles the bill and everyone's share, and reopening one.
 import calls { Seen }
-import server/backend { User }
+import server/backend { Tx, User }
 import ../share/prices { Count, Quote }
 import ../share/sizes { Lines }
 import ./access
+import ./letters
 import ./orders
 import ./state { Run, State }
 
@@ -17,6 +18,7 @@ fn standing(run: Run) -> Standing {
 export mutation close(
   user: User,
   edit db: State,
+  edit tx: Tx,
   id: Text,
   seen: Seen<Standing>,
   wanted_spares: Lines,
@@ -37,9 +39,10 @@ export mutation close(
   }
 
   db.runs.put(id, Run { ..run, stage: :closed, spares })
+  letters.tell_everyone(db, edit tx, id, :closed)
 }
 
-export mutation reopen(user: User, edit db: State, id: Text, seen: Seen<Standing>) {
+export mutation reopen(user: User, edit db: State, edit tx: Tx, id: Text, seen: Seen<Standing>) {
   run = access.closed_run_to_manage(db, user, id)
   seen.check_unchanged(standing(run))
   if db.orders_in(id).any(order => order.is_paid)
@@ -54,4 +57,6 @@ export mutation reopen(user: User, edit db: State, id: Text, seen: Seen<Standing
     pickup_note: "",
     reopenings: run.reopenings + 1,
   })
+
+  letters.tell_everyone(db, edit tx, id, :reopened)
 }

@@ -1,9 +1,10 @@
 // After the closing: saying that the shirts have arrived, and ticking off payments and shirts.
 import calls
-import server/backend { User }
+import server/backend { Tx, User }
 import server/private_rows { Private }
 import ../share/details { Note }
 import ./access
+import ./letters
 import ./state { Run, State }
 
 // An order as the organizer's screen shows it. It can only have changed since if the group order
@@ -12,10 +13,17 @@ pub data OrderRef { run_id: Text, buyer_id: Text, reopenings: Int }
 
 pub data ShirtRef { order: OrderRef, position: Size }
 
-// Calling this again changes the note.
-export mutation announce_arrival(user: User, edit db: State, id: Text, pickup_note: Note) {
+// Calling this again changes the note, and mails everyone again.
+export mutation announce_arrival(
+  user: User,
+  edit db: State,
+  edit tx: Tx,
+  id: Text,
+  pickup_note: Note,
+) {
   run = access.closed_run_to_manage(db, user, id)
   db.runs.put(id, Run { ..run, stage: :arrived, pickup_note })
+  letters.tell_everyone(db, edit tx, id, :arrived)
 }
 
 export mutation set_paid(user: User, edit db: State, order: OrderRef, is_paid: Bool) {

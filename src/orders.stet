@@ -5,6 +5,7 @@ import server/private_rows { Private }
 import ../share/prices { Count, Quote }
 import ../share/sizes { Lines, max_per_order }
 import ./access
+import ./letters
 import ./runs { ShownShirt }
 import ./state { Order, Run, Shirt, State, UserName }
 
@@ -52,12 +53,14 @@ export mutation add_guest(
 export mutation remove(
   user: User,
   edit db: State,
+  edit tx: Tx,
   id: Text,
   buyer_id: Text,
   seen: Seen<List<ShownShirt>>,
 ) {
-  _ = access.open_run_to_manage(db, user, id)
+  run = access.open_run_to_manage(db, user, id)
   seen.check_unchanged(runs.shown_shirts(access.shirts(db, user, id, buyer_id)))
+  if db.orders.get((id, buyer_id)) is some(order) { letters.tell_removed(edit tx, run, order) }
   discard(edit db, id, buyer_id)
 }
 

@@ -5,7 +5,6 @@ import ../share/sizes { SizeName }
 import ./access
 import ./account
 import ./runs { ShownShirt }
-import ./shares
 import ./state { State }
 
 pub data Roster { buyers: List<Buyer>, by_size: List<SizeCount> }
@@ -28,7 +27,7 @@ pub SizeCount is fields.Fields
 export query get(user: User, db: State, id: Text) -> Roster {
   run = access.run_to_manage(db, user, id)
   orders = db.orders_in(id)
-  owed = shares.split(run.bill(), orders.map(order => Size(order.count)))
+  owed = run.shares(orders)
   var buyers = List<Buyer>()
   for at, order in orders {
     buyers.push(Buyer {

@@ -64,7 +64,7 @@ fn my_order(run: Run, orders: [Order], buyer_id: Str, shirts: [Shirt]) -> MyOrde
   quote = run.details.quote
   MyOrder {
     shirts: shown_shirts(shirts),
-    share: shares.split(run.bill(), counts)[at],
+    share: run.shares(orders)[at],
     best_share: shares.split(quote.bill(run.count + quote.best_spares(run.count)), counts)[at],
     is_paid: orders[at].is_paid,
   }

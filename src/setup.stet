@@ -3,6 +3,7 @@ import calls { Edit }
 import server/backend { Tx, User }
 import ../share/details { Details }
 import ./access
+import ./letters
 import ./state { Run, State }
 
 export query may_start(user: User) -> Bool { access.may_start_run(user) }
@@ -44,6 +45,7 @@ export mutation update(
   }
 
   db.runs.put(id, Run { ..run, details: wanted })
+  if wanted.quote != run.details.quote { letters.tell_everyone(db, edit tx, id, :repriced) }
   wanted
 }
 

@@ -9,6 +9,7 @@ import ../share/prices { Count, max_count }
 import ../share/sizes { SizeName }
 import ./roles { Role }
 import ./rules
+import ./shares { split }
 
 // A form shows the message that follows each `where`.
 pub type UserName = Text
@@ -28,6 +29,14 @@ pub data Run {
 } where count + spares.size <= max_count and (stage is not :open or spares.is_empty())
 
 pub fn Run.bill(self) -> Size { @details.quote.bill(@count + @spares.size) }
+
+// What each of the run's `orders` owes, in cents.
+pub fn Run.shares(self, orders: [Order]) -> List<Int> {
+  claim result.size == orders.size
+  claim if not orders.is_empty() { result.sum() == @bill() }
+
+  split(@bill(), orders.map(order => Size(order.count)))
+}
 
 // One person's order. Its sizes are in a table of their own, so that working out everyone's shares
 // never reads them.

@@ -35,7 +35,9 @@ pub view CloseDialog(run: ShownRun, ordered: Lines, on.cancel, on.done) {
       }
     >
       <h2>"Close the order"</h2>
-      <p>"Members won't be able to change their orders, and everyone's share will be final."</p>
+      <p>
+        "Members won't be able to change their orders, and each will be emailed their final share."
+      </p>
       <SparesAdvice quote={@quote} count={run.count}/>
       if @suggested > 0 or @chosen > 0 {
         <div class="row">

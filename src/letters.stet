@@ -1,0 +1,94 @@
+// The mail that tells members what has happened to their orders. It's queued in the change that
+// it's about, so it outlasts a restart or a relay that's down.
+import error
+import json { Json }
+import smtp
+import server/backend { Tx }
+import server/jobs
+import server/mail
+import ../share/prices { Money }
+import ./account_mail
+import ./state { Order, Run, State, database }
+
+pub type News = repriced | closed | reopened | arrived | removed
+
+table subject(news: News) -> Str {
+  :repriced => "The prices have changed"
+  :closed   => "The order has closed"
+  :reopened => "The order has reopened"
+  :arrived  => "The shirts are here"
+  :removed  => "Your order was removed"
+}
+
+data Letter { to: Text, subject: Text, text: Text, run_id: Text }
+Letter is Json { is_saved = true }
+
+data Letters {}
+
+Letters is jobs.Queue {
+  name = "letters"
+  Value = Letter
+}
+
+pub fn tell_everyone(db: State, edit tx: Tx, run_id: Str, news: News) {
+  run = db.runs.get(run_id) else return
+  orders = db.orders_in(run_id)
+  owed = run.shares(orders)
+  for at, order in orders { queue(edit tx, run, order, news, owed[at]) }
+}
+
+pub fn tell_removed(edit tx: Tx, run: Run, order: Order) { queue(edit tx, run, order, :removed, 0) }
+
+fn queue(edit tx: Tx, run: Run, order: Order, news: News, share: Int) {
+  // A guest has no address, and the organizer knows already.
+  member = tx.members.get(order.buyer_id) else return
+  if member.disabled or order.buyer_id == run.organizer_id { return }
+
+  // This takes the place of any older letter that's still waiting, which may no longer be true.
+  owner: Text = "{order.run_id}/{order.buyer_id}"
+  Letters {}.remove_for(edit tx, owner)
+  text = text_for(run, order, news, share)
+  Letters {}.add(edit tx, owner, Letter {
+    to: member.name,
+    subject: subject(news),
+    text,
+    run_id: order.run_id,
+  })
+}
+
+fn text_for(run: Run, order: Order, news: News, share: Int) -> Text {
+  title = run.details.design.title
+  payment = if order.is_paid {
+    "You've paid. Thank you."
+  } else {
+    "Your share is {Money.units(share)} {run.details.quote.currency.code}. {run.details.payment_note}"
+  }
+
+  match news {
+    :repriced => "The printer's prices for {title} have changed. Please look over your order."
+    :closed => "The order for {title} has closed.\n\n{payment}"
+    :reopened => "The order for {title} has reopened. Your share may change, so don't pay yet."
+    :arrived => "Your order of {title} is ready to collect. {run.pickup_note}\n\n{payment}"
+    :removed => "The organizer has removed your order of {title}."
+  }
+}
+
+// Sends the letters until the server stops.
+pub fn send_all() { Letters {}.run_calls(database, :one_peer, send) }
+
+// A server that can't send mail logs that as it starts, and drops its letters.
+fn send(job: jobs.Job<Letter>) {
+  letter = job.value
+  (mailer, site_url) = account_mail.read_settings() catch _ { return }
+  address =
+    smtp.Address.parse_international(letter.to) else fail jobs.give_up(error.other("bad address"))
+  link: Href = "{site_url}/shirts/{letter.run_id}"
+  message = smtp.Mail {
+    sender: smtp.Mailbox { name: "Club Shirts", address: mailer.sender },
+    to: [smtp.Mailbox { name: "", address }],
+    subject: letter.subject,
+    text: "{letter.text}\n\n{link}\n",
+  }
+
+  jobs.require_sent(mail.try_send_smtp(mailer.relay, job.idempotency_key, message))
+}

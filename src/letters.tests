@@ -1,0 +1,59 @@
+import calls { Seen }
+import server/scenarios { Checkpoint, checkpoint, last_as_reply, wait }
+import ../share/details { Details }
+import ../share/prices { Quote }
+import ./account { joined }
+import ./closing
+import ./club { change_details, close_run, lines, order, seen_standing, started, tee }
+import ./handout
+import ./main { play }
+import ./orders
+import ./roster
+
+with scenarios
+
+// The newest mail to someone, or "" if there's none.
+fn mail_to(name: Str, since: Checkpoint) -> Text {
+  wait(20s)
+  sent = since.outgoing_calls("MAIL {name}@example.com")
+  if sent.is_empty() { "" } else { copy last_as_reply(sent).body }
+}
+
+test "those who ordered are mailed their own share, and then where to collect" {
+  play(() => {
+    ((olga, id), _) = (started(), joined("cy"))
+    change_details(olga, id, Details { ..tee, payment_note: "Cash, please." })
+    order(joined("ann"), id, lines(m: 6))
+    order(joined("bo"), id, lines(l: 4))
+    since = checkpoint()
+    close_run(olga, id, lines(m: 2))
+    expect mail_to("ann", since).contains("Your share is 130.20 USD. Cash, please.")
+    expect mail_to("bo", since).contains("Your share is 86.80 USD.")
+
+    olga.send(Server.handout.announce_arrival(id, "At the clubhouse."))
+    expect mail_to("bo", since).contains("ready to collect. At the clubhouse.")
+    expect mail_to("bo", since).contains("https://app.example/shirts/{id}")
+    expect mail_to("cy", since) == ""
+  })
+}
+
+test "a member is told of new prices, a reopening and the removal of their order" {
+  play(() => {
+    (olga, id) = started()
+    order(joined("ann"), id, lines(m: 1))
+    since = checkpoint()
+    change_details(olga, id, Details { ..tee, payment_note: "Cash" })
+    expect mail_to("ann", since) == ""
+    change_details(olga, id, Details { ..tee, quote: Quote { base_price: 30 } })
+    expect mail_to("ann", since).contains("prices for Club tee have changed")
+
+    close_run(olga, id, lines())
+    expect mail_to("ann", since).contains("30.00 USD")
+    olga.send(Server.closing.reopen(id, seen_standing(olga, id)))
+    expect mail_to("ann", since).contains("don't pay yet")
+
+    anns = copy olga.send(Server.roster.get(id)).buyers[0]
+    olga.send(Server.orders.remove(id, anns.id, Seen.of(anns.shirts)))
+    expect mail_to("ann", since).contains("removed your order")
+  })
+}
