@@ -4,6 +4,7 @@ import server/scenarios { TestClient, anonymous }
 import server/two_worlds
 import ../share/details { Details }
 import ./account { joined, signed_in }
+import ./artwork { logo }
 import ./club { change_details, close_run, seen_standing, lines, order, placing, started, tee }
 import ./main { play }
 import ./people { invited }
@@ -24,6 +25,7 @@ test "each route keeps users apart" with scenarios {
     :shared("/_calls/reset/*"),
     :shared("/_calls/runs/list"),
     :shared("/_calls/runs/one"),
+    :shared("/artwork/*"),
   ])
 }
 
@@ -61,7 +63,7 @@ test "only its organizer can tell which sizes a member has ordered" with scenari
 const only_for_organizers: List<Text> = [
   "/_calls/people/*", "/_calls/setup/start", "/_calls/setup/to_edit", "/_calls/setup/update",
   "/_calls/setup/delete", "/_calls/roster/*", "/_calls/orders/remove", "/_calls/orders/add_guest",
-  "/_calls/closing/*", "/_calls/handout/*",
+  "/_calls/closing/*", "/_calls/artwork/*", "/_calls/handout/*",
 ]
 
 // List what a lower role may use after `except`, so that a route that's added later is refused too.
@@ -91,6 +93,7 @@ fn set_up_users(name: Str) -> Customer {
 fn go_through_each_stage(organizer: TestClient, member: TestClient) {
   id = organizer.send(Server.setup.start(tee))
   change_details(organizer, id, Details { ..tee, deadline: Clock.now() + 240h })
+  organizer.send(Server.artwork.upload(id, logo()))
   order(member, id, lines(m: 1))
   buyer = copy organizer.send(Server.roster.get(id)).buyers[0]
   organizer.send(Server.orders.remove(id, buyer.id, Seen.of(buyer.shirts)))

@@ -1,8 +1,10 @@
 // The server's routes.
 import server/backend
 import server/http
+import server/verbs { Verbs }
 import ./account
 import ./account_mail
+import ./artwork
 import ./closing
 import ./handout
 import ./letters
@@ -24,6 +26,7 @@ pub fn config() -> http.Config {
 // A file's add_routes serves its queries and mutations.
 pub fn add(edit router: backend.Router) {
   account.add_routes(edit router)
+  artwork.add_routes(edit router)
   closing.add_routes(edit router)
   handout.add_routes(edit router)
   orders.add_routes(edit router)
@@ -32,6 +35,7 @@ pub fn add(edit router: backend.Router) {
   roster.add_routes(edit router)
   runs.add_routes(edit router)
   setup.add_routes(edit router)
+  router.stream("GET /artwork/:id", artwork.send)
   backend.add_sign_out(edit router, database)
   router.background(() => account_mail.send_codes(database))
   router.background(() => account_mail.send_links(database))

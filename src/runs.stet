@@ -15,6 +15,7 @@ pub data ShownRun {
   organizer: Text,
   is_mine: Bool,
   details: Details,
+  artwork_version: Text?,
   count: Count,
   stage: Stage,
   spares: Count,  // How many were bought. Their sizes would hint at other people's.
@@ -48,6 +49,7 @@ fn shown(db: State, user: User, now: Moment, id: Str, run: Run) -> ShownRun {
     organizer: account.name_of(db, run.organizer_id),
     is_mine: access.manages(user, run),
     details: run.details,
+    artwork_version: run.artwork?.version,
     count: run.count,
     stage: run.stage,
     spares: run.spares.size,

@@ -1,5 +1,6 @@
 // What the server saves, and the rules that it follows. Rows are held in memory, and each change is
 // synced to a log on disk before the reply is sent.
+import server/backend_uploads { SavedFile }
 import server/members
 import server/private_rows { Private }
 import server/saved_state
@@ -17,10 +18,14 @@ pub type UserName = Text
 
 pub type Stage = open | closed | arrived
 
+// The version goes in the picture's address, so that a browser notices a new one.
+pub data Artwork { version: Text, file: SavedFile }
+
 // A group order. The code calls it a run, as a printer would, to tell it from one person's order.
 pub data Run {
   organizer_id: Text,
   details: Details,
+  artwork: Artwork? = none,
   count: Count = 0,  // The shirts that people have ordered, without the spares.
   stage: Stage = :open,
   spares: List<SizeName> = [],  // These are chosen at the closing.
@@ -80,6 +85,7 @@ pub const store_options: saved_state.Options = saved_state.Options {
 pub State is saved_state.Stored {
   keeps_members = true
   keeps_jobs = true
+  keeps_files = true
   staff_role = Role.organizer.rank()  // The lowest rank for an export that takes `Staff`.
 
   // This runs after every change, whichever mutation, job or sign-up made it. If a rule is broken,

@@ -9,7 +9,7 @@ import ./shirt { ShirtPicture }
 import ./sizes_field { SizesField }
 
 // The sizes and prices of a group order that `is_closed` can't change.
-pub view DetailsFields(edit draft: Draft<Details>, is_closed: Bool = false) {
+pub view DetailsFields(edit draft: Draft<Details>, artwork: Url? = none, is_closed: Bool = false) {
   <div class="card with-preview">
     <div class="stack">
       <h2>"The shirt"</h2>
@@ -27,6 +27,7 @@ pub view DetailsFields(edit draft: Draft<Details>, is_closed: Bool = false) {
     <ShirtPicture
       title={@draft.design.title.text()}
       color={@draft.design.color.value() else :navy}
+      artwork={artwork}
     />
   </div>
   <div class="card with-preview">

@@ -4,7 +4,7 @@ import ../../src/runs { MyOrder, ShownRun }
 import ../../src/setup
 import ./layout { Shell }
 import ./price_card { Ladder }
-import ./shirt { ShirtPicture }
+import ./shirt { RunShirt }
 import ./stage_badge { StageBadge }
 import ./words
 
@@ -44,7 +44,7 @@ view RunCards(shown: [ShownRun]) {
 
 view RunCard(run: ShownRun) {
   <li class="card run-card">
-    <ShirtPicture title={run.details.design.title} color={run.details.design.color}/>
+    <RunShirt run={run}/>
     <div class="stack">
       <h3><a href="/shirts/{run.id}">{run.details.design.title}</a></h3>
       <p class="row">

@@ -2,6 +2,7 @@
 import widgets/tabs
 import ../../src/roster
 import ../../src/runs { ShownRun }
+import ./artwork_buttons { ArtworkButtons }
 import ./bill_card { BillCard }
 import ./bill_chart { BillChart }
 import ./buyers_table { BuyersTable }
@@ -9,7 +10,7 @@ import ./layout { Shell }
 import ./my_order { MyOrderCard }
 import ./organizer_buttons { OrganizerButtons }
 import ./price_card { PriceCard }
-import ./shirt { ShirtPicture }
+import ./shirt { RunShirt }
 import ./size_counts { SizeCounts }
 import ./stage_badge { StageBadge }
 
@@ -66,7 +67,8 @@ view Overview(run: ShownRun) {
 
   <div class="overview">
     <div class="stack">
-      <ShirtPicture title={@design.title} color={@design.color}/>
+      <RunShirt run={run}/>
+      if run.is_mine { <ArtworkButtons run={run}/> }
       if not @design.description.is_blank() { <p class="note muted">{@design.description}</p> }
       <div class="card graph">
         <BillChart

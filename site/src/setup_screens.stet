@@ -7,6 +7,7 @@ import ../../src/runs
 import ../../src/setup
 import ./details_fields { DetailsFields }
 import ./layout { Shell }
+import ./shirt { artwork_of }
 import ./sizes_field { usual_sizes }
 
 view StartScreen() at "/new" in Shell {
@@ -61,7 +62,11 @@ view EditScreen(id: Text) at "/shirts/{id}/edit" in Shell {
       router.push("/shirts/{id}")
     }
   >
-    <DetailsFields draft={edit @draft} is_closed={@run.stage is not :open}/>
+    <DetailsFields
+      draft={edit @draft}
+      artwork={artwork_of(@run)}
+      is_closed={@run.stage is not :open}
+    />
     <footer>
       <button class="primary">"Save"</button>
       <button type="button" on.click={router.push("/shirts/{id}")}>"Cancel"</button>

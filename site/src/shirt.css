@@ -27,3 +27,4 @@ svg { position: absolute; inset: 8%; width: 84%; height: 84%; filter: drop-shado
 }
 
 .print.long { font-size: 4cqw }
+.print img { width: 100%; height: 100%; object-fit: contain }
