@@ -3,6 +3,7 @@
 
 import calls
 import server/backend { User }
+import server/members { Member }
 import server/private_rows
 import ./roles { Role }
 import ./state { Run, Shirt, State }
@@ -35,6 +36,13 @@ pub fn run_to_manage(db: State, user: User, id: Str) -> Run {
   }
 
   saved
+}
+
+// Taking over shows an admin everyone's sizes, so they can't while the organizer is still at work.
+pub fn may_take_over(user: User, organizer: Member?) -> Bool {
+  is_at_work =
+    organizer is some(member) and not member.disabled and member.role >= Role.organizer.rank()
+  user.role >= Role.admin.rank() and not is_at_work
 }
 
 const has_closed = "This group order has closed."

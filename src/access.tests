@@ -13,6 +13,7 @@ import ./handout { OrderRef, ShirtRef }
 import ./orders
 import ./roster
 import ./setup
+import ./takeover
 
 // This fails if a user can see or change what's another's, or use what's only for staff. It finds
 // each export by itself. What the app is meant to share is listed here.
@@ -25,6 +26,7 @@ test "each route keeps users apart" with scenarios {
     :shared("/_calls/reset/*"),
     :shared("/_calls/runs/list"),
     :shared("/_calls/runs/one"),
+    :shared("/_calls/takeover/is_offered"),
     :shared("/artwork/*"),
   ])
 }
@@ -63,7 +65,7 @@ test "only its organizer can tell which sizes a member has ordered" with scenari
 const only_for_organizers: List<Text> = [
   "/_calls/people/*", "/_calls/setup/start", "/_calls/setup/to_edit", "/_calls/setup/update",
   "/_calls/setup/delete", "/_calls/roster/*", "/_calls/orders/remove", "/_calls/orders/add_guest",
-  "/_calls/closing/*", "/_calls/artwork/*", "/_calls/handout/*",
+  "/_calls/closing/*", "/_calls/takeover/take_over", "/_calls/artwork/*", "/_calls/handout/*",
 ]
 
 // List what a lower role may use after `except`, so that a route that's added later is refused too.
@@ -80,6 +82,7 @@ fn set_up_users(name: Str) -> Customer {
   ((clerk, _), (leaver, leaver_id)) =
     (invited("clerk-{name}", :organizer), invited("left-{name}", :organizer))
   go_through_each_stage(clerk, user)
+  take_over_from(admin, "gone-{name}")
   Customer {
     people: [user],
     staff: [copy admin, copy clerk],  // They may see every user's data.
@@ -106,4 +109,11 @@ fn go_through_each_stage(organizer: TestClient, member: TestClient) {
   theirs = OrderRef { run_id: id, buyer_id: buyer.id, reopenings: 1 }
   organizer.send(Server.handout.set_paid(theirs, true))
   organizer.send(Server.handout.set_collected(ShirtRef { order: theirs, position: 0 }, true))
+}
+
+fn take_over_from(admin: TestClient, name: Str) {
+  (organizer, organizer_id) = invited(name, :organizer)
+  id = organizer.send(Server.setup.start(tee))
+  admin.send(Server.people.set_disabled(organizer_id, true))
+  admin.send(Server.takeover.take_over(id))
 }

@@ -15,6 +15,7 @@ import ./roster
 import ./runs
 import ./setup
 import ./state { database }
+import ./takeover
 
 // To keep one user from filling the server, add `calls_per_tenant` (`stet doc OVERLOAD`).
 pub fn config() -> http.Config {
@@ -35,6 +36,7 @@ pub fn add(edit router: backend.Router) {
   roster.add_routes(edit router)
   runs.add_routes(edit router)
   setup.add_routes(edit router)
+  takeover.add_routes(edit router)
   router.stream("GET /artwork/:id", artwork.send)
   backend.add_sign_out(edit router, database)
   router.background(() => account_mail.send_codes(database))

@@ -34,12 +34,14 @@ pub fn only_organizers_start(before: State, after: State, tx: Tx) -> Bool {
   )
 }
 
-// Anyone's order changes the count.
+// Anyone's order changes the count, and an admin who takes over changes the organizer.
 pub fn only_own_runs(before: State, after: State, tx: Tx) -> Bool {
   after.runs.all_changes(before.runs, (_, old_run, new_run) => {
     was = old_run else return true
-    was.organizer_id == tx.user_id
-      or (new_run is some(run) and run == Run { ..was, count: run.count })
+    if was.organizer_id == tx.user_id { return true }
+    run = new_run else return false
+    run == Run { ..was, count: run.count }
+      or (tx.role >= Role.admin.rank() and run == Run { ..was, organizer_id: tx.user_id })
   })
 }
 

@@ -2,6 +2,7 @@
 import widgets/tabs
 import ../../src/roster
 import ../../src/runs { ShownRun }
+import ../../src/takeover
 import ./artwork_buttons { ArtworkButtons }
 import ./bill_card { BillCard }
 import ./bill_chart { BillChart }
@@ -22,6 +23,7 @@ table Tab  | label: Str {
 
 view RunScreen(id: Text, edit tab: Tab = :overview) at "/shirts/{id}" in Shell {
   live run = await Server.runs.one(id)
+  live may_take_over = await Server.takeover.is_offered(id)
 
   <title>{@run.details.design.title}</title>
   <header>
@@ -31,6 +33,8 @@ view RunScreen(id: Text, edit tab: Tab = :overview) at "/shirts/{id}" in Shell {
     </hgroup>
     if @run.is_mine {
       <OrganizerButtons run={@run} on.closed={@tab = :sizes}/>
+    } else if @may_take_over {
+      <button on.click={await Server.takeover.take_over(id)}>"Take over"</button>
     }
   </header>
   if @run.is_mine {

@@ -1,0 +1,19 @@
+// An admin takes over a group order whose organizer has left, so that its shirts aren't stranded.
+import calls
+import server/backend { Tx, User }
+import ./access
+import ./state { Run, State, database }
+
+export query is_offered(user: User, id: Text) -> Bool {
+  run = access.run(database.state(), user, id)
+  access.may_take_over(user, database.members().get(run.organizer_id))
+}
+
+export mutation take_over(user: User, edit db: State, edit tx: Tx, id: Text) {
+  run = access.run(db, user, id)
+  if not access.may_take_over(user, tx.members.get(run.organizer_id)) {
+    fail calls.forbidden("Only an admin can take over, once the organizer is disabled or demoted.")
+  }
+
+  db.runs.put(id, Run { ..run, organizer_id: user.id })
+}
