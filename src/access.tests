@@ -49,16 +49,19 @@ test "only staff can tell what a member's email address is" with scenarios {
 test "only its organizer can tell which sizes a member has ordered" with scenarios {
   set_time_limit(5m)
   two_worlds.run(play, worlds => {
-    ((_, id), ann, bo) = (started(), joined("ann"), joined("bo"))
+    ((_, id), ann, bo, admin) = (started(), joined("ann"), joined("bo"), signed_in("admin"))
     order(bo, id, lines(m: 1))
     _ = worlds.secretly_either(
       owner: ann,
-      outsiders: [bo, signed_in("admin"), anonymous()],
+      outsiders: [bo, admin, anonymous()],
       () => ann.post_call(placing(id, lines(s: 1, m: 1))),
       () => ann.post_call(placing(id, lines(l: 2))),
     )
     bo.send(Server.orders.withdraw(id, Seen.of(lines(m: 1))))
     order(bo, id, lines(l: 1))
+    for outsider in [bo, admin, anonymous()] {
+      _ = outsider.post_call(Server.artwork.upload(id, logo()))
+    }
   })
 }
 
@@ -81,8 +84,8 @@ fn set_up_users(name: Str) -> Customer {
   expect signed_out.post("/_calls/sign_out", "").status() == 204
   ((clerk, _), (leaver, leaver_id)) =
     (invited("clerk-{name}", :organizer), invited("left-{name}", :organizer))
-  go_through_each_stage(clerk, user)
   take_over_from(admin, "gone-{name}")
+  go_through_each_stage(clerk, user)
   Customer {
     people: [user],
     staff: [copy admin, copy clerk],  // They may see every user's data.

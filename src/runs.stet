@@ -2,6 +2,7 @@
 // own order.
 import fields
 import server/backend { Now, User }
+import server/private_rows { Private }
 import ../share/details { Details }
 import ../share/prices { Count }
 import ../share/sizes { SizeName }
@@ -70,4 +71,32 @@ fn my_order(run: Run, orders: [Order], buyer_id: Str, shirts: [Shirt]) -> MyOrde
     best_share: shares.split(quote.bill(run.count + quote.best_spares(run.count)), counts)[at],
     is_paid: orders[at].is_paid,
   }
+}
+
+// ## Proof that sizes are private
+// Nothing calls this. It shows that whatever sizes someone else has chosen, a group order looks
+// just the same to anyone but its organizer.
+pub fn hides_others_sizes(
+  edit db: State,
+  user: User,
+  now: Now,
+  asked_id: Text,
+  run_id: Text,
+  buyer_id: Text,
+  other_shirts: Private<List<Shirt>>,
+) -> ProofOnly<Bool> fails nothing {
+  claim result
+
+  if buyer_id == user.id or db.runs.get(run_id)?.organizer_id == user.id { return proof_only(true) }
+  before = outcome(() => one(user, now, db, asked_id))
+  db.shirts.put((run_id, buyer_id), other_shirts)
+  after = outcome(() => one(user, now, db, asked_id))
+  proof_only(identical(before, after))
+}
+
+// A refusal could give a secret away too.
+type Outcome<T, E> = replied(T) | refused(E)
+
+fn outcome<T, E>(ask: fn() -> T fails E) -> Outcome<T, E> {
+  :replied(ask() catch failure { return :refused(failure) })
 }
