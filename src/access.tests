@@ -1,5 +1,6 @@
-import calls { Seen }
+import calls { Edit, Seen }
 import server/access_test { Customer }
+import server/request_search
 import server/scenarios { TestClient, anonymous }
 import server/two_worlds
 import ../share/details { Details }
@@ -65,6 +66,13 @@ test "only its organizer can tell which sizes a member has ordered" with scenari
   })
 }
 
+// A broken rule or a panic would reach someone as a bare 500, in place of a refusal that they could
+// understand.
+test "no request breaks a rule" (seed: request_search.Seed) with scenarios {
+  set_time_limit(10m)
+  request_search.run(play, seed, set_up_users)
+}
+
 const only_for_organizers: List<Text> = [
   "/_calls/people/*", "/_calls/setup/start", "/_calls/setup/to_edit", "/_calls/setup/update",
   "/_calls/setup/delete", "/_calls/roster/*", "/_calls/orders/remove", "/_calls/orders/add_guest",
@@ -108,7 +116,7 @@ fn go_through_each_stage(organizer: TestClient, member: TestClient) {
   close_run(organizer, id, lines(l: 1))
   organizer.send(Server.closing.reopen(id, seen_standing(organizer, id)))
   close_run(organizer, id, lines(l: 1))
-  organizer.send(Server.handout.announce_arrival(id, "At the clubhouse"))
+  _ = organizer.send(Server.handout.announce_arrival(id, Edit.of("", "At the clubhouse")))
   theirs = OrderRef { run_id: id, buyer_id: buyer.id, reopenings: 1 }
   organizer.send(Server.handout.set_paid(theirs, true))
   organizer.send(Server.handout.set_collected(ShirtRef { order: theirs, position: 0 }, true))

@@ -1,5 +1,5 @@
 // After the closing: saying that the shirts have arrived, and ticking off payments and shirts.
-import calls
+import calls { Edit }
 import server/backend { Tx, User }
 import server/private_rows { Private }
 import ../share/details { Note }
@@ -19,11 +19,13 @@ export mutation announce_arrival(
   edit db: State,
   edit tx: Tx,
   id: Text,
-  pickup_note: Note,
-) {
+  note: Edit<Note>,
+) -> Note {
   run = access.closed_run_to_manage(db, user, id)
+  pickup_note = note.over(run.pickup_note)
   db.runs.put(id, Run { ..run, stage: :arrived, pickup_note })
   letters.tell_everyone(db, edit tx, id, :arrived)
+  pickup_note
 }
 
 export mutation set_paid(user: User, edit db: State, order: OrderRef, is_paid: Bool) {

@@ -45,10 +45,11 @@ test "nobody else ticks anything off, or says that the shirts have arrived" {
   play(() => {
     (_, ann, anns) = closed()
     for other in [ann, invited("omar", :organizer).0, signed_in("admin")] {
+      arrival = Server.handout.announce_arrival(anns.run_id, Edit.of("", ""))
+      expect other.send(arrival) fails e and e.kind is :forbidden
       for call in [
         Server.handout.set_paid(anns, true),
         Server.handout.set_collected(ShirtRef { order: anns, position: 0 }, true),
-        Server.handout.announce_arrival(anns.run_id, ""),
       ] {
         expect other.send(call) fails e and e.kind is :forbidden
       }
@@ -71,7 +72,8 @@ test "a tick stops a reopening, and a reopening stops a tick that was meant for 
     olga.send(untick)
     olga.send(reopening)
     expect olga.send(tick) fails e and e.message == "This group order is still open."
-    expect olga.send(Server.handout.announce_arrival(id, "")) fails e and e.kind is :invalid
+    expect olga.send(Server.handout.announce_arrival(id, Edit.of("", ""))) fails e
+      and e.kind is :invalid
     close_run(olga, id, lines())
     expect olga.send(tick) fails e and e.message.contains("may have changed")
   })

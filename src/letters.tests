@@ -1,4 +1,4 @@
-import calls { Seen }
+import calls { Edit, Seen }
 import server/scenarios { Checkpoint, checkpoint, last_as_reply, wait }
 import ../share/details { Details }
 import ../share/prices { Quote }
@@ -30,7 +30,7 @@ test "those who ordered are mailed their own share, and then where to collect" {
     expect mail_to("ann", since).contains("Your share is 130.20 USD. Cash, please.")
     expect mail_to("bo", since).contains("Your share is 86.80 USD.")
 
-    olga.send(Server.handout.announce_arrival(id, "At the clubhouse."))
+    _ = olga.send(Server.handout.announce_arrival(id, Edit.of("", "At the clubhouse.")))
     expect mail_to("bo", since).contains("ready to collect. At the clubhouse.")
     expect mail_to("bo", since).contains("https://app.example/shirts/{id}")
     expect mail_to("cy", since) == ""

@@ -3,7 +3,7 @@
 import fields
 import server/backend { Now, User }
 import server/private_rows { Private }
-import ../share/details { Details }
+import ../share/details { Details, Note }
 import ../share/prices { Count }
 import ../share/sizes { SizeName }
 import ./access
@@ -21,7 +21,7 @@ pub data ShownRun {
   stage: Stage,
   spares: Count,  // How many were bought. Their sizes would hint at other people's.
   reopenings: Int,
-  pickup_note: Text,
+  pickup_note: Note,
   is_taking_orders: Bool,
   my_order: MyOrder?,
 }

@@ -1,5 +1,6 @@
 // The buttons that move a group order from one stage to the next.
 import calls
+import editing { Draft }
 import icons { Icon }
 import widgets/dialog
 import ../../share/sizes { Line }
@@ -59,28 +60,30 @@ view ArrivalButton(run: ShownRun) {
     <Icon name={icons.package_open}/>
     if run.stage is :closed { "The shirts are here…" } else { "Change the pickup…" }
   </button>
-  if @is_open {
-    <dialog.Dialog aria-label="Pickup" on.close={@is_open = false}>
-      <form
-        on.submit={
-          await Server.handout.announce_arrival(run.id, form)
-          @is_open = false
-        }
-      >
-        <h2>"The shirts are here"</h2>
-        <label>
-          "Where and when to collect them"
-          <textarea
-            name="pickup_note"
-            value={run.pickup_note}
-            placeholder="At the clubhouse, on Tuesdays from 6"
-          ></textarea>
-        </label>
-        <footer>
-          <button type="button" on.click={@is_open = false}>"Cancel"</button>
-          <button class="primary">"Tell everyone who ordered"</button>
-        </footer>
-      </form>
-    </dialog.Dialog>
-  }
+  if @is_open { <PickupDialog run={run} on.close={@is_open = false}/> }
+}
+
+view PickupDialog(run: ShownRun, on.close) {
+  var draft = Draft.of(run.pickup_note)
+
+  <dialog.Dialog aria-label="Pickup" on.close={on.close()}>
+    <form
+      edits={edit @draft}
+      key={run.id}
+      on.submit={
+        await Server.handout.announce_arrival(run.id, form)
+        await on.close()
+      }
+    >
+      <h2>"The shirts are here"</h2>
+      <label>
+        "Where and when to collect them"
+        <textarea value={edit @draft} placeholder="At the clubhouse, on Tuesdays from 6"></textarea>
+      </label>
+      <footer>
+        <button type="button" on.click={on.close()}>"Cancel"</button>
+        <button class="primary">"Tell everyone who ordered"</button>
+      </footer>
+    </form>
+  </dialog.Dialog>
 }
