@@ -8,6 +8,7 @@
 .sign-in { width: 100%; max-width: 24rem; margin-inline: auto }
 .sign-in .shirt { width: 10rem; margin-inline: auto }
 .sign-in hgroup { text-align: center }
+.sign-in button { width: 100% }
 .signed-out { visibility: hidden }
 .sign-in-again { width: 26rem; border: 0; background: none; box-shadow: none }
 .sign-in-again[open] { display: grid; gap: 1rem }
@@ -85,7 +86,8 @@ h1, h3, .note { overflow-wrap: anywhere }
 
 /* The organizer's tabs */
 .toolbar { justify-content: space-between; row-gap: .75rem }
-.size-counts { display: grid; grid-template-columns: minmax(0, 2fr) minmax(0, 1fr); gap: 1.5rem; align-items: start }
+td .badge { margin-inline-start: .4rem }
+.size-counts { display: grid; grid-template-columns: minmax(0, 3fr) minmax(0, 2fr); gap: 1.5rem; align-items: start }
 
 @media (max-width: 52rem) {
   .size-counts { grid-template-columns: minmax(0, 1fr) }

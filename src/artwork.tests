@@ -37,7 +37,7 @@ test "members see the artwork but can't change it, and visitors can't see it" wi
     olga.send(Server.artwork.upload(id, logo()))
     expect anonymous().get("/artwork/{id}").status() == 401
     for other in [joined("ann"), signed_in("admin")] {
-      expect other.get("/artwork/{id}").status() == 200
+      expect other.get("/artwork/{id}?version=1").status() == 200
       expect other.send(Server.artwork.upload(id, logo())) fails e and e.kind is :forbidden
       expect other.send(Server.artwork.remove(id)) fails e and e.kind is :forbidden
     }

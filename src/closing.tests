@@ -149,8 +149,7 @@ test "the organizer picks the spares' sizes, closes, and gets the printer's coun
     expect desk.texts(css("dialog .bill dd")) == ["$160.00", "$32.00", "$25.00", "$217.00"]
     desk.click("Close with 2 spares")
 
-    expect desk.texts(css("td:not(:nth-child(2))"))
-      == ["S", "1", "1", "2", "M", "5", "1", "6", "L", "4", "0", "4"]
+    expect desk.texts(css("td")) == ["S", "1", "1", "2", "M", "5", "1", "6", "L", "4", "0", "4"]
     desk.click("Copy for the printer")
     expect desk.copied() == "Club tee (Navy)\nS: 2\nM: 6\nL: 4\nTotal: 12 shirts"
 

@@ -26,7 +26,7 @@ test "the organizer sees everyone's sizes and shares, and the count by size" wit
     expect tab.texts(css("td:first-child")) == ["bo"]
 
     tab.click("Count by size")
-    expect tab.texts(css("td:not(:nth-child(2))")) == ["S", "1", "M", "0", "L", "12"]
+    expect tab.texts(css("td")) == ["S", "1", "0", "1", "M", "0", "0", "0", "L", "12", "0", "12"]
     tab.click("Copy for the printer")
     expect tab.copied() == "Club tee (Navy)\nS: 1\nL: 12\nTotal: 13 shirts"
   })

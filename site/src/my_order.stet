@@ -22,7 +22,10 @@ pub view MyOrderCard(run: ShownRun) {
     if run.is_taking_orders {
       <OrderForm run={run}/>
     } else if run.my_order is none {
-      <p class="muted">"You didn't order this shirt. If you'd like one, ask {run.organizer}."</p>
+      <p class="muted">
+        "You didn't order this shirt."
+        if not run.is_mine { " If you'd like one, ask {run.organizer}." }
+      </p>
     }
   </div>
 }

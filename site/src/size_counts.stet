@@ -8,15 +8,14 @@ import ./bill_card { BillCard }
 import ./words
 
 pub view SizeCounts(run: ShownRun, counts: List<SizeCount>) {
+  // These widths fit a phone.
   live columns = [
-    column("size", "Size", sortable: false),
-    column("bar", "Popularity", has_data: false),
-    column("ordered", "Ordered", sortable: false),
-    column("spares", "Spares", sortable: false, hidden: run.spares == 0),
-    column("to_print", "To print", hidden: run.spares == 0, numeric: true, has_data: false),
+    column("size", "Size", sortable: false, width: 84, cell_class: "wrap"),
+    column("ordered", "Ordered", sortable: false, width: 80),
+    column("spares", "Spares", sortable: false, width: 72),
+    column("to_print", "To print", width: 76, numeric: true, has_data: false),
   ]
   live table = data_table.table(counts, row => row.size, @columns, is_paged: false)
-  live most = max(1, counts.map(row => row.ordered).max() else 0)
 
   action copy_counts() {
     skip if running
@@ -30,10 +29,12 @@ pub view SizeCounts(run: ShownRun, counts: List<SizeCount>) {
 
   <div class="size-counts">
     <div class="card stack">
+      if run.stage is :open {
+        <p class="muted">"These counts can change until you close the order."</p>
+      }
       <data_table.Table table={@table} label="Shirts of each size" cards={false}>
         view cell(row, field) {
           match field {
-            "bar" => <div class="bar"><div style.width="{row.ordered * 100 / @most}%"></div></div>
             "to_print" => <strong>"{to_print(row)}"</strong>
             else => "{@table.cell_text(row, field)}"
           }
