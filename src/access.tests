@@ -66,9 +66,12 @@ test "only its organizer can tell which sizes a member has ordered" with scenari
   })
 }
 
+// Each seed takes about half a minute.
+type Seed = u8 where it < 8
+
 // A broken rule or a panic would reach someone as a bare 500, in place of a refusal that they could
 // understand.
-test "no request breaks a rule" (seed: request_search.Seed) with scenarios {
+test "no request breaks a rule" (seed: Seed) with scenarios {
   set_time_limit(10m)
   request_search.run(play, seed, set_up_users)
 }
@@ -108,6 +111,8 @@ fn go_through_each_stage(organizer: TestClient, member: TestClient) {
   id = organizer.send(Server.setup.start(tee))
   change_details(organizer, id, Details { ..tee, deadline: Clock.now() + 240h })
   organizer.send(Server.artwork.upload(id, logo()))
+  order(member, id, lines(s: 1))
+  member.send(Server.orders.withdraw(id, Seen.of(lines(s: 1))))
   order(member, id, lines(m: 1))
   buyer = copy organizer.send(Server.roster.get(id)).buyers[0]
   organizer.send(Server.orders.remove(id, buyer.id, Seen.of(buyer.shirts)))
