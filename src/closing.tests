@@ -156,6 +156,9 @@ test "the organizer picks the spares' sizes, closes, and gets the printer's coun
     wait(3s)
     expect anns.texts(css(".price-card dd, .distance"))
       == ["$16.00", "10 shirts", "Adding 2 spares saved the club $8.00."]
+    expect anns.texts(css(".ladder [aria-current] small")) == ["12–23"]
+    expect anns.texts(css(".chart .label")) == ["10 for $225.00", "12 for $217.00"]
+    expect anns.texts(css(".bill dd")) == ["$160.00", "$32.00", "$25.00", "$217.00"]
     expect anns.texts(css(".my-order dd")) == ["S, 5 × M", "$130.20"]
     expect anns.is_visible("Cash on Tuesday") and not anns.is_visible("Save changes")
   })

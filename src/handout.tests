@@ -110,6 +110,11 @@ test "the organizer hands out shirts, and a member's page follows" with test_tab
     expect phone.texts(css(".mine > *")) == ["Yours: S, L for $56.67"]
     expect signed_in("bo").open_tab("/").texts(css("h2, .mine > *"))
       == ["Closed", "Yours: M for $28.33", "To pay", "To collect"]
+
+    // Bo isn't done until he has paid too.
+    desk.click("bo has collected shirt 1, M")
+    wait(3s)
+    expect desk.texts(css("td:first-child")) == ["bo"] and desk.is_visible("3 of 3")
   })
 }
 

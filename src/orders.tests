@@ -121,7 +121,10 @@ test "a member orders, changes their mind, and withdraws" with test_tabs {
 
     // These are three tenths of $225, and of the $217 that 12 shirts would cost.
     expect tab.texts(css(".my-order dd")) == ["S, 2 × L", "$67.50", "$65.10"]
+    tab.click("Group orders")
+    expect tab.is_visible("Yours: S, 2 × L for $67.50")
 
+    tab.click("Club tee")
     tab.click("One fewer L")
     tab.click("Save changes")
     expect tab.texts(css(".my-order dd")) == ["S, L", "$45.54"]
