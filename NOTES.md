@@ -28,7 +28,21 @@ A *group order* is one shirt design, and an *order* is one person's shirts in it
 - Nobody orders in another member's name, or in a size that isn't offered.
 - The overall count is the sum of everyone's shirts.
 - Only organizers and admins start a group order.
-- Only its organizer edits, closes, reopens or deletes it, removes someone's order, or ticks off payments and shirts.
+- Only its organizer edits, closes, reopens or deletes it, orders for a guest, removes someone's order, or ticks off payments and shirts.
 - Nothing is ticked off before the closing.
 - A group order that has orders can't be deleted.
-- An admin can take over a group order, as when its organizer has left. Everyone sees who the organizer is.
+- An admin can take over a group order, but only once its organizer has been disabled or demoted. Everyone sees who the organizer is.
+
+## Other rules
+- The bill includes an optional fee for setup and shipping. With no shirts, there's no bill.
+- The bill is split equally over the shirts that were ordered. Leftover cents go one to a shirt, to guests and then to the members who joined first.
+- Each break needs more shirts and a lower price than the one before.
+- At the closing, the organizer picks the spares' sizes, and may buy none, or any number that lowers the bill. The suggested sizes follow what was ordered. Members see how many there are, and not their sizes.
+- A group order with no shirts can't be closed. Reopening one drops its spares and its pickup note.
+- The deadline is optional, and can't be set in the past. It stops members' changes, but the organizer still has to close the order, and can add guests and remove orders until then.
+- A guest is someone with no account. To change their order, the organizer removes it and adds it again.
+- Prices can change while a group order is open, but a size that someone has ordered can't be taken away.
+- Members who have ordered are mailed when the prices change, at a closing or a reopening, when the shirts arrive or the pickup changes, and if their order is removed. The organizer isn't.
+- No money goes through the app. The organizer ticks off who has paid, and can do that or tick off shirts before announcing their arrival.
+- One person can order up to 50 shirts. A group order has up to 30 sizes, 10 breaks and 100,000 shirts.
+- Artwork is a PNG, JPEG, GIF or WebP of up to 5 MB. Members get the file as it was uploaded, with any metadata.
