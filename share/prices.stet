@@ -36,10 +36,10 @@ pub data Quote {
 } where are_in_order(base_price, breaks), "Each break needs more shirts and a lower price."
 
 pub fn are_in_order(base_price: Price, breaks: [Break]) -> Bool {
-  claim if result {
-    every later in 0..breaks.size {
-      breaks[later].price < base_price
-        and every earlier in 0..later { breaks[later].price < breaks[earlier].price }
+  claim result == every later in 0..breaks.size {
+    breaks[later].price < base_price and every earlier in 0..later {
+      breaks[later].quantity > breaks[earlier].quantity
+        and breaks[later].price < breaks[earlier].price
     }
   }
 
@@ -64,10 +64,57 @@ pub fn Quote.price_at(self, count: Count) -> Price {
 }
 
 pub fn Quote.next_break(self, count: Count) -> Break? {
+  // It's the nearest of the printer's breaks that `count` hasn't reached.
+  claim (result is none) == every it in @breaks { it.quantity <= count }
+  claim if result is some(next) { @breaks.has(next) and next.quantity > count }
+  claim every it in @breaks {
+    if result is some(next) and it.quantity > count { next.quantity <= it.quantity }
+  }
+
   @breaks.first_where(it => it.quantity > count)
 }
 
+// With `more` shirts, every shirt would cost `price`.
+pub data Drop { more: Count, price: Price }
+
+// The distance to the next break, as members are told it.
+pub fn Quote.next_drop(self, count: Count) -> Drop? {
+  // Members who find that many more shirts get the price that they were promised, and it's lower.
+  claim if result is some(drop) {
+    count + drop.more <= max_count
+      and @price_at(count + drop.more) == drop.price
+      and drop.price < @price_at(count)
+  }
+
+  // No fewer would change the price, and if there's no drop, no number would.
+  claim every other: Count {
+    is_short = if result is some(drop) { other < count + drop.more } else { true }
+    if other >= count and is_short { @price_at(other) == @price_at(count) }
+  }
+
+  next = try @next_break(count)
+  Drop { more: next.quantity - count, price: next.price }
+}
+
 pub fn Quote.bill(self, count: Count) -> Size {
+  // With no shirts there's nothing to pay, and no shirt is ever free.
+  claim (result == 0) == (count == 0)
+  claim if count > 0 { result >= @setup_fee.units + count }
+
+  // The fee is paid once, and all the shirts have one price, which the count has earned.
+  spec for_shirts = result - @setup_fee.units
+  claim if count > 0 {
+    for_shirts == @base_price.units * count or any it in @breaks {
+      it.quantity <= count and for_shirts == it.price.units * count
+    }
+  }
+
+  // The club never misses a discount.
+  claim for_shirts <= @base_price.units * count
+  claim every it in @breaks {
+    if it.quantity <= count { for_shirts <= it.price.units * count }
+  }
+
   if count == 0 { 0 } else { @setup_fee.units + @price_at(count).units * count }
 }
 
@@ -83,6 +130,9 @@ pub fn Quote.best_spares(self, count: Count) -> Count {
 
   // Spares are suggested only when they make the bill strictly lower.
   claim if result > 0 { @bill(count + result) < @bill(count) }
+
+  // The closing accepts what's suggested.
+  claim if result > 0 { @is_lowered_by(count, result) }
 
   // No quantity is cheaper, and none that's smaller is as cheap.
   claim every other: Count {

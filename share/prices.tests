@@ -17,6 +17,21 @@ test "the next break is the first that hasn't been reached" {
   expect quote.next_break(24) is none
 }
 
+test "the distance to the next break counts down to one" {
+  expect quote.next_drop(0) == Drop { more: 12, price: 16 }
+  expect quote.next_drop(11) == Drop { more: 1, price: 16 }
+  expect quote.next_drop(12) == Drop { more: 12, price: 12.50 }
+  expect quote.next_drop(24) is none
+}
+
+test "the largest quote is billed exactly, and spares never pass the limit" {
+  last = Break { quantity: max_count, price: 0.01 }
+  largest = Quote { base_price: 100_000, breaks: [last], setup_fee: 100_000 }
+  expect largest.bill(99_999) == 1_000_000_000_000 and largest.bill(max_count) == 10_100_000
+  expect largest.best_spares(1) == 99_999 and largest.best_spares(max_count) == 0
+  expect not largest.is_lowered_by(1, max_count)
+}
+
 test "spares are suggested just below a break" {
   expect [0, 9, 10, 11, 12, 18, 19, 23, 24].map(count => quote.best_spares(count))
     == [0, 0, 2, 1, 0, 0, 5, 1, 0]

@@ -28,6 +28,6 @@ pub fn progress(run: ShownRun) -> Text {
   }
 
   if run.stage is not :open { return "The order has closed, so this price is final." }
-  next = quote.next_break(count) else return "That's the printer's lowest price."
-  "{next.quantity - count} more and every shirt drops to {money(next.price.units, quote)}."
+  drop = quote.next_drop(count) else return "That's the printer's lowest price."
+  "{drop.more} more and every shirt drops to {money(drop.price.units, quote)}."
 }
