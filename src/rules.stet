@@ -46,11 +46,11 @@ pub fn only_own_runs(before: State, after: State, tx: Tx) -> Bool {
 }
 
 pub fn spares_lower_the_bill(before: State, after: State) -> Bool {
-  after.runs.all_new_values(
-    before.runs,
-    run => run.spares.is_empty() or run.bill() < run.details.quote.bill(run.count),
-    is_fair => is_fair,
-  )
+  after.runs.all_new_values(before.runs, run => has_fair_spares(run), is_fair => is_fair)
+}
+
+pub fn has_fair_spares(run: Run) -> Bool {
+  run.spares.is_empty() or run.bill() < run.details.quote.bill(run.count)
 }
 
 pub fn closed_is_settled(before: State, after: State) -> Bool {

@@ -62,13 +62,28 @@ fn shown(db: State, user: User, now: Moment, id: Str, run: Run) -> ShownRun {
 }
 
 fn my_order(run: Run, orders: [Order], buyer_id: Str, shirts: [Shirt]) -> MyOrder? {
+  // A buyer is shown their own share and payment, and nobody else's.
+  claim (result is none) == every order in orders { order.buyer_id != buyer_id }
+  claim if result is some(mine) {
+    any at in 0..orders.size {
+      orders[at].buyer_id == buyer_id
+        and mine.share == run.shares(orders)[at]
+        and mine.is_paid == orders[at].is_paid
+    }
+  }
+
+  // The suggested spares never raise it.
+  claim if result is some(mine) { mine.best_share <= mine.share }
+
   at = try orders.find_where(order => order.buyer_id == buyer_id)
-  counts = orders.map(order => Size(order.count))
-  quote = run.details.quote
+  (quote, counts) = (run.details.quote, state.counts_of(orders))
+  best_bill = quote.bill(run.count + quote.best_spares(run.count))
+  (owed, at_best) = (run.shares(orders), shares.split(best_bill, counts))
+  proof shares.lower_bill_hurts_nobody(best_bill, run.bill(), counts, at)
   MyOrder {
     shirts: shown_shirts(shirts),
-    share: run.shares(orders)[at],
-    best_share: shares.split(quote.bill(run.count + quote.best_spares(run.count)), counts)[at],
+    share: owed[at],
+    best_share: at_best[at],
     is_paid: orders[at].is_paid,
   }
 }

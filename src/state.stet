@@ -38,9 +38,31 @@ pub fn Run.bill(self) -> Size { @details.quote.bill(@count + @spares.size) }
 // What each of the run's `orders` owes, in cents.
 pub fn Run.shares(self, orders: [Order]) -> List<Int> {
   claim result.size == orders.size
-  claim if not orders.is_empty() { result.sum() == @bill() }
+  claim if not orders.is_empty() { result.sum() == @details.quote.bill(@count + @spares.size) }
 
-  split(@bill(), orders.map(order => Size(order.count)))
+  // Each shirt costs an equal part of the bill, rounded down or up to a cent.
+  spec ordered = orders.sum(order => order.count)
+  claim every at in 0..orders.size {
+    own = orders[at].count
+    own * (@bill() / ordered) <= result[at] <= own * @bill().ceil_div(ordered)
+  }
+
+  // This lets other proofs compare the shares of two bills.
+  claim result == split(@bill(), counts_of(orders))
+
+  split(@bill(), counts_of(orders))
+}
+
+pub fn counts_of(orders: [Order]) -> List<Size> { orders.map(order => Size(order.count)) }
+
+// Nobody pays more because spares were bought. `State.invariants` sees to the first `require`.
+pub proof fn spares_hurt_nobody(run: Run, orders: [Order], person: Size) {
+  require rules.has_fair_spares(run) and counts_of(orders).sum() == run.count
+  require person < orders.size
+  claim run.shares(orders)[person] <= Run { ..run, spares: [] }.shares(orders)[person]
+
+  plain_bill = run.details.quote.bill(run.count)
+  shares.lower_bill_hurts_nobody(run.bill(), plain_bill, counts_of(orders), person)
 }
 
 // One person's order. Its sizes are in a table of their own, so that working out everyone's shares
