@@ -25,6 +25,11 @@ pub fn tally(offered: Sizes, chosen: [SizeName]) -> Lines {
 
 // The opposite of `tally`, which gives a size for each shirt.
 pub fn one_by_one(lines: Lines) -> List<SizeName> {
+  claim result.size == total(lines)
+  claim every size in result {
+    any line in lines { line.size == size and line.quantity > 0 }
+  }
+
   lines.flat_map(line => List.filled(line.quantity, line.size))
 }
 
@@ -34,12 +39,71 @@ pub const max_per_order = 50
 // Suggests sizes for the spares, in proportion to those that were `ordered`. Any that are left over
 // go to the sizes that lost most by rounding down, one each.
 pub fn spread(spares: Count, ordered: Lines) -> Lines {
-  whole = max(1, total(ordered))
-  suggested: Lines = ordered.map(line => Line { ..line, quantity: spares * line.quantity / whole })
-  left_over = spares - total(suggested)
-  next_up = ordered.sorted_by(line => -(spares * line.quantity % whole)).map(line => line.size)
-  suggested.map(line => {
-    gets_one = next_up.find(line.size) is some(rank) and rank < left_over
-    Line { ..line, quantity: line.quantity + (if gets_one { 1 } else { 0 }) }
-  })
+  claim never panics
+  claim result.size == ordered.size
+  claim every at in 0..ordered.size { result[at].size == ordered[at].size }
+
+  // Every spare gets a size, and it's one that someone has ordered.
+  claim if total(ordered) > 0 { total(result) == spares }
+  claim every at in 0..ordered.size {
+    if ordered[at].quantity == 0 { result[at].quantity == 0 }
+  }
+
+  // Each size is less than one shirt away from its exact part.
+  claim every at in 0..ordered.size {
+    gap = spares * ordered[at].quantity - total(ordered) * result[at].quantity
+    if total(ordered) > 0 { -total(ordered) < gap < total(ordered) }
+  }
+
+  whole = total(ordered)
+  if whole == 0 { return ordered }
+  var suggested: Lines =
+    ordered.map(line => Line { ..line, quantity: spares * line.quantity / whole })
+  var losses = ordered.map(line => spares * line.quantity % whole)
+  proof losses_add_up(spares, whole, ordered, suggested, losses)
+  for given in total(suggested)..spares {
+    invariant total(suggested) == given
+    invariant suggested.size == ordered.size and losses.size == ordered.size
+    invariant losses.sum() == whole * (spares - given)
+    invariant every at in 0..ordered.size {
+      suggested[at].size == ordered[at].size
+        and losses[at] == spares * ordered[at].quantity - whole * suggested[at].quantity
+        and -whole < losses[at] < whole
+    }
+
+    neediest = position_of_largest(losses)
+    prove losses[neediest] > 0
+    suggested[neediest].quantity += 1
+    losses[neediest] -= whole
+  }
+
+  suggested
+}
+
+// Together, the sizes lose just what's left over.
+proof fn losses_add_up(spares: Int, whole: Int, ordered: [Line], given: [Line], losses: [Int]) {
+  require given.size == ordered.size and losses.size == ordered.size
+  require every at in 0..ordered.size {
+    losses[at] == spares * ordered[at].quantity - whole * given[at].quantity
+  }
+
+  claim losses.sum()
+    == spares * ordered.sum(line => line.quantity) - whole * given.sum(line => line.quantity)
+
+  if ordered.size > 0 {
+    losses_add_up(spares, whole, ordered[1..], given[1..], losses[1..])
+  }
+}
+
+// The first, if several tie.
+fn position_of_largest(numbers: [Int]) -> Size {
+  require not numbers.is_empty()
+  claim result < numbers.size and every number in numbers { number <= numbers[result] }
+
+  var largest: Size = 0
+  for at, number in numbers {
+    if number > numbers[largest] { largest = at }
+  }
+
+  largest
 }

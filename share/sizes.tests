@@ -12,11 +12,28 @@ test "spares go to the sizes that people want most" {
   expect spread(6, lines(0, 5, 10)) == lines(0, 2, 4)
 }
 
-test "every spare gets a size that someone has ordered" (spares: u16, s: u8, m: u8, l: u8) {
-  ordered = lines(s, m, Int(l) + 1)
+test "a tie goes to the size that's offered first, and no orders get no spares" {
+  expect spread(1, lines(0, 4, 4)) == lines(0, 1, 0)
+  expect spread(2, lines(3, 3, 3)) == lines(1, 1, 0)
+  expect spread(0, lines(0, 0, 0)) == lines(0, 0, 0)
+}
+
+type Quantities = List<Count> where it.size <= 30
+
+fn numbered(quantities: Quantities) -> Lines {
+  List.filled_by(quantities.size, at => Line { size: "Size {at}", quantity: quantities[at] })
+}
+
+test "every spare gets a size that someone has ordered" (spares: Count, quantities: Quantities) {
+  ordered = numbered(quantities)
   suggested = spread(spares, ordered)
-  expect total(suggested) == spares
+  expect total(suggested) == if total(ordered) == 0 { 0 } else { spares }
   for at, line in suggested { expect line.quantity == 0 or ordered[at].quantity > 0 }
+}
+
+test "with 30 sizes, all but one can get a spare that's left over" {
+  expect spread(59, numbered(List.filled(30, Count(1)))).map(line => Int(line.quantity))
+    == List.filled(29, 2) + [1]
 }
 
 test "a size can't be offered twice" {
