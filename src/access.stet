@@ -6,7 +6,9 @@ import server/backend { User }
 import server/members { Member }
 import server/private_rows
 import ./roles { Role }
+import ./rules { inside }
 import ./state { Run, Shirt, State }
+import ./valid
 
 // Every member may know of every group order. The newest comes first.
 pub fn runs(db: State, _user: User) -> List<(Text, Run)> { db.runs.all().reversed().to_list() }
@@ -82,6 +84,11 @@ pub fn shirts(db: State, user: User, run_id: Str, buyer_id: Str) -> List<Shirt> 
     buyer_id == user.id or db.runs.row(run_id)?.organizer_id == user.id
   }
 
+  // Those two get all of them.
+  claim if buyer_id == user.id or (db.runs.row(run_id) is some(saved) and manages(user, saved)) {
+    result == inside(db.shirts.row((run_id, buyer_id)))
+  }
+
   is_organizer = db.runs.get(run_id) is some(saved) and manages(user, saved)
   if buyer_id != user.id and not is_organizer { return [] }
   stored = db.shirts.get((run_id, buyer_id)) else return []
@@ -90,6 +97,14 @@ pub fn shirts(db: State, user: User, run_id: Str, buyer_id: Str) -> List<Shirt> 
 
 // Every shirt that's been ordered, for the organizer.
 pub fn all_shirts(db: State, user: User, run_id: Str) -> List<Shirt> {
+  claim if succeeds and valid.orders_match_shirts(db) {
+    every key: (Text, Text) {
+      if key.0 == run_id {
+        every shirt in inside(db.shirts.row(key)) { result.has(shirt) }
+      }
+    }
+  }
+
   _ = run_to_manage(db, user, run_id)
   db.orders_in(run_id).flat_map(order => shirts(db, user, run_id, order.buyer_id))
 }

@@ -78,6 +78,10 @@ pub fn check_offered(run: Run, wanted: Lines) {
 }
 
 fn shirts_for(run: Run, wanted: Lines) -> List<Shirt> {
+  claim if succeeds {
+    every shirt in result { run.details.sizes.has(shirt.size) and not shirt.is_collected }
+  }
+
   check_offered(run, wanted)
   if sizes.total(wanted) == 0 { fail calls.invalid("Choose at least one shirt.") }
   if sizes.total(wanted) > max_per_order {

@@ -12,7 +12,7 @@ fn organizes(db: State, tx: Tx, run_id: Str) -> Bool {
 
 fn is_open(db: State, run_id: Str) -> Bool { db.runs.get(run_id)?.stage == :open }
 
-fn inside(stored: Private<List<Shirt>>?) -> List<Shirt> {
+pub fn inside(stored: Private<List<Shirt>>?) -> List<Shirt> {
   row = stored else return []
   row.read(private_rows.read_as(row.owner)) else panic("a row's owner can read it")
 }
@@ -140,6 +140,8 @@ fn may_tick(db: State, tx: Tx, run_id: Str) -> Bool {
 
 // The positions of the shirts that have been collected.
 fn collected(stored: Private<List<Shirt>>?) -> List<Int> {
+  claim result.is_empty() == every shirt in inside(stored) { not shirt.is_collected }
+
   var positions = List<Int>()
   for position, shirt in inside(stored) {
     if shirt.is_collected { positions.push(position) }
@@ -160,11 +162,18 @@ pub fn organizer_ticks_shirts(before: State, after: State, tx: Tx) -> Bool {
   })
 }
 
-pub fn reopened_without_ticks(before: State, after: State) -> Bool {
-  after.runs.all_changes(before.runs, (id, _, _) => {
-    if is_open(before, id) or not is_open(after, id) { return true }
-    after.orders_in(id).all(
-      order => not order.is_paid and collected(after.shirts.get((id, order.buyer_id))).is_empty()
-    )
-  })
+// This can be broken by a tick, or by a reopening.
+pub fn no_ticks_while_open(before: State, after: State) -> Bool {
+  after.orders.all_changes(before.orders, (key, _, _) => is_closed_or_unticked(after, key))
+    and after.shirts.all_changes(before.shirts, (key, _, _) => is_closed_or_unticked(after, key))
+    and after.runs.all_changes(before.runs, (id, _, _) => {
+      if is_open(before, id) or not is_open(after, id) { return true }
+      after.orders.all().under(id).keys().all(key => is_closed_or_unticked(after, key))
+    })
+}
+
+fn is_closed_or_unticked(db: State, key: (Text, Text)) -> Bool {
+  if not is_open(db, key.0) { return true }
+  db.orders.get(key)?.is_paid != true
+    and inside(db.shirts.get(key)).all(shirt => not shirt.is_collected)
 }

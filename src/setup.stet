@@ -50,7 +50,7 @@ export mutation update(
 }
 
 export mutation delete(user: User, edit db: State, id: Text) {
-  if access.run_to_manage(db, user, id).count > 0 {
+  if access.run_to_manage(db, user, id).count > 0 or not db.orders_in(id).is_empty() {
     fail calls.invalid("People have ordered this shirt. Remove their orders before you delete it.")
   }
 

@@ -11,6 +11,7 @@ import ../share/sizes { SizeName }
 import ./roles { Role }
 import ./rules
 import ./shares { split }
+import ./valid { is_valid }
 
 // A form shows the message that follows each `where`.
 pub type UserName = Text
@@ -89,7 +90,17 @@ pub type State {
 
 pub State is store.Tables
 
-pub fn State.orders_in(self, run_id: Str) -> List<Order> { @orders.all().under(run_id).values() }
+pub fn State.orders_in(self, run_id: Str) -> List<Order> {
+  claim every key: (Text, Text) {
+    if key.0 == run_id and @orders.row(key) is some(order) { result.has(order) }
+  }
+
+  claim every order in result {
+    any key: (Text, Text) { key.0 == run_id and @orders.row(key) == order }
+  }
+
+  @orders.all().under(run_id).values()
+}
 
 pub const database = saved_state.Database<State>.new()
 
@@ -115,7 +126,11 @@ pub State is saved_state.Stored {
   fn rules(before: State, after: State, edit tx: saved_state.Tx) {
     State { names: _, runs: _, orders: _, shirts: _ } = after  // A new table needs rules too.
 
-    tx.guard_rule("only staff can set someone else's name", rules.only_own_name(before, after, tx))
+    kept_names = tx.keeps_rule(
+      "only staff can set someone else's name",
+      rules.only_own_name(before, after, tx),
+    )
+    proved require kept_names
 
     kept_starts = tx.keeps_rule(
       "only an organizer starts a group order, in their own name",
@@ -153,15 +168,12 @@ pub State is saved_state.Stored {
     )
     proved require kept_payments
 
+    kept_shirts = rules.organizer_ticks_shirts(before, after, tx)
+    tx.guard_rule("only its organizer ticks off shirts, after the closing", kept_shirts)
     tx.guard_rule(
-      "only its organizer ticks off shirts, after the closing",
-      rules.organizer_ticks_shirts(before, after, tx),
+      "a group order isn't open, or reopened, while anything is ticked off",
+      rules.no_ticks_while_open(before, after),
     )
-    tx.guard_rule(
-      "a group order isn't reopened while anything is ticked off",
-      rules.reopened_without_ticks(before, after),
-    )
-
     tx.guard_rule(
       "every shirt is in a size that's offered",
       rules.only_offered_sizes(before, after),
@@ -170,6 +182,15 @@ pub State is saved_state.Stored {
       "an order has as many shirts as it says",
       rules.orders_match_shirts(before, after),
     )
+
+    // Those last four rest on rows that a change doesn't touch, so they're proved from a valid
+    // state. Only the tests that break rules on purpose skip a proof.
+    if not tx.skips_proof {
+      proved require if is_valid(before) { kept_shirts }
+      proved require if is_valid(before) { valid.orders_match_shirts(after) }
+      proved require if is_valid(before) { valid.sizes_are_offered(after) }
+      proved require if is_valid(before) { valid.open_runs_have_no_ticks(after) }
+    }
   }
 
   // A release also tests these on the rows that it starts with.

@@ -112,6 +112,18 @@ test "an order has as many shirts as it says, which are its buyer's" {
     .contains(rule)
   expect broken_by("ann", db => db.shirts.put(("tee", "ann"), Private("bo", [medium])))
     .contains(rule)
+  expect broken_by("bo", db => db.shirts.put(("tee", "bo"), Private("bo", [medium]))).contains(rule)
+
+  // The bill would be for two shirts, and the printer would make one.
+  expect broken_by("ann", db => {
+    _ = db.orders.update(("tee", "ann"), order => { order.count = 2 })
+    edit_run(edit db, "tee", run => { run.count = 2 })
+  }).contains(rule)
+
+  // Bo would be shown and mailed Ann's share.
+  expect broken_by("ann", db => {
+    _ = db.orders.update(("tee", "ann"), order => { order.buyer_id = "bo" })
+  }).contains(rule)
 }
 
 test "nobody's share changes while a group order is closed" {
