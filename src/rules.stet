@@ -2,12 +2,17 @@
 // `after` keeps one of them. `State.rules` names them, and says which are proved.
 import server/private_rows { Private }
 import server/saved_state { Tx }
-import ../share/sizes { SizeName }
+import ../share/sizes { SizeName, max_per_order }
 import ./roles { Role }
 import ./state { Run, Shirt, State }
 
+// Someone who has been demoted is no longer its organizer.
+fn is_organizer_of(run: Run, tx: Tx) -> Bool {
+  run.organizer_id == tx.user_id and tx.role >= Role.organizer.rank()
+}
+
 fn organizes(db: State, tx: Tx, run_id: Str) -> Bool {
-  db.runs.get(run_id)?.organizer_id == tx.user_id
+  db.runs.get(run_id) is some(run) and is_organizer_of(run, tx)
 }
 
 fn is_open(db: State, run_id: Str) -> Bool { db.runs.get(run_id)?.stage == :open }
@@ -38,12 +43,39 @@ pub fn only_organizers_start(before: State, after: State, tx: Tx) -> Bool {
 pub fn only_own_runs(before: State, after: State, tx: Tx) -> Bool {
   after.runs.all_changes(before.runs, (_, old_run, new_run) => {
     was = old_run else return true
-    if was.organizer_id == tx.user_id { return true }
+    if is_organizer_of(was, tx) { return true }
     run = new_run else return false
     run == Run { ..was, count: run.count }
       or (tx.role >= Role.admin.rank() and run == Run { ..was, organizer_id: tx.user_id })
   })
 }
+
+// A new organizer sees everyone's sizes.
+pub fn taken_over_only_if_left(before: State, after: State, tx: Tx) -> Bool {
+  after.runs.all_changes(before.runs, (_, old_run, new_run) => {
+    (some(was), some(run)) = (old_run, new_run) else return true
+    if run.organizer_id == was.organizer_id { return true }
+    former = tx.members.get(was.organizer_id) else return true
+    former.disabled or former.role < Role.organizer.rank()
+  })
+}
+
+pub fn deleted_only_if_empty(before: State, after: State) -> Bool {
+  after.runs.all_changes(before.runs, (_, old_run, new_run) => {
+    new_run is not none or (old_run?.count else 0) == 0
+  })
+}
+
+pub fn closed_only_with_shirts(before: State, after: State) -> Bool {
+  after.runs.all_new_values(before.runs, run => run.stage is :open or run.count > 0, holds => holds)
+}
+
+// Otherwise a spare would be on the bill, and missing from the printer's count.
+pub fn spares_are_offered(before: State, after: State) -> Bool {
+  after.runs.all_new_values(before.runs, run => has_offered_spares(run), holds => holds)
+}
+
+pub fn has_offered_spares(run: Run) -> Bool { run.spares.all(size => run.details.sizes.has(size)) }
 
 pub fn spares_lower_the_bill(before: State, after: State) -> Bool {
   after.runs.all_new_values(before.runs, run => has_fair_spares(run), is_fair => is_fair)
@@ -91,8 +123,12 @@ pub fn only_own_orders(before: State, after: State, tx: Tx) -> Bool {
 pub fn ordered_in_time(before: State, after: State, tx: Tx) -> Bool {
   after.shirts.all_changes(before.shirts, (key, _, _) => {
     run = before.runs.get(key.0) else return false
-    run.organizer_id == tx.user_id or not run.details.is_past_deadline(tx.now)
+    is_organizer_of(run, tx) or not run.details.is_past_deadline(tx.now)
   })
+}
+
+pub fn orders_within_limit(before: State, after: State) -> Bool {
+  after.orders.all_new_values(before.orders, order => order.count, count => count <= max_per_order)
 }
 
 // This can be broken by ordering a size, or by no longer offering one.

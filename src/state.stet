@@ -144,6 +144,24 @@ pub State is saved_state.Stored {
     )
     proved require kept_runs
 
+    kept_takeovers = tx.keeps_rule(
+      "a group order is taken over only once its organizer has left",
+      rules.taken_over_only_if_left(before, after, tx),
+    )
+    proved require kept_takeovers
+
+    kept_deletions = tx.keeps_rule(
+      "a group order that has orders isn't deleted",
+      rules.deleted_only_if_empty(before, after),
+    )
+    proved require kept_deletions
+
+    kept_limit = tx.keeps_rule(
+      "no order is over the limit for one person",
+      rules.orders_within_limit(before, after),
+    )
+    proved require kept_limit
+
     kept_orders = tx.keeps_rule(
       "nobody orders in another member's name",
       rules.only_own_orders(before, after, tx),
@@ -206,5 +224,17 @@ pub State is saved_state.Stored {
       rules.spares_lower_the_bill(before, after),
     )
     proved require kept_spares
+
+    kept_spare_sizes = checks.keeps_rule(
+      "every spare is in a size that's offered",
+      rules.spares_are_offered(before, after),
+    )
+    proved require kept_spare_sizes
+
+    kept_closings = checks.keeps_rule(
+      "a group order with no shirts isn't closed",
+      rules.closed_only_with_shirts(before, after),
+    )
+    proved require kept_closings
   }
 }

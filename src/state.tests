@@ -102,7 +102,57 @@ test "the overall count is the sum of everyone's shirts" {
 }
 
 test "a group order that has orders can't be deleted" {
-  expect broken_by("olga", db => db.runs.remove("tee")) != ""
+  expect broken_by("olga", db => db.runs.remove("tee")).contains("isn't deleted")
+  expect broken_by("olga", db => {
+    force_order(edit db, "tee", "ann", [])
+    db.runs.remove("tee")
+  }).contains("isn't deleted")
+}
+
+test "a group order with no shirts can be deleted, but not closed" {
+  var empty = sample_state()
+  force_order(edit empty, "tee", "ann", [])
+  expect broken_from(empty, "olga", db => db.runs.remove("tee")) == ""
+  expect broken_from(empty, "omar", db => db.runs.remove("tee")).contains("only its organizer")
+  expect broken_from(empty, "olga", db => edit_run(edit db, "tee", run => { run.stage = :closed }))
+    .contains("no shirts")
+}
+
+test "one person orders up to 50 shirts" {
+  fifty = List.filled(50, SizeName("M"))
+  expect broken_by("ann", db => force_order(edit db, "tee", "ann", fifty)) == ""
+  expect broken_by("ann", db => force_order(edit db, "tee", "ann", fifty + ["L"])).contains("limit")
+}
+
+test "every spare is in a size that's offered" {
+  expect broken_by("olga", db => edit_run(edit db, "tee", run => {
+    run.details.quote.breaks = [prices.Break { quantity: 2, price: 9 }]
+    run.stage = :closed
+    run.spares = ["XXS"]
+  })).contains("every spare")
+}
+
+test "an organizer who has been demoted can do only what a member can" {
+  var demoted = sample_state()
+  for id in demoted.runs.all().keys() {
+    edit_run(edit demoted, id, run => { run.organizer_id = "cy" })
+  }
+
+  expect broken_from(demoted, "cy", db => force_order(edit db, "tee", "cy", ["L"])) == ""
+  expect broken_from(demoted, "cy", db => force_order(edit db, "cap", "cy", ["L"]))
+    .contains("deadline")
+  expect broken_from(demoted, "cy", db => force_order(edit db, "tee", "ann", []))
+    .contains("another member's")
+  expect broken_from(demoted, "cy", db => edit_run(edit db, "tee", run => { run.stage = :closed }))
+    .contains("only its organizer changes")
+  expect broken_from(demoted, "cy", db => tick_off(edit db, "vest", :payment)).contains("ticks off")
+}
+
+// These tests have no accounts, so Olga counts as having left.
+test "only an admin takes over" {
+  user_id = each("admin", "omar", "ann")
+  broken = broken_by(user_id, db => edit_run(edit db, "tee", run => { run.organizer_id = user_id }))
+  expect (broken == "") == (user_id == "admin")
 }
 
 test "an order has as many shirts as it says, which are its buyer's" {
