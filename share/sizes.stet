@@ -8,7 +8,36 @@ pub type Sizes = List<SizeName>
   where 1 <= it.size <= 30 and are_distinct(it), "Choose from 1 to 30 different sizes."
 
 pub fn are_distinct(names: [SizeName]) -> Bool {
-  Set.of(names.map(name => name.trim().lower_ascii())).size == names.size
+  claim if result { has_no_repeats(names) }
+
+  keys = names.map(name => name.trim().lower_ascii())
+  for at, key in keys {
+    if keys[..at].has(key) { return false }
+  }
+
+  true
+}
+
+spec fn has_no_repeats(names: [SizeName]) -> Bool {
+  every later in 0..names.size {
+    every earlier in 0..later { names[earlier] != names[later] }
+  }
+}
+
+// Counting by size leaves out no shirt, and counts none twice.
+pub proof fn each_is_counted_once(offered: [SizeName], chosen: [SizeName]) {
+  require has_no_repeats(offered) and every size in chosen { offered.has(size) }
+  claim offered.sum(size => chosen.count(it => it == size)) == chosen.size
+
+  if chosen.is_empty() { return }
+  each_is_counted_once(offered, chosen[1..])
+  at = offered.find(chosen[0]) else return
+  sum_differs_at(
+    offered,
+    at,
+    size => chosen.count(it => it == size),
+    size => chosen[1..].count(it => it == size),
+  )
 }
 
 pub data Line { key size: SizeName, quantity: Count = 0 }

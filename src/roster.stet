@@ -4,8 +4,10 @@ import server/backend { User }
 import ../share/sizes { SizeName }
 import ./access
 import ./account
+import ./rules
 import ./runs { ShownShirt }
-import ./state { State }
+import ./state { Order, Run, Shirt, State }
+import ./valid { is_valid }
 
 pub data Roster { buyers: List<Buyer>, by_size: List<SizeCount> }
 
@@ -25,27 +27,101 @@ pub data SizeCount { key size: SizeName, ordered: Int, spares: Int }
 pub SizeCount is fields.Fields
 
 export query get(user: User, db: State, id: Text) -> Roster {
+  claim succeeds == (db.runs.row(id) is some(run) and access.manages(user, run))
+
+  // The organizer collects the whole bill.
+  claim if succeeds and db.runs.row(id) is some(run) and not result.buyers.is_empty() {
+    result.buyers.sum(buyer => buyer.share) == run.bill()
+  }
+
+  // Each size has the shirts that people chose in it.
+  claim if succeeds {
+    every row in result.by_size {
+      row.ordered == db.orders_in(id).sum(order => {
+        rules.inside(db.shirts.row((id, order.buyer_id))).count(shirt => shirt.size == row.size)
+      })
+    }
+  }
+
+  // The printer is asked for just as many shirts and spares as people are charged for.
+  claim if succeeds and is_valid(db) {
+    result.by_size.sum(row => row.ordered) == db.orders_in(id).sum(order => order.count)
+  }
+
+  claim if succeeds and db.runs.row(id) is some(run) and rules.has_offered_spares(run) {
+    result.by_size.sum(row => row.spares) == run.spares.size
+  }
+
   run = access.run_to_manage(db, user, id)
   orders = db.orders_in(id)
+  shirts = orders.map(order => access.shirts(db, user, id, order.buyer_id))
+  chosen = sizes_of(shirts)
+  prove if is_valid(db) {
+    every at in 0..orders.size { shirts[at].size == orders[at].count }
+  }
+
+  prove if is_valid(db) { chosen.size == orders.sum(order => order.count) }
+  prove if is_valid(db) {
+    every size in chosen { run.details.sizes.has(size) }
+  }
+
+  Roster { buyers: buyers(db, run, orders, shirts), by_size: count_by_size(run, chosen) }
+}
+
+// `shirts` has each order's.
+fn buyers(db: State, run: Run, orders: [Order], shirts: [List<Shirt>]) -> List<Buyer> {
+  claim result.map(buyer => buyer.id) == orders.map(order => order.buyer_id)
+  claim result.map(buyer => buyer.share) == run.shares(orders)
+
   owed = run.shares(orders)
-  var buyers = List<Buyer>()
+  var listed = List<Buyer>()
   for at, order in orders {
-    buyers.push(Buyer {
+    listed.push(Buyer {
       id: order.buyer_id,
       name: order.guest_name else account.name_of(db, order.buyer_id),
       is_guest: order.guest_name is not none,
-      shirts: runs.shown_shirts(access.shirts(db, user, id, order.buyer_id)),
+      shirts: runs.shown_shirts(shirts[at]),
       share: owed[at],
       is_paid: order.is_paid,
     })
   }
 
-  all_shirts = buyers.flat_map(buyer => buyer.shirts)
-  by_size = run.details.sizes.map(size => SizeCount {
-    size,
-    ordered: all_shirts.count(shirt => shirt.size == size),
-    spares: run.spares.count(spare => spare == size),
-  })
+  listed
+}
 
-  Roster { buyers, by_size }
+fn sizes_of(shirts: [List<Shirt>]) -> List<SizeName> {
+  claim result.size == shirts.sum(own => own.size)
+  claim every size: SizeName {
+    result.count(it => it == size) == shirts.sum(own => own.count(shirt => shirt.size == size))
+  }
+
+  claim every size in result {
+    any own in shirts {
+      any shirt in own { shirt.size == size }
+    }
+  }
+
+  shirts.flat_map(own => own.map(shirt => shirt.size))
+}
+
+fn count_by_size(run: Run, chosen: [SizeName]) -> List<SizeCount> {
+  claim if every size in chosen { run.details.sizes.has(size) } {
+    result.sum(row => row.ordered) == chosen.size
+  }
+
+  claim if rules.has_offered_spares(run) { result.sum(row => row.spares) == run.spares.size }
+
+  proof if every size in chosen { run.details.sizes.has(size) } {
+    sizes.each_is_counted_once(run.details.sizes, chosen)
+  }
+
+  proof if rules.has_offered_spares(run) {
+    sizes.each_is_counted_once(run.details.sizes, run.spares)
+  }
+
+  run.details.sizes.map(size => SizeCount {
+    size,
+    ordered: chosen.count(it => it == size),
+    spares: run.spares.count(it => it == size),
+  })
 }
