@@ -25,7 +25,7 @@ export mutation place(
     message: "The prices have changed. Look them over, and try again.",
   )
   wanted = change.over(saved_lines(db, user, id, user.id))
-  save(edit db, id, user.id, shirts_for(run, wanted))
+  save(edit db, edit tx, id, user.id, shirts_for(run, wanted))
   saved_lines(db, user, id, user.id)
 }
 
@@ -47,7 +47,7 @@ export mutation add_guest(
   run = access.open_run_to_manage(db, user, id)
   guest_id = tx.new_id()
   if db.names.has(guest_id) { panic("a new id isn't a member's") }
-  save(edit db, id, guest_id, shirts_for(run, wanted), guest_name: name)
+  save(edit db, edit tx, id, guest_id, shirts_for(run, wanted), guest_name: name)
 }
 
 export mutation remove(
@@ -91,17 +91,26 @@ fn shirts_for(run: Run, wanted: Lines) -> List<Shirt> {
   sizes.one_by_one(wanted).map(size => Shirt { size })
 }
 
-// Saves an order in place of any that its buyer had.
+// Saves an order in place of any that its buyer had, whose turn it keeps.
 fn save(
   edit db: State,
+  edit tx: Tx,
   run_id: Str,
   buyer_id: Str,
   take shirts: List<Shirt>,
   guest_name: UserName? = none,
 ) {
+  turn = db.orders.get((run_id, buyer_id))?.turn else tx.new_id()
   discard(edit db, run_id, buyer_id)
   add_to_count(edit db, run_id, shirts.size)
-  db.orders.put((run_id, buyer_id), Order { run_id, buyer_id, count: shirts.size, guest_name })
+  db.orders.put((run_id, buyer_id), Order {
+    run_id,
+    buyer_id,
+    count: shirts.size,
+    guest_name,
+    turn,
+  })
+
   db.shirts.put((run_id, buyer_id), Private(buyer_id, shirts))
 }
 

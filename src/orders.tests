@@ -29,6 +29,18 @@ test "the count and the shares follow each order, change and withdrawal" {
   })
 }
 
+test "a leftover cent goes to whoever ordered first, even once they've changed their sizes" {
+  play(() => {
+    ((_, id), ann, bo) = (started(), joined("ann"), joined("bo"))
+    order(bo, id, lines(m: 1))
+    order(ann, id, lines(l: 2))
+    expect bo.send(Server.runs.one(id)).my_order?.share == 2834
+    order(bo, id, lines(s: 1))
+    expect bo.send(Server.runs.one(id)).my_order?.share == 2834
+    expect ann.send(Server.runs.one(id)).my_order?.share == 5666
+  })
+}
+
 test "a mistaken order is refused with the reason" {
   play(() => {
     ((_, id), ann) = (started(), joined("ann"))

@@ -96,15 +96,16 @@ pub fn closed_is_settled(before: State, after: State) -> Bool {
         and run.spares == was.spares)
   })
 
-  same_counts = after.orders.all_changes(before.orders, (key, old_order, new_order) => {
-    is_open(before, key.0) or old_order?.count == new_order?.count
+  same_orders = after.orders.all_changes(before.orders, (key, old_order, new_order) => {
+    is_open(before, key.0)
+      or (old_order?.count == new_order?.count and old_order?.turn == new_order?.turn)
   })
 
   same_sizes = after.shirts.all_changes(before.shirts, (key, old_shirts, new_shirts) => {
     is_open(before, key.0) or sizes_in(old_shirts) == sizes_in(new_shirts)
   })
 
-  same_bill and same_counts and same_sizes
+  same_bill and same_orders and same_sizes
 }
 
 // ## Orders

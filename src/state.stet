@@ -74,6 +74,10 @@ pub data Order {
   count: Count,
   guest_name: UserName? = none,  // A guest has no account, and their id is made for this order.
   is_paid: Bool = false,
+
+  // This sorts after those of earlier orders. It's "" in orders that were saved before there were
+  // turns, which therefore keep their places and their shares.
+  turn: Text = "",
 } where count > 0
 
 pub data Shirt { size: SizeName, is_collected: Bool = false }
@@ -90,6 +94,8 @@ pub type State {
 
 pub State is store.Tables
 
+// The earliest comes first, and so gets a leftover cent. If that went by the buyers' ids, a
+// member's share would hint at who else has ordered.
 pub fn State.orders_in(self, run_id: Str) -> List<Order> {
   claim every key: (Text, Text) {
     if key.0 == run_id and @orders.row(key) is some(order) { result.has(order) }
@@ -99,7 +105,7 @@ pub fn State.orders_in(self, run_id: Str) -> List<Order> {
     any key: (Text, Text) { key.0 == run_id and @orders.row(key) == order }
   }
 
-  @orders.all().under(run_id).values()
+  @orders.all().under(run_id).values().sorted_by(order => order.turn[..])
 }
 
 pub const database = saved_state.Database<State>.new()

@@ -184,6 +184,18 @@ test "nobody's share changes while a group order is closed" {
   expect broken_by("olga", db => edit_run(edit db, "vest", run => {
     run.details.quote.setup_fee = 0
   })).contains(rule)
+
+  expect broken_by("olga", db => {
+    _ = db.orders.update(("vest", "ann"), order => { order.turn = "last" })
+  }).contains(rule)
+}
+
+test "orders that were saved without turns keep their shares" {
+  var db = sample_state()
+  for buyer_id in ["cy", "bo"] { force_order(edit db, "tee", buyer_id, ["M"]) }
+  orders = db.orders_in("tee")
+  expect orders.map(order => order.buyer_id) == ["ann", "bo", "cy"]
+  expect db.runs.get("tee") is some(run) and run.shares(orders) == [2834, 2833, 2833]
 }
 
 test "spares are bought only if they make the bill strictly lower" {
