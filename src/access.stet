@@ -11,7 +11,11 @@ import ./state { Run, Shirt, State }
 import ./valid
 
 // Every member may know of every group order. The newest comes first.
-pub fn runs(db: State, _user: User) -> List<(Text, Run)> { db.runs.all().reversed().to_list() }
+pub fn run_ids(db: State, _user: User) -> List<Text> {
+  claim result == db.runs.entries().map(entry => entry.0).reversed()
+
+  db.runs.all().keys().reversed()
+}
 
 pub fn may_start_run(user: User) -> Bool { user.role >= Role.organizer.rank() }
 

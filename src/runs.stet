@@ -2,7 +2,6 @@
 // own order.
 import fields
 import server/backend { Now, User }
-import server/private_rows { Private }
 import ../share/details { Details, Note }
 import ../share/prices { Count }
 import ../share/sizes { SizeName }
@@ -37,14 +36,16 @@ pub fn shown_shirts(shirts: [Shirt]) -> List<ShownShirt> {
 }
 
 export query list(user: User, now: Now, db: State) -> List<ShownRun> {
-  access.runs(db, user).map(((id, run)) => shown(db, user, now, id, run))
+  // It shows every group order, and no more of each than its own screen does.
+  spec ids = db.runs.entries().map(entry => entry.0).reversed()
+  claim succeeds and result.size == ids.size
+  claim succeeds and every at in 0..ids.size { identical(result[at], one(user, now, db, ids[at])) }
+
+  access.run_ids(db, user).map(id => one(user, now, db, id))
 }
 
 export query one(user: User, now: Now, db: State, id: Text) -> ShownRun {
-  shown(db, user, now, id, access.run(db, user, id))
-}
-
-fn shown(db: State, user: User, now: Moment, id: Str, run: Run) -> ShownRun {
+  run = access.run(db, user, id)
   ShownRun {
     id,
     organizer: account.name_of(db, run.organizer_id),
@@ -86,32 +87,4 @@ fn my_order(run: Run, orders: [Order], buyer_id: Str, shirts: [Shirt]) -> MyOrde
     best_share: at_best[at],
     is_paid: orders[at].is_paid,
   }
-}
-
-// ## Proof that sizes are private
-// Nothing calls this. It shows that whatever sizes someone else has chosen, a group order looks
-// just the same to anyone but its organizer.
-pub fn hides_others_sizes(
-  edit db: State,
-  user: User,
-  now: Now,
-  asked_id: Text,
-  run_id: Text,
-  buyer_id: Text,
-  other_shirts: Private<List<Shirt>>,
-) -> ProofOnly<Bool> fails nothing {
-  claim result
-
-  if buyer_id == user.id or db.runs.get(run_id)?.organizer_id == user.id { return proof_only(true) }
-  before = outcome(() => one(user, now, db, asked_id))
-  db.shirts.put((run_id, buyer_id), other_shirts)
-  after = outcome(() => one(user, now, db, asked_id))
-  proof_only(identical(before, after))
-}
-
-// A refusal could give a secret away too.
-type Outcome<T, E> = replied(T) | refused(E)
-
-fn outcome<T, E>(ask: fn() -> T fails E) -> Outcome<T, E> {
-  :replied(ask() catch failure { return :refused(failure) })
 }

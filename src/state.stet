@@ -105,6 +105,8 @@ pub fn State.orders_in(self, run_id: Str) -> List<Order> {
     any key: (Text, Text) { key.0 == run_id and @orders.row(key) == order }
   }
 
+  claim every at in 1..result.size { result[at - 1].turn <= result[at].turn }
+
   @orders.all().under(run_id).values().sorted_by(order => order.turn[..])
 }
 
