@@ -47,25 +47,6 @@ test "only staff can tell what a member's email address is" with scenarios {
   })
 }
 
-test "only its organizer can tell which sizes a member has ordered" with scenarios {
-  set_time_limit(5m)
-  two_worlds.run(play, worlds => {
-    ((_, id), ann, bo, admin) = (started(), joined("ann"), joined("bo"), signed_in("admin"))
-    order(bo, id, lines(m: 1))
-    _ = worlds.secretly_either(
-      owner: ann,
-      outsiders: [bo, admin, anonymous()],
-      () => ann.post_call(placing(id, lines(s: 1, m: 1))),
-      () => ann.post_call(placing(id, lines(l: 2))),
-    )
-    bo.send(Server.orders.withdraw(id, Seen.of(lines(m: 1))))
-    order(bo, id, lines(l: 1))
-    for outsider in [bo, admin, anonymous()] {
-      _ = outsider.post_call(Server.artwork.upload(id, logo()))
-    }
-  })
-}
-
 // Each seed takes about half a minute.
 type Seed = u8 where it < 8
 

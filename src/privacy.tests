@@ -1,25 +1,132 @@
 // Each of these tests plays a scene twice, changing only a secret, and fails if any route then
-// sends an outsider something different.
+// sends an outsider something different. They cover the routes that privacy.stet doesn't, and a
+// write that copies a secret to where members can see it.
 import server/scenarios { TestClient, anonymous }
 import server/two_worlds
 import ./account { joined, signed_in }
-import ./club { lines, order, placing, started }
+import ./artwork { logo }
+import ./club { close_run, lines, order, placing, seen_standing, tee }
 import ./main { play }
+import ./people { invited }
 
 with scenarios
 
-test "only its organizer can tell who has ordered" {
-  set_time_limit(5m)
-  two_worlds.run(play, worlds => {
-    ((olga, id), ann, bo, cy) = (started(), joined("ann"), joined("bo"), joined("cy"))
-    order(bo, id, lines(m: 1))
+// Olga organizes the tee, and Bo has ordered one. He joined after Ann and before Cy.
+data Club {
+  id: Text,
+  olga: TestClient,
+  olga_id: Text,
+  ann: TestClient,
+  bo: TestClient,
+  cy: TestClient,
+  admin: TestClient,
+  outsiders: List<TestClient>,  // Bo, an admin, another group order's organizer, and a visitor.
+}
 
-    // Three shirts leave a cent over, and Bo joined between the other two.
+fn new_club() -> Club fails calls.CallError {
+  ((olga, olga_id), (omar, _)) = (invited("olga", :organizer), invited("omar", :organizer))
+  (ann, bo, cy, admin) = (joined("ann"), joined("bo"), joined("cy"), signed_in("admin"))
+  id = olga.send(Server.setup.start(tee))
+  _ = omar.send(Server.setup.start(tee))
+  order(bo, id, lines(m: 1))
+  Club { id, olga, olga_id, ann, bo, cy, admin, outsiders: [bo, admin, omar, anonymous()] }
+}
+
+// The tee is still saved under her name afterward.
+fn Club.demote_olga(self) fails calls.CallError {
+  @admin.send(Server.people.set_role(@olga_id, :member))
+}
+
+// Sends the calls whose arguments the test can't make up.
+fn Club.pry(self, outsiders: [TestClient]) {
+  for outsider in outsiders {
+    _ = outsider.post_call(Server.artwork.upload(@id, logo()))
+    _ = outsider.post_call(Server.setup.update(@id, Edit.of(tee, Details { ..tee, sizes: ["M"] })))
+    _ = outsider.post_call(Server.orders.withdraw(@id, Seen.of(lines(m: 1))))
+  }
+
+  _ = @bo.post_call(placing(@id, lines(l: 1)))
+}
+
+test "only its organizer can tell which sizes a member has ordered, at any stage" {
+  set_time_limit(10m)
+  stage = each(state.Stage.all)
+  two_worlds.run(play, worlds => {
+    club = new_club()
+    outsiders = club.outsiders + [club.olga]
     _ = worlds.secretly_either(
-      owner: olga,
-      outsiders: [bo],
-      () => ann.post_call(placing(id, lines(l: 2))),
-      () => cy.post_call(placing(id, lines(l: 2))),
+      owner: club.ann,
+      outsiders: outsiders,
+      () => club.ann.post_call(placing(club.id, lines(s: 1, m: 1))),
+      () => club.ann.post_call(placing(club.id, lines(l: 2))),
     )
+    if stage is not :open { close_run(club.olga, club.id, lines()) }
+    if stage is :arrived {
+      _ = club.olga.send(Server.handout.announce_arrival(club.id, Edit.of("", "Here")))
+    }
+
+    club.demote_olga()
+    club.pry(outsiders)
+  })
+}
+
+test "only its organizer can tell who has ordered" {
+  set_time_limit(10m)
+  is_for_guest = each(false, true)
+  two_worlds.run(play, worlds => {
+    club = new_club()
+
+    // Three shirts leave a cent over, which once told Bo whether the other buyer had joined first.
+    _ = worlds.secretly_either(
+      owner: club.olga,
+      outsiders: club.outsiders,
+      () => if is_for_guest {
+        club.olga.post_call(Server.orders.add_guest(club.id, "Gran", lines(l: 2)))
+      } else {
+        club.ann.post_call(placing(club.id, lines(l: 2)))
+      },
+      () => club.cy.post_call(placing(club.id, lines(l: 2))),
+    )
+    club.pry(club.outsiders)
+  })
+}
+
+test "only its organizer can tell the spares' sizes" {
+  set_time_limit(10m)
+  two_worlds.run(play, worlds => {
+    club = new_club()
+    order(club.ann, club.id, lines(m: 9))
+    seen = seen_standing(club.olga, club.id)
+    _ = worlds.secretly_either(
+      owner: club.olga,
+      outsiders: club.outsiders,
+      () => club.olga.post_call(Server.closing.close(club.id, seen, lines(s: 1, m: 1))),
+      () => club.olga.post_call(Server.closing.close(club.id, seen, lines(l: 2))),
+    )
+    club.pry(club.outsiders)
+  })
+}
+
+test "only its organizer can tell whether someone has paid or collected" {
+  set_time_limit(10m)
+  two_worlds.run(play, worlds => {
+    club = new_club()
+    order(club.ann, club.id, lines(l: 2))
+    close_run(club.olga, club.id, lines())
+    buyer_id = copy club.olga.send(Server.roster.get(club.id)).buyers[1].id
+    anns = OrderRef { run_id: club.id, buyer_id, reopenings: 0 }
+    outsiders = club.outsiders + [club.olga]
+
+    // Ann has only paid in one world, and has only collected in the other.
+    _ = worlds.secretly_either(
+      owner: club.ann,
+      outsiders: outsiders,
+      () => club.olga.post_call(Server.handout.set_paid(anns, true)),
+      () => club.olga.post_call(
+        Server.handout.set_collected(ShirtRef { order: anns, position: 0 }, true)
+      ),
+    )
+    club.demote_olga()
+    club.pry(outsiders)
   })
 }
