@@ -1,20 +1,21 @@
 import calls { Edit, Seen }
 import server/access_test { Customer }
 import server/request_search
-import server/scenarios { TestClient, anonymous }
+import server/scenarios { TestClient, anonymous, checkpoint }
 import server/two_worlds
 import ../share/details { Details }
-import ./account { joined, signed_in }
+import ./account { joined, mailed_code, signed_in }
 import ./artwork { logo }
 import ./club { change_details, close_run, seen_standing, lines, order, placing, started, tee }
 import ./main { play }
-import ./people { invited }
+import ./people { id_of, invited }
 import ./closing
 import ./handout { OrderRef, ShirtRef }
 import ./orders
 import ./roster
 import ./setup
 import ./takeover
+import ./reset
 
 // This fails if a user can see or change what's another's, or use what's only for staff. It finds
 // each export by itself. What the app is meant to share is listed here.
@@ -44,6 +45,9 @@ test "only staff can tell what a member's email address is" with scenarios {
       () => admin.post_call(Server.people.invite("Ann", "ann@example.com", :member)),
       () => admin.post_call(Server.people.invite("Ann", "amy@example.com", :member)),
     )
+    for outsider in [bo, anonymous()] {
+      _ = outsider.post_call(Server.artwork.upload("none", logo()))
+    }
   })
 }
 
@@ -76,8 +80,12 @@ fn set_up_users(name: Str) -> Customer {
   expect signed_out.post("/_calls/sign_out", "").status() == 204
   ((clerk, _), (leaver, leaver_id)) =
     (invited("clerk-{name}", :organizer), invited("left-{name}", :organizer))
-  take_over_from(admin, "gone-{name}")
+  (unwanted_id, stranded_id) = (leave_invitations(admin, name), strand_runs(admin, "gone-{name}"))
+
+  // These calls only work once, so they come after every account has been made.
   go_through_each_stage(clerk, user)
+  admin.send(Server.people.withdraw(unwanted_id))
+  admin.send(Server.takeover.take_over(stranded_id))
   Customer {
     people: [user],
     staff: [copy admin, copy clerk],  // They may see every user's data.
@@ -91,6 +99,8 @@ fn set_up_users(name: Str) -> Customer {
 fn go_through_each_stage(organizer: TestClient, member: TestClient) {
   id = organizer.send(Server.setup.start(tee))
   change_details(organizer, id, Details { ..tee, deadline: Clock.now() + 240h })
+  organizer.send(Server.artwork.upload(id, logo()))
+  organizer.send(Server.artwork.remove(id))
   organizer.send(Server.artwork.upload(id, logo()))
   order(member, id, lines(s: 1))
   member.send(Server.orders.withdraw(id, Seen.of(lines(s: 1))))
@@ -108,9 +118,24 @@ fn go_through_each_stage(organizer: TestClient, member: TestClient) {
   organizer.send(Server.handout.set_collected(ShirtRef { order: theirs, position: 0 }, true))
 }
 
-fn take_over_from(admin: TestClient, name: Str) {
+// Invites two people who don't accept, and returns the first one's id. The second tries a password
+// that's too short, which shows the search a code that still works.
+fn leave_invitations(admin: TestClient, name: Str) -> Text {
+  since = checkpoint()
+  for guest in ["unwanted-{name}", "slow-{name}"] {
+    admin.send(Server.people.invite(guest, "{guest}@example.com", :member))
+  }
+
+  _ = anonymous().post_call(Server.reset.set_password(mailed_code("slow-{name}", since), "short"))
+  id_of(admin, "unwanted-{name}")
+}
+
+// Leaves two group orders whose organizer is disabled, and returns the id of one. The other is for
+// the search to take over.
+fn strand_runs(admin: TestClient, name: Str) -> Text {
   (organizer, organizer_id) = invited(name, :organizer)
+  _ = organizer.send(Server.setup.start(tee))
   id = organizer.send(Server.setup.start(tee))
   admin.send(Server.people.set_disabled(organizer_id, true))
-  admin.send(Server.takeover.take_over(id))
+  id
 }

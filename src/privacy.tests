@@ -14,6 +14,7 @@ with scenarios
 // Olga organizes the tee, and Bo has ordered one. He joined after Ann and before Cy.
 data Club {
   id: Text,
+  omars_id: Text,  // This group order stays open, so Bo can always withdraw from it.
   olga: TestClient,
   olga_id: Text,
   ann: TestClient,
@@ -27,9 +28,20 @@ fn new_club() -> Club fails calls.CallError {
   ((olga, olga_id), (omar, _)) = (invited("olga", :organizer), invited("omar", :organizer))
   (ann, bo, cy, admin) = (joined("ann"), joined("bo"), joined("cy"), signed_in("admin"))
   id = olga.send(Server.setup.start(tee))
-  _ = omar.send(Server.setup.start(tee))
+  omars_id = omar.send(Server.setup.start(tee))
   order(bo, id, lines(m: 1))
-  Club { id, olga, olga_id, ann, bo, cy, admin, outsiders: [bo, admin, omar, anonymous()] }
+  order(bo, omars_id, lines(m: 1))
+  Club {
+    id,
+    omars_id,
+    olga,
+    olga_id,
+    ann,
+    bo,
+    cy,
+    admin,
+    outsiders: [bo, admin, omar, anonymous()],
+  }
 }
 
 // The tee is still saved under her name afterward.
@@ -46,6 +58,8 @@ fn Club.pry(self, outsiders: [TestClient]) {
   }
 
   _ = @bo.post_call(placing(@id, lines(l: 1)))
+  _ = @bo.post_call(Server.orders.withdraw(@omars_id, Seen.of(lines(m: 1))))
+  _ = @bo.post_call(placing(@omars_id, lines(m: 1)))
 }
 
 test "only its organizer can tell which sizes a member has ordered, at any stage" {
