@@ -2,12 +2,13 @@ import calls { Edit, Seen }
 import server/scenarios { Checkpoint, checkpoint, last_as_reply, wait }
 import ../share/details { Details }
 import ../share/prices { Quote }
-import ./account { joined }
+import ./account { joined, signed_in }
 import ./closing
 import ./club { change_details, close_run, lines, order, seen_standing, started, tee }
 import ./handout
 import ./main { play }
 import ./orders
+import ./people { invited }
 import ./roster
 
 with scenarios
@@ -55,5 +56,25 @@ test "a member is told of new prices, a reopening and the removal of their order
     anns = copy olga.send(Server.roster.get(id)).buyers[0]
     olga.send(Server.orders.remove(id, anns.id, Seen.of(anns.shirts)))
     expect mail_to("ann", since).contains("removed your order")
+  })
+}
+
+test "nobody is asked to pay twice, and the organizer and those who have left aren't mailed" {
+  play(() => {
+    ((olga, id), (bo, bo_id)) = (started(), invited("bo"))
+    for buyer in [joined("ann"), copy bo, copy olga] { order(buyer, id, lines(m: 1)) }
+    signed_in("admin").send(Server.people.set_disabled(bo_id, true))
+    since = checkpoint()
+    close_run(olga, id, lines())
+    expect mail_to("ann", since).contains("Your share is 28.34 USD.")
+
+    buyer_id = copy olga.send(Server.roster.get(id)).buyers[0].id
+    olga.send(
+      Server.handout.set_paid(handout.OrderRef { run_id: id, buyer_id, reopenings: 0 }, true)
+    )
+    _ = olga.send(Server.handout.announce_arrival(id, Edit.of("", "At the clubhouse.")))
+    latest = mail_to("ann", since)
+    expect latest.contains("You've paid.") and not latest.contains("Your share")
+    expect mail_to("olga", since) == "" and mail_to("bo", since) == ""
   })
 }

@@ -1,0 +1,219 @@
+// Compares the server with a plain model of NOTES.md. A server that refused everything would keep
+// every proved rule, so this checks that each fair request is accepted, and does what was asked.
+import calls { Edit, Seen }
+import server/scenarios { TestClient, kill, start, wait }
+import ../share/details { Details }
+import ./account { joined }
+import ./club { change_details, close_run, lines, order, seen_standing, started, tee }
+import ./handout { OrderRef, ShirtRef }
+import ./main { play }
+import ./state { Stage }
+import ./runs
+import ./roster
+import ../share/sizes
+import ./orders
+import ./closing
+
+type Member = ann | bo | cy
+type Few = Int where 0 <= it <= 4
+type Position = Int where 0 <= it <= 2
+
+// An order's position is in the order that they were placed.
+type Step =
+  | place(Member, small: Few, large: Few)
+  | withdraw(Member)
+  | add_guest(large: Few)
+  | remove(Position)
+  | close(spares: Few)
+  | reopen
+  | arrive
+  | flip_paid(Position)
+  | flip_collected(Position, shirt: Position)
+  | flip_deadline
+  | restart
+
+type Steps = List<Step> where it.size <= 8
+
+// ## The model, which calls none of the server's code
+
+data ModelOrder { name: Text, shirts: List<(Text, Bool)>, is_paid: Bool = false }
+
+data Model {
+  orders: List<ModelOrder> = [],
+  stage: Stage = :open,
+  spares: Int = 0,
+  is_late: Bool = false,
+}
+
+fn tee_bill(count: Int) -> Int {
+  price = if count >= 24 { 1250 } else if count >= 12 { 1600 } else { 2000 }
+  if count == 0 { 0 } else { 2500 + price * count }
+}
+
+fn new_order(name: Str, small: Few, large: Few) -> ModelOrder {
+  ModelOrder {
+    name,
+    shirts: List.filled(small, (Text("S"), false)) + List.filled(large, (Text("L"), false)),
+  }
+}
+
+fn Model.count(self) -> Int { @orders.sum(it => it.shirts.size) }
+
+// Deals the bill out a cent at a time, to each shirt in turn.
+fn Model.deal(self, bill: Int) -> List<Int> {
+  var owed = List.filled(@orders.size, 0), payers = List<Int>()
+  for at, it in @orders { payers.append(List.filled(it.shirts.size, at)) }
+  for cent in 0..bill { owed[payers[cent % payers.size]] += 1 }
+  owed
+}
+
+// Returns whether the step is allowed.
+fn Model.apply(edit self, step: Step) -> Bool {
+  is_open = @stage is :open
+  match step {
+    :place(member, small, large) if is_open and not @is_late and small + large > 0 => {
+      wanted = new_order(member.name, small, large)
+      if @orders.find_where(it => it.name == member.name) is some(at) {
+        @orders[at] = wanted
+      } else {
+        @orders.push(wanted)
+      }
+    }
+    :withdraw(member) if is_open and not @is_late => @orders.retain(it => it.name != member.name)
+    :add_guest(large) if is_open and large > 0 => @orders.push(new_order("Gran", 0, large))
+    :remove(at) if is_open => if at < @orders.size { _ = @orders.remove(at) }
+    :close(spares) if is_open and @count() > 0 => {
+      if spares > 0 and tee_bill(@count() + spares) >= tee_bill(@count()) { return false }
+      (@stage, @spares) = (:closed, spares)
+    }
+    :reopen if not is_open => {
+      if @orders.any(it => it.is_paid or it.shirts.any(shirt => shirt.1)) { return false }
+      (@stage, @spares) = (:open, 0)
+    }
+    :arrive if not is_open => @stage = :arrived
+    :flip_paid(at) if not is_open and at < @orders.size =>
+      @orders[at].is_paid = not @orders[at].is_paid
+    :flip_collected(at, shirt) if not is_open and shirt < (@orders.get(at)?.shirts.size else 0) =>
+      @orders[at].shirts[shirt].1 = not @orders[at].shirts[shirt].1
+    :flip_deadline => @is_late = not @is_late
+    :restart => {}
+    else => return false
+  }
+
+  true
+}
+
+// ## The server
+
+data Club { id: Text, olga: TestClient, members: List<TestClient> }
+
+// Takes the step from a screen that's up to date.
+fn Club.apply(self, step: Step) fails calls.CallError {
+  (id, run, buyers) =
+    (@id, @olga.send(Server.runs.one(@id)), @olga.send(Server.roster.get(@id)).buyers)
+  refs = List.filled_by(3, at => OrderRef {
+    run_id: id,
+    buyer_id: buyers.get(at)?.id else "nobody",
+    reopenings: run.reopenings,
+  })
+
+  match step {
+    :place(member, small, large) => order(@members[Int(member)], id, lines(s: small, l: large))
+    :withdraw(member) => {
+      shirts = buyers.first_where(it => it.name == member.name)?.shirts else []
+      seen = Seen.of(sizes.tally(tee.sizes, shirts.map(shirt => shirt.size)))
+      @members[Int(member)].send(Server.orders.withdraw(id, seen))
+    }
+    :add_guest(large) => @olga.send(Server.orders.add_guest(id, "Gran", lines(l: large)))
+    :remove(at) => @olga.send(
+      Server.orders.remove(id, refs[at].buyer_id, Seen.of(buyers.get(at)?.shirts else []))
+    )
+    :close(spares) => close_run(@olga, id, lines(m: spares))
+    :reopen => @olga.send(Server.closing.reopen(id, seen_standing(@olga, id)))
+    :arrive => _ = @olga.send(Server.handout.announce_arrival(id, Edit.of(run.pickup_note, "Here")))
+    :flip_paid(at) => @olga.send(Server.handout.set_paid(refs[at], buyers.get(at)?.is_paid != true))
+    :flip_collected(at, position) => {
+      was_collected = buyers.get(at)?.shirts.get(position)?.is_collected == true
+      @olga.send(
+        Server.handout.set_collected(ShirtRef { order: refs[at], position }, not was_collected)
+      )
+    }
+    :flip_deadline => {
+      deadline: Moment? = if run.details.deadline is none { Clock.now() + 5s } else { none }
+      change_details(@olga, id, Details { ..tee, deadline })
+      wait(5s)
+    }
+    :restart => {
+      kill()
+      start([])
+    }
+  }
+}
+
+fn Club.expect_same(self, model: Model) fails calls.CallError {
+  count = model.count()
+  owed = model.deal(tee_bill(count + model.spares))
+  listed = @olga.send(Server.roster.get(@id))
+  expect listed.buyers.map(it => ModelOrder {
+    name: it.name,
+    shirts: pairs(it.shirts),
+    is_paid: it.is_paid,
+  }) == model.orders
+
+  expect listed.buyers.map(it => it.share) == owed
+  small = model.orders.sum(it => it.shirts.count(shirt => shirt.0 == "S"))
+  expect listed.by_size.map(it => (it.ordered, it.spares))
+    == [(small, 0), (0, model.spares), (count - small, 0)]
+
+  at_best = model.deal(List.filled_by(25, spares => tee_bill(count + spares)).min() else 0)
+  for member in Member.all {
+    run = @members[Int(member)].send(Server.runs.one(@id))
+    expect run.count == count and run.spares == model.spares and run.stage == model.stage
+    expect run.is_taking_orders == (model.stage is :open and not model.is_late)
+    expect run.pickup_note == if model.stage is :arrived { "Here" } else { "" }
+    own = model.orders.find_where(it => it.name == member.name)
+    expect run.my_order.map(it => (pairs(it.shirts), it.is_paid, it.share, it.best_share))
+      == own.map(
+        at => (copy model.orders[at].shirts, model.orders[at].is_paid, owed[at], at_best[at])
+      )
+  }
+}
+
+fn pairs(shirts: [runs.ShownShirt]) -> List<(Text, Bool)> {
+  shirts.map(it => (Text(it.size), it.is_collected))
+}
+
+fn compare(steps: [Step]) {
+  play(() => {
+    (olga, id) = started()
+    club = Club { id, olga, members: Member.all.map(member => joined(member.name)) }
+    var model = Model {}
+    for step in steps {
+      if model.apply(step) {
+        club.apply(step)
+      } else {
+        expect club.apply(step) fails e and e.kind is :invalid | :not_found
+      }
+
+      club.expect_same(model)
+    }
+  })
+}
+
+// It starts near the first break, and tries to close halfway, or few runs would get as far as
+// ticks.
+test "the server agrees with a plain model" (early: Steps, spares: Few, late: Steps)
+    with scenarios {
+  set_time_limit(5m)
+  opening: List<Step> = [:place(:cy, 3, 4), :place(:ann, 2, 2)]
+  closing: List<Step> = [:close(spares), :close(0)]
+  compare(opening + early + closing + late)
+}
+
+test "the organizer carries on after the deadline, and a reopening starts afresh" with scenarios {
+  compare([
+    :place(:bo, 4, 4), :place(:ann, 1, 0), :flip_deadline, :place(:cy, 1, 0), :withdraw(:bo),
+    :add_guest(3), :remove(1), :close(1), :flip_collected(1, 2), :arrive, :reopen,
+    :flip_collected(1, 2), :restart, :reopen, :flip_deadline, :withdraw(:bo), :remove(0), :close(0),
+  ])
+}
