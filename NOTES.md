@@ -5,6 +5,7 @@
 - **Does the printer have a minimum?** The brief names none, so the first price applies from one shirt. Padding up to a minimum would mean suggesting spares that don't lower the bill.
 - **Whose are the spares?** Everyone pays for them, so they're the club's. The app doesn't sell them later.
 - **May anyone join?** One server is one club, and anyone who confirms an email address is a member. To make it by invitation only, change share/joining.stet.
+- **Who pays the leftover cents?** The brief doesn't say. The earliest orders do, since going by who the buyers are would let a member's share hint at who else has ordered. A share can still tell a member something of how many shirts were ordered before theirs.
 
 ## Rules that always hold
 A *group order* is one shirt design, and an *order* is one person's shirts in it.
@@ -21,12 +22,12 @@ A *group order* is one shirt design, and an *order* is one person's shirts in it
 ### Who sees what
 - A visitor sees nothing until they sign in.
 - A member sees each design, its prices, the overall count, the bill, and their own order and share.
-- Only a group order's own organizer sees who ordered, in which sizes, and the count by size. Other organizers and admins see what a member does.
+- Only a group order's own organizer sees who ordered, in which sizes, who has paid or collected, the spares' sizes, and the count by size. Other organizers, admins and an organizer who has been demoted see what a member does.
 
 ### Who does what
 - A member places, changes and withdraws only their own order, and only until the deadline or the closing.
 - Nobody orders in another member's name, or in a size that isn't offered.
-- The overall count is the sum of everyone's shirts.
+- The overall count is the sum of everyone's shirts, and the count by size has each of those and each spare, once.
 - Only organizers and admins start a group order.
 - Only its organizer edits, closes, reopens or deletes it, orders for a guest, removes someone's order, or ticks off payments and shirts.
 - Nothing is ticked off before the closing.
