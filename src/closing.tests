@@ -200,3 +200,18 @@ test "an order that comes in during the closing changes the spares, and asks aga
     expect bo.send(Server.runs.one(id)).spares == 1
   })
 }
+
+test "spares that the organizer left out stay out when a member changes size" with test_tabs {
+  play(() => {
+    ((olga, id), ann) = (started(), joined("ann"))
+    order(ann, id, lines(m: 10))
+    desk = olga.open_tab("/shirts/{id}")
+    desk.click("Close the order…")
+    desk.click("Leave them out")
+    order(ann, id, lines(l: 10))
+    wait(5s)
+    desk.click(css("dialog button.primary"))
+    run = ann.send(Server.runs.one(id))
+    expect run.stage is :closed and run.spares == 0
+  })
+}
