@@ -215,3 +215,26 @@ test "spares that the organizer left out stay out when a member changes size" wi
     expect run.stage is :closed and run.spares == 0
   })
 }
+
+type Few = Int where 0 <= it <= 2
+
+fn spares_field(size: Str) -> Text { css("dialog [aria-label='How many {size}']") }
+
+// Nobody has ordered an S, so `small` is never what was suggested. The club ends up with 9 to 15
+// shirts, and spares help only at 10 and 11.
+test "no order changes or hides the organizer's own spares" (s: Few, m: Few, l: Few)
+    with test_tabs {
+  set_time_limit(5m)
+  (small, medium) = (each("", "1"), each("0", "2"))
+  play(() => {
+    ((olga, id), ann) = (started(), joined("ann"))
+    order(ann, id, lines(m: 10))
+    desk = olga.open_tab("/shirts/{id}")
+    desk.click("Close the order…")
+    desk.type(spares_field("S"), small)
+    desk.type(spares_field("M"), medium)
+    order(ann, id, lines(s: s, m: m, l: 9 + l))
+    wait(5s)
+    expect tee.sizes.map(size => desk.value(spares_field(size))) == [small, medium, "0"]
+  })
+}
