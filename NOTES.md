@@ -38,7 +38,7 @@ A *group order* is one shirt design, and an *order* is one person's shirts in it
 - The bill includes an optional fee for setup and shipping. With no shirts, there's no bill.
 - The bill is split equally over the shirts that were ordered. Leftover cents go one to a shirt, to the orders that were placed first. Changing an order keeps its place. Orders that were saved before places were recorded come first, with guests and then members in the order that they joined.
 - Each break needs more shirts and a lower price than the one before.
-- At the closing, the organizer picks the spares' sizes, and may buy none, or any number that lowers the bill. The suggested sizes follow what was ordered. Members see how many there are, and not their sizes.
+- At the closing, the organizer picks the spares' sizes, and may buy none, or any number that lowers the bill. The suggested sizes follow what was ordered, until the organizer changes them. Members see how many there are, and not their sizes.
 - A group order with no shirts can't be closed. Reopening one drops its spares and its pickup note.
 - The deadline is optional, and can't be set in the past. It stops members' changes, but the organizer still has to close the order, and can add guests and remove orders until then.
 - A guest is someone with no account. To change their order, the organizer removes it and adds it again.

@@ -20,8 +20,8 @@ pub view CloseDialog(run: ShownRun, ordered: Lines, on.cancel, on.done) {
   live suggested = @quote.best_spares(run.count)
   live decision = calls.deciding_on(standing(run))
 
-  // allow(unchecked-edit): This starts from a suggestion, and `decision` guards against changes.
-  var draft = Draft.of(sizes.spread(@suggested, ordered))
+  // As a preset, the suggestion follows the orders only until the organizer changes it.
+  var draft = Draft<Lines>.blank().preset((edit new) => new.set(sizes.spread(@suggested, ordered)))
   live chosen = Count.of(size_steppers.total(@draft)) else prices.max_count
   live is_allowed = @chosen == 0 or @quote.is_lowered_by(run.count, @chosen)
 
@@ -39,7 +39,7 @@ pub view CloseDialog(run: ShownRun, ordered: Lines, on.cancel, on.done) {
         "Members won't be able to change their orders, and each will be emailed their final share."
       </p>
       <SparesAdvice quote={@quote} count={run.count}/>
-      if @suggested > 0 or @chosen > 0 {
+      if @suggested > 0 or @chosen > 0 or @draft.value() is none {
         <div class="row">
           <strong>"Sizes for the spares"</strong>
           <button
