@@ -1,8 +1,10 @@
+import calls { Edit }
 import test_tabs { BrowserTab, css, open_tab }
 import server/scenarios { anonymous, wait }
 import ../share/details { Design }
 import ./account { join_by_form, joined, signed_in }
-import ./club { lines, order, started, tee }
+import ./club { change_details, close_run, lines, order, started, tee }
+import ./handout
 import ./main { play }
 import ./setup
 
@@ -100,5 +102,18 @@ test "the bill is shown line by line" with scenarios, test_tabs {
     expect tab.is_visible(
       "That's $17.92 for each shirt that was ordered, and $0.01 more for 4 of them."
     )
+  })
+}
+
+test "a stranger who joins isn't sent the organizer's bank account or address" with scenarios {
+  play(() => {
+    (olga, id) = started()
+    change_details(olga, id, Details { ..tee, payment_note: "Account 111" })
+    order(joined("ann"), id, lines(m: 1))
+    close_run(olga, id, lines())
+    _ = olga.send(Server.handout.announce_arrival(id, Edit.of("", "12 Elm Street")))
+    reply = joined("eve").post_call(Server.runs.list())
+    expect reply.contains("Club tee")
+    expect not reply.contains("Account 111") and not reply.contains("12 Elm Street")
   })
 }
