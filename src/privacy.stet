@@ -1,6 +1,6 @@
 // Proves that a member's replies don't depend on what only the organizer may know: other people's
-// sizes, the spares' sizes, who has ordered, and who has paid or collected. Nothing calls this
-// code.
+// sizes, the spares' sizes, who has ordered, and who has paid or collected. Nor do they depend on
+// payment and pickup notes that aren't for them. Nothing calls this code.
 import calls { Edit, Seen }
 import server/backend { Now, Tx, User }
 import server/private_rows { Private }
@@ -24,7 +24,7 @@ spec fn look_alike(a: State, b: State, user: User) -> Bool {
   a.runs.entries().map(entry => entry.0) == b.runs.entries().map(entry => entry.0)
     and every id: Text {
       identical(a.names.row(id), b.names.row(id))
-        and runs_look_alike(a.runs.row(id), b.runs.row(id))
+        and runs_look_alike(a.runs.row(id), b.runs.row(id), user, a.orders.row((id, user.id)))
         and identical(a.orders.row((id, user.id)), b.orders.row((id, user.id)))
         and identical(a.shirts.row((id, user.id)), b.shirts.row((id, user.id)))
         and if a.orders_in(id) returns one and b.orders_in(id) returns other {
@@ -33,17 +33,24 @@ spec fn look_alike(a: State, b: State, user: User) -> Bool {
     }
 }
 
-// They differ only in the spares' sizes.
-spec fn runs_look_alike(a: Run?, b: Run?) -> Bool {
+// They differ only in the spares' sizes, and in notes that aren't for this member.
+spec fn runs_look_alike(a: Run?, b: Run?, user: User, own: Order?) -> Bool {
   (some(one), some(other)) = (a, b) else return a is none and b is none
+  is_organizer = one.organizer_id == user.id and user.role >= Role.organizer.rank()
   one.organizer_id == other.organizer_id
-    and identical(one.details, other.details)
+    and identical(one.details.design, other.details.design)
+    and identical(one.details.sizes, other.details.sizes)
+    and identical(one.details.quote, other.details.quote)
+    and identical(one.details.deadline, other.details.deadline)
     and identical(one.artwork, other.artwork)
     and one.count == other.count
     and one.stage == other.stage
     and one.spares.size == other.spares.size
     and one.reopenings == other.reopenings
-    and one.pickup_note == other.pickup_note
+    and if is_organizer or (own is not none and one.stage is not :open) {
+      one.details.payment_note == other.details.payment_note
+        and one.pickup_note == other.pickup_note
+    }
 }
 
 // The orders have the same counts, and the member's is in the same place, which is what decides
