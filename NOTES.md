@@ -22,6 +22,7 @@ A *group order* is one shirt design, and an *order* is one person's shirts in it
 ### Who sees what
 - A visitor sees nothing until they sign in.
 - A member sees each design, its prices, the overall count, the bill, and their own order and share.
+- How to pay and where to collect are told only to those who have ordered, once the group order has closed.
 - Only a group order's own organizer sees who ordered, in which sizes, who has paid or collected, the spares' sizes, and the count by size. Other organizers, admins and an organizer who has been demoted see what a member does.
 
 ### Who does what

@@ -44,6 +44,11 @@ pub fn run_to_manage(db: State, user: User, id: Str) -> Run {
   saved
 }
 
+// How to pay and where to collect may give the organizer's bank account or home address.
+pub fn may_read_notes(db: State, user: User, id: Str, saved: Run) -> Bool {
+  manages(user, saved) or (saved.stage is not :open and db.orders.has((id, user.id)))
+}
+
 // Taking over shows an admin everyone's sizes, so they can't while the organizer is still at work.
 pub fn may_take_over(user: User, organizer: Member?) -> Bool {
   is_at_work =

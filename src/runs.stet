@@ -46,17 +46,18 @@ export query list(user: User, now: Now, db: State) -> List<ShownRun> {
 
 export query one(user: User, now: Now, db: State, id: Text) -> ShownRun {
   run = access.run(db, user, id)
+  shows_notes = access.may_read_notes(db, user, id, run)
   ShownRun {
     id,
     organizer: account.name_of(db, run.organizer_id),
     is_mine: access.manages(user, run),
-    details: run.details,
+    details: if shows_notes { run.details } else { Details { ..run.details, payment_note: "" } },
     artwork_version: run.artwork?.version,
     count: run.count,
     stage: run.stage,
     spares: run.spares.size,
     reopenings: run.reopenings,
-    pickup_note: run.pickup_note,
+    pickup_note: if shows_notes { run.pickup_note } else { "" },
     is_taking_orders: access.order_refusal(run, now) is none,
     my_order: my_order(run, db.orders_in(id), user.id, access.shirts(db, user, id, user.id)),
   }
