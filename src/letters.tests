@@ -1,5 +1,5 @@
 import calls { Edit, Seen }
-import server/scenarios { Checkpoint, checkpoint, last_as_reply, wait }
+import server/scenarios { Checkpoint, checkpoint, last_as_reply, set_peer, wait }
 import ../share/details { Details }
 import ../share/prices { Quote }
 import ./account { joined, signed_in }
@@ -76,5 +76,22 @@ test "nobody is asked to pay twice, and the organizer and those who have left ar
     latest = mail_to("ann", since)
     expect latest.contains("You've paid.") and not latest.contains("Your share")
     expect mail_to("olga", since) == "" and mail_to("bo", since) == ""
+  })
+}
+
+test "a corrected account number reaches a member, though the relay was down" {
+  play(() => {
+    (olga, id) = started()
+    order(joined("ann"), id, lines(m: 1))
+    change_details(olga, id, Details { ..tee, payment_note: "Account 111" })
+    since = checkpoint()
+    set_peer("smtp", :down)
+    close_run(olga, id, lines())
+    change_details(olga, id, Details { ..tee, payment_note: "Account 222" })
+    wait(1m)
+    set_peer("smtp", :ok)
+    wait(20m)
+    expect mail_to("ann", since).contains("Your share is 45.00 USD. Account 222")
+    expect since.outgoing_calls("MAIL").size == 1
   })
 }
