@@ -1,7 +1,9 @@
 import calls { Edit, Seen }
-import server/scenarios { Checkpoint, checkpoint, last_as_reply, set_peer, wait }
+import server/scenarios {
+  Checkpoint, TestClient, checkpoint, kill, last_as_reply, set_peer, start, wait,
+}
 import ../share/details { Details }
-import ../share/prices { Quote }
+import ../share/prices { Money, Quote }
 import ./account { joined, signed_in }
 import ./closing
 import ./club { change_details, close_run, lines, order, seen_standing, started, tee }
@@ -10,6 +12,7 @@ import ./main { play }
 import ./orders
 import ./people { invited }
 import ./roster
+import ./runs
 
 with scenarios
 
@@ -93,5 +96,63 @@ test "a corrected account number reaches a member, though the relay was down" {
     wait(20m)
     expect mail_to("ann", since).contains("Your share is 45.00 USD. Account 222")
     expect since.outgoing_calls("MAIL").size == 1
+  })
+}
+
+// ## Any run of changes and outages
+
+type Few = Int where 1 <= it <= 3
+
+type Step =
+  | close_or_reopen
+  | arrive(room: Few)
+  | set_account(Few)
+  | set_price(Few)
+  | set_relay(is_up: Bool)
+  | restart
+
+type Steps = List<Step> where it.size <= 6
+
+// A step that doesn't fit the group order's stage is skipped.
+fn take_step(olga: TestClient, id: Str, step: Step) fails calls.CallError {
+  run = olga.send(Server.runs.one(id))
+  match step {
+    :close_or_reopen if run.stage is :open => close_run(olga, id, lines())
+    :close_or_reopen => olga.send(Server.closing.reopen(id, seen_standing(olga, id)))
+    :arrive(room) => if run.stage is not :open {
+      _ = olga.send(Server.handout.announce_arrival(id, Edit.of(run.pickup_note, "Room {room}")))
+    }
+    :set_account(number) =>
+      change_details(olga, id, Details { ..run.details, payment_note: "Account {number}" })
+    :set_price(cents) => if run.stage is :open {
+      quote = Quote { base_price: Money.units(cents) }
+      change_details(olga, id, Details { ..run.details, quote })
+    }
+    :set_relay(is_up) => set_peer("smtp", if is_up { :ok } else { :down }, optional: true)
+    :restart => {
+      kill()
+      start([])
+    }
+  }
+}
+
+test "a member who goes by their newest mail does what their screen says" (steps: Steps) {
+  set_time_limit(5m)
+  opening: List<Step> = [:set_relay(each(true, false)), :close_or_reopen]
+  play(() => {
+    ((olga, id), ann) = (started(), joined("ann"))
+    order(ann, id, lines(m: 1))
+    since = checkpoint()
+    for step in opening + steps + [Step.set_relay(true)] {
+      take_step(olga, id, step)
+      wait(1s)
+    }
+
+    wait(20m)
+    (newest, run) = (mail_to("ann", since), ann.send(Server.runs.one(id)))
+    share = Money.units(run.my_order?.share else panic("Ann has ordered"))
+    expect newest.contains("Your share is") == (run.stage is not :open)
+    expect run.stage is :open or newest.contains("is {share} USD. {run.details.payment_note}\n")
+    expect newest.contains("ready to collect. {run.pickup_note}\n") == (run.stage is :arrived)
   })
 }
