@@ -10,14 +10,15 @@ import ../share/prices { Money }
 import ./account_mail
 import ./state { Order, Run, State, database }
 
-pub type News = repriced | closed | reopened | arrived | removed
+pub type News = repriced | closed | reopened | arrived | new_payment_note | removed
 
 table subject(news: News) -> Str {
-  :repriced => "The prices have changed"
-  :closed   => "The order has closed"
-  :reopened => "The order has reopened"
-  :arrived  => "The shirts are here"
-  :removed  => "Your order was removed"
+  :repriced         => "The prices have changed"
+  :closed           => "The order has closed"
+  :reopened         => "The order has reopened"
+  :arrived          => "The shirts are here"
+  :new_payment_note => "How to pay has changed"
+  :removed          => "Your order was removed"
 }
 
 data Letter { to: Text, subject: Text, text: Text, run_id: Text }
@@ -66,10 +67,15 @@ fn text_for(run: Run, order: Order, news: News, share: Int) -> Text {
 
   match news {
     :repriced => "The printer's prices for {title} have changed. Please look over your order."
-    :closed => "The order for {title} has closed.\n\n{payment}"
     :reopened => "The order for {title} has reopened. Your share may change, so don't pay yet."
-    :arrived => "Your order of {title} is ready to collect. {run.pickup_note}\n\n{payment}"
     :removed => "The organizer has removed your order of {title}."
+
+    // Each of these says all that's left to do, since it may take another's place.
+    :closed | :arrived | :new_payment_note => if run.stage is :arrived {
+      "Your order of {title} is ready to collect. {run.pickup_note}\n\n{payment}"
+    } else {
+      "The order for {title} has closed.\n\n{payment}"
+    }
   }
 }
 

@@ -46,6 +46,10 @@ export mutation update(
 
   db.runs.put(id, Run { ..run, details: wanted })
   if wanted.quote != run.details.quote { letters.tell_everyone(db, edit tx, id, :repriced) }
+  if run.stage is not :open and wanted.payment_note != run.details.payment_note {
+    letters.tell_everyone(db, edit tx, id, :new_payment_note)
+  }
+
   wanted
 }
 
