@@ -99,6 +99,19 @@ test "a corrected account number reaches a member, though the relay was down" {
   })
 }
 
+test "a letter outlasts a start with a mail setting that's wrong" {
+  play(() => {
+    (olga, id) = started()
+    order(joined("ann"), id, lines(m: 1))
+    since = checkpoint()
+    start(["MAIL_FROM=mistyped"])
+    close_run(olga, id, lines())
+    wait(1h)
+    start(["MAIL_FROM=app@example.com"])
+    expect mail_to("ann", since).contains("Your share is 45.00 USD.")
+  })
+}
+
 // ## Any run of changes and outages
 
 type Few = Int where 1 <= it <= 3
