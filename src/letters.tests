@@ -122,7 +122,7 @@ type Step =
   | set_account(Few)
   | set_price(Few)
   | set_relay(is_up: Bool)
-  | restart
+  | restart(has_good_settings: Bool)
 
 type Steps = List<Step> where it.size <= 6
 
@@ -142,21 +142,25 @@ fn take_step(olga: TestClient, id: Str, step: Step) fails calls.CallError {
       change_details(olga, id, Details { ..run.details, quote })
     }
     :set_relay(is_up) => set_peer("smtp", if is_up { :ok } else { :down }, optional: true)
-    :restart => {
+    :restart(has_good_settings) => {
       kill()
-      start([])
+      start([if has_good_settings { "MAIL_FROM=app@example.com" } else { "MAIL_FROM=mistyped" }])
     }
   }
 }
 
 test "a member who goes by their newest mail does what their screen says" (steps: Steps) {
   set_time_limit(5m)
-  opening: List<Step> = [:set_relay(each(true, false)), :close_or_reopen]
+  opening: List<Step> = [
+    each(Step.set_relay(true), Step.set_relay(false), Step.restart(false)),
+    :close_or_reopen,
+  ]
+  mending: List<Step> = [:set_relay(true), :restart(true)]
   play(() => {
     ((olga, id), ann) = (started(), joined("ann"))
     order(ann, id, lines(m: 1))
     since = checkpoint()
-    for step in opening + steps + [Step.set_relay(true)] {
+    for step in opening + steps + mending {
       take_step(olga, id, step)
       wait(1s)
     }
