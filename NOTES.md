@@ -45,6 +45,7 @@ A *group order* is one shirt design, and an *order* is one person's shirts in it
 - A guest is someone with no account. To change their order, the organizer removes it and adds it again.
 - Prices can change while a group order is open, but a size that someone has ordered can't be taken away.
 - Members who have ordered are mailed when the prices change, at a closing or a reopening, when how to pay changes after the closing, when the shirts arrive or the pickup changes, and if their order is removed. The organizer isn't.
+- A letter waits for as long as the mail settings are wrong, and for three days if the relay is down. Only a member's newest letter about a group order is kept waiting.
 - No money goes through the app. The organizer ticks off who has paid, and can do that or tick off shirts before announcing their arrival.
 - One person can order up to 50 shirts. A group order has up to 30 sizes, 10 breaks and 100,000 shirts.
 - Artwork is a PNG, JPEG, GIF or WebP of up to 5 MB. Members get the file as it was uploaded, with any metadata.

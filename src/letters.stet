@@ -8,6 +8,7 @@ import server/jobs
 import server/mail
 import ../share/prices { Money }
 import ./account_mail
+import ./mail_settings { Mailer }
 import ./state { Order, Run, State, database }
 
 pub type News = repriced | closed | reopened | arrived | new_payment_note | removed
@@ -79,13 +80,15 @@ fn text_for(run: Run, order: Order, news: News, share: Int) -> Text {
   }
 }
 
-// Sends the letters until the server stops.
-pub fn send_all() { Letters {}.run_calls(database, :one_peer, send) }
-
-// A server that can't send mail logs that as it starts, and drops its letters.
-fn send(job: jobs.Job<Letter>) {
-  letter = job.value
+// Sends the letters until the server stops. If the settings are wrong, which
+// `account_mail.send_links` logs, the letters wait for a start with the right ones.
+pub fn send_all() {
   (mailer, site_url) = account_mail.read_settings() catch _ { return }
+  Letters {}.run_calls(database, :one_peer, job => send(mailer, site_url, job))
+}
+
+fn send(mailer: Mailer, site_url: Href, job: jobs.Job<Letter>) {
+  letter = job.value
   address =
     smtp.Address.parse_international(letter.to) else fail jobs.give_up(error.other("bad address"))
   link: Href = "{site_url}/shirts/{letter.run_id}"
