@@ -13,6 +13,7 @@ import ./closing
 import ./handout { OrderRef, ShirtRef }
 import ./orders
 import ./roster
+import ./runs
 import ./setup
 import ./takeover
 import ./reset
@@ -100,7 +101,8 @@ fn go_through_each_stage(organizer: TestClient, member: TestClient) {
   id = organizer.send(Server.setup.start(tee))
   change_details(organizer, id, Details { ..tee, deadline: Clock.now() + 240h })
   organizer.send(Server.artwork.upload(id, logo()))
-  organizer.send(Server.artwork.remove(id))
+  version = organizer.send(Server.runs.one(id)).artwork_version
+  organizer.send(Server.artwork.remove(id, Seen.of(version)))
   organizer.send(Server.artwork.upload(id, logo()))
   order(member, id, lines(s: 1))
   member.send(Server.orders.withdraw(id, Seen.of(lines(s: 1))))

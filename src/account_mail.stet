@@ -38,7 +38,9 @@ fn send_code(mailer: Mailer, address: smtp.Address, code: Str) {
 // Sends the links to choose a password until the server stops.
 pub fn send_links<D: members.Database>(database: D) {
   (mailer, site_url) = read_settings() catch e {
-    logging.warn("mail can't be sent, so letters wait, and nobody can join, be invited or reset a password: {e}")
+    logging.warn(
+      "mail can't be sent, so letters wait, and nobody can join, be invited or reset a password: {e}"
+    )
     return
   }
 

@@ -1,5 +1,5 @@
 // The picture that's printed on a shirt.
-import calls
+import calls { Seen }
 import server/backend { After, Request, Tx, User }
 import server/backend_uploads { SavedFile }
 import server/http
@@ -29,8 +29,9 @@ NewArtwork is backend_uploads.Change {
   }
 }
 
-export mutation remove(user: User, edit db: State, id: Text) {
+export mutation remove(user: User, edit db: State, id: Text, seen_version: Seen<Text?>) {
   run = access.run_to_manage(db, user, id)
+  seen_version.check_unchanged(run.artwork?.version)
   db.runs.put(id, Run { ..run, artwork: none })
 }
 

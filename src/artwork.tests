@@ -4,6 +4,7 @@ import server/scenarios { anonymous, wait }
 import ./account { joined, signed_in }
 import ./club { started }
 import ./main { play }
+import ./runs
 
 // A PNG of one pixel.
 pub fn logo() -> calls.Upload<5_000_000> {
@@ -35,11 +36,13 @@ test "members see the artwork but can't change it, and visitors can't see it" wi
   play(() => {
     (olga, id) = started()
     olga.send(Server.artwork.upload(id, logo()))
+    version = olga.send(Server.runs.one(id)).artwork_version
     expect anonymous().get("/artwork/{id}").status() == 401
     for other in [joined("ann"), signed_in("admin")] {
       expect other.get("/artwork/{id}?version=1").status() == 200
       expect other.send(Server.artwork.upload(id, logo())) fails e and e.kind is :forbidden
-      expect other.send(Server.artwork.remove(id)) fails e and e.kind is :forbidden
+      expect other.send(Server.artwork.remove(id, Seen.of(version))) fails e
+        and e.kind is :forbidden
     }
   })
 }

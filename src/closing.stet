@@ -1,18 +1,26 @@
 // Closing a group order, which settles the bill and everyone's share, and reopening one.
 import calls { Seen }
 import server/backend { Tx, User }
+import ../share/details { Note }
 import ../share/prices { Count, Quote }
 import ../share/sizes { Lines }
 import ./access
 import ./letters
 import ./orders
-import ./state { Run, State }
+import ./state { Run, Stage, State }
 
-// What the organizer's decision rests on. If an order comes in meanwhile, they're asked again.
-pub data Standing { count: Count, quote: Quote, reopenings: Int }
+// What the organizer's decision rests on. If an order comes in meanwhile, or the shirts arrive,
+// they're asked again.
+pub data Standing { count: Count, quote: Quote, reopenings: Int, stage: Stage, pickup_note: Note }
 
 fn standing(run: Run) -> Standing {
-  Standing { count: run.count, quote: run.details.quote, reopenings: run.reopenings }
+  Standing {
+    count: run.count,
+    quote: run.details.quote,
+    reopenings: run.reopenings,
+    stage: run.stage,
+    pickup_note: run.pickup_note,
+  }
 }
 
 export mutation close(

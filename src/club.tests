@@ -8,7 +8,7 @@ import ./closing { Standing }
 import ./orders
 import ./people { invited }
 import ./runs
-import ./setup
+import ./setup { Contents }
 
 // $20 each, $16 from 12 shirts and $12.50 from 24, with $25 for setting up.
 pub const tee = Details {
@@ -20,6 +20,9 @@ pub const tee = Details {
     setup_fee: 25,
   },
 }
+
+// What the organizer sees of a new tee, for deleting it.
+pub fn seen_tee() -> Seen<Contents> { Seen.of(Contents { details: tee, artwork_version: none }) }
 
 // Returns Olga, who has started a group order for the tee, and its id.
 pub fn started() -> (TestClient, Text) {
@@ -55,7 +58,13 @@ pub fn order(buyer: TestClient, id: Str, wanted: Lines) fails CallError {
 
 pub fn seen_standing(viewer: TestClient, id: Str) -> Seen<Standing> {
   run = viewer.send(Server.runs.one(id))
-  Seen.of(Standing { count: run.count, quote: run.details.quote, reopenings: run.reopenings })
+  Seen.of(Standing {
+    count: run.count,
+    quote: run.details.quote,
+    reopenings: run.reopenings,
+    stage: run.stage,
+    pickup_note: run.pickup_note,
+  })
 }
 
 pub fn close_run(organizer: TestClient, id: Str, spares: Lines) fails CallError {

@@ -4,7 +4,7 @@ import server/scenarios { anonymous, kill, start, wait }
 import ../share/details { Details }
 import ../share/sizes { Line }
 import ./account { joined }
-import ./club { change_details, lines, order, placing, started, tee }
+import ./club { change_details, lines, order, placing, seen_tee, started, tee }
 import ./main { play }
 import ./runs
 import ./setup
@@ -88,7 +88,8 @@ test "the organizer can't take away a size that's been ordered, or delete the gr
     order(joined("ann"), id, lines(m: 1))
     expect change_details(olga, id, Details { ..tee, sizes: ["S", "L"] }) fails e
       and e.message == "Someone has ordered M, so that size has to stay."
-    expect olga.send(Server.setup.delete(id)) fails e and e.message.contains("Remove their orders")
+    expect olga.send(Server.setup.delete(id, seen_tee())) fails e
+      and e.message.contains("Remove their orders")
     change_details(olga, id, Details { ..tee, sizes: ["M", "XL"] })
   })
 }

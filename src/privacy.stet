@@ -15,7 +15,7 @@ import ./orders
 import ./roles { Role }
 import ./roster
 import ./runs { ShownShirt }
-import ./setup
+import ./setup { Contents }
 import ./state { Order, Run, Shirt, State, UserName }
 import ./takeover
 
@@ -187,8 +187,8 @@ pub type OrganizersCall =
   | roster
   | to_edit
   | update(Edit<Details>)
-  | delete
-  | remove_artwork
+  | delete(Seen<Contents>)
+  | remove_artwork(Seen<Text?>)
   | add_guest(UserName, Lines)
   | remove_order(Text, Seen<List<ShownShirt>>)
   | close(Seen<Standing>, Lines)
@@ -202,8 +202,8 @@ fn send(edit db: State, edit tx: Tx, user: User, id: Text, call: OrganizersCall)
     :roster => _ = roster.get(user, db, id)
     :to_edit => _ = setup.to_edit(user, db, id)
     :update(change) => _ = setup.update(user, edit db, edit tx, id, change)
-    :delete => setup.delete(user, edit db, id)
-    :remove_artwork => artwork.remove(user, edit db, id)
+    :delete(seen) => setup.delete(user, edit db, id, seen)
+    :remove_artwork(seen) => artwork.remove(user, edit db, id, seen)
     :add_guest(name, wanted) => orders.add_guest(user, edit db, edit tx, id, name, wanted)
     :remove_order(buyer_id, seen) => orders.remove(user, edit db, edit tx, id, buyer_id, seen)
     :close(seen, spares) => closing.close(user, edit db, edit tx, id, seen, spares)

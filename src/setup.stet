@@ -1,5 +1,5 @@
 // Setting up a group order, editing it and deleting it.
-import calls { Edit }
+import calls { Edit, Seen }
 import server/backend { Tx, User }
 import ../share/details { Details }
 import ./access
@@ -53,8 +53,13 @@ export mutation update(
   wanted
 }
 
-export mutation delete(user: User, edit db: State, id: Text) {
-  if access.run_to_manage(db, user, id).count > 0 or not db.orders_in(id).is_empty() {
+// What a deletion throws away.
+pub data Contents { details: Details, artwork_version: Text? }
+
+export mutation delete(user: User, edit db: State, id: Text, seen: Seen<Contents>) {
+  run = access.run_to_manage(db, user, id)
+  seen.check_unchanged(Contents { details: run.details, artwork_version: run.artwork?.version })
+  if run.count > 0 or not db.orders_in(id).is_empty() {
     fail calls.invalid("People have ordered this shirt. Remove their orders before you delete it.")
   }
 

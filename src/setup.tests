@@ -2,7 +2,7 @@ import test_tabs { BrowserTab, css }
 import server/scenarios { wait }
 import ../share/details { Design }
 import ./account { joined, signed_in }
-import ./club { change_details, started, tee }
+import ./club { change_details, seen_tee, started, tee }
 import ./main { play }
 import ./people { invited }
 import ./runs
@@ -21,10 +21,10 @@ test "only its own organizer edits or deletes a group order" {
     (olga, id) = started()
     for other in [joined("ann"), invited("omar", :organizer).0, signed_in("admin")] {
       expect other.send(Server.setup.update(id, Edit.of(tee, tee))) fails e and e.kind is :forbidden
-      expect other.send(Server.setup.delete(id)) fails e and e.kind is :forbidden
+      expect other.send(Server.setup.delete(id, seen_tee())) fails e and e.kind is :forbidden
     }
 
-    olga.send(Server.setup.delete(id))
+    olga.send(Server.setup.delete(id, seen_tee()))
     expect olga.send(Server.runs.list()).is_empty()
   })
 }

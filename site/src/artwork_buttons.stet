@@ -1,4 +1,5 @@
 // How the organizer puts a picture on the shirt.
+import calls
 import icons { Icon }
 import uploads
 import ../../src/artwork
@@ -11,6 +12,8 @@ action upload(run_id: Text, file: File) {
 }
 
 pub view ArtworkButtons(run: ShownRun) {
+  live removal = calls.deciding_on(run.artwork_version)
+
   <div class="row screen-only">
     <uploads.FileButton
       accept="image/*"
@@ -21,7 +24,9 @@ pub view ArtworkButtons(run: ShownRun) {
       if run.artwork_version is none { "Add artwork" } else { "Replace the artwork" }
     </uploads.FileButton>
     if run.artwork_version is not none {
-      <button class="ghost" on.click={await Server.artwork.remove(run.id)}>"Remove it"</button>
+      <button class="ghost" on.click={await Server.artwork.remove(run.id, @removal.seen)}>
+        "Remove it"
+      </button>
     }
     <uploads.UploadList/>
   </div>

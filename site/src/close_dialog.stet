@@ -12,7 +12,13 @@ import ./size_steppers { SizeSteppers }
 import ./words
 
 pub fn standing(run: ShownRun) -> Standing {
-  Standing { count: run.count, quote: run.details.quote, reopenings: run.reopenings }
+  Standing {
+    count: run.count,
+    quote: run.details.quote,
+    reopenings: run.reopenings,
+    stage: run.stage,
+    pickup_note: run.pickup_note,
+  }
 }
 
 pub view CloseDialog(run: ShownRun, ordered: Lines, on.cancel, on.done) {

@@ -1,10 +1,11 @@
 // The screens where an organizer starts a group order, and edits one.
+import calls
 import editing { Draft }
 import router
 import widgets/dialog
 import ../../share/details { Details }
 import ../../src/runs
-import ../../src/setup
+import ../../src/setup { Contents }
 import ./details_fields { DetailsFields }
 import ./layout { Shell }
 import ./shirt { artwork_of }
@@ -40,13 +41,15 @@ view StartScreen() at "/new" in Shell {
 view EditScreen(id: Text) at "/shirts/{id}/edit" in Shell {
   live saved = await Server.setup.to_edit(id)
   live run = await Server.runs.one(id)
+  live deletion =
+    calls.deciding_on(Contents { details: @saved, artwork_version: @run.artwork_version })
   var draft = Draft.of(@saved)
 
   action delete() {
     skip if running
 
     if await dialog.confirm("Delete this group order?", accept: "Delete", is_destructive: true) {
-      await Server.setup.delete(id)
+      await Server.setup.delete(id, @deletion.seen)
       router.push("/")
     }
   }
