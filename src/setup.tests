@@ -117,3 +117,13 @@ test "a member is offered no way to start or edit a group order" with test_tabs 
     expect tab.has_text(css("main"), "Only an organizer") and tab.count(css("form")) == 0
   })
 }
+
+test "a double click on a break's Remove leaves the next break" with test_tabs {
+  play(() => {
+    (olga, id) = started()
+    tab = olga.open_tab("/shirts/{id}/edit")
+    tab.double_click("Remove break 1")
+    tab.click("Save")
+    expect olga.send(Server.runs.one(id)).details.quote.breaks.map(it => Int(it.quantity)) == [24]
+  })
+}
