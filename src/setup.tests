@@ -6,6 +6,7 @@ import ./club { change_details, seen_tee, started, tee }
 import ./main { play }
 import ./people { invited }
 import ./runs
+import ../share/prices
 
 with scenarios
 
@@ -125,5 +126,31 @@ test "a double click on a break's Remove leaves the next break" with test_tabs {
     tab.double_click("Remove break 1")
     tab.click("Save")
     expect olga.send(Server.runs.one(id)).details.quote.breaks.map(it => Int(it.quantity)) == [24]
+  })
+}
+
+type Press = click | double_click | enter
+
+test "however Remove is pressed, it takes just its own break or size" with test_tabs {
+  set_time_limit(2m)
+  breaks = List.filled_by(3, at => prices.Break { quantity: 10 + at, price: prices.Money(15 - at) })
+  var wanted = Details { ..tee, quote: prices.Quote { base_price: 20, breaks } }
+  play(() => {
+    (olga, id) = started()
+    change_details(olga, id, wanted)
+    tab = olga.open_tab("/shirts/{id}/edit")
+    (at, way) = (each(0..3), each(Press.all))
+    for button in ["Remove break {at + 1}", "Remove: {tee.sizes[at]}"] {
+      match way {
+        :click => tab.click(button)
+        :double_click => tab.double_click(button)
+        :enter => tab.press_in(button, "enter")
+      }
+    }
+
+    tab.click("Save")
+    _ = wanted.quote.breaks.remove(at)
+    _ = wanted.sizes.remove(at)
+    expect olga.send(Server.setup.to_edit(id)) == wanted
   })
 }
