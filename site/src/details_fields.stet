@@ -110,7 +110,10 @@ view QuoteFields(edit quote: Draft<Quote>) {
             value={edit @quote.breaks[i].price}
           />
         </div>
+        // Breaks have no ids. This key makes the button that moves up a new one, so that it
+        // ignores the second half of a double click.
         <button
+          key={@quote.breaks.size}
           type="button"
           class="ghost icon"
           aria-label="Remove break {i + 1}"
