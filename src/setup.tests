@@ -2,7 +2,7 @@ import test_tabs { BrowserTab, css }
 import server/scenarios { wait }
 import ../share/details { Design }
 import ./account { joined, signed_in }
-import ./club { change_details, seen_tee, started, tee }
+import ./club { change_details, close_run, lines, order, seen_tee, started, tee }
 import ./main { play }
 import ./people { invited }
 import ./runs
@@ -152,5 +152,19 @@ test "however Remove is pressed, it takes just its own break or size" with test_
     _ = wanted.quote.breaks.remove(at)
     _ = wanted.sizes.remove(at)
     expect olga.send(Server.setup.to_edit(id)) == wanted
+  })
+}
+
+test "a price that was being typed at the closing doesn't stop a note being saved" with test_tabs {
+  play(() => {
+    (olga, id) = started()
+    order(olga, id, lines(m: 1))
+    tab = olga.open_tab("/shirts/{id}/edit")
+    tab.type("Starting price", "21")
+    tab.type("How to pay (optional)", "Cash")
+    close_run(olga, id, lines())
+    wait(5s)
+    tab.click("Save")
+    expect olga.send(Server.setup.to_edit(id)).payment_note == "Cash"
   })
 }
