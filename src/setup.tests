@@ -168,3 +168,28 @@ test "a price that was being typed at the closing doesn't stop a note being save
     expect olga.send(Server.setup.to_edit(id)).payment_note == "Cash"
   })
 }
+
+type Slip = blank_price | fee | currency | new_break | fewer_breaks | fewer_sizes
+
+test "whatever a closing locks goes back to what's saved, and the rest stays" with test_tabs {
+  set_time_limit(2m)
+  play(() => {
+    (olga, id) = started()
+    order(olga, id, lines(m: 1))
+    tab = olga.open_tab("/shirts/{id}/edit")
+    match each(Slip.all) {
+      :blank_price => tab.type("Starting price", "")
+      :fee => tab.type("Setup and shipping", "30")
+      :currency => tab.type("Currency", "EUR")
+      :new_break => tab.click("Add a price break")
+      :fewer_breaks => tab.click("Remove break 1")
+      :fewer_sizes => tab.click("Remove: S")
+    }
+
+    tab.type("How to pay (optional)", "Cash")
+    close_run(olga, id, lines())
+    wait(5s)
+    tab.click("Save")
+    expect olga.send(Server.setup.to_edit(id)) == Details { ..tee, payment_note: "Cash" }
+  })
+}
