@@ -45,6 +45,15 @@ view EditScreen(id: Text) at "/shirts/{id}/edit" in Shell {
     calls.deciding_on(Contents { details: @saved, artwork_version: @run.artwork_version })
   var draft = Draft.of(@saved)
 
+  // A closing locks the prices and sizes, so nobody could correct what had been typed in them.
+  task restore_locked {
+    run while @run.stage is not :open
+    restart on @saved
+
+    @draft.quote.set(@saved.quote)
+    @draft.sizes.set(@saved.sizes)
+  }
+
   action delete() {
     skip if running
 
