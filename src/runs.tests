@@ -2,6 +2,7 @@ import calls { Edit }
 import test_tabs { BrowserTab, css, open_tab }
 import server/scenarios { anonymous, wait }
 import ../share/details { Design }
+import ../share/prices { Break, Currency, Money, Quote }
 import ./account { join_by_form, joined, signed_in }
 import ./club { change_details, close_run, lines, order, started, tee }
 import ./handout
@@ -115,5 +116,31 @@ test "a stranger who joins isn't sent the organizer's bank account or address" w
     reply = joined("eve").post_call(Server.runs.list())
     expect reply.contains("Club tee")
     expect not reply.contains("Account 111") and not reply.contains("12 Elm Street")
+  })
+}
+
+// Each is 1.50 below the one before.
+fn with_breaks(currency: Currency, base_price: Int, count: Int) -> Details {
+  breaks = List.filled_by(count, at => Break {
+    quantity: 12 * (at + 1),
+    price: Money.units(100 * base_price - 150 * (at + 1)),
+  })
+
+  Details { ..tee, quote: Quote { currency, base_price: Money(base_price), breaks } }
+}
+
+fn has_clear_prices(tab: BrowserTab) -> Bool {
+  boxes = tab.bounding_boxes(css(".ladder strong"))
+  boxes.all(box => boxes.count(other => other.overlaps(box)) == 1)
+    and not tab.overflows_horizontally(css(".ladder"))
+}
+
+test "prices in francs don't run into each other on a phone" with scenarios, test_tabs {
+  play(() => {
+    (olga, id) = started()
+    change_details(olga, id, with_breaks(:chf, 40, 4))
+    tab = olga.open_tab("/shirts/{id}")
+    tab.resize(390, 800)
+    expect has_clear_prices(tab)
   })
 }
