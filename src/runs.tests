@@ -144,3 +144,18 @@ test "prices in francs don't run into each other on a phone" with scenarios, tes
     expect has_clear_prices(tab)
   })
 }
+
+test "every price can be read, in any currency" with scenarios, test_tabs {
+  set_time_limit(5m)
+  play(() => {
+    (olga, id) = started()
+    change_details(olga, id, with_breaks(each(Currency.all), each(40, 100_000), prices.max_breaks))
+    for address in [Text("/"), "/shirts/{id}"] {
+      tab = olga.open_tab(address)
+      for width in [320, 390, 1280] {
+        tab.resize(width, 800)
+        expect has_clear_prices(tab)
+      }
+    }
+  })
+}
