@@ -60,10 +60,10 @@ h1, h3, .note { overflow-wrap: anywhere }
 .my-order form { max-width: none }
 .price-card .distance { font-size: 1.05rem; font-weight: 600 }
 
-.ladder { display: grid; grid-template-columns: repeat(auto-fit, minmax(3.4rem, 1fr)); gap: .75rem .3rem; margin: 0; padding: 0; list-style: none }
-.ladder li { display: grid; margin: 0; color: var(--muted-foreground) }
+.ladder { display: flex; flex-wrap: wrap; gap: .75rem .3rem; margin: 0; padding: 0; list-style: none }
+.ladder li { display: grid; flex: 1 0 3.4rem; margin: 0; color: var(--muted-foreground) }
 .ladder .bar { margin-block-end: .35rem }
-.ladder strong { font-weight: 500 }
+.ladder strong { padding-inline-end: .3rem; font-weight: 500 }
 .ladder [aria-current] strong { color: var(--primary-text); font-weight: 750 }
 .bar { height: .6rem; overflow: hidden; border-radius: 1rem; background: var(--border) }
 .bar div { height: 100%; background: var(--primary) }
