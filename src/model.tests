@@ -170,8 +170,8 @@ fn Club.expect_same(self, model: Model) fails calls.CallError {
     run = @members[Int(member)].send(Server.runs.one(@id))
     expect run.count == count and run.spares == model.spares and run.stage == model.stage
     expect run.is_taking_orders == (model.stage is :open and not model.is_late)
-    expect run.pickup_note == if model.stage is :arrived { "Here" } else { "" }
     own = model.orders.find_where(it => it.name == member.name)
+    expect run.pickup_note == if model.stage is :arrived and own is not none { "Here" } else { "" }
     expect run.my_order.map(it => (pairs(it.shirts), it.is_paid, it.share, it.best_share))
       == own.map(
         at => (copy model.orders[at].shirts, model.orders[at].is_paid, owed[at], at_best[at])
