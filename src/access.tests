@@ -6,7 +6,9 @@ import server/two_worlds
 import ../share/details { Details }
 import ./account { joined, mailed_code, signed_in }
 import ./artwork { logo }
-import ./club { change_details, close_run, seen_standing, lines, order, placing, started, tee }
+import ./club {
+  change_details, close_run, seen_standing, seen_tee, lines, order, placing, started, tee,
+}
 import ./main { play }
 import ./people { id_of, invited }
 import ./closing
@@ -98,6 +100,8 @@ fn set_up_users(name: Str) -> Customer {
 
 // Sends the calls whose arguments the test can't make up.
 fn go_through_each_stage(organizer: TestClient, member: TestClient) {
+  unwanted_id = organizer.send(Server.setup.start(tee))
+  organizer.send(Server.setup.delete(unwanted_id, seen_tee()))
   id = organizer.send(Server.setup.start(tee))
   change_details(organizer, id, Details { ..tee, deadline: Clock.now() + 240h })
   organizer.send(Server.artwork.upload(id, logo()))
