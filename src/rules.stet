@@ -4,7 +4,7 @@ import server/private_rows { Private }
 import server/saved_state { Tx }
 import ../share/sizes { SizeName, max_per_order }
 import ./roles { Role }
-import ./state { Run, Shirt, State }
+import ./state { Order, Run, Shirt, State }
 
 // Someone who has been demoted is no longer its organizer.
 fn is_organizer_of(run: Run, tx: Tx) -> Bool {
@@ -97,8 +97,9 @@ pub fn closed_is_settled(before: State, after: State) -> Bool {
   })
 
   same_orders = after.orders.all_changes(before.orders, (key, old_order, new_order) => {
-    is_open(before, key.0)
-      or (old_order?.count == new_order?.count and old_order?.turn == new_order?.turn)
+    if is_open(before, key.0) { return true }
+    (some(was), some(order)) = (old_order, new_order) else return old_order == new_order
+    order == Order { ..was, is_paid: order.is_paid }
   })
 
   same_sizes = after.shirts.all_changes(before.shirts, (key, old_shirts, new_shirts) => {

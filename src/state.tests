@@ -188,6 +188,10 @@ test "nobody's share changes while a group order is closed" {
   expect broken_by("olga", db => {
     _ = db.orders.update(("vest", "ann"), order => { order.turn = "last" })
   }).contains(rule)
+
+  expect broken_by("olga", db => {
+    _ = db.orders.update(("vest", "ann"), order => { order.guest_name = "Gran" })
+  }).contains(rule)
 }
 
 test "orders that were saved without turns keep their shares" {
