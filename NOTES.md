@@ -1,11 +1,17 @@
 # Notes
 
 ## Open questions
+- **May an admin get at everyone's sizes?** The brief says that only the organizer sees them. But an admin can disable the organizer, take the group order over and enable them again. Nobody is mailed, and it can't be handed back. The alternatives are to mail the organizer and the buyers, or to have no takeover, which strands a group order whose organizer leaves.
+- **Whom do members pay after a takeover?** Their screen names the new organizer, above the old one's note on how to pay, until the new one edits it. Clearing the note would be safer if it's a personal account, and a nuisance if it's the club's.
+- **May the prices rise after the deadline?** They can, and members are mailed but can't withdraw. The design can change at any stage, with no mail. The alternative is to lock both, or to let members withdraw after a change.
+- **Should the roster show email addresses?** It shows only names, which needn't differ, so the organizer can't tell two Sams apart when ticking off a payment.
 - **Do some sizes cost more?** The brief has one price for every shirt, so there are no surcharges. With them, the total bill would tell members something about each other's sizes.
 - **Does the printer have a minimum?** The brief names none, so the first price applies from one shirt. Padding up to a minimum would mean suggesting spares that don't lower the bill.
 - **Whose are the spares?** Everyone pays for them, so they're the club's. The app doesn't sell them later.
-- **May anyone join?** One server is one club, and anyone who confirms an email address is a member. To make it by invitation only, change share/joining.stet.
-- **Who pays the leftover cents?** The brief doesn't say. The earliest orders do, since going by who the buyers are would let a member's share hint at who else has ordered. A share can still tell a member something of how many shirts were ordered before theirs.
+- **May anyone join?** One server is one club, and anyone who confirms an email address is a member. So a stranger can order 50 shirts, and one account can send calls without limit, each of which may be saved. To make it by invitation only, change share/joining.stet.
+- **Who pays the leftover cents?** The brief doesn't say. The earliest orders do, since going by who the buyers are would let a member's share hint at who else has ordered. A share can still tell a member something of how many shirts were ordered before theirs, and two orders of 50 can differ by 50 cents.
+- **Should artwork lose its metadata?** It's sent as it was uploaded, so a photo may tell members where it was taken.
+- **Should a start check the rules in src/valid.stet?** It doesn't, so a faulty migration could go unnoticed. To check them, a person has to approve `State.invariants` as another reader of sizes in src/main.stet.
 
 ## Rules that always hold
 A *group order* is one shirt design, and an *order* is one person's shirts in it.
