@@ -1,9 +1,10 @@
 // The club that the scenes share.
 import calls { CallError, Edit, ExportCall, Seen }
-import server/scenarios { TestClient }
+import server/scenarios { Checkpoint, TestClient }
 import ../share/details { Design, Details }
 import ../share/prices { Break, Count, Quote }
 import ../share/sizes { Line, Lines }
+import ./account { joined }
 import ./closing { Standing }
 import ./orders
 import ./people { invited }
@@ -69,4 +70,29 @@ pub fn seen_standing(viewer: TestClient, id: Str) -> Seen<Standing> {
 
 pub fn close_run(organizer: TestClient, id: Str, spares: Lines) fails CallError {
   organizer.send(Server.closing.close(id, seen_standing(organizer, id), spares))
+}
+
+// Olga organizes the tee, Ada is an admin, and the rest are members.
+pub data Club {
+  id: Text,
+  olga: TestClient,
+  ann: TestClient,
+  bo: TestClient,
+  cy: TestClient,
+  ada: TestClient,
+}
+
+// Ann has ordered two Ms and then Bo an L, so she owes $56.67 of $85, and he owes $28.33.
+pub fn with_two_orders() -> Club fails CallError {
+  ((olga, id), (ada, _)) = (started(), invited("ada", :admin))
+  (ann, bo, cy) = (joined("ann"), joined("bo"), joined("cy"))
+  change_details(olga, id, Details { ..tee, payment_note: "Olga, account 111" })
+  order(ann, id, lines(m: 2))
+  order(bo, id, lines(l: 1))
+  Club { id, olga, ann, bo, cy, ada }
+}
+
+// The oldest comes first.
+pub fn letters_to(name: Str, since: Checkpoint) -> List<Text> {
+  since.outgoing_calls("MAIL {name}@example.com").map(letter => letter.body)
 }
