@@ -1,0 +1,142 @@
+// Plays takeovers among any other changes and outages, and checks what each person is told.
+import calls { CallError, Edit, Seen }
+import server/scenarios { TestClient, checkpoint, kill, set_peer, start, wait }
+import ../share/details { Details }
+import ./account { signed_in }
+import ./closing
+import ./club {
+  change_details, close_run, letters_to, lines, order, seen_standing, with_two_orders,
+}
+import ./handout
+import ./main { play }
+import ./orders
+import ./people { id_of }
+import ./roster
+import ./runs
+import ./takeover
+
+type Person = ann | bo | cy | olga | ada | admin
+
+type Step =
+  | take_over
+  | close_or_reopen
+  | arrive
+  | reprice
+  | place_or_remove(Person)
+  | disable_or_enable_bo
+  | set_relay(is_up: Bool)
+  | restart(has_good_settings: Bool)
+
+type Steps = List<Step> where it.size <= 5
+
+data Story {
+  id: Text,
+  clients: List<TestClient>,  // by Person
+  organizer: Person = :olga,
+  buyers: List<Person> = [:ann, :bo],
+  is_bo_disabled: Bool = false,
+  news_due: List<(Person, Text)> = [],  // Who has to hear of which takeover.
+}
+
+fn new_story() -> Story fails CallError {
+  club = with_two_orders()
+  Story {
+    id: club.id,
+    clients: [club.ann, club.bo, club.cy, club.olga, club.ada, signed_in("admin")],
+  }
+}
+
+fn Story.is_disabled(self, person: Person) -> Bool { person is :bo and @is_bo_disabled }
+
+fn Story.set_disabled(edit self, admin: Person, person: Person, is_disabled: Bool) fails CallError {
+  client = @clients[Int(admin)]
+  client.send(Server.people.set_disabled(id_of(client, person.name), is_disabled))
+  if not is_disabled { @clients[Int(person)] = signed_in(person.name) }
+}
+
+// The two admins take turns, and disable the organizer only for as long as it takes.
+fn Story.take_over(edit self) fails CallError {
+  former = @organizer
+  @organizer = if former is :ada { :admin } else { :ada }
+  @set_disabled(@organizer, former, true)
+  @clients[Int(@organizer)].send(Server.takeover.take_over(@id))
+  @set_disabled(@organizer, former, false)
+  for person in Person.all {
+    gets_letters = @buyers.has(person) and person != @organizer and not @is_disabled(person)
+    if person == former or gets_letters {
+      @news_due.push((person, "{@organizer.name} has taken over Club tee from {former.name}"))
+    }
+  }
+}
+
+// A step that doesn't fit the group order's stage is skipped.
+fn Story.take_step(edit self, step: Step) fails CallError {
+  (id, organizer) = (copy @id, copy @clients[Int(@organizer)])
+  run = organizer.send(Server.runs.one(id))
+  match step {
+    :take_over => @take_over()
+    :close_or_reopen if run.stage is :open => if run.count > 0 { close_run(organizer, id, lines()) }
+    :close_or_reopen => organizer.send(Server.closing.reopen(id, seen_standing(organizer, id)))
+    :arrive => if run.stage is not :open {
+      _ = organizer.send(Server.handout.announce_arrival(id, Edit.of(run.pickup_note, "Here")))
+    }
+    :reprice => if run.stage is :open {
+      var wanted: Details = run.details
+      wanted.quote.setup_fee += 1
+      change_details(organizer, id, wanted)
+    }
+    :place_or_remove(person) => if run.stage is :open {
+      listed = organizer.send(Server.roster.get(id)).buyers
+      if listed.first_where(it => it.name == person.name) is some(buyer) {
+        organizer.send(Server.orders.remove(id, buyer.id, Seen.of(buyer.shirts)))
+        @buyers.retain(it => it != person)
+      } else if not @is_disabled(person) {
+        order(@clients[Int(person)], id, lines(s: 1))
+        @buyers.push(person)
+      }
+    }
+    :disable_or_enable_bo => {
+      @is_bo_disabled = not @is_bo_disabled
+      @set_disabled(:admin, :bo, @is_bo_disabled)
+    }
+    :set_relay(is_up) => set_peer("smtp", if is_up { :ok } else { :down }, optional: true)
+    :restart(has_good_settings) => {
+      kill()
+      start([if has_good_settings { "MAIL_FROM=app@example.com" } else { "MAIL_FROM=mistyped" }])
+    }
+  }
+}
+
+fn check(steps: [Step]) {
+  mending: List<Step> = [:set_relay(true), :restart(true)]
+  play(() => {
+    var story = new_story()
+    since = checkpoint()
+    for step in steps + mending {
+      story.take_step(step)
+      wait(1s)
+    }
+
+    wait(20m)
+    for person in Person.all {
+      told = letters_to(person.name, since).filter(letter => letter.contains("taken over"))
+      due = story.news_due.filter(it => it.0 == person).map(it => it.1)
+      expect told.map(letter => Text(letter.cut(',').0)).sorted() == due.sorted()
+    }
+  })
+}
+
+test "just the right people hear of each takeover, whatever comes before or after it" (
+  earlier: Steps,
+  later: Steps,
+) with scenarios {
+  set_time_limit(5m)
+  mail = each(Step.set_relay(true), Step.set_relay(false), Step.restart(false))
+  check([mail] + earlier + [Step.take_over] + later)
+}
+
+test "no later news takes the place of a takeover's letter" with scenarios {
+  set_time_limit(2m)
+  later = each(Step.take_over, Step.close_or_reopen, Step.reprice, Step.place_or_remove(:ann))
+  check([:set_relay(false), :place_or_remove(:olga), :place_or_remove(:ada), :take_over, later])
+}
