@@ -1,7 +1,6 @@
 # Notes
 
 ## Open questions
-- **May an admin get at everyone's sizes?** The brief says that only the organizer sees them. But an admin can disable the organizer, take the group order over and enable them again. Nobody is mailed, and it can't be handed back. The alternatives are to mail the organizer and the buyers, or to have no takeover, which strands a group order whose organizer leaves.
 - **Whom do members pay after a takeover?** Their screen names the new organizer, above the old one's note on how to pay, until the new one edits it. Clearing the note would be safer if it's a personal account, and a nuisance if it's the club's.
 - **May the prices rise after the deadline?** They can, and members are mailed but can't withdraw. The design can change at any stage, with no mail. The alternative is to lock both, or to let members withdraw after a change.
 - **Should the roster show email addresses?** It shows only names, which needn't differ, so the organizer can't tell two Sams apart when ticking off a payment.
@@ -40,6 +39,7 @@ A *group order* is one shirt design, and an *order* is one person's shirts in it
 - Nothing is ticked off before the closing.
 - A group order that has orders can't be deleted.
 - An admin can take over a group order, but only once its organizer has been disabled or demoted. Everyone sees who the organizer is.
+- Nobody takes over a group order without its former organizer and its buyers being mailed.
 
 ## Other rules
 - The bill includes an optional fee for setup and shipping. With no shirts, there's no bill.
@@ -50,8 +50,9 @@ A *group order* is one shirt design, and an *order* is one person's shirts in it
 - The deadline is optional, and can't be set in the past. It stops members' changes, but the organizer still has to close the order, and can add guests and remove orders until then.
 - A guest is someone with no account. To change their order, the organizer removes it and adds it again.
 - Prices can change while a group order is open, but a size that someone has ordered can't be taken away.
-- Members who have ordered are mailed when the prices change, at a closing or a reopening, when how to pay changes after the closing, when the shirts arrive or the pickup changes, and if their order is removed. The organizer isn't.
-- A letter waits for as long as the mail settings are wrong, and for three days if the relay is down. Only a member's newest letter about a group order is kept waiting.
+- Members who have ordered are mailed when the prices change, at a closing or a reopening, when how to pay changes after the closing, when the shirts arrive or the pickup changes, and if their order is removed. The organizer isn't, and nor is a member who is disabled.
+- A letter waits for as long as the mail settings are wrong, and for three days if the relay is down. Only a member's newest letter about a group order is kept waiting. A takeover's letter is apart from those: no later news replaces it, and it's tried until the relay takes it.
+- An admin confirms a takeover first, and can't hand the group order back. The letter names it and its new organizer, and says that they can now see everyone's sizes. One goes to the former organizer, even if they're disabled or have no order, and one to each other buyer who gets letters.
 - No money goes through the app. The organizer ticks off who has paid, and can do that or tick off shirts before announcing their arrival.
 - One person can order up to 50 shirts. A group order has up to 30 sizes, 10 breaks and 100,000 shirts.
 - Artwork is a PNG, JPEG, GIF or WebP of up to 5 MB. Members get the file as it was uploaded, with any metadata.

@@ -7,6 +7,7 @@ import server/backend { Tx }
 import server/jobs
 import server/mail
 import ../share/prices { Money }
+import ./account
 import ./account_mail
 import ./mail_settings { Mailer }
 import ./state { Order, Run, State, database }
@@ -32,6 +33,14 @@ Letters is jobs.Queue {
   Value = Letter
 }
 
+// Nobody may miss a takeover, so a letter in this queue is never replaced or given up.
+data TakeoverLetters {}
+
+TakeoverLetters is jobs.Queue {
+  name = "takeover_letters"
+  Value = Letter
+}
+
 pub fn tell_everyone(db: State, edit tx: Tx, run_id: Str, news: News) {
   run = db.runs.get(run_id) else return
   orders = db.orders_in(run_id)
@@ -41,21 +50,44 @@ pub fn tell_everyone(db: State, edit tx: Tx, run_id: Str, news: News) {
 
 pub fn tell_removed(edit tx: Tx, run: Run, order: Order) { queue(edit tx, run, order, :removed, 0) }
 
+// `run` has its new organizer.
+pub fn tell_of_takeover(db: State, edit tx: Tx, run_id: Str, run: Run, former_id: Str) {
+  (organizer, former) = (account.name_of(db, run.organizer_id), account.name_of(db, former_id))
+  title = run.details.design.title
+  news: Text = "{organizer} has taken over {title} from {former}, and can now see everyone's sizes."
+
+  // Being disabled doesn't stop this one, since that's how a takeover begins.
+  if tx.members.get(former_id) is some(member) {
+    queue_takeover(edit tx, run_id, member.name, news)
+  }
+
+  for order in db.orders_in(run_id) {
+    if order.buyer_id != former_id and address_for(tx, run, order) is some(to) {
+      queue_takeover(edit tx, run_id, to, news)
+    }
+  }
+}
+
+fn queue_takeover(edit tx: Tx, run_id: Str, to: Str, text: Str) {
+  letter = Letter { to, subject: "A group order has a new organizer", text, run_id }
+  TakeoverLetters {}.add(edit tx, run_id, letter)
+}
+
+// Returns none for a buyer who gets no letters. A guest has no address, and the organizer knows
+// already.
+fn address_for(tx: Tx, run: Run, order: Order) -> Text? {
+  member = try tx.members.get(order.buyer_id)
+  if member.disabled or order.buyer_id == run.organizer_id { none } else { member.name }
+}
+
 fn queue(edit tx: Tx, run: Run, order: Order, news: News, share: Int) {
-  // A guest has no address, and the organizer knows already.
-  member = tx.members.get(order.buyer_id) else return
-  if member.disabled or order.buyer_id == run.organizer_id { return }
+  to = address_for(tx, run, order) else return
 
   // This takes the place of any older letter that's still waiting, which may no longer be true.
   owner: Text = "{order.run_id}/{order.buyer_id}"
   Letters {}.remove_for(edit tx, owner)
   text = text_for(run, order, news, share)
-  Letters {}.add(edit tx, owner, Letter {
-    to: member.name,
-    subject: subject(news),
-    text,
-    run_id: order.run_id,
-  })
+  Letters {}.add(edit tx, owner, Letter { to, subject: subject(news), text, run_id: order.run_id })
 }
 
 fn text_for(run: Run, order: Order, news: News, share: Int) -> Text {
@@ -80,11 +112,17 @@ fn text_for(run: Run, order: Order, news: News, share: Int) -> Text {
   }
 }
 
+pub fn send_news() { send_all(Letters {}, jobs.Options {}) }
+
+pub fn send_takeovers() {
+  send_all(TakeoverLetters {}, jobs.Options { give_up: :not_ever })
+}
+
 // Sends the letters until the server stops. If the settings are wrong, which
 // `account_mail.send_links` logs, the letters wait for a start with the right ones.
-pub fn send_all() {
+fn send_all<Q: jobs.Queue of Letter>(waiting: Q, options: jobs.Options) {
   (mailer, site_url) = account_mail.read_settings() catch _ { return }
-  Letters {}.run_calls(database, :one_peer, job => send(mailer, site_url, job))
+  waiting.run_calls(database, :one_peer, job => send(mailer, site_url, job), options)
 }
 
 fn send(mailer: Mailer, site_url: Href, job: jobs.Job<Letter>) {

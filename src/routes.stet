@@ -41,7 +41,8 @@ pub fn add(edit router: backend.Router) {
   backend.add_sign_out(edit router, database)
   router.background(() => account_mail.send_codes(database))
   router.background(() => account_mail.send_links(database))
-  router.background(() => letters.send_all())
+  router.background(() => letters.send_news())
+  router.background(() => letters.send_takeovers())
 }
 
 // Says who sent each request.

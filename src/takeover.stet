@@ -2,6 +2,7 @@
 import calls
 import server/backend { Tx, User }
 import ./access
+import ./letters
 import ./state { Run, State, database }
 
 export query is_offered(user: User, id: Text) -> Bool {
@@ -15,5 +16,7 @@ export mutation take_over(user: User, edit db: State, edit tx: Tx, id: Text) {
     fail calls.forbidden("Only an admin can take over, once the organizer is disabled or demoted.")
   }
 
-  db.runs.put(id, Run { ..run, organizer_id: user.id })
+  taken = Run { ..run, organizer_id: user.id }
+  db.runs.put(id, taken)
+  letters.tell_of_takeover(db, edit tx, id, taken, run.organizer_id)
 }

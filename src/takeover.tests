@@ -1,5 +1,5 @@
 import test_tabs { css }
-import server/scenarios { checkpoint, wait }
+import server/scenarios { checkpoint, set_peer, wait }
 import ./account { joined, signed_in }
 import ./club { letters_to, lines, order, tee, with_two_orders }
 import ./main { play }
@@ -28,6 +28,7 @@ test "an admin takes over a group order only once its organizer has left"
 
     tab.reload()
     tab.click("Take over")
+    tab.click("Take it over")
     expect tab.is_visible("Count by size") and ann.send(Server.runs.one(id)).organizer == "Admin"
   })
 }
@@ -69,5 +70,20 @@ test "an organizer hears of a takeover, though she's enabled again at once" with
     club.ada.send(Server.people.set_disabled(olga_id, false))
     wait(20s)
     expect letters_to("olga", since) is [letter] and letter.contains("ada has taken over")
+  })
+}
+
+test "a takeover's letters outlast an outage in which other letters are given up" with scenarios {
+  set_time_limit(2m)
+  play(() => {
+    club = with_two_orders()
+    since = checkpoint()
+    set_peer("smtp", :down)
+    club.ada.send(Server.people.set_disabled(id_of(club.ada, "olga"), true))
+    club.ada.send(Server.takeover.take_over(club.id))
+    wait(100h)
+    set_peer("smtp", :ok)
+    wait(20m)
+    expect since.outgoing_calls("MAIL").size == 3
   })
 }

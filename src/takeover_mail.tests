@@ -10,12 +10,12 @@ import ./club {
 import ./handout
 import ./main { play }
 import ./orders
-import ./people { id_of }
+import ./people { id_of, invited }
 import ./roster
 import ./runs
 import ./takeover
 
-type Person = ann | bo | cy | olga | ada | admin
+type Person = ann | bo | cy | olga | ada | abe
 
 type Step =
   | take_over
@@ -42,7 +42,7 @@ fn new_story() -> Story fails CallError {
   club = with_two_orders()
   Story {
     id: club.id,
-    clients: [club.ann, club.bo, club.cy, club.olga, club.ada, signed_in("admin")],
+    clients: [club.ann, club.bo, club.cy, club.olga, club.ada, invited("abe", :admin).0],
   }
 }
 
@@ -57,7 +57,7 @@ fn Story.set_disabled(edit self, admin: Person, person: Person, is_disabled: Boo
 // The two admins take turns, and disable the organizer only for as long as it takes.
 fn Story.take_over(edit self) fails CallError {
   former = @organizer
-  @organizer = if former is :ada { :admin } else { :ada }
+  @organizer = if former is :ada { :abe } else { :ada }
   @set_disabled(@organizer, former, true)
   @clients[Int(@organizer)].send(Server.takeover.take_over(@id))
   @set_disabled(@organizer, former, false)
@@ -97,7 +97,7 @@ fn Story.take_step(edit self, step: Step) fails CallError {
     }
     :disable_or_enable_bo => {
       @is_bo_disabled = not @is_bo_disabled
-      @set_disabled(:admin, :bo, @is_bo_disabled)
+      @set_disabled(:abe, :bo, @is_bo_disabled)
     }
     :set_relay(is_up) => set_peer("smtp", if is_up { :ok } else { :down }, optional: true)
     :restart(has_good_settings) => {

@@ -1,4 +1,5 @@
 // One group order. Members get its overview, and its organizer gets two more tabs.
+import widgets/dialog
 import widgets/tabs
 import ../../src/roster
 import ../../src/runs { ShownRun }
@@ -34,7 +35,7 @@ view RunScreen(id: Text, edit tab: Tab = :overview) at "/shirts/{id}" in Shell {
     if @run.is_mine {
       <OrganizerButtons run={@run} on.closed={@tab = :sizes}/>
     } else if @may_take_over {
-      <button on.click={await Server.takeover.take_over(id)}>"Take over"</button>
+      <TakeOverButton run={@run}/>
     }
   </header>
   if @run.is_mine {
@@ -42,6 +43,20 @@ view RunScreen(id: Text, edit tab: Tab = :overview) at "/shirts/{id}" in Shell {
   } else {
     <Overview run={@run}/>
   }
+}
+
+view TakeOverButton(run: ShownRun) {
+  action take_over() {
+    skip if running
+
+    detail: Text = "{run.organizer} and the members who have ordered will be mailed that you can "
+      + "see everyone's sizes. It can't be handed back."
+    if await dialog.confirm("Take over this group order?", detail: detail, accept: "Take it over") {
+      await Server.takeover.take_over(run.id)
+    }
+  }
+
+  <button on.click={take_over()}>"Take over"</button>
 }
 
 view OrganizerTabs(run: ShownRun, edit selected: Tab) {
