@@ -1,7 +1,10 @@
+import calls { Edit }
 import test_tabs { css }
 import server/scenarios { checkpoint, set_peer, wait }
+import ../share/details { Details }
 import ./account { joined, signed_in }
-import ./club { letters_to, lines, order, tee, with_two_orders }
+import ./club { change_details, close_run, letters_to, lines, order, tee, with_two_orders }
+import ./handout { OrderRef }
 import ./main { play }
 import ./people { id_of, invited }
 import ./roster
@@ -43,6 +46,7 @@ test "a takeover is confirmed first, and mails the former organizer and the buye
     tab = club.ada.open_tab("/shirts/{club.id}")
     tab.click("Take over")
     expect tab.has_text(css("dialog"), "olga and the members who have ordered will be mailed")
+    expect tab.has_text(css("dialog"), "How to pay will be cleared")
     expect tab.has_text(css("dialog"), "can't be handed back")
     tab.click("Cancel")
     wait(20s)
@@ -58,6 +62,9 @@ test "a takeover is confirmed first, and mails the former organizer and the buye
         and letter.contains("ada has taken over Club tee from olga")
         and letter.contains("can now see everyone's sizes")
     }
+
+    tab.click("Edit")
+    expect tab.value("How to pay (optional)") == ""
   })
 }
 
@@ -85,5 +92,60 @@ test "a takeover's letters outlast an outage in which other letters are given up
     set_peer("smtp", :ok)
     wait(20m)
     expect since.outgoing_calls("MAIL").size == 3
+  })
+}
+
+test "after a takeover, buyers are told only the new organizer's way to pay"
+    with scenarios, test_tabs {
+  play(() => {
+    club = with_two_orders()
+    (id, olga, ada) = (club.id, club.olga, club.ada)
+    close_run(olga, id, lines())
+    bos = OrderRef { run_id: id, buyer_id: id_of(ada, "bo"), reopenings: 0 }
+    olga.send(Server.handout.set_paid(bos, true))
+    _ = olga.send(Server.handout.announce_arrival(id, Edit.of("", "Olga's porch")))
+    wait(20s)
+    (since, listed) = (checkpoint(), olga.send(Server.roster.get(id)))
+    ada.send(Server.people.set_role(id_of(ada, "olga"), :member))
+    ada.send(Server.takeover.take_over(id))
+    wait(20s)
+    anns = club.ann.open_tab("/shirts/{id}")
+    expect anns.is_visible("Please pay ada $56.67") and anns.is_visible("Olga's porch")
+    expect not anns.screen().contains("account 111")
+    expect letters_to("ann", since) is [letter]
+      and letter.contains("Don't use the earlier instructions on how to pay. Ask ada")
+    expect letters_to("bo", since) is [letter] and not letter.contains("pay")
+    expect club.bo.open_tab("/shirts/{id}").is_visible("You've paid")
+    expect ada.send(Server.roster.get(id)) == listed
+
+    change_details(ada, id, Details { ..tee, payment_note: "Club account 222" })
+    wait(20s)
+    expect anns.is_visible("Club account 222")
+    expect letters_to("ann", since) is [_, letter]
+      and letter.contains("Your share is 56.67 USD. Club account 222")
+  })
+}
+
+test "a letter that was waiting at a takeover keeps its news, but not the old account"
+    with scenarios {
+  play(() => {
+    club = with_two_orders()
+    (id, since) = (club.id, checkpoint())
+    arrival = Server.handout.announce_arrival(id, Edit.of("", "The clubhouse"))
+    arrives_first = each(true, false)
+    set_peer("smtp", :down)
+    close_run(club.olga, id, lines())
+    if arrives_first { _ = club.olga.send(arrival) }
+    club.ada.send(Server.people.set_disabled(id_of(club.ada, "olga"), true))
+    club.ada.send(Server.takeover.take_over(id))
+    if not arrives_first { _ = club.ada.send(arrival) }
+    wait(1m)
+    set_peer("smtp", :ok)
+    wait(20m)
+    expect not since.outgoing_calls("MAIL").any(letter => letter.contains("account 111"))
+    anns = letters_to("ann", since).join("")
+    expect anns.contains("ada has taken over") and anns.contains("The clubhouse")
+    expect anns.contains("Your share is 56.67 USD.")
+    expect letters_to("olga", since) is [letter] and letter.contains("ada has taken over")
   })
 }
