@@ -60,6 +60,15 @@ pub fn taken_over_only_if_left(before: State, after: State, tx: Tx) -> Bool {
   })
 }
 
+// Members are asked to pay the organizer, so a note that outlasted its author would send their
+// money to the wrong account.
+pub fn payment_note_is_not_inherited(before: State, after: State) -> Bool {
+  after.runs.all_changes(before.runs, (_, old_run, new_run) => {
+    (some(was), some(run)) = (old_run, new_run) else return true
+    run.organizer_id == was.organizer_id or run.details.payment_note == ""
+  })
+}
+
 pub fn deleted_only_if_empty(before: State, after: State) -> Bool {
   after.runs.all_changes(before.runs, (_, old_run, new_run) => {
     new_run is not none or (old_run?.count else 0) == 0

@@ -158,6 +158,12 @@ pub State is saved_state.Stored {
     )
     proved require kept_takeovers
 
+    kept_payment_note = tx.keeps_rule(
+      "a new organizer doesn't inherit how to pay",
+      rules.payment_note_is_not_inherited(before, after),
+    )
+    proved require kept_payment_note
+
     kept_deletions = tx.keeps_rule(
       "a group order that has orders isn't deleted",
       rules.deleted_only_if_empty(before, after),

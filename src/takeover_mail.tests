@@ -1,6 +1,6 @@
 // Plays takeovers among any other changes and outages, and checks what each person is told.
 import calls { CallError, Edit, Seen }
-import server/scenarios { TestClient, checkpoint, kill, set_peer, start, wait }
+import server/scenarios { Checkpoint, TestClient, checkpoint, kill, set_peer, start, wait }
 import ../share/details { Details }
 import ./account { signed_in }
 import ./closing
@@ -22,6 +22,7 @@ type Step =
   | close_or_reopen
   | arrive
   | reprice
+  | change_account
   | place_or_remove(Person)
   | disable_or_enable_bo
   | set_relay(is_up: Bool)
@@ -35,7 +36,9 @@ data Story {
   organizer: Person = :olga,
   buyers: List<Person> = [:ann, :bo],
   is_bo_disabled: Bool = false,
-  news_due: List<(Person, Text)> = [],  // Who has to hear of which takeover.
+  news_due: List<(Person, Text)> = [],     // Who has to hear of which takeover.
+  accounts: List<Text> = ["account 111"],  // Every one that has been entered.
+  cleared: List<(Text, Checkpoint)> = [],  // Which of them nobody may be told, from when.
 }
 
 fn new_story() -> Story fails CallError {
@@ -60,6 +63,7 @@ fn Story.take_over(edit self) fails CallError {
   @organizer = if former is :ada { :abe } else { :ada }
   @set_disabled(@organizer, former, true)
   @clients[Int(@organizer)].send(Server.takeover.take_over(@id))
+  for account in @accounts { @cleared.push((account, checkpoint())) }
   @set_disabled(@organizer, former, false)
   for person in Person.all {
     gets_letters = @buyers.has(person) and person != @organizer and not @is_disabled(person)
@@ -84,6 +88,11 @@ fn Story.take_step(edit self, step: Step) fails CallError {
       var wanted: Details = run.details
       wanted.quote.setup_fee += 1
       change_details(organizer, id, wanted)
+    }
+    :change_account => {
+      payment_note: Text = "account {200 + @accounts.size}"
+      change_details(organizer, id, Details { ..run.details, payment_note })
+      @accounts.push(payment_note)
     }
     :place_or_remove(person) => if run.stage is :open {
       listed = organizer.send(Server.roster.get(id)).buyers
@@ -123,20 +132,40 @@ fn check(steps: [Step]) {
       due = story.news_due.filter(it => it.0 == person).map(it => it.1)
       expect told.map(letter => Text(letter.cut(',').0)).sorted() == due.sorted()
     }
+
+    screens = story.clients.map(client => client.post_call(Server.runs.list()))
+    for (account, taken_over) in story.cleared {
+      expect not taken_over.outgoing_calls("MAIL").any(letter => letter.contains(account))
+      expect not screens.any(screen => screen.contains(account))
+    }
+
+    // Clearing the account hasn't cost Ann any other news.
+    run = story.clients[Int(Person.ann)].send(Server.runs.one(story.id))
+    if run.my_order is none { return }
+    newest = letters_to("ann", since).last_where(it => not it.contains("taken over")) else ""
+    expect newest.contains("Your share is") == (run.stage is not :open)
+    expect newest.contains("ready to collect. Here") == (run.stage is :arrived)
   })
 }
 
-test "just the right people hear of each takeover, whatever comes before or after it" (
+test "just the right people hear of each takeover, and nobody is then told an old account" (
   earlier: Steps,
   later: Steps,
 ) with scenarios {
   set_time_limit(5m)
   mail = each(Step.set_relay(true), Step.set_relay(false), Step.restart(false))
-  check([mail] + earlier + [Step.take_over] + later)
+  check([mail] + List.filled(each(0, 1), Step.close_or_reopen) + earlier + [Step.take_over] + later)
 }
 
 test "no later news takes the place of a takeover's letter" with scenarios {
   set_time_limit(2m)
   later = each(Step.take_over, Step.close_or_reopen, Step.reprice, Step.place_or_remove(:ann))
   check([:set_relay(false), :place_or_remove(:olga), :place_or_remove(:ada), :take_over, later])
+}
+
+test "the old account isn't left waiting for someone who gets no more letters" with scenarios {
+  set_time_limit(2m)
+  closing: List<Step> = [:set_relay(false), :place_or_remove(:ada), :close_or_reopen]
+  leaving: List<Step> = [:disable_or_enable_bo, :close_or_reopen, :place_or_remove(:bo)]
+  check(closing + leaving[..each(0..=3)] + [Step.take_over])
 }
