@@ -1,7 +1,6 @@
 # Notes
 
 ## Open questions
-- **Whom do members pay after a takeover?** Their screen names the new organizer, above the old one's note on how to pay, until the new one edits it. Clearing the note would be safer if it's a personal account, and a nuisance if it's the club's.
 - **May the prices rise after the deadline?** They can, and members are mailed but can't withdraw. The design can change at any stage, with no mail. The alternative is to lock both, or to let members withdraw after a change.
 - **Should the roster show email addresses?** It shows only names, which needn't differ, so the organizer can't tell two Sams apart when ticking off a payment.
 - **Do some sizes cost more?** The brief has one price for every shirt, so there are no surcharges. With them, the total bill would tell members something about each other's sizes.
@@ -23,6 +22,7 @@ A *group order* is one shirt design, and an *order* is one person's shirts in it
 - Nobody pays more because spares were bought.
 - While a group order is closed, its prices, sizes and orders don't change, so nobody's share does.
 - A group order can't be reopened while a payment or a shirt is ticked off.
+- After a takeover, nobody is told how to pay except in a note that the new organizer entered.
 
 ### Who sees what
 - A visitor sees nothing until they sign in.
@@ -53,6 +53,8 @@ A *group order* is one shirt design, and an *order* is one person's shirts in it
 - Members who have ordered are mailed when the prices change, at a closing or a reopening, when how to pay changes after the closing, when the shirts arrive or the pickup changes, and if their order is removed. The organizer isn't, and nor is a member who is disabled.
 - A letter waits for as long as the mail settings are wrong, and for three days if the relay is down. Only a member's newest letter about a group order is kept waiting. A takeover's letter is apart from those: no later news replaces it, and it's tried until the relay takes it.
 - An admin confirms a takeover first, and can't hand the group order back. The letter names it and its new organizer, and says that they can now see everyone's sizes. One goes to the former organizer, even if they're disabled or have no order, and one to each other buyer who gets letters.
+- A takeover, at any stage, clears how to pay, and takes it out of the letters that are waiting. The pickup note, orders, shares and ticks stay.
+- If the group order has closed, even if it has been reopened since, the takeover's letter tells unpaid buyers not to use the earlier instructions, and to ask the new organizer.
 - No money goes through the app. The organizer ticks off who has paid, and can do that or tick off shirts before announcing their arrival.
 - One person can order up to 50 shirts. A group order has up to 30 sizes, 10 breaks and 100,000 shirts.
 - Artwork is a PNG, JPEG, GIF or WebP of up to 5 MB. Members get the file as it was uploaded, with any metadata.

@@ -33,6 +33,8 @@ Letters is jobs.Queue {
   Value = Letter
 }
 
+fn letter_owner(run_id: Str, member_id: Str) -> Text { "{run_id}/{member_id}" }
+
 // Nobody may miss a takeover, so a letter in this queue is never replaced or given up.
 data TakeoverLetters {}
 
@@ -50,22 +52,60 @@ pub fn tell_everyone(db: State, edit tx: Tx, run_id: Str, news: News) {
 
 pub fn tell_removed(edit tx: Tx, run: Run, order: Order) { queue(edit tx, run, order, :removed, 0) }
 
-// `run` has its new organizer.
+// `run` has its new organizer, and no note on how to pay.
 pub fn tell_of_takeover(db: State, edit tx: Tx, run_id: Str, run: Run, former_id: Str) {
-  (organizer, former) = (account.name_of(db, run.organizer_id), account.name_of(db, former_id))
-  title = run.details.design.title
-  news: Text = "{organizer} has taken over {title} from {former}, and can now see everyone's sizes."
+  rewrite_waiting(db, edit tx, run_id, run)
 
   // Being disabled doesn't stop this one, since that's how a takeover begins.
-  if tx.members.get(former_id) is some(member) {
-    queue_takeover(edit tx, run_id, member.name, news)
+  if tx.members.get(former_id) is some(former) {
+    text = takeover_text(db, run, former_id, db.orders.get((run_id, former_id)))
+    queue_takeover(edit tx, run_id, former.name, text)
   }
 
   for order in db.orders_in(run_id) {
     if order.buyer_id != former_id and address_for(tx, run, order) is some(to) {
-      queue_takeover(edit tx, run_id, to, news)
+      queue_takeover(edit tx, run_id, to, takeover_text(db, run, former_id, order))
     }
   }
+}
+
+// Takes back each waiting letter that says how to pay, and writes it afresh if it's still due.
+fn rewrite_waiting(db: State, edit tx: Tx, run_id: Str, run: Run) {
+  // This asks about every member, since one who was disabled may have a letter and no order.
+  var recalled = Set<Text>()
+  for member_id in db.names.all().keys() {
+    owner = letter_owner(run_id, member_id)
+    if has_payment_letter(tx, owner) {
+      Letters {}.remove_for(edit tx, owner)
+      recalled.add(member_id)
+    }
+  }
+
+  if run.stage is :open { return }
+  news: News = if run.stage is :arrived { :arrived } else { :closed }
+  orders = db.orders_in(run_id)
+  owed = run.shares(orders)
+  for at, order in orders {
+    if recalled.has(order.buyer_id) { queue(edit tx, run, order, news, owed[at]) }
+  }
+}
+
+// A waiting letter's subject is all that tells what news it has. After a rollback it may be
+// unreadable, and could then say anything.
+fn has_payment_letter(tx: Tx, owner: Str) -> Bool {
+  waiting = Letters {}.first_for(tx, owner) catch _ { return true }
+  [News.closed, :arrived, :new_payment_note].any(news => waiting?.value.subject == subject(news))
+}
+
+fn takeover_text(db: State, run: Run, former_id: Str, order: Order?) -> Text {
+  (organizer, former) = (account.name_of(db, run.organizer_id), account.name_of(db, former_id))
+  title = run.details.design.title
+  news: Text = "{organizer} has taken over {title} from {former}, and can now see everyone's sizes."
+
+  // After a reopening, buyers still have the letter from the closing before it.
+  has_closed = run.stage is not :open or run.reopenings > 0
+  if not has_closed or order?.is_paid != false { return news }
+  "{news}\n\nDon't use the earlier instructions on how to pay. Ask {organizer} before you pay."
 }
 
 fn queue_takeover(edit tx: Tx, run_id: Str, to: Str, text: Str) {
@@ -84,7 +124,7 @@ fn queue(edit tx: Tx, run: Run, order: Order, news: News, share: Int) {
   to = address_for(tx, run, order) else return
 
   // This takes the place of any older letter that's still waiting, which may no longer be true.
-  owner: Text = "{order.run_id}/{order.buyer_id}"
+  owner = letter_owner(order.run_id, order.buyer_id)
   Letters {}.remove_for(edit tx, owner)
   text = text_for(run, order, news, share)
   Letters {}.add(edit tx, owner, Letter { to, subject: subject(news), text, run_id: order.run_id })

@@ -2,6 +2,7 @@
 // `after` keeps one of them. `State.rules` names them, and says which are proved.
 import server/private_rows { Private }
 import server/saved_state { Tx }
+import ../share/details { Details }
 import ../share/sizes { SizeName, max_per_order }
 import ./roles { Role }
 import ./state { Order, Run, Shirt, State }
@@ -39,14 +40,17 @@ pub fn only_organizers_start(before: State, after: State, tx: Tx) -> Bool {
   )
 }
 
-// Anyone's order changes the count, and an admin who takes over changes the organizer.
+// Anyone's order changes the count, and an admin who takes over changes the organizer and clears
+// how to pay.
 pub fn only_own_runs(before: State, after: State, tx: Tx) -> Bool {
   after.runs.all_changes(before.runs, (_, old_run, new_run) => {
     was = old_run else return true
     if is_organizer_of(was, tx) { return true }
     run = new_run else return false
+    cleared = Details { ..was.details, payment_note: "" }
     run == Run { ..was, count: run.count }
-      or (tx.role >= Role.admin.rank() and run == Run { ..was, organizer_id: tx.user_id })
+      or (tx.role >= Role.admin.rank()
+        and run == Run { ..was, organizer_id: tx.user_id, details: cleared })
   })
 }
 

@@ -146,6 +146,12 @@ pub State is saved_state.Stored {
     )
     proved require kept_starts
 
+    kept_payment_note = tx.keeps_rule(
+      "a new organizer doesn't inherit how to pay",
+      rules.payment_note_is_not_inherited(before, after),
+    )
+    proved require kept_payment_note
+
     kept_runs = tx.keeps_rule(
       "only its organizer changes a group order",
       rules.only_own_runs(before, after, tx),
@@ -157,12 +163,6 @@ pub State is saved_state.Stored {
       rules.taken_over_only_if_left(before, after, tx),
     )
     proved require kept_takeovers
-
-    kept_payment_note = tx.keeps_rule(
-      "a new organizer doesn't inherit how to pay",
-      rules.payment_note_is_not_inherited(before, after),
-    )
-    proved require kept_payment_note
 
     kept_deletions = tx.keeps_rule(
       "a group order that has orders isn't deleted",

@@ -155,6 +155,21 @@ test "only an admin takes over" {
   expect (broken == "") == (user_id == "admin")
 }
 
+test "a takeover clears how to pay, and changes nothing else" {
+  var noted = sample_state()
+  id = each("tee", "vest")
+  edit_run(edit noted, id, run => { run.details.payment_note = "Pay Olga" })
+  (payment_note, pickup_note) = (each("", "Pay Olga", "Pay me"), each("", "My porch"))
+  broken = broken_from(noted, "admin", db => edit_run(edit db, id, run => {
+    run.organizer_id = "admin"
+    run.details.payment_note = payment_note
+    run.pickup_note = pickup_note
+  }))
+
+  expect (broken == "") == (payment_note == "" and pickup_note == "")
+  expect broken.contains("inherit") == (payment_note != "")
+}
+
 test "an order has as many shirts as it says, which are its buyer's" {
   (rule, medium) = ("as many shirts", Shirt { size: "M" })
   expect broken_by("ann", db => db.shirts.remove(("tee", "ann"))).contains(rule)

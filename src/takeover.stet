@@ -1,6 +1,7 @@
 // An admin takes over a group order whose organizer has left, so that its shirts aren't stranded.
 import calls
 import server/backend { Tx, User }
+import ../share/details { Details }
 import ./access
 import ./letters
 import ./state { Run, State, database }
@@ -16,7 +17,7 @@ export mutation take_over(user: User, edit db: State, edit tx: Tx, id: Text) {
     fail calls.forbidden("Only an admin can take over, once the organizer is disabled or demoted.")
   }
 
-  taken = Run { ..run, organizer_id: user.id }
+  taken = Run { ..run, organizer_id: user.id, details: Details { ..run.details, payment_note: "" } }
   db.runs.put(id, taken)
   letters.tell_of_takeover(db, edit tx, id, taken, run.organizer_id)
 }

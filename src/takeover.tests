@@ -1,11 +1,16 @@
 import calls { Edit }
+import tasks
 import test_tabs { css }
 import server/scenarios { checkpoint, set_peer, wait }
 import ../share/details { Details }
 import ./account { joined, signed_in }
-import ./club { change_details, close_run, letters_to, lines, order, tee, with_two_orders }
+import ./closing
+import ./club {
+  change_details, close_run, letters_to, lines, order, seen_standing, tee, with_two_orders,
+}
 import ./handout { OrderRef }
 import ./main { play }
+import ./orders
 import ./people { id_of, invited }
 import ./roster
 import ./runs
@@ -147,5 +152,45 @@ test "a letter that was waiting at a takeover keeps its news, but not the old ac
     expect anns.contains("ada has taken over") and anns.contains("The clubhouse")
     expect anns.contains("Your share is 56.67 USD.")
     expect letters_to("olga", since) is [letter] and letter.contains("ada has taken over")
+  })
+}
+
+test "unpaid buyers are warned off the old account if the group order has ever closed"
+    with scenarios {
+  play(() => {
+    club = with_two_orders()
+    (id, olga, steps) = (club.id, club.olga, each(0..=2))
+    order(olga, id, lines(s: 1))
+    olga.send(Server.orders.add_guest(id, "Gran", lines(s: 1)))
+    if steps >= 1 { close_run(olga, id, lines()) }
+    if steps >= 2 {
+      olga.send(Server.closing.reopen(id, seen_standing(olga, id)))
+    }
+
+    wait(20s)
+    since = checkpoint()
+    club.ada.send(Server.people.set_role(id_of(club.ada, "olga"), :member))
+    club.ada.send(Server.takeover.take_over(id))
+    wait(20s)
+    for name in ["olga", "ann", "bo"] {
+      expect letters_to(name, since) is [letter] and letter.contains("Don't use") == (steps > 0)
+    }
+  })
+}
+
+test "if two admins take over at once, one gets it, and the letters name that one" with scenarios {
+  set_time_limit(2m)
+  play(() => {
+    club = with_two_orders()
+    (since, admins) = (checkpoint(), [copy club.ada, signed_in("admin")])
+    club.ada.send(Server.people.set_disabled(id_of(club.ada, "olga"), true))
+    simulate(only: [], () => {
+      replies = tasks.map_index(2, i => admins[i].post_call(Server.takeover.take_over(club.id)))
+      expect replies.map(reply => reply.status()).sorted() == [200, 403]
+    })
+
+    wait(20s)
+    winner = club.ann.send(Server.runs.one(club.id)).organizer
+    expect letters_to("ann", since) is [letter] and letter.starts_with("{winner} has taken over")
   })
 }

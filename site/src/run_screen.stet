@@ -50,7 +50,7 @@ view TakeOverButton(run: ShownRun) {
     skip if running
 
     detail: Text = "{run.organizer} and the members who have ordered will be mailed that you can "
-      + "see everyone's sizes. It can't be handed back."
+      + "see everyone's sizes. How to pay will be cleared. The group order can't be handed back."
     if await dialog.confirm("Take over this group order?", detail: detail, accept: "Take it over") {
       await Server.takeover.take_over(run.id)
     }
