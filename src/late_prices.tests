@@ -1,0 +1,74 @@
+// Editing the prices once members can no longer withdraw.
+import calls { CallError, Seen }
+import test_tabs { css }
+import server/scenarios { TestClient, checkpoint, wait }
+import ../share/details { Details }
+import ./club { Club, change_details, letters_to, lines, tee, with_two_orders }
+import ./main { play }
+import ./orders
+import ./runs
+import ./setup
+
+with scenarios
+
+fn past_deadline() -> Club fails CallError {
+  club = with_two_orders()
+  change_details(club.olga, club.id, Details { ..tee, deadline: Clock.now() + 1m })
+  wait(1m)
+  club
+}
+
+fn share_of(buyer: TestClient, id: Str) -> Int? { buyer.send(Server.runs.one(id)).my_order?.share }
+
+test "a higher bill or another currency is refused after the deadline" with test_tabs {
+  play(() => {
+    club = past_deadline()
+    (since, saved) = (checkpoint(), club.olga.send(Server.setup.to_edit(club.id)))
+    tab = club.olga.open_tab("/shirts/{club.id}/edit")
+    (field, typed) =
+      each(("Starting price", "40"), ("Setup and shipping", "25.01"), ("Currency", "EUR"))
+    tab.type(field, typed)
+    tab.type("How to pay (optional)", "Cash")
+    tab.click("Save")
+    wait(20s)
+    expect share_of(club.ann, club.id) == 5667
+    expect tab.has_text(css("form"), "remove the deadline or move it into the future")
+    expect club.olga.send(Server.setup.to_edit(club.id)) == saved
+    expect since.outgoing_calls("MAIL").is_empty()
+  })
+}
+
+test "a rise is saved if the same edit lets members withdraw again" with test_tabs {
+  play(() => {
+    club = past_deadline()
+    (since, tab) = (checkpoint(), club.olga.open_tab("/shirts/{club.id}/edit"))
+    tab.type("Starting price", "40")
+    is_refused_first = each(false, true)
+    if is_refused_first { tab.click("Save") }
+    tab.type("Deadline (optional)", each("2027-03-02T09:00", ""))
+    tab.click("Save")
+    wait(20s)
+    expect letters_to("ann", since) is [letter] and letter.contains("look over your order")
+    expect club.ann.open_tab("/shirts/{club.id}").is_visible("$96.67")
+    club.ann.send(Server.orders.withdraw(club.id, Seen.of(lines(m: 2))))
+    expect share_of(club.bo, club.id) == 6500
+  })
+}
+
+test "prices that give the same bill or a lower one are saved after the deadline" with test_tabs {
+  play(() => {
+    club = past_deadline()
+    tab = club.olga.open_tab("/shirts/{club.id}")
+    for (price, fee, share) in [(21, 22, 5667), (18, 25, 5267)] {
+      tab.click("Edit")
+      tab.type("Starting price", "{price}")
+      tab.type("Setup and shipping", "{fee}")
+      tab.click("Save")
+      expect club.olga.send(Server.setup.to_edit(club.id)).quote.base_price.units == 100 * price
+      expect share_of(club.ann, club.id) == share
+    }
+
+    expect club.ann.send(Server.orders.withdraw(club.id, Seen.of(lines(m: 2)))) fails e
+      and e.message.contains("The deadline has passed")
+  })
+}
