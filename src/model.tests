@@ -3,6 +3,7 @@
 import calls { Edit, Seen }
 import server/scenarios { TestClient, kill, start, wait }
 import ../share/details { Details }
+import ../share/prices { Money }
 import ./account { joined }
 import ./club { change_details, close_run, lines, order, seen_standing, started, tee }
 import ./handout { OrderRef, ShirtRef }
@@ -16,7 +17,11 @@ import ./closing
 
 type Member = ann | bo | cy
 type Few = Int where 0 <= it <= 4
+type Nudge = Int where -1 <= it <= 1
 type Position = Int where 0 <= it <= 2
+
+// How many dollars are added to the tee's first two prices, and to its fee.
+data Terms { first: Nudge = 0, second: Nudge = 0, fee: Nudge = 0 }
 
 // An order's position is in the order that they were placed.
 type Step =
@@ -30,6 +35,8 @@ type Step =
   | flip_paid(Position)
   | flip_collected(Position, shirt: Position)
   | flip_deadline
+  | reprice(Terms, lifts_deadline: Bool)
+  | flip_currency
   | restart
 
 type Steps = List<Step> where it.size <= 8
@@ -43,11 +50,13 @@ data Model {
   stage: Stage = :open,
   spares: Int = 0,
   is_late: Bool = false,
+  terms: Terms = Terms {},
 }
 
-fn tee_bill(count: Int) -> Int {
-  price = if count >= 24 { 1250 } else if count >= 12 { 1600 } else { 2000 }
-  if count == 0 { 0 } else { 2500 + price * count }
+fn Model.bill(self, count: Int) -> Int {
+  (first, second) = (2000 + 100 * @terms.first, 1600 + 100 * @terms.second)
+  price = if count >= 24 { 1250 } else if count >= 12 { second } else { first }
+  if count == 0 { 0 } else { 2500 + 100 * @terms.fee + price * count }
 }
 
 fn new_order(name: Str, small: Few, large: Few) -> ModelOrder {
@@ -83,7 +92,7 @@ fn Model.apply(edit self, step: Step) -> Bool {
     :add_guest(large) if is_open and large > 0 => @orders.push(new_order("Gran", 0, large))
     :remove(at) if is_open => if at < @orders.size { _ = @orders.remove(at) }
     :close(spares) if is_open and @count() > 0 => {
-      if spares > 0 and tee_bill(@count() + spares) >= tee_bill(@count()) { return false }
+      if spares > 0 and @bill(@count() + spares) >= @bill(@count()) { return false }
       (@stage, @spares) = (:closed, spares)
     }
     :reopen if not is_open => {
@@ -96,6 +105,13 @@ fn Model.apply(edit self, step: Step) -> Bool {
     :flip_collected(at, shirt) if not is_open and shirt < (@orders.get(at)?.shirts.size else 0) =>
       @orders[at].shirts[shirt].1 = not @orders[at].shirts[shirt].1
     :flip_deadline => @is_late = not @is_late
+    :reprice(terms, lifts_deadline) if is_open or terms == @terms => {
+      is_rise = Model { terms }.bill(@count()) > @bill(@count())
+      if is_rise and @is_late and not lifts_deadline { return false }
+      @terms = terms
+      if lifts_deadline { @is_late = false }
+    }
+    :flip_currency if is_open and (not @is_late or @count() == 0) => {}
     :restart => {}
     else => return false
   }
@@ -140,8 +156,21 @@ fn Club.apply(self, step: Step) fails calls.CallError {
     }
     :flip_deadline => {
       deadline: Moment? = if run.details.deadline is none { Clock.now() + 5s } else { none }
-      change_details(@olga, id, Details { ..tee, deadline })
+      change_details(@olga, id, Details { ..run.details, deadline })
       wait(5s)
+    }
+    :reprice(terms, lifts_deadline) => {
+      var wanted: Details = run.details
+      wanted.quote.base_price = Money(20 + terms.first)
+      wanted.quote.breaks[0].price = Money(16 + terms.second)
+      wanted.quote.setup_fee = Money(25 + terms.fee)
+      if lifts_deadline { wanted.deadline = none }
+      change_details(@olga, id, wanted)
+    }
+    :flip_currency => {
+      var wanted: Details = run.details
+      wanted.quote.currency = if wanted.quote.currency is :usd { :eur } else { :usd }
+      change_details(@olga, id, wanted)
     }
     :restart => {
       kill()
@@ -152,7 +181,7 @@ fn Club.apply(self, step: Step) fails calls.CallError {
 
 fn Club.expect_same(self, model: Model) fails calls.CallError {
   count = model.count()
-  owed = model.deal(tee_bill(count + model.spares))
+  owed = model.deal(model.bill(count + model.spares))
   listed = @olga.send(Server.roster.get(@id))
   expect listed.buyers.map(it => ModelOrder {
     name: it.name,
@@ -165,7 +194,7 @@ fn Club.expect_same(self, model: Model) fails calls.CallError {
   expect listed.by_size.map(it => (it.ordered, it.spares))
     == [(small, 0), (0, model.spares), (count - small, 0)]
 
-  at_best = model.deal(List.filled_by(25, spares => tee_bill(count + spares)).min() else 0)
+  at_best = model.deal(List.filled_by(25, spares => model.bill(count + spares)).min() else 0)
   for member in Member.all {
     run = @members[Int(member)].send(Server.runs.one(@id))
     expect run.count == count and run.spares == model.spares and run.stage == model.stage
@@ -216,4 +245,20 @@ test "the organizer carries on after the deadline, and a reopening starts afresh
     :add_guest(3), :remove(1), :close(1), :flip_collected(1, 2), :arrive, :reopen,
     :flip_collected(1, 2), :restart, :reopen, :flip_deadline, :withdraw(:bo), :remove(0), :close(0),
   ])
+}
+
+// Eleven shirts are billed at the first price, though a spare would get them the second.
+test "late prices are judged by the shirts ordered, after a reopening too" (terms: Terms)
+    with scenarios {
+  set_time_limit(5m)
+  history: List<Step> = [:place(:cy, 3, 4), :add_guest(4), :close(1), :reopen, :add_guest(1)]
+  edits: List<Step> = [
+    :flip_deadline,
+    :flip_currency,
+    :reprice(terms, false),
+    :withdraw(:cy),
+    :reprice(terms, true),
+    :withdraw(:cy),
+  ]
+  compare(history[..each(0, 2, 4, 5)] + edits)
 }

@@ -98,6 +98,18 @@ pub fn has_fair_spares(run: Run) -> Bool {
   run.spares.is_empty() or run.bill() < run.details.quote.bill(run.count)
 }
 
+// The old and the new prices are compared on the same shirts, since orders change the bill too.
+pub fn prices_rise_only_if_free_to_leave(before: State, after: State, tx: Tx) -> Bool {
+  after.runs.all_changes(before.runs, (_, old_run, new_run) => {
+    (some(was), some(run)) = (old_run, new_run) else return true
+    can_withdraw = run.stage is :open and not run.details.is_past_deadline(tx.now)
+    (agreed, asked) = (was.details.quote, run.details.quote)
+    can_withdraw
+      or run.count == 0
+      or (asked.currency == agreed.currency and asked.bill(run.count) <= agreed.bill(run.count))
+  })
+}
+
 pub fn closed_is_settled(before: State, after: State) -> Bool {
   same_bill = after.runs.all_changes(before.runs, (_, old_run, new_run) => {
     (some(was), some(run)) = (old_run, new_run) else return true

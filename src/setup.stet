@@ -27,6 +27,13 @@ export mutation update(
   id: Text,
   change: Edit<Details>,
 ) -> Details {
+  // Nobody is held to a higher share than they had.
+  claim if succeeds and (old db).runs.row(id) is some(was) and db.runs.row(id) is some(saved) {
+    orders = (old db).orders_in(id)
+    access.order_refusal(saved, tx.now) is none
+      or every at in 0..orders.size { saved.shares(orders)[at] <= was.shares(orders)[at] }
+  }
+
   run = access.run_to_manage(db, user, id)
   wanted = change.over(run.details)
   if wanted.deadline != run.details.deadline { check_deadline(wanted, tx.now) }

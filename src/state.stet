@@ -188,6 +188,12 @@ pub State is saved_state.Stored {
     )
     proved require kept_deadline
 
+    kept_prices = tx.keeps_rule(
+      "new prices raise the bill only if members can withdraw",
+      rules.prices_rise_only_if_free_to_leave(before, after, tx),
+    )
+    proved require kept_prices
+
     kept_closed = tx.keeps_rule(
       "nobody's share changes while a group order is closed",
       rules.closed_is_settled(before, after),

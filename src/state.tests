@@ -90,6 +90,19 @@ test "no member changes an order after the deadline" {
   expect broken_by("ann", db => force_order(edit db, "cap", "ann", [])).contains("deadline")
 }
 
+test "new prices raise the bill only if members can withdraw" {
+  (id, fee) = (each("tee", "cap"), prices.Money.units(each(2499, 2500, 2501)))
+  (currency, is_extended) = (each(prices.Currency.usd, prices.Currency.eur), each(false, true))
+  broken = broken_by("olga", db => edit_run(edit db, id, run => {
+    run.details.quote.setup_fee = fee
+    run.details.quote.currency = currency
+    if is_extended { run.details.deadline = now + 1ms }
+  }))
+
+  is_trap = id == "cap" and not is_extended and (fee > 25 or currency is :eur)
+  expect if is_trap { broken.contains("can withdraw") } else { broken == "" }
+}
+
 test "every shirt is in a size that's offered" {
   expect broken_by("ann", db => force_order(edit db, "tee", "ann", ["XXS"])).contains("offered")
   expect broken_by("olga", db => edit_run(edit db, "tee", run => { run.details.sizes = ["S"] }))
