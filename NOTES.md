@@ -1,7 +1,6 @@
 # Notes
 
 ## Open questions
-- **May the prices rise after the deadline?** They can, and members are mailed but can't withdraw. The design can change at any stage, with no mail. The alternative is to lock both, or to let members withdraw after a change.
 - **Should the roster show email addresses?** It shows only names, which needn't differ, so the organizer can't tell two Sams apart when ticking off a payment.
 - **Do some sizes cost more?** The brief has one price for every shirt, so there are no surcharges. With them, the total bill would tell members something about each other's sizes.
 - **Does the printer have a minimum?** The brief names none, so the first price applies from one shirt. Padding up to a minimum would mean suggesting spares that don't lower the bill.
@@ -20,6 +19,7 @@ A *group order* is one shirt design, and an *order* is one person's shirts in it
 - The suggestion gives the lowest bill that there is, with the fewest spares.
 - Everyone's shares add up to the bill, to the cent.
 - Nobody pays more because spares were bought.
+- No edit raises anyone's share unless members can withdraw once it's saved.
 - While a group order is closed, its prices, sizes and orders don't change, so nobody's share does.
 - A group order can't be reopened while a payment or a shirt is ticked off.
 - After a takeover, nobody is told how to pay except in a note that the new organizer entered.
@@ -50,6 +50,8 @@ A *group order* is one shirt design, and an *order* is one person's shirts in it
 - The deadline is optional, and can't be set in the past. It stops members' changes, but the organizer still has to close the order, and can add guests and remove orders until then.
 - A guest is someone with no account. To change their order, the organizer removes it and adds it again.
 - Prices can change while a group order is open, but a size that someone has ordered can't be taken away.
+- Once the deadline has passed and anyone has ordered, even in a reopened group order, an edit is refused if it changes the currency or raises the bill for the shirts ordered, without spares. It's accepted if it also removes the deadline or moves it into the future.
+- The design can change at any stage, with no mail.
 - Members who have ordered are mailed when the prices change, at a closing or a reopening, when how to pay changes after the closing, when the shirts arrive or the pickup changes, and if their order is removed. The organizer isn't, and nor is a member who is disabled.
 - A letter waits for as long as the mail settings are wrong, and for three days if the relay is down. Only a member's newest letter about a group order is kept waiting. A takeover's letter is apart from those: no later news replaces it, and it's tried until the relay takes it.
 - An admin confirms a takeover first, and can't hand the group order back. The letter names it and its new organizer, and says that they can now see everyone's sizes. One goes to the former organizer, even if they're disabled or have no order, and one to each other buyer who gets letters.

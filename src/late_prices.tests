@@ -27,6 +27,7 @@ test "a higher bill or another currency is refused after the deadline" with test
     tab = club.olga.open_tab("/shirts/{club.id}/edit")
     (field, typed) =
       each(("Starting price", "40"), ("Setup and shipping", "25.01"), ("Currency", "EUR"))
+    was = tab.value(field)
     tab.type(field, typed)
     tab.type("How to pay (optional)", "Cash")
     tab.click("Save")
@@ -35,6 +36,12 @@ test "a higher bill or another currency is refused after the deadline" with test
     expect tab.has_text(css("form"), "remove the deadline or move it into the future")
     expect club.olga.send(Server.setup.to_edit(club.id)) == saved
     expect since.outgoing_calls("MAIL").is_empty()
+
+    // She can also take the change back, and leave the deadline alone.
+    tab.type(field, was)
+    tab.click("Save")
+    expect club.olga.send(Server.setup.to_edit(club.id))
+      == Details { ..saved, payment_note: "Cash" }
   })
 }
 

@@ -42,6 +42,7 @@ export mutation update(
     fail calls.invalid("This group order has closed. Reopen it to change its prices or sizes.")
   }
 
+  check_no_late_rise(run, wanted, tx.now)
   for shirt in access.all_shirts(db, user, id) {
     if not wanted.sizes.has(shirt.size) {
       fail calls.invalid(
@@ -51,6 +52,7 @@ export mutation update(
     }
   }
 
+  proof state.shares_follow_the_bill(Run { ..run, details: wanted }, run, db.orders_in(id))
   db.runs.put(id, Run { ..run, details: wanted })
   if wanted.quote != run.details.quote { letters.tell_everyone(db, edit tx, id, :repriced) }
   if run.stage is not :open and wanted.payment_note != run.details.payment_note {
@@ -71,6 +73,19 @@ export mutation delete(user: User, edit db: State, id: Text, seen: Seen<Contents
   }
 
   db.runs.remove(id)
+}
+
+// A closed group order's prices are locked, and an open one has no spares.
+fn check_no_late_rise(run: Run, wanted: Details, now: Moment) {
+  if run.count == 0 or not wanted.is_past_deadline(now) { return }
+  (agreed, asked) = (run.details.quote, wanted.quote)
+  if asked.currency != agreed.currency or asked.bill(run.count) > agreed.bill(run.count) {
+    fail calls.invalid(
+      "The deadline has passed, so members can't withdraw. To raise the bill or change the "
+        + "currency, remove the deadline or move it into the future.",
+      field: "deadline",
+    )
+  }
 }
 
 fn check_deadline(wanted: Details, now: Moment) {

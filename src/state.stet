@@ -66,6 +66,18 @@ pub proof fn spares_hurt_nobody(run: Run, orders: [Order], person: Size) {
   shares.lower_bill_hurts_nobody(run.bill(), plain_bill, counts_of(orders), person)
 }
 
+// No share rises unless the bill does.
+pub proof fn shares_follow_the_bill(edited: Run, run: Run, orders: [Order]) {
+  claim if edited.bill() <= run.bill() and run.shares(orders) returns owed {
+    every at in 0..orders.size { edited.shares(orders)[at] <= owed[at] }
+  }
+
+  if edited.bill() > run.bill() or counts_of(orders).sum() > 1 << 56 { return }
+  prove every at in 0..orders.size { edited.shares(orders)[at] <= run.shares(orders)[at] } by {
+    shares.lower_bill_hurts_nobody(edited.bill(), run.bill(), counts_of(orders), at)
+  }
+}
+
 // One person's order. Its sizes are in a table of their own, so that working out everyone's shares
 // never reads them.
 pub data Order {
