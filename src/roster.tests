@@ -1,11 +1,12 @@
 import calls { Seen }
 import test_tabs { css }
-import server/scenarios { anonymous, wait }
-import ./account { joined, signed_in }
-import ./club { lines, order, started }
+import server/scenarios { TestClient, anonymous, checkpoint, wait }
+import ./account { joined, mailed_code, signed_in }
+import ./club { close_run, letters_to, lines, order, started }
 import ./main { play }
 import ./orders
 import ./people { invited }
+import ./reset
 
 with scenarios
 
@@ -82,5 +83,40 @@ test "nobody else sees the roster, or adds or removes an order" with test_tabs {
       tab = other.open_tab("/shirts/{id}?tab=orders")
       expect tab.is_visible("1 shirt") and not tab.is_visible("Orders")
     }
+  })
+}
+
+// Their address is `mailbox` at example.com.
+fn member_named(name: Str, mailbox: Str) -> TestClient fails calls.CallError {
+  since = checkpoint()
+  signed_in("admin").send(Server.people.invite(name, "{mailbox}@example.com", :member))
+  anonymous().send(Server.reset.set_password(mailed_code(mailbox, since), "a-password"))
+  signed_in(mailbox)
+}
+
+test "the organizer tells three Sams apart, and nobody else learns an address" with test_tabs {
+  play(() => {
+    ((olga, id), ann) = (started(), joined("ann"))
+    (since, sams) = (checkpoint(), [member_named("Sam", "sam1"), member_named("Sam", "sam2")])
+    order(ann, id, lines(m: 2))
+    for sam in sams { order(sam, id, lines(s: 1)) }
+    olga.send(Server.orders.add_guest(id, "Sam", lines(s: 1)))
+    close_run(olga, id, lines())
+    tab = olga.open_tab("/shirts/{id}?tab=orders")
+    expect tab.texts(css("td:first-child"))
+      == ["ann ann@example.com", "Sam sam1@example.com", "Sam sam2@example.com", "Sam Guest"]
+
+    tab.click("Sam (sam2@example.com) has paid")
+    wait(20s)
+    expect sams.map(sam => sam.open_tab("/shirts/{id}").is_visible("You've paid")) == [false, true]
+    for reply in [
+      ann.post_call(Server.runs.list()),
+      ann.post_call(Server.runs.one(id)),
+      ann.post_call(Server.roster.get(id)),
+    ] {
+      expect not reply.contains("@example.com")
+    }
+
+    expect letters_to("ann", since) is [letter] and not letter.contains("@example.com")
   })
 }
