@@ -120,3 +120,29 @@ test "the organizer tells three Sams apart, and nobody else learns an address" w
     expect letters_to("ann", since) is [letter] and not letter.contains("@example.com")
   })
 }
+
+test "no two members' rows or controls read alike, at any stage or width" with test_tabs {
+  set_time_limit(5m)
+  (name, stem) = each((Text("Sam"), Text("sam")), ("W".repeat(100), "w".repeat(60)))
+  play(() => {
+    (olga, id) = started()
+    for number in 1..=2 { order(member_named(name, "{stem}{number}"), id, lines(s: 2)) }
+    if each(false, true) { close_run(olga, id, lines()) }
+    tab = olga.open_tab("/shirts/{id}?tab=orders")
+    controls = tab.count(css("td button, td input"))
+    for width in [320, 390, 1280] {
+      tab.resize(width, 800)
+      for number in 1..=2 {
+        address: Text = "{stem}{number}@example.com"
+        expect tab.is_visible(address)
+        expect tab.count(css("td [aria-label*='{address}']")) == controls / 2
+        shown = css("td .email", text: address)
+        box = tab.bounding_box(shown)
+        expect box.x + box.width <= F64(width) and not tab.overflows_horizontally(shown)
+      }
+    }
+
+    tab.type("Find a name", "{stem}2@")
+    expect tab.texts(css("td .email")) == ["{stem}2@example.com"]
+  })
+}
