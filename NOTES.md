@@ -1,7 +1,6 @@
 # Notes
 
 ## Open questions
-- **Should the roster show email addresses?** It shows only names, which needn't differ, so the organizer can't tell two Sams apart when ticking off a payment.
 - **Do some sizes cost more?** The brief has one price for every shirt, so there are no surcharges. With them, the total bill would tell members something about each other's sizes.
 - **Does the printer have a minimum?** The brief names none, so the first price applies from one shirt. Padding up to a minimum would mean suggesting spares that don't lower the bill.
 - **Whose are the spares?** Everyone pays for them, so they're the club's. The app doesn't sell them later.
@@ -29,6 +28,7 @@ A *group order* is one shirt design, and an *order* is one person's shirts in it
 - A member sees each design, its prices, the overall count, the bill, and their own order and share.
 - How to pay and where to collect are told only to those who have ordered, once the group order has closed.
 - Only a group order's own organizer sees who ordered, in which sizes, who has paid or collected, the spares' sizes, and the count by size. Other organizers, admins and an organizer who has been demoted see what a member does.
+- The roster shows each member's email address with their name, and nobody but its organizer learns those from it. A guest has none.
 
 ### Who does what
 - A member places, changes and withdraws only their own order, and only until the deadline or the closing.

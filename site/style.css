@@ -49,7 +49,7 @@ form.setup { max-width: none }
 }
 
 /* One group order */
-h1, h3, .note { overflow-wrap: anywhere }
+h1, h3, dialog h2, .note { overflow-wrap: anywhere }
 .note { white-space: pre-line }
 .overview { display: grid; grid-template-columns: minmax(0, 2fr) minmax(0, 3fr); gap: 1.5rem; align-items: start }
 .figures { display: flex; flex-wrap: wrap; justify-content: space-between; gap: .5rem 2rem; margin: 0 }
@@ -87,6 +87,7 @@ h1, h3, .note { overflow-wrap: anywhere }
 /* The organizer's tabs */
 .toolbar { justify-content: space-between; row-gap: .75rem }
 td .badge { margin-inline-start: .4rem }
+td .email { display: block; font-weight: 400; overflow-wrap: anywhere }
 .size-counts { display: grid; grid-template-columns: minmax(0, 3fr) minmax(0, 2fr); gap: 1.5rem; align-items: start }
 
 @media (max-width: 52rem) {

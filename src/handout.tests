@@ -92,8 +92,8 @@ test "the organizer hands out shirts, and a member's page follows" with test_tab
     desk.click("The shirts are here…")
     desk.type("Where and when to collect them", "At the clubhouse")
     desk.click("Tell everyone who ordered")
-    desk.click("ann has collected shirt 2, L")
-    desk.click("ann has paid")
+    desk.click("ann (ann@example.com) has collected shirt 2, L")
+    desk.click("ann (ann@example.com) has paid")
     wait(3s)
     expect desk.texts(css(".stats dd")) == ["1 of 3", "$56.67", "$28.33"]
     expect phone.texts(css(".badge, .advice strong"))
@@ -101,10 +101,10 @@ test "the organizer hands out shirts, and a member's page follows" with test_tab
     expect phone.is_visible("At the clubhouse")
 
     desk.click("Hide those who are done")
-    expect desk.texts(css("td:first-child")) == ["ann", "bo"]
-    desk.click("ann has collected shirt 1, S")
+    expect desk.texts(css("td:first-child")) == ["ann ann@example.com", "bo bo@example.com"]
+    desk.click("ann (ann@example.com) has collected shirt 1, S")
     wait(3s)
-    expect desk.texts(css("td:first-child")) == ["bo"]
+    expect desk.texts(css("td:first-child")) == ["bo bo@example.com"]
     expect phone.is_visible("You've collected your order")
     phone.click("Group orders")
     expect phone.texts(css(".mine > *")) == ["Yours: S, L for $56.67"]
@@ -112,9 +112,9 @@ test "the organizer hands out shirts, and a member's page follows" with test_tab
       == ["Closed", "Yours: M for $28.33", "To pay", "To collect"]
 
     // Bo isn't done until he has paid too.
-    desk.click("bo has collected shirt 1, M")
+    desk.click("bo (bo@example.com) has collected shirt 1, M")
     wait(3s)
-    expect desk.texts(css("td:first-child")) == ["bo"] and desk.is_visible("3 of 3")
+    expect desk.texts(css("td:first-child")) == ["bo bo@example.com"] and desk.is_visible("3 of 3")
   })
 }
 
@@ -123,9 +123,9 @@ test "a tick goes back if it can't be saved" with test_tabs {
     (olga, _, anns) = closed()
     desk = olga.open_tab("/shirts/{anns.run_id}?tab=orders")
     desk.set_network(:offline)
-    desk.click("bo has collected shirt 1, M")
-    expect desk.is_checked("bo has collected shirt 1, M")
+    desk.click("bo (bo@example.com) has collected shirt 1, M")
+    expect desk.is_checked("bo (bo@example.com) has collected shirt 1, M")
     wait(1m)
-    expect not desk.is_checked("bo has collected shirt 1, M")
+    expect not desk.is_checked("bo (bo@example.com) has collected shirt 1, M")
   })
 }

@@ -189,6 +189,14 @@ fn Club.expect_same(self, model: Model) fails calls.CallError {
     is_paid: it.is_paid,
   }) == model.orders
 
+  for buyer in listed.buyers {
+    expect if buyer.name == "Gran" {
+      buyer.email is none
+    } else {
+      buyer.email == "{buyer.name}@example.com"
+    }
+  }
+
   expect listed.buyers.map(it => it.share) == owed
   small = model.orders.sum(it => it.shirts.count(shirt => shirt.0 == "S"))
   expect listed.by_size.map(it => (it.ordered, it.spares))

@@ -3,6 +3,7 @@
 // payment and pickup notes that aren't for them. Nothing calls this code.
 import calls { Edit, Seen }
 import server/backend { Now, Tx, User }
+import server/members { Members }
 import server/private_rows { Private }
 import ../share/details { Details, Note }
 import ../share/prices { Quote }
@@ -184,7 +185,7 @@ pub fn take_over_hides_secrets(
 
 // Add a case for each new export that takes a group order's id.
 pub type OrganizersCall =
-  | roster
+  | roster(Members)
   | to_edit
   | update(Edit<Details>)
   | delete(Seen<Contents>)
@@ -199,7 +200,7 @@ pub type OrganizersCall =
 
 fn send(edit db: State, edit tx: Tx, user: User, id: Text, call: OrganizersCall) {
   match call {
-    :roster => _ = roster.get(user, db, id)
+    :roster(accounts) => _ = roster.shown_to(user, db, accounts, id)
     :to_edit => _ = setup.to_edit(user, db, id)
     :update(change) => _ = setup.update(user, edit db, edit tx, id, change)
     :delete(seen) => setup.delete(user, edit db, id, seen)

@@ -1,12 +1,13 @@
 // What only a group order's organizer sees: who has ordered what, and the count by size.
 import fields
-import server/backend { User }
+import server/backend { Request, User }
+import server/members { Members }
 import ../share/sizes { SizeName }
 import ./access
 import ./account
 import ./rules
 import ./runs { ShownShirt }
-import ./state { Order, Run, Shirt, State }
+import ./state { Order, Run, Shirt, State, database }
 import ./valid { is_valid }
 
 pub data Roster { buyers: List<Buyer>, by_size: List<SizeCount> }
@@ -15,6 +16,7 @@ pub data Roster { buyers: List<Buyer>, by_size: List<SizeCount> }
 pub data Buyer {
   key id: Text,
   name: Text,
+  email: Text?,  // A guest has none.
   is_guest: Bool,
   shirts: List<ShownShirt>,
   share: Int,
@@ -26,7 +28,13 @@ pub Buyer is fields.Fields
 pub data SizeCount { key size: SizeName, ordered: Int, spares: Int }
 pub SizeCount is fields.Fields
 
-export query get(user: User, db: State, id: Text) -> Roster {
+// A query that takes `db` can't read the accounts, which have the addresses.
+export query get(user: User, request: Request, id: Text) -> Roster {
+  accounts = database.members()
+  database.read(request, db => shown_to(user, db, accounts, id))
+}
+
+pub fn shown_to(user: User, db: State, accounts: Members, id: Str) -> Roster {
   claim succeeds == (db.runs.row(id) is some(run) and access.manages(user, run))
 
   // The organizer collects the whole bill.
@@ -65,11 +73,17 @@ export query get(user: User, db: State, id: Text) -> Roster {
     every size in chosen { run.details.sizes.has(size) }
   }
 
-  Roster { buyers: buyers(db, run, orders, shirts), by_size: count_by_size(run, chosen) }
+  Roster { buyers: buyers(db, accounts, run, orders, shirts), by_size: count_by_size(run, chosen) }
 }
 
 // `shirts` has each order's.
-fn buyers(db: State, run: Run, orders: [Order], shirts: [List<Shirt>]) -> List<Buyer> {
+fn buyers(
+  db: State,
+  accounts: Members,
+  run: Run,
+  orders: [Order],
+  shirts: [List<Shirt>],
+) -> List<Buyer> {
   claim result.map(buyer => buyer.id) == orders.map(order => order.buyer_id)
   claim result.map(buyer => buyer.share) == run.shares(orders)
 
@@ -79,6 +93,7 @@ fn buyers(db: State, run: Run, orders: [Order], shirts: [List<Shirt>]) -> List<B
     listed.push(Buyer {
       id: order.buyer_id,
       name: order.guest_name else account.name_of(db, order.buyer_id),
+      email: accounts.get(order.buyer_id)?.name,
       is_guest: order.guest_name is not none,
       shirts: runs.shown_shirts(shirts[at]),
       share: owed[at],

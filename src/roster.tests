@@ -22,9 +22,9 @@ test "the organizer sees everyone's sizes and shares, and the count by size" wit
     order(joined("ann"), id, lines(s: 1, l: 9))
     tab.reload()
     expect tab.texts(css("td:not(:last-child)"))
-      == ["ann", "S, 9 × L", "$179.21", "bo", "3 × L", "$53.79"]
+      == ["ann ann@example.com", "S, 9 × L", "$179.21", "bo bo@example.com", "3 × L", "$53.79"]
     tab.type("Find a name", "bo")
-    expect tab.texts(css("td:first-child")) == ["bo"]
+    expect tab.texts(css("td:first-child")) == ["bo bo@example.com"]
 
     tab.click("Count by size")
     expect tab.texts(css("td")) == ["S", "1", "0", "1", "M", "0", "0", "0", "L", "12", "0", "12"]
@@ -43,7 +43,8 @@ test "the organizer removes an order, unless it has changed since she saw it" wi
       and e.code == "changed_elsewhere"
 
     tab = olga.open_tab("/shirts/{id}?tab=orders")
-    tab.click("Remove ann's order")
+    tab.click("Remove the order for ann (ann@example.com)")
+    expect tab.has_text(css("dialog"), "ann (ann@example.com)")
     tab.click("Remove order")
     expect tab.is_visible("Nobody has ordered yet.") and ann.send(Server.runs.one(id)).count == 0
   })
@@ -63,8 +64,17 @@ test "the organizer orders for guests, once each though a reply is lost" with te
       wait(45s)
     }
 
-    expect tab.texts(css("td:not(:last-child)"))
-      == ["ann", "2 × M", "$52.50", "Coach Guest", "L", "$26.25", "Gran Guest", "S", "$26.25"]
+    expect tab.texts(css("td:not(:last-child)")) == [
+      "ann ann@example.com",
+      "2 × M",
+      "$52.50",
+      "Coach Guest",
+      "L",
+      "$26.25",
+      "Gran Guest",
+      "S",
+      "$26.25",
+    ]
   })
 }
 
@@ -127,7 +137,8 @@ test "no two members' rows or controls read alike, at any stage or width" with t
   play(() => {
     (olga, id) = started()
     for number in 1..=2 { order(member_named(name, "{stem}{number}"), id, lines(s: 2)) }
-    if each(false, true) { close_run(olga, id, lines()) }
+    is_closed = each(false, true)
+    if is_closed { close_run(olga, id, lines()) }
     tab = olga.open_tab("/shirts/{id}?tab=orders")
     controls = tab.count(css("td button, td input"))
     for width in [320, 390, 1280] {
@@ -144,5 +155,9 @@ test "no two members' rows or controls read alike, at any stage or width" with t
 
     tab.type("Find a name", "{stem}2@")
     expect tab.texts(css("td .email")) == ["{stem}2@example.com"]
+    if is_closed { return }
+    tab.resize(320, 800)
+    tab.click(css("td button"))
+    expect not tab.overflows_horizontally(css("dialog"))
   })
 }

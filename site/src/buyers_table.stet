@@ -11,7 +11,8 @@ import ./ticks { CollectedBoxes, PaidBox }
 import ./words { money }
 
 fn columns(run: ShownRun) -> List<Column> {
-  (name, share) = (column("name", "Name"), column("share", "Share", searchable: false))
+  name = column("name", "Name", cell_class: "wrap", also_shows: ["email"])
+  share = column("share", "Share", searchable: false)
   if run.stage is :open {
     shirts = column("sizes", "Shirts", cell_class: "wrap", has_data: false)
     [name, shirts, share, data_table.actions_column("Remove")]
@@ -58,6 +59,7 @@ pub view BuyersTable(run: ShownRun, buyers: List<Buyer>) {
         "name" => {
           "{buyer.name}"
           if buyer.is_guest { " " <span class="badge">"Guest"</span> }
+          if buyer.email is some(email) { " " <span class="email muted">{email}</span> }
         }
         "sizes" => "{words.size_list(run, buyer.shirts)}"
         "collected" => <CollectedBoxes run={run} buyer={buyer}/>
@@ -89,10 +91,10 @@ view RemoveButton(run_id: Text, buyer: Buyer) {
 
   <button
     class="ghost icon"
-    aria-label="Remove {buyer.name}'s order"
+    aria-label="Remove the order for {words.who(buyer)}"
     on.click={
       if await dialog.confirm(
-        "Remove {buyer.name}'s order?",
+        "Remove the order for {words.who(buyer)}?",
         accept: "Remove order",
         is_destructive: true,
       ) {

@@ -3,6 +3,7 @@
 import ../../src/handout { OrderRef, ShirtRef }
 import ../../src/roster { Buyer }
 import ../../src/runs { ShownRun }
+import ./words { who }
 
 fn order_of(run: ShownRun, buyer: Buyer) -> OrderRef {
   OrderRef { run_id: run.id, buyer_id: buyer.id, reopenings: run.reopenings }
@@ -14,7 +15,7 @@ pub view PaidBox(run: ShownRun, buyer: Buyer) {
   <label class="tick">
     <input
       type="checkbox"
-      aria-label="{buyer.name} has paid"
+      aria-label="{who(buyer)} has paid"
       checked={Server.handout.set_paid.pending_for(@order)?.is_paid else buyer.is_paid}
       on.change={Server.handout.set_paid(@order, checked)}
     />
@@ -29,7 +30,7 @@ pub view CollectedBoxes(run: ShownRun, buyer: Buyer) {
       <label class="tick">
         <input
           type="checkbox"
-          aria-label="{buyer.name} has collected shirt {position + 1}, {shirt.size}"
+          aria-label="{who(buyer)} has collected shirt {position + 1}, {shirt.size}"
           checked={
             Server.handout.set_collected.pending_for(which)?.is_collected else shirt.is_collected
           }

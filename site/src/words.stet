@@ -2,6 +2,7 @@
 import locale
 import ../../share/prices { Quote }
 import ../../share/sizes
+import ../../src/roster { Buyer }
 import ../../src/runs { ShownRun, ShownShirt }
 
 pub fn money(cents: Int, quote: Quote) -> Text { locale.money_minor(cents, quote.currency.code) }
@@ -30,4 +31,9 @@ pub fn progress(run: ShownRun) -> Text {
   if run.stage is not :open { return "The order has closed, so this price is final." }
   drop = quote.next_drop(count) else return "That's the printer's lowest price."
   "{drop.more} more and every shirt drops to {money(drop.price.units, quote)}."
+}
+
+// Two members may have the same name.
+pub fn who(buyer: Buyer) -> Text {
+  if buyer.email is some(email) { "{buyer.name} ({email})" } else { buyer.name }
 }
