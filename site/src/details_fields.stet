@@ -49,10 +49,7 @@ pub view DetailsFields(edit draft: Draft<Details>, artwork: Url? = none, is_clos
   <div class="card stack">
     <h2>"Ordering and paying"</h2>
     <div class="columns">
-      <label>
-        "Deadline (optional)"
-        <input type="datetime-local" value={edit @draft.deadline}/>
-      </label>
+      <Field label="Deadline (optional)" type="datetime-local" value={edit @draft.deadline}/>
       <label class="wide">
         "How to pay (optional)"
         <textarea
