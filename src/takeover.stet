@@ -12,6 +12,19 @@ export query is_offered(user: User, id: Text) -> Bool {
 }
 
 export mutation take_over(user: User, edit db: State, edit tx: Tx, id: Text) {
+  // A letter is queued for the former organizer, and for every other buyer who can sign in.
+  claim if succeeds
+      and (old db).runs.row(id) is some(was)
+      and (old tx).members.get(was.organizer_id) is some(former) {
+    letters.queue_takeover(to: former.name) called
+  }
+
+  claim every order in (old db).orders_in(id) {
+    if succeeds and (old tx).members.get(order.buyer_id) is some(buyer) {
+      buyer.disabled or order.buyer_id == user.id or letters.queue_takeover(to: buyer.name) called
+    }
+  }
+
   run = access.run(db, user, id)
   if not access.may_take_over(user, tx.members.get(run.organizer_id)) {
     fail calls.forbidden("Only an admin can take over, once the organizer is disabled or demoted.")
