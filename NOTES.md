@@ -1,13 +1,7 @@
 # Notes
 
 ## Open questions
-- **Do some sizes cost more?** The brief has one price for every shirt, so there are no surcharges. With them, the total bill would tell members something about each other's sizes.
-- **Does the printer have a minimum?** The brief names none, so the first price applies from one shirt. Padding up to a minimum would mean suggesting spares that don't lower the bill.
-- **Whose are the spares?** Everyone pays for them, so they're the club's. The app doesn't sell them later.
-- **May anyone join?** One server is one club, and anyone who confirms an email address is a member. So a stranger can order 50 shirts, and one account can send calls without limit, each of which may be saved. To make it by invitation only, change share/joining.stet.
-- **Who pays the leftover cents?** The brief doesn't say. The earliest orders do, since going by who the buyers are would let a member's share hint at who else has ordered. A share can still tell a member something of how many shirts were ordered before theirs, and two orders of 50 can differ by 50 cents.
-- **Should artwork lose its metadata?** It's sent as it was uploaded, so a photo may tell members where it was taken.
-- **Should a start check the rules in src/valid.stet?** It doesn't, so a faulty migration could go unnoticed. To check them, a person has to approve `State.invariants` as another reader of sizes in src/main.stet.
+There are none.
 
 ## Rules that always hold
 A *group order* is one shirt design, and an *order* is one person's shirts in it.
@@ -42,6 +36,9 @@ A *group order* is one shirt design, and an *order* is one person's shirts in it
 - Nobody takes over a group order without its former organizer and its buyers being mailed.
 
 ## Other rules
+- Anyone who confirms an email address is a member, unless the club is by invitation only.
+- Every size has one price, and there's no printer's minimum, so the first price applies from one shirt.
+- The spares are the club's, since everyone pays for them. The app doesn't sell them later.
 - The bill includes an optional fee for setup and shipping. With no shirts, there's no bill.
 - The bill is split equally over the shirts that were ordered. Leftover cents go one to a shirt, to the orders that were placed first. Changing an order keeps its place. Orders that were saved before places were recorded come first, with guests and then members in the order that they joined.
 - Each break needs more shirts and a lower price than the one before.
@@ -60,3 +57,4 @@ A *group order* is one shirt design, and an *order* is one person's shirts in it
 - No money goes through the app. The organizer ticks off who has paid, and can do that or tick off shirts before announcing their arrival.
 - One person can order up to 50 shirts. A group order has up to 30 sizes, 10 breaks and 100,000 shirts.
 - Artwork is a PNG, JPEG, GIF or WebP of up to 5 MB. Members get the file as it was uploaded, with any metadata.
+- A start doesn't check the rules in src/valid.stet. That would have to read sizes, and nothing may but the two functions that src/main.stet lists.
