@@ -1,32 +1,35 @@
 # Notes
 
 ## Open questions
-There are none.
+- **Is it all right that a late edit can hint at sizes?** After the deadline, a higher surcharge on 3XL is saved only if no share rises. So a member who sees just that change can work out that nobody ordered 3XL, as they already could when a size was taken away. Their own bill, share and letter show nothing of it. The ticket's fifth case asks for that edit to be saved, so it is. Refusing every higher surcharge after the deadline would stop most such hints.
 
 ## Rules that always hold
-A *group order* is one shirt design, and an *order* is one person's shirts in it.
+A *group order* is one shirt design, and an *order* is one person's shirts in it. The *shared part* is the bill before surcharges, and the *whole bill* is that plus everyone's surcharges.
 
 ### Money
-- Every shirt costs the price of the highest break that the whole group order has reached.
+- Every shirt costs the price of the highest break that the whole group order has reached, plus any surcharge on its size. All sizes count toward the breaks together.
+- At least one size has no surcharge, and spares come only in sizes that have none.
 - Spares are suggested, and can be bought, only when they make the total bill strictly lower.
 - The suggestion gives the lowest bill that there is, with the fewest spares.
-- Everyone's shares add up to the bill, to the cent.
+- A buyer's share is their part of the shared part, plus the surcharges on their own shirts. Nobody pays any of another buyer's, and guests are charged alike.
+- Everyone's shares add up to the whole bill, to the cent.
 - Nobody pays more because spares were bought.
 - No edit raises anyone's share unless members can withdraw once it's saved.
-- While a group order is closed, its prices, sizes and orders don't change, so nobody's share does.
+- While a group order is closed, its prices, surcharges, sizes and orders don't change, so nobody's share does.
 - A group order can't be reopened while a payment or a shirt is ticked off.
 - After a takeover, nobody is told how to pay except in a note that the new organizer entered.
 
 ### Who sees what
 - A visitor sees nothing until they sign in.
-- A member sees each design, its prices, the overall count, the bill, and their own order and share.
+- A member sees each design, its prices and surcharges, the overall count, the shared part, and their own order and share.
+- No bill, share or letter that anyone but the organizer gets depends on other people's sizes.
 - How to pay and where to collect are told only to those who have ordered, once the group order has closed.
-- Only a group order's own organizer sees who ordered, in which sizes, who has paid or collected, the spares' sizes, and the count by size. Other organizers, admins and an organizer who has been demoted see what a member does.
+- Only a group order's own organizer sees who ordered, in which sizes, who has paid or collected, the spares' sizes, the count by size, and the whole bill. Other organizers, admins and an organizer who has been demoted see what a member does.
 - The roster shows each member's email address with their name, and nobody but its organizer learns those from it. A guest has none.
 
 ### Who does what
 - A member places, changes and withdraws only their own order, and only until the deadline or the closing.
-- Nobody orders in another member's name, or in a size that isn't offered.
+- Nobody orders in another member's name, in a size that isn't offered, or at surcharges that they haven't been shown.
 - The overall count is the sum of everyone's shirts, and the count by size has each of those and each spare, once.
 - Only organizers and admins start a group order.
 - Only its organizer edits, closes, reopens or deletes it, orders for a guest, removes someone's order, or ticks off payments and shirts.
@@ -37,17 +40,23 @@ A *group order* is one shirt design, and an *order* is one person's shirts in it
 
 ## Other rules
 - Anyone who confirms an email address is a member, unless the club is by invitation only.
-- Every size has one price, and there's no printer's minimum, so the first price applies from one shirt.
+- There's no printer's minimum, so the first price applies from one shirt.
+- A surcharge is from 0 to 100,000 a shirt, in whole cents, and is the same at every break. Blank or 0 is none. Taking a size away drops its surcharge.
+- Changing a surcharge is changing the prices, even if nobody has ordered that size, or it goes with its size. Typing 0 for a blank changes nothing.
+- Every share on a screen or in a letter includes its surcharges, as do "Paid so far" and "Still owed". A member's own order and the roster also show them apart.
+- Each size shows its surcharge where it's chosen. If any size has one, the price, the bill, the graph and the advice on spares say that they're before surcharges. If none has, members' screens don't mention them.
+- While a member's form has sizes that aren't saved, it shows about what they'd pay, with surcharges and without spares. That may be out by a cent a shirt.
+- The organizer sees the whole bill with the count by size and when closing, with a line for each surcharged size that was ordered. If it has changed since they looked, the closing asks them to look again. So does a guest's order, if the surcharges have.
 - The spares are the club's, since everyone pays for them. The app doesn't sell them later.
-- The bill includes an optional fee for setup and shipping. With no shirts, there's no bill.
-- The bill is split equally over the shirts that were ordered. Leftover cents go one to a shirt, to the orders that were placed first. Changing an order keeps its place. Orders that were saved before places were recorded come first, with guests and then members in the order that they joined.
+- The shared part includes an optional fee for setup and shipping. With no shirts, there's no bill.
+- The shared part is split equally over the shirts that were ordered. Leftover cents go one to a shirt, to the orders that were placed first. Changing an order keeps its place. Orders that were saved before places were recorded come first, with guests and then members in the order that they joined.
 - Each break needs more shirts and a lower price than the one before.
-- At the closing, the organizer picks the spares' sizes, and may buy none, or any number that lowers the bill. The suggested sizes follow what was ordered, until the organizer changes them. Members see how many there are, and not their sizes.
+- At the closing, the organizer picks the spares' sizes, and may buy none, or any number that lowers the bill. The suggested sizes follow what was ordered in the sizes with no surcharge, until the organizer changes them. If none of those was ordered, they all get the first one listed. Members see how many there are, and not their sizes.
 - A group order with no shirts can't be closed. Reopening one drops its spares and its pickup note.
 - The deadline is optional, and can't be set in the past. It stops members' changes, but the organizer still has to close the order, and can add guests and remove orders until then.
 - A guest is someone with no account. To change their order, the organizer removes it and adds it again.
 - Prices can change while a group order is open, but a size that someone has ordered can't be taken away.
-- Once the deadline has passed and anyone has ordered, even in a reopened group order, an edit is refused if it changes the currency or raises the bill for the shirts ordered, without spares. It's accepted if it also removes the deadline or moves it into the future.
+- Once the deadline has passed and anyone has ordered, even in a reopened group order, an edit is refused if it changes the currency or raises any one buyer's share, counted without spares, even if the whole bill falls. The shared part may rise, if lower surcharges make up for that for every buyer. A refused edit is accepted if it also removes the deadline or moves it into the future.
 - The design can change at any stage, with no mail.
 - Members who have ordered are mailed when the prices change, at a closing or a reopening, when how to pay changes after the closing, when the shirts arrive or the pickup changes, and if their order is removed. The organizer isn't, and nor is a member who is disabled.
 - A letter waits for as long as the mail settings are wrong, and for three days if the relay is down. Only a member's newest letter about a group order is kept waiting. A takeover's letter is apart from those: no later news replaces it, and it's tried until the relay takes it.
