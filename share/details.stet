@@ -1,5 +1,5 @@
 // What an organizer enters about a group order. A form shows the message that follows each `where`.
-import ./prices { Quote }
+import ./prices { Money, Quote, Surcharge }
 import ./sizes { Sizes }
 
 pub type Title = Text
@@ -30,6 +30,17 @@ pub data Details {
   quote: Quote,
   deadline: Moment? = none,
   payment_note: Note = "",
+} where sizes.any(size => quote.surcharge(size) == 0), "Leave at least one size with no surcharge."
+
+// What's saved has just the offered sizes' surcharges that are above 0, sorted by name. So two
+// quotes are equal if they charge the same, however their forms were filled in.
+pub fn Details.tidied(self) -> Details {
+  claim every size in @sizes { result.quote.surcharge(size) == @quote.surcharge(size) }
+  claim every it in result.quote.surcharges { @sizes.has(it.size) }
+
+  charged = @sizes.filter(size => @quote.surcharge(size) > 0).sorted()
+  surcharges = charged.map(size => Surcharge { size, amount: Money.units(@quote.surcharge(size)) })
+  Details { ..self, quote: Quote { ..@quote, surcharges } }
 }
 
 pub fn Details.is_past_deadline(self, now: Moment) -> Bool {

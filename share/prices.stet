@@ -1,5 +1,6 @@
 // The printer's prices, the bill that they give, and the spares that would lower it. Amounts that
 // are worked out are Ints, in cents.
+import ./sizes { SizeName }
 
 pub type Money = Decimal(2)
 
@@ -28,11 +29,18 @@ pub const max_breaks = 10
 
 pub type Breaks = List<Break> where it.size <= max_breaks, "Enter up to 10 price breaks."
 
+// What each shirt of this size costs on top of the price, at every break. A form may leave it
+// blank.
+pub data Surcharge { key size: SizeName, amount: Fee? = none }
+
+pub type Surcharges = List<Surcharge> where it.size <= 30
+
 pub data Quote {
   currency: Currency = :usd,
   base_price: Price,
   breaks: Breaks = [],
   setup_fee: Fee = 0,  // Paid once, for screens and shipping.
+  surcharges: Surcharges = [],
 } where are_in_order(base_price, breaks), "Each break needs more shirts and a lower price."
 
 pub fn are_in_order(base_price: Price, breaks: [Break]) -> Bool {
@@ -61,6 +69,17 @@ pub fn Quote.price_at(self, count: Count) -> Price {
   }
 
   @breaks.last_where(it => it.quantity <= count)?.price else @base_price
+}
+
+pub fn Quote.surcharge(self, size: Str) -> Size {
+  // It's the amount that was entered for this size, and for no other.
+  claim if every it in @surcharges { it.size != size } {
+    result == 0
+  } else {
+    any it in @surcharges { it.size == size and result == (it.amount?.units else 0) }
+  }
+
+  @surcharges.first_where(it => it.size == size)?.amount?.units else 0
 }
 
 pub fn Quote.next_break(self, count: Count) -> Break? {

@@ -2,7 +2,7 @@
 import calls { CallError, Edit, ExportCall, Seen }
 import server/scenarios { Checkpoint, TestClient }
 import ../share/details { Design, Details }
-import ../share/prices { Break, Count, Quote }
+import ../share/prices { Break, Count, Quote, Surcharge }
 import ../share/sizes { Line, Lines }
 import ./account { joined }
 import ./closing { Standing }
@@ -22,13 +22,23 @@ pub const tee = Details {
   },
 }
 
+// The tee in two more sizes, where 2XL is $2 extra and 3XL is $3.50.
+pub const big_tee = Details {
+  ..tee,
+  sizes: ["S", "M", "L", "2XL", "3XL"],
+  quote: Quote {
+    ..tee.quote,
+    surcharges: [Surcharge { size: "2XL", amount: 2 }, Surcharge { size: "3XL", amount: 3.50 }],
+  },
+}
+
 // What the organizer sees of a new tee, for deleting it.
 pub fn seen_tee() -> Seen<Contents> { Seen.of(Contents { details: tee, artwork_version: none }) }
 
 // Returns Olga, who has started a group order for the tee, and its id.
-pub fn started() -> (TestClient, Text) {
+pub fn started(wanted: Details = tee) -> (TestClient, Text) {
   (olga, _) = invited("olga", :organizer)
-  id = olga.send(Server.setup.start(tee))
+  id = olga.send(Server.setup.start(wanted))
   (olga, id)
 }
 
@@ -43,6 +53,17 @@ pub fn lines(s: Count = 0, m: Count = 0, l: Count = 0) -> Lines {
     Line { size: "M", quantity: m },
     Line { size: "L", quantity: l },
   ]
+}
+
+pub fn big_lines(
+  s: Count = 0,
+  m: Count = 0,
+  l: Count = 0,
+  xxl: Count = 0,
+  xxxl: Count = 0,
+) -> Lines {
+  lines(s: s, m: m, l: l)
+    + [Line { size: "2XL", quantity: xxl }, Line { size: "3XL", quantity: xxxl }]
 }
 
 // The call for someone's first order of the tee.
@@ -89,6 +110,16 @@ pub fn with_two_orders() -> Club fails CallError {
   change_details(olga, id, Details { ..tee, payment_note: "Olga, account 111" })
   order(ann, id, lines(m: 2))
   order(bo, id, lines(l: 1))
+  Club { id, olga, ann, bo, cy, ada }
+}
+
+// Ann has ordered two Ms of the big tee and then Bo a 2XL, so she owes $56.67 of $87, and he
+// $30.33.
+pub fn with_a_big_order() -> Club fails CallError {
+  ((olga, id), (ada, _)) = (started(wanted: big_tee), invited("ada", :admin))
+  (ann, bo, cy) = (joined("ann"), joined("bo"), joined("cy"))
+  order(ann, id, big_lines(m: 2))
+  order(bo, id, big_lines(xxl: 1))
   Club { id, olga, ann, bo, cy, ada }
 }
 

@@ -12,7 +12,7 @@ export mutation start(user: User, edit db: State, edit tx: Tx, wanted: Details) 
   access.check_may_start_run(user)
   check_deadline(wanted, tx.now)
   id = tx.new_id()
-  db.runs.insert(id, Run { organizer_id: user.id, details: wanted })
+  db.runs.insert(id, Run { organizer_id: user.id, details: wanted.tidied() })
   id
 }
 
@@ -35,7 +35,7 @@ export mutation update(
   }
 
   run = access.run_to_manage(db, user, id)
-  wanted = change.over(run.details)
+  wanted = change.over(run.details).tidied()
   if wanted.deadline != run.details.deadline { check_deadline(wanted, tx.now) }
   if run.stage is not :open
       and (wanted.quote != run.details.quote or wanted.sizes != run.details.sizes) {
