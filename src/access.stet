@@ -104,6 +104,17 @@ pub fn shirts(db: State, user: User, run_id: Str, buyer_id: Str) -> List<Shirt> 
   stored.read(private_rows.read_as(buyer_id)) else panic("shirts are their buyer's")
 }
 
+// Each order's shirts, for the organizer. They're listed as `State.orders_in` lists the orders.
+pub fn shirts_by_order(db: State, user: User, run_id: Str) -> List<List<Shirt>> {
+  claim succeeds == (db.runs.row(run_id) is some(saved) and manages(user, saved))
+  claim if succeeds {
+    result == db.orders_in(run_id).map(order => inside(db.shirts.row((run_id, order.buyer_id))))
+  }
+
+  _ = run_to_manage(db, user, run_id)
+  db.orders_in(run_id).map(order => shirts(db, user, run_id, order.buyer_id))
+}
+
 // Every shirt that's been ordered, for the organizer.
 pub fn all_shirts(db: State, user: User, run_id: Str) -> List<Shirt> {
   claim if succeeds and valid.orders_match_shirts(db) {

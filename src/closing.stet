@@ -47,7 +47,7 @@ export mutation close(
   }
 
   db.runs.put(id, Run { ..run, stage: :closed, spares })
-  letters.tell_everyone(db, edit tx, id, :closed)
+  letters.tell_everyone(db, edit tx, user, id, :closed)
 }
 
 export mutation reopen(user: User, edit db: State, edit tx: Tx, id: Text, seen: Seen<Standing>) {
@@ -66,5 +66,5 @@ export mutation reopen(user: User, edit db: State, edit tx: Tx, id: Text, seen: 
     reopenings: run.reopenings + 1,
   })
 
-  letters.tell_everyone(db, edit tx, id, :reopened)
+  letters.tell_everyone(db, edit tx, user, id, :reopened)
 }

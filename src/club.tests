@@ -123,6 +123,10 @@ pub fn with_a_big_order() -> Club fails CallError {
   Club { id, olga, ann, bo, cy, ada }
 }
 
+pub fn share_of(buyer: TestClient, id: Str) -> Int? {
+  buyer.send(Server.runs.one(id)).my_order?.share
+}
+
 // The oldest comes first.
 pub fn letters_to(name: Str, since: Checkpoint) -> List<Text> {
   since.outgoing_calls("MAIL {name}@example.com").map(letter => letter.body)

@@ -1,12 +1,11 @@
 // Editing the prices once members can no longer withdraw.
 import calls { CallError, Seen }
 import test_tabs { css }
-import server/scenarios { TestClient, checkpoint, wait }
+import server/scenarios { checkpoint, wait }
 import ../share/details { Details }
-import ./club { Club, change_details, letters_to, lines, tee, with_two_orders }
+import ./club { Club, change_details, letters_to, lines, share_of, tee, with_two_orders }
 import ./main { play }
 import ./orders
-import ./runs
 import ./setup
 
 with scenarios
@@ -17,8 +16,6 @@ fn past_deadline() -> Club fails CallError {
   wait(1m)
   club
 }
-
-fn share_of(buyer: TestClient, id: Str) -> Int? { buyer.send(Server.runs.one(id)).my_order?.share }
 
 test "a higher bill or another currency is refused after the deadline" with test_tabs {
   play(() => {

@@ -3,10 +3,11 @@
 import error
 import json { Json }
 import smtp
-import server/backend { Tx }
+import server/backend { Tx, User }
 import server/jobs
 import server/mail
 import ../share/prices { Money }
+import ./access
 import ./account
 import ./account_mail
 import ./mail_settings { Mailer }
@@ -43,18 +44,26 @@ TakeoverLetters is jobs.Queue {
   Value = Letter
 }
 
-pub fn tell_everyone(db: State, edit tx: Tx, run_id: Str, news: News) {
+// A share depends on its buyer's sizes, so it takes the organizer to work them all out.
+pub fn tell_everyone(db: State, edit tx: Tx, organizer: User, run_id: Str, news: News) {
   run = db.runs.get(run_id) else return
   orders = db.orders_in(run_id)
-  owed = run.shares(orders)
+  owed = run.shares(orders, access.shirts_by_order(db, organizer, run_id))
   for at, order in orders { queue(edit tx, run, order, news, owed[at]) }
 }
 
 pub fn tell_removed(edit tx: Tx, run: Run, order: Order) { queue(edit tx, run, order, :removed, 0) }
 
-// `run` has its new organizer, and no note on how to pay.
-pub fn tell_of_takeover(db: State, edit tx: Tx, run_id: Str, run: Run, former_id: Str) {
-  rewrite_waiting(db, edit tx, run_id, run)
+// `run` has its new `organizer`, and no note on how to pay.
+pub fn tell_of_takeover(
+  db: State,
+  edit tx: Tx,
+  organizer: User,
+  run_id: Str,
+  run: Run,
+  former_id: Str,
+) {
+  rewrite_waiting(db, edit tx, organizer, run_id, run)
 
   // Being disabled doesn't stop this one, since that's how a takeover begins.
   if tx.members.get(former_id) is some(former) {
@@ -70,7 +79,7 @@ pub fn tell_of_takeover(db: State, edit tx: Tx, run_id: Str, run: Run, former_id
 }
 
 // Takes back each waiting letter that says how to pay, and writes it afresh if it's still due.
-fn rewrite_waiting(db: State, edit tx: Tx, run_id: Str, run: Run) {
+fn rewrite_waiting(db: State, edit tx: Tx, organizer: User, run_id: Str, run: Run) {
   // This asks about every member, since one who was disabled may have a letter and no order.
   var recalled = Set<Text>()
   for member_id in db.names.all().keys() {
@@ -84,7 +93,7 @@ fn rewrite_waiting(db: State, edit tx: Tx, run_id: Str, run: Run) {
   if run.stage is :open { return }
   news: News = if run.stage is :arrived { :arrived } else { :closed }
   orders = db.orders_in(run_id)
-  owed = run.shares(orders)
+  owed = run.shares(orders, access.shirts_by_order(db, organizer, run_id))
   for at, order in orders {
     if recalled.has(order.buyer_id) { queue(edit tx, run, order, news, owed[at]) }
   }

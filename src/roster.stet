@@ -12,7 +12,7 @@ import ./valid { is_valid }
 
 pub data Roster { buyers: List<Buyer>, by_size: List<SizeCount> }
 
-// `share` is in cents.
+// The amounts are in cents, and `share` includes `surcharges`.
 pub data Buyer {
   key id: Text,
   name: Text,
@@ -20,6 +20,7 @@ pub data Buyer {
   is_guest: Bool,
   shirts: List<ShownShirt>,
   share: Int,
+  surcharges: Int,
   is_paid: Bool,
 }
 
@@ -39,7 +40,10 @@ pub fn shown_to(user: User, db: State, accounts: Members, id: Str) -> Roster {
 
   // The organizer collects the whole bill.
   claim if succeeds and db.runs.row(id) is some(run) and not result.buyers.is_empty() {
-    result.buyers.sum(buyer => buyer.share) == run.bill()
+    result.buyers.sum(buyer => buyer.share)
+      == run.bill() + db.orders_in(id).sum(order => {
+        run.surcharges_on(rules.inside(db.shirts.row((id, order.buyer_id))))
+      })
   }
 
   // Each size has the shirts that people chose in it.
@@ -62,7 +66,7 @@ pub fn shown_to(user: User, db: State, accounts: Members, id: Str) -> Roster {
 
   run = access.run_to_manage(db, user, id)
   orders = db.orders_in(id)
-  shirts = orders.map(order => access.shirts(db, user, id, order.buyer_id))
+  shirts = access.shirts_by_order(db, user, id)
   chosen = sizes_of(shirts)
   prove if is_valid(db) {
     every at in 0..orders.size { shirts[at].size == orders[at].count }
@@ -85,9 +89,9 @@ fn buyers(
   shirts: [List<Shirt>],
 ) -> List<Buyer> {
   claim result.map(buyer => buyer.id) == orders.map(order => order.buyer_id)
-  claim result.map(buyer => buyer.share) == run.shares(orders)
+  claim result.map(buyer => buyer.share) == run.shares(orders, shirts)
 
-  owed = run.shares(orders)
+  owed = run.shares(orders, shirts)
   var listed = List<Buyer>()
   for at, order in orders {
     listed.push(Buyer {
@@ -97,6 +101,7 @@ fn buyers(
       is_guest: order.guest_name is not none,
       shirts: runs.shown_shirts(shirts[at]),
       share: owed[at],
+      surcharges: run.surcharges_on(shirts[at]),
       is_paid: order.is_paid,
     })
   }

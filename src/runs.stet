@@ -25,8 +25,15 @@ pub data ShownRun {
   my_order: MyOrder?,
 }
 
-// The shares are in cents. `best_share` is what it would be with the suggested spares.
-pub data MyOrder { shirts: List<ShownShirt>, share: Int, best_share: Int, is_paid: Bool }
+// The amounts are in cents. `best_share` is what the share would be with the suggested spares, and
+// both include the `surcharges`.
+pub data MyOrder {
+  shirts: List<ShownShirt>,
+  share: Int,
+  best_share: Int,
+  surcharges: Int,
+  is_paid: Bool,
+}
 
 pub data ShownShirt { size: SizeName, is_collected: Bool }
 pub ShownShirt is fields.Fields
@@ -69,7 +76,8 @@ fn my_order(run: Run, orders: [Order], buyer_id: Str, shirts: [Shirt]) -> MyOrde
   claim if result is some(mine) {
     any at in 0..orders.size {
       orders[at].buyer_id == buyer_id
-        and mine.share == run.shares(orders)[at]
+        and mine.share == run.parts(orders)[at] + mine.surcharges
+        and mine.surcharges == run.surcharges_on(shirts)
         and mine.is_paid == orders[at].is_paid
     }
   }
@@ -80,12 +88,14 @@ fn my_order(run: Run, orders: [Order], buyer_id: Str, shirts: [Shirt]) -> MyOrde
   at = try orders.find_where(order => order.buyer_id == buyer_id)
   (quote, counts) = (run.details.quote, state.counts_of(orders))
   best_bill = quote.bill(run.count + quote.best_spares(run.count))
-  (owed, at_best) = (run.shares(orders), shares.split(best_bill, counts))
+  (parts, at_best) = (run.parts(orders), shares.split(best_bill, counts))
   proof shares.lower_bill_hurts_nobody(best_bill, run.bill(), counts, at)
+  surcharges = run.surcharges_on(shirts)
   MyOrder {
     shirts: shown_shirts(shirts),
-    share: owed[at],
-    best_share: at_best[at],
+    share: parts[at] + surcharges,
+    best_share: at_best[at] + surcharges,
+    surcharges,
     is_paid: orders[at].is_paid,
   }
 }

@@ -31,7 +31,7 @@ export mutation update(
   claim if succeeds and (old db).runs.row(id) is some(was) and db.runs.row(id) is some(saved) {
     orders = (old db).orders_in(id)
     access.order_refusal(saved, tx.now) is none
-      or every at in 0..orders.size { saved.shares(orders)[at] <= was.shares(orders)[at] }
+      or every at in 0..orders.size { saved.parts(orders)[at] <= was.parts(orders)[at] }
   }
 
   run = access.run_to_manage(db, user, id)
@@ -54,9 +54,9 @@ export mutation update(
 
   proof state.shares_follow_the_bill(Run { ..run, details: wanted }, run, db.orders_in(id))
   db.runs.put(id, Run { ..run, details: wanted })
-  if wanted.quote != run.details.quote { letters.tell_everyone(db, edit tx, id, :repriced) }
+  if wanted.quote != run.details.quote { letters.tell_everyone(db, edit tx, user, id, :repriced) }
   if run.stage is not :open and wanted.payment_note != run.details.payment_note {
-    letters.tell_everyone(db, edit tx, id, :new_payment_note)
+    letters.tell_everyone(db, edit tx, user, id, :new_payment_note)
   }
 
   wanted

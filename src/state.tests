@@ -227,7 +227,7 @@ test "orders that were saved without turns keep their shares" {
   for buyer_id in ["cy", "bo"] { force_order(edit db, "tee", buyer_id, ["M"]) }
   orders = db.orders_in("tee")
   expect orders.map(order => order.buyer_id) == ["ann", "bo", "cy"]
-  expect db.runs.get("tee") is some(run) and run.shares(orders) == [2834, 2833, 2833]
+  expect db.runs.get("tee") is some(run) and run.parts(orders) == [2834, 2833, 2833]
 }
 
 test "spares are bought only if they make the bill strictly lower" {

@@ -32,5 +32,5 @@ export mutation take_over(user: User, edit db: State, edit tx: Tx, id: Text) {
 
   taken = Run { ..run, organizer_id: user.id, details: Details { ..run.details, payment_note: "" } }
   db.runs.put(id, taken)
-  letters.tell_of_takeover(db, edit tx, id, taken, run.organizer_id)
+  letters.tell_of_takeover(db, edit tx, user, id, taken, run.organizer_id)
 }
