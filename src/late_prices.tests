@@ -3,7 +3,11 @@ import calls { CallError, Seen }
 import test_tabs { css }
 import server/scenarios { checkpoint, wait }
 import ../share/details { Details }
-import ./club { Club, change_details, letters_to, lines, share_of, tee, with_two_orders }
+import ../share/prices { Fee, Price }
+import ./club {
+  Club, big_tee, change_details, letters_to, lines, share_of, tee, with_a_big_order,
+  with_two_orders,
+}
 import ./main { play }
 import ./orders
 import ./setup
@@ -74,5 +78,47 @@ test "prices that give the same bill or a lower one are saved after the deadline
 
     expect club.ann.send(Server.orders.withdraw(club.id, Seen.of(lines(m: 2)))) fails e
       and e.message.contains("The deadline has passed")
+  })
+}
+
+fn repriced(saved: Details, price: Price = 20, xxl: Fee = 2, xxxl: Fee = 3.50) -> Details {
+  var wanted = copy saved
+  wanted.quote.base_price = price
+  wanted.quote.surcharges[0].amount = xxl
+  wanted.quote.surcharges[1].amount = xxxl
+  wanted
+}
+
+test "a late edit is refused if it raises any one share, even though the whole bill falls" {
+  play(() => {
+    Club { id, olga, ann, bo, .. } = with_a_big_order()
+    saved = Details { ..big_tee, deadline: Clock.now() + 1m }
+    change_details(olga, id, saved)
+    wait(1m)
+    since = checkpoint()
+    rises = [
+      repriced(saved, xxl: 2.01),
+      repriced(saved, price: 19, xxl: 4),
+      repriced(saved, price: 20.50, xxl: 0),
+    ]
+    for wanted in rises {
+      expect change_details(olga, id, wanted) fails e and e.message.contains("can't withdraw")
+    }
+
+    wait(20s)
+    expect olga.send(Server.setup.to_edit(id)) == saved and since.outgoing_calls("MAIL").is_empty()
+
+    for wanted in [
+      repriced(saved, price: 19, xxl: 3),
+      repriced(saved, price: 19, xxl: 3, xxxl: 9),
+    ] {
+      change_details(olga, id, wanted)
+      expect olga.send(Server.setup.to_edit(id)) == wanted
+      expect share_of(ann, id) == 5467 and share_of(bo, id) == 3033
+    }
+
+    deadline: Moment? = each(none, some(Clock.now() + 1h))
+    change_details(olga, id, Details { ..rises[1], deadline })
+    expect share_of(bo, id) == 3133
   })
 }

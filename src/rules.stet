@@ -5,6 +5,7 @@ import server/saved_state { Tx }
 import ../share/details { Details }
 import ../share/sizes { SizeName, max_per_order }
 import ./roles { Role }
+import ./shares
 import ./state { Order, Run, Shirt, State }
 
 // Someone who has been demoted is no longer its organizer.
@@ -98,15 +99,18 @@ pub fn has_fair_spares(run: Run) -> Bool {
   run.spares.is_empty() or run.bill() < run.details.quote.bill(run.count)
 }
 
-// The old and the new prices are compared on the same shirts, since orders change the bill too.
+// The old and the new prices are compared on the same shirts, since orders change the shares too.
 pub fn prices_rise_only_if_free_to_leave(before: State, after: State, tx: Tx) -> Bool {
-  after.runs.all_changes(before.runs, (_, old_run, new_run) => {
+  after.runs.all_changes(before.runs, (id, old_run, new_run) => {
     (some(was), some(run)) = (old_run, new_run) else return true
     can_withdraw = run.stage is :open and not run.details.is_past_deadline(tx.now)
     (agreed, asked) = (was.details.quote, run.details.quote)
-    can_withdraw
-      or run.count == 0
-      or (asked.currency == agreed.currency and asked.bill(run.count) <= agreed.bill(run.count))
+    if can_withdraw or run.count == 0 or asked == agreed { return true }
+    orders = after.orders_in(id)
+    shirts = orders.map(order => inside(after.shirts.get((id, order.buyer_id))))
+    at_old_prices = Run { ..run, details: was.details, spares: [] }.shares(orders, shirts)
+    at_new_prices = Run { ..run, spares: [] }.shares(orders, shirts)
+    asked.currency == agreed.currency and not shares.has_rise(at_old_prices, at_new_prices)
   })
 }
 

@@ -4,6 +4,8 @@ import server/backend { Tx, User }
 import ../share/details { Details }
 import ./access
 import ./letters
+import ./rules { inside }
+import ./shares
 import ./state { Run, State }
 
 export query may_start(user: User) -> Bool { access.may_start_run(user) }
@@ -30,8 +32,11 @@ export mutation update(
   // Nobody is held to a higher share than they had.
   claim if succeeds and (old db).runs.row(id) is some(was) and db.runs.row(id) is some(saved) {
     orders = (old db).orders_in(id)
-    access.order_refusal(saved, tx.now) is none
-      or every at in 0..orders.size { saved.parts(orders)[at] <= was.parts(orders)[at] }
+    access.order_refusal(saved, tx.now) is none or every at in 0..orders.size {
+      own = inside((old db).shirts.row((id, orders[at].buyer_id)))
+      saved.parts(orders)[at] + saved.surcharges_on(own)
+        <= was.parts(orders)[at] + was.surcharges_on(own)
+    }
   }
 
   run = access.run_to_manage(db, user, id)
@@ -42,7 +47,7 @@ export mutation update(
     fail calls.invalid("This group order has closed. Reopen it to change its prices or sizes.")
   }
 
-  check_no_late_rise(run, wanted, tx.now)
+  check_no_late_rise(db, user, id, run, wanted, tx.now)
   for shirt in access.all_shirts(db, user, id) {
     if not wanted.sizes.has(shirt.size) {
       fail calls.invalid(
@@ -52,7 +57,6 @@ export mutation update(
     }
   }
 
-  proof state.shares_follow_the_bill(Run { ..run, details: wanted }, run, db.orders_in(id))
   db.runs.put(id, Run { ..run, details: wanted })
   if wanted.quote != run.details.quote { letters.tell_everyone(db, edit tx, user, id, :repriced) }
   if run.stage is not :open and wanted.payment_note != run.details.payment_note {
@@ -76,12 +80,17 @@ export mutation delete(user: User, edit db: State, id: Text, seen: Seen<Contents
 }
 
 // A closed group order's prices are locked, and an open one has no spares.
-fn check_no_late_rise(run: Run, wanted: Details, now: Moment) {
-  if run.count == 0 or not wanted.is_past_deadline(now) { return }
-  (agreed, asked) = (run.details.quote, wanted.quote)
-  if asked.currency != agreed.currency or asked.bill(run.count) > agreed.bill(run.count) {
+fn check_no_late_rise(db: State, user: User, id: Str, run: Run, wanted: Details, now: Moment) {
+  if run.count == 0 or wanted.quote == run.details.quote or not wanted.is_past_deadline(now) {
+    return
+  }
+
+  (orders, shirts) = (db.orders_in(id), access.shirts_by_order(db, user, id))
+  (agreed, asked) =
+    (run.shares(orders, shirts), Run { ..run, details: wanted }.shares(orders, shirts))
+  if wanted.quote.currency != run.details.quote.currency or shares.has_rise(agreed, asked) {
     fail calls.invalid(
-      "The deadline has passed, so members can't withdraw. To raise the bill or change the "
+      "The deadline has passed, so members can't withdraw. To raise anyone's share or change the "
         + "currency, remove the deadline or move it into the future.",
       field: "deadline",
     )

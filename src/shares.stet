@@ -35,6 +35,17 @@ fn share(bill: Size, total: Size, ahead: Size, own: Size) -> Int {
   own * (bill / total) + (bill % total - ahead).clamp(0, own)
 }
 
+pub fn has_rise(agreed: [Int], asked: [Int]) -> Bool {
+  require agreed.size == asked.size
+  claim result == any at in 0..agreed.size { asked[at] > agreed[at] }
+
+  for at, cents in asked {
+    if cents > agreed[at] { return true }
+  }
+
+  false
+}
+
 // A lower bill never raises a share, so nobody pays more because spares were bought.
 pub proof fn lower_bill_hurts_nobody(lower: Size, higher: Size, counts: [Size], person: Size) {
   require lower <= higher and counts.sum() <= 1 << 56 and person < counts.size

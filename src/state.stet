@@ -96,18 +96,6 @@ pub proof fn spares_hurt_nobody(run: Run, orders: [Order], shirts: [List<Shirt>]
   shares.lower_bill_hurts_nobody(run.bill(), plain_bill, counts_of(orders), person)
 }
 
-// No share rises unless the bill does.
-pub proof fn shares_follow_the_bill(edited: Run, run: Run, orders: [Order]) {
-  claim if edited.bill() <= run.bill() and run.parts(orders) returns owed {
-    every at in 0..orders.size { edited.parts(orders)[at] <= owed[at] }
-  }
-
-  if edited.bill() > run.bill() or counts_of(orders).sum() > 1 << 56 { return }
-  prove every at in 0..orders.size { edited.parts(orders)[at] <= run.parts(orders)[at] } by {
-    shares.lower_bill_hurts_nobody(edited.bill(), run.bill(), counts_of(orders), at)
-  }
-}
-
 // One person's order. Its sizes are in a table of their own, so that splitting the bill never
 // reads them.
 pub data Order {
@@ -231,7 +219,7 @@ pub State is saved_state.Stored {
     proved require kept_deadline
 
     kept_prices = tx.keeps_rule(
-      "new prices raise the bill only if members can withdraw",
+      "new prices raise a share only if members can withdraw",
       rules.prices_rise_only_if_free_to_leave(before, after, tx),
     )
     proved require kept_prices

@@ -90,7 +90,7 @@ test "no member changes an order after the deadline" {
   expect broken_by("ann", db => force_order(edit db, "cap", "ann", [])).contains("deadline")
 }
 
-test "new prices raise the bill only if members can withdraw" {
+test "new prices raise a share only if members can withdraw" {
   (id, fee) = (each("tee", "cap"), prices.Money.units(each(2499, 2500, 2501)))
   (currency, is_extended) = (each(prices.Currency.usd, prices.Currency.eur), each(false, true))
   broken = broken_by("olga", db => edit_run(edit db, id, run => {
@@ -100,6 +100,25 @@ test "new prices raise the bill only if members can withdraw" {
   }))
 
   is_trap = id == "cap" and not is_extended and (fee > 25 or currency is :eur)
+  expect if is_trap { broken.contains("can withdraw") } else { broken == "" }
+}
+
+// Ann's M was $20 and $2 extra. Bo's L, if he has ordered one, was $20.
+test "a late edit is judged by each buyer's share, and not by the bill" {
+  var before = sample_state()
+  has_bo_ordered = each(false, true)
+  if has_bo_ordered { force_order(edit before, "cap", "bo", ["L"]) }
+  edit_run(edit before, "cap", run => {
+    run.details.quote.surcharges = [prices.Surcharge { size: "M", amount: 2 }]
+  })
+
+  (price, extra) = (each(19..=21), each(0..=4))
+  broken = broken_from(before, "olga", db => edit_run(edit db, "cap", run => {
+    run.details.quote.base_price = prices.Money(price)
+    run.details.quote.surcharges[0].amount = prices.Money(extra)
+  }))
+
+  is_trap = price + extra > 22 or (has_bo_ordered and price > 20)
   expect if is_trap { broken.contains("can withdraw") } else { broken == "" }
 }
 
