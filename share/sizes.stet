@@ -1,5 +1,5 @@
 // The sizes that a shirt comes in, and how many are wanted of each.
-import ./prices { Count }
+import ./prices { Count, Quote }
 
 pub type SizeName = Text
   where not it.is_blank() and it.char_count() <= 16, "Name a size in up to 16 characters."
@@ -65,7 +65,24 @@ pub fn one_by_one(lines: Lines) -> List<SizeName> {
 // This stops a slip of the finger from dragging everyone's price down.
 pub const max_per_order = 50
 
-// Suggests sizes for the spares, in proportion to those that were `ordered`. Any that are left over
+// Suggests sizes for the spares, which come only in those with no surcharge. If none of those was
+// ordered, they all get the first.
+pub fn for_spares(spares: Count, ordered: Lines, quote: Quote) -> Lines {
+  spec plain = ordered.filter(line => quote.surcharge(line.size) == 0)
+  claim every line in result { quote.surcharge(line.size) == 0 }
+  claim if not plain.is_empty() { total(result) == spares }
+  claim if total(plain) > 0 { result == spread(spares, plain) }
+  claim if total(plain) == 0 and not plain.is_empty() {
+    result[0] == Line { size: plain[0].size, quantity: spares }
+  }
+
+  var choices: Lines = ordered.filter(line => quote.surcharge(line.size) == 0)
+  if total(choices) > 0 { return spread(spares, choices) }
+  if not choices.is_empty() { choices[0].quantity = spares }
+  choices
+}
+
+// Gives sizes to the spares, in proportion to those that were `ordered`. Any that are left over
 // go to the sizes that lost most by rounding down, one each.
 pub fn spread(spares: Count, ordered: Lines) -> Lines {
   claim never panics

@@ -18,6 +18,12 @@ test "a tie goes to the size that's offered first, and no orders get no spares" 
   expect spread(0, lines(0, 0, 0)) == lines(0, 0, 0)
 }
 
+test "spares follow just the sizes that have no surcharge, or else get the first of those" {
+  quote = Quote { base_price: 20, surcharges: [prices.Surcharge { size: "S", amount: 2 }] }
+  expect for_spares(3, lines(9, 1, 2), quote) == lines(0, 1, 2)[1..]
+  expect for_spares(3, lines(9, 0, 0), quote) == lines(0, 3, 0)[1..]
+}
+
 type Quantities = List<Count> where it.size <= 30
 
 fn numbered(quantities: Quantities) -> Lines {

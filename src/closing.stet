@@ -40,6 +40,10 @@ export mutation close(
   orders.check_offered(run, wanted_spares)
   if sizes.total(wanted_spares) > prices.max_count { fail calls.invalid("That's too many spares.") }
   spares = sizes.one_by_one(wanted_spares)
+  if spares.first_where(size => run.details.quote.surcharge(size) > 0) is some(size) {
+    fail calls.invalid("{size} has a surcharge, so spares can't be bought in it.")
+  }
+
   if not spares.is_empty() and not run.details.quote.is_lowered_by(run.count, spares.size) {
     fail calls.invalid(
       "Those spares wouldn't lower the bill, so members can't be charged for them."

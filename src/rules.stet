@@ -91,6 +91,15 @@ pub fn spares_are_offered(before: State, after: State) -> Bool {
 
 pub fn has_offered_spares(run: Run) -> Bool { run.spares.all(size => run.details.sizes.has(size)) }
 
+// Everyone shares the spares' cost, so a surcharge on one would be on nobody's share.
+pub fn spares_have_no_surcharge(before: State, after: State) -> Bool {
+  after.runs.all_new_values(
+    before.runs,
+    run => run.spares.all(size => run.details.quote.surcharge(size) == 0),
+    holds => holds,
+  )
+}
+
 pub fn spares_lower_the_bill(before: State, after: State) -> Bool {
   after.runs.all_new_values(before.runs, run => has_fair_spares(run), is_fair => is_fair)
 }

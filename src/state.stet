@@ -281,6 +281,12 @@ pub State is saved_state.Stored {
     )
     proved require kept_spare_sizes
 
+    kept_plain_spares = checks.keeps_rule(
+      "no spare is in a size that has a surcharge",
+      rules.spares_have_no_surcharge(before, after),
+    )
+    proved require kept_plain_spares
+
     kept_closings = checks.keeps_rule(
       "a group order with no shirts isn't closed",
       rules.closed_only_with_shirts(before, after),

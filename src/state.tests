@@ -164,6 +164,18 @@ test "every spare is in a size that's offered" {
   })).contains("every spare")
 }
 
+test "no spare is in a size that has a surcharge" {
+  size: SizeName = each("S", "L")
+  broken = broken_by("olga", db => edit_run(edit db, "tee", run => {
+    run.details.quote.breaks = [prices.Break { quantity: 2, price: 9 }]
+    run.details.quote.surcharges = [prices.Surcharge { size: "L", amount: 0.01 }]
+    run.stage = :closed
+    run.spares = [size]
+  }))
+
+  expect if size == "L" { broken.contains("no spare") } else { broken == "" }
+}
+
 test "an organizer who has been demoted can do only what a member can" {
   var demoted = sample_state()
   for id in demoted.runs.all().keys() {

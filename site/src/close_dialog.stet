@@ -27,7 +27,7 @@ pub view CloseDialog(run: ShownRun, ordered: Lines, on.cancel, on.done) {
   live decision = calls.deciding_on(standing(run))
 
   // As a preset, the suggestion follows the orders only until the organizer changes it.
-  var draft = Draft<Lines>.blank().preset((edit new) => new.set(sizes.spread(@suggested, ordered)))
+  var draft = Draft<Lines>.blank().preset((edit new) => new.set(sizes.for_spares(@suggested, ordered, @quote)))
   live chosen = Count.of(size_steppers.total(@draft)) else prices.max_count
   live is_allowed = @chosen == 0 or @quote.is_lowered_by(run.count, @chosen)
 
@@ -51,7 +51,7 @@ pub view CloseDialog(run: ShownRun, ordered: Lines, on.cancel, on.done) {
           <button
             type="button"
             class="link end"
-            on.click={@draft.set(sizes.spread(if @chosen == 0 { @suggested } else { 0 }, ordered))}
+            on.click={@draft.set(sizes.for_spares(if @chosen == 0 { @suggested } else { 0 }, ordered, @quote))}
           >
             if @chosen == 0 { "Add the spares" } else { "Leave them out" }
           </button>
