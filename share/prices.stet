@@ -82,6 +82,8 @@ pub fn Quote.surcharge(self, size: Str) -> Size {
   @surcharges.first_where(it => it.size == size)?.amount?.units else 0
 }
 
+pub fn Quote.has_surcharges(self) -> Bool { @surcharges.any(it => @surcharge(it.size) > 0) }
+
 pub fn Quote.next_break(self, count: Count) -> Break? {
   // It's the nearest of the printer's breaks that `count` hasn't reached.
   claim (result is none) == every it in @breaks { it.quantity <= count }
@@ -115,6 +117,7 @@ pub fn Quote.next_drop(self, count: Count) -> Drop? {
   Drop { more: next.quantity - count, price: next.price }
 }
 
+// The bill before surcharges, which is the part that everyone shares.
 pub fn Quote.bill(self, count: Count) -> Size {
   // With no shirts there's nothing to pay, and no shirt is ever free.
   claim (result == 0) == (count == 0)

@@ -47,6 +47,11 @@ pub type Lines = List<Line> where it.size <= 30
 
 pub fn total(lines: Lines) -> Int { lines.sum(line => line.quantity) }
 
+// In cents.
+pub fn surcharges_on(lines: [Line], quote: Quote) -> Int {
+  lines.sum(line => line.quantity * quote.surcharge(line.size))
+}
+
 // Counts the `chosen` sizes, in the order that they're offered in.
 pub fn tally(offered: Sizes, chosen: [SizeName]) -> Lines {
   offered.map(size => Line { size, quantity: chosen.count(it => it == size) })

@@ -23,16 +23,24 @@ fn standing(run: Run) -> Standing {
   }
 }
 
+// A change of size can alter the whole bill and leave the count as it was. `surcharges` is
+// everyone's, in cents.
+pub data FinalBill { standing: Standing, surcharges: Int }
+
 export mutation close(
   user: User,
   edit db: State,
   edit tx: Tx,
   id: Text,
-  seen: Seen<Standing>,
+  seen: Seen<FinalBill>,
   wanted_spares: Lines,
 ) {
   run = access.open_run_to_manage(db, user, id)
-  seen.check_unchanged(standing(run), message: "The bill has changed. Look it over, and try again.")
+  surcharges = run.surcharges_on(access.all_shirts(db, user, id))
+  seen.check_unchanged(
+    FinalBill { standing: standing(run), surcharges },
+    message: "The bill has changed. Look it over, and try again.",
+  )
   if run.count == 0 {
     fail calls.invalid("Nobody has ordered yet, so there's nothing to close.")
   }

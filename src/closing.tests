@@ -5,7 +5,9 @@ import ../share/details { Details }
 import ../share/prices { Break }
 import ../share/sizes { Line }
 import ./account { joined, signed_in }
-import ./club { change_details, close_run, lines, order, placing, seen_standing, started, tee }
+import ./club {
+  change_details, close_run, lines, order, placing, seen_bill, seen_standing, started, tee,
+}
 import ./main { play }
 import ./people { invited }
 import ./roster
@@ -90,7 +92,8 @@ test "nobody else closes or reopens it" {
     order(ann, id, lines(m: 1))
     others = [ann, invited("omar", :organizer).0, signed_in("admin")]
     for other in others {
-      expect close_run(other, id, lines()) fails e and e.kind is :forbidden
+      expect other.send(Server.closing.close(id, seen_bill(olga, id), lines())) fails e
+        and e.kind is :forbidden
     }
 
     close_run(olga, id, lines())
@@ -105,7 +108,7 @@ test "a Close that arrives late doesn't undo a reopening" {
   play(() => {
     (olga, id) = started()
     order(olga, id, lines(m: 1))
-    late = Server.closing.close(id, seen_standing(olga, id), lines())
+    late = Server.closing.close(id, seen_bill(olga, id), lines())
     close_run(olga, id, lines())
     olga.send(Server.closing.reopen(id, seen_standing(olga, id)))
     expect olga.send(late) fails e and e.code == "changed_elsewhere"
@@ -116,7 +119,7 @@ test "if an order races the closing, just one of them goes through" {
   play(() => {
     ((olga, id), bo) = (started(), joined("bo"))
     order(olga, id, lines(m: 11))
-    closing = Server.closing.close(id, seen_standing(olga, id), lines(m: 1))
+    closing = Server.closing.close(id, seen_bill(olga, id), lines(m: 1))
     simulate(only: [], () => {
       replies = tasks.map_index(2, i => if i == 0 {
         olga.post_call(closing)

@@ -5,9 +5,10 @@ import ../share/details { Design, Details }
 import ../share/prices { Break, Count, Quote, Surcharge }
 import ../share/sizes { Line, Lines }
 import ./account { joined }
-import ./closing { Standing }
+import ./closing { FinalBill, Standing }
 import ./orders
 import ./people { invited }
+import ./roster
 import ./runs
 import ./setup { Contents }
 
@@ -89,8 +90,13 @@ pub fn seen_standing(viewer: TestClient, id: Str) -> Seen<Standing> {
   })
 }
 
+pub fn seen_bill(organizer: TestClient, id: Str) -> Seen<FinalBill> fails CallError {
+  surcharges = organizer.send(Server.roster.get(id)).buyers.sum(buyer => buyer.surcharges)
+  Seen.of(FinalBill { standing: seen_standing(organizer, id).value, surcharges })
+}
+
 pub fn close_run(organizer: TestClient, id: Str, spares: Lines) fails CallError {
-  organizer.send(Server.closing.close(id, seen_standing(organizer, id), spares))
+  organizer.send(Server.closing.close(id, seen_bill(organizer, id), spares))
 }
 
 // Olga organizes the tee, Ada is an admin, and the rest are members.

@@ -10,7 +10,7 @@ import ../share/prices { Quote }
 import ../share/sizes { Lines, SizeName }
 import ./access
 import ./artwork
-import ./closing { Standing }
+import ./closing { FinalBill, Standing }
 import ./handout { OrderRef, ShirtRef }
 import ./orders
 import ./roles { Role }
@@ -192,7 +192,7 @@ pub type OrganizersCall =
   | remove_artwork(Seen<Text?>)
   | add_guest(UserName, Lines)
   | remove_order(Text, Seen<List<ShownShirt>>)
-  | close(Seen<Standing>, Lines)
+  | close(Seen<FinalBill>, Lines)
   | reopen(Seen<Standing>)
   | announce_arrival(Edit<Note>)
   | set_paid(OrderRef, Bool)

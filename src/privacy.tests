@@ -5,7 +5,7 @@ import server/scenarios { TestClient, anonymous }
 import server/two_worlds
 import ./account { joined, signed_in }
 import ./artwork { logo }
-import ./club { close_run, lines, order, placing, seen_standing, tee }
+import ./club { close_run, lines, order, placing, seen_bill, tee }
 import ./main { play }
 import ./people { invited }
 
@@ -110,7 +110,7 @@ test "only its organizer can tell the spares' sizes" {
   two_worlds.run(play, worlds => {
     club = new_club()
     order(club.ann, club.id, lines(m: 9))
-    seen = seen_standing(club.olga, club.id)
+    seen = seen_bill(club.olga, club.id)
     _ = worlds.secretly_either(
       owner: club.olga,
       outsiders: club.outsiders,

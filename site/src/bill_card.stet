@@ -1,19 +1,30 @@
 // The bill, line by line, and how it's split.
 import ../../share/prices { Count, Quote }
+import ../../share/sizes { Line }
 import ../../src/runs { ShownRun }
-import ./words { money }
+import ./words { before_surcharges, money }
 
-pub view BillCard(run: ShownRun) {
+pub view BillCard(run: ShownRun, ordered: [Line]? = none) {
+  live quote = run.details.quote
+
   <div class="card stack">
-    <h2>"The bill"</h2>
-    <Bill quote={run.details.quote} count={run.count} spares={run.spares}/>
+    <h2>
+      if ordered is not none and @quote.has_surcharges() {
+        "The whole bill"
+      } else {
+        "The bill{before_surcharges(@quote)}"
+      }
+    </h2>
+    <Bill quote={@quote} count={run.count} spares={run.spares} ordered={ordered}/>
   </div>
 }
 
-pub view Bill(quote: Quote, count: Count, spares: Count) {
+// It takes what's been `ordered` in each size to show the whole bill, and only the organizer has
+// that.
+pub view Bill(quote: Quote, count: Count, spares: Count, ordered: [Line]?) {
   live price = quote.price_at(count + spares).units
   live fee = quote.setup_fee.units
-  live total = quote.bill(count + spares)
+  live shared = quote.bill(count + spares)
 
   if count == 0 {
     <p class="muted">
@@ -38,15 +49,29 @@ pub view Bill(quote: Quote, count: Count, spares: Count) {
     if @fee > 0 {
       <div><dt>"Setup and shipping"</dt><dd>{money(@fee, quote)}</dd></div>
     }
-    <div><dt>"Total"</dt><dd>{money(@total, quote)}</dd></div>
+    if ordered is some(lines) and quote.has_surcharges() {
+      for line in lines if line.quantity > 0 and quote.surcharge(line.size) > 0 {
+        extra = quote.surcharge(line.size)
+        <div>
+          <dt>"{line.quantity} × {line.size} at {money(extra, quote)} extra"</dt>
+          <dd>{money(extra * line.quantity, quote)}</dd>
+        </div>
+      }
+      <div>
+        <dt>"Whole bill"</dt><dd>{money(@shared + sizes.surcharges_on(lines, quote), quote)}</dd>
+      </div>
+    } else {
+      <div><dt>"Total{before_surcharges(quote)}"</dt><dd>{money(@shared, quote)}</dd></div>
+    }
   </dl>
-  <p class="muted">{split_in_words(quote, @total, count)}</p>
+  <p class="muted">{split_in_words(quote, @shared, count)}</p>
 }
 
 fn split_in_words(quote: Quote, total: Size, count: Count) -> Text {
   require count > 0
 
-  start = "That's {money(total / count, quote)} for each shirt that was ordered"
+  opening = if quote.has_surcharges() { "Before surcharges, that's" } else { "That's" }
+  start = "{opening} {money(total / count, quote)} for each shirt that was ordered"
   if total % count == 0 {
     "{start}."
   } else {

@@ -63,7 +63,15 @@ pub view BuyersTable(run: ShownRun, buyers: List<Buyer>) {
         }
         "sizes" => "{words.size_list(run, buyer.shirts)}"
         "collected" => <CollectedBoxes run={run} buyer={buyer}/>
-        "share" => "{money(buyer.share, run.details.quote)}"
+        "share" => {
+          "{money(buyer.share, run.details.quote)}"
+          if buyer.surcharges > 0 {
+            " "
+            <span class="surcharges muted">
+              "includes {money(buyer.surcharges, run.details.quote)} in surcharges"
+            </span>
+          }
+        }
         "is_paid" => <PaidBox run={run} buyer={buyer}/>
         else => <RemoveButton run_id={run.id} buyer={buyer}/>
       }

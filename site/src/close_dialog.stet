@@ -4,7 +4,7 @@ import editing { Draft }
 import widgets/dialog
 import ../../share/prices { Count }
 import ../../share/sizes { Lines }
-import ../../src/closing { Standing }
+import ../../src/closing { FinalBill, Standing }
 import ../../src/runs { ShownRun }
 import ./bill_card { Bill }
 import ./price_card { SparesAdvice }
@@ -24,10 +24,14 @@ pub fn standing(run: ShownRun) -> Standing {
 pub view CloseDialog(run: ShownRun, ordered: Lines, on.cancel, on.done) {
   live quote = run.details.quote
   live suggested = @quote.best_spares(run.count)
-  live decision = calls.deciding_on(standing(run))
+  live decision = calls.deciding_on(FinalBill {
+    standing: standing(run),
+    surcharges: sizes.surcharges_on(ordered, @quote),
+  })
 
   // As a preset, the suggestion follows the orders only until the organizer changes it.
-  var draft = Draft<Lines>.blank().preset((edit new) => new.set(sizes.for_spares(@suggested, ordered, @quote)))
+  var draft = Draft<Lines>.blank()
+    .preset((edit new) => new.set(sizes.for_spares(@suggested, ordered, @quote)))
   live chosen = Count.of(size_steppers.total(@draft)) else prices.max_count
   live is_allowed = @chosen == 0 or @quote.is_lowered_by(run.count, @chosen)
 
@@ -51,7 +55,9 @@ pub view CloseDialog(run: ShownRun, ordered: Lines, on.cancel, on.done) {
           <button
             type="button"
             class="link end"
-            on.click={@draft.set(sizes.for_spares(if @chosen == 0 { @suggested } else { 0 }, ordered, @quote))}
+            on.click={@draft.set(
+              sizes.for_spares(if @chosen == 0 { @suggested } else { 0 }, ordered, @quote)
+            )}
           >
             if @chosen == 0 { "Add the spares" } else { "Leave them out" }
           </button>
@@ -59,7 +65,7 @@ pub view CloseDialog(run: ShownRun, ordered: Lines, on.cancel, on.done) {
         <SizeSteppers lines={edit @draft}/>
       }
       if @is_allowed {
-        <Bill quote={@quote} count={run.count} spares={@chosen}/>
+        <Bill quote={@quote} count={run.count} spares={@chosen} ordered={ordered}/>
       } else {
         <p class="alert warning">"{words.spares(@chosen)} wouldn't lower the bill."</p>
       }

@@ -3,12 +3,12 @@ import calls
 import editing { Draft }
 import icons { Icon }
 import widgets/dialog
-import ../../share/sizes { Line }
 import ../../src/closing
 import ../../src/handout
 import ../../src/roster
 import ../../src/runs { ShownRun }
 import ./close_dialog { CloseDialog, standing }
+import ./size_counts
 
 pub view OrganizerButtons(run: ShownRun, on.closed) {
   live loaded = Server.roster.get(run.id)
@@ -28,7 +28,7 @@ pub view OrganizerButtons(run: ShownRun, on.closed) {
   if @is_closing and @loaded is some(everyone) {
     <CloseDialog
       run={run}
-      ordered={everyone.by_size.map(row => Line { size: row.size, quantity: row.ordered })}
+      ordered={size_counts.ordered(everyone.by_size)}
       on.cancel={@is_closing = false}
       on.done={
         @is_closing = false

@@ -2,6 +2,7 @@
 import icons { Icon }
 import extra/data_table { column }
 import widgets/toasts
+import ../../share/sizes { Line, Lines }
 import ../../src/roster { SizeCount }
 import ../../src/runs { ShownRun }
 import ./bill_card { BillCard }
@@ -47,8 +48,12 @@ pub view SizeCounts(run: ShownRun, counts: List<SizeCount>) {
         <button class="ghost" on.click={Window.print()}><Icon name={icons.printer}/>"Print"</button>
       </div>
     </div>
-    <BillCard run={run}/>
+    <BillCard run={run} ordered={ordered(counts)}/>
   </div>
+}
+
+pub fn ordered(counts: [SizeCount]) -> Lines {
+  counts.map(row => Line { size: row.size, quantity: row.ordered })
 }
 
 fn to_print(row: SizeCount) -> Int { row.ordered + row.spares }

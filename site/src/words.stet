@@ -11,6 +11,11 @@ pub fn shirts(count: Int) -> Text { count.with_noun("shirt", "shirts") }
 
 pub fn spares(count: Int) -> Text { count.with_noun("spare", "spares") }
 
+// Goes after a price or a bill that leaves them out.
+pub fn before_surcharges(quote: Quote) -> Str {
+  if quote.has_surcharges() { " before surcharges" } else { "" }
+}
+
 // Such as "S, 2 × L".
 pub fn size_list(run: ShownRun, chosen: [ShownShirt]) -> Text {
   lines = sizes.tally(run.details.sizes, chosen.map(shirt => shirt.size))
