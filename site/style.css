@@ -25,6 +25,7 @@ form.setup { max-width: none }
 .swatches input:checked { box-shadow: 0 0 0 2px var(--card), 0 0 0 4px var(--primary) }
 .sizes-field { display: grid; gap: .4rem }
 .quote-fields { display: grid; grid-template-columns: repeat(auto-fit, minmax(8.5rem, 1fr)); gap: 1rem; align-items: start }
+.surcharge-fields { display: grid; grid-template-columns: repeat(auto-fill, minmax(6rem, 1fr)); gap: .6rem; align-items: start; overflow-wrap: anywhere }
 .break-fields { display: grid; grid-template-columns: auto 1fr auto 1fr auto; gap: .6rem; align-items: baseline }
 .break-fields input { width: 100% }
 .break-fields button { align-self: start }

@@ -169,7 +169,7 @@ test "a price that was being typed at the closing doesn't stop a note being save
   })
 }
 
-type Slip = blank_price | fee | currency | new_break | fewer_breaks | fewer_sizes
+type Slip = blank_price | fee | currency | new_break | fewer_breaks | fewer_sizes | surcharge
 
 test "whatever a closing locks goes back to what's saved, and the rest stays" with test_tabs {
   set_time_limit(2m)
@@ -184,6 +184,7 @@ test "whatever a closing locks goes back to what's saved, and the rest stays" wi
       :new_break => tab.click("Add a price break")
       :fewer_breaks => tab.click("Remove break 1")
       :fewer_sizes => tab.click("Remove: S")
+      :surcharge => tab.type("Surcharge for L", each("2", "-1"))
     }
 
     tab.type("How to pay (optional)", "Cash")

@@ -1,8 +1,10 @@
 // Entering the printer's surcharges, changing them, and charging them.
 import calls { Edit, Seen }
+import test_tabs { css }
 import server/scenarios { checkpoint, set_peer, wait }
 import ../share/details { Details }
 import ../share/prices { Surcharge }
+import ./account { signed_in }
 import ./club {
   big_lines, big_tee, change_details, close_run, letters_to, lines, order, share_of, started,
   with_a_big_order,
@@ -61,6 +63,114 @@ test "a new surcharge is mailed to every buyer, stops a stale order, and is lock
 
     close_run(club.olga, club.id, lines())
     expect change_details(club.olga, club.id, big_tee) fails e and e.message.contains("Reopen")
+  })
+}
+
+// ## The form
+
+test "an organizer enters surcharges as she starts a group order" with test_tabs {
+  play(() => {
+    admin = signed_in("admin")
+    tab = admin.open_tab("/new")
+    tab.type("Name", "Club tee")
+    tab.type("Starting price", "20")
+    tab.type("Surcharge for XL", "1")
+    tab.type("Surcharge for 2XL", "0.01")
+    tab.click("Remove: XL")
+    tab.type("Sizes", "3XL")
+    tab.press_in("Sizes", "enter")
+    tab.type("Surcharge for 3XL", "100000")
+    tab.type("Surcharge for S", "0")
+    tab.click("Open for orders")
+    expect admin.send(Server.runs.list())[0].details.quote.surcharges
+      == [Surcharge { size: "2XL", amount: 0.01 }, Surcharge { size: "3XL", amount: 100_000 }]
+  })
+}
+
+test "a surcharge that's out of range or under a cent is refused, as is one on every size"
+    with test_tabs {
+  play(() => {
+    (olga, id) = started(wanted: big_tee)
+    tab = olga.open_tab("/shirts/{id}/edit")
+    for typed in ["-1", "2.005", "100000.01"] {
+      tab.type("Surcharge for 2XL", typed)
+      tab.click("Save")
+      expect tab.count(css(".surcharge-fields .field-error")) == 1
+    }
+
+    for size in big_tee.sizes { tab.type("Surcharge for {size}", "1") }
+    tab.click("Save")
+    expect tab.has_text(css("form"), "Leave at least one size with no surcharge.")
+    expect olga.send(Server.setup.to_edit(id)) == big_tee
+
+    for size in big_tee.sizes { tab.type("Surcharge for {size}", "") }
+    tab.click("Save")
+    expect olga.send(Server.setup.to_edit(id)).quote.surcharges.is_empty()
+  })
+}
+
+test "a size that's taken away and added again has no surcharge" with test_tabs {
+  play(() => {
+    (olga, id) = started(wanted: big_tee)
+    tab = olga.open_tab("/shirts/{id}/edit")
+    expect tab.value("Surcharge for 3XL") == "3.50"
+    tab.click("Remove: 3XL")
+    if each(true, false) {
+      tab.click("Save")
+      tab.click("Edit")
+    }
+
+    tab.type("Sizes", "3XL")
+    tab.press_in("Sizes", "enter")
+    expect tab.value("Surcharge for 3XL") == ""
+    tab.click("Save")
+    saved = olga.send(Server.setup.to_edit(id))
+    expect saved.sizes == big_tee.sizes
+      and saved.quote.surcharges == [Surcharge { size: "2XL", amount: 2 }]
+  })
+}
+
+test "the form keeps up with sizes and surcharges that are saved on another device" with test_tabs {
+  set_time_limit(2m)
+  play(() => {
+    (olga, id) = started(wanted: big_tee)
+    tab = olga.open_tab("/shirts/{id}/edit")
+    has_begun = each(false, true)
+    if has_begun { tab.type("Surcharge for S", "1") }
+    var other = Details { ..big_tee, sizes: ["S", "M", "L", "2XL", "4XL"] }
+    other.quote.surcharges = [
+      Surcharge { size: "4XL", amount: 5 },
+      Surcharge { size: "L", amount: 4 },
+    ]
+    change_details(olga, id, other)
+    wait(5s)
+    expect other.sizes.map(size => tab.value("Surcharge for {size}"))
+      == [if has_begun { "1" } else { "" }, "", "4.00", "", "5.00"]
+
+    // If the change came while she was typing, she's asked about the surcharge that it removed.
+    tab.type("Surcharge for 2XL", "3")
+    tab.click("Save")
+    keeps_hers = not has_begun or each(true, false)
+    if has_begun {
+      tab.click(if keeps_hers { "Keep mine" } else { "Use theirs" })
+      tab.click("Save")
+    }
+
+    saved = olga.send(Server.setup.to_edit(id))
+    expect other.sizes.map(size => Int(saved.quote.surcharge(size)))
+      == [if has_begun { 100 } else { 0 }, 0, 400, if keeps_hers { 300 } else { 0 }, 500]
+  })
+}
+
+test "a surcharge that was typed and not saved is still there after a reload" with test_tabs {
+  play(() => {
+    (olga, id) = started(wanted: big_tee)
+    tab = olga.open_tab("/shirts/{id}/edit")
+    tab.type("Surcharge for L", "1")
+    wait(5s)
+    tab.reload()
+    expect big_tee.sizes.map(size => tab.value("Surcharge for {size}"))
+      == ["", "", "1", "2.00", "3.50"]
   })
 }
 

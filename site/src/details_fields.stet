@@ -7,6 +7,7 @@ import ./bill_chart { BillChart }
 import ./layout { Field }
 import ./shirt { ShirtPicture }
 import ./sizes_field { SizesField }
+import ./surcharge_fields { SurchargeFields }
 
 // The sizes and prices of a group order that `is_closed` can't change.
 pub view DetailsFields(edit draft: Draft<Details>, artwork: Url? = none, is_closed: Bool = false) {
@@ -38,6 +39,7 @@ pub view DetailsFields(edit draft: Draft<Details>, artwork: Url? = none, is_clos
       }
       <fieldset class="stack" disabled={is_closed}>
         <QuoteFields quote={edit @draft.quote}/>
+        <SurchargeFields draft={edit @draft}/>
       </fieldset>
     </div>
     if @draft.quote.value() is some(quote) {

@@ -10,10 +10,14 @@ import ./details_fields { DetailsFields }
 import ./layout { Shell }
 import ./shirt { artwork_of }
 import ./sizes_field { usual_sizes }
+import ./surcharge_fields { match_sizes }
 
 view StartScreen() at "/new" in Shell {
   live may_start = await Server.setup.may_start()
-  var draft = Draft<Details>.blank().preset((edit new) => new.sizes.set(usual_sizes))
+  var draft = Draft<Details>.blank().preset((edit new) => {
+    new.sizes.set(usual_sizes)
+    match_sizes(edit new)
+  })
 
   <title>"Start a group order"</title>
   <h1>"Start a group order"</h1>
@@ -43,7 +47,7 @@ view EditScreen(id: Text) at "/shirts/{id}/edit" in Shell {
   live run = await Server.runs.one(id)
   live deletion =
     calls.deciding_on(Contents { details: @saved, artwork_version: @run.artwork_version })
-  var draft = Draft.of(@saved)
+  var draft = Draft.of(@saved).preset((edit new) => match_sizes(edit new))
 
   // A closing locks the prices and sizes, so nobody could correct what had been typed in them.
   task restore_locked {
