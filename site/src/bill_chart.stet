@@ -1,7 +1,7 @@
 // The total bill against the number of shirts. Where the line drops at a break, spares can pay for
 // themselves.
 import ../../share/prices { Count, Quote, max_count }
-import ./words { money }
+import ./words { before_surcharges, money }
 
 // The edges of the plot, in the drawing's units.
 const left = 12
@@ -39,8 +39,12 @@ pub view BillChart(quote: Quote, count: Count = 0, spares: Count = 0) {
   live line = @bends.map(at => "{@scale.x(at)},{@scale.y(quote.bill(at))}").join(" ")
 
   <figure class="chart">
-    <figcaption>"The total bill, by number of shirts"</figcaption>
-    <svg viewBox="0 0 400 188" role="img" aria-label="A graph of the total bill">
+    <figcaption>"The total bill{before_surcharges(quote)}, by number of shirts"</figcaption>
+    <svg
+      viewBox="0 0 400 188"
+      role="img"
+      aria-label="A graph of the total bill{before_surcharges(quote)}"
+    >
       <polygon class="area" points="{@scale.x(1)},{bottom} {@line} {right},{bottom}"/>
       for next in quote.breaks key next.quantity {
         x = @scale.x(next.quantity)

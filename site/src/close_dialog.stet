@@ -62,7 +62,7 @@ pub view CloseDialog(run: ShownRun, ordered: Lines, on.cancel, on.done) {
             if @chosen == 0 { "Add the spares" } else { "Leave them out" }
           </button>
         </div>
-        <SizeSteppers lines={edit @draft}/>
+        <SizeSteppers lines={edit @draft} quote={@quote}/>
       }
       if @is_allowed {
         <Bill quote={@quote} count={run.count} spares={@chosen} ordered={ordered}/>

@@ -24,7 +24,7 @@ pub view GuestDialog(run: ShownRun, on.close) {
         "This is for someone who has no account. They get a share of the bill like anyone else."
       </p>
       <Field label="Their name" name="name" required autocomplete="off" autofocus/>
-      <SizeSteppers lines={edit @draft}/>
+      <SizeSteppers lines={edit @draft} quote={run.details.quote}/>
       <footer>
         <button type="button" on.click={on.close()}>"Cancel"</button>
         <button class="primary">"Add their order"</button>

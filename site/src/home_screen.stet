@@ -53,7 +53,7 @@ view RunCard(run: ShownRun) {
       </p>
     </div>
     <div class="stack">
-      if run.stage is :open { <Ladder quote={run.details.quote} count={run.count}/> }
+      if run.stage is :open { <Ladder details={run.details} count={run.count}/> }
       <p class="distance">{words.progress(run)}</p>
       if run.my_order is some(order) { <Mine run={run} order={order}/> }
     </div>

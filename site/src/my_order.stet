@@ -47,6 +47,12 @@ view Summary(run: ShownRun, order: MyOrder) {
       </div>
     }
   </dl>
+  if order.surcharges > 0 {
+    <p class="breakdown muted">
+      "Your share is {money(order.share - order.surcharges, @quote)} of the shared bill, "
+      "plus {money(order.surcharges, @quote)} in surcharges on your sizes."
+    </p>
+  }
   if run.stage is not :open { <Payment run={run} order={order}/> }
   if run.stage is :arrived or order.shirts.any(shirt => shirt.is_collected) {
     <Pickup run={run} order={order}/>
@@ -109,7 +115,7 @@ view OrderForm(run: ShownRun) {
       toasts.show("Your order is saved.", kind: :success)
     }
   >
-    <SizeSteppers lines={edit @draft}/>
+    <SizeSteppers lines={edit @draft} quote={run.details.quote}/>
     <div class="row">
       if run.my_order is none {
         wanted = size_steppers.total(@draft)

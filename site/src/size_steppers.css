@@ -11,6 +11,6 @@
 }
 
 .stepper.chosen { border-color: var(--primary); background: color-mix(in oklab, var(--primary) 9%, var(--card)) }
-.stepper strong { grid-column: 1 / -1 }
+.stepper strong { grid-column: 1 / -1; overflow-wrap: anywhere }
 .stepper input { width: 100%; padding-inline: 0; border-color: transparent; background: none; box-shadow: none; font-size: 1.1rem; text-align: center }
 .stepper :global(.field-error) { order: 1; grid-column: 1 / -1 }

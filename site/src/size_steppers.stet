@@ -1,26 +1,27 @@
 // A field for how many of each size, with buttons for one more and one fewer.
 import editing { Draft }
 import icons { Icon }
-import ../../share/prices { Count }
+import ../../share/prices { Count, Quote }
 import ../../share/sizes { Lines }
+import ./words
 
 pub fn total(lines: Draft<Lines>) -> Int { lines.sum(line => line.quantity.value() else 0) }
 
-pub view SizeSteppers(edit lines: Draft<Lines>) {
+pub view SizeSteppers(edit lines: Draft<Lines>, quote: Quote) {
   <div class="steppers">
     for i, line in @lines {
-      <Stepper size={line.size.text()} quantity={edit @lines[i].quantity}/>
+      <Stepper size={line.size.text()} quote={quote} quantity={edit @lines[i].quantity}/>
     }
   </div>
 }
 
-view Stepper(size: Str, edit quantity: Draft<Count>) {
+view Stepper(size: Str, quote: Quote, edit quantity: Draft<Count>) {
   live chosen = @quantity.value() else 0
 
   fn add(more: Int) { @quantity.set(Count.of(@chosen + more) else return) }
 
   <div class="stepper" class.chosen={@chosen > 0}>
-    <strong>{size}</strong>
+    <strong>{words.size_label(size, quote)}</strong>
     <button
       type="button"
       class="ghost icon"

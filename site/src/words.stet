@@ -11,6 +11,12 @@ pub fn shirts(count: Int) -> Text { count.with_noun("shirt", "shirts") }
 
 pub fn spares(count: Int) -> Text { count.with_noun("spare", "spares") }
 
+// Such as "2XL +$2.00".
+pub fn size_label(size: Str, quote: Quote) -> Text {
+  extra = quote.surcharge(size)
+  if extra == 0 { size } else { "{size} +{money(extra, quote)}" }
+}
+
 // Goes after a price or a bill that leaves them out.
 pub fn before_surcharges(quote: Quote) -> Str {
   if quote.has_surcharges() { " before surcharges" } else { "" }
@@ -35,7 +41,7 @@ pub fn progress(run: ShownRun) -> Text {
 
   if run.stage is not :open { return "The order has closed, so this price is final." }
   drop = quote.next_drop(count) else return "That's the printer's lowest price."
-  "{drop.more} more and every shirt drops to {money(drop.price.units, quote)}."
+  "{drop.more} more and every shirt drops to {money(drop.price.units, quote)}{before_surcharges(quote)}."
 }
 
 // Two members may have the same name.
