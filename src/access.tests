@@ -114,7 +114,7 @@ fn go_through_each_stage(organizer: TestClient, member: TestClient) {
   buyer = copy organizer.send(Server.roster.get(id)).buyers[0]
   organizer.send(Server.orders.remove(id, buyer.id, Seen.of(buyer.shirts)))
   order(member, id, lines(m: 10))
-  organizer.send(Server.orders.add_guest(id, "A guest", lines(s: 1)))
+  organizer.send(Server.orders.add_guest(id, Seen.of(tee.quote.surcharges), "A guest", lines(s: 1)))
   close_run(organizer, id, lines(l: 1))
   organizer.send(Server.closing.reopen(id, seen_standing(organizer, id)))
   close_run(organizer, id, lines(l: 1))

@@ -70,8 +70,9 @@ test "once it's closed, no order, price or size changes until it's reopened" {
     expect olga.send(Server.orders.remove(id, anns.id, Seen.of(anns.shirts))) fails e
       and e.message == closed
     expect close_run(olga, id, lines()) fails e and e.message == closed
-    expect olga.send(Server.orders.add_guest(id, "Gran", lines(s: 1))) fails e
-      and e.message == closed
+    expect olga.send(
+      Server.orders.add_guest(id, Seen.of(tee.quote.surcharges), "Gran", lines(s: 1))
+    ) fails e and e.message == closed
     for wanted in [
       Details { ..tee, sizes: ["M"] },
       Details { ..tee, quote: Quote { base_price: 9 } },

@@ -140,7 +140,9 @@ fn Club.apply(self, step: Step) fails calls.CallError {
       seen = Seen.of(sizes.tally(tee.sizes, shirts.map(shirt => shirt.size)))
       @members[Int(member)].send(Server.orders.withdraw(id, seen))
     }
-    :add_guest(large) => @olga.send(Server.orders.add_guest(id, "Gran", lines(l: large)))
+    :add_guest(large) => @olga.send(
+      Server.orders.add_guest(id, Seen.of(tee.quote.surcharges), "Gran", lines(l: large))
+    )
     :remove(at) => @olga.send(
       Server.orders.remove(id, refs[at].buyer_id, Seen.of(buyers.get(at)?.shirts else []))
     )

@@ -2,7 +2,7 @@
 import calls { Edit, Seen }
 import server/backend { Tx, User }
 import server/private_rows { Private }
-import ../share/prices { Count, Quote }
+import ../share/prices { Count, Quote, Surcharges }
 import ../share/sizes { Lines, max_per_order }
 import ./access
 import ./letters
@@ -41,10 +41,15 @@ export mutation add_guest(
   edit db: State,
   edit tx: Tx,
   id: Text,
+  seen: Seen<Surcharges>,
   name: UserName,
   wanted: Lines,
 ) {
   run = access.open_run_to_manage(db, user, id)
+  seen.check_unchanged(
+    run.details.quote.surcharges,
+    message: "The surcharges have changed. Look them over, and try again.",
+  )
   guest_id = tx.new_id()
   if db.names.has(guest_id) { panic("a new id isn't a member's") }
   save(edit db, edit tx, id, guest_id, shirts_for(run, wanted), guest_name: name)

@@ -6,7 +6,7 @@ import server/backend { Now, Tx, User }
 import server/members { Members }
 import server/private_rows { Private }
 import ../share/details { Details, Note }
-import ../share/prices { Quote }
+import ../share/prices { Quote, Surcharges }
 import ../share/sizes { Lines, SizeName }
 import ./access
 import ./artwork
@@ -190,7 +190,7 @@ pub type OrganizersCall =
   | update(Edit<Details>)
   | delete(Seen<Contents>)
   | remove_artwork(Seen<Text?>)
-  | add_guest(UserName, Lines)
+  | add_guest(Seen<Surcharges>, UserName, Lines)
   | remove_order(Text, Seen<List<ShownShirt>>)
   | close(Seen<FinalBill>, Lines)
   | reopen(Seen<Standing>)
@@ -205,7 +205,8 @@ fn send(edit db: State, edit tx: Tx, user: User, id: Text, call: OrganizersCall)
     :update(change) => _ = setup.update(user, edit db, edit tx, id, change)
     :delete(seen) => setup.delete(user, edit db, id, seen)
     :remove_artwork(seen) => artwork.remove(user, edit db, id, seen)
-    :add_guest(name, wanted) => orders.add_guest(user, edit db, edit tx, id, name, wanted)
+    :add_guest(seen, name, wanted) =>
+      orders.add_guest(user, edit db, edit tx, id, seen, name, wanted)
     :remove_order(buyer_id, seen) => orders.remove(user, edit db, edit tx, id, buyer_id, seen)
     :close(seen, spares) => closing.close(user, edit db, edit tx, id, seen, spares)
     :reopen(seen) => closing.reopen(user, edit db, edit tx, id, seen)

@@ -95,7 +95,9 @@ test "only its organizer can tell who has ordered" {
       owner: club.olga,
       outsiders: club.outsiders,
       () => if is_for_guest {
-        club.olga.post_call(Server.orders.add_guest(club.id, "Gran", lines(l: 2)))
+        club.olga.post_call(
+          Server.orders.add_guest(club.id, Seen.of(tee.quote.surcharges), "Gran", lines(l: 2))
+        )
       } else {
         club.ann.post_call(placing(club.id, lines(l: 2)))
       },

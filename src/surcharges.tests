@@ -66,6 +66,28 @@ test "a new surcharge is mailed to every buyer, stops a stale order, and is lock
   })
 }
 
+test "a guest isn't ordered for at surcharges that the organizer hasn't been shown" with test_tabs {
+  play(() => {
+    (olga, id) = started(wanted: big_tee)
+    tab = olga.open_tab("/shirts/{id}?tab=orders")
+    tab.click("Order for a guest…")
+    tab.type("Their name", "Gil")
+    tab.click("One more 2XL")
+    var dearer = big_tee
+    dearer.quote.surcharges[0].amount = 3
+    change_details(olga, id, dearer)
+    stale = Seen.of(big_tee.quote.surcharges)
+    expect olga.send(Server.orders.add_guest(id, stale, "Gil", big_lines(xxl: 1))) fails e
+      and e.message.contains("surcharges have changed")
+
+    wait(5s)
+    tab.click("Add their order")
+    expect tab.has_text(css("dialog"), "has changed") and tab.is_visible("2XL +$3.00")
+    tab.click("Add their order")
+    expect olga.send(Server.roster.get(id)).buyers.map(it => it.share) == [4800]
+  })
+}
+
 // ## The form
 
 test "an organizer enters surcharges as she starts a group order" with test_tabs {

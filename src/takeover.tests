@@ -1,4 +1,4 @@
-import calls { Edit }
+import calls { Edit, Seen }
 import tasks
 import test_tabs { css }
 import server/scenarios { checkpoint, set_peer, wait }
@@ -161,7 +161,7 @@ test "unpaid buyers are warned off the old account if the group order has ever c
     club = with_two_orders()
     (id, olga, steps) = (club.id, club.olga, each(0..=2))
     order(olga, id, lines(s: 1))
-    olga.send(Server.orders.add_guest(id, "Gran", lines(s: 1)))
+    olga.send(Server.orders.add_guest(id, Seen.of(tee.quote.surcharges), "Gran", lines(s: 1)))
     if steps >= 1 { close_run(olga, id, lines()) }
     if steps >= 2 {
       olga.send(Server.closing.reopen(id, seen_standing(olga, id)))

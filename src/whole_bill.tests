@@ -112,7 +112,14 @@ test "spares come only in sizes with no surcharge, and a guest is charged like a
     ((olga, id), ann, bo) = (started(wanted: big_tee), joined("ann"), joined("bo"))
     order(ann, id, big_lines(s: 1, m: 2))
     order(bo, id, big_lines(m: 6, l: 3))
-    olga.send(Server.orders.add_guest(id, "Gil", big_lines(xxl: 8, xxxl: 1)))
+    olga.send(
+      Server.orders.add_guest(
+        id,
+        Seen.of(big_tee.quote.surcharges),
+        "Gil",
+        big_lines(xxl: 8, xxxl: 1),
+      )
+    )
     expect close_run(olga, id, big_lines(m: 2, xxl: 1)) fails e
       and e.message == "2XL has a surcharge, so spares can't be bought in it."
 

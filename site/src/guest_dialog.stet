@@ -1,4 +1,5 @@
 // Where the organizer takes an order from someone who has no account.
+import calls
 import editing { Draft }
 import widgets/dialog
 import ../../share/sizes { Lines }
@@ -8,6 +9,7 @@ import ./layout { Field }
 import ./size_steppers { SizeSteppers }
 
 pub view GuestDialog(run: ShownRun, on.close) {
+  live surcharges = calls.deciding_on(run.details.quote.surcharges)
   var draft = Draft<Lines>.blank().preset((edit new) => new.set(sizes.tally(run.details.sizes, [])))
 
   <dialog.Dialog aria-label="Order for a guest" on.close={on.close()}>
@@ -15,7 +17,7 @@ pub view GuestDialog(run: ShownRun, on.close) {
       edits={edit @draft}
       key={run.id}
       on.submit={
-        await Server.orders.add_guest(run.id, form)
+        await Server.orders.add_guest(run.id, @surcharges.seen, form)
         await on.close()
       }
     >
