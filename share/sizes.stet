@@ -1,5 +1,5 @@
 // The sizes that a shirt comes in, and how many are wanted of each.
-import ./prices { Count, Quote }
+import ./prices { Count, Quote, max_count }
 
 pub type SizeName = Text
   where not it.is_blank() and it.char_count() <= 16, "Name a size in up to 16 characters."
@@ -69,6 +69,24 @@ pub fn one_by_one(lines: Lines) -> List<SizeName> {
 
 // This stops a slip of the finger from dragging everyone's price down.
 pub const max_per_order = 50
+
+// About what the `wanted` shirts would cost beside `others`, in cents and without spares. Who gets
+// the leftover cents depends on orders that a member can't see.
+pub fn estimate(wanted: Lines, others: Count, quote: Quote) -> Int? {
+  spec shirts = total(wanted)
+  claim (result is not none) == (1 <= shirts <= max_per_order and others + shirts <= max_count)
+
+  // `Run.parts` has the same bounds, so this is out by no more than a cent a shirt.
+  claim if result is some(cents) {
+    (bill, all) = (quote.bill(others + shirts), others + shirts)
+    shirts * (bill / all) <= cents - surcharges_on(wanted, quote) <= shirts * bill.ceil_div(all)
+  }
+
+  own = total(wanted)
+  if own == 0 or own > max_per_order { return none }
+  count = try Count.of(others + own)
+  (quote.bill(count) * own + count / 2) / count + surcharges_on(wanted, quote)
+}
 
 // Suggests sizes for the spares, which come only in those with no surcharge. If none of those was
 // ordered, they all get the first.

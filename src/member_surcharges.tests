@@ -61,6 +61,36 @@ test "a group order with no surcharges doesn't mention them" {
     expect not tab.screen().lower_ascii().contains("surcharge")
     tab.click("Club tee")
     tab.click("One more L")
+    expect tab.is_visible("If you saved now, you'd pay about $78.75.")
     expect not tab.screen().lower_ascii().contains("surcharge")
+  })
+}
+
+test "as a member picks sizes, the form shows about what they'd pay" {
+  play(() => {
+    club = with_a_big_order()
+    (cys, bos) = (club.cy.open_tab("/shirts/{club.id}"), club.bo.open_tab("/shirts/{club.id}"))
+    expect cys.count(css(".estimate")) == 0 and bos.count(css(".estimate")) == 0
+    cys.click("One more 3XL")
+    expect cys.texts(css(".estimate"))
+      == ["If you saved now, you'd pay about $29.75, including $3.50 in surcharges."]
+
+    bos.type("How many 2XL", "3")
+    expect bos.texts(css(".estimate strong")) == ["$81.00"]
+    bos.click("Save changes")
+    expect bos.texts(css(".my-order dd")) == ["3 × 2XL", "$81.00"]
+      and bos.count(css(".estimate")) == 0
+
+    // It follows Bo's order, leaves out the spare that 11 shirts would get, and reaches a break.
+    wait(5s)
+    for (mediums, cost) in [(0, "$27.67"), (5, "$137.14"), (6, "$130.08")] {
+      cys.type("How many M", "{mediums}")
+      expect cys.texts(css(".estimate strong")) == [cost]
+    }
+
+    for typed in ["50", "some"] {
+      cys.type("How many M", typed)
+      expect cys.count(css(".estimate")) == 0
+    }
   })
 }

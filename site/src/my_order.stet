@@ -116,6 +116,9 @@ view OrderForm(run: ShownRun) {
     }
   >
     <SizeSteppers lines={edit @draft} quote={run.details.quote}/>
+    if @draft.value() is some(wanted) and wanted != @saved {
+      <Estimate run={run} wanted={wanted}/>
+    }
     <div class="row">
       if run.my_order is none {
         wanted = size_steppers.total(@draft)
@@ -129,4 +132,18 @@ view OrderForm(run: ShownRun) {
       }
     </div>
   </form>
+}
+
+view Estimate(run: ShownRun, wanted: Lines) {
+  live quote = run.details.quote
+  live others = run.count - (run.my_order?.shirts.size else 0)
+  live extra = sizes.surcharges_on(wanted, @quote)
+
+  if sizes.estimate(wanted, @others, @quote) is some(cents) {
+    <p class="estimate" role="status">
+      "If you saved now, you'd pay about " <strong>{money(cents, @quote)}</strong>
+      if @extra > 0 { ", including {money(@extra, @quote)} in surcharges" }
+      "."
+    </p>
+  }
 }
