@@ -1,6 +1,6 @@
 import calls { Edit }
-import test_tabs { BrowserTab, css, open_tab }
-import server/scenarios { anonymous, wait }
+import test_tabs { BoundingBox, BrowserTab, css, open_tab }
+import server/scenarios { anonymous, becomes_true, wait }
 import ../share/details { Design }
 import ../share/prices { Break, Currency, Money, Quote }
 import ./account { join_by_form, joined, signed_in }
@@ -86,6 +86,47 @@ test "the graph drops at each break, and marks the bill with spares and without"
       == ["294", "38"]
     expect ["cx", "cy"].map(name => tab.attribute(css(".chart .padded"), name) else "")
       == ["334", "51"]
+  })
+}
+
+// Follows the line in small steps, with a pen that's as wide as its stroke.
+fn has_clear_labels(tab: BrowserTab) -> Bool {
+  (frame, labels) = (tab.bounding_box(css(".chart svg")), tab.bounding_boxes(css(".chart .label")))
+  unit = frame.width / 400.0
+  numbers = (tab.attribute(css(".chart .line"), "points") else "").replace(" ", ",")
+    .split(',')
+    .list()
+    .map(number => unit * (number.to_float() else panic("a point has two numbers")))
+  for at in 2..numbers.size by 2 {
+    for step in 0..=200 {
+      part = F64(step) / 200.0
+      pen = BoundingBox {
+        x: frame.x + numbers[at - 2] + part * (numbers[at] - numbers[at - 2]) - unit,
+        y: frame.y + numbers[at - 1] + part * (numbers[at + 1] - numbers[at - 1]) - unit,
+        width: 2.0 * unit,
+        height: 2.0 * unit,
+      }
+
+      if labels.any(label => label.overlaps(pen)) { return false }
+    }
+  }
+
+  labels.all(label => {
+    label.y >= frame.y and label.x >= frame.x and label.x + label.width <= frame.x + frame.width
+  })
+}
+
+test "the graph's labels keep clear of its line, at any count" with scenarios, test_tabs {
+  set_time_limit(5m)
+  play(() => {
+    ((olga, id), ann) = (started(), joined("ann"))
+    change_details(olga, id, each(tee, with_breaks(:chf, 9000, 2)))
+    tab = ann.open_tab("/shirts/{id}")
+    for count in 1..=26 {
+      order(ann, id, lines(m: count))
+      expect becomes_true(5s, () => tab.is_visible(count.with_noun("shirt", "shirts")))
+      expect has_clear_labels(tab)
+    }
   })
 }
 

@@ -9,6 +9,8 @@ const right = 388
 const top = 26
 const bottom = 166
 
+data Point { x: Int, y: Int }
+
 data Scale { most_shirts: Count, highest_bill: Int }
 
 fn Scale.x(self, count: Count) -> Int { left + (right - left) * count / max(1, @most_shirts) }
@@ -36,7 +38,8 @@ pub view BillChart(quote: Quote, count: Count = 0, spares: Count = 0) {
     highest_bill: @bends.map(at => quote.bill(at)).max() else 0,
   }
 
-  live line = @bends.map(at => "{@scale.x(at)},{@scale.y(quote.bill(at))}").join(" ")
+  live points = @bends.map(at => Point { x: @scale.x(at), y: @scale.y(quote.bill(at)) })
+  live line = @points.map(point => "{point.x},{point.y}").join(" ")
 
   <figure class="chart">
     <figcaption>"The total bill{before_surcharges(quote)}, by number of shirts"</figcaption>
@@ -55,20 +58,57 @@ pub view BillChart(quote: Quote, count: Count = 0, spares: Count = 0) {
       if count > 0 {
         (x, y) = (@scale.x(count), @scale.y(quote.bill(count)))
         <circle class="now" cx={x} cy={y} r="5"/>
-        <Label x={x} y={y - 12}>"{count} for {money(quote.bill(count), quote)}"</Label>
+        <Label text={caption(quote, count)} dot={Point { x, y }} side={:above} line={@points}/>
       }
       if spares > 0 {
         (x, y) = (@scale.x(count + spares), @scale.y(quote.bill(count + spares)))
         <circle class="padded" cx={x} cy={y} r="5"/>
-        <Label x={x} y={y + 21}>
-          "{count + spares} for {money(quote.bill(count + spares), quote)}"
-        </Label>
+        <Label
+          text={caption(quote, count + spares)}
+          dot={Point { x, y }}
+          side={:below}
+          line={@points}
+        />
       }
     </svg>
   </figure>
 }
 
-// A label near an edge moves in, so that it isn't cut off.
-view Label(x: Int, y: Int, children: view()) {
-  <text class="label" x={x.clamp(60, 340)} y={y}>children()</text>
+fn caption(quote: Quote, count: Count) -> Text { "{count} for {money(quote.bill(count), quote)}" }
+
+type Side = above | below
+
+view Label(text: Str, dot: Point, side: Side, line: [Point]) {
+  live spot = place_label(text, dot, side, line)
+
+  <text class="label" x={@spot.x} y={@spot.y}>{text}</text>
+}
+
+// Returns the middle of the label's baseline. It clears all of the line that it spans, so it may
+// be nearer to its dot if it moves to the left or the right.
+fn place_label(text: Str, dot: Point, side: Side, line: [Point]) -> Point {
+  reach = 4 * text.char_count()  // A little over half of its width.
+  spots = [0, -reach, reach].map(shift => {
+    x = (dot.x + shift).clamp(reach, 400 - reach)  // So that it isn't cut off at an edge.
+    heights = heights_between(line, x - reach, x + reach) + [dot.y]
+    match side {
+      :above => Point { x, y: (heights.min() else dot.y) - 12 }
+      :below => Point { x, y: (heights.max() else dot.y) + 21 }
+    }
+  })
+
+  spots.min_by(spot => (spot.x - dot.x).abs() + 4 * (spot.y - dot.y).abs()) else dot
+}
+
+// The line's y at each end of the stretch, and wherever it bends in between.
+fn heights_between(line: [Point], start: Int, end: Int) -> List<Int> {
+  var heights = line.filter(bend => start <= bend.x <= end).map(bend => bend.y)
+  for at in 1..line.size {
+    (a, b) = (line[at - 1], line[at])
+    for x in [start, end] {
+      if a.x < x < b.x { heights.push(a.y + (b.y - a.y) * (x - a.x) / (b.x - a.x)) }
+    }
+  }
+
+  heights
 }
