@@ -162,3 +162,18 @@ test "no two members' rows or controls read alike, at any stage or width" with t
     expect not tab.overflows_horizontally(css("dialog"))
   })
 }
+
+test "on a phone, a buyer's ticks use the full width" with test_tabs {
+  play(() => {
+    (olga, id) = started()
+    order(joined("ann"), id, lines(s: 6, m: 6, l: 6))
+    close_run(olga, id, lines())
+    tab = olga.open_tab("/shirts/{id}?tab=orders")
+    for width in [320, 390] {
+      tab.resize(width, 800)
+      (ticks, row) = (tab.bounding_box(css(".ticks")), tab.bounding_box(css("tr:has(.ticks)")))
+      expect ticks.width > row.width - 1.0 and ticks.height < 250.0
+      expect not tab.overflows_horizontally(css(".ticks"))
+    }
+  })
+}
