@@ -3,7 +3,7 @@
 import calls { Edit, Seen }
 import server/scenarios { TestClient, kill, start, wait }
 import ../share/details { Details }
-import ../share/prices { Money }
+import ../share/prices { Money, Surcharge }
 import ./account { joined }
 import ./club { change_details, close_run, lines, order, seen_standing, started, tee }
 import ./handout { OrderRef, ShirtRef }
@@ -18,10 +18,18 @@ import ./closing
 type Member = ann | bo | cy
 type Few = Int where 0 <= it <= 4
 type Nudge = Int where -1 <= it <= 1
+type Extra = Int where 0 <= it <= 2
 type Position = Int where 0 <= it <= 2
 
-// How many dollars are added to the tee's first two prices, and to its fee.
-data Terms { first: Nudge = 0, second: Nudge = 0, fee: Nudge = 0 }
+// How many dollars are added to the tee's first two prices, and to its fee, and how many are
+// charged extra for an S and an L.
+data Terms {
+  first: Nudge = 0,
+  second: Nudge = 0,
+  fee: Nudge = 0,
+  small: Extra = 0,
+  large: Extra = 0,
+}
 
 // An order's position is in the order that they were placed.
 type Step =
@@ -30,6 +38,7 @@ type Step =
   | add_guest(large: Few)
   | remove(Position)
   | close(spares: Few)
+  | close_with_a_large_spare
   | reopen
   | arrive
   | flip_paid(Position)
@@ -49,6 +58,7 @@ data Model {
   orders: List<ModelOrder> = [],
   stage: Stage = :open,
   spares: Int = 0,
+  has_large_spare: Bool = false,  // Any others are Ms.
   is_late: Bool = false,
   terms: Terms = Terms {},
 }
@@ -68,9 +78,14 @@ fn new_order(name: Str, small: Few, large: Few) -> ModelOrder {
 
 fn Model.count(self) -> Int { @orders.sum(it => it.shirts.size) }
 
-// Deals the bill out a cent at a time, to each shirt in turn.
+fn Model.surcharges(self, buyer: ModelOrder) -> Int {
+  buyer.shirts.sum(shirt => 100 * if shirt.0 == "S" { @terms.small } else { @terms.large })
+}
+
+// Deals the shared part out a cent at a time, to each shirt in turn, on top of each order's
+// surcharges.
 fn Model.deal(self, bill: Int) -> List<Int> {
-  var owed = List.filled(@orders.size, 0), payers = List<Int>()
+  var owed = @orders.map(it => @surcharges(it)), payers = List<Int>()
   for at, it in @orders { payers.append(List.filled(it.shirts.size, at)) }
   for cent in 0..bill { owed[payers[cent % payers.size]] += 1 }
   owed
@@ -95,9 +110,13 @@ fn Model.apply(edit self, step: Step) -> Bool {
       if spares > 0 and @bill(@count() + spares) >= @bill(@count()) { return false }
       (@stage, @spares) = (:closed, spares)
     }
+    :close_with_a_large_spare if @terms.large == 0 => {
+      if not @apply(:close(1)) { return false }
+      @has_large_spare = true
+    }
     :reopen if not is_open => {
       if @orders.any(it => it.is_paid or it.shirts.any(shirt => shirt.1)) { return false }
-      (@stage, @spares) = (:open, 0)
+      (@stage, @spares, @has_large_spare) = (:open, 0, false)
     }
     :arrive if not is_open => @stage = :arrived
     :flip_paid(at) if not is_open and at < @orders.size =>
@@ -106,8 +125,12 @@ fn Model.apply(edit self, step: Step) -> Bool {
       @orders[at].shirts[shirt].1 = not @orders[at].shirts[shirt].1
     :flip_deadline => @is_late = not @is_late
     :reprice(terms, lifts_deadline) if is_open or terms == @terms => {
-      is_rise = Model { terms }.bill(@count()) > @bill(@count())
-      if is_rise and @is_late and not lifts_deadline { return false }
+      edited = Model { ..self, terms }
+      agreed = @deal(@bill(@count()))
+      for at, asked in edited.deal(edited.bill(@count())) {
+        if asked > agreed[at] and @is_late and not lifts_deadline { return false }
+      }
+
       @terms = terms
       if lifts_deadline { @is_late = false }
     }
@@ -141,12 +164,13 @@ fn Club.apply(self, step: Step) fails calls.CallError {
       @members[Int(member)].send(Server.orders.withdraw(id, seen))
     }
     :add_guest(large) => @olga.send(
-      Server.orders.add_guest(id, Seen.of(tee.quote.surcharges), "Gran", lines(l: large))
+      Server.orders.add_guest(id, Seen.of(run.details.quote.surcharges), "Gran", lines(l: large))
     )
     :remove(at) => @olga.send(
       Server.orders.remove(id, refs[at].buyer_id, Seen.of(buyers.get(at)?.shirts else []))
     )
     :close(spares) => close_run(@olga, id, lines(m: spares))
+    :close_with_a_large_spare => close_run(@olga, id, lines(l: 1))
     :reopen => @olga.send(Server.closing.reopen(id, seen_standing(@olga, id)))
     :arrive => _ = @olga.send(Server.handout.announce_arrival(id, Edit.of(run.pickup_note, "Here")))
     :flip_paid(at) => @olga.send(Server.handout.set_paid(refs[at], buyers.get(at)?.is_paid != true))
@@ -166,6 +190,11 @@ fn Club.apply(self, step: Step) fails calls.CallError {
       wanted.quote.base_price = Money(20 + terms.first)
       wanted.quote.breaks[0].price = Money(16 + terms.second)
       wanted.quote.setup_fee = Money(25 + terms.fee)
+      wanted.quote.surcharges = [
+        Surcharge { size: "S", amount: Money(terms.small) },
+        Surcharge { size: "L", amount: Money(terms.large) },
+      ]
+
       if lifts_deadline { wanted.deadline = none }
       change_details(@olga, id, wanted)
     }
@@ -200,9 +229,16 @@ fn Club.expect_same(self, model: Model) fails calls.CallError {
   }
 
   expect listed.buyers.map(it => it.share) == owed
+  expect listed.buyers.map(it => it.surcharges) == model.orders.map(it => model.surcharges(it))
   small = model.orders.sum(it => it.shirts.count(shirt => shirt.0 == "S"))
+  large_spares = if model.has_large_spare { 1 } else { 0 }
   expect listed.by_size.map(it => (it.ordered, it.spares))
-    == [(small, 0), (0, model.spares), (count - small, 0)]
+    == [(small, 0), (0, model.spares - large_spares), (count - small, large_spares)]
+
+  // The page works out the whole bill like this.
+  quote = @olga.send(Server.runs.one(@id)).details.quote
+  ordered = listed.by_size.map(row => sizes.Line { size: row.size, quantity: row.ordered })
+  expect quote.bill(count + model.spares) + sizes.surcharges_on(ordered, quote) == owed.sum()
 
   at_best = model.deal(List.filled_by(25, spares => model.bill(count + spares)).min() else 0)
   for member in Member.all {
@@ -210,6 +246,7 @@ fn Club.expect_same(self, model: Model) fails calls.CallError {
     expect run.count == count and run.spares == model.spares and run.stage == model.stage
     expect run.is_taking_orders == (model.stage is :open and not model.is_late)
     own = model.orders.find_where(it => it.name == member.name)
+    expect run.my_order?.surcharges == own.map(at => model.surcharges(model.orders[at]))
     expect run.pickup_note == if model.stage is :arrived and own is not none { "Here" } else { "" }
     expect run.my_order.map(it => (pairs(it.shirts), it.is_paid, it.share, it.best_share))
       == own.map(
@@ -241,10 +278,10 @@ fn compare(steps: [Step]) {
 
 // It starts near the first break, and tries to close halfway, or few runs would get as far as
 // ticks.
-test "the server agrees with a plain model" (early: Steps, spares: Few, late: Steps)
+test "the server agrees with a plain model" (terms: Terms, early: Steps, spares: Few, late: Steps)
     with scenarios {
   set_time_limit(5m)
-  opening: List<Step> = [:place(:cy, 3, 4), :place(:ann, 2, 2)]
+  opening: List<Step> = [:reprice(terms, false), :place(:cy, 3, 4), :place(:ann, 2, 2)]
   closing: List<Step> = [:close(spares), :close(0)]
   compare(opening + early + closing + late)
 }
@@ -271,4 +308,28 @@ test "late prices are judged by the shirts ordered, after a reopening too" (term
     :withdraw(:cy),
   ]
   compare(history[..each(0, 2, 4, 5)] + edits)
+}
+
+// Cy has only Ls, so a lower surcharge can make up for a higher price until Ann orders an S.
+test "late surcharges are judged by each buyer's share" (agreed: Terms, asked: Terms)
+    with scenarios {
+  set_time_limit(5m)
+  history: List<Step> = [:reprice(agreed, false), :place(:cy, 0, 3), :place(:ann, 1, 0)]
+  compare(history[..each(2, 3)] + [Step.flip_deadline, Step.reprice(asked, false)])
+}
+
+test "a higher price is saved after the deadline if it's made up to every buyer" with scenarios {
+  compare([
+    :reprice(Terms { large: 2 }, false),
+    :place(:cy, 0, 4),
+    :add_guest(4),
+    :add_guest(3),
+    :flip_deadline,
+    :close_with_a_large_spare,
+    :reprice(Terms { first: 1, large: 2 }, false),
+    :reprice(Terms { first: 1, large: 1 }, false),
+    :reprice(Terms { first: 1 }, false),
+    :close_with_a_large_spare,
+    :reprice(Terms { first: 1, small: 1 }, true),
+  ])
 }
