@@ -93,8 +93,7 @@ test "nobody else closes or reopens it" {
     order(ann, id, lines(m: 1))
     others = [ann, invited("omar", :organizer).0, signed_in("admin")]
     for other in others {
-      expect other.send(Server.closing.close(id, seen_bill(olga, id), lines())) fails e
-        and e.kind is :forbidden
+      expect close_run(other, id, lines()) fails e and e.kind is :forbidden
     }
 
     close_run(olga, id, lines())

@@ -8,7 +8,6 @@ import ./account { joined }
 import ./closing { FinalBill, Standing }
 import ./orders
 import ./people { invited }
-import ./roster
 import ./runs
 import ./setup { Contents }
 
@@ -68,8 +67,8 @@ pub fn big_lines(
 }
 
 // The call for someone's first order of the tee.
-pub fn placing(id: Str, wanted: Lines) -> ExportCall<Lines> {
-  Server.orders.place(id, Seen.of(tee.quote), Edit.of(lines(), wanted))
+pub fn placing(id: Str, wanted: Lines, quote: Quote = tee.quote) -> ExportCall<Lines> {
+  Server.orders.place(id, Seen.of(quote), Edit.of(lines(), wanted))
 }
 
 // Places or changes an order, from a screen that's up to date.
@@ -90,13 +89,15 @@ pub fn seen_standing(viewer: TestClient, id: Str) -> Seen<Standing> {
   })
 }
 
-pub fn seen_bill(organizer: TestClient, id: Str) -> Seen<FinalBill> fails CallError {
-  surcharges = organizer.send(Server.roster.get(id)).buyers.sum(buyer => buyer.surcharges)
-  Seen.of(FinalBill { standing: seen_standing(organizer, id).value, surcharges })
+// `surcharges` is everyone's, in cents. These don't read it from the roster, since the tests of
+// access and privacy take each call in a scene for part of what they check.
+pub fn seen_bill(viewer: TestClient, id: Str, surcharges: Int = 0) -> Seen<FinalBill> {
+  Seen.of(FinalBill { standing: seen_standing(viewer, id).value, surcharges })
 }
 
-pub fn close_run(organizer: TestClient, id: Str, spares: Lines) fails CallError {
-  organizer.send(Server.closing.close(id, seen_bill(organizer, id), spares))
+pub fn close_run(organizer: TestClient, id: Str, spares: Lines, surcharges: Int = 0)
+    fails CallError {
+  organizer.send(Server.closing.close(id, seen_bill(organizer, id, surcharges: surcharges), spares))
 }
 
 // Olga organizes the tee, Ada is an admin, and the rest are members.

@@ -23,7 +23,7 @@ test "a member sees each size's surcharge, and their own apart from the rest of 
 
     expect club.ann.open_tab("/shirts/{club.id}").texts(css(".my-order dd, .breakdown"))
       == ["2 × M", "$56.67"]
-    close_run(club.olga, club.id, big_lines())
+    close_run(club.olga, club.id, big_lines(), surcharges: 200)
     wait(5s)
     expect tab.is_visible("Please pay olga $30.33") and tab.has_text(css(".breakdown"), "$28.33")
   })

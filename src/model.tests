@@ -150,6 +150,7 @@ data Club { id: Text, olga: TestClient, members: List<TestClient> }
 fn Club.apply(self, step: Step) fails calls.CallError {
   (id, run, buyers) =
     (@id, @olga.send(Server.runs.one(@id)), @olga.send(Server.roster.get(@id)).buyers)
+  surcharges = buyers.sum(buyer => buyer.surcharges)
   refs = List.filled_by(3, at => OrderRef {
     run_id: id,
     buyer_id: buyers.get(at)?.id else "nobody",
@@ -169,8 +170,8 @@ fn Club.apply(self, step: Step) fails calls.CallError {
     :remove(at) => @olga.send(
       Server.orders.remove(id, refs[at].buyer_id, Seen.of(buyers.get(at)?.shirts else []))
     )
-    :close(spares) => close_run(@olga, id, lines(m: spares))
-    :close_with_a_large_spare => close_run(@olga, id, lines(l: 1))
+    :close(spares) => close_run(@olga, id, lines(m: spares), surcharges: surcharges)
+    :close_with_a_large_spare => close_run(@olga, id, lines(l: 1), surcharges: surcharges)
     :reopen => @olga.send(Server.closing.reopen(id, seen_standing(@olga, id)))
     :arrive => _ = @olga.send(Server.handout.announce_arrival(id, Edit.of(run.pickup_note, "Here")))
     :flip_paid(at) => @olga.send(Server.handout.set_paid(refs[at], buyers.get(at)?.is_paid != true))

@@ -1,15 +1,20 @@
 // Each of these tests plays a scene twice, changing only a secret, and fails if any route then
 // sends an outsider something different. They cover the routes that privacy.stet doesn't, and a
 // write that copies a secret to where members can see it.
-import server/scenarios { TestClient, anonymous }
+import server/scenarios { Reply, TestClient, anonymous }
 import server/two_worlds
+import ../share/prices { Quote, Surcharge }
 import ./account { joined, signed_in }
 import ./artwork { logo }
 import ./club { close_run, lines, order, placing, seen_bill, tee }
 import ./main { play }
 import ./people { invited }
+import ./state { Stage }
 
 with scenarios
+
+// An S costs extra, so the whole bill would give away who has ordered one.
+const quote = Quote { ..tee.quote, surcharges: [Surcharge { size: "S", amount: 2 }] }
 
 // Olga organizes the tee, and Bo has ordered one. He joined after Ann and before Cy.
 data Club {
@@ -27,7 +32,7 @@ data Club {
 fn new_club() -> Club fails calls.CallError {
   ((olga, olga_id), (omar, _)) = (invited("olga", :organizer), invited("omar", :organizer))
   (ann, bo, cy, admin) = (joined("ann"), joined("bo"), joined("cy"), signed_in("admin"))
-  id = olga.send(Server.setup.start(tee))
+  id = olga.send(Server.setup.start(Details { ..tee, quote }))
   omars_id = omar.send(Server.setup.start(tee))
   order(bo, id, lines(m: 1))
   order(bo, omars_id, lines(m: 1))
@@ -57,9 +62,17 @@ fn Club.pry(self, outsiders: [TestClient]) {
     _ = outsider.post_call(Server.orders.withdraw(@id, Seen.of(lines(m: 1))))
   }
 
-  _ = @bo.post_call(placing(@id, lines(l: 1)))
+  _ = @bo.post_call(placing(@id, lines(l: 1), quote: quote))
   _ = @bo.post_call(Server.orders.withdraw(@omars_id, Seen.of(lines(m: 1))))
   _ = @bo.post_call(placing(@omars_id, lines(m: 1)))
+}
+
+// Any closing is part of the secret, since it has to give the `surcharges` on her order.
+fn Club.order_for_ann(self, wanted: Lines, surcharges: Int, stage: Stage) -> Reply
+    fails calls.CallError {
+  reply = @ann.post_call(placing(@id, wanted, quote: quote))
+  if stage is not :open { close_run(@olga, @id, lines(), surcharges: surcharges) }
+  reply
 }
 
 test "only its organizer can tell which sizes a member has ordered, at any stage" {
@@ -71,10 +84,9 @@ test "only its organizer can tell which sizes a member has ordered, at any stage
     _ = worlds.secretly_either(
       owner: club.ann,
       outsiders: outsiders,
-      () => club.ann.post_call(placing(club.id, lines(s: 1, m: 1))),
-      () => club.ann.post_call(placing(club.id, lines(l: 2))),
+      () => club.order_for_ann(lines(s: 1, m: 1), 200, stage),
+      () => club.order_for_ann(lines(l: 2), 0, stage),
     )
-    if stage is not :open { close_run(club.olga, club.id, lines()) }
     if stage is :arrived {
       _ = club.olga.send(Server.handout.announce_arrival(club.id, Edit.of("", "Here")))
     }
@@ -96,12 +108,12 @@ test "only its organizer can tell who has ordered" {
       outsiders: club.outsiders,
       () => if is_for_guest {
         club.olga.post_call(
-          Server.orders.add_guest(club.id, Seen.of(tee.quote.surcharges), "Gran", lines(l: 2))
+          Server.orders.add_guest(club.id, Seen.of(quote.surcharges), "Gran", lines(l: 2))
         )
       } else {
-        club.ann.post_call(placing(club.id, lines(l: 2)))
+        club.ann.post_call(placing(club.id, lines(l: 2), quote: quote))
       },
-      () => club.cy.post_call(placing(club.id, lines(l: 2))),
+      () => club.cy.post_call(placing(club.id, lines(l: 2), quote: quote)),
     )
     club.pry(club.outsiders)
   })
@@ -116,7 +128,7 @@ test "only its organizer can tell the spares' sizes" {
     _ = worlds.secretly_either(
       owner: club.olga,
       outsiders: club.outsiders,
-      () => club.olga.post_call(Server.closing.close(club.id, seen, lines(s: 1, m: 1))),
+      () => club.olga.post_call(Server.closing.close(club.id, seen, lines(m: 2))),
       () => club.olga.post_call(Server.closing.close(club.id, seen, lines(l: 2))),
     )
     club.pry(club.outsiders)

@@ -9,6 +9,7 @@ import ./club {
   big_lines, big_tee, change_details, close_run, letters_to, lines, order, share_of, started,
   with_a_big_order,
 }
+import ./handout
 import ./main { play }
 import ./orders
 import ./people { id_of }
@@ -61,7 +62,7 @@ test "a new surcharge is mailed to every buyer, stops a stale order, and is lock
     expect club.cy.send(stale) fails e
       and e.message == "The prices have changed. Look them over, and try again."
 
-    close_run(club.olga, club.id, lines())
+    close_run(club.olga, club.id, lines(), surcharges: 300)
     expect change_details(club.olga, club.id, big_tee) fails e and e.message.contains("Reopen")
   })
 }
@@ -212,11 +213,29 @@ test "each buyer pays their own surcharges, and nobody else is sent anything new
   })
 }
 
+test "each letter has its buyer's own surcharges, and is the same whatever size another has" {
+  play(() => {
+    club = with_a_big_order()
+    (bos, extra, share) = each((big_lines(l: 1), 0, "28.33"), (big_lines(xxxl: 1), 350, "31.83"))
+    order(club.bo, club.id, bos)
+    since = checkpoint()
+    close_run(club.olga, club.id, lines(), surcharges: extra)
+    wait(20s)
+    change_details(club.olga, club.id, Details { ..big_tee, payment_note: "Cash" })
+    wait(20s)
+    _ = club.olga.send(Server.handout.announce_arrival(club.id, Edit.of("", "Here")))
+    wait(20s)
+    for (name, owed) in [("ann", "56.67"), ("bo", share)] {
+      expect letters_to(name, since).count(it => it.contains("Your share is {owed} USD.")) == 3
+    }
+  })
+}
+
 test "a letter that a takeover rewrites still has its buyer's surcharges" {
   play(() => {
     club = with_a_big_order()
     set_peer("smtp", :down)
-    close_run(club.olga, club.id, lines())
+    close_run(club.olga, club.id, lines(), surcharges: 200)
     club.ada.send(Server.people.set_disabled(id_of(club.ada, "olga"), true))
     club.ada.send(Server.takeover.take_over(club.id))
     since = checkpoint()

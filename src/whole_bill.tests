@@ -46,7 +46,7 @@ test "only the organizer sees the whole bill, and each buyer's surcharges" {
 test "the whole bill goes to whoever takes over" {
   play(() => {
     club = with_a_big_order()
-    close_run(club.olga, club.id, big_lines())
+    close_run(club.olga, club.id, big_lines(), surcharges: 200)
     olga_id = id_of(club.ada, "olga")
     club.ada.send(Server.people.set_disabled(olga_id, true))
     club.ada.send(Server.takeover.take_over(club.id))
@@ -90,7 +90,7 @@ test "if a change of size alters the whole bill, the closing asks her to look ag
 test "if a change of size races the closing, just one of them goes through" {
   play(() => {
     Club { id, olga, bo, .. } = with_a_big_order()
-    closing = Server.closing.close(id, seen_bill(olga, id), big_lines())
+    closing = Server.closing.close(id, seen_bill(olga, id, surcharges: 200), big_lines())
     change = Server.orders.place(
       id,
       Seen.of(big_tee.quote),
@@ -120,7 +120,7 @@ test "spares come only in sizes with no surcharge, and a guest is charged like a
         big_lines(xxl: 8, xxxl: 1),
       )
     )
-    expect close_run(olga, id, big_lines(m: 2, xxl: 1)) fails e
+    expect close_run(olga, id, big_lines(m: 2, xxl: 1), surcharges: 1950) fails e
       and e.message == "2XL has a surcharge, so spares can't be bought in it."
 
     desk = olga.open_tab("/shirts/{id}?tab=sizes")
