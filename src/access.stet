@@ -98,7 +98,8 @@ pub fn shirts(db: State, user: User, run_id: Str, buyer_id: Str) -> List<Shirt> 
     result == inside(db.shirts.row((run_id, buyer_id)))
   }
 
-  is_organizer = db.runs.get(run_id) is some(saved) and manages(user, saved)
+  // This runs for each order, and `get` would copy all of the spares every time.
+  is_organizer = db.runs.read(run_id, saved => manages(user, saved)) == true
   if buyer_id != user.id and not is_organizer { return [] }
   stored = db.shirts.get((run_id, buyer_id)) else return []
   stored.read(private_rows.read_as(buyer_id)) else panic("shirts are their buyer's")
