@@ -11,6 +11,7 @@ import ./access
 import ./account
 import ./account_mail
 import ./mail_settings { Mailer }
+import ./rules
 import ./state { Order, Run, State, database }
 
 pub type News = repriced | closed | reopened | arrived | new_payment_note | removed
@@ -46,10 +47,22 @@ TakeoverLetters is jobs.Queue {
 
 // A share depends on its buyer's sizes, so it takes the organizer to work them all out.
 pub fn tell_everyone(db: State, edit tx: Tx, organizer: User, run_id: Str, news: News) {
+  // Each letter is given its own buyer's share, which has nobody else's surcharges.
+  claim before queue(_, _, buyers_order, _, share) { is_share_of(db, run_id, buyers_order, share) }
+
   run = db.runs.get(run_id) else return
   orders = db.orders_in(run_id)
   owed = run.shares(orders, access.shirts_by_order(db, organizer, run_id))
   for at, order in orders { queue(edit tx, run, order, news, owed[at]) }
+}
+
+spec fn is_share_of(db: State, run_id: Str, order: Order, share: Int) -> Bool {
+  orders = db.orders_in(run_id)
+  shirts = orders.map(it => rules.inside(db.shirts.row((run_id, it.buyer_id))))
+  db.runs.row(run_id) is some(run)
+    and if run.shares(orders, shirts) returns owed {
+      any at in 0..orders.size { identical(orders[at], order) and share == owed[at] }
+    }
 }
 
 pub fn tell_removed(edit tx: Tx, run: Run, order: Order) { queue(edit tx, run, order, :removed, 0) }

@@ -46,6 +46,13 @@ pub fn shown_to(user: User, db: State, accounts: Members, id: Str) -> Roster {
       })
   }
 
+  // Each buyer's share, and their surcharges, are worked out from their own shirts.
+  claim if succeeds and db.runs.row(id) is some(run) {
+    own = result.buyers.map(buyer => rules.inside(db.shirts.row((id, buyer.id))))
+    result.buyers.map(buyer => buyer.share) == run.shares(db.orders_in(id), own)
+      and result.buyers.map(buyer => buyer.surcharges) == own.map(its => run.surcharges_on(its))
+  }
+
   // Each size has the shirts that people chose in it.
   claim if succeeds {
     every row in result.by_size {
@@ -90,6 +97,7 @@ fn buyers(
 ) -> List<Buyer> {
   claim result.map(buyer => buyer.id) == orders.map(order => order.buyer_id)
   claim result.map(buyer => buyer.share) == run.shares(orders, shirts)
+  claim result.map(buyer => buyer.surcharges) == shirts.map(own => run.surcharges_on(own))
 
   owed = run.shares(orders, shirts)
   var listed = List<Buyer>()

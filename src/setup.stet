@@ -32,10 +32,10 @@ export mutation update(
   // Nobody is held to a higher share than they had.
   claim if succeeds and (old db).runs.row(id) is some(was) and db.runs.row(id) is some(saved) {
     orders = (old db).orders_in(id)
-    access.order_refusal(saved, tx.now) is none or every at in 0..orders.size {
-      own = inside((old db).shirts.row((id, orders[at].buyer_id)))
-      saved.parts(orders)[at] + saved.surcharges_on(own)
-        <= was.parts(orders)[at] + was.surcharges_on(own)
+    shirts = orders.map(order => inside((old db).shirts.row((id, order.buyer_id))))
+    if was.shares(orders, shirts) returns agreed and saved.shares(orders, shirts) returns asked {
+      access.order_refusal(saved, tx.now) is none
+        or every at in 0..orders.size { asked[at] <= agreed[at] }
     }
   }
 
@@ -81,14 +81,12 @@ export mutation delete(user: User, edit db: State, id: Text, seen: Seen<Contents
 
 // A closed group order's prices are locked, and an open one has no spares.
 fn check_no_late_rise(db: State, user: User, id: Str, run: Run, wanted: Details, now: Moment) {
-  if run.count == 0 or wanted.quote == run.details.quote or not wanted.is_past_deadline(now) {
-    return
-  }
-
+  if wanted.quote == run.details.quote or not wanted.is_past_deadline(now) { return }
   (orders, shirts) = (db.orders_in(id), access.shirts_by_order(db, user, id))
   (agreed, asked) =
     (run.shares(orders, shirts), Run { ..run, details: wanted }.shares(orders, shirts))
-  if wanted.quote.currency != run.details.quote.currency or shares.has_rise(agreed, asked) {
+  is_new_currency = run.count > 0 and wanted.quote.currency != run.details.quote.currency
+  if is_new_currency or shares.has_rise(agreed, asked) {
     fail calls.invalid(
       "The deadline has passed, so members can't withdraw. To raise anyone's share or change the "
         + "currency, remove the deadline or move it into the future.",
