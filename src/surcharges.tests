@@ -4,9 +4,9 @@ import test_tabs { css }
 import server/scenarios { checkpoint, set_peer, wait }
 import ../share/details { Details }
 import ../share/prices { Surcharge }
-import ./account { signed_in }
+import ./account { joined, signed_in }
 import ./club {
-  big_lines, big_tee, change_details, close_run, letters_to, lines, order, share_of, started,
+  big_lines, big_tee, change_details, close_run, letters_to, lines, order, share_of, started, tee,
   with_a_big_order,
 }
 import ./handout
@@ -86,6 +86,26 @@ test "a guest isn't ordered for at surcharges that the organizer hasn't been sho
     expect tab.has_text(css("dialog"), "has changed") and tab.is_visible("2XL +$3.00")
     tab.click("Add their order")
     expect olga.send(Server.roster.get(id)).buyers.map(it => it.share) == [4800]
+  })
+}
+
+test "the server itself refuses a bad surcharge, and takes a quote that has none listed" {
+  play(() => {
+    admin = signed_in("admin")
+    for (surcharges, status) in [
+      (`, "surcharges": [{"size": "L", "amount": -1}]`, 400),
+      (`, "surcharges": [{"size": "L", "amount": 2.005}]`, 400),
+      (`, "surcharges": [{"size": "L", "amount": 100000.01}]`, 400),
+      (`, "surcharges": [{"size": "L", "amount": 1}, {"size": "M", "amount": 1}]`, 400),
+      (`, "surcharges": [{"size": "L", "amount": 100000}]`, 200),
+      ("", 200),
+    ] {
+      body =
+        `{"wanted": {"design": {"title": "Tee"}, "sizes": ["M", "L"], "quote": {"base_price": 20`
+          + surcharges
+          + "}}}"
+      expect admin.post("/_calls/setup/start", body).status() == status
+    }
   })
 }
 
@@ -210,6 +230,18 @@ test "each buyer pays their own surcharges, and nobody else is sent anything new
     expect others.map(other => other.send(Server.runs.list())) == sent
     expect club.olga.send(Server.roster.get(club.id)).buyers.map(it => (it.share, it.surcharges))
       == [(5667, 0), (3183, 350)]
+  })
+}
+
+test "with no surcharges, as in an older group order, a 2XL costs what any shirt does"
+    with test_tabs {
+  play(() => {
+    (_, id) = started(wanted: Details { ..big_tee, quote: tee.quote })
+    (ann, bo) = (joined("ann"), joined("bo"))
+    order(ann, id, big_lines(m: 2))
+    order(bo, id, big_lines(xxl: 1))
+    expect share_of(ann, id) == 5667 and share_of(bo, id) == 2833
+    expect bo.open_tab("/shirts/{id}").texts(css(".bill div:last-child > *")) == ["Total", "$85.00"]
   })
 }
 
