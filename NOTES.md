@@ -1,7 +1,7 @@
 # Notes
 
 ## Open questions
-- **Is it all right that a late edit can hint at sizes?** After the deadline, a higher surcharge on 3XL is saved only if no share rises. So a member who sees just that change can work out that nobody ordered 3XL, as they already could when a size was taken away. Their own bill, share and letter show nothing of it. The ticket's fifth case asks for that edit to be saved, so it is. Refusing every higher surcharge after the deadline would stop most such hints.
+- **Should a shirt with a surcharge be swappable?** The ticket on swaps doesn't mention surcharges. Swapping a 2XL that costs $2 extra for a spare M would lower its buyer's share after the closing, and leave a spare with a surcharge that nobody pays. Rules that always hold forbid both, so that swap is refused, with the reason. Allowing it needs a decision on who pays the $2: the first buyer, whoever takes the 2XL, or the club.
 
 ## Rules that always hold
 A *group order* is one shirt design, and an *order* is one person's shirts in it. The *shared part* is the bill before surcharges, and the *whole bill* is that plus everyone's surcharges.
@@ -15,25 +15,27 @@ A *group order* is one shirt design, and an *order* is one person's shirts in it
 - Everyone's shares add up to the whole bill, to the cent.
 - Nobody pays more because spares were bought.
 - No edit raises anyone's share unless members can withdraw once it's saved.
-- While a group order is closed, its prices, surcharges, sizes and orders don't change, so nobody's share does.
+- While a group order is closed, nobody's share changes. Nor do its prices, surcharges, sizes and orders, except that a swap changes a shirt's size and a spare's.
+- No swap changes how many shirts there are of any size, spares included, and no spare goes to two people.
 - A group order can't be reopened while a payment or a shirt is ticked off.
 - After a takeover, nobody is told how to pay except in a note that the new organizer entered.
 
 ### Who sees what
 - A visitor sees nothing until they sign in.
 - A member sees each design, its prices and surcharges, the overall count, the shared part, and their own order and share.
-- No bill, share or letter that anyone but the organizer gets depends on other people's sizes.
+- No bill, share or letter that anyone but the organizer gets depends on other people's sizes. A late edit may still hint at them, which is an accepted limit that README.md states.
 - How to pay and where to collect are told only to those who have ordered, once the group order has closed.
 - Only a group order's own organizer sees who ordered, in which sizes, who has paid or collected, the spares' sizes, the count by size, and the whole bill. Other organizers, admins and an organizer who has been demoted see what a member does.
+- Nobody but the organizer and that buyer can tell that a shirt has been swapped.
 - The roster shows each member's email address with their name, and nobody but its organizer learns those from it. A guest has none.
 
 ### Who does what
 - A member places, changes and withdraws only their own order, and only until the deadline or the closing.
-- Nobody orders in another member's name, in a size that isn't offered, or at surcharges that they haven't been shown.
+- Nobody orders in another member's name, in a size that isn't offered, or at surcharges that they haven't been shown. A swap is the one way for an organizer to change a member's size.
 - The overall count is the sum of everyone's shirts, and the count by size has each of those and each spare, once.
 - Only organizers and admins start a group order.
-- Only its organizer edits, closes, reopens or deletes it, orders for a guest, removes someone's order, or ticks off payments and shirts.
-- Nothing is ticked off before the closing.
+- Only its organizer edits, closes, reopens or deletes it, orders for a guest, removes someone's order, ticks off payments and shirts, or swaps a shirt.
+- Nothing is ticked off before the closing, or swapped before the shirts are here.
 - A group order that has orders can't be deleted.
 - An admin can take over a group order, but only once its organizer has been disabled or demoted. Everyone sees who the organizer is.
 - Nobody takes over a group order without its former organizer and its buyers being mailed.
@@ -64,6 +66,10 @@ A *group order* is one shirt design, and an *order* is one person's shirts in it
 - A takeover, at any stage, clears how to pay, and takes it out of the letters that are waiting. The pickup note, orders, shares and ticks stay.
 - If the group order has closed, even if it has been reopened since, the takeover's letter tells unpaid buyers not to use the earlier instructions, and to ask the new organizer.
 - No money goes through the app. The organizer ticks off who has paid, and can do that or tick off shirts before announcing their arrival.
+- In a *swap*, the organizer gives a member or a guest a spare of another size for one of their shirts, which becomes a spare. The shirt keeps its place and its tick, "Ordered" and "Spares" follow it, and nobody is mailed. Swapping back undoes it. Reopening keeps the buyers' sizes as swapped.
+- The roster offers swaps once the shirts are here, if there are spares. For each shirt it offers the other sizes that have a spare, with how many are left.
+- A swap is refused, with the reason, if no spare of that size is left, if the shirt is that size already or has a surcharge, or if its size isn't the one that the organizer's screen showed, or the group order has been reopened since.
+- A tick doesn't stop a swap, nor a swap a tick. A tick from a screen that still shows the old size goes to the swapped shirt.
 - One person can order up to 50 shirts. A group order has up to 30 sizes, 10 breaks and 100,000 shirts.
 - Artwork is a PNG, JPEG, GIF or WebP of up to 5 MB. Members get the file as it was uploaded, with any metadata.
 - A start doesn't check the rules in src/valid.stet. That would have to read sizes, and nothing may but the two functions that src/main.stet lists.
