@@ -105,6 +105,14 @@ pub fn for_spares(spares: Count, ordered: Lines, quote: Quote) -> Lines {
   choices
 }
 
+// Returns why a shirt of this size can't be swapped for a spare, or none if it can. Spares have no
+// surcharge, so its buyer's share would fall after the closing, and nobody would pay the
+// difference.
+pub fn swap_refusal(size: Str, quote: Quote) -> Text? {
+  if quote.surcharge(size) == 0 { return none }
+  "{size} has a surcharge, so it can't be swapped. That would change its buyer's share."
+}
+
 // Gives sizes to the spares, in proportion to those that were `ordered`. Any that are left over
 // go to the sizes that lost most by rounding down, one each.
 pub fn spread(spares: Count, ordered: Lines) -> Lines {

@@ -122,6 +122,7 @@ fn go_through_each_stage(organizer: TestClient, member: TestClient) {
   theirs = OrderRef { run_id: id, buyer_id: buyer.id, reopenings: 1 }
   organizer.send(Server.handout.set_paid(theirs, true))
   organizer.send(Server.handout.set_collected(ShirtRef { order: theirs, position: 0 }, true))
+  organizer.send(Server.handout.swap(ShirtRef { order: theirs, position: 1 }, Seen.of("M"), "L"))
 }
 
 // Invites two people who don't accept, and returns the first one's id. The second tries a password

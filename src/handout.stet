@@ -1,17 +1,21 @@
-// After the closing: saying that the shirts have arrived, and ticking off payments and shirts.
-import calls { Edit }
+// After the closing: saying that the shirts have arrived, ticking off payments and shirts, and
+// swapping a shirt for a spare.
+import calls { Edit, Seen }
 import server/backend { Tx, User }
 import server/private_rows { Private }
 import ../share/details { Note }
+import ../share/sizes { SizeName }
 import ./access
 import ./letters
 import ./state { Run, State }
 
-// An order as the organizer's screen shows it. It can only have changed since if the group order
-// has been reopened.
+// An order as the organizer's screen shows it. Its shirts keep their places, even in a swap, unless
+// the group order has been reopened.
 pub data OrderRef { run_id: Text, buyer_id: Text, reopenings: Int }
 
 pub data ShirtRef { order: OrderRef, position: Size }
+
+const no_such_shirt = "That order has no such shirt."
 
 // Calling this again changes the note, and mails everyone again.
 export mutation announce_arrival(
@@ -37,9 +41,46 @@ export mutation set_collected(user: User, edit db: State, shirt: ShirtRef, is_co
   check_current(db, user, shirt.order)
   OrderRef { run_id, buyer_id, .. } = shirt.order
   var shirts = access.shirts(db, user, run_id, buyer_id)
-  if shirt.position >= shirts.size { fail calls.not_found("That order has no such shirt.") }
+  if shirt.position >= shirts.size { fail calls.not_found(no_such_shirt) }
   shirts[shirt.position].is_collected = is_collected
   db.shirts.put((run_id, buyer_id), Private(buyer_id, shirts))
+}
+
+// `seen` is the size that the organizer's screen showed.
+export mutation swap(
+  user: User,
+  edit db: State,
+  shirt: ShirtRef,
+  seen: Seen<SizeName>,
+  wanted: SizeName,
+) {
+  OrderRef { run_id, buyer_id, reopenings } = shirt.order
+  var run = access.run_to_manage(db, user, run_id)
+  if run.reopenings != reopenings {
+    fail calls.invalid("This group order has been reopened since. Look it over, and try again.")
+  }
+
+  if run.stage is not :arrived {
+    fail calls.invalid("Say that the shirts are here before you swap.")
+  }
+
+  var shirts = access.shirts(db, user, run_id, buyer_id)
+  given_back = shirts.get(shirt.position)?.size else fail calls.not_found(no_such_shirt)
+  seen.check_unchanged(
+    given_back,
+    message: "That shirt's size has changed. Look it over, and try again.",
+  )
+  if given_back == wanted { fail calls.invalid("That shirt is in {wanted} already.") }
+  if sizes.swap_refusal(given_back, run.details.quote) is some(reason) {
+    fail calls.invalid(reason)
+  }
+
+  spare = run.spares.find(wanted) else fail calls.invalid("No spare {wanted} is left.")
+
+  shirts[shirt.position].size = wanted
+  run.spares[spare] = given_back
+  db.shirts.put((run_id, buyer_id), Private(buyer_id, shirts))
+  db.runs.put(run_id, run)
 }
 
 fn check_current(db: State, user: User, order: OrderRef) {

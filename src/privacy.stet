@@ -197,6 +197,7 @@ pub type OrganizersCall =
   | announce_arrival(Edit<Note>)
   | set_paid(OrderRef, Bool)
   | set_collected(OrderRef, Size, Bool)
+  | swap(OrderRef, Size, Seen<SizeName>, SizeName)
 
 fn send(edit db: State, edit tx: Tx, user: User, id: Text, call: OrganizersCall) {
   match call {
@@ -216,6 +217,10 @@ fn send(edit db: State, edit tx: Tx, user: User, id: Text, call: OrganizersCall)
     :set_collected(order, position, is_collected) => {
       shirt = ShirtRef { order: OrderRef { ..order, run_id: id }, position }
       handout.set_collected(user, edit db, shirt, is_collected)
+    }
+    :swap(order, position, seen, wanted) => {
+      shirt = ShirtRef { order: OrderRef { ..order, run_id: id }, position }
+      handout.swap(user, edit db, shirt, seen, wanted)
     }
   }
 }

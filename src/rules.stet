@@ -131,7 +131,7 @@ pub fn closed_is_settled(before: State, after: State) -> Bool {
       or (run.details.quote == was.details.quote
         and run.details.sizes == was.details.sizes
         and run.count == was.count
-        and run.spares == was.spares)
+        and run.spares.size == was.spares.size)
   })
 
   same_orders = after.orders.all_changes(before.orders, (key, old_order, new_order) => {
@@ -140,23 +140,77 @@ pub fn closed_is_settled(before: State, after: State) -> Bool {
     order == Order { ..was, is_paid: order.is_paid }
   })
 
-  same_sizes = after.shirts.all_changes(before.shirts, (key, old_shirts, new_shirts) => {
-    is_open(before, key.0) or sizes_in(old_shirts) == sizes_in(new_shirts)
+  same_surcharges = after.shirts.all_changes(before.shirts, (key, old_shirts, new_shirts) => {
+    if is_open(before, key.0) or sizes_in(old_shirts) == sizes_in(new_shirts) { return true }
+    was = before.runs.get(key.0) else return false
+    was.surcharges_on(inside(old_shirts)) == was.surcharges_on(inside(new_shirts))
   })
 
-  same_bill and same_orders and same_sizes
+  same_bill and same_orders and same_surcharges
+}
+
+// ## Swaps
+
+// This can be broken by changing a shirt, or a spare.
+pub fn resized_only_by_swap(before: State, after: State) -> Bool {
+  shirts_follow = after.shirts.all_changes(before.shirts, (key, old_shirts, new_shirts) => {
+    is_open(before, key.0)
+      or sizes_in(old_shirts) == sizes_in(new_shirts)
+      or is_swap(before, after, key)
+  })
+
+  spares_follow = after.runs.all_changes(before.runs, (id, old_run, new_run) => {
+    (some(was), some(run)) = (old_run, new_run) else return true
+    if was.stage is :open or run.stage is :open or run.spares == was.spares { return true }
+
+    // Some order in it has had a swap.
+    not after.shirts.all_changes(
+      before.shirts,
+      (key, _, _) => key.0 != id or not is_swap(before, after, key),
+    )
+  })
+
+  shirts_follow and spares_follow
+}
+
+// Whether a shirt in this order has traded sizes with a spare, once the shirts are here. No other
+// order's shirts may change with it, or two of them could claim the same spare.
+fn is_swap(before: State, after: State, key: (Text, Text)) -> Bool {
+  (some(was), some(run)) = (before.runs.get(key.0), after.runs.get(key.0)) else return false
+  (had, has) = (inside(before.shirts.get(key)), inside(after.shirts.get(key)))
+  was.stage is :arrived
+    and run.stage is :arrived
+    and is_trade(had, has, was.spares, run.spares)
+    and after.shirts.all_changes(before.shirts, (other, _, _) => other == key)
+}
+
+// Whether one shirt and one spare have each other's sizes, and all else is as it was.
+fn is_trade(had: [Shirt], has: [Shirt], old_spares: [SizeName], spares: [SizeName]) -> Bool {
+  if has.size != had.size { return false }
+  for at, shirt in had {
+    if has[at].size == shirt.size { continue }
+    spare = old_spares.find(has[at].size) else return false
+    var traded: List<Shirt> = had, left: List<SizeName> = old_spares
+    (traded[at].size, left[spare]) = (old_spares[spare], shirt.size)
+    return has == traded and spares == left
+  }
+
+  false
 }
 
 // ## Orders
 
-// The organizer can order for a guest, and remove a member's order or tick off its shirts.
+// The organizer can order for a guest, and remove a member's order, or tick off or swap its shirts.
 pub fn only_own_orders(before: State, after: State, tx: Tx) -> Bool {
   after.shirts.all_changes(before.shirts, (key, old_shirts, new_shirts) => {
     (run_id, buyer_id) = key
     if buyer_id == tx.user_id { return true }
     if not organizes(before, tx, run_id) { return false }
     is_guest = not after.names.has(buyer_id)
-    is_guest or new_shirts is none or sizes_in(new_shirts) == sizes_in(old_shirts)
+    is_guest
+      or new_shirts is none
+      or sizes_in(new_shirts) == sizes_in(old_shirts)
+      or is_swap(before, after, key)
   })
 }
 

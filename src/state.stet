@@ -29,7 +29,7 @@ pub data Run {
   artwork: Artwork? = none,
   count: Count = 0,  // The shirts that people have ordered, without the spares.
   stage: Stage = :open,
-  spares: List<SizeName> = [],  // These are chosen at the closing.
+  spares: List<SizeName> = [],  // These are chosen at the closing, and a swap changes one.
   reopenings: Int = 0,
   pickup_note: Note = "",
 } where count + spares.size <= max_count and (stage is not :open or spares.is_empty())
@@ -229,6 +229,12 @@ pub State is saved_state.Stored {
       rules.closed_is_settled(before, after),
     )
     proved require kept_closed
+
+    kept_sizes = tx.keeps_rule(
+      "after the closing, sizes change only by swapping a shirt for a spare",
+      rules.resized_only_by_swap(before, after),
+    )
+    proved require kept_sizes
 
     kept_payments = tx.keeps_rule(
       "only its organizer ticks off payments, after the closing",

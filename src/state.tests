@@ -238,7 +238,6 @@ test "an order has as many shirts as it says, which are its buyer's" {
 test "nobody's share changes while a group order is closed" {
   rule = "nobody's share"
   expect broken_by("bo", db => force_order(edit db, "vest", "bo", ["L"])).contains(rule)
-  expect broken_by("ann", db => force_order(edit db, "vest", "ann", ["L"])).contains(rule)
   expect broken_by("olga", db => force_order(edit db, "vest", "ann", [])).contains(rule)
   expect broken_by("olga", db => edit_run(edit db, "vest", run => {
     run.details.quote.setup_fee = 0
@@ -294,4 +293,66 @@ test "a group order isn't reopened while anything is ticked off" (tick: Tick) {
   tick_off(edit ticked, "vest", tick)
   expect broken_from(ticked, "olga", db => edit_run(edit db, "vest", run => { run.stage = :open }))
     .contains("reopened")
+}
+
+// The vest is a dollar from five shirts on, and an XL is $2 extra. Ann has an M and an XL, Bo has
+// an M, and the spares are an S and an L.
+fn with_spares(stage: Stage = :arrived) -> State {
+  var db = sample_state()
+  force_order(edit db, "vest", "ann", ["M", "XL"])
+  force_order(edit db, "vest", "bo", ["M"])
+  edit_run(edit db, "vest", run => {
+    run.details.sizes = ["S", "M", "L", "XL"]
+    run.details.quote.breaks = [prices.Break { quantity: 5, price: 1 }]
+    run.details.quote.surcharges = [prices.Surcharge { size: "XL", amount: 2 }]
+    run.stage = stage
+    run.spares = ["S", "L"]
+  })
+
+  db
+}
+
+fn resize(edit db: State, anns: [SizeName], bos: [SizeName], spares: List<SizeName>) {
+  if anns != ["M", "XL"] { force_order(edit db, "vest", "ann", anns) }
+  if bos != ["M"] { force_order(edit db, "vest", "bo", bos) }
+  edit_run(edit db, "vest", run => { run.spares = spares })
+}
+
+test "only its organizer swaps, once the shirts are here" {
+  (user_id, stage) = (each("olga", "ann", "omar", "admin"), each(Stage.closed, Stage.arrived))
+  broken = broken_from(
+    with_spares(stage: stage),
+    user_id,
+    db => resize(edit db, ["L", "XL"], ["M"], ["S", "M"]),
+  )
+  expect (broken == "") == (user_id == "olga" and stage is :arrived)
+}
+
+test "after the closing, sizes change only by swapping a shirt for a spare" {
+  (rule, members_rule) = ("only by swapping", "another member's")
+  expect broken_by("ann", db => force_order(edit db, "vest", "ann", ["L"])).contains(rule)
+
+  // A spare changes by itself.
+  expect broken_from(with_spares(), "olga", db => resize(edit db, ["M", "XL"], ["M"], ["S", "M"]))
+    .contains(rule)
+
+  // Ann's L is still a spare, or her M isn't one, or the wrong spare has gone.
+  spares: List<SizeName> = each(["S", "L"], ["S", "S"], ["M", "L"], ["M", "M"])
+  expect broken_from(with_spares(), "olga", db => resize(edit db, ["L", "XL"], ["M"], spares))
+    .contains(members_rule)
+
+  // The organizer chooses a guest's sizes, so only this rule stops the same for them.
+  var with_guests = with_spares()
+  for id in ["ann", "bo"] { with_guests.names.remove(id) }
+  expect broken_from(with_guests, "olga", db => resize(edit db, ["L", "XL"], ["M"], spares))
+    .contains(rule)
+
+  // Both of them get the one L.
+  expect broken_from(with_guests, "olga", db => resize(edit db, ["L", "XL"], ["L"], ["S", "M"]))
+    .contains(rule)
+}
+
+test "a swap doesn't drop a surcharge from a share" {
+  expect broken_from(with_spares(), "olga", db => resize(edit db, ["M", "L"], ["M"], ["S", "XL"]))
+    .contains("nobody's share")
 }
