@@ -11,7 +11,7 @@ import ./main { play }
 import ./state { Stage }
 import ./runs
 import ./roster
-import ../share/sizes
+import ../share/sizes { SizeName }
 import ./orders
 import ./closing
 
@@ -20,6 +20,12 @@ type Few = Int where 0 <= it <= 4
 type Nudge = Int where -1 <= it <= 1
 type Extra = Int where 0 <= it <= 2
 type Position = Int where 0 <= it <= 2
+
+table Fit | label: Str {
+  small   | "S"
+  medium  | "M"
+  large   | "L"
+}
 
 // How many dollars are added to the tee's first two prices, and to its fee, and how many are
 // charged extra for an S and an L.
@@ -43,6 +49,7 @@ type Step =
   | arrive
   | flip_paid(Position)
   | flip_collected(Position, shirt: Position)
+  | swap(Position, shirt: Position, wanted: Fit)
   | flip_deadline
   | reprice(Terms, lifts_deadline: Bool)
   | flip_currency
@@ -57,8 +64,7 @@ data ModelOrder { name: Text, shirts: List<(Text, Bool)>, is_paid: Bool = false 
 data Model {
   orders: List<ModelOrder> = [],
   stage: Stage = :open,
-  spares: Int = 0,
-  has_large_spare: Bool = false,  // Any others are Ms.
+  spares: List<Text> = [],
   is_late: Bool = false,
   terms: Terms = Terms {},
 }
@@ -79,7 +85,11 @@ fn new_order(name: Str, small: Few, large: Few) -> ModelOrder {
 fn Model.count(self) -> Int { @orders.sum(it => it.shirts.size) }
 
 fn Model.surcharges(self, buyer: ModelOrder) -> Int {
-  buyer.shirts.sum(shirt => 100 * if shirt.0 == "S" { @terms.small } else { @terms.large })
+  buyer.shirts.sum(shirt => @surcharge(shirt.0))
+}
+
+fn Model.surcharge(self, size: Str) -> Int {
+  100 * if size == "S" { @terms.small } else if size == "L" { @terms.large } else { 0 }
 }
 
 // Deals the shared part out a cent at a time, to each shirt in turn, on top of each order's
@@ -108,21 +118,28 @@ fn Model.apply(edit self, step: Step) -> Bool {
     :remove(at) if is_open => if at < @orders.size { _ = @orders.remove(at) }
     :close(spares) if is_open and @count() > 0 => {
       if spares > 0 and @bill(@count() + spares) >= @bill(@count()) { return false }
-      (@stage, @spares) = (:closed, spares)
+      (@stage, @spares) = (:closed, List.filled(spares, Text("M")))
     }
     :close_with_a_large_spare if @terms.large == 0 => {
       if not @apply(:close(1)) { return false }
-      @has_large_spare = true
+      @spares = ["L"]
     }
     :reopen if not is_open => {
       if @orders.any(it => it.is_paid or it.shirts.any(shirt => shirt.1)) { return false }
-      (@stage, @spares, @has_large_spare) = (:open, 0, false)
+      (@stage, @spares) = (:open, [])
     }
     :arrive if not is_open => @stage = :arrived
     :flip_paid(at) if not is_open and at < @orders.size =>
       @orders[at].is_paid = not @orders[at].is_paid
     :flip_collected(at, shirt) if not is_open and shirt < (@orders.get(at)?.shirts.size else 0) =>
       @orders[at].shirts[shirt].1 = not @orders[at].shirts[shirt].1
+    :swap(at, shirt, wanted) if @stage is :arrived => {
+      size = copy @orders.get(at)?.shirts.get(shirt)?.0 else return false
+      if size == wanted.label or @surcharge(size) > 0 { return false }
+      _ = @spares.remove(@spares.find(wanted.label) else return false)
+      @spares.push(size)
+      @orders[at].shirts[shirt].0 = wanted.label
+    }
     :flip_deadline => @is_late = not @is_late
     :reprice(terms, lifts_deadline) if is_open or terms == @terms => {
       edited = Model { ..self, terms }
@@ -181,6 +198,10 @@ fn Club.apply(self, step: Step) fails calls.CallError {
         Server.handout.set_collected(ShirtRef { order: refs[at], position }, not was_collected)
       )
     }
+    :swap(at, position, wanted) => {
+      seen = Seen<SizeName>.of(buyers.get(at)?.shirts.get(position)?.size else "S")
+      @olga.send(Server.handout.swap(ShirtRef { order: refs[at], position }, seen, wanted.label))
+    }
     :flip_deadline => {
       deadline: Moment? = if run.details.deadline is none { Clock.now() + 5s } else { none }
       change_details(@olga, id, Details { ..run.details, deadline })
@@ -213,7 +234,7 @@ fn Club.apply(self, step: Step) fails calls.CallError {
 
 fn Club.expect_same(self, model: Model) fails calls.CallError {
   count = model.count()
-  owed = model.deal(model.bill(count + model.spares))
+  owed = model.deal(model.bill(count + model.spares.size))
   listed = @olga.send(Server.roster.get(@id))
   expect listed.buyers.map(it => ModelOrder {
     name: it.name,
@@ -231,20 +252,22 @@ fn Club.expect_same(self, model: Model) fails calls.CallError {
 
   expect listed.buyers.map(it => it.share) == owed
   expect listed.buyers.map(it => it.surcharges) == model.orders.map(it => model.surcharges(it))
-  small = model.orders.sum(it => it.shirts.count(shirt => shirt.0 == "S"))
-  large_spares = if model.has_large_spare { 1 } else { 0 }
-  expect listed.by_size.map(it => (it.ordered, it.spares))
-    == [(small, 0), (0, model.spares - large_spares), (count - small, large_spares)]
+  expect listed.by_size.map(it => (it.ordered, it.spares)) == Fit.all.map(
+    fit => (
+      model.orders.sum(it => it.shirts.count(shirt => shirt.0 == fit.label)),
+      model.spares.count(size => size == fit.label),
+    )
+  )
 
   // The page works out the whole bill like this.
   quote = @olga.send(Server.runs.one(@id)).details.quote
   ordered = listed.by_size.map(row => sizes.Line { size: row.size, quantity: row.ordered })
-  expect quote.bill(count + model.spares) + sizes.surcharges_on(ordered, quote) == owed.sum()
+  expect quote.bill(count + model.spares.size) + sizes.surcharges_on(ordered, quote) == owed.sum()
 
   at_best = model.deal(List.filled_by(25, spares => model.bill(count + spares)).min() else 0)
   for member in Member.all {
     run = @members[Int(member)].send(Server.runs.one(@id))
-    expect run.count == count and run.spares == model.spares and run.stage == model.stage
+    expect run.count == count and run.spares == model.spares.size and run.stage == model.stage
     expect run.is_taking_orders == (model.stage is :open and not model.is_late)
     own = model.orders.find_where(it => it.name == member.name)
     expect run.my_order?.surcharges == own.map(at => model.surcharges(model.orders[at]))
@@ -332,5 +355,36 @@ test "a higher price is saved after the deadline if it's made up to every buyer"
     :reprice(Terms { first: 1 }, false),
     :close_with_a_large_spare,
     :reprice(Terms { first: 1, small: 1 }, true),
+  ])
+}
+
+type Swaps = List<(Position, Position, Fit)> where it.size <= 6
+
+// Few of the runs above get as far as a swap. Here Cy has S, L, L, L, Ann has S, S, L, and Gran has
+// three Ls, with two spare Ms.
+test "swaps agree with the model, whatever comes between them" (
+  small: Extra,
+  early: Swaps,
+  between: Steps,
+  late: Swaps,
+) with scenarios {
+  set_time_limit(5m)
+  var steps: List<Step> = [
+    :reprice(Terms { small }, false), :place(:cy, 1, 3), :place(:ann, 2, 1), :add_guest(3),
+    :close(2), :arrive, :swap(2, 0, :medium),
+  ]
+
+  for (at, shirt, wanted) in early { steps.push(:swap(at, shirt, wanted)) }
+  steps.append(between)
+  for (at, shirt, wanted) in late { steps.push(:swap(at, shirt, wanted)) }
+  compare(steps)
+}
+
+test "a swapped size can be changed, and closed with new spares, after a reopening" with scenarios {
+  compare([
+    :place(:cy, 3, 4), :place(:ann, 2, 2), :close(1), :swap(1, 0, :medium), :arrive,
+    :swap(1, 0, :medium), :swap(0, 0, :medium), :reopen, :reprice(Terms { small: 1 }, false),
+    :close_with_a_large_spare, :arrive, :swap(1, 1, :large), :swap(1, 0, :large),
+    :swap(1, 2, :medium), :restart, :reopen, :place(:ann, 1, 0), :withdraw(:cy),
   ])
 }

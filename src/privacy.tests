@@ -158,3 +158,23 @@ test "only its organizer can tell whether someone has paid or collected" {
     club.pry(outsiders)
   })
 }
+
+test "only its organizer and the buyer can tell that a shirt has been swapped" {
+  set_time_limit(10m)
+  two_worlds.run(play, worlds => {
+    club = new_club()
+    order(club.ann, club.id, lines(m: 9))
+    close_run(club.olga, club.id, lines(l: 2))
+    _ = club.olga.send(Server.handout.announce_arrival(club.id, Edit.of("", "Here")))
+    buyer_id = copy club.olga.send(Server.roster.get(club.id)).buyers[1].id
+    anns = ShirtRef { order: OrderRef { run_id: club.id, buyer_id, reopenings: 0 }, position: 0 }
+    outsiders = club.outsiders + [club.olga]
+    _ = worlds.secretly(
+      owner: club.ann,
+      outsiders: outsiders,
+      () => club.olga.post_call(Server.handout.swap(anns, Seen.of("M"), "L")),
+    )
+    club.demote_olga()
+    club.pry(outsiders)
+  })
+}
