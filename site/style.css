@@ -89,6 +89,7 @@ h1, h3, dialog h2, .note { overflow-wrap: anywhere }
 .toolbar { justify-content: space-between; row-gap: .75rem }
 td .badge { margin-inline-start: .4rem }
 td:has(.ticks) { flex-basis: 100% }  /* On a phone, a row is a card whose cells wrap. */
+td .swap { margin-block: -.4rem }  /* So that it makes no card taller. */
 td .surcharges { display: block; white-space: normal }
 td .email { display: block; font-weight: 400; overflow-wrap: anywhere }
 .size-counts { display: grid; grid-template-columns: minmax(0, 3fr) minmax(0, 2fr); gap: 1.5rem; align-items: start }

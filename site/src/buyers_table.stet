@@ -3,11 +3,13 @@ import calls
 import icons { Icon }
 import extra/data_table { Column, column }
 import widgets/dialog
+import ../../src/handout { OrderRef }
 import ../../src/orders
-import ../../src/roster { Buyer }
+import ../../src/roster { Buyer, SizeCount }
 import ../../src/runs { ShownRun }
 import ./guest_dialog { GuestDialog }
-import ./ticks { CollectedBoxes, PaidBox }
+import ./swap_dialog { SwapDialog }
+import ./ticks { CollectedBoxes, PaidBox, order_of }
 import ./words { money }
 
 fn columns(run: ShownRun) -> List<Column> {
@@ -18,7 +20,12 @@ fn columns(run: ShownRun) -> List<Column> {
     [name, shirts, share, data_table.actions_column("Remove")]
   } else {
     shirts = column("collected", "Collected", cell_class: "wrap", has_data: false)
-    [name, shirts, share, column("is_paid", "Payment", searchable: false)]
+    var all: List<Column> = [name, shirts, share, column("is_paid", "Payment", searchable: false)]
+    if run.stage is :arrived and run.spares > 0 {
+      all.push(data_table.actions_column("Swap", width: 104))
+    }
+
+    all
   }
 }
 
@@ -26,8 +33,9 @@ fn is_settled(buyer: Buyer) -> Bool {
   buyer.is_paid and buyer.shirts.all(shirt => shirt.is_collected)
 }
 
-pub view BuyersTable(run: ShownRun, buyers: List<Buyer>) {
+pub view BuyersTable(run: ShownRun, buyers: List<Buyer>, counts: List<SizeCount>) {
   var is_adding_guest = false
+  var swapping: OrderRef? = none  // No order matches this after a reopening, so its dialog closes.
   var hides_settled = false
   live shown = buyers.filter(buyer => not (@hides_settled and is_settled(buyer)))
   live table =
@@ -73,12 +81,26 @@ pub view BuyersTable(run: ShownRun, buyers: List<Buyer>) {
           }
         }
         "is_paid" => <PaidBox run={run} buyer={buyer}/>
-        else => <RemoveButton run_id={run.id} buyer={buyer}/>
+        else => if run.stage is :open {
+          <RemoveButton run_id={run.id} buyer={buyer}/>
+        } else {
+          <button
+            class="swap screen-only"
+            aria-label="Swap a shirt for {words.who(buyer)}"
+            on.click={@swapping = order_of(run, buyer)}
+          >
+            "Swap…"
+          </button>
+        }
       }
     }
   </data_table.Table>
   if @is_adding_guest {
     <GuestDialog run={run} on.close={@is_adding_guest = false}/>
+  }
+  if @swapping is some(order)
+      and buyers.first_where(it => order_of(run, it) == order) is some(buyer) {
+    <SwapDialog run={run} buyer={buyer} counts={counts} on.close={@swapping = none}/>
   }
 }
 

@@ -74,7 +74,11 @@ view OrganizerTabs(run: ShownRun, edit selected: Tab) {
   <tabs.Panel id="run" class="stack">
     match (@selected, @loaded) {
       (:overview, _) => <Overview run={run}/>
-      (:orders, some(everyone)) => <BuyersTable run={run} buyers={everyone.buyers}/>
+      (:orders, some(everyone)) => <BuyersTable
+        run={run}
+        buyers={everyone.buyers}
+        counts={everyone.by_size}
+      />
       (:sizes, some(everyone)) => <SizeCounts run={run} counts={everyone.by_size}/>
       (_, none) => <p class="muted">"Loading…"</p>
     }

@@ -5,7 +5,7 @@ import ../../src/roster { Buyer }
 import ../../src/runs { ShownRun }
 import ./words { who }
 
-fn order_of(run: ShownRun, buyer: Buyer) -> OrderRef {
+pub fn order_of(run: ShownRun, buyer: Buyer) -> OrderRef {
   OrderRef { run_id: run.id, buyer_id: buyer.id, reopenings: run.reopenings }
 }
 
