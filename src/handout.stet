@@ -7,7 +7,8 @@ import ../share/details { Note }
 import ../share/sizes { SizeName }
 import ./access
 import ./letters
-import ./state { Run, State }
+import ./rules { inside, stock }
+import ./state { Run, Shirt, State }
 
 // An order as the organizer's screen shows it. Its shirts keep their places, even in a swap, unless
 // the group order has been reopened.
@@ -54,6 +55,45 @@ export mutation swap(
   seen: Seen<SizeName>,
   wanted: SizeName,
 ) {
+  spec key = (shirt.order.run_id, shirt.order.buyer_id)
+  spec had = inside((old db).shirts.row(key))
+
+  // It goes through just when it should.
+  claim succeeds
+    == ((old db).runs.row(key.0) is some(was)
+      and access.manages(user, was)
+      and was.stage is :arrived
+      and was.reopenings == shirt.order.reopenings
+      and had.get(shirt.position)?.size == seen.value
+      and seen.value != wanted
+      and was.details.quote.surcharge(seen.value) == 0
+      and was.spares.has(wanted))
+
+  // That shirt has the new size and keeps its tick, and nobody else's order changes.
+  claim if succeeds {
+    swapped = Shirt { ..had[shirt.position], size: wanted }
+    inside(db.shirts.row(key)) == had.with_item_at(shirt.position, swapped)
+      and db.shirts.differs_only_at((old db).shirts, key)
+      and identical(db.orders, (old db).orders)
+  }
+
+  // Of all the group orders, only this one's spares change.
+  claim if succeeds and (old db).runs.row(key.0) is some(was) {
+    db.runs.differs_only_at((old db).runs, key.0)
+      and db.runs.row(key.0) is some(saved)
+      and identical(saved, Run { ..was, spares: saved.spares })
+  }
+
+  // No shirt of any size appears or goes missing.
+  claim if succeeds
+      and (old db).runs.row(key.0) is some(was)
+      and db.runs.row(key.0) is some(saved) {
+    has = inside(db.shirts.row(key))
+    every size: SizeName {
+      stock(has, saved.spares, size) == stock(had, was.spares, size)
+    }
+  }
+
   OrderRef { run_id, buyer_id, reopenings } = shirt.order
   var run = access.run_to_manage(db, user, run_id)
   if run.reopenings != reopenings {
@@ -76,6 +116,13 @@ export mutation swap(
   }
 
   spare = run.spares.find(wanted) else fail calls.invalid("No spare {wanted} is left.")
+
+  // The rules see to both of these, but their proofs start from any rows at all.
+  if not run.details.sizes.has(given_back) or not run.details.sizes.has(wanted) {
+    panic("shirts and spares are in offered sizes")
+  }
+
+  if run.details.quote.surcharge(wanted) > 0 { panic("a spare has no surcharge") }
 
   shirts[shirt.position].size = wanted
   run.spares[spare] = given_back

@@ -92,6 +92,21 @@ pub fn other_spares_look_alike(
   proof_only(look_alike(old db, db, user))
 }
 
+// So the proofs below show that nobody else can tell from their replies that there has been a swap.
+pub fn swap_looks_alike(
+  edit db: State,
+  organizer: User,
+  viewer: User,
+  shirt: ShirtRef,
+  seen: Seen<SizeName>,
+  wanted: SizeName,
+) -> ProofOnly<Bool> {
+  claim if succeeds { result }
+
+  handout.swap(organizer, edit db, shirt, seen, wanted)
+  proof_only(viewer.id == shirt.order.buyer_id or look_alike(old db, db, viewer))
+}
+
 // ## What others may call
 
 pub fn one_hides_secrets(a: State, b: State, user: User, now: Now, id: Text) -> ProofOnly<Bool>

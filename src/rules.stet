@@ -26,6 +26,14 @@ pub fn inside(stored: Private<List<Shirt>>?) -> List<Shirt> {
 
 fn sizes_in(stored: Private<List<Shirt>>?) -> List<SizeName> { inside(stored).map(it => it.size) }
 
+fn have_same_sizes(one: Private<List<Shirt>>?, other: Private<List<Shirt>>?) -> Bool {
+  spec a = inside(one)
+  spec b = inside(other)
+  claim result == (a.size == b.size and every at in 0..a.size { a[at].size == b[at].size })
+
+  sizes_in(one) == sizes_in(other)
+}
+
 pub fn only_own_name(before: State, after: State, tx: Tx) -> Bool {
   tx.role >= Role.organizer.rank()
     or after.names.all_changes(before.names, (member_id, _, _) => member_id == tx.user_id)
@@ -141,7 +149,7 @@ pub fn closed_is_settled(before: State, after: State) -> Bool {
   })
 
   same_surcharges = after.shirts.all_changes(before.shirts, (key, old_shirts, new_shirts) => {
-    if is_open(before, key.0) or sizes_in(old_shirts) == sizes_in(new_shirts) { return true }
+    if is_open(before, key.0) or have_same_sizes(old_shirts, new_shirts) { return true }
     was = before.runs.get(key.0) else return false
     was.surcharges_on(inside(old_shirts)) == was.surcharges_on(inside(new_shirts))
   })
@@ -151,26 +159,30 @@ pub fn closed_is_settled(before: State, after: State) -> Bool {
 
 // ## Swaps
 
-// This can be broken by changing a shirt, or a spare.
 pub fn resized_only_by_swap(before: State, after: State) -> Bool {
-  shirts_follow = after.shirts.all_changes(before.shirts, (key, old_shirts, new_shirts) => {
-    is_open(before, key.0)
-      or sizes_in(old_shirts) == sizes_in(new_shirts)
-      or is_swap(before, after, key)
+  after.shirts.all_changes(before.shirts, (key, old_shirts, new_shirts) => {
+    is_open(before, key.0) or have_same_sizes(old_shirts, new_shirts) or is_swap(before, after, key)
   })
+}
 
-  spares_follow = after.runs.all_changes(before.runs, (id, old_run, new_run) => {
+// If a shirt has changed size too, `resized_only_by_swap` says what the spares have to be.
+pub fn spares_change_only_by_swap(before: State, after: State) -> Bool {
+  after.runs.all_changes(before.runs, (id, old_run, new_run) => {
     (some(was), some(run)) = (old_run, new_run) else return true
     if was.stage is :open or run.stage is :open or run.spares == was.spares { return true }
-
-    // Some order in it has had a swap.
-    not after.shirts.all_changes(
-      before.shirts,
-      (key, _, _) => key.0 != id or not is_swap(before, after, key),
-    )
+    has_resized_shirt(before, after, id)
   })
+}
 
-  shirts_follow and spares_follow
+fn has_resized_shirt(before: State, after: State, run_id: Str) -> Bool {
+  claim every key: (Text, Text) {
+    if key.0 == run_id and after.shirts.row(key) is not none and not result {
+      have_same_sizes(before.shirts.row(key), after.shirts.row(key))
+    }
+  }
+
+  keys = after.shirts.all().under(run_id).keys()
+  keys.any(key => not have_same_sizes(before.shirts.get(key), after.shirts.get(key)))
 }
 
 // Whether a shirt in this order has traded sizes with a spare, once the shirts are here. No other
@@ -186,6 +198,10 @@ fn is_swap(before: State, after: State, key: (Text, Text)) -> Bool {
 
 // Whether one shirt and one spare have each other's sizes, and all else is as it was.
 fn is_trade(had: [Shirt], has: [Shirt], old_spares: [SizeName], spares: [SizeName]) -> Bool {
+  claim if result {
+    every size: SizeName { stock(has, spares, size) == stock(had, old_spares, size) }
+  }
+
   if has.size != had.size { return false }
   for at, shirt in had {
     if has[at].size == shirt.size { continue }
@@ -198,19 +214,23 @@ fn is_trade(had: [Shirt], has: [Shirt], old_spares: [SizeName], spares: [SizeNam
   false
 }
 
+// How many of this size there are, in one order and the spares.
+pub spec fn stock(shirts: [Shirt], spares: [SizeName], size: SizeName) -> Int {
+  shirts.count(shirt => shirt.size == size) + spares.count(spare => spare == size)
+}
+
 // ## Orders
 
-// The organizer can order for a guest, and remove a member's order, or tick off or swap its shirts.
+// The organizer can order for a guest, and remove a member's order or tick off its shirts. At the
+// handout they can also change a size, which `resized_only_by_swap` keeps to a swap.
 pub fn only_own_orders(before: State, after: State, tx: Tx) -> Bool {
   after.shirts.all_changes(before.shirts, (key, old_shirts, new_shirts) => {
     (run_id, buyer_id) = key
     if buyer_id == tx.user_id { return true }
     if not organizes(before, tx, run_id) { return false }
     is_guest = not after.names.has(buyer_id)
-    is_guest
-      or new_shirts is none
-      or sizes_in(new_shirts) == sizes_in(old_shirts)
-      or is_swap(before, after, key)
+    is_handout = before.runs.get(run_id)?.stage == :arrived
+    is_guest or new_shirts is none or is_handout or have_same_sizes(old_shirts, new_shirts)
   })
 }
 

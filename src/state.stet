@@ -231,10 +231,16 @@ pub State is saved_state.Stored {
     proved require kept_closed
 
     kept_sizes = tx.keeps_rule(
-      "after the closing, sizes change only by swapping a shirt for a spare",
+      "after the closing, a shirt changes size only by swapping it for a spare",
       rules.resized_only_by_swap(before, after),
     )
     proved require kept_sizes
+
+    kept_spares = tx.keeps_rule(
+      "a spare changes size only when a shirt is swapped for it",
+      rules.spares_change_only_by_swap(before, after),
+    )
+    proved require kept_spares
 
     kept_payments = tx.keeps_rule(
       "only its organizer ticks off payments, after the closing",

@@ -328,28 +328,35 @@ test "only its organizer swaps, once the shirts are here" {
   expect (broken == "") == (user_id == "olga" and stage is :arrived)
 }
 
-test "after the closing, sizes change only by swapping a shirt for a spare" {
-  (rule, members_rule) = ("only by swapping", "another member's")
+test "after the closing, a shirt changes size only by swapping it for a spare" {
+  rule = "only by swapping"
   expect broken_by("ann", db => force_order(edit db, "vest", "ann", ["L"])).contains(rule)
 
-  // A spare changes by itself.
-  expect broken_from(with_spares(), "olga", db => resize(edit db, ["M", "XL"], ["M"], ["S", "M"]))
-    .contains(rule)
+  // It's the same if the buyers are guests, whose sizes the organizer chose.
+  var before = with_spares()
+  if each(false, true) {
+    for id in ["ann", "bo"] { before.names.remove(id) }
+  }
 
   // Ann's L is still a spare, or her M isn't one, or the wrong spare has gone.
   spares: List<SizeName> = each(["S", "L"], ["S", "S"], ["M", "L"], ["M", "M"])
-  expect broken_from(with_spares(), "olga", db => resize(edit db, ["L", "XL"], ["M"], spares))
-    .contains(members_rule)
-
-  // The organizer chooses a guest's sizes, so only this rule stops the same for them.
-  var with_guests = with_spares()
-  for id in ["ann", "bo"] { with_guests.names.remove(id) }
-  expect broken_from(with_guests, "olga", db => resize(edit db, ["L", "XL"], ["M"], spares))
+  expect broken_from(before, "olga", db => resize(edit db, ["L", "XL"], ["M"], spares))
     .contains(rule)
 
   // Both of them get the one L.
-  expect broken_from(with_guests, "olga", db => resize(edit db, ["L", "XL"], ["L"], ["S", "M"]))
+  expect broken_from(before, "olga", db => resize(edit db, ["L", "XL"], ["L"], ["S", "M"]))
     .contains(rule)
+}
+
+test "a spare changes size only when a shirt is swapped for it" {
+  // A spare L turns into an M by itself, or as a shirt in another group order goes the other way.
+  is_offset = each(false, true)
+  var before = with_spares()
+  force_order(edit before, "tee", "guest", ["M"])
+  expect broken_from(before, "olga", db => {
+    resize(edit db, ["M", "XL"], ["M"], ["S", "M"])
+    if is_offset { force_order(edit db, "tee", "guest", ["L"]) }
+  }).contains("a spare changes size only")
 }
 
 test "a swap doesn't drop a surcharge from a share" {
