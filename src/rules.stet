@@ -229,7 +229,7 @@ pub fn only_own_orders(before: State, after: State, tx: Tx) -> Bool {
     if buyer_id == tx.user_id { return true }
     if not organizes(before, tx, run_id) { return false }
     is_guest = not after.names.has(buyer_id)
-    is_handout = before.runs.get(run_id)?.stage == :arrived
+    is_handout = before.runs.read(run_id, run => run.stage) == :arrived
     is_guest or new_shirts is none or is_handout or have_same_sizes(old_shirts, new_shirts)
   })
 }
