@@ -68,7 +68,7 @@ A *group order* is one shirt design, and an *order* is one person's shirts in it
 - No money goes through the app. The organizer ticks off who has paid, and can do that or tick off shirts before announcing their arrival.
 - In a *swap*, the organizer gives a member or a guest a spare of another size for one of their shirts, which becomes a spare. The shirt keeps its place and its tick, "Ordered" and "Spares" follow it, and nobody is mailed. Swapping back undoes it. Reopening keeps the buyers' sizes as swapped.
 - The roster offers swaps once the shirts are here, if there are spares. For each shirt it offers the other sizes that have a spare, with how many are left.
-- A swap is refused, with the reason, if no spare of that size is left, if the shirt is that size already or has a surcharge, or if its size isn't the one that the organizer's screen showed, or the group order has been reopened since.
+- A swap is refused, with the reason, if no spare of that size is left, if the shirt is that size already or has a surcharge, or if its size isn't the one that the organizer's screen showed, or the group order has been reopened since. A shirt that has been swapped and swapped back counts as unchanged.
 - A tick doesn't stop a swap, nor a swap a tick. A tick from a screen that still shows the old size goes to the swapped shirt.
 - One person can order up to 50 shirts. A group order has up to 30 sizes, 10 breaks and 100,000 shirts.
 - Artwork is a PNG, JPEG, GIF or WebP of up to 5 MB. Members get the file as it was uploaded, with any metadata.
