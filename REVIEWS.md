@@ -29,3 +29,36 @@ I saw each of these. They're stated limits, or nothing rules them out, but they 
 - **Scenes:** a tick and an untick with late, lost and repeated calls; a guest added again after a long outage; sizes taken away under an open form; reloads while typing; and what another member's page is sent during a swap, which is nothing.
 - **The proofs:** in a copy, I moved the deadline by a day, charged a surcharge once for each size in the estimate, and counted every spare under the first size. All the claims were still proved, so README.md now says that those are only tested.
 - I didn't try artwork, joining or resetting a password, beyond reading the code and inviting people.
+
+## 2027-01-08, of 402f1b0
+This looks where the review above didn't: accounts, artwork, the form for a group order, a slow relay, upgrades and putting it online. I found one bug, which takes a stalled mail connection to see. The code hasn't changed since that review, so its bug is still open.
+
+### Bugs
+1. **A letter can be sent after the one that corrects it, so a member's last mail has the wrong account.**
+   - *Input:* Ann orders 2 M and Bo 1 L, and how to pay is "Olga, account 111". The relay takes 20 seconds to greet one connection, and answers the others at once. Olga closes, and 6 seconds later changes how to pay to "Olga, account 222".
+   - *Right answer:* Bo's last letter has account 222. NOTES.md says that only a member's newest letter is kept waiting, and src/letters.tests asks that "a member who goes by their newest mail does what their screen says". README.md excuses a letter that's being sent only for a takeover.
+   - *What it did:* The built server sent Bo "How to pay has changed", with account 222. Then, 13 seconds later, it sent him "The order has closed… Your share is 28.33 USD. Olga, account 111", and nothing more. If Olga reopens instead, he gets "don't pay yet" and then the request to pay. The Date headers are in the right order, so this misleads those whose mail is listed by arrival.
+
+### For the owner to decide
+I saw each of these. They're stated limits, or nothing rules them out, but they could hurt a user.
+- **Disabling a stranger leaves their order in the bill, and the roster doesn't mark it.** Bo orders 50 L and is disabled. Olga closes, and Ann is mailed $25.98 for her 2 M, which would be $65.00 without him. He isn't mailed his $649.02 and can't sign in, and nothing on the roster says so.
+- **An admin's invitations outlast the admin.** Ada invites a second address as an admin, and is then disabled. The link still works, and gives an admin's account. It's listed under People, but not who sent it.
+- **New prices can take the place of "don't pay yet".** Ann has her closing letter for $65.00. While mail is waiting, Olga reopens and lowers the price. Ann gets only "Please look over your order", and is never mailed that it has reopened.
+- **The organizer isn't told that mail can't be sent.** With a mail setting missing, the closing succeeds as usual, and only the server's log says that the letters are waiting.
+- **After a takeover, the last letter can have the former organizer's account.** README.md states this limit, but relies on the warning. With the stall above, Bo got the warning first, and the old account 12 seconds after it.
+- **Nobody can change their name or address.** So the first admin is "Admin" for good, and members are told "Please pay Admin $45.00". A mistyped name stays too.
+
+### Blemishes
+- If one of Ann's two shirts is ticked off before the shirts are here, her screen says both "At the printer" and "Ready to collect: L".
+- Reloading the form for a group order, after adding or removing a break or a size, puts back none of what was typed. It only lists the values, without their labels.
+- If the 2XL's surcharge is cleared on another screen while Olga edits just the name, she's told "“2XL” was removed while you were editing, and you've changed it". Either answer saves the right thing.
+- A refused upload's message also shows under other group orders.
+- With breaks from 6 up to 1,000, the graph's labels for the first six are printed over each other.
+
+### What I tried
+- **Accounts, on the built server:** joining with a taken, invited, disabled, international or malformed address; a stranger asking for someone's code or link; one reset link used six times at once after a restart; an organizer re-inviting an invited admin; two admins disabling each other; ADMIN_EMAIL set to a member's address; and calls from another site. In scenes, I lost the replies to joining, accepting an invitation and changing a password.
+- **Artwork:** 5,000,000 bytes and one more; empty, cut short, SVG, BMP, HEIC and AVIF files; odd names; leaving or removing during a slow upload; and a restart. A PNG that's cut short is accepted, and can't be drawn.
+- **The page in Chromium:** two people on one browser; a session that ends under a dialog; two screens editing surcharges; orders and sizes that change under the forms and dialogs; a deadline that passes on the screen; double clicks under People; 30 sizes; and plain HTTP by a local name.
+- **Putting it online:** a release with `anyone_may_join` false passes. With each mail setting missing or wrong, the letters waited and went later. Data from before turns and from before surcharges kept its shares and artwork, and the latter its waiting letters. An old page was told to reload.
+- **Load:** 30 rounds of 18 members ordering during a closing, in which each letter had its buyer's final share. With 100 group orders of 300 buyers, the list took 13 ms.
+- I couldn't try backups, the Dockerfile or the verifying in `stet release --verify`, since this copy of Stet lacks their tools.
