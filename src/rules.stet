@@ -39,6 +39,11 @@ pub fn only_own_name(before: State, after: State, tx: Tx) -> Bool {
     or after.names.all_changes(before.names, (member_id, _, _) => member_id == tx.user_id)
 }
 
+// Otherwise an invitation could outlast the admin who really gave it its role.
+pub fn roles_given_in_own_name(before: State, after: State, tx: Tx) -> Bool {
+  after.role_givers.all_new_values(before.role_givers, id => copy id, id => id == tx.user_id)
+}
+
 // ## Group orders
 
 pub fn only_organizers_start(before: State, after: State, tx: Tx) -> Bool {

@@ -120,6 +120,10 @@ pub type State {
   // These two are by the run's id and the buyer's.
   pub orders: store.Table<(Text, Text), Order> = store.Table(),
   pub shirts: store.Table<(Text, Text), Private<List<Shirt>>> = store.Table(),
+
+  // By an invitee's id, the admin who made them an organizer or an admin. Older invitations have no
+  // row.
+  pub role_givers: store.Table<Text, Text> = store.Table(),
 }
 
 pub State is store.Tables
@@ -162,13 +166,20 @@ pub State is saved_state.Stored {
   // This runs after every change, whichever mutation, job or sign-up made it. If a rule is broken,
   // nothing is saved.
   fn rules(before: State, after: State, edit tx: saved_state.Tx) {
-    State { names: _, runs: _, orders: _, shirts: _ } = after  // A new table needs rules too.
+    // A new table needs rules too.
+    State { names: _, runs: _, orders: _, shirts: _, role_givers: _ } = after
 
     kept_names = tx.keeps_rule(
       "only staff can set someone else's name",
       rules.only_own_name(before, after, tx),
     )
     proved require kept_names
+
+    kept_givers = tx.keeps_rule(
+      "nobody gives a role in someone else's name",
+      rules.roles_given_in_own_name(before, after, tx),
+    )
+    proved require kept_givers
 
     kept_starts = tx.keeps_rule(
       "only an organizer starts a group order, in their own name",

@@ -56,6 +56,11 @@ test "only staff can set someone else's name" {
   expect broken_by("bo", db => db.names.put("ann", "Ann")).contains("someone else's name")
 }
 
+test "nobody gives a role in someone else's name" {
+  expect broken_by("admin", db => db.role_givers.put("eve", "admin")) == ""
+  expect broken_by("admin", db => db.role_givers.put("eve", "max")).contains("gives a role")
+}
+
 test "only an organizer starts a group order, in their own name" {
   rule = "only an organizer starts"
   (olgas, anns) =
