@@ -43,7 +43,7 @@ A *group order* is one shirt design, and an *order* is one person's shirts in it
 
 ## Other rules
 - Anyone who confirms an email address is a member, unless the club is by invitation only.
-- Disabling or demoting an admin deletes each unaccepted invitation for an organizer or an admin whose role she gave, or whose giver isn't known. The giver is whoever last sent the invitation or changed its role. An invitee doesn't count as an admin until they accept.
+- Disabling or demoting an admin deletes each unaccepted invitation for an organizer or an admin whose role she gave, or whose giver isn't known. The giver is whoever last sent the invitation or changed its role. An invitee doesn't count as an admin until they accept. Those with no known giver are also deleted at a start, if any admin is disabled.
 - There's no printer's minimum, so the first price applies from one shirt.
 - A surcharge is from 0 to 100,000 a shirt, in whole cents, and is the same at every break. Blank or 0 is none. Taking a size away drops its surcharge.
 - Changing a surcharge is changing the prices, even if nobody has ordered that size, or it goes with its size. Typing 0 for a blank changes nothing.

@@ -10,18 +10,18 @@ import ./roles { Role }
 with scenarios
 
 // Returns the code in their link.
-fn invite(staff: TestClient, name: Str, role: Role) -> Text fails CallError {
+pub fn invite(staff: TestClient, name: Str, role: Role) -> Text fails CallError {
   since = checkpoint()
   staff.send(Server.people.invite(name, "{name}@example.com", role))
   mailed_code(name, since)
 }
 
-fn accept(code: Str) fails CallError {
+pub fn accept(code: Str) fails CallError {
   anonymous().send(Server.reset.set_password(code, "a-password"))
 }
 
 // Returns none if they aren't under People.
-fn role_of(staff: TestClient, name: Str) -> Role? fails CallError {
+pub fn role_of(staff: TestClient, name: Str) -> Role? fails CallError {
   everyone = staff.send(Server.people.list())
   everyone.first_where(it => it.email == "{name}@example.com")?.role
 }

@@ -7,6 +7,7 @@
 import server/backend { After, Staff, Tx }
 import server/members { Member }
 import server/password_reset
+import server/rules
 import ./account
 import ./account { UserName }
 import ./account_mail
@@ -115,14 +116,30 @@ export mutation set_disabled(
 // An invitee isn't one until they accept.
 fn is_admin(member: Member) -> Bool { member.role >= Role.admin.rank() and not member.invited }
 
+fn is_staff_invitee(member: Member) -> Bool {
+  member.invited and member.role >= Role.organizer.rank()
+}
+
 // Otherwise an admin could get back in by inviting a second address. If it isn't known who gave an
 // invitation its role, it may have been this admin.
 fn end_invitations_from(staff: Staff, edit db: State, edit tx: Tx, admin_id: Str) {
   for member in tx.members.list().items {
-    if member.invited
-        and member.role >= Role.organizer.rank()
-        and (db.role_givers.get(member.id) else admin_id) == admin_id {
+    if is_staff_invitee(member) and (db.role_givers.get(member.id) else admin_id) == admin_id {
       withdraw(staff, edit db, edit tx, member.id)
     }
   }
+}
+
+// An earlier release may have disabled an admin, and left her invitations open. The invitees' names
+// stay saved, where nothing shows them, since only staff may change those.
+pub fn end_older_invitations() {
+  database.change(rules.no_caller(), (db, tx) => {
+    everyone = tx.members.list().items
+    if not everyone.any(member => is_admin(member) and member.disabled) { return }
+    for member in everyone {
+      if is_staff_invitee(member) and not db.role_givers.has(member.id) {
+        members.withdraw_invitation(edit tx, member.id, members.allowed_by_app(), database)
+      }
+    }
+  })
 }
