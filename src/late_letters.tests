@@ -5,8 +5,10 @@ import ../share/details { Details }
 import ./closing
 import ./club { change_details, close_run, letters_to, lines, seen_standing, tee, with_two_orders }
 import ./people { id_of }
-import ./slow_relay { Stall, StallPlan, Stalls, play }
+import ./runs
+import ./slow_relay { Stall, StallPlan, Stalls, play, stall_time }
 import ./takeover
+import ./takeover_mail { Person, Step, new_story }
 
 with scenarios, Stalls = StallPlan {}
 
@@ -47,4 +49,73 @@ test "a stalled closing letter doesn't follow its correction, or hold up anyone 
     expect correction is :takeover or at == bos.size - 1
     expect correction is not :new_account or bos[at].contains("Your share is 28.33 USD.")
   })
+}
+
+// ## Any run of changes and stalls
+
+// Each step comes with what the relay does to its next two connections.
+type Moves = List<(Step, Stall, Stall)> where it.size <= 5
+
+// Someone who goes by this letter alone does what their screen says.
+fn expect_current(letter: Str, run: runs.ShownRun) {
+  note = run.details.payment_note
+  if letter.contains("Your share is") {
+    expect run.stage is not :open and letter.contains("USD. {note}\n")
+  }
+
+  if letter.contains("before you pay") { expect letter.contains("Ask {run.organizer} before") }
+  if run.stage is not :open and note != "" { expect letter.contains(note) }
+}
+
+fn check(moves: [(Step, Stall, Stall)]) {
+  play(() => {
+    var story = new_story()
+    since = checkpoint()
+    for (step, first, second) in moves {
+      // A letter that the relay has when the server dies is the relay's to reorder.
+      if step is :restart(_) {
+        Stalls.plan([])
+        wait(stall_time + 1s)
+      }
+
+      Stalls.plan([first, second])
+      story.take_step(step)
+      wait(1s)
+    }
+
+    Stalls.plan([])
+    wait(stall_time + 1s)
+    story.take_step(:set_relay(true))
+    story.take_step(:restart(true))
+    wait(20m)
+    letters = letters_to("ann", since)
+
+    // Each account number is higher than the one that it replaced.
+    accounts = letters.filter_map(letter => letter.cut_text("account ").1?.first_bytes(3).to_int())
+    expect accounts == accounts.sorted()
+    takeovers = letters.filter(it => it.contains("taken over")).map(it => Text(it.cut(',').0))
+    expect takeovers == story.news_due.filter(it => it.0 is :ann).map(it => it.1)
+    run = story.clients[Int(Person.ann)].send(Server.runs.one(story.id))
+    if letters.last() is some(letter) { expect_current(letter, run) }
+  })
+}
+
+test "however the relay stalls, a member's letters come in order, and the last is right" (
+  moves: Moves,
+) {
+  set_time_limit(5m)
+  stall = each(Stall.greeting, Stall.last_line)
+  check([(Step.close_or_reopen, stall, stall)] + moves)
+}
+
+test "no kind of letter overtakes another" {
+  set_time_limit(5m)
+  stall = each(Stall.greeting, Stall.last_line)
+  slow = each(Step.change_account, Step.close_or_reopen, Step.take_over)
+  quick = each(Step.change_account, Step.close_or_reopen, Step.take_over)
+  check([
+    (:close_or_reopen, :no_stall, :no_stall),
+    (slow, stall, stall),
+    (quick, :no_stall, :no_stall),
+  ])
 }

@@ -15,9 +15,9 @@ import ./roster
 import ./runs
 import ./takeover
 
-type Person = ann | bo | cy | olga | ada | abe
+pub type Person = ann | bo | cy | olga | ada | abe
 
-type Step =
+pub type Step =
   | take_over
   | close_or_reopen
   | arrive
@@ -30,7 +30,7 @@ type Step =
 
 type Steps = List<Step> where it.size <= 5
 
-data Story {
+pub data Story {
   id: Text,
   clients: List<TestClient>,  // by Person
   organizer: Person = :olga,
@@ -41,7 +41,7 @@ data Story {
   cleared: List<(Text, Checkpoint)> = [],  // Which of them nobody may be told, from when.
 }
 
-fn new_story() -> Story fails CallError {
+pub fn new_story() -> Story fails CallError {
   club = with_two_orders()
   Story {
     id: club.id,
@@ -74,7 +74,7 @@ fn Story.take_over(edit self) fails CallError {
 }
 
 // A step that doesn't fit the group order's stage is skipped.
-fn Story.take_step(edit self, step: Step) fails CallError {
+pub fn Story.take_step(edit self, step: Step) fails CallError {
   (id, organizer) = (copy @id, copy @clients[Int(@organizer)])
   run = organizer.send(Server.runs.one(id))
   match step {
