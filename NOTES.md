@@ -41,6 +41,10 @@ A *group order* is one shirt design, and an *order* is one person's shirts in it
 - No invitation makes an organizer or an admin once the admin who gave it that role has been disabled or demoted.
 - Nobody takes over a group order without its former organizer and its buyers being mailed.
 
+### Mail
+- Once every letter is sent, no enabled member's last letter about a group order gives instructions on how to pay that have been replaced or withdrawn. Its own organizer isn't mailed, so that leaves her out.
+- An outdated letter goes before the one that corrects it, or not at all.
+
 ## Other rules
 - Anyone who confirms an email address is a member, unless the club is by invitation only.
 - Disabling or demoting an admin deletes each unaccepted invitation for an organizer or an admin whose role she gave, or whose giver isn't known. The giver is whoever last sent the invitation or changed its role. An invitee doesn't count as an admin until they accept. Those with no known giver are also deleted at a start, if any admin is disabled.
@@ -64,6 +68,7 @@ A *group order* is one shirt design, and an *order* is one person's shirts in it
 - The design can change at any stage, with no mail.
 - Members who have ordered are mailed when the prices change, at a closing or a reopening, when how to pay changes after the closing, when the shirts arrive or the pickup changes, and if their order is removed. The organizer isn't, and nor is a member who is disabled.
 - A letter waits for as long as the mail settings are wrong, and for three days if the relay is down. Only a member's newest letter about a group order is kept waiting. A takeover's letter is apart from those: no later news replaces it, and it's tried until the relay takes it.
+- A member's letters about one group order go one at a time: each takeover's in order, and then the news, whose three days begin with its turn. A slow one holds up only those.
 - An admin confirms a takeover first, and can't hand the group order back. The letter names it and its new organizer, and says that they can now see everyone's sizes. One goes to the former organizer, even if they're disabled or have no order, and one to each other buyer who gets letters.
 - A takeover, at any stage, clears how to pay, and takes it out of the letters that are waiting. The pickup note, orders, shares and ticks stay.
 - If the group order has closed, even if it has been reopened since, the takeover's letter tells unpaid buyers not to use the earlier instructions, and to ask the new organizer.

@@ -59,7 +59,7 @@ export mutation close(
   }
 
   db.runs.put(id, Run { ..run, stage: :closed, spares })
-  letters.tell_everyone(db, edit tx, user, id, :closed)
+  letters.tell_everyone(edit db, edit tx, user, id, :closed)
 }
 
 export mutation reopen(user: User, edit db: State, edit tx: Tx, id: Text, seen: Seen<Standing>) {
@@ -78,5 +78,5 @@ export mutation reopen(user: User, edit db: State, edit tx: Tx, id: Text, seen: 
     reopenings: run.reopenings + 1,
   })
 
-  letters.tell_everyone(db, edit tx, user, id, :reopened)
+  letters.tell_everyone(edit db, edit tx, user, id, :reopened)
 }

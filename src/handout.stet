@@ -29,7 +29,7 @@ export mutation announce_arrival(
   run = access.closed_run_to_manage(db, user, id)
   pickup_note = note.over(run.pickup_note)
   db.runs.put(id, Run { ..run, stage: :arrived, pickup_note })
-  letters.tell_everyone(db, edit tx, user, id, :arrived)
+  letters.tell_everyone(edit db, edit tx, user, id, :arrived)
   pickup_note
 }
 

@@ -1,59 +1,24 @@
 // The mail that tells members what has happened to their orders. It's queued in the change that
 // it's about, so it outlasts a restart or a relay that's down.
-import error
-import json { Json }
-import smtp
 import server/backend { Tx, User }
-import server/jobs
-import server/mail
 import ../share/prices { Money }
 import ./access
 import ./account
-import ./account_mail
-import ./mail_settings { Mailer }
+import ./outbox
 import ./rules
-import ./state { Order, Run, State, database }
-
-pub type News = repriced | closed | reopened | arrived | new_payment_note | removed
-
-table subject(news: News) -> Str {
-  :repriced         => "The prices have changed"
-  :closed           => "The order has closed"
-  :reopened         => "The order has reopened"
-  :arrived          => "The shirts are here"
-  :new_payment_note => "How to pay has changed"
-  :removed          => "Your order was removed"
-}
-
-data Letter { to: Text, subject: Text, text: Text, run_id: Text }
-Letter is Json { is_saved = true }
-
-data Letters {}
-
-Letters is jobs.Queue {
-  name = "letters"
-  Value = Letter
-}
-
-fn letter_owner(run_id: Str, member_id: Str) -> Text { "{run_id}/{member_id}" }
-
-// Nobody may miss a takeover, so a letter in this queue is never replaced or given up.
-data TakeoverLetters {}
-
-TakeoverLetters is jobs.Queue {
-  name = "takeover_letters"
-  Value = Letter
-}
+import ./state { News, NewsLetter, Order, Run, State, TakeoverLetter }
 
 // A share depends on its buyer's sizes, so it takes the organizer to work them all out.
-pub fn tell_everyone(db: State, edit tx: Tx, organizer: User, run_id: Str, news: News) {
+pub fn tell_everyone(edit db: State, edit tx: Tx, organizer: User, run_id: Str, news: News) {
   // Each letter is given its own buyer's share, which has nobody else's surcharges.
-  claim before queue(_, _, buyers_order, _, share) { is_share_of(db, run_id, buyers_order, share) }
+  claim before queue(_, _, _, buyers_order, _, share) {
+    is_share_of(old db, run_id, buyers_order, share)
+  }
 
   run = db.runs.get(run_id) else return
   orders = db.orders_in(run_id)
   owed = run.shares(orders, access.shirts_by_order(db, organizer, run_id))
-  for at, order in orders { queue(edit tx, run, order, news, owed[at]) }
+  for at, order in orders { queue(edit db, edit tx, run, order, news, owed[at]) }
 }
 
 spec fn is_share_of(db: State, run_id: Str, order: Order, share: Int) -> Bool {
@@ -65,41 +30,42 @@ spec fn is_share_of(db: State, run_id: Str, order: Order, share: Int) -> Bool {
     }
 }
 
-pub fn tell_removed(edit tx: Tx, run: Run, order: Order) { queue(edit tx, run, order, :removed, 0) }
+pub fn tell_removed(edit db: State, edit tx: Tx, run: Run, order: Order) {
+  queue(edit db, edit tx, run, order, :removed, 0)
+}
 
 // `run` has its new `organizer`, and no note on how to pay.
 pub fn tell_of_takeover(
-  db: State,
+  edit db: State,
   edit tx: Tx,
   organizer: User,
   run_id: Str,
   run: Run,
   former_id: Str,
 ) {
-  rewrite_waiting(db, edit tx, organizer, run_id, run)
+  rewrite_waiting(edit db, edit tx, organizer, run_id, run)
 
   // Being disabled doesn't stop this one, since that's how a takeover begins.
-  if tx.members.get(former_id) is some(former) {
+  if tx.members.get(former_id) is not none {
     text = takeover_text(db, run, former_id, db.orders.get((run_id, former_id)))
-    queue_takeover(edit tx, run_id, former.name, text)
+    outbox.add_takeover(edit db, edit tx, run_id, former_id, TakeoverLetter { text })
   }
 
   for order in db.orders_in(run_id) {
-    if order.buyer_id != former_id and address_for(tx, run, order) is some(to) {
-      queue_takeover(edit tx, run_id, to, takeover_text(db, run, former_id, order))
+    if order.buyer_id != former_id and gets_letters(tx, run, order) {
+      text = takeover_text(db, run, former_id, order)
+      outbox.add_takeover(edit db, edit tx, run_id, order.buyer_id, TakeoverLetter { text })
     }
   }
 }
 
 // Takes back each waiting letter that says how to pay, and writes it afresh if it's still due.
-fn rewrite_waiting(db: State, edit tx: Tx, organizer: User, run_id: Str, run: Run) {
-  // This asks about every member, since one who was disabled may have a letter and no order.
+fn rewrite_waiting(edit db: State, edit tx: Tx, organizer: User, run_id: Str, run: Run) {
   var recalled = Set<Text>()
-  for member_id in db.names.all().keys() {
-    owner = letter_owner(run_id, member_id)
-    if has_payment_letter(tx, owner) {
-      Letters {}.remove_for(edit tx, owner)
-      recalled.add(member_id)
+  for key in db.unsent.all().under(run_id).keys() {
+    if db.unsent.get(key)?.news is some(letter) and says_how_to_pay(letter.news) {
+      outbox.set_news(edit db, edit tx, run_id, key.1, none)
+      recalled.add(key.1)
     }
   }
 
@@ -108,16 +74,11 @@ fn rewrite_waiting(db: State, edit tx: Tx, organizer: User, run_id: Str, run: Ru
   orders = db.orders_in(run_id)
   owed = run.shares(orders, access.shirts_by_order(db, organizer, run_id))
   for at, order in orders {
-    if recalled.has(order.buyer_id) { queue(edit tx, run, order, news, owed[at]) }
+    if recalled.has(order.buyer_id) { queue(edit db, edit tx, run, order, news, owed[at]) }
   }
 }
 
-// A waiting letter's subject is all that tells what news it has. After a rollback it may be
-// unreadable, and could then say anything.
-fn has_payment_letter(tx: Tx, owner: Str) -> Bool {
-  waiting = Letters {}.first_for(tx, owner) catch _ { return true }
-  [News.closed, :arrived, :new_payment_note].any(news => waiting?.value.subject == subject(news))
-}
+fn says_how_to_pay(news: News) -> Bool { news is :closed | :arrived | :new_payment_note }
 
 fn takeover_text(db: State, run: Run, former_id: Str, order: Order?) -> Text {
   (organizer, former) = (account.name_of(db, run.organizer_id), account.name_of(db, former_id))
@@ -130,26 +91,15 @@ fn takeover_text(db: State, run: Run, former_id: Str, order: Order?) -> Text {
   "{news}\n\nDon't use the earlier instructions on how to pay. Ask {organizer} before you pay."
 }
 
-fn queue_takeover(edit tx: Tx, run_id: Str, to: Str, text: Str) {
-  letter = Letter { to, subject: "A group order has a new organizer", text, run_id }
-  TakeoverLetters {}.add(edit tx, run_id, letter)
+// A guest has no address, and the organizer knows already.
+fn gets_letters(tx: Tx, run: Run, order: Order) -> Bool {
+  tx.members.get(order.buyer_id)?.disabled == false and order.buyer_id != run.organizer_id
 }
 
-// Returns none for a buyer who gets no letters. A guest has no address, and the organizer knows
-// already.
-fn address_for(tx: Tx, run: Run, order: Order) -> Text? {
-  member = try tx.members.get(order.buyer_id)
-  if member.disabled or order.buyer_id == run.organizer_id { none } else { member.name }
-}
-
-fn queue(edit tx: Tx, run: Run, order: Order, news: News, share: Int) {
-  to = address_for(tx, run, order) else return
-
-  // This takes the place of any older letter that's still waiting, which may no longer be true.
-  owner = letter_owner(order.run_id, order.buyer_id)
-  Letters {}.remove_for(edit tx, owner)
-  text = text_for(run, order, news, share)
-  Letters {}.add(edit tx, owner, Letter { to, subject: subject(news), text, run_id: order.run_id })
+fn queue(edit db: State, edit tx: Tx, run: Run, order: Order, news: News, share: Int) {
+  if not gets_letters(tx, run, order) { return }
+  letter = NewsLetter { news, text: text_for(run, order, news, share) }
+  outbox.set_news(edit db, edit tx, order.run_id, order.buyer_id, letter)
 }
 
 fn text_for(run: Run, order: Order, news: News, share: Int) -> Text {
@@ -172,32 +122,4 @@ fn text_for(run: Run, order: Order, news: News, share: Int) -> Text {
       "The order for {title} has closed.\n\n{payment}"
     }
   }
-}
-
-pub fn send_news() { send_all(Letters {}, jobs.Options {}) }
-
-pub fn send_takeovers() {
-  send_all(TakeoverLetters {}, jobs.Options { give_up: :not_ever })
-}
-
-// Sends the letters until the server stops. If the settings are wrong, which
-// `account_mail.send_links` logs, the letters wait for a start with the right ones.
-fn send_all<Q: jobs.Queue of Letter>(waiting: Q, options: jobs.Options) {
-  (mailer, site_url) = account_mail.read_settings() catch _ { return }
-  waiting.run_calls(database, :one_peer, job => send(mailer, site_url, job), options)
-}
-
-fn send(mailer: Mailer, site_url: Href, job: jobs.Job<Letter>) {
-  letter = job.value
-  address =
-    smtp.Address.parse_international(letter.to) else fail jobs.give_up(error.other("bad address"))
-  link: Href = "{site_url}/shirts/{letter.run_id}"
-  message = smtp.Mail {
-    sender: smtp.Mailbox { name: "Club Shirts", address: mailer.sender },
-    to: [smtp.Mailbox { name: "", address }],
-    subject: letter.subject,
-    text: "{letter.text}\n\n{link}\n",
-  }
-
-  jobs.require_sent(mail.try_send_smtp(mailer.relay, job.idempotency_key, message))
 }

@@ -99,6 +99,22 @@ test "a corrected account number reaches a member, though the relay was down" {
   })
 }
 
+test "a letter waits three days for the relay, and one that it refuses isn't tried again" {
+  set_time_limit(2m)
+  play(() => {
+    (olga, id) = started()
+    order(joined("ann"), id, lines(m: 1))
+    (is_refused, outage) = (each(false, true), each(70h, 80h))
+    set_peer("smtp", if is_refused { :status(550) } else { :down })
+    close_run(olga, id, lines())
+    wait(outage)
+    set_peer("smtp", :ok)
+    since = checkpoint()
+    wait(30m)
+    expect (mail_to("ann", since) != "") == (outage < 72h and not is_refused)
+  })
+}
+
 test "a letter outlasts a start with a mail setting that's wrong" {
   play(() => {
     (olga, id) = started()

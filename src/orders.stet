@@ -65,7 +65,10 @@ export mutation remove(
 ) {
   run = access.open_run_to_manage(db, user, id)
   seen.check_unchanged(runs.shown_shirts(access.shirts(db, user, id, buyer_id)))
-  if db.orders.get((id, buyer_id)) is some(order) { letters.tell_removed(edit tx, run, order) }
+  if db.orders.get((id, buyer_id)) is some(order) {
+    letters.tell_removed(edit db, edit tx, run, order)
+  }
+
   discard(edit db, id, buyer_id)
 }
 

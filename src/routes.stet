@@ -7,8 +7,9 @@ import ./account_mail
 import ./artwork
 import ./closing
 import ./handout
-import ./letters
+import ./older_letters
 import ./orders
+import ./outbox
 import ./people
 import ./reset
 import ./roster
@@ -41,8 +42,9 @@ pub fn add(edit router: backend.Router) {
   backend.add_sign_out(edit router, database)
   router.background(() => account_mail.send_codes(database))
   router.background(() => account_mail.send_links(database))
-  router.background(() => letters.send_news())
-  router.background(() => letters.send_takeovers())
+  router.background(() => outbox.send_all())
+  router.background(() => older_letters.move_other_news())
+  router.background(() => older_letters.move_other_takeovers())
 }
 
 // Says who sent each request.

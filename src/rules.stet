@@ -87,6 +87,13 @@ pub fn payment_note_is_not_inherited(before: State, after: State) -> Bool {
   })
 }
 
+// Only sending one removes it, and that change has no user.
+pub fn takeover_letters_stay(before: State, after: State, tx: Tx) -> Bool {
+  tx.user_id == "" or after.unsent.all_changes(before.unsent, (_, old_unsent, new_unsent) => {
+    (new_unsent?.takeovers.size else 0) >= (old_unsent?.takeovers.size else 0)
+  })
+}
+
 pub fn deleted_only_if_empty(before: State, after: State) -> Bool {
   after.runs.all_changes(before.runs, (_, old_run, new_run) => {
     new_run is not none or (old_run?.count else 0) == 0

@@ -58,9 +58,12 @@ export mutation update(
   }
 
   db.runs.put(id, Run { ..run, details: wanted })
-  if wanted.quote != run.details.quote { letters.tell_everyone(db, edit tx, user, id, :repriced) }
+  if wanted.quote != run.details.quote {
+    letters.tell_everyone(edit db, edit tx, user, id, :repriced)
+  }
+
   if run.stage is not :open and wanted.payment_note != run.details.payment_note {
-    letters.tell_everyone(db, edit tx, user, id, :new_payment_note)
+    letters.tell_everyone(edit db, edit tx, user, id, :new_payment_note)
   }
 
   wanted

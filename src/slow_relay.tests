@@ -24,19 +24,31 @@ pub fn StallPlan.next(edit self) -> Stall {
 pub fn play(scene: fn()) {
   usual = scenarios.mail_relay_address("smtp")
   usual_port = net.Port.of(usual.cut(':').1?.to_int() else -1) else panic("it has a port")
-  settings = usual_settings().map(it => if it.starts_with("SMTP=") { "SMTP=127.0.0.1:2525" } else { it })
-  scenarios.run(main.main, settings: settings.map(it => it[..]), beside: () => serve(usual_port), scene)
+  settings =
+    usual_settings().map(it => if it.starts_with("SMTP=") { "SMTP=127.0.0.1:2525" } else { it })
+  scenarios.run(
+    main.main,
+    settings: settings.map(it => it[..]),
+    beside: () => serve(usual_port),
+    scene,
+  )
 }
 
 fn serve(usual_port: net.Port) {
   listener = net.listen("127.0.0.1", 2525) catch e { panic("{e}") }
-  tasks.workers(() => listener.next_client(), client => pass_on(client, usual_port, Stalls.next()) catch _ {})
+  tasks.workers(
+    () => listener.next_client(),
+    client => pass_on(client, usual_port, Stalls.next()) catch _ {},
+  )
 }
 
 fn pass_on(client: net.Conn, usual_port: net.Port, stall: Stall) {
   if stall is :greeting { _ = tasks.sleep(stall_time) }
   relay = net.connect("127.0.0.1", usual_port)
-  tasks.cancel_when(() => pipe(client, relay, stall), () => pipe(relay, client, :no_stall) catch _ {})
+  tasks.cancel_when(
+    () => pipe(client, relay, stall),
+    () => pipe(relay, client, :no_stall) catch _ {},
+  )
 }
 
 fn pipe(from: net.Conn, to: net.Conn, stall: Stall) {

@@ -112,6 +112,16 @@ pub data Order {
 
 pub data Shirt { size: SizeName, is_collected: Bool = false }
 
+pub type News = repriced | closed | reopened | arrived | new_payment_note | removed
+
+pub data NewsLetter { news: News, text: Text }
+
+pub data TakeoverLetter { text: Text }
+
+// One member's letters about one group order that the relay hasn't taken: each takeover's, with the
+// oldest first, and the newest of the rest.
+pub data Unsent { takeovers: List<TakeoverLetter> = [], news: NewsLetter? = none }
+
 pub type State {
   // By user id. Show these to others, and not email addresses.
   pub names: store.Table<Text, UserName> = store.Table(),
@@ -120,6 +130,9 @@ pub type State {
   // These two are by the run's id and the buyer's.
   pub orders: store.Table<(Text, Text), Order> = store.Table(),
   pub shirts: store.Table<(Text, Text), Private<List<Shirt>>> = store.Table(),
+
+  // by the run's id and the member's
+  pub unsent: store.Table<(Text, Text), Unsent> = store.Table(),
 
   // By an invitee's id, the admin who made them an organizer or an admin. Older invitations have no
   // row.
@@ -167,7 +180,7 @@ pub State is saved_state.Stored {
   // nothing is saved.
   fn rules(before: State, after: State, edit tx: saved_state.Tx) {
     // A new table needs rules too.
-    State { names: _, runs: _, orders: _, shirts: _, role_givers: _ } = after
+    State { names: _, runs: _, orders: _, shirts: _, unsent: _, role_givers: _ } = after
 
     kept_names = tx.keeps_rule(
       "only staff can set someone else's name",
@@ -258,6 +271,11 @@ pub State is saved_state.Stored {
       rules.organizer_ticks_payments(before, after, tx),
     )
     proved require kept_payments
+
+    tx.guard_rule(
+      "nobody's call takes back a takeover's letter",
+      rules.takeover_letters_stay(before, after, tx),
+    )
 
     kept_shirts = rules.organizer_ticks_shirts(before, after, tx)
     tx.guard_rule("only its organizer ticks off shirts, after the closing", kept_shirts)

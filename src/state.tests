@@ -79,6 +79,14 @@ test "only its organizer changes a group order" {
   expect if user_id == "olga" { broken == "" } else { broken.contains("only its organizer") }
 }
 
+test "nobody's call takes back a takeover's letter" {
+  var before = sample_state()
+  before.unsent.put(("tee", "ann"), Unsent { takeovers: [TakeoverLetter { text: "Ada has it" }] })
+  user_id = each("", "olga", "admin")
+  broken = broken_from(before, user_id, db => db.unsent.remove(("tee", "ann")))
+  expect if user_id == "" { broken == "" } else { broken.contains("takeover's letter") }
+}
+
 test "nobody orders in another member's name" {
   rule = "another member's"
   expect broken_by("olga", db => force_order(edit db, "tee", "guest", ["L"])) == ""

@@ -4,6 +4,7 @@ import server/backend { Tx, User }
 import ../share/details { Details }
 import ./access
 import ./letters
+import ./outbox
 import ./state { Run, State, database }
 
 export query is_offered(user: User, id: Text) -> Bool {
@@ -15,13 +16,15 @@ export mutation take_over(user: User, edit db: State, edit tx: Tx, id: Text) {
   // A letter is queued for the former organizer, and for every other buyer who can sign in.
   claim if succeeds
       and (old db).runs.row(id) is some(was)
-      and (old tx).members.get(was.organizer_id) is some(former) {
-    letters.queue_takeover(to: former.name) called
+      and (old tx).members.get(was.organizer_id) is not none {
+    outbox.add_takeover(run_id: id, member_id: was.organizer_id) called
   }
 
   claim every order in (old db).orders_in(id) {
     if succeeds and (old tx).members.get(order.buyer_id) is some(buyer) {
-      buyer.disabled or order.buyer_id == user.id or letters.queue_takeover(to: buyer.name) called
+      buyer.disabled
+        or order.buyer_id == user.id
+        or outbox.add_takeover(run_id: id, member_id: order.buyer_id) called
     }
   }
 
@@ -32,5 +35,5 @@ export mutation take_over(user: User, edit db: State, edit tx: Tx, id: Text) {
 
   taken = Run { ..run, organizer_id: user.id, details: Details { ..run.details, payment_note: "" } }
   db.runs.put(id, taken)
-  letters.tell_of_takeover(db, edit tx, user, id, taken, run.organizer_id)
+  letters.tell_of_takeover(edit db, edit tx, user, id, taken, run.organizer_id)
 }

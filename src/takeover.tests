@@ -1,7 +1,7 @@
 import calls { Edit, Seen }
 import tasks
 import test_tabs { css }
-import server/scenarios { checkpoint, set_peer, wait }
+import server/scenarios { PeerResponse, checkpoint, set_peer, wait }
 import ../share/details { Details }
 import ./account { joined, signed_in }
 import ./closing
@@ -97,6 +97,28 @@ test "a takeover's letters outlast an outage in which other letters are given up
     set_peer("smtp", :ok)
     wait(20m)
     expect since.outgoing_calls("MAIL").size == 3
+  })
+}
+
+test "a takeover's letters outlast a relay that hangs or refuses them, and later news follows"
+    with scenarios {
+  set_time_limit(5m)
+  play(() => {
+    club = with_two_orders()
+    close_run(club.olga, club.id, lines())
+    wait(20s)
+    set_peer("smtp", each(PeerResponse.stall, PeerResponse.status(550)))
+    club.ada.send(Server.people.set_disabled(id_of(club.ada, "olga"), true))
+    club.ada.send(Server.takeover.take_over(club.id))
+    change_details(club.ada, club.id, Details { ..tee, payment_note: "Ada, account 222" })
+    wait(100h)
+    set_peer("smtp", :ok)
+    since = checkpoint()
+    wait(30m)
+    expect letters_to("olga", since).size == 1
+    expect letters_to("ann", since) is [warning, correction]
+      and warning.contains("Don't use the earlier instructions")
+      and correction.contains("account 222")
   })
 }
 

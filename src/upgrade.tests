@@ -1,12 +1,22 @@
 // Starts the server on data like that of an earlier release.
+import calls { Seen }
 import server/members
 import server/rules
 import server/saved_state
-import server/scenarios { kill, start }
+import server/scenarios { checkpoint, kill, set_peer, start, wait }
+import ../share/details { Details }
+import ./club {
+  change_details, close_run, letters_to, lines, order, seen_tee, tee, with_two_orders,
+}
 import ./invitations { accept, invite, role_of }
 import ./main { usual_settings }
+import ./older_letters
+import ./orders
 import ./people { id_of, invited }
+import ./roster
+import ./setup
 import ./state { database }
+import ./takeover
 
 with scenarios
 
@@ -23,6 +33,7 @@ fn age_the_data(disabled_id: Str) {
   with saved_state.Store = database.open(state.store_options) {
     database.change(rules.no_caller(), (db, tx) => {
       for id in db.role_givers.all().keys() { db.role_givers.remove(id) }
+      older_letters.put_back(edit db, edit tx)
       members.disable(edit tx, disabled_id, members.allowed_by_app(), database)
     })
   }
@@ -66,5 +77,31 @@ test "older invitations end when any admin is disabled, even before the upgrade"
     hals = invite(max, "hal", :admin)
     start(["OLDER="])
     accept(hals)
+  })
+}
+
+test "older letters go in order, even one about a group order that has been deleted" {
+  play(() => {
+    club = with_two_orders()
+    (id, olga, ada) = (club.id, club.olga, club.ada)
+    (since, olga_id) = (checkpoint(), id_of(ada, "olga"))
+    set_peer("smtp", :down)
+    unwanted_id = olga.send(Server.setup.start(tee))
+    order(club.cy, unwanted_id, lines(s: 1))
+    cys = copy olga.send(Server.roster.get(unwanted_id)).buyers[0]
+    olga.send(Server.orders.remove(unwanted_id, cys.id, Seen.of(cys.shirts)))
+    olga.send(Server.setup.delete(unwanted_id, seen_tee()))
+    close_run(olga, id, lines())
+    ada.send(Server.people.set_disabled(olga_id, true))
+    ada.send(Server.takeover.take_over(id))
+    change_details(ada, id, Details { ..tee, payment_note: "Ada, account 222" })
+    upgrade(olga_id)
+    set_peer("smtp", :ok)
+    wait(20m)
+    expect letters_to("ann", since) is [warning, correction]
+      and warning.contains("Don't use the earlier instructions")
+      and correction.contains("Your share is 56.67 USD. Ada, account 222")
+    expect letters_to("olga", since) is [letter] and letter.contains("ada has taken over")
+    expect letters_to("cy", since) is [letter] and letter.contains("removed your order")
   })
 }

@@ -1,0 +1,18 @@
+// Puts the waiting letters in jobs, as an earlier release did.
+pub fn put_back(edit db: State, edit tx: Tx) {
+  for (key, unsent) in db.unsent.all().to_list() {
+    (run_id, member_id) = key
+    to = tx.members.get(member_id)?.name else panic("a letter is to a member")
+    for letter in unsent.takeovers {
+      subject = "A group order has a new organizer"
+      TakeoverLetters {}.add(edit tx, run_id, Letter { to, subject, text: letter.text, run_id })
+    }
+
+    if unsent.news is some(letter) {
+      older = Letter { to, subject: outbox.subject(letter.news), text: letter.text, run_id }
+      Letters {}.add(edit tx, "{run_id}/{member_id}", older)
+    }
+
+    db.unsent.remove(key)
+  }
+}

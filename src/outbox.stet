@@ -1,0 +1,144 @@
+// The letters that are waiting, and their sending. A member's letters about one group order go one
+// at a time and in order, so that none arrives after its correction.
+import codec
+import error
+import json { Json }
+import sha256
+import smtp
+import server/backend { Tx }
+import server/jobs
+import server/mail
+import ./account_mail
+import ./mail_settings { Mailer }
+import ./state { News, NewsLetter, State, TakeoverLetter, Unsent, database }
+
+data Recipient { run_id: Text, member_id: Text }
+Recipient is Json { is_saved = true }
+
+fn Recipient.key(self) -> (Text, Text) { (@run_id, @member_id) }
+
+fn Recipient.owner(self) -> Text { "{@run_id}/{@member_id}" }
+
+// Each job sends whichever of its recipient's letters is next, if any is.
+data Deliveries {}
+
+Deliveries is jobs.Queue {
+  name = "deliveries"
+  Value = Recipient
+}
+
+fn deliver(edit tx: Tx, to: Recipient) { Deliveries {}.add(edit tx, to.owner(), to) }
+
+fn change(edit db: State, to: Recipient, make_edit: fn(edit Unsent)) {
+  var unsent = db.unsent.get(to.key()) else Unsent {}
+  make_edit(edit unsent)
+  if unsent == Unsent {} { db.unsent.remove(to.key()) } else { db.unsent.put(to.key(), unsent) }
+}
+
+// This takes the place of any older news that's still waiting, which may no longer be true.
+pub fn set_news(edit db: State, edit tx: Tx, run_id: Str, member_id: Str, letter: NewsLetter?) {
+  to = Recipient { run_id, member_id }
+  change(edit db, to, unsent => { unsent.news = letter })
+  if db.unsent.read(to.key(), unsent => unsent.takeovers.is_empty()) == false {
+    // The job that's sending a takeover's letter has to stay, to save that it was sent.
+    Deliveries {}.retry_now_for(edit tx, to.owner())
+  } else {
+    Deliveries {}.remove_for(edit tx, to.owner())
+    deliver(edit tx, to)
+  }
+}
+
+pub fn add_takeover(
+  edit db: State,
+  edit tx: Tx,
+  run_id: Str,
+  member_id: Str,
+  letter: TakeoverLetter,
+) {
+  to = Recipient { run_id, member_id }
+  change(edit db, to, unsent => unsent.takeovers.push(letter))
+  deliver(edit tx, to)
+}
+
+// ## Sending
+
+type Letter = takeover(TakeoverLetter) | news(NewsLetter)
+
+// The news goes last, since it's kept up to date, and nothing may wait for a letter that can be
+// given up.
+fn next_letter(db: State, to: Recipient) -> Letter? {
+  unsent = try db.unsent.get(to.key())
+  if unsent.takeovers.first() is some(letter) { :takeover(letter) } else { :news(try unsent.news) }
+}
+
+// Sends the letters until the server stops. If the settings are wrong, which
+// `account_mail.send_links` logs, the letters wait for a start with the right ones.
+pub fn send_all() {
+  (mailer, site_url) = account_mail.read_settings() catch _ { return }
+  Deliveries {}.run(
+    database,
+    :one_peer,
+    job => send_next(mailer, site_url, job),
+    save_sent,
+    jobs.Options { max_concurrent_per_owner: 1 },
+  )
+}
+
+// Returns the letter that the relay took, or none if there was none to send.
+fn send_next(mailer: Mailer, site_url: Href, job: jobs.Job<Recipient>) -> Letter? {
+  to = job.value
+  letter = try next_letter(database.state(), to)
+
+  // Nobody may miss a takeover, so its job gets a fresh set of tries in place of its last.
+  if letter is :takeover(_) and job.is_last_try { fail jobs.again_in(1s) }
+
+  member = try database.members().get(to.member_id)
+  message = mail_for(letter, mailer, member.name, "{site_url}/shirts/{to.run_id}")
+
+  // A job's letter can change between tries, and mailboxes hide a mail whose key they've seen.
+  key: Text = "{job.idempotency_key}-{codec.hex(sha256.sha256(message.text)[..8])}"
+  verdict = mail.try_send_smtp_if(mailer.relay, key, message, confirm: () => is_next(letter, to))
+  if verdict is not :done(_) and not is_next(letter, to) { return none }
+  if letter is :takeover(_) and verdict is :give_up(refusal, _) { fail refusal }
+  jobs.require_sent(verdict)
+  letter
+}
+
+fn is_next(letter: Letter, to: Recipient) -> Bool { next_letter(database.state(), to) == letter }
+
+fn save_sent(edit db: State, edit tx: Tx, to: Recipient, sent: Letter?) {
+  change(edit db, to, unsent => match sent {
+    some(:takeover(letter)) => if unsent.takeovers.find(letter) is some(at) {
+      _ = unsent.takeovers.remove(at)
+    }
+    some(:news(letter)) => if unsent.news == letter { unsent.news = none }
+    none => {}
+  })
+
+  if next_letter(db, to) is not none { deliver(edit tx, to) }
+}
+
+pub table subject(news: News) -> Str {
+  :repriced         => "The prices have changed"
+  :closed           => "The order has closed"
+  :reopened         => "The order has reopened"
+  :arrived          => "The shirts are here"
+  :new_payment_note => "How to pay has changed"
+  :removed          => "Your order was removed"
+}
+
+fn mail_for(letter: Letter, mailer: Mailer, email: Str, link: Href) -> smtp.Mail {
+  address =
+    smtp.Address.parse_international(email) else fail jobs.give_up(error.other("bad address"))
+  (heading, text): (Text, Text) = match letter {
+    :takeover(it) => ("A group order has a new organizer", it.text)
+    :news(it) => (subject(it.news), it.text)
+  }
+
+  smtp.Mail {
+    sender: smtp.Mailbox { name: "Club Shirts", address: mailer.sender },
+    to: [smtp.Mailbox { name: "", address }],
+    subject: heading,
+    text: "{text}\n\n{link}\n",
+  }
+}
