@@ -57,7 +57,7 @@ test "a stalled closing letter doesn't follow its correction, or hold up anyone 
 type Moves = List<(Step, Stall, Stall)> where it.size <= 5
 
 // Someone who goes by this letter alone does what their screen says.
-fn expect_current(letter: Str, run: runs.ShownRun) {
+pub fn expect_current(letter: Str, run: runs.ShownRun) {
   note = run.details.payment_note
   if letter.contains("Your share is") {
     expect run.stage is not :open and letter.contains("USD. {note}\n")

@@ -2,10 +2,14 @@
 import calls { CallError }
 import server/scenarios { checkpoint, kill, set_peer, start, wait }
 import ../share/details { Details }
+import ../share/prices { Money }
 import ./club { Club, change_details, close_run, letters_to, lines, tee, with_two_orders }
 import ./handout { OrderRef }
+import ./late_letters { expect_current }
 import ./people { id_of }
+import ./runs
 import ./slow_relay { Stall, StallPlan, Stalls, play }
+import ./takeover_mail { Person, Step, Story, new_story }
 
 with scenarios, Stalls = StallPlan {}
 
@@ -91,4 +95,81 @@ test "a letter that's stalled as its member is disabled is held if it can be, an
     wait(1m)
     expect letters_to("bo", since) is [letter] and letter.contains("28.33 USD. Olga, account 111")
   })
+}
+
+// ## Any run of changes while Bo is disabled
+
+type Steps = List<Step> where it.size <= 5
+
+// Ann is never disabled, and is otherwise treated just as Bo is.
+fn take_steps(edit story: Story, steps: [Step]) fails CallError {
+  for step in steps {
+    match step {
+      :disable_or_enable_bo => {}
+      :place_or_remove(:ann | :bo) => if story.buyers.has(:ann) {
+        for twin in [Person.ann, Person.bo] { story.take_step(:place_or_remove(twin)) }
+      }
+      else => story.take_step(step)
+    }
+
+    wait(1s)
+  }
+}
+
+fn first_lines(letters: [Text]) -> List<Text> { letters.map(letter => Text(letter.cut('\n').0)) }
+
+fn is_takeover(letter: Str) -> Bool { letter.contains("taken over") }
+
+fn compare_with_ann(earlier: [Step], meanwhile: [Step], flips_paid: Bool) {
+  mending: List<Step> = [:set_relay(true), :restart(true)]
+  play(() => {
+    var story = new_story()
+    take_steps(edit story, earlier)
+    story.take_step(:disable_or_enable_bo)
+    since = checkpoint()
+    take_steps(edit story, meanwhile + mending)
+    wait(20m)
+    expect letters_to("bo", since).is_empty()
+
+    (organizer, abe) =
+      (copy story.clients[Int(story.organizer)], copy story.clients[Int(Person.abe)])
+    seen = organizer.send(Server.runs.one(story.id))
+    has_paid = flips_paid and seen.stage is not :open and story.buyers.has(:bo)
+    if has_paid {
+      bos = OrderRef { run_id: story.id, buyer_id: id_of(abe, "bo"), reopenings: seen.reopenings }
+      organizer.send(Server.handout.set_paid(bos, true))
+    }
+
+    // The second time, he has missed nothing.
+    for _ in 0..3 {
+      story.take_step(:disable_or_enable_bo)
+      wait(20s)
+    }
+
+    (anns, bos) = (letters_to("ann", since), letters_to("bo", since))
+    anns_news = anns.filter(letter => not is_takeover(letter))
+    bos_news = bos.filter(letter => not is_takeover(letter))
+    expect first_lines(bos_news) == first_lines(anns_news[max(anns_news.size - 1, 0)..])
+
+    run = story.clients[Int(Person.bo)].send(Server.runs.one(story.id))
+    letter = bos_news.last() else return
+    if has_paid {
+      expect letter.contains("You've paid.") and not letter.contains("account")
+    } else if run.my_order is some(order) {
+      expect_current(letter, run)
+      asks_share = letter.contains("Your share is {Money.units(order.share)} USD.")
+      expect asks_share == (run.stage is not :open)
+    }
+  })
+}
+
+test "whatever happens while a member is disabled, they then get what's newest, as it stands" (
+  earlier: Steps,
+  meanwhile: Steps,
+  flips_paid: Bool,
+) {
+  set_time_limit(5m)
+  mail = each(Step.set_relay(true), Step.set_relay(false), Step.restart(false))
+  closing = List.filled(each(0, 1), Step.close_or_reopen)
+  compare_with_ann([mail] + earlier + closing, meanwhile, flips_paid)
 }
