@@ -44,6 +44,7 @@ A *group order* is one shirt design, and an *order* is one person's shirts in it
 ### Mail
 - Once every letter is sent, no enabled member's last letter about a group order gives instructions on how to pay that have been replaced or withdrawn. Its own organizer isn't mailed, so that leaves her out.
 - An outdated letter goes before the one that corrects it, or not at all.
+- While a member is disabled, no letter to them starts on its way, apart from a takeover's to the former organizer.
 
 ## Other rules
 - Anyone who confirms an email address is a member, unless the club is by invitation only.
@@ -66,7 +67,8 @@ A *group order* is one shirt design, and an *order* is one person's shirts in it
 - Prices can change while a group order is open, but a size that someone has ordered can't be taken away.
 - Once the deadline has passed and anyone has ordered, even in a reopened group order, an edit is refused if it changes the currency or raises any one buyer's share, counted without spares, even if the whole bill falls. The shared part may rise, if lower surcharges make up for that for every buyer. A refused edit is accepted if it also removes the deadline or moves it into the future.
 - The design can change at any stage, with no mail.
-- Members who have ordered are mailed when the prices change, at a closing or a reopening, when how to pay changes after the closing, when the shirts arrive or the pickup changes, and if their order is removed. The organizer isn't, and nor is a member who is disabled.
+- Members who have ordered are mailed when the prices change, at a closing or a reopening, when how to pay changes after the closing, when the shirts arrive or the pickup changes, and if their order is removed. The organizer isn't.
+- Once a member is enabled, they get the newest letter that they missed about each group order, with how to pay and their payment as those then stand. That includes one that the relay never took.
 - A letter waits for as long as the mail settings are wrong, and for three days if the relay is down. Only a member's newest letter about a group order is kept waiting. A takeover's letter is apart from those: no later news replaces it, and it's tried until the relay takes it.
 - A member's letters about one group order go one at a time: each takeover's in order, and then the news, whose three days begin with its turn. A slow one holds up only those.
 - An admin confirms a takeover first, and can't hand the group order back. The letter names it and its new organizer, and says that they can now see everyone's sizes. One goes to the former organizer, even if they're disabled or have no order, and one to each other buyer who gets letters.

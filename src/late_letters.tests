@@ -20,10 +20,15 @@ test "a stalled closing letter doesn't follow its correction, or hold up anyone 
   play(() => {
     club = with_two_orders()
     (id, since) = (club.id, checkpoint())
-    Stalls.plan([:no_stall, each(Stall.greeting, Stall.last_line)])
+    stall = each(Stall.greeting, Stall.last_line)
+
+    // Either buyer's connection may come first, so this stalls each in turn.
+    Stalls.plan(List.filled(each(0, 1), Stall.no_stall) + [stall])
     close_run(club.olga, id, lines())
     wait(6s)
-    expect letters_to("ann", since).size == 1 and letters_to("bo", since).is_empty()
+    (slow, share, quick) =
+      if letters_to("bo", since).is_empty() { ("bo", "28.33", "ann") } else { ("ann", "56.67", "bo") }
+    expect letters_to(quick, since).size == 1 and letters_to(slow, since).is_empty()
     match correction {
       :new_account =>
         change_details(club.olga, id, Details { ..tee, payment_note: "Olga, account 222" })
@@ -41,13 +46,13 @@ test "a stalled closing letter doesn't follow its correction, or hold up anyone 
     }
 
     wait(2s)
-    expect letters_to("ann", since) is [_, letter] and letter.contains(expected)
+    expect letters_to(quick, since) is [_, letter] and letter.contains(expected)
     wait(1m)
-    bos = letters_to("bo", since)
-    at = bos.find_where(letter => letter.contains(expected)) else panic("Bo wasn't corrected")
-    expect not bos[at..].any(letter => letter.contains("account 111"))
-    expect correction is :takeover or at == bos.size - 1
-    expect correction is not :new_account or bos[at].contains("Your share is 28.33 USD.")
+    taken = letters_to(slow, since)
+    at = taken.find_where(letter => letter.contains(expected)) else panic("no correction")
+    expect not taken[at..].any(letter => letter.contains("account 111"))
+    expect correction is :takeover or at == taken.size - 1
+    expect correction is not :new_account or taken[at].contains("Your share is {share} USD.")
   })
 }
 

@@ -48,13 +48,20 @@ pub fn tell_of_takeover(
   // Being disabled doesn't stop this one, since that's how a takeover begins.
   if tx.members.get(former_id) is not none {
     text = takeover_text(db, run, former_id, db.orders.get((run_id, former_id)))
-    outbox.add_takeover(edit db, edit tx, run_id, former_id, TakeoverLetter { text })
+    outbox.add_takeover(edit db, edit tx, run_id, former_id, TakeoverLetter {
+      text,
+      is_to_former: true,
+    })
   }
 
   for order in db.orders_in(run_id) {
-    if order.buyer_id != former_id and gets_letters(tx, run, order) {
+    is_enabled = tx.members.get(order.buyer_id)?.disabled == false
+    if order.buyer_id != former_id and is_enabled and gets_letters(tx, run, order) {
       text = takeover_text(db, run, former_id, order)
-      outbox.add_takeover(edit db, edit tx, run_id, order.buyer_id, TakeoverLetter { text })
+      outbox.add_takeover(edit db, edit tx, run_id, order.buyer_id, TakeoverLetter {
+        text,
+        is_to_former: false,
+      })
     }
   }
 }
@@ -78,7 +85,20 @@ fn rewrite_waiting(edit db: State, edit tx: Tx, organizer: User, run_id: Str, ru
   }
 }
 
-fn says_how_to_pay(news: News) -> Bool { news is :closed | :arrived | :new_payment_note }
+// For a member who has just been enabled. A reopening replaces any letter that has their share, so
+// that's still right.
+pub fn send_missed(edit db: State, edit tx: Tx, member_id: Str) {
+  for key in db.unsent.all().keys().filter(key => key.1 == member_id) {
+    (run, order) = (db.runs.get(key.0), db.orders.get(key))
+    outbox.resume(edit db, edit tx, key.0, member_id, unsent => {
+      if edit unsent.news is some(letter) and says_how_to_pay(letter.news) and run is some(saved) {
+        letter = write(saved, order?.is_paid == true, letter.news, letter.share)
+      }
+    })
+  }
+}
+
+pub fn says_how_to_pay(news: News) -> Bool { news is :closed | :arrived | :new_payment_note }
 
 fn takeover_text(db: State, run: Run, former_id: Str, order: Order?) -> Text {
   (organizer, former) = (account.name_of(db, run.organizer_id), account.name_of(db, former_id))
@@ -93,21 +113,31 @@ fn takeover_text(db: State, run: Run, former_id: Str, order: Order?) -> Text {
 
 // A guest has no address, and the organizer knows already.
 fn gets_letters(tx: Tx, run: Run, order: Order) -> Bool {
-  tx.members.get(order.buyer_id)?.disabled == false and order.buyer_id != run.organizer_id
+  tx.members.get(order.buyer_id) is not none and order.buyer_id != run.organizer_id
 }
 
 fn queue(edit db: State, edit tx: Tx, run: Run, order: Order, news: News, share: Int) {
   if not gets_letters(tx, run, order) { return }
-  letter = NewsLetter { news, text: text_for(run, order, news, share) }
+  letter = write(run, order.is_paid, news, share)
   outbox.set_news(edit db, edit tx, order.run_id, order.buyer_id, letter)
 }
 
-fn text_for(run: Run, order: Order, news: News, share: Int) -> Text {
+pub fn write(run: Run, is_paid: Bool, news: News, share: Int?) -> NewsLetter {
+  NewsLetter { news, share, text: text_for(run, is_paid, news, share) }
+}
+
+fn text_for(run: Run, is_paid: Bool, news: News, share: Int?) -> Text {
   title = run.details.design.title
-  payment = if order.is_paid {
+  amount: Text = if share is some(cents) {
+    "{Money.units(cents)} {run.details.quote.currency.code}"
+  } else {
+    "on the group order's page"
+  }
+
+  payment: Text = if is_paid {
     "You've paid. Thank you."
   } else {
-    "Your share is {Money.units(share)} {run.details.quote.currency.code}. {run.details.payment_note}"
+    "Your share is {amount}. {run.details.payment_note}"
   }
 
   match news {

@@ -1,4 +1,5 @@
-// Puts the waiting letters in jobs, as an earlier release did.
+// Puts the waiting letters in jobs, as an earlier release did. That left a disabled member's letter
+// as it was, so here it asks for account 111.
 pub fn put_back(edit db: State, edit tx: Tx) {
   for (key, unsent) in db.unsent.all().to_list() {
     (run_id, member_id) = key
@@ -10,9 +11,19 @@ pub fn put_back(edit db: State, edit tx: Tx) {
 
     if unsent.news is some(letter) {
       older = Letter { to, subject: outbox.subject(letter.news), text: letter.text, run_id }
-      Letters {}.add(edit tx, "{run_id}/{member_id}", older)
+      is_disabled = tx.members.get(member_id)?.disabled == true
+      Letters {}.add(
+        edit tx,
+        "{run_id}/{member_id}",
+        if is_disabled { outdated(older) } else { older },
+      )
     }
 
     db.unsent.remove(key)
   }
+}
+
+fn outdated(letter: Letter) -> Letter {
+  text = "The order for Club tee has closed.\n\nYour share is 28.33 USD. Olga, account 111"
+  Letter { ..letter, subject: "The order has closed", text }
 }

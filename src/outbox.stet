@@ -1,5 +1,6 @@
 // The letters that are waiting, and their sending. A member's letters about one group order go one
-// at a time and in order, so that none arrives after its correction.
+// at a time and in order, so that none arrives after its correction, and they wait for as long as
+// the member is disabled.
 import codec
 import error
 import json { Json }
@@ -8,6 +9,7 @@ import smtp
 import server/backend { Tx }
 import server/jobs
 import server/mail
+import server/members { Member, Members }
 import ./account_mail
 import ./mail_settings { Mailer }
 import ./state { News, NewsLetter, State, TakeoverLetter, Unsent, database }
@@ -60,15 +62,43 @@ pub fn add_takeover(
   deliver(edit tx, to)
 }
 
+// Sends what has waited for a member who was disabled, once `refresh` has brought it up to date.
+pub fn resume(edit db: State, edit tx: Tx, run_id: Str, member_id: Str, refresh: fn(edit Unsent)) {
+  to = Recipient { run_id, member_id }
+  change(edit db, to, refresh)
+  deliver(edit tx, to)
+}
+
 // ## Sending
 
 type Letter = takeover(TakeoverLetter) | news(NewsLetter)
 
 // The news goes last, since it's kept up to date, and nothing may wait for a letter that can be
 // given up.
-fn next_letter(db: State, to: Recipient) -> Letter? {
-  unsent = try db.unsent.get(to.key())
-  if unsent.takeovers.first() is some(letter) { :takeover(letter) } else { :news(try unsent.news) }
+fn next_of(unsent: Unsent, member: Member) -> Letter? {
+  // A disabled member is sent nothing, unless it's their own group order that was taken over.
+  claim if member.disabled and result is some(letter) {
+    letter is :takeover(it) and it.is_to_former
+  }
+
+  // Nothing is kept from anyone else, and their letters go in order.
+  claim if not member.disabled {
+    match result {
+      some(:takeover(letter)) => unsent.takeovers.first() == letter
+      some(:news(letter)) => unsent.takeovers.is_empty() and unsent.news == letter
+      none => unsent.takeovers.is_empty() and unsent.news is none
+    }
+  }
+
+  if unsent.takeovers.first_where(it => it.is_to_former or not member.disabled) is some(letter) {
+    return :takeover(letter)
+  }
+
+  if member.disabled { none } else { :news(try unsent.news) }
+}
+
+fn next_letter(db: State, accounts: Members, to: Recipient) -> Letter? {
+  next_of(try db.unsent.get(to.key()), try accounts.get(to.member_id))
 }
 
 // Sends the letters until the server stops. If the settings are wrong, which
@@ -87,7 +117,7 @@ pub fn send_all() {
 // Returns the letter that the relay took, or none if there was none to send.
 fn send_next(mailer: Mailer, site_url: Href, job: jobs.Job<Recipient>) -> Letter? {
   to = job.value
-  letter = try next_letter(database.state(), to)
+  letter = try next_letter(database.state(), database.members(), to)
 
   // Nobody may miss a takeover, so its job gets a fresh set of tries in place of its last.
   if letter is :takeover(_) and job.is_last_try { fail jobs.again_in(1s) }
@@ -104,7 +134,9 @@ fn send_next(mailer: Mailer, site_url: Href, job: jobs.Job<Recipient>) -> Letter
   letter
 }
 
-fn is_next(letter: Letter, to: Recipient) -> Bool { next_letter(database.state(), to) == letter }
+fn is_next(letter: Letter, to: Recipient) -> Bool {
+  next_letter(database.state(), database.members(), to) == letter
+}
 
 fn save_sent(edit db: State, edit tx: Tx, to: Recipient, sent: Letter?) {
   change(edit db, to, unsent => match sent {
@@ -115,7 +147,7 @@ fn save_sent(edit db: State, edit tx: Tx, to: Recipient, sent: Letter?) {
     none => {}
   })
 
-  if next_letter(db, to) is not none { deliver(edit tx, to) }
+  if next_letter(db, tx.members, to) is not none { deliver(edit tx, to) }
 }
 
 pub table subject(news: News) -> Str {

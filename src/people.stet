@@ -11,6 +11,7 @@ import server/rules
 import ./account
 import ./account { UserName }
 import ./account_mail
+import ./letters
 import ./roles
 import ./roles { Role }
 import ./state { database, State }
@@ -95,7 +96,8 @@ export mutation set_role(staff: Staff, edit db: State, edit tx: Tx, id: Text, ro
   }
 }
 
-// For someone who has left. They're signed out and can't sign in, and their rows stay.
+// For someone who has left. They're signed out and can't sign in, their rows stay, and their
+// letters wait.
 export mutation set_disabled(
   staff: Staff,
   edit db: State,
@@ -109,7 +111,9 @@ export mutation set_disabled(
       end_invitations_from(staff, edit db, edit tx, id)
     }
   } else {
+    was_disabled = tx.members.get(id)?.disabled == true
     members.enable(edit tx, id, members.as_staff(staff), database)
+    if was_disabled { letters.send_missed(edit db, edit tx, id) }
   }
 }
 

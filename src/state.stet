@@ -114,9 +114,11 @@ pub data Shirt { size: SizeName, is_collected: Bool = false }
 
 pub type News = repriced | closed | reopened | arrived | new_payment_note | removed
 
-pub data NewsLetter { news: News, text: Text }
+// `share` is in cents. It's kept for writing the letter afresh, since whoever enables a member
+// can't read their sizes. Only a letter from an earlier release may have none.
+pub data NewsLetter { news: News, share: Int?, text: Text }
 
-pub data TakeoverLetter { text: Text }
+pub data TakeoverLetter { text: Text, is_to_former: Bool }
 
 // One member's letters about one group order that the relay hasn't taken: each takeover's, with the
 // oldest first, and the newest of the rest.

@@ -81,7 +81,10 @@ test "only its organizer changes a group order" {
 
 test "nobody's call takes back a takeover's letter" {
   var before = sample_state()
-  before.unsent.put(("tee", "ann"), Unsent { takeovers: [TakeoverLetter { text: "Ada has it" }] })
+  before.unsent.put(("tee", "ann"), Unsent {
+    takeovers: [TakeoverLetter { text: "Ada has it", is_to_former: false }],
+  })
+
   user_id = each("", "olga", "admin")
   broken = broken_from(before, user_id, db => db.unsent.remove(("tee", "ann")))
   expect if user_id == "" { broken == "" } else { broken.contains("takeover's letter") }

@@ -5,8 +5,10 @@ import server/rules
 import server/saved_state
 import server/scenarios { checkpoint, kill, set_peer, start, wait }
 import ../share/details { Details }
+import ./closing
 import ./club {
-  change_details, close_run, letters_to, lines, order, seen_tee, tee, with_two_orders,
+  change_details, close_run, letters_to, lines, order, seen_standing, seen_tee, tee,
+  with_a_big_order, with_two_orders,
 }
 import ./invitations { accept, invite, role_of }
 import ./main { usual_settings }
@@ -103,5 +105,45 @@ test "older letters go in order, even one about a group order that has been dele
       and correction.contains("Your share is 56.67 USD. Ada, account 222")
     expect letters_to("olga", since) is [letter] and letter.contains("ada has taken over")
     expect letters_to("cy", since) is [letter] and letter.contains("removed your order")
+  })
+}
+
+test "an older letter waits for a disabled member, and is corrected" {
+  set_time_limit(2m)
+  (has_surcharges, later_steps) = (each(false, true), each(0..=2))
+  play(() => {
+    club = if has_surcharges { with_a_big_order() } else { with_two_orders() }
+    (id, olga, bo_id, since) = (club.id, club.olga, id_of(club.ada, "bo"), checkpoint())
+    set_peer("smtp", :down)
+    close_run(olga, id, lines(), surcharges: if has_surcharges { 200 } else { 0 })
+    olga.send(Server.people.set_disabled(bo_id, true))
+    saved = olga.send(Server.setup.to_edit(id))
+    change_details(olga, id, Details { ..saved, payment_note: "Olga, account 222" })
+    if later_steps >= 1 {
+      olga.send(Server.closing.reopen(id, seen_standing(olga, id)))
+    }
+
+    if later_steps >= 2 {
+      bos = copy olga.send(Server.roster.get(id)).buyers[1]
+      olga.send(Server.orders.remove(id, bo_id, Seen.of(bos.shirts)))
+    }
+
+    upgrade(bo_id)
+    set_peer("smtp", :ok)
+    wait(20m)
+    anns = if later_steps == 0 { "56.67 USD. Olga, account 222" } else { "don't pay yet" }
+    expect letters_to("ann", since) is [letter] and letter.contains(anns)
+    expect letters_to("bo", since).is_empty()
+
+    olga.send(Server.people.set_disabled(bo_id, false))
+    wait(20s)
+    bos = match later_steps {
+      0 if has_surcharges => "Your share is on the group order's page. Olga, account 222"
+      0 => "Your share is 28.33 USD. Olga, account 222"
+      1 => "don't pay yet"
+      else => "removed your order"
+    }
+
+    expect letters_to("bo", since) is [letter] and letter.contains(bos)
   })
 }
