@@ -9,6 +9,7 @@ import ./late_letters { expect_current }
 import ./people { id_of }
 import ./runs
 import ./slow_relay { Stall, StallPlan, Stalls, play }
+import ./takeover
 import ./takeover_mail { Person, Step, Story, new_story }
 
 with scenarios, Stalls = StallPlan {}
@@ -94,6 +95,34 @@ test "a letter that's stalled as its member is disabled is held if it can be, an
     club.set_disabled("bo", false)
     wait(1m)
     expect letters_to("bo", since) is [letter] and letter.contains("28.33 USD. Olga, account 111")
+  })
+}
+
+test "a buyer who was disabled at a takeover hears of it once, and is warned if he's unpaid" {
+  set_time_limit(2m)
+  play(() => {
+    club = with_two_orders()
+    (had_paid, has_paid) = (each(false, true), each(false, true))
+    close_run(club.olga, club.id, lines())
+    club.olga.send(Server.handout.set_paid(club.bos_order(), had_paid))
+    wait(20s)
+    since = checkpoint()
+    for name in ["bo", "olga"] { club.set_disabled(name, true) }
+    club.ada.send(Server.takeover.take_over(club.id))
+    club.ada.send(Server.handout.set_paid(club.bos_order(), has_paid))
+    wait(20s)
+    expect ["olga", "ann", "bo"].map(name => letters_to(name, since).size) == [1, 1, 0]
+
+    club.set_disabled("bo", false)
+    wait(20s)
+    expect letters_to("bo", since) is [letter]
+      and letter.contains("ada has taken over Club tee from olga, and can now see everyone's sizes")
+      and letter.contains("Don't use the earlier instructions on how to pay") == not has_paid
+
+    for is_disabled in [true, false] { club.set_disabled("bo", is_disabled) }
+    club.set_disabled("olga", false)
+    wait(20s)
+    expect since.outgoing_calls("MAIL").size == 3
   })
 }
 
