@@ -26,8 +26,12 @@ test "a stalled closing letter doesn't follow its correction, or hold up anyone 
     Stalls.plan(List.filled(each(0, 1), Stall.no_stall) + [stall])
     close_run(club.olga, id, lines())
     wait(6s)
-    (slow, share, quick) =
-      if letters_to("bo", since).is_empty() { ("bo", "28.33", "ann") } else { ("ann", "56.67", "bo") }
+    (slow, share, quick) = if letters_to("bo", since).is_empty() {
+      ("bo", "28.33", "ann")
+    } else {
+      ("ann", "56.67", "bo")
+    }
+
     expect letters_to(quick, since).size == 1 and letters_to(slow, since).is_empty()
     match correction {
       :new_account =>

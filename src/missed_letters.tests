@@ -176,13 +176,19 @@ fn compare_with_ann(earlier: [Step], meanwhile: [Step], flips_paid: Bool) {
     }
 
     (anns, bos) = (letters_to("ann", since), letters_to("bo", since))
+    expect first_lines(bos.filter(is_takeover)) == first_lines(anns.filter(is_takeover))
     anns_news = anns.filter(letter => not is_takeover(letter))
     bos_news = bos.filter(letter => not is_takeover(letter))
     expect first_lines(bos_news) == first_lines(anns_news[max(anns_news.size - 1, 0)..])
 
     run = story.clients[Int(Person.bo)].send(Server.runs.one(story.id))
-    letter = bos_news.last() else return
-    if has_paid {
+    letter = bos.last() else return
+    if is_takeover(letter) {
+      expect bos_news.is_empty()
+      was_warned = anns.last_where(is_takeover)?.contains("Don't use") == true
+      expect letter.contains("Don't use") == (was_warned and not has_paid)
+      if not has_paid { expect_current(letter, run) }
+    } else if has_paid {
       expect letter.contains("You've paid.") and not letter.contains("account")
     } else if run.my_order is some(order) {
       expect_current(letter, run)

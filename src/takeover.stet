@@ -13,7 +13,7 @@ export query is_offered(user: User, id: Text) -> Bool {
 }
 
 export mutation take_over(user: User, edit db: State, edit tx: Tx, id: Text) {
-  // A letter is queued for the former organizer, and for every other buyer who can sign in.
+  // A letter is queued for the former organizer, and for every other member who has ordered.
   claim if succeeds
       and (old db).runs.row(id) is some(was)
       and (old tx).members.get(was.organizer_id) is not none {
@@ -21,10 +21,8 @@ export mutation take_over(user: User, edit db: State, edit tx: Tx, id: Text) {
   }
 
   claim every order in (old db).orders_in(id) {
-    if succeeds and (old tx).members.get(order.buyer_id) is some(buyer) {
-      buyer.disabled
-        or order.buyer_id == user.id
-        or outbox.add_takeover(run_id: id, member_id: order.buyer_id) called
+    if succeeds and (old tx).members.get(order.buyer_id) is not none {
+      order.buyer_id == user.id or outbox.add_takeover(run_id: id, member_id: order.buyer_id) called
     }
   }
 

@@ -66,7 +66,7 @@ fn Story.take_over(edit self) fails CallError {
   for account in @accounts { @cleared.push((account, checkpoint())) }
   @set_disabled(@organizer, former, false)
   for person in Person.all {
-    gets_letters = @buyers.has(person) and person != @organizer and not @is_disabled(person)
+    gets_letters = @buyers.has(person) and person != @organizer
     if person == former or gets_letters {
       @news_due.push((person, "{@organizer.name} has taken over Club tee from {former.name}"))
     }
@@ -126,6 +126,7 @@ fn check(steps: [Step]) {
       wait(1s)
     }
 
+    if story.is_bo_disabled { story.take_step(:disable_or_enable_bo) }
     wait(20m)
     for person in Person.all {
       told = letters_to(person.name, since).filter(letter => letter.contains("taken over"))
