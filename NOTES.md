@@ -71,7 +71,7 @@ A *group order* is one shirt design, and an *order* is one person's shirts in it
 - Once a member is enabled, they get the newest letter that they missed about each group order, with how to pay and their payment as those then stand. That includes one that the relay never took.
 - A letter waits for as long as the mail settings are wrong, and for three days if the relay is down. Only a member's newest letter about a group order is kept waiting. A takeover's letter is apart from those: no later news replaces it, and it's tried until the relay takes it.
 - A member's letters about one group order go one at a time: each takeover's in order, and then the news, whose three days begin with its turn. A slow one holds up only those.
-- An admin confirms a takeover first, and can't hand the group order back. The letter names it and its new organizer, and says that they can now see everyone's sizes. One goes to the former organizer, even if they're disabled or have no order, and one to each other buyer who gets letters.
+- An admin confirms a takeover first, and can't hand the group order back. The letter names it and its new organizer, and says that they can now see everyone's sizes. One goes to the former organizer, even if they're disabled or have no order, and one to each other member who has ordered, apart from the new organizer. A buyer who is disabled gets each of those once they're enabled, with the warning below if they're unpaid then, which names whoever is the organizer by then.
 - A takeover, at any stage, clears how to pay, and takes it out of the letters that are waiting. The pickup note, orders, shares and ticks stay.
 - If the group order has closed, even if it has been reopened since, the takeover's letter tells unpaid buyers not to use the earlier instructions, and to ask the new organizer.
 - No money goes through the app. The organizer ticks off who has paid, and can do that or tick off shirts before announcing their arrival.

@@ -45,23 +45,15 @@ pub fn tell_of_takeover(
 ) {
   rewrite_waiting(edit db, edit tx, organizer, run_id, run)
 
-  // Being disabled doesn't stop this one, since that's how a takeover begins.
   if tx.members.get(former_id) is not none {
-    text = takeover_text(db, run, former_id, db.orders.get((run_id, former_id)))
-    outbox.add_takeover(edit db, edit tx, run_id, former_id, TakeoverLetter {
-      text,
-      is_to_former: true,
-    })
+    letter = takeover_letter(db, run_id, run, former_id, former_id)
+    outbox.add_takeover(edit db, edit tx, run_id, former_id, letter)
   }
 
   for order in db.orders_in(run_id) {
-    is_enabled = tx.members.get(order.buyer_id)?.disabled == false
-    if order.buyer_id != former_id and is_enabled and gets_letters(tx, run, order) {
-      text = takeover_text(db, run, former_id, order)
-      outbox.add_takeover(edit db, edit tx, run_id, order.buyer_id, TakeoverLetter {
-        text,
-        is_to_former: false,
-      })
+    if order.buyer_id != former_id and gets_letters(tx, run, order) {
+      letter = takeover_letter(db, run_id, run, former_id, order.buyer_id)
+      outbox.add_takeover(edit db, edit tx, run_id, order.buyer_id, letter)
     }
   }
 }
@@ -89,10 +81,15 @@ fn rewrite_waiting(edit db: State, edit tx: Tx, organizer: User, run_id: Str, ru
 // that's still right.
 pub fn send_missed(edit db: State, edit tx: Tx, member_id: Str) {
   for key in db.unsent.all().keys().filter(key => key.1 == member_id) {
-    (run, order) = (db.runs.get(key.0), db.orders.get(key))
+    (found, order) = (db.runs.get(key.0), db.orders.get(key))
+    organizer = account.name_of(db, found?.organizer_id else "")
     outbox.resume(edit db, edit tx, key.0, member_id, unsent => {
-      if edit unsent.news is some(letter) and says_how_to_pay(letter.news) and run is some(saved) {
-        letter = write(saved, order?.is_paid == true, letter.news, letter.share)
+      for edit letter in unsent.takeovers {
+        letter.warning = warning_for(order, letter.had_closed, organizer)
+      }
+
+      if edit unsent.news is some(letter) and says_how_to_pay(letter.news) and found is some(run) {
+        letter = write(run, order?.is_paid == true, letter.news, letter.share)
       }
     })
   }
@@ -100,15 +97,23 @@ pub fn send_missed(edit db: State, edit tx: Tx, member_id: Str) {
 
 pub fn says_how_to_pay(news: News) -> Bool { news is :closed | :arrived | :new_payment_note }
 
-fn takeover_text(db: State, run: Run, former_id: Str, order: Order?) -> Text {
+fn takeover_letter(db: State, run_id: Str, run: Run, former_id: Str, to_id: Str) -> TakeoverLetter {
   (organizer, former) = (account.name_of(db, run.organizer_id), account.name_of(db, former_id))
   title = run.details.design.title
-  news: Text = "{organizer} has taken over {title} from {former}, and can now see everyone's sizes."
+  TakeoverLetter {
+    announcement: "{organizer} has taken over {title} from {former}, and can now see everyone's sizes.",
+    warning: warning_for(db.orders.get((run_id, to_id)), has_closed(run), organizer),
+    had_closed: has_closed(run),
+    is_to_former: to_id == former_id,
+  }
+}
 
-  // After a reopening, buyers still have the letter from the closing before it.
-  has_closed = run.stage is not :open or run.reopenings > 0
-  if not has_closed or order?.is_paid != false { return news }
-  "{news}\n\nDon't use the earlier instructions on how to pay. Ask {organizer} before you pay."
+// After a reopening, buyers still have the letter from the closing before it.
+pub fn has_closed(run: Run) -> Bool { run.stage is not :open or run.reopenings > 0 }
+
+fn warning_for(order: Order?, had_closed: Bool, organizer: Str) -> Text {
+  if not had_closed or order?.is_paid != false { return "" }
+  "\n\nDon't use the earlier instructions on how to pay. Ask {organizer} before you pay."
 }
 
 // A guest has no address, and the organizer knows already.

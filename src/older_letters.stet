@@ -84,8 +84,14 @@ fn move(edit db: State, edit tx: Tx, letter: Letter, shares: Map<Text, Int>) {
     current = corrected(db, letter.run_id, member.id, moved)
     outbox.set_news(edit db, edit tx, letter.run_id, member.id, current)
   } else {
-    is_to_former = letter.text.contains(" from {account.name_of(db, member.id)}, and can now see")
-    moved = TakeoverLetter { text: letter.text, is_to_former }
+    at = letter.text.find_bytes("\n\nDon't use") else letter.text.size
+    moved = TakeoverLetter {
+      announcement: letter.text[..at],
+      warning: letter.text[at..],
+      had_closed: db.runs.read(letter.run_id, letters.has_closed) == true,
+      is_to_former: letter.text.contains(" from {account.name_of(db, member.id)}, and can now see"),
+    }
+
     outbox.add_takeover(edit db, edit tx, letter.run_id, member.id, moved)
   }
 }

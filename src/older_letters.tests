@@ -5,8 +5,8 @@ pub fn put_back(edit db: State, edit tx: Tx) {
     (run_id, member_id) = key
     to = tx.members.get(member_id)?.name else panic("a letter is to a member")
     for letter in unsent.takeovers {
-      subject = "A group order has a new organizer"
-      TakeoverLetters {}.add(edit tx, run_id, Letter { to, subject, text: letter.text, run_id })
+      (subject, text) = ("A group order has a new organizer", letter.announcement + letter.warning)
+      TakeoverLetters {}.add(edit tx, run_id, Letter { to, subject, text, run_id })
     }
 
     if unsent.news is some(letter) {

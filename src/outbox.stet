@@ -140,8 +140,11 @@ fn is_next(letter: Letter, to: Recipient) -> Bool {
 
 fn save_sent(edit db: State, edit tx: Tx, to: Recipient, sent: Letter?) {
   change(edit db, to, unsent => match sent {
-    some(:takeover(letter)) => if unsent.takeovers.find(letter) is some(at) {
-      _ = unsent.takeovers.remove(at)
+    some(:takeover(letter)) => {
+      // Its warning may have been written afresh meanwhile, and it still goes only once.
+      found =
+        unsent.takeovers.find_where(it => it == TakeoverLetter { ..letter, warning: it.warning })
+      if found is some(at) { _ = unsent.takeovers.remove(at) }
     }
     some(:news(letter)) => if unsent.news == letter { unsent.news = none }
     none => {}
@@ -163,7 +166,7 @@ fn mail_for(letter: Letter, mailer: Mailer, email: Str, link: Href) -> smtp.Mail
   address =
     smtp.Address.parse_international(email) else fail jobs.give_up(error.other("bad address"))
   (heading, text): (Text, Text) = match letter {
-    :takeover(it) => ("A group order has a new organizer", it.text)
+    :takeover(it) => ("A group order has a new organizer", it.announcement + it.warning)
     :news(it) => (subject(it.news), it.text)
   }
 

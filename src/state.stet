@@ -118,7 +118,8 @@ pub type News = repriced | closed | reopened | arrived | new_payment_note | remo
 // can't read their sizes. Only a letter from an earlier release may have none.
 pub data NewsLetter { news: News, share: Int?, text: Text }
 
-pub data TakeoverLetter { text: Text, is_to_former: Bool }
+// `warning` is "" unless the group order `had_closed` by the takeover, and the member hasn't paid.
+pub data TakeoverLetter { announcement: Text, warning: Text, had_closed: Bool, is_to_former: Bool }
 
 // One member's letters about one group order that the relay hasn't taken: each takeover's, with the
 // oldest first, and the newest of the rest.

@@ -81,10 +81,14 @@ test "only its organizer changes a group order" {
 
 test "nobody's call takes back a takeover's letter" {
   var before = sample_state()
-  before.unsent.put(("tee", "ann"), Unsent {
-    takeovers: [TakeoverLetter { text: "Ada has it", is_to_former: false }],
-  })
+  letter = TakeoverLetter {
+    announcement: "Ada has it",
+    warning: "",
+    had_closed: false,
+    is_to_former: false,
+  }
 
+  before.unsent.put(("tee", "ann"), Unsent { takeovers: [letter] })
   user_id = each("", "olga", "admin")
   broken = broken_from(before, user_id, db => db.unsent.remove(("tee", "ann")))
   expect if user_id == "" { broken == "" } else { broken.contains("takeover's letter") }
