@@ -4,10 +4,11 @@ import calls { Edit, Seen }
 import server/scenarios { TestClient, kill, start, wait }
 import ../share/details { Details }
 import ../share/prices { Money, Surcharge }
-import ./account { joined }
+import ./account { joined, signed_in }
 import ./club { change_details, close_run, lines, order, seen_standing, started, tee }
 import ./handout { OrderRef, ShirtRef }
 import ./main { play }
+import ./people { id_of }
 import ./state { Stage }
 import ./runs
 import ./roster
@@ -53,6 +54,7 @@ type Step =
   | flip_deadline
   | reprice(Terms, lifts_deadline: Bool)
   | flip_currency
+  | flip_disabled(Member)
   | restart
 
 type Steps = List<Step> where it.size <= 8
@@ -67,6 +69,7 @@ data Model {
   spares: List<Text> = [],
   is_late: Bool = false,
   terms: Terms = Terms {},
+  disabled: Set<Text> = Set(),
 }
 
 fn Model.bill(self, count: Int) -> Int {
@@ -99,6 +102,10 @@ fn Model.deal(self, bill: Int) -> List<Int> {
   for at, it in @orders { payers.append(List.filled(it.shirts.size, at)) }
   for cent in 0..bill { owed[payers[cent % payers.size]] += 1 }
   owed
+}
+
+fn Model.is_shut_out(self, step: Step) -> Bool {
+  step is :place(member, _, _) | :withdraw(member) and @disabled.has(member.name)
 }
 
 // Returns whether the step is allowed.
@@ -152,6 +159,9 @@ fn Model.apply(edit self, step: Step) -> Bool {
       if lifts_deadline { @is_late = false }
     }
     :flip_currency if is_open and (not @is_late or @count() == 0) => {}
+    :flip_disabled(member) => if not @disabled.add(member.name) {
+      @disabled.swap_remove(member.name)
+    }
     :restart => {}
     else => return false
   }
@@ -164,7 +174,7 @@ fn Model.apply(edit self, step: Step) -> Bool {
 data Club { id: Text, olga: TestClient, members: List<TestClient> }
 
 // Takes the step from a screen that's up to date.
-fn Club.apply(self, step: Step) fails calls.CallError {
+fn Club.apply(edit self, step: Step) fails calls.CallError {
   (id, run, buyers) =
     (@id, @olga.send(Server.runs.one(@id)), @olga.send(Server.roster.get(@id)).buyers)
   surcharges = buyers.sum(buyer => buyer.surcharges)
@@ -225,6 +235,12 @@ fn Club.apply(self, step: Step) fails calls.CallError {
       wanted.quote.currency = if wanted.quote.currency is :usd { :eur } else { :usd }
       change_details(@olga, id, wanted)
     }
+    :flip_disabled(member) => {
+      was_disabled =
+        @olga.send(Server.people.list()).any(it => it.name == member.name and it.is_disabled)
+      @olga.send(Server.people.set_disabled(id_of(@olga, member.name), not was_disabled))
+      if was_disabled { @members[Int(member)] = signed_in(member.name) }
+    }
     :restart => {
       kill()
       start([])
@@ -243,6 +259,7 @@ fn Club.expect_same(self, model: Model) fails calls.CallError {
   }) == model.orders
 
   for buyer in listed.buyers {
+    expect buyer.is_disabled == model.disabled.has(buyer.name)
     expect if buyer.name == "Gran" {
       buyer.email is none
     } else {
@@ -266,6 +283,7 @@ fn Club.expect_same(self, model: Model) fails calls.CallError {
 
   at_best = model.deal(List.filled_by(25, spares => model.bill(count + spares)).min() else 0)
   for member in Member.all {
+    if model.disabled.has(member.name) { continue }
     run = @members[Int(member)].send(Server.runs.one(@id))
     expect run.count == count and run.spares == model.spares.size and run.stage == model.stage
     expect run.is_taking_orders == (model.stage is :open and not model.is_late)
@@ -286,10 +304,12 @@ fn pairs(shirts: [runs.ShownShirt]) -> List<(Text, Bool)> {
 fn compare(steps: [Step]) {
   play(() => {
     (olga, id) = started()
-    club = Club { id, olga, members: Member.all.map(member => joined(member.name)) }
+    var club = Club { id, olga, members: Member.all.map(member => joined(member.name)) }
     var model = Model {}
     for step in steps {
-      if model.apply(step) {
+      if model.is_shut_out(step) {
+        expect club.apply(step) fails e and e.kind is :signed_out
+      } else if model.apply(step) {
         club.apply(step)
       } else {
         expect club.apply(step) fails e and e.kind is :invalid | :not_found

@@ -18,6 +18,7 @@ pub data Buyer {
   name: Text,
   email: Text?,  // A guest has none.
   is_guest: Bool,
+  is_disabled: Bool = false,
   shirts: List<ShownShirt>,
   share: Int,
   surcharges: Int,
