@@ -17,6 +17,7 @@ A *group order* is one shirt design, and an *order* is one person's shirts in it
 - No edit raises anyone's share unless members can withdraw once it's saved.
 - While a group order is closed, nobody's share changes. Nor do its prices, surcharges, sizes and orders, except that a swap changes a shirt's size and a spare's.
 - No swap changes how many shirts there are of any size, spares included, and no spare goes to two people.
+- Disabling or enabling someone changes no order, count or share.
 - A group order can't be reopened while a payment or a shirt is ticked off.
 - After a takeover, nobody is told how to pay except in a note that the new organizer entered.
 
@@ -56,6 +57,7 @@ A *group order* is one shirt design, and an *order* is one person's shirts in it
 - Each size shows its surcharge where it's chosen. If any size has one, the price, the bill, the graph and the advice on spares say that they're before surcharges. If none has, members' screens don't mention them.
 - While a member's form has sizes that aren't saved, it shows about what they'd pay, with surcharges and without spares. That may be out by a cent a shirt.
 - The organizer sees the whole bill with the count by size and when closing, with a line for each surcharged size that was ordered. If it has changed since they looked, the closing asks them to look again. So does a guest's order, if the surcharges have.
+- The roster marks each disabled buyer. The closing first says how many of the shirts are disabled members', and asks the organizer to look again if that number has changed. She may still close.
 - The spares are the club's, since everyone pays for them. The app doesn't sell them later.
 - The shared part includes an optional fee for setup and shipping. With no shirts, there's no bill.
 - The shared part is split equally over the shirts that were ordered. Leftover cents go one to a shirt, to the orders that were placed first. Changing an order keeps its place. Orders that were saved before places were recorded come first, with guests and then members in the order that they joined.

@@ -24,8 +24,15 @@ fn standing(run: Run) -> Standing {
 }
 
 // A change of size can alter the whole bill and leave the count as it was. `surcharges` is
-// everyone's, in cents.
-pub data FinalBill { standing: Standing, surcharges: Int }
+// everyone's, in cents. `disabled_shirts` is how many she was told are disabled members'. That's
+// only advice, so a call that leaves it out isn't asked again.
+pub data FinalBill { standing: Standing, surcharges: Int, disabled_shirts: Int? = none }
+
+fn count_disabled_shirts(db: State, tx: Tx, id: Str) -> Int {
+  db.orders_in(id)
+    .filter(order => tx.members.get(order.buyer_id)?.disabled == true)
+    .sum(order => order.count)
+}
 
 export mutation close(
   user: User,
@@ -37,9 +44,14 @@ export mutation close(
 ) {
   run = access.open_run_to_manage(db, user, id)
   surcharges = run.surcharges_on(access.all_shirts(db, user, id))
+  disabled_shirts = seen.value.disabled_shirts.map(_ => count_disabled_shirts(db, tx, id))
   seen.check_unchanged(
-    FinalBill { standing: standing(run), surcharges },
-    message: "The bill has changed. Look it over, and try again.",
+    FinalBill { standing: standing(run), surcharges, disabled_shirts },
+    message: if disabled_shirts == seen.value.disabled_shirts {
+      "The bill has changed. Look it over, and try again."
+    } else {
+      "The number of disabled members' shirts has changed. Look it over, and try again."
+    },
   )
   if run.count == 0 {
     fail calls.invalid("Nobody has ordered yet, so there's nothing to close.")

@@ -28,8 +28,8 @@ fn warnings(tab: BrowserTab) -> List<Text> { tab.texts(css("dialog .alert")) }
 
 const marked: List<Text> = ["ann ann@example.com", "bo Disabled bo@example.com"]
 
-const warning =
-  "Disabled members ordered 50 of the 52 shirts. You can remove their orders under Orders first."
+const warning: Text = "Members who have been disabled ordered 50 of the 52 shirts. "
+  + "You can remove those orders first, under Orders."
 
 test "a disabled buyer is marked at every stage, and the closing warns of his shirts" {
   set_time_limit(2m)

@@ -18,7 +18,7 @@ pub data Buyer {
   name: Text,
   email: Text?,  // A guest has none.
   is_guest: Bool,
-  is_disabled: Bool = false,
+  is_disabled: Bool,
   shirts: List<ShownShirt>,
   share: Int,
   surcharges: Int,
@@ -103,11 +103,13 @@ fn buyers(
   owed = run.shares(orders, shirts)
   var listed = List<Buyer>()
   for at, order in orders {
+    member = accounts.get(order.buyer_id)
     listed.push(Buyer {
       id: order.buyer_id,
       name: order.guest_name else account.name_of(db, order.buyer_id),
-      email: accounts.get(order.buyer_id)?.name,
+      email: member?.name,
       is_guest: order.guest_name is not none,
+      is_disabled: member?.disabled == true,
       shirts: runs.shown_shirts(shirts[at]),
       share: owed[at],
       surcharges: run.surcharges_on(shirts[at]),

@@ -67,6 +67,7 @@ pub view BuyersTable(run: ShownRun, buyers: List<Buyer>, counts: List<SizeCount>
         "name" => {
           "{buyer.name}"
           if buyer.is_guest { " " <span class="badge">"Guest"</span> }
+          if buyer.is_disabled { " " <span class="badge warning">"Disabled"</span> }
           if buyer.email is some(email) { " " <span class="email muted">{email}</span> }
         }
         "sizes" => "{words.size_list(run, buyer.shirts)}"

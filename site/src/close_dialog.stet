@@ -21,12 +21,13 @@ pub fn standing(run: ShownRun) -> Standing {
   }
 }
 
-pub view CloseDialog(run: ShownRun, ordered: Lines, on.cancel, on.done) {
+pub view CloseDialog(run: ShownRun, ordered: Lines, disabled_shirts: Int, on.cancel, on.done) {
   live quote = run.details.quote
   live suggested = @quote.best_spares(run.count)
   live decision = calls.deciding_on(FinalBill {
     standing: standing(run),
     surcharges: sizes.surcharges_on(ordered, @quote),
+    disabled_shirts,
   })
 
   // As a preset, the suggestion follows the orders only until the organizer changes it.
@@ -45,6 +46,12 @@ pub view CloseDialog(run: ShownRun, ordered: Lines, on.cancel, on.done) {
       }
     >
       <h2>"Close the order"</h2>
+      if disabled_shirts > 0 {
+        <p class="alert warning">
+          "Members who have been disabled ordered {disabled_shirts} of the {words.shirts(run.count)}. "
+          "You can remove those orders first, under Orders."
+        </p>
+      }
       <p>
         "Members won't be able to change their orders, and each will be emailed their final share."
       </p>

@@ -29,6 +29,7 @@ pub view OrganizerButtons(run: ShownRun, on.closed) {
     <CloseDialog
       run={run}
       ordered={size_counts.ordered(everyone.by_size)}
+      disabled_shirts={everyone.buyers.filter(it => it.is_disabled).sum(it => it.shirts.size)}
       on.cancel={@is_closing = false}
       on.done={
         @is_closing = false
