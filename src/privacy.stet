@@ -2,7 +2,7 @@
 // sizes, the spares' sizes, who has ordered, and who has paid or collected. Nor do they depend on
 // payment and pickup notes that aren't for them. Nothing calls this code.
 import calls { Edit, Seen }
-import server/backend { Now, Tx, User }
+import server/backend { Now, Staff, Tx, User }
 import server/members { Members }
 import server/private_rows { Private }
 import ../share/details { Details, Note }
@@ -13,6 +13,7 @@ import ./artwork
 import ./closing { FinalBill, Standing }
 import ./handout { OrderRef, ShirtRef }
 import ./orders
+import ./people
 import ./roles { Role }
 import ./roster
 import ./runs { ShownShirt }
@@ -193,6 +194,23 @@ pub fn take_over_hides_secrets(
   spec are_alike = look_alike(a, b, user)
   first = outcome(() => takeover.take_over(user, edit a, edit tx, id))
   second = outcome(() => takeover.take_over(user, edit b, edit tx, id))
+  proof_only(if are_alike { identical(first, second) })
+}
+
+// Enabling someone sends the letters that they missed, which the reply mustn't give away.
+pub fn enabling_hides_secrets(
+  edit a: State,
+  edit b: State,
+  edit tx_a: Tx,
+  edit tx_b: Tx,
+  staff: Staff,
+  id: Text,
+) -> ProofOnly<Bool> fails nothing {
+  claim result
+
+  spec are_alike = identical(tx_a, tx_b)
+  first = outcome(() => people.set_disabled(staff, edit a, edit tx_a, id, false))
+  second = outcome(() => people.set_disabled(staff, edit b, edit tx_b, id, false))
   proof_only(if are_alike { identical(first, second) })
 }
 

@@ -1,14 +1,15 @@
 // Each of these tests plays a scene twice, changing only a secret, and fails if any route then
 // sends an outsider something different. They cover the routes that privacy.stet doesn't, and a
 // write that copies a secret to where members can see it.
-import server/scenarios { Reply, TestClient, anonymous }
+import test_tabs
+import server/scenarios { Reply, TestClient, anonymous, set_peer, start, wait }
 import server/two_worlds
 import ../share/prices { Quote, Surcharge }
 import ./account { joined, signed_in }
 import ./artwork { logo }
 import ./club { close_run, lines, order, placing, seen_bill, tee }
 import ./main { play }
-import ./people { invited }
+import ./people { id_of, invited }
 import ./state { Stage }
 
 with scenarios
@@ -116,6 +117,57 @@ test "only its organizer can tell who has ordered" {
       () => club.cy.post_call(placing(club.id, lines(l: 2), quote: quote)),
     )
     club.pry(club.outsiders)
+  })
+}
+
+test "disabling and enabling people doesn't tell who has ordered, though letters are waiting" {
+  set_time_limit(10m)
+  is_relay_back = each(false, true)
+  two_worlds.run(play, worlds => {
+    club = new_club()
+    ids = [id_of(club.admin, "ann"), id_of(club.admin, "cy")]
+
+    // A wrong setting keeps the letters waiting to the end. An outage that lasted would too, but
+    // its retries draw from the test's random numbers, which changes the random part of later ids.
+    if is_relay_back { set_peer("smtp", :down) } else { start(["MAIL_FROM=mistyped"]) }
+    _ = worlds.secretly_either(
+      owner: club.olga,
+      outsiders: club.outsiders,
+      () => club.ann.post_call(placing(club.id, lines(l: 2), quote: quote)),
+      () => club.cy.post_call(placing(club.id, lines(l: 2), quote: quote)),
+    )
+    close_run(club.olga, club.id, lines())
+    for id in ids {
+      for is_disabled in [true, false] {
+        club.admin.send(Server.people.set_disabled(id, is_disabled))
+        if is_relay_back { set_peer("smtp", :ok, optional: true) }
+        wait(5s)
+        for outsider in club.outsiders { _ = outsider.post_call(Server.people.list()) }
+      }
+    }
+
+    club.pry(club.outsiders)
+  })
+}
+
+test "an outsider's page is sent nothing when someone is disabled or enabled, buyer or not"
+    with test_tabs {
+  play(() => {
+    club = new_club()
+    order(club.ann, club.id, lines(l: 2))
+    set_peer("smtp", :down)
+    close_run(club.olga, club.id, lines())
+    tabs = club.outsiders[..3].map(outsider => outsider.open_tab("/shirts/{club.id}"))
+    wait(5s)
+    for name in ["ann", "cy"] {
+      (id, had) = (id_of(club.admin, name), tabs.map(tab => tab.received_text().size))
+      for is_disabled in [true, false] {
+        club.admin.send(Server.people.set_disabled(id, is_disabled))
+        wait(3s)
+      }
+
+      for at, tab in tabs { expect tab.received_text()[had[at]..].trim() == "" }
+    }
   })
 }
 
