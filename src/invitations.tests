@@ -1,5 +1,6 @@
 // What becomes of invitations when an admin is disabled or demoted.
 import calls { CallError }
+import tasks
 import server/scenarios { TestClient, anonymous, checkpoint, kill, start }
 import ./account { mailed_code, signed_in }
 import ./main { play }
@@ -65,6 +66,24 @@ test "a role that's given after the invitation ends it too, unless it has been a
     max.send(Server.people.set_role(ada_id, :member))
     expect accept(code) fails _
     expect role_of(max, "eve") == if has_accepted { some(Role.admin) } else { none }
+  })
+}
+
+test "an invitation that's accepted just as its admin is disabled is either accepted or gone" {
+  set_time_limit(2m)
+  play(() => {
+    ((ada, ada_id), (max, _)) = (invited("ada", :admin), invited("max", :admin))
+    accepting = Server.reset.set_password(invite(ada, "eve", :admin), "a-password")
+    (accepted, _) = simulate(
+      only: [],
+      () => tasks.all(
+        () => anonymous().post_call(accepting),
+        () => max.post_call(Server.people.set_disabled(ada_id, true)),
+      ),
+    )
+
+    expect (role_of(max, "eve") == :admin) == (accepted.status() == 200)
+    expect not max.send(Server.people.list()).any(person => person.is_invited)
   })
 }
 

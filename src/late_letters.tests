@@ -3,9 +3,12 @@ import calls { CallError }
 import server/scenarios { checkpoint, wait }
 import ../share/details { Details }
 import ./closing
-import ./club { change_details, close_run, letters_to, lines, seen_standing, tee, with_two_orders }
+import ./club {
+  change_details, close_run, letters_to, lines, order, seen_standing, tee, with_two_orders,
+}
 import ./people { id_of }
 import ./runs
+import ./setup
 import ./slow_relay { Stall, StallPlan, Stalls, play, stall_time }
 import ./takeover
 import ./takeover_mail { Person, Step, new_story }
@@ -57,6 +60,32 @@ test "a stalled closing letter doesn't follow its correction, or hold up anyone 
     expect not taken[at..].any(letter => letter.contains("account 111"))
     expect correction is :takeover or at == taken.size - 1
     expect correction is not :new_account or taken[at].contains("Your share is {share} USD.")
+  })
+}
+
+test "a member whose letters always hang holds up nobody else's" {
+  set_time_limit(2m)
+  play(() => {
+    club = with_two_orders()
+    Stalls.hang_on("bo")
+    since = checkpoint()
+
+    // Eight letters go at a time, so seven can hang.
+    for _ in 0..each(0, 2, 6) {
+      other_id = club.olga.send(Server.setup.start(tee))
+      order(club.bo, other_id, lines(s: 1))
+      close_run(club.olga, other_id, lines())
+    }
+
+    close_run(club.olga, club.id, lines())
+    for number in 200..206 {
+      wait(3s)
+      expect letters_to("ann", since).size == number - 199
+      wait(70s)
+      change_details(club.olga, club.id, Details { ..tee, payment_note: "Olga, account {number}" })
+    }
+
+    expect letters_to("bo", since).is_empty()
   })
 }
 

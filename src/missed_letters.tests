@@ -1,5 +1,6 @@
 // Letters wait while their member is disabled, and are brought up to date when they're enabled.
 import calls { CallError }
+import tasks
 import server/scenarios { checkpoint, kill, set_peer, start, wait }
 import ../share/details { Details }
 import ../share/prices { Money }
@@ -95,6 +96,28 @@ test "a letter that's stalled as its member is disabled is held if it can be, an
     club.set_disabled("bo", false)
     wait(1m)
     expect letters_to("bo", since) is [letter] and letter.contains("28.33 USD. Olga, account 111")
+  })
+}
+
+test "if two people enable a member as how to pay changes, his last letter has the new account" {
+  set_time_limit(2m)
+  play(() => {
+    club = with_two_orders()
+    club.set_disabled("bo", true)
+    close_run(club.olga, club.id, lines())
+    (since, enabling) = (checkpoint(), Server.people.set_disabled(id_of(club.ada, "bo"), false))
+    _ = simulate(only: [], () => {
+      _ = tasks.all(
+        () => club.ada.post_call(enabling),
+        () => club.olga.post_call(enabling),
+        () => club.set_account(222) catch e { panic("{e}") },
+      )
+      wait(5s)
+    })
+
+    bos = letters_to("bo", since)
+    expect bos.count(it => it.contains("account 222")) == 1 and bos.size <= 2
+    expect bos.last()?.contains("28.33 USD. Olga, account 222") == true
   })
 }
 

@@ -10,15 +10,22 @@ pub type Stall = no_stall | greeting | last_line
 
 pub const stall_time = 20s
 
-pub shared port Stalls = StallPlan { plan, next }
+pub shared port Stalls = StallPlan { plan, next, hang_on, hangs_on }
 
-pub type StallPlan { pub planned: List<Stall> = [] }
+pub type StallPlan { pub planned: List<Stall> = [], pub hung_names: List<Text> = [] }
 
 // Says what happens to each of the next connections.
 pub fn StallPlan.plan(edit self, take stalls: List<Stall>) { @planned = stalls }
 
 pub fn StallPlan.next(edit self) -> Stall {
   if @planned.is_empty() { :no_stall } else { @planned.remove(0) }
+}
+
+// From now on, the relay never answers about a letter to them.
+pub fn StallPlan.hang_on(edit self, name: Str) { @hung_names.push(name) }
+
+pub fn StallPlan.hangs_on(self, commands: [u8]) -> Bool {
+  @hung_names.any(name => commands.contains("RCPT TO:<{name}@"))
 }
 
 pub fn play(scene: fn()) {
@@ -53,6 +60,7 @@ fn pass_on(client: net.Conn, usual_port: net.Port, stall: Stall) {
 
 fn pipe(from: net.Conn, to: net.Conn, stall: Stall) {
   while from.next() is some(bytes) {
+    if Stalls.hangs_on(bytes) { _ = tasks.sleep(10m) }
     if stall is :last_line and bytes.ends_with(".\r\n") { _ = tasks.sleep(stall_time) }
     to.add(bytes)
   }
