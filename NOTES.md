@@ -1,7 +1,8 @@
 # Notes
 
 ## Open questions
-- **Should a shirt with a surcharge be swappable?** The ticket on swaps doesn't mention surcharges. Swapping a 2XL that costs $2 extra for a spare M would lower its buyer's share after the closing, and leave a spare with a surcharge that nobody pays. Rules that always hold forbid both, so that swap is refused, with the reason. Allowing it needs a decision on who pays the $2: the first buyer, whoever takes the 2XL, or the club.
+- **Should an admin who has ordered be mailed about her own takeover?** She isn't, since an organizer gets no letters. So her last letter can still give the former organizer's account, though she confirmed that it would be cleared. That's the one exception to the rule on last letters below.
+- **Whose is an invitation that two admins have handled?** If Ada invites Eve as an admin, and Max then makes her an organizer or invites her again, it's Max's. Disabling Ada leaves it open, and disabling Max ends it.
 
 ## Rules that always hold
 A *group order* is one shirt design, and an *order* is one person's shirts in it. The *shared part* is the bill before surcharges, and the *whole bill* is that plus everyone's surcharges.
@@ -70,9 +71,9 @@ A *group order* is one shirt design, and an *order* is one person's shirts in it
 - Once the deadline has passed and anyone has ordered, even in a reopened group order, an edit is refused if it changes the currency or raises any one buyer's share, counted without spares, even if the whole bill falls. The shared part may rise, if lower surcharges make up for that for every buyer. A refused edit is accepted if it also removes the deadline or moves it into the future.
 - The design can change at any stage, with no mail.
 - Members who have ordered are mailed when the prices change, at a closing or a reopening, when how to pay changes after the closing, when the shirts arrive or the pickup changes, and if their order is removed. The organizer isn't.
-- Once a member is enabled, they get the newest letter that they missed about each group order, with how to pay and their payment as those then stand. That includes one that the relay never took.
+- Once a member is enabled, they get the newest letter that they missed about each group order, with how to pay and their payment as those then stand. A letter that was given up counts as missed, and is also tried again after a takeover.
 - A letter waits for as long as the mail settings are wrong, and for three days if the relay is down. Only a member's newest letter about a group order is kept waiting. A takeover's letter is apart from those: no later news replaces it, and it's tried until the relay takes it.
-- A member's letters about one group order go one at a time: each takeover's in order, and then the news, whose three days begin with its turn. A slow one holds up only those.
+- A member's letters about one group order go one at a time: each takeover's in order, and then the news, whose three days begin with its turn. A slow one holds up only those, unless eight are slow at once.
 - An admin confirms a takeover first, and can't hand the group order back. The letter names it and its new organizer, and says that they can now see everyone's sizes. One goes to the former organizer, even if they're disabled or have no order, and one to each other member who has ordered, apart from the new organizer. A buyer who is disabled gets each of those once they're enabled, with the warning below if they're unpaid then, which names whoever is the organizer by then.
 - A takeover, at any stage, clears how to pay, and takes it out of the letters that are waiting. The pickup note, orders, shares and ticks stay.
 - If the group order has closed, even if it has been reopened since, the takeover's letter tells unpaid buyers not to use the earlier instructions, and to ask the new organizer.

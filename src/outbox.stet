@@ -128,7 +128,11 @@ fn send_next(mailer: Mailer, site_url: Href, job: jobs.Job<Recipient>) -> Letter
   // A job's letter can change between tries, and mailboxes hide a mail whose key they've seen.
   key: Text = "{job.idempotency_key}-{codec.hex(sha256.sha256(message.text)[..8])}"
   verdict = mail.try_send_smtp_if(mailer.relay, key, message, confirm: () => is_next(letter, to))
+
+  // A letter that has been replaced or held meanwhile hasn't failed.
   if verdict is not :done(_) and not is_next(letter, to) { return none }
+
+  // `require_sent` would give up at a refusal, but a plain failure is tried again.
   if letter is :takeover(_) and verdict is :give_up(refusal, _) { fail refusal }
   jobs.require_sent(verdict)
   letter
