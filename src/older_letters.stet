@@ -79,7 +79,7 @@ fn move_when_due<Q: jobs.Queue of Letter>(queue: Q) {
 
 fn move(edit db: State, edit tx: Tx, letter: Letter, shares: Map<Text, Int>) {
   member = tx.members.by_name(letter.to) else return
-  if News.all.first_where(news => outbox.subject(news) == letter.subject) is some(news) {
+  if News.all.first_where(news => outbox.news_subject(news) == letter.subject) is some(news) {
     moved = NewsLetter { news, share: shares.get(member.id), text: letter.text }
     current = corrected(db, letter.run_id, member.id, moved)
     outbox.set_news(edit db, edit tx, letter.run_id, member.id, current)

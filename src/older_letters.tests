@@ -10,7 +10,7 @@ pub fn put_back(edit db: State, edit tx: Tx) {
     }
 
     if unsent.news is some(letter) {
-      older = Letter { to, subject: outbox.subject(letter.news), text: letter.text, run_id }
+      older = Letter { to, subject: outbox.news_subject(letter.news), text: letter.text, run_id }
       is_disabled = tx.members.get(member_id)?.disabled == true
       Letters {}.add(
         edit tx,

@@ -21,15 +21,23 @@ fn Recipient.key(self) -> (Text, Text) { (@run_id, @member_id) }
 
 fn Recipient.owner(self) -> Text { "{@run_id}/{@member_id}" }
 
-// Each job sends whichever of its recipient's letters is next, if any is.
+// A job sends the letter with this digest, if that's still next. It mustn't send any other, since a
+// job that's removed as it starts still runs, but can't save what it sent.
+data Delivery { to: Recipient, digest: Text }
+Delivery is Json { is_saved = true }
+
 data Deliveries {}
 
 Deliveries is jobs.Queue {
   name = "deliveries"
-  Value = Recipient
+  Value = Delivery
 }
 
-fn deliver(edit tx: Tx, to: Recipient) { Deliveries {}.add(edit tx, to.owner(), to) }
+// Adds a job for their next letter, if one may go.
+fn deliver(db: State, edit tx: Tx, to: Recipient) {
+  letter = next_letter(db, tx.members, to) else return
+  Deliveries {}.add(edit tx, to.owner(), Delivery { to, digest: letter.digest() })
+}
 
 fn change(edit db: State, to: Recipient, make_edit: fn(edit Unsent)) {
   var unsent = db.unsent.get(to.key()) else Unsent {}
@@ -46,7 +54,7 @@ pub fn set_news(edit db: State, edit tx: Tx, run_id: Str, member_id: Str, letter
     Deliveries {}.retry_now_for(edit tx, to.owner())
   } else {
     Deliveries {}.remove_for(edit tx, to.owner())
-    deliver(edit tx, to)
+    deliver(db, edit tx, to)
   }
 }
 
@@ -59,19 +67,32 @@ pub fn add_takeover(
 ) {
   to = Recipient { run_id, member_id }
   change(edit db, to, unsent => unsent.takeovers.push(letter))
-  deliver(edit tx, to)
+  deliver(db, edit tx, to)
 }
 
 // Sends what has waited for a member who was disabled, once `refresh` has brought it up to date.
 pub fn resume(edit db: State, edit tx: Tx, run_id: Str, member_id: Str, refresh: fn(edit Unsent)) {
   to = Recipient { run_id, member_id }
   change(edit db, to, refresh)
-  deliver(edit tx, to)
+  deliver(db, edit tx, to)
 }
 
 // ## Sending
 
 type Letter = takeover(TakeoverLetter) | news(NewsLetter)
+
+fn Letter.subject(self) -> Str {
+  if self is :news(it) { news_subject(it.news) } else { "A group order has a new organizer" }
+}
+
+fn Letter.text(self) -> Text {
+  match self {
+    :takeover(it) => it.announcement + it.warning
+    :news(it) => it.text
+  }
+}
+
+fn Letter.digest(self) -> Text { codec.hex(sha256.sha256("{@subject()}\n{@text()}")) }
 
 // The news goes last, since it's kept up to date, and nothing may wait for a letter that can be
 // given up.
@@ -115,19 +136,22 @@ pub fn send_all() {
 }
 
 // Returns the letter that the relay took, or none if there was none to send.
-fn send_next(mailer: Mailer, site_url: Href, job: jobs.Job<Recipient>) -> Letter? {
-  to = job.value
+fn send_next(mailer: Mailer, site_url: Href, job: jobs.Job<Delivery>) -> Letter? {
+  to = job.value.to
   letter = try next_letter(database.state(), database.members(), to)
+  if letter.digest() != job.value.digest { return none }
 
   // Nobody may miss a takeover, so its job gets a fresh set of tries in place of its last.
   if letter is :takeover(_) and job.is_last_try { fail jobs.again_in(1s) }
 
   member = try database.members().get(to.member_id)
   message = mail_for(letter, mailer, member.name, "{site_url}/shirts/{to.run_id}")
-
-  // A job's letter can change between tries, and mailboxes hide a mail whose key they've seen.
-  key: Text = "{job.idempotency_key}-{codec.hex(sha256.sha256(message.text)[..8])}"
-  verdict = mail.try_send_smtp_if(mailer.relay, key, message, confirm: () => is_next(letter, to))
+  verdict = mail.try_send_smtp_if(
+    mailer.relay,
+    job.idempotency_key,
+    message,
+    confirm: () => is_next(letter, to),
+  )
 
   // A letter that has been replaced or held meanwhile hasn't failed.
   if verdict is not :done(_) and not is_next(letter, to) { return none }
@@ -142,7 +166,8 @@ fn is_next(letter: Letter, to: Recipient) -> Bool {
   next_letter(database.state(), database.members(), to) == letter
 }
 
-fn save_sent(edit db: State, edit tx: Tx, to: Recipient, sent: Letter?) {
+fn save_sent(edit db: State, edit tx: Tx, delivery: Delivery, sent: Letter?) {
+  to = delivery.to
   change(edit db, to, unsent => match sent {
     some(:takeover(letter)) => {
       // Its warning may have been written afresh meanwhile, and it still goes only once.
@@ -154,10 +179,10 @@ fn save_sent(edit db: State, edit tx: Tx, to: Recipient, sent: Letter?) {
     none => {}
   })
 
-  if next_letter(db, tx.members, to) is not none { deliver(edit tx, to) }
+  deliver(db, edit tx, to)
 }
 
-pub table subject(news: News) -> Str {
+pub table news_subject(news: News) -> Str {
   :repriced         => "The prices have changed"
   :closed           => "The order has closed"
   :reopened         => "The order has reopened"
@@ -169,15 +194,10 @@ pub table subject(news: News) -> Str {
 fn mail_for(letter: Letter, mailer: Mailer, email: Str, link: Href) -> smtp.Mail {
   address =
     smtp.Address.parse_international(email) else fail jobs.give_up(error.other("bad address"))
-  (heading, text): (Text, Text) = match letter {
-    :takeover(it) => ("A group order has a new organizer", it.announcement + it.warning)
-    :news(it) => (subject(it.news), it.text)
-  }
-
   smtp.Mail {
     sender: smtp.Mailbox { name: "Club Shirts", address: mailer.sender },
     to: [smtp.Mailbox { name: "", address }],
-    subject: heading,
-    text: "{text}\n\n{link}\n",
+    subject: letter.subject(),
+    text: "{letter.text()}\n\n{link}\n",
   }
 }
