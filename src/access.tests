@@ -7,17 +7,16 @@ import ../share/details { Details }
 import ./account { joined, mailed_code, signed_in }
 import ./artwork { logo }
 import ./club {
-  change_details, close_run, seen_standing, seen_tee, lines, order, placing, started, tee,
+  announce, change_details, close_run, disable, lines, order, placing, reopen_run, seen_standing,
+  seen_tee, started, take_over_run, tee,
 }
 import ./main { play }
 import ./people { id_of, invited }
-import ./closing
 import ./handout { OrderRef, ShirtRef }
 import ./orders
 import ./roster
 import ./runs
 import ./setup
-import ./takeover
 import ./reset
 
 // This fails if a user can see or change what's another's, or use what's only for staff. It finds
@@ -88,7 +87,7 @@ fn set_up_users(name: Str) -> Customer {
   // These calls only work once, so they come after every account has been made.
   go_through_each_stage(clerk, user)
   admin.send(Server.people.withdraw(unwanted_id))
-  admin.send(Server.takeover.take_over(stranded_id))
+  take_over_run(admin, stranded_id)
   Customer {
     people: [user],
     staff: [copy admin, copy clerk],  // They may see every user's data.
@@ -116,9 +115,9 @@ fn go_through_each_stage(organizer: TestClient, member: TestClient) {
   order(member, id, lines(m: 10))
   organizer.send(Server.orders.add_guest(id, Seen.of(tee.quote.surcharges), "A guest", lines(s: 1)))
   close_run(organizer, id, lines(l: 1))
-  organizer.send(Server.closing.reopen(id, seen_standing(organizer, id)))
+  reopen_run(organizer, id)
   close_run(organizer, id, lines(l: 1))
-  _ = organizer.send(Server.handout.announce_arrival(id, Edit.of("", "At the clubhouse")))
+  announce(organizer, id, note: "At the clubhouse")
   theirs = OrderRef { run_id: id, buyer_id: buyer.id, reopenings: 1 }
   organizer.send(Server.handout.set_paid(theirs, true))
   organizer.send(Server.handout.set_collected(ShirtRef { order: theirs, position: 0 }, true))
@@ -140,9 +139,9 @@ fn leave_invitations(admin: TestClient, name: Str) -> Text {
 // Leaves two group orders whose organizer is disabled, and returns the id of one. The other is for
 // the search to take over.
 fn strand_runs(admin: TestClient, name: Str) -> Text {
-  (organizer, organizer_id) = invited(name, :organizer)
+  (organizer, _) = invited(name, :organizer)
   _ = organizer.send(Server.setup.start(tee))
   id = organizer.send(Server.setup.start(tee))
-  admin.send(Server.people.set_disabled(organizer_id, true))
+  disable(admin, name)
   id
 }

@@ -6,7 +6,8 @@ import ../share/prices { Break }
 import ../share/sizes { Line }
 import ./account { joined, signed_in }
 import ./club {
-  change_details, close_run, lines, order, placing, seen_bill, seen_standing, started, tee,
+  change_details, close_run, lines, order, placing, reopen_run, seen_bill, seen_standing, started,
+  tee,
 }
 import ./main { play }
 import ./people { invited }
@@ -81,7 +82,7 @@ test "once it's closed, no order, price or size changes until it's reopened" {
     }
 
     change_details(olga, id, Details { ..tee, payment_note: "Cash" })
-    olga.send(Server.closing.reopen(id, seen_standing(olga, id)))
+    reopen_run(olga, id)
     expect ann.send(Server.runs.one(id)).spares == 0
     order(ann, id, lines(l: 11))
   })
@@ -98,8 +99,7 @@ test "nobody else closes or reopens it" {
 
     close_run(olga, id, lines())
     for other in others {
-      expect other.send(Server.closing.reopen(id, seen_standing(other, id))) fails e
-        and e.kind is :forbidden
+      expect reopen_run(other, id) fails e and e.kind is :forbidden
     }
   })
 }
@@ -110,7 +110,7 @@ test "a Close that arrives late doesn't undo a reopening" {
     order(olga, id, lines(m: 1))
     late = Server.closing.close(id, seen_bill(olga, id), lines())
     close_run(olga, id, lines())
-    olga.send(Server.closing.reopen(id, seen_standing(olga, id)))
+    reopen_run(olga, id)
     expect olga.send(late) fails e and e.code == "changed_elsewhere"
   })
 }

@@ -1,15 +1,17 @@
 // The club that the scenes share.
 import calls { CallError, Edit, ExportCall, Seen }
 import server/scenarios { Checkpoint, TestClient }
-import ../share/details { Design, Details }
+import ../share/details { Design, Details, Note }
 import ../share/prices { Break, Count, Quote, Surcharge }
 import ../share/sizes { Line, Lines }
 import ./account { joined }
 import ./closing { FinalBill, Standing }
+import ./handout
 import ./orders
-import ./people { invited }
+import ./people { id_of, invited }
 import ./runs
 import ./setup { Contents }
+import ./takeover
 
 // $20 each, $16 from 12 shirts and $12.50 from 24, with $25 for setting up.
 pub const tee = Details {
@@ -100,6 +102,28 @@ pub fn close_run(organizer: TestClient, id: Str, spares: Lines, surcharges: Int 
   organizer.send(Server.closing.close(id, seen_bill(organizer, id, surcharges: surcharges), spares))
 }
 
+pub fn reopen_run(organizer: TestClient, id: Str) fails CallError {
+  organizer.send(Server.closing.reopen(id, seen_standing(organizer, id)))
+}
+
+// Says that the shirts are here, or changes the pickup.
+pub fn announce(organizer: TestClient, id: Str, note: Note = "At the clubhouse") fails CallError {
+  saved = organizer.send(Server.runs.one(id)).pickup_note
+  _ = organizer.send(Server.handout.announce_arrival(id, Edit.of(saved, note)))
+}
+
+pub fn take_over_run(admin: TestClient, id: Str) fails CallError {
+  admin.send(Server.takeover.take_over(id))
+}
+
+pub fn set_disabled(staff: TestClient, name: Str, is_disabled: Bool) fails CallError {
+  staff.send(Server.people.set_disabled(id_of(staff, name), is_disabled))
+}
+
+pub fn disable(staff: TestClient, name: Str) fails CallError { set_disabled(staff, name, true) }
+
+pub fn enable(staff: TestClient, name: Str) fails CallError { set_disabled(staff, name, false) }
+
 // Olga organizes the tee, Ada is an admin, and the rest are members.
 pub data Club {
   id: Text,
@@ -108,6 +132,12 @@ pub data Club {
   bo: TestClient,
   cy: TestClient,
   ada: TestClient,
+}
+
+// Ada disables Olga, and takes over.
+pub fn Club.replace_olga(self) fails CallError {
+  disable(@ada, "olga")
+  take_over_run(@ada, @id)
 }
 
 // Ann has ordered two Ms and then Bo an L, so she owes $56.67 of $85, and he owes $28.33.

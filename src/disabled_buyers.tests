@@ -2,10 +2,9 @@
 import calls { CallError, Seen }
 import test_tabs { BrowserTab, css }
 import server/scenarios { wait }
-import ./club { Club, lines, order, share_of, tee, with_two_orders }
+import ./club { Club, disable, enable, lines, order, share_of, tee, with_two_orders }
 import ./main { play }
 import ./orders
-import ./people { id_of }
 import ./runs
 
 with scenarios, test_tabs
@@ -15,11 +14,6 @@ fn with_a_stranger() -> Club fails CallError {
   club = with_two_orders()
   order(club.bo, club.id, lines(l: 50))
   club
-}
-
-fn Club.set_bo_disabled(self, is_disabled: Bool) fails CallError {
-  @ada.send(Server.people.set_disabled(id_of(@ada, "bo"), is_disabled))
-  wait(5s)
 }
 
 fn names(tab: BrowserTab) -> List<Text> { tab.texts(css("tbody tr > :first-child")) }
@@ -35,7 +29,7 @@ test "a disabled buyer is marked at every stage, and the closing warns of his sh
   set_time_limit(2m)
   play(() => {
     club = with_a_stranger()
-    club.set_bo_disabled(true)
+    disable(club.ada, "bo")
     desk = club.olga.open_tab("/shirts/{club.id}?tab=orders")
     expect names(desk) == marked
     desk.click("Close the order…")
@@ -52,7 +46,7 @@ test "a disabled buyer is marked at every stage, and the closing warns of his sh
 test "there's no warning once a disabled buyer's order is removed" {
   play(() => {
     club = with_a_stranger()
-    club.set_bo_disabled(true)
+    disable(club.ada, "bo")
     desk = club.olga.open_tab("/shirts/{club.id}?tab=orders")
     desk.click("Remove the order for bo (bo@example.com)")
     desk.click("Remove order")
@@ -69,12 +63,13 @@ test "the mark and the warning go when he's enabled, and a guest is never marked
     club.olga.send(
       Server.orders.add_guest(club.id, Seen.of(tee.quote.surcharges), "gran", lines(s: 1))
     )
-    club.set_bo_disabled(true)
+    disable(club.ada, "bo")
     desk = club.olga.open_tab("/shirts/{club.id}?tab=orders")
     expect names(desk) == marked + ["gran Guest"]
     desk.click("Close the order…")
     expect warnings(desk) == [warning.replace("52", "53")]
-    club.set_bo_disabled(false)
+    enable(club.ada, "bo")
+    wait(5s)
     expect warnings(desk).is_empty()
     desk.click("Cancel")
     expect names(desk) == ["ann ann@example.com", "bo bo@example.com", "gran Guest"]
@@ -89,7 +84,8 @@ test "if a buyer is disabled just as she closes, she's warned and asked again" {
     desk.set_network(:late_request(3s))
     desk.click("Close without spares")
     desk.set_network(:ok)
-    club.set_bo_disabled(true)
+    disable(club.ada, "bo")
+    wait(5s)
     expect club.ann.send(Server.runs.one(club.id)).stage is :open
     expect warnings(desk).has(warning)
     desk.click("Close without spares")

@@ -3,6 +3,7 @@ import calls { CallError }
 import tasks
 import server/scenarios { TestClient, anonymous, checkpoint, kill, start }
 import ./account { mailed_code, signed_in }
+import ./club { disable, enable, set_disabled }
 import ./main { play }
 import ./people { id_of, invited }
 import ./reset
@@ -42,8 +43,8 @@ test "an admin's invitations to organizers and admins end when she's disabled or
       max.send(Server.people.set_role(ada_id, each(Role.member, Role.organizer)))
       max.send(Server.people.set_role(ada_id, :admin))
     } else {
-      max.send(Server.people.set_disabled(ada_id, true))
-      max.send(Server.people.set_disabled(ada_id, false))
+      disable(max, "ada")
+      enable(max, "ada")
     }
 
     for code in [eves, fays] { expect accept(code) fails e and e.code == "bad-link" }
@@ -138,9 +139,7 @@ fn Story.take_step(edit self, first: TestClient, step: Step) fails CallError {
 
     // That ends their link, but leaves them under People.
     :flip_disabled(who) => if edit @accounts.get(who) is some(account) {
-      for is_disabled in [true, false] {
-        first.send(Server.people.set_disabled(id_of(first, who.name), is_disabled))
-      }
+      for is_disabled in [true, false] { set_disabled(first, who.name, is_disabled) }
 
       @ended_codes.push(replace(edit account.code, ""))
     }
@@ -153,9 +152,7 @@ fn Story.take_step(edit self, first: TestClient, step: Step) fails CallError {
       account.has_accepted = true
     }
     :disable(admin) => {
-      for is_disabled in [true, false] {
-        first.send(Server.people.set_disabled(id_of(first, admin.name), is_disabled))
-      }
+      for is_disabled in [true, false] { set_disabled(first, admin.name, is_disabled) }
 
       @admins[Int(admin)] = signed_in(admin.name)
       @end_invitations_from(admin)

@@ -2,15 +2,13 @@
 import calls { CallError }
 import server/scenarios { checkpoint, wait }
 import ../share/details { Details }
-import ./closing
 import ./club {
-  change_details, close_run, letters_to, lines, order, seen_standing, tee, with_two_orders,
+  change_details, close_run, letters_to, lines, order, reopen_run, seen_standing, tee,
+  with_two_orders,
 }
-import ./people { id_of }
 import ./runs
 import ./setup
 import ./slow_relay { Stall, StallPlan, Stalls, play, stall_time }
-import ./takeover
 import ./takeover_mail { Person, Step, new_story }
 
 with scenarios, Stalls = StallPlan {}
@@ -39,11 +37,8 @@ test "a stalled closing letter doesn't follow its correction, or hold up anyone 
     match correction {
       :new_account =>
         change_details(club.olga, id, Details { ..tee, payment_note: "Olga, account 222" })
-      :reopening => club.olga.send(Server.closing.reopen(id, seen_standing(club.olga, id)))
-      :takeover => {
-        club.ada.send(Server.people.set_disabled(id_of(club.ada, "olga"), true))
-        club.ada.send(Server.takeover.take_over(id))
-      }
+      :reopening => reopen_run(club.olga, id)
+      :takeover => { club.replace_olga() }
     }
 
     expected = match correction {

@@ -5,8 +5,10 @@ import server/scenarios {
 import ../share/details { Details }
 import ../share/prices { Money, Quote }
 import ./account { joined, signed_in }
-import ./closing
-import ./club { change_details, close_run, lines, order, seen_standing, started, tee }
+import ./club {
+  announce, change_details, close_run, disable, lines, order, reopen_run, seen_standing, started,
+  tee,
+}
 import ./handout
 import ./main { play }
 import ./orders
@@ -34,7 +36,7 @@ test "those who ordered are mailed their own share, and then where to collect" {
     expect mail_to("ann", since).contains("Your share is 130.20 USD. Cash, please.")
     expect mail_to("bo", since).contains("Your share is 86.80 USD.")
 
-    _ = olga.send(Server.handout.announce_arrival(id, Edit.of("", "At the clubhouse.")))
+    announce(olga, id, note: "At the clubhouse.")
     expect mail_to("bo", since).contains("ready to collect. At the clubhouse.")
     expect mail_to("bo", since).contains("https://app.example/shirts/{id}")
     expect mail_to("cy", since) == ""
@@ -53,7 +55,7 @@ test "a member is told of new prices, a reopening and the removal of their order
 
     close_run(olga, id, lines())
     expect mail_to("ann", since).contains("30.00 USD")
-    olga.send(Server.closing.reopen(id, seen_standing(olga, id)))
+    reopen_run(olga, id)
     expect mail_to("ann", since).contains("don't pay yet")
 
     anns = copy olga.send(Server.roster.get(id)).buyers[0]
@@ -64,9 +66,9 @@ test "a member is told of new prices, a reopening and the removal of their order
 
 test "nobody is asked to pay twice, and the organizer and those who have left aren't mailed" {
   play(() => {
-    ((olga, id), (bo, bo_id)) = (started(), invited("bo"))
+    ((olga, id), (bo, _)) = (started(), invited("bo"))
     for buyer in [joined("ann"), copy bo, copy olga] { order(buyer, id, lines(m: 1)) }
-    signed_in("admin").send(Server.people.set_disabled(bo_id, true))
+    disable(signed_in("admin"), "bo")
     since = checkpoint()
     close_run(olga, id, lines())
     expect mail_to("ann", since).contains("Your share is 28.34 USD.")
@@ -75,7 +77,7 @@ test "nobody is asked to pay twice, and the organizer and those who have left ar
     olga.send(
       Server.handout.set_paid(handout.OrderRef { run_id: id, buyer_id, reopenings: 0 }, true)
     )
-    _ = olga.send(Server.handout.announce_arrival(id, Edit.of("", "At the clubhouse.")))
+    announce(olga, id, note: "At the clubhouse.")
     latest = mail_to("ann", since)
     expect latest.contains("You've paid.") and not latest.contains("Your share")
     expect mail_to("olga", since) == "" and mail_to("bo", since) == ""
@@ -147,10 +149,8 @@ fn take_step(olga: TestClient, id: Str, step: Step) fails calls.CallError {
   run = olga.send(Server.runs.one(id))
   match step {
     :close_or_reopen if run.stage is :open => close_run(olga, id, lines())
-    :close_or_reopen => olga.send(Server.closing.reopen(id, seen_standing(olga, id)))
-    :arrive(room) => if run.stage is not :open {
-      _ = olga.send(Server.handout.announce_arrival(id, Edit.of(run.pickup_note, "Room {room}")))
-    }
+    :close_or_reopen => reopen_run(olga, id)
+    :arrive(room) => if run.stage is not :open { announce(olga, id, note: "Room {room}") }
     :set_account(number) =>
       change_details(olga, id, Details { ..run.details, payment_note: "Account {number}" })
     :set_price(cents) => if run.stage is :open {

@@ -4,20 +4,18 @@ import tasks
 import server/scenarios { checkpoint, kill, set_peer, start, wait }
 import ../share/details { Details }
 import ../share/prices { Money }
-import ./club { Club, change_details, close_run, letters_to, lines, tee, with_two_orders }
+import ./club {
+  Club, change_details, close_run, disable, enable, letters_to, lines, set_disabled, take_over_run,
+  tee, with_two_orders,
+}
 import ./handout { OrderRef }
 import ./late_letters { expect_current }
 import ./people { id_of }
 import ./runs
 import ./slow_relay { Stall, StallPlan, Stalls, play }
-import ./takeover
 import ./takeover_mail { Person, Step, Story, new_story }
 
 with scenarios, Stalls = StallPlan {}
-
-fn Club.set_disabled(self, name: Str, is_disabled: Bool) fails CallError {
-  @ada.send(Server.people.set_disabled(id_of(@ada, name), is_disabled))
-}
 
 fn Club.set_account(self, number: Int) fails CallError {
   change_details(@olga, @id, Details { ..tee, payment_note: "Olga, account {number}" })
@@ -34,7 +32,7 @@ test "a disabled member is sent nothing, and then one letter as things stand, ho
     (since, has_paid) = (checkpoint(), each(false, true))
     set_peer("smtp", :down)
     close_run(club.olga, club.id, lines())
-    club.olga.send(Server.people.set_disabled(id_of(club.olga, "bo"), true))
+    disable(club.olga, "bo")
     club.set_account(222)
     wait(1m)
     set_peer("smtp", :ok)
@@ -50,7 +48,7 @@ test "a disabled member is sent nothing, and then one letter as things stand, ho
     wait(20s)
     expect letters_to("bo", since).is_empty()
 
-    club.set_disabled("bo", false)
+    enable(club.ada, "bo")
     wait(20s)
     [letter] = letters_to("bo", since) else panic("Bo should have one letter")
     expect letter.contains("You've paid.") == has_paid
@@ -66,14 +64,14 @@ test "a member who is enabled gets only the newest letter that they missed, if t
     wait(20s)
     since = checkpoint()
     for is_disabled in [true, false, true] {
-      club.set_disabled("bo", is_disabled)
+      set_disabled(club.ada, "bo", is_disabled)
       wait(20s)
     }
 
     for number in [222, 333] { club.set_account(number) }
     wait(20s)
     expect letters_to("bo", since).is_empty()
-    club.set_disabled("bo", false)
+    enable(club.ada, "bo")
     wait(20s)
     expect letters_to("bo", since) is [letter] and letter.contains("28.33 USD. Olga, account 333")
   })
@@ -87,13 +85,13 @@ test "a letter that's stalled as its member is disabled is held if it can be, an
     Stalls.plan([stall, stall])
     close_run(club.olga, club.id, lines())
     wait(6s)
-    club.set_disabled("bo", true)
+    disable(club.ada, "bo")
     if each(false, true) {
       wait(1m)
       expect letters_to("bo", since).is_empty() == (stall is :greeting)
     }
 
-    club.set_disabled("bo", false)
+    enable(club.ada, "bo")
     wait(1m)
     expect letters_to("bo", since) is [letter] and letter.contains("28.33 USD. Olga, account 111")
   })
@@ -103,7 +101,7 @@ test "if two people enable a member as how to pay changes, his last letter has t
   set_time_limit(2m)
   play(() => {
     club = with_two_orders()
-    club.set_disabled("bo", true)
+    disable(club.ada, "bo")
     close_run(club.olga, club.id, lines())
     (since, enabling) = (checkpoint(), Server.people.set_disabled(id_of(club.ada, "bo"), false))
     _ = simulate(only: [], () => {
@@ -130,20 +128,20 @@ test "a buyer who was disabled at a takeover hears of it once, and is warned if 
     club.olga.send(Server.handout.set_paid(club.bos_order(), had_paid))
     wait(20s)
     since = checkpoint()
-    for name in ["bo", "olga"] { club.set_disabled(name, true) }
-    club.ada.send(Server.takeover.take_over(club.id))
+    for name in ["bo", "olga"] { disable(club.ada, name) }
+    take_over_run(club.ada, club.id)
     club.ada.send(Server.handout.set_paid(club.bos_order(), has_paid))
     wait(20s)
     expect ["olga", "ann", "bo"].map(name => letters_to(name, since).size) == [1, 1, 0]
 
-    club.set_disabled("bo", false)
+    enable(club.ada, "bo")
     wait(20s)
     expect letters_to("bo", since) is [letter]
       and letter.contains("ada has taken over Club tee from olga, and can now see everyone's sizes")
       and letter.contains("Don't use the earlier instructions on how to pay") == not has_paid
 
-    for is_disabled in [true, false] { club.set_disabled("bo", is_disabled) }
-    club.set_disabled("olga", false)
+    for is_disabled in [true, false] { set_disabled(club.ada, "bo", is_disabled) }
+    enable(club.ada, "olga")
     wait(20s)
     expect since.outgoing_calls("MAIL").size == 3
   })

@@ -5,7 +5,10 @@ import server/scenarios { TestClient, kill, start, wait }
 import ../share/details { Details }
 import ../share/prices { Money, Surcharge }
 import ./account { joined, signed_in }
-import ./club { change_details, close_run, lines, order, seen_standing, started, tee }
+import ./club {
+  announce, change_details, close_run, lines, order, reopen_run, seen_standing, set_disabled,
+  started, tee,
+}
 import ./handout { OrderRef, ShirtRef }
 import ./main { play }
 import ./people { id_of }
@@ -14,7 +17,6 @@ import ./runs
 import ./roster
 import ../share/sizes { SizeName }
 import ./orders
-import ./closing
 
 type Member = ann | bo | cy
 type Few = Int where 0 <= it <= 4
@@ -199,8 +201,8 @@ fn Club.apply(edit self, step: Step) fails calls.CallError {
     )
     :close(spares) => close_run(@olga, id, lines(m: spares), surcharges: surcharges)
     :close_with_a_large_spare => close_run(@olga, id, lines(l: 1), surcharges: surcharges)
-    :reopen => @olga.send(Server.closing.reopen(id, seen_standing(@olga, id)))
-    :arrive => _ = @olga.send(Server.handout.announce_arrival(id, Edit.of(run.pickup_note, "Here")))
+    :reopen => reopen_run(@olga, id)
+    :arrive => announce(@olga, id, note: "Here")
     :flip_paid(at) => @olga.send(Server.handout.set_paid(refs[at], buyers.get(at)?.is_paid != true))
     :flip_collected(at, position) => {
       was_collected = buyers.get(at)?.shirts.get(position)?.is_collected == true
@@ -238,7 +240,7 @@ fn Club.apply(edit self, step: Step) fails calls.CallError {
     :flip_disabled(member) => {
       was_disabled =
         @olga.send(Server.people.list()).any(it => it.name == member.name and it.is_disabled)
-      @olga.send(Server.people.set_disabled(id_of(@olga, member.name), not was_disabled))
+      set_disabled(@olga, member.name, not was_disabled)
       if was_disabled { @members[Int(member)] = signed_in(member.name) }
     }
     :restart => {

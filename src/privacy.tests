@@ -7,7 +7,7 @@ import server/two_worlds
 import ../share/prices { Quote, Surcharge }
 import ./account { joined, signed_in }
 import ./artwork { logo }
-import ./club { close_run, lines, order, placing, seen_bill, tee }
+import ./club { announce, close_run, lines, order, placing, seen_bill, set_disabled, tee }
 import ./main { play }
 import ./people { id_of, invited }
 import ./state { Stage }
@@ -88,9 +88,7 @@ test "only its organizer can tell which sizes a member has ordered, at any stage
       () => club.order_for_ann(lines(s: 1, m: 1), 200, stage),
       () => club.order_for_ann(lines(l: 2), 0, stage),
     )
-    if stage is :arrived {
-      _ = club.olga.send(Server.handout.announce_arrival(club.id, Edit.of("", "Here")))
-    }
+    if stage is :arrived { announce(club.olga, club.id, note: "Here") }
 
     club.demote_olga()
     club.pry(outsiders)
@@ -125,7 +123,6 @@ test "disabling and enabling people doesn't tell who has ordered, though letters
   is_relay_back = each(false, true)
   two_worlds.run(play, worlds => {
     club = new_club()
-    ids = [id_of(club.admin, "ann"), id_of(club.admin, "cy")]
 
     // A wrong setting keeps the letters waiting to the end. An outage that lasted would too, but
     // its retries draw from the test's random numbers, which changes the random part of later ids.
@@ -137,9 +134,9 @@ test "disabling and enabling people doesn't tell who has ordered, though letters
       () => club.cy.post_call(placing(club.id, lines(l: 2), quote: quote)),
     )
     close_run(club.olga, club.id, lines())
-    for id in ids {
+    for name in ["ann", "cy"] {
       for is_disabled in [true, false] {
-        club.admin.send(Server.people.set_disabled(id, is_disabled))
+        set_disabled(club.admin, name, is_disabled)
         if is_relay_back { set_peer("smtp", :ok, optional: true) }
         wait(5s)
         for outsider in club.outsiders { _ = outsider.post_call(Server.people.list()) }
@@ -160,9 +157,9 @@ test "an outsider's page is sent nothing when someone is disabled or enabled, bu
     tabs = club.outsiders[..3].map(outsider => outsider.open_tab("/shirts/{club.id}"))
     wait(5s)
     for name in ["ann", "cy"] {
-      (id, had) = (id_of(club.admin, name), tabs.map(tab => tab.received_text().size))
+      had = tabs.map(tab => tab.received_text().size)
       for is_disabled in [true, false] {
-        club.admin.send(Server.people.set_disabled(id, is_disabled))
+        set_disabled(club.admin, name, is_disabled)
         wait(3s)
       }
 
@@ -217,7 +214,7 @@ test "only its organizer and the buyer can tell that a shirt has been swapped" {
     club = new_club()
     order(club.ann, club.id, lines(m: 9))
     close_run(club.olga, club.id, lines(l: 2))
-    _ = club.olga.send(Server.handout.announce_arrival(club.id, Edit.of("", "Here")))
+    announce(club.olga, club.id, note: "Here")
     buyer_id = copy club.olga.send(Server.roster.get(club.id)).buyers[1].id
     anns = ShirtRef { order: OrderRef { run_id: club.id, buyer_id, reopenings: 0 }, position: 0 }
     outsiders = club.outsiders + [club.olga]

@@ -4,8 +4,7 @@ import server/scenarios { anonymous, becomes_true, wait }
 import ../share/details { Design }
 import ../share/prices { Break, Currency, Money, Quote }
 import ./account { join_by_form, joined, signed_in }
-import ./club { change_details, close_run, lines, order, started, tee }
-import ./handout
+import ./club { announce, change_details, close_run, lines, order, started, tee }
 import ./main { play }
 import ./setup
 
@@ -153,7 +152,7 @@ test "a stranger who joins isn't sent the organizer's bank account or address" w
     change_details(olga, id, Details { ..tee, payment_note: "Account 111" })
     order(joined("ann"), id, lines(m: 1))
     close_run(olga, id, lines())
-    _ = olga.send(Server.handout.announce_arrival(id, Edit.of("", "12 Elm Street")))
+    announce(olga, id, note: "12 Elm Street")
     reply = joined("eve").post_call(Server.runs.list())
     expect reply.contains("Club tee")
     expect not reply.contains("Account 111") and not reply.contains("12 Elm Street")

@@ -5,8 +5,7 @@ import test_tabs { BrowserTab }
 import server/scenarios { TestClient, wait }
 import ../share/details { Details }
 import ./artwork { logo }
-import ./club { change_details, close_run, lines, order, started, tee }
-import ./handout
+import ./club { announce, change_details, close_run, lines, order, started, tee }
 import ./main { play }
 import ./runs
 
@@ -21,7 +20,7 @@ test "a Reopen that arrives late doesn't undo the shirts' arrival" {
     phone.set_network(:late_request(10s), only: "reopen")
     phone.click("Reopen")
     phone.click("Reopen it")
-    _ = olga.send(Server.handout.announce_arrival(id, Edit.of("", "At the clubhouse")))
+    announce(olga, id, note: "At the clubhouse")
     wait(1m)
     run = olga.send(Server.runs.one(id))
     expect run.stage is :arrived and run.pickup_note == "At the clubhouse"
@@ -40,7 +39,7 @@ fn save(olga: TestClient, id: Str, work: Work) fails calls.CallError {
   match work {
     :artwork => olga.send(Server.artwork.upload(id, logo()))
     :details => change_details(olga, id, Details { ..tee, payment_note: "Cash" })
-    :pickup(note) => _ = olga.send(Server.handout.announce_arrival(id, Edit.of("", note)))
+    :pickup(note) => announce(olga, id, note: note)
   }
 }
 

@@ -6,17 +6,14 @@ import ../share/details { Details }
 import ../share/prices { Surcharge }
 import ./account { joined, signed_in }
 import ./club {
-  big_lines, big_tee, change_details, close_run, letters_to, lines, order, share_of, started, tee,
-  with_a_big_order,
+  announce, big_lines, big_tee, change_details, close_run, letters_to, lines, order, share_of,
+  started, tee, with_a_big_order,
 }
-import ./handout
 import ./main { play }
 import ./orders
-import ./people { id_of }
 import ./roster
 import ./runs
 import ./setup
-import ./takeover
 
 with scenarios
 
@@ -255,7 +252,7 @@ test "each letter has its buyer's own surcharges, and is the same whatever size 
     wait(20s)
     change_details(club.olga, club.id, Details { ..big_tee, payment_note: "Cash" })
     wait(20s)
-    _ = club.olga.send(Server.handout.announce_arrival(club.id, Edit.of("", "Here")))
+    announce(club.olga, club.id, note: "Here")
     wait(20s)
     for (name, owed) in [("ann", "56.67"), ("bo", share)] {
       expect letters_to(name, since).count(it => it.contains("Your share is {owed} USD.")) == 3
@@ -268,8 +265,7 @@ test "a letter that a takeover rewrites still has its buyer's surcharges" {
     club = with_a_big_order()
     set_peer("smtp", :down)
     close_run(club.olga, club.id, lines(), surcharges: 200)
-    club.ada.send(Server.people.set_disabled(id_of(club.ada, "olga"), true))
-    club.ada.send(Server.takeover.take_over(club.id))
+    club.replace_olga()
     since = checkpoint()
     set_peer("smtp", :ok)
     wait(20m)

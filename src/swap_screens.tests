@@ -1,7 +1,7 @@
 // Swapping a shirt through the page.
 import test_tabs { BrowserTab, css }
 import server/scenarios { wait }
-import ./club { close_run, lines }
+import ./club { announce, close_run, lines, reopen_run }
 import ./main { play }
 import ./state { Stage }
 import ./swaps { Handout, at_the_handout, with_a_surcharge }
@@ -144,7 +144,7 @@ test "a reopening closes the dialog for good, and the buyer sees the swapped siz
     club.olga.send(club.swapping("ann", 0, "S", "M"))
     desk = club.open_roster()
     desk.click(for_ann)
-    club.reopen()
+    reopen_run(club.olga, club.id)
     wait(3s)
     expect desk.count(css("dialog")) == 0
     phone = club.ann.open_tab("/shirts/{club.id}")
@@ -153,7 +153,7 @@ test "a reopening closes the dialog for good, and the buyer sees the swapped siz
       == ["21 shirts at $16.00", "$336.00", "Setup and shipping", "$25.00", "Total", "$361.00"]
 
     close_run(club.olga, club.id, lines(m: 3))
-    club.announce()
+    announce(club.olga, club.id)
     wait(3s)
     expect desk.is_visible(for_ann) and desk.count(css("dialog")) == 0
   })
@@ -172,7 +172,7 @@ test "swaps take no room from the ticks, and fit a phone" {
     tab = club.open_roster()
     tab.resize(width, 800)
     layout = tick_layout(tab)
-    club.announce()
+    announce(club.olga, club.id)
     wait(3s)
     expect tab.is_visible(for_ann) and tick_layout(tab) == layout
     tab.click("Swap a shirt for Gil")

@@ -4,8 +4,9 @@ import tasks
 import server/scenarios { TestClient, checkpoint, kill, start, wait }
 import ../share/sizes { Lines, SizeName }
 import ./account { joined, signed_in }
-import ./closing
-import ./club { big_lines, big_tee, close_run, lines, order, seen_standing, started, tee }
+import ./club {
+  announce, big_lines, big_tee, close_run, lines, order, reopen_run, seen_standing, started, tee,
+}
 import ./handout { OrderRef, ShirtRef }
 import ./main { play }
 import ./orders
@@ -28,7 +29,7 @@ pub fn at_the_handout(spares: Lines = lines(m: 2, l: 1), stage: Stage = :arrived
   olga.send(Server.orders.add_guest(id, Seen.of(tee.quote.surcharges), "Gil", lines(l: 9)))
   club = Handout { id, olga, ann, bo }
   if stage is not :open { close_run(olga, id, spares) }
-  if stage is :arrived { club.announce() }
+  if stage is :arrived { announce(club.olga, club.id) }
   club
 }
 
@@ -39,16 +40,8 @@ pub fn with_a_surcharge() -> Handout fails CallError {
   order(bo, id, big_lines(m: 9))
   close_run(olga, id, big_lines(l: 1), surcharges: 200)
   club = Handout { id, olga, ann, bo }
-  club.announce()
+  announce(club.olga, club.id)
   club
-}
-
-pub fn Handout.announce(self) fails CallError {
-  _ = @olga.send(Server.handout.announce_arrival(@id, Edit.of("", "At the clubhouse")))
-}
-
-pub fn Handout.reopen(self) fails CallError {
-  @olga.send(Server.closing.reopen(@id, seen_standing(@olga, @id)))
 }
 
 fn Handout.buyer(self, name: Str) -> Buyer {
@@ -188,10 +181,10 @@ test "a swap is refused if the group order has been reopened since it was shown"
   play(() => {
     club = at_the_handout()
     (stale, reason) = (club.swapping("ann", 0, "S", "M"), "This group order has been reopened")
-    club.reopen()
+    reopen_run(club.olga, club.id)
     club.expect_refused(club.olga, stale, reason)
     close_run(club.olga, club.id, lines(m: 2, l: 1))
-    club.announce()
+    announce(club.olga, club.id)
     club.expect_refused(club.olga, stale, reason)
     club.olga.send(club.swapping("ann", 0, "S", "M"))
   })
@@ -236,7 +229,7 @@ test "a reopening keeps the swapped sizes, and drops the spares" {
   play(() => {
     club = at_the_handout()
     club.olga.send(club.swapping("ann", 0, "S", "M"))
-    club.reopen()
+    reopen_run(club.olga, club.id)
     expect club.sizes_of("ann") == "MMM" and club.counts() == [(0, 0), (9, 0), (12, 0)]
     run = club.ann.send(Server.runs.one(club.id))
     expect run.count == 21 and run.spares == 0

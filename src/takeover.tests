@@ -4,9 +4,9 @@ import test_tabs { css }
 import server/scenarios { PeerResponse, checkpoint, set_peer, wait }
 import ../share/details { Details }
 import ./account { joined, signed_in }
-import ./closing
 import ./club {
-  change_details, close_run, letters_to, lines, order, seen_standing, tee, with_two_orders,
+  announce, change_details, close_run, disable, enable, letters_to, lines, order, reopen_run,
+  seen_standing, take_over_run, tee, with_two_orders,
 }
 import ./handout { OrderRef }
 import ./main { play }
@@ -24,14 +24,14 @@ test "an admin takes over a group order only once its organizer has left"
     order(ann, id, lines(m: 1))
     tab = admin.open_tab("/shirts/{id}")
     expect not tab.is_visible("Take over")
-    expect admin.send(Server.takeover.take_over(id)) fails e and e.kind is :forbidden
+    expect take_over_run(admin, id) fails e and e.kind is :forbidden
 
     admin.send(
       each(Server.people.set_role(olga_id, :member), Server.people.set_disabled(olga_id, true))
     )
     expect olga.send(Server.roster.get(id)) fails e and e.kind is :forbidden | :signed_out
     for other in [copy ann, invited("omar", :organizer).0] {
-      expect other.send(Server.takeover.take_over(id)) fails e and e.kind is :forbidden
+      expect take_over_run(other, id) fails e and e.kind is :forbidden
     }
 
     tab.reload()
@@ -46,7 +46,7 @@ test "a takeover is confirmed first, and mails the former organizer and the buye
   play(() => {
     club = with_two_orders()
     since = checkpoint()
-    club.ada.send(Server.people.set_disabled(id_of(club.ada, "olga"), true))
+    disable(club.ada, "olga")
     saved = club.ann.send(Server.runs.one(club.id))
     tab = club.ada.open_tab("/shirts/{club.id}")
     tab.click("Take over")
@@ -76,10 +76,9 @@ test "a takeover is confirmed first, and mails the former organizer and the buye
 test "an organizer hears of a takeover, though she's enabled again at once" with scenarios {
   play(() => {
     club = with_two_orders()
-    (since, olga_id) = (checkpoint(), id_of(club.ada, "olga"))
-    club.ada.send(Server.people.set_disabled(olga_id, true))
-    club.ada.send(Server.takeover.take_over(club.id))
-    club.ada.send(Server.people.set_disabled(olga_id, false))
+    since = checkpoint()
+    club.replace_olga()
+    enable(club.ada, "olga")
     wait(20s)
     expect letters_to("olga", since) is [letter] and letter.contains("ada has taken over")
   })
@@ -91,8 +90,7 @@ test "a takeover's letters outlast an outage in which other letters are given up
     club = with_two_orders()
     since = checkpoint()
     set_peer("smtp", :down)
-    club.ada.send(Server.people.set_disabled(id_of(club.ada, "olga"), true))
-    club.ada.send(Server.takeover.take_over(club.id))
+    club.replace_olga()
     wait(100h)
     set_peer("smtp", :ok)
     wait(20m)
@@ -108,8 +106,7 @@ test "a takeover's letters outlast a relay that hangs or refuses them, and later
     close_run(club.olga, club.id, lines())
     wait(20s)
     set_peer("smtp", each(PeerResponse.stall, PeerResponse.status(550)))
-    club.ada.send(Server.people.set_disabled(id_of(club.ada, "olga"), true))
-    club.ada.send(Server.takeover.take_over(club.id))
+    club.replace_olga()
     change_details(club.ada, club.id, Details { ..tee, payment_note: "Ada, account 222" })
     wait(100h)
     set_peer("smtp", :ok)
@@ -130,11 +127,11 @@ test "after a takeover, buyers are told only the new organizer's way to pay"
     close_run(olga, id, lines())
     bos = OrderRef { run_id: id, buyer_id: id_of(ada, "bo"), reopenings: 0 }
     olga.send(Server.handout.set_paid(bos, true))
-    _ = olga.send(Server.handout.announce_arrival(id, Edit.of("", "Olga's porch")))
+    announce(olga, id, note: "Olga's porch")
     wait(20s)
     (since, listed) = (checkpoint(), olga.send(Server.roster.get(id)))
     ada.send(Server.people.set_role(id_of(ada, "olga"), :member))
-    ada.send(Server.takeover.take_over(id))
+    take_over_run(ada, id)
     wait(20s)
     anns = club.ann.open_tab("/shirts/{id}")
     expect anns.is_visible("Please pay ada $56.67") and anns.is_visible("Olga's porch")
@@ -163,8 +160,7 @@ test "a letter that was waiting at a takeover keeps its news, but not the old ac
     set_peer("smtp", :down)
     close_run(club.olga, id, lines())
     if arrives_first { _ = club.olga.send(arrival) }
-    club.ada.send(Server.people.set_disabled(id_of(club.ada, "olga"), true))
-    club.ada.send(Server.takeover.take_over(id))
+    club.replace_olga()
     if not arrives_first { _ = club.ada.send(arrival) }
     wait(1m)
     set_peer("smtp", :ok)
@@ -185,14 +181,12 @@ test "unpaid buyers are warned off the old account if the group order has ever c
     order(olga, id, lines(s: 1))
     olga.send(Server.orders.add_guest(id, Seen.of(tee.quote.surcharges), "Gran", lines(s: 1)))
     if steps >= 1 { close_run(olga, id, lines()) }
-    if steps >= 2 {
-      olga.send(Server.closing.reopen(id, seen_standing(olga, id)))
-    }
+    if steps >= 2 { reopen_run(olga, id) }
 
     wait(20s)
     since = checkpoint()
     club.ada.send(Server.people.set_role(id_of(club.ada, "olga"), :member))
-    club.ada.send(Server.takeover.take_over(id))
+    take_over_run(club.ada, id)
     wait(20s)
     for name in ["olga", "ann", "bo"] {
       expect letters_to(name, since) is [letter] and letter.contains("Don't use") == (steps > 0)
@@ -205,7 +199,7 @@ test "if two admins take over at once, one gets it, and the letters name that on
   play(() => {
     club = with_two_orders()
     (since, admins) = (checkpoint(), [copy club.ada, signed_in("admin")])
-    club.ada.send(Server.people.set_disabled(id_of(club.ada, "olga"), true))
+    disable(club.ada, "olga")
     simulate(only: [], () => {
       replies = tasks.map_index(2, i => admins[i].post_call(Server.takeover.take_over(club.id)))
       expect replies.map(reply => reply.status()).sorted() == [200, 403]

@@ -3,17 +3,15 @@ import calls { CallError, Edit, Seen }
 import server/scenarios { Checkpoint, TestClient, checkpoint, kill, set_peer, start, wait }
 import ../share/details { Details }
 import ./account { signed_in }
-import ./closing
 import ./club {
-  change_details, close_run, letters_to, lines, order, seen_standing, with_two_orders,
+  announce, change_details, close_run, disable, enable, letters_to, lines, order, reopen_run,
+  seen_standing, take_over_run, with_two_orders,
 }
-import ./handout
 import ./main { play }
 import ./orders
 import ./people { id_of, invited }
 import ./roster
 import ./runs
-import ./takeover
 
 pub type Person = ann | bo | cy | olga | ada | abe
 
@@ -51,20 +49,20 @@ pub fn new_story() -> Story fails CallError {
 
 fn Story.is_disabled(self, person: Person) -> Bool { person is :bo and @is_bo_disabled }
 
-fn Story.set_disabled(edit self, admin: Person, person: Person, is_disabled: Bool) fails CallError {
-  client = @clients[Int(admin)]
-  client.send(Server.people.set_disabled(id_of(client, person.name), is_disabled))
-  if not is_disabled { @clients[Int(person)] = signed_in(person.name) }
+// Disabling someone signs them out.
+fn Story.enable(edit self, admin: Person, person: Person) fails CallError {
+  enable(@clients[Int(admin)], person.name)
+  @clients[Int(person)] = signed_in(person.name)
 }
 
 // The two admins take turns, and disable the organizer only for as long as it takes.
 fn Story.take_over(edit self) fails CallError {
   former = @organizer
   @organizer = if former is :ada { :abe } else { :ada }
-  @set_disabled(@organizer, former, true)
-  @clients[Int(@organizer)].send(Server.takeover.take_over(@id))
+  disable(@clients[Int(@organizer)], former.name)
+  take_over_run(@clients[Int(@organizer)], @id)
   for account in @accounts { @cleared.push((account, checkpoint())) }
-  @set_disabled(@organizer, former, false)
+  @enable(@organizer, former)
   for person in Person.all {
     gets_letters = @buyers.has(person) and person != @organizer
     if person == former or gets_letters {
@@ -80,10 +78,8 @@ pub fn Story.take_step(edit self, step: Step) fails CallError {
   match step {
     :take_over => @take_over()
     :close_or_reopen if run.stage is :open => if run.count > 0 { close_run(organizer, id, lines()) }
-    :close_or_reopen => organizer.send(Server.closing.reopen(id, seen_standing(organizer, id)))
-    :arrive => if run.stage is not :open {
-      _ = organizer.send(Server.handout.announce_arrival(id, Edit.of(run.pickup_note, "Here")))
-    }
+    :close_or_reopen => reopen_run(organizer, id)
+    :arrive => if run.stage is not :open { announce(organizer, id, note: "Here") }
     :reprice => if run.stage is :open {
       var wanted: Details = run.details
       wanted.quote.setup_fee += 1
@@ -106,7 +102,7 @@ pub fn Story.take_step(edit self, step: Step) fails CallError {
     }
     :disable_or_enable_bo => {
       @is_bo_disabled = not @is_bo_disabled
-      @set_disabled(:abe, :bo, @is_bo_disabled)
+      if @is_bo_disabled { disable(@clients[Int(Person.abe)], "bo") } else { @enable(:abe, :bo) }
     }
     :set_relay(is_up) => set_peer("smtp", if is_up { :ok } else { :down }, optional: true)
     :restart(has_good_settings) => {

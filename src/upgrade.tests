@@ -5,10 +5,9 @@ import server/rules
 import server/saved_state
 import server/scenarios { checkpoint, kill, set_peer, start, wait }
 import ../share/details { Details }
-import ./closing
 import ./club {
-  change_details, close_run, letters_to, lines, order, seen_standing, seen_tee, tee,
-  with_a_big_order, with_two_orders,
+  change_details, close_run, disable, enable, letters_to, lines, order, reopen_run, seen_standing,
+  seen_tee, tee, with_a_big_order, with_two_orders,
 }
 import ./invitations { accept, invite, role_of }
 import ./main { usual_settings }
@@ -18,7 +17,6 @@ import ./people { id_of, invited }
 import ./roster
 import ./setup
 import ./state { database }
-import ./takeover
 
 with scenarios
 
@@ -63,8 +61,8 @@ test "older invitations end when any admin is disabled, even before the upgrade"
     } else {
       // Neither an organizer nor an invitee can have given a role.
       upgrade(olga_id)
-      max.send(Server.people.set_disabled(olga_id, true))
-      max.send(Server.people.set_disabled(id_of(max, "eve"), true))
+      disable(max, "olga")
+      disable(max, "eve")
       expect role_of(max, "eve") == :admin and role_of(max, "fay") == :organizer
       max.send(
         each(Server.people.set_disabled(ada_id, true), Server.people.set_role(ada_id, :member))
@@ -94,8 +92,7 @@ test "older letters go in order, even one about a group order that has been dele
     olga.send(Server.orders.remove(unwanted_id, cys.id, Seen.of(cys.shirts)))
     olga.send(Server.setup.delete(unwanted_id, seen_tee()))
     close_run(olga, id, lines())
-    ada.send(Server.people.set_disabled(olga_id, true))
-    ada.send(Server.takeover.take_over(id))
+    club.replace_olga()
     change_details(ada, id, Details { ..tee, payment_note: "Ada, account 222" })
     upgrade(olga_id)
     set_peer("smtp", :ok)
@@ -116,12 +113,10 @@ test "an older letter waits for a disabled member, and is corrected" {
     (id, olga, bo_id, since) = (club.id, club.olga, id_of(club.ada, "bo"), checkpoint())
     set_peer("smtp", :down)
     close_run(olga, id, lines(), surcharges: if has_surcharges { 200 } else { 0 })
-    olga.send(Server.people.set_disabled(bo_id, true))
+    disable(olga, "bo")
     saved = olga.send(Server.setup.to_edit(id))
     change_details(olga, id, Details { ..saved, payment_note: "Olga, account 222" })
-    if later_steps >= 1 {
-      olga.send(Server.closing.reopen(id, seen_standing(olga, id)))
-    }
+    if later_steps >= 1 { reopen_run(olga, id) }
 
     if later_steps >= 2 {
       bos = copy olga.send(Server.roster.get(id)).buyers[1]
@@ -135,7 +130,7 @@ test "an older letter waits for a disabled member, and is corrected" {
     expect letters_to("ann", since) is [letter] and letter.contains(anns)
     expect letters_to("bo", since).is_empty()
 
-    olga.send(Server.people.set_disabled(bo_id, false))
+    enable(olga, "bo")
     wait(20s)
     bos = match later_steps {
       0 if has_surcharges => "Your share is on the group order's page. Olga, account 222"

@@ -6,15 +6,13 @@ import server/scenarios { wait }
 import ./account { joined, signed_in }
 import ./closing
 import ./club {
-  Club, big_lines, big_tee, change_details, close_run, order, seen_bill, share_of, started,
+  Club, big_lines, big_tee, change_details, close_run, enable, order, seen_bill, share_of, started,
   with_a_big_order,
 }
 import ./main { play }
 import ./orders
-import ./people { id_of }
 import ./roster
 import ./runs
-import ./takeover
 
 with scenarios, test_tabs
 
@@ -47,10 +45,8 @@ test "the whole bill goes to whoever takes over" {
   play(() => {
     club = with_a_big_order()
     close_run(club.olga, club.id, big_lines(), surcharges: 200)
-    olga_id = id_of(club.ada, "olga")
-    club.ada.send(Server.people.set_disabled(olga_id, true))
-    club.ada.send(Server.takeover.take_over(club.id))
-    club.ada.send(Server.people.set_disabled(olga_id, false))
+    club.replace_olga()
+    enable(club.ada, "olga")
     address: Text = "/shirts/{club.id}?tab=sizes"
     expect bill_total(club.ada.open_tab(address)) == ["Whole bill", "$87.00"]
     expect bill_total(signed_in("olga").open_tab(address)) == ["Total before surcharges", "$85.00"]
