@@ -1,4 +1,4 @@
-import calls { Edit, Seen }
+import calls { Seen }
 import server/access_test { Customer }
 import server/request_search
 import server/scenarios { TestClient, anonymous, checkpoint }
@@ -7,8 +7,8 @@ import ../share/details { Details }
 import ./account { joined, mailed_code, signed_in }
 import ./artwork { logo }
 import ./club {
-  announce, change_details, close_run, disable, lines, order, placing, reopen_run, seen_standing,
-  seen_tee, started, take_over_run, tee,
+  announce, change_details, close_run, disable, lines, order, reopen_run, seen_tee, take_over_run,
+  tee,
 }
 import ./main { play }
 import ./people { id_of, invited }

@@ -6,7 +6,7 @@ import ../share/prices { Break }
 import ../share/sizes { Line }
 import ./account { joined, signed_in }
 import ./club {
-  change_details, close_run, lines, order, placing, reopen_run, seen_bill, seen_standing, started,
+  change_details, close_run, lines, order, placing, reopen_run, seen_bill, spares_field, started,
   tee,
 }
 import ./main { play }
@@ -220,8 +220,6 @@ test "spares that the organizer left out stay out when a member changes size" wi
 }
 
 type Few = Int where 0 <= it <= 2
-
-fn spares_field(size: Str) -> Text { css("dialog [aria-label='How many {size}']") }
 
 // Nobody has ordered an S, so `small` is never what was suggested. The club ends up with 9 to 15
 // shirts, and spares help only at 10 and 11.

@@ -1,16 +1,19 @@
 // The club that the scenes share.
 import calls { CallError, Edit, ExportCall, Seen }
+import test_tabs { css }
 import server/scenarios { Checkpoint, TestClient }
 import ../share/details { Design, Details, Note }
 import ../share/prices { Break, Count, Quote, Surcharge }
-import ../share/sizes { Line, Lines }
+import ../share/sizes { Line, Lines, SizeName }
 import ./account { joined }
 import ./closing { FinalBill, Standing }
-import ./handout
+import ./handout { OrderRef, ShirtRef }
 import ./orders
 import ./people { id_of, invited }
+import ./roster { Buyer }
 import ./runs
 import ./setup { Contents }
+import ./state { Stage }
 import ./takeover
 
 // $20 each, $16 from 12 shirts and $12.50 from 24, with $25 for setting up.
@@ -124,7 +127,22 @@ pub fn disable(staff: TestClient, name: Str) fails CallError { set_disabled(staf
 
 pub fn enable(staff: TestClient, name: Str) fails CallError { set_disabled(staff, name, false) }
 
-// Olga organizes the tee, Ada is an admin, and the rest are members.
+pub fn share_of(buyer: TestClient, id: Str) -> Int? {
+  buyer.send(Server.runs.one(id)).my_order?.share
+}
+
+// The oldest comes first.
+pub fn letters_to(name: Str, since: Checkpoint) -> List<Text> {
+  since.outgoing_calls("MAIL {name}@example.com").map(letter => letter.body)
+}
+
+// In the dialog for closing.
+pub fn spares_field(size: Str) -> Text { css("dialog [aria-label='How many {size}']") }
+
+// ## A club with people in it
+
+// Olga organizes the group order, and Ada is an admin. Ann, Bo and Cy are members, who joined in
+// that order.
 pub data Club {
   id: Text,
   olga: TestClient,
@@ -134,37 +152,87 @@ pub data Club {
   ada: TestClient,
 }
 
+// Nobody has ordered yet.
+pub fn new_club(wanted: Details = tee) -> Club {
+  ((olga, id), (ada, _)) = (started(wanted: wanted), invited("ada", :admin))
+  Club { id, olga, ann: joined("ann"), bo: joined("bo"), cy: joined("cy"), ada }
+}
+
+// Ann has ordered two Ms and then Bo an L, so she owes $56.67 of $85, and he owes $28.33.
+pub fn with_two_orders() -> Club fails CallError {
+  club = new_club(wanted: Details { ..tee, payment_note: "Olga, account 111" })
+  order(club.ann, club.id, lines(m: 2))
+  order(club.bo, club.id, lines(l: 1))
+  club
+}
+
+// Ann has ordered two Ms of the big tee and then Bo a 2XL, so she owes $56.67 of $87, and he
+// $30.33.
+pub fn with_a_big_order() -> Club fails CallError {
+  club = new_club(wanted: big_tee)
+  order(club.ann, club.id, big_lines(m: 2))
+  order(club.bo, club.id, big_lines(xxl: 1))
+  club
+}
+
+// Ann has an S and 2 Ms, Bo 6 Ms and 3 Ls, and Gil, a guest, 9 Ls.
+pub fn at_the_handout(spares: Lines = lines(m: 2, l: 1), stage: Stage = :arrived) -> Club
+    fails CallError {
+  club = new_club()
+  order(club.ann, club.id, lines(s: 1, m: 2))
+  order(club.bo, club.id, lines(m: 6, l: 3))
+  club.olga.send(
+    Server.orders.add_guest(club.id, Seen.of(tee.quote.surcharges), "Gil", lines(l: 9))
+  )
+  if stage is not :open { close_run(club.olga, club.id, spares) }
+  if stage is :arrived { announce(club.olga, club.id) }
+  club
+}
+
+// Ann has an M and a 2XL, which is $2 extra, and Bo has 9 Ms. The one spare is an L.
+pub fn at_a_big_handout() -> Club fails CallError {
+  club = new_club(wanted: big_tee)
+  order(club.ann, club.id, big_lines(m: 1, xxl: 1))
+  order(club.bo, club.id, big_lines(m: 9))
+  close_run(club.olga, club.id, big_lines(l: 1), surcharges: 200)
+  announce(club.olga, club.id)
+  club
+}
+
 // Ada disables Olga, and takes over.
 pub fn Club.replace_olga(self) fails CallError {
   disable(@ada, "olga")
   take_over_run(@ada, @id)
 }
 
-// Ann has ordered two Ms and then Bo an L, so she owes $56.67 of $85, and he owes $28.33.
-pub fn with_two_orders() -> Club fails CallError {
-  ((olga, id), (ada, _)) = (started(), invited("ada", :admin))
-  (ann, bo, cy) = (joined("ann"), joined("bo"), joined("cy"))
-  change_details(olga, id, Details { ..tee, payment_note: "Olga, account 111" })
-  order(ann, id, lines(m: 2))
-  order(bo, id, lines(l: 1))
-  Club { id, olga, ann, bo, cy, ada }
+// The rest read Olga's roster.
+pub fn Club.buyer(self, name: Str) -> Buyer {
+  buyers = @olga.send(Server.roster.get(@id)).buyers
+  buyers.first_where(it => it.name == name) else panic("they have ordered")
 }
 
-// Ann has ordered two Ms of the big tee and then Bo a 2XL, so she owes $56.67 of $87, and he
-// $30.33.
-pub fn with_a_big_order() -> Club fails CallError {
-  ((olga, id), (ada, _)) = (started(wanted: big_tee), invited("ada", :admin))
-  (ann, bo, cy) = (joined("ann"), joined("bo"), joined("cy"))
-  order(ann, id, big_lines(m: 2))
-  order(bo, id, big_lines(xxl: 1))
-  Club { id, olga, ann, bo, cy, ada }
+pub fn Club.shirt(self, name: Str, position: Size) -> ShirtRef {
+  reopenings = @olga.send(Server.runs.one(@id)).reopenings
+  ShirtRef { order: OrderRef { run_id: @id, buyer_id: @buyer(name).id, reopenings }, position }
 }
 
-pub fn share_of(buyer: TestClient, id: Str) -> Int? {
-  buyer.send(Server.runs.one(id)).my_order?.share
+// The call from a screen that shows this shirt in the size `shown`.
+pub fn Club.swapping(
+  self,
+  name: Str,
+  position: Size,
+  shown: SizeName,
+  wanted: SizeName,
+) -> ExportCall<()> {
+  Server.handout.swap(@shirt(name, position), Seen.of(shown), wanted)
 }
 
-// The oldest comes first.
-pub fn letters_to(name: Str, since: Checkpoint) -> List<Text> {
-  since.outgoing_calls("MAIL {name}@example.com").map(letter => letter.body)
+// Such as "SMM".
+pub fn Club.sizes_of(self, name: Str) -> Text {
+  @buyer(name).shirts.map(shirt => shirt.size).join("")
+}
+
+// How many were ordered, and how many are spare, in each size.
+pub fn Club.counts(self) -> List<(Int, Int)> {
+  @olga.send(Server.roster.get(@id)).by_size.map(row => (row.ordered, row.spares))
 }

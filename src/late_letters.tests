@@ -1,10 +1,9 @@
 // A letter that the relay is slow to take mustn't arrive after the one that corrects it.
-import calls { CallError }
+import calls
 import server/scenarios { checkpoint, wait }
 import ../share/details { Details }
 import ./club {
-  change_details, close_run, letters_to, lines, order, reopen_run, seen_standing, tee,
-  with_two_orders,
+  change_details, close_run, letters_to, lines, order, reopen_run, tee, with_two_orders,
 }
 import ./runs
 import ./setup

@@ -1,4 +1,4 @@
-import calls { Edit, Seen }
+import calls { Seen }
 import server/scenarios {
   Checkpoint, TestClient, checkpoint, kill, last_as_reply, set_peer, start, wait,
 }
@@ -6,8 +6,7 @@ import ../share/details { Details }
 import ../share/prices { Money, Quote }
 import ./account { joined, signed_in }
 import ./club {
-  announce, change_details, close_run, disable, lines, order, reopen_run, seen_standing, started,
-  tee,
+  announce, change_details, close_run, disable, lines, order, reopen_run, started, tee,
 }
 import ./handout
 import ./main { play }

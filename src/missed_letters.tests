@@ -21,10 +21,6 @@ fn Club.set_account(self, number: Int) fails CallError {
   change_details(@olga, @id, Details { ..tee, payment_note: "Olga, account {number}" })
 }
 
-fn Club.bos_order(self) -> OrderRef fails CallError {
-  OrderRef { run_id: @id, buyer_id: id_of(@ada, "bo"), reopenings: 0 }
-}
-
 test "a disabled member is sent nothing, and then one letter as things stand, however much later" {
   set_time_limit(2m)
   play(() => {
@@ -39,7 +35,7 @@ test "a disabled member is sent nothing, and then one letter as things stand, ho
     wait(20m)
     expect letters_to("ann", since) is [letter] and letter.contains("56.67 USD. Olga, account 222")
     if has_paid {
-      club.olga.send(Server.handout.set_paid(club.bos_order(), true))
+      club.olga.send(Server.handout.set_paid(club.shirt("bo", 0).order, true))
     }
 
     wait(168h)
@@ -123,14 +119,14 @@ test "a buyer who was disabled at a takeover hears of it once, and is warned if 
   set_time_limit(2m)
   play(() => {
     club = with_two_orders()
-    (had_paid, has_paid) = (each(false, true), each(false, true))
+    (bos, had_paid, has_paid) = (club.shirt("bo", 0).order, each(false, true), each(false, true))
     close_run(club.olga, club.id, lines())
-    club.olga.send(Server.handout.set_paid(club.bos_order(), had_paid))
+    club.olga.send(Server.handout.set_paid(bos, had_paid))
     wait(20s)
     since = checkpoint()
     for name in ["bo", "olga"] { disable(club.ada, name) }
     take_over_run(club.ada, club.id)
-    club.ada.send(Server.handout.set_paid(club.bos_order(), has_paid))
+    club.ada.send(Server.handout.set_paid(bos, has_paid))
     wait(20s)
     expect ["olga", "ann", "bo"].map(name => letters_to(name, since).size) == [1, 1, 0]
 

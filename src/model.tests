@@ -1,17 +1,16 @@
 // Compares the server with a plain model of NOTES.md. A server that refused everything would keep
 // every proved rule, so this checks that each fair request is accepted, and does what was asked.
-import calls { Edit, Seen }
+import calls { Seen }
 import server/scenarios { TestClient, kill, start, wait }
 import ../share/details { Details }
 import ../share/prices { Money, Surcharge }
-import ./account { joined, signed_in }
+import ./account { signed_in }
 import ./club {
-  announce, change_details, close_run, lines, order, reopen_run, seen_standing, set_disabled,
-  started, tee,
+  Club, announce, change_details, close_run, lines, new_club, order, reopen_run, set_disabled, tee,
 }
 import ./handout { OrderRef, ShirtRef }
 import ./main { play }
-import ./people { id_of }
+import ./people
 import ./state { Stage }
 import ./runs
 import ./roster
@@ -173,7 +172,13 @@ fn Model.apply(edit self, step: Step) -> Bool {
 
 // ## The server
 
-data Club { id: Text, olga: TestClient, members: List<TestClient> }
+fn Club.client(self, member: Member) -> edit TestClient {
+  match member {
+    :ann => @ann
+    :bo => @bo
+    :cy => @cy
+  }
+}
 
 // Takes the step from a screen that's up to date.
 fn Club.apply(edit self, step: Step) fails calls.CallError {
@@ -187,11 +192,11 @@ fn Club.apply(edit self, step: Step) fails calls.CallError {
   })
 
   match step {
-    :place(member, small, large) => order(@members[Int(member)], id, lines(s: small, l: large))
+    :place(member, small, large) => order(@client(member), id, lines(s: small, l: large))
     :withdraw(member) => {
       shirts = buyers.first_where(it => it.name == member.name)?.shirts else []
       seen = Seen.of(sizes.tally(tee.sizes, shirts.map(shirt => shirt.size)))
-      @members[Int(member)].send(Server.orders.withdraw(id, seen))
+      @client(member).send(Server.orders.withdraw(id, seen))
     }
     :add_guest(large) => @olga.send(
       Server.orders.add_guest(id, Seen.of(run.details.quote.surcharges), "Gran", lines(l: large))
@@ -241,7 +246,7 @@ fn Club.apply(edit self, step: Step) fails calls.CallError {
       was_disabled =
         @olga.send(Server.people.list()).any(it => it.name == member.name and it.is_disabled)
       set_disabled(@olga, member.name, not was_disabled)
-      if was_disabled { @members[Int(member)] = signed_in(member.name) }
+      if was_disabled { @client(member) = signed_in(member.name) }
     }
     :restart => {
       kill()
@@ -286,7 +291,7 @@ fn Club.expect_same(self, model: Model) fails calls.CallError {
   at_best = model.deal(List.filled_by(25, spares => model.bill(count + spares)).min() else 0)
   for member in Member.all {
     if model.disabled.has(member.name) { continue }
-    run = @members[Int(member)].send(Server.runs.one(@id))
+    run = @client(member).send(Server.runs.one(@id))
     expect run.count == count and run.spares == model.spares.size and run.stage == model.stage
     expect run.is_taking_orders == (model.stage is :open and not model.is_late)
     own = model.orders.find_where(it => it.name == member.name)
@@ -305,9 +310,7 @@ fn pairs(shirts: [runs.ShownShirt]) -> List<(Text, Bool)> {
 
 fn compare(steps: [Step]) {
   play(() => {
-    (olga, id) = started()
-    var club = Club { id, olga, members: Member.all.map(member => joined(member.name)) }
-    var model = Model {}
+    var club = new_club(), model = Model {}
     for step in steps {
       if model.is_shut_out(step) {
         expect club.apply(step) fails e and e.kind is :signed_out

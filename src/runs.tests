@@ -1,4 +1,4 @@
-import calls { Edit }
+import calls
 import test_tabs { BoundingBox, BrowserTab, css, open_tab }
 import server/scenarios { anonymous, becomes_true, wait }
 import ../share/details { Design }

@@ -1,6 +1,6 @@
 // An organizer may work on two devices. What she throws away on one mustn't take with it anything
 // newer that she has saved on the other.
-import calls { Edit }
+import calls
 import test_tabs { BrowserTab }
 import server/scenarios { TestClient, wait }
 import ../share/details { Details }

@@ -1,16 +1,15 @@
 // Swapping a shirt through the page.
 import test_tabs { BrowserTab, css }
 import server/scenarios { wait }
-import ./club { announce, close_run, lines, reopen_run }
+import ./club { Club, announce, at_a_big_handout, at_the_handout, close_run, lines, reopen_run }
 import ./main { play }
 import ./state { Stage }
-import ./swaps { Handout, at_the_handout, with_a_surcharge }
 
 with scenarios, test_tabs
 
 const for_ann = "Swap a shirt for ann (ann@example.com)"
 
-fn Handout.open_roster(self) -> BrowserTab { @olga.open_tab("/shirts/{@id}?tab=orders") }
+fn Club.open_roster(self) -> BrowserTab { @olga.open_tab("/shirts/{@id}?tab=orders") }
 
 fn offers(tab: BrowserTab) -> List<Text> { tab.texts(css(".spares button")) }
 
@@ -127,7 +126,7 @@ test "the roster offers no swap without spares, or before the shirts are here" {
 
 test "the dialog says why a shirt has no offers" {
   play(() => {
-    desk = with_a_surcharge().open_roster()
+    desk = at_a_big_handout().open_roster()
     desk.click(for_ann)
     desk.click("Shirt 2, 2XL")
     expect offers(desk).is_empty() and desk.has_text(css("dialog"), "2XL has a surcharge")

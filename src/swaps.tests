@@ -1,82 +1,23 @@
 // Swapping a shirt for a spare at the handout.
-import calls { CallError, Edit, ExportCall, Seen }
+import calls { ExportCall }
 import tasks
 import server/scenarios { TestClient, checkpoint, kill, start, wait }
-import ../share/sizes { Lines, SizeName }
-import ./account { joined, signed_in }
+import ./account { signed_in }
 import ./club {
-  announce, big_lines, big_tee, close_run, lines, order, reopen_run, seen_standing, started, tee,
+  Club, announce, at_a_big_handout, at_the_handout, close_run, lines, order, reopen_run,
 }
-import ./handout { OrderRef, ShirtRef }
+import ./handout
 import ./main { play }
-import ./orders
 import ./people { invited }
-import ./roster { Buyer }
+import ./roster
 import ./runs
 import ./state { Stage }
 import ./takeover
 
 with scenarios
 
-pub data Handout { id: Text, olga: TestClient, ann: TestClient, bo: TestClient }
-
-// Ann has an S and 2 Ms, Bo 6 Ms and 3 Ls, and Gil, a guest, 9 Ls.
-pub fn at_the_handout(spares: Lines = lines(m: 2, l: 1), stage: Stage = :arrived) -> Handout
-    fails CallError {
-  ((olga, id), ann, bo) = (started(), joined("ann"), joined("bo"))
-  order(ann, id, lines(s: 1, m: 2))
-  order(bo, id, lines(m: 6, l: 3))
-  olga.send(Server.orders.add_guest(id, Seen.of(tee.quote.surcharges), "Gil", lines(l: 9)))
-  club = Handout { id, olga, ann, bo }
-  if stage is not :open { close_run(olga, id, spares) }
-  if stage is :arrived { announce(club.olga, club.id) }
-  club
-}
-
-// Ann has an M and a 2XL, which is $2 extra, and Bo has 9 Ms. The one spare is an L.
-pub fn with_a_surcharge() -> Handout fails CallError {
-  ((olga, id), ann, bo) = (started(wanted: big_tee), joined("ann"), joined("bo"))
-  order(ann, id, big_lines(m: 1, xxl: 1))
-  order(bo, id, big_lines(m: 9))
-  close_run(olga, id, big_lines(l: 1), surcharges: 200)
-  club = Handout { id, olga, ann, bo }
-  announce(club.olga, club.id)
-  club
-}
-
-fn Handout.buyer(self, name: Str) -> Buyer {
-  buyers = @olga.send(Server.roster.get(@id)).buyers
-  buyers.first_where(it => it.name == name) else panic("they have ordered")
-}
-
-pub fn Handout.shirt(self, name: Str, position: Size) -> ShirtRef {
-  reopenings = @olga.send(Server.runs.one(@id)).reopenings
-  ShirtRef { order: OrderRef { run_id: @id, buyer_id: @buyer(name).id, reopenings }, position }
-}
-
-// The call from a screen that shows this shirt in the size `shown`.
-pub fn Handout.swapping(
-  self,
-  name: Str,
-  position: Size,
-  shown: SizeName,
-  wanted: SizeName,
-) -> ExportCall<()> {
-  Server.handout.swap(@shirt(name, position), Seen.of(shown), wanted)
-}
-
-// Such as "SMM".
-pub fn Handout.sizes_of(self, name: Str) -> Text {
-  @buyer(name).shirts.map(shirt => shirt.size).join("")
-}
-
-// How many were ordered, and how many are spare, in each size.
-pub fn Handout.counts(self) -> List<(Int, Int)> {
-  @olga.send(Server.roster.get(@id)).by_size.map(row => (row.ordered, row.spares))
-}
-
 // Expects the call to be refused for this reason, and to change nothing.
-fn Handout.expect_refused(self, sender: TestClient, call: ExportCall<()>, reason: Str) {
+fn Club.expect_refused(self, sender: TestClient, call: ExportCall<()>, reason: Str) {
   listed = @olga.send(Server.roster.get(@id))
   expect sender.send(call) fails e and e.message.starts_with(reason)
   expect @olga.send(Server.roster.get(@id)) == listed
@@ -94,7 +35,7 @@ fn all_sent_to(viewer: TestClient, id: Str) -> List<Text> {
 test "a swap changes a shirt and a spare, tells nobody else, and outlasts a restart" {
   play(() => {
     club = at_the_handout()
-    others = [club.bo, joined("cy"), invited("omar", :organizer).0, signed_in("admin")]
+    others = [club.bo, club.cy, invited("omar", :organizer).0, signed_in("admin")]
     wait(1m)
     (sent, since) = (others.map(other => all_sent_to(other, club.id)), checkpoint())
     club.olga.send(club.swapping("ann", 0, "S", "M"))
@@ -216,7 +157,7 @@ test "nothing is swapped before the shirts are here" {
 
 test "a shirt with a surcharge isn't swapped, though its buyer's others can be" {
   play(() => {
-    club = with_a_surcharge()
+    club = at_a_big_handout()
     club.expect_refused(club.olga, club.swapping("ann", 1, "2XL", "L"), "2XL has a surcharge")
     club.olga.send(club.swapping("ann", 0, "M", "L"))
 

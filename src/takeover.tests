@@ -6,7 +6,7 @@ import ../share/details { Details }
 import ./account { joined, signed_in }
 import ./club {
   announce, change_details, close_run, disable, enable, letters_to, lines, order, reopen_run,
-  seen_standing, take_over_run, tee, with_two_orders,
+  take_over_run, tee, with_two_orders,
 }
 import ./handout { OrderRef }
 import ./main { play }

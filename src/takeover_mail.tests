@@ -1,15 +1,15 @@
 // Plays takeovers among any other changes and outages, and checks what each person is told.
-import calls { CallError, Edit, Seen }
+import calls { CallError, Seen }
 import server/scenarios { Checkpoint, TestClient, checkpoint, kill, set_peer, start, wait }
 import ../share/details { Details }
 import ./account { signed_in }
 import ./club {
   announce, change_details, close_run, disable, enable, letters_to, lines, order, reopen_run,
-  seen_standing, take_over_run, with_two_orders,
+  take_over_run, with_two_orders,
 }
 import ./main { play }
 import ./orders
-import ./people { id_of, invited }
+import ./people { invited }
 import ./roster
 import ./runs
 

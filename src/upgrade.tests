@@ -6,8 +6,8 @@ import server/saved_state
 import server/scenarios { checkpoint, kill, set_peer, start, wait }
 import ../share/details { Details }
 import ./club {
-  change_details, close_run, disable, enable, letters_to, lines, order, reopen_run, seen_standing,
-  seen_tee, tee, with_a_big_order, with_two_orders,
+  change_details, close_run, disable, enable, letters_to, lines, order, reopen_run, seen_tee, tee,
+  with_a_big_order, with_two_orders,
 }
 import ./invitations { accept, invite, role_of }
 import ./main { usual_settings }

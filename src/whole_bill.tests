@@ -6,8 +6,8 @@ import server/scenarios { wait }
 import ./account { joined, signed_in }
 import ./closing
 import ./club {
-  Club, big_lines, big_tee, change_details, close_run, enable, order, seen_bill, share_of, started,
-  with_a_big_order,
+  Club, big_lines, big_tee, change_details, close_run, enable, order, seen_bill, share_of,
+  spares_field, started, with_a_big_order,
 }
 import ./main { play }
 import ./orders
@@ -151,8 +151,6 @@ test "spares come only in sizes with no surcharge, and a guest is charged like a
     expect desk.texts(css(".stats dd")) == ["0 of 21", "$158.74", "$185.76"]
   })
 }
-
-fn spares_field(size: Str) -> Text { css("dialog [aria-label='How many {size}']") }
 
 test "if only surcharged sizes were ordered, the spares get the first size with none" {
   play(() => {
