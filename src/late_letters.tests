@@ -1,14 +1,12 @@
 // A letter that the relay is slow to take mustn't arrive after the one that corrects it.
-import calls
 import server/scenarios { checkpoint, wait }
 import ../share/details { Details }
 import ./club {
   change_details, close_run, letters_to, lines, order, reopen_run, tee, with_two_orders,
 }
-import ./runs
 import ./setup
-import ./slow_relay { Stall, StallPlan, Stalls, play, stall_time }
-import ./takeover_mail { Person, Step, new_story }
+import ./slow_relay { Stall, StallPlan, Stalls, play_with_slow_relay, stall_time }
+import ./story { Step, expect_current, is_takeover, mending, new_story }
 
 with scenarios, Stalls = StallPlan {}
 
@@ -17,7 +15,7 @@ type Correction = new_account | reopening | takeover
 test "a stalled closing letter doesn't follow its correction, or hold up anyone else's" {
   set_time_limit(2m)
   correction = each(Correction.all)
-  play(() => {
+  play_with_slow_relay(() => {
     club = with_two_orders()
     (id, since) = (club.id, checkpoint())
     stall = each(Stall.greeting, Stall.last_line)
@@ -59,7 +57,7 @@ test "a stalled closing letter doesn't follow its correction, or hold up anyone 
 
 test "a member whose letters always hang holds up nobody else's" {
   set_time_limit(2m)
-  play(() => {
+  play_with_slow_relay(() => {
     club = with_two_orders()
     Stalls.hang_on("bo")
     since = checkpoint()
@@ -88,19 +86,8 @@ test "a member whose letters always hang holds up nobody else's" {
 // Each step comes with what the relay does to its next two connections.
 type Moves = List<(Step, Stall, Stall)> where it.size <= 5
 
-// Someone who goes by this letter alone does what their screen says.
-pub fn expect_current(letter: Str, run: runs.ShownRun) {
-  note = run.details.payment_note
-  if letter.contains("Your share is") {
-    expect run.stage is not :open and letter.contains("USD. {note}\n")
-  }
-
-  if letter.contains("before you pay") { expect letter.contains("Ask {run.organizer} before") }
-  if run.stage is not :open and note != "" { expect letter.contains(note) }
-}
-
 fn check(moves: [(Step, Stall, Stall)]) {
-  play(() => {
+  play_with_slow_relay(() => {
     var story = new_story()
     since = checkpoint()
     for (step, first, second) in moves {
@@ -117,18 +104,16 @@ fn check(moves: [(Step, Stall, Stall)]) {
 
     Stalls.plan([])
     wait(stall_time + 1s)
-    story.take_step(:set_relay(true))
-    story.take_step(:restart(true))
+    for step in mending { story.take_step(step) }
     wait(20m)
     letters = letters_to("ann", since)
 
     // Each account number is higher than the one that it replaced.
     accounts = letters.filter_map(letter => letter.cut_text("account ").1?.first_bytes(3).to_int())
     expect accounts == accounts.sorted()
-    takeovers = letters.filter(it => it.contains("taken over")).map(it => Text(it.cut(',').0))
+    takeovers = letters.filter(is_takeover).map(it => Text(it.cut(',').0))
     expect takeovers == story.news_due.filter(it => it.0 is :ann).map(it => it.1)
-    run = story.clients[Int(Person.ann)].send(Server.runs.one(story.id))
-    if letters.last() is some(letter) { expect_current(letter, run) }
+    if letters.last() is some(letter) { expect_current(letter, story.seen_by(:ann)) }
   })
 }
 

@@ -1,28 +1,19 @@
 import calls { Seen }
-import server/scenarios {
-  Checkpoint, TestClient, checkpoint, kill, last_as_reply, set_peer, start, wait,
-}
+import server/scenarios { checkpoint, set_peer, start, wait }
 import ../share/details { Details }
 import ../share/prices { Money, Quote }
 import ./account { joined, signed_in }
 import ./club {
-  announce, change_details, close_run, disable, lines, order, reopen_run, started, tee,
+  announce, change_details, close_run, disable, letters_to, lines, order, reopen_run, started, tee,
 }
 import ./handout
 import ./main { play }
 import ./orders
 import ./people { invited }
 import ./roster
-import ./runs
+import ./story { Step, Story, mail_conditions, mending, new_story }
 
 with scenarios
-
-// The newest mail to someone, or "" if there's none.
-fn mail_to(name: Str, since: Checkpoint) -> Text {
-  wait(20s)
-  sent = since.outgoing_calls("MAIL {name}@example.com")
-  if sent.is_empty() { "" } else { copy last_as_reply(sent).body }
-}
 
 test "those who ordered are mailed their own share, and then where to collect" {
   play(() => {
@@ -32,13 +23,17 @@ test "those who ordered are mailed their own share, and then where to collect" {
     order(joined("bo"), id, lines(l: 4))
     since = checkpoint()
     close_run(olga, id, lines(m: 2))
-    expect mail_to("ann", since).contains("Your share is 130.20 USD. Cash, please.")
-    expect mail_to("bo", since).contains("Your share is 86.80 USD.")
+    wait(20s)
+    expect letters_to("ann", since) is [letter]
+      and letter.contains("Your share is 130.20 USD. Cash, please.")
+    expect letters_to("bo", since) is [letter] and letter.contains("Your share is 86.80 USD.")
 
     announce(olga, id, note: "At the clubhouse.")
-    expect mail_to("bo", since).contains("ready to collect. At the clubhouse.")
-    expect mail_to("bo", since).contains("https://app.example/shirts/{id}")
-    expect mail_to("cy", since) == ""
+    wait(20s)
+    expect letters_to("bo", since) is [_, letter]
+      and letter.contains("ready to collect. At the clubhouse.")
+      and letter.contains("https://app.example/shirts/{id}")
+    expect letters_to("cy", since).is_empty()
   })
 }
 
@@ -48,18 +43,24 @@ test "a member is told of new prices, a reopening and the removal of their order
     order(joined("ann"), id, lines(m: 1))
     since = checkpoint()
     change_details(olga, id, Details { ..tee, payment_note: "Cash" })
-    expect mail_to("ann", since) == ""
+    wait(20s)
+    expect letters_to("ann", since).is_empty()
     change_details(olga, id, Details { ..tee, quote: Quote { base_price: 30 } })
-    expect mail_to("ann", since).contains("prices for Club tee have changed")
+    wait(20s)
+    expect letters_to("ann", since) is [letter]
+      and letter.contains("prices for Club tee have changed")
 
     close_run(olga, id, lines())
-    expect mail_to("ann", since).contains("30.00 USD")
+    wait(20s)
+    expect letters_to("ann", since) is [_, letter] and letter.contains("30.00 USD")
     reopen_run(olga, id)
-    expect mail_to("ann", since).contains("don't pay yet")
+    wait(20s)
+    expect letters_to("ann", since) is [_, _, letter] and letter.contains("don't pay yet")
 
     anns = copy olga.send(Server.roster.get(id)).buyers[0]
     olga.send(Server.orders.remove(id, anns.id, Seen.of(anns.shirts)))
-    expect mail_to("ann", since).contains("removed your order")
+    wait(20s)
+    expect letters_to("ann", since) is [_, _, _, letter] and letter.contains("removed your order")
   })
 }
 
@@ -70,16 +71,19 @@ test "nobody is asked to pay twice, and the organizer and those who have left ar
     disable(signed_in("admin"), "bo")
     since = checkpoint()
     close_run(olga, id, lines())
-    expect mail_to("ann", since).contains("Your share is 28.34 USD.")
+    wait(20s)
+    expect letters_to("ann", since) is [letter] and letter.contains("Your share is 28.34 USD.")
 
     buyer_id = copy olga.send(Server.roster.get(id)).buyers[0].id
     olga.send(
       Server.handout.set_paid(handout.OrderRef { run_id: id, buyer_id, reopenings: 0 }, true)
     )
     announce(olga, id, note: "At the clubhouse.")
-    latest = mail_to("ann", since)
-    expect latest.contains("You've paid.") and not latest.contains("Your share")
-    expect mail_to("olga", since) == "" and mail_to("bo", since) == ""
+    wait(20s)
+    expect letters_to("ann", since) is [_, letter]
+      and letter.contains("You've paid.")
+      and not letter.contains("Your share")
+    expect letters_to("olga", since).is_empty() and letters_to("bo", since).is_empty()
   })
 }
 
@@ -95,7 +99,8 @@ test "a corrected account number reaches a member, though the relay was down" {
     wait(1m)
     set_peer("smtp", :ok)
     wait(20m)
-    expect mail_to("ann", since).contains("Your share is 45.00 USD. Account 222")
+    expect letters_to("ann", since) is [letter]
+      and letter.contains("Your share is 45.00 USD. Account 222")
     expect since.outgoing_calls("MAIL").size == 1
   })
 }
@@ -112,7 +117,7 @@ test "a letter waits three days for the relay, and one that it refuses isn't tri
     set_peer("smtp", :ok)
     since = checkpoint()
     wait(30m)
-    expect (mail_to("ann", since) != "") == (outage < 72h and not is_refused)
+    expect letters_to("ann", since).is_empty() == (outage > 72h or is_refused)
   })
 }
 
@@ -125,7 +130,8 @@ test "a letter outlasts a start with a mail setting that's wrong" {
     close_run(olga, id, lines())
     wait(1h)
     start(["MAIL_FROM=app@example.com"])
-    expect mail_to("ann", since).contains("Your share is 45.00 USD.")
+    wait(20s)
+    expect letters_to("ann", since) is [letter] and letter.contains("Your share is 45.00 USD.")
   })
 }
 
@@ -133,58 +139,32 @@ test "a letter outlasts a start with a mail setting that's wrong" {
 
 type Few = Int where 1 <= it <= 3
 
-type Step =
-  | close_or_reopen
-  | arrive(room: Few)
-  | set_account(Few)
-  | set_price(Few)
-  | set_relay(is_up: Bool)
-  | restart(has_good_settings: Bool)
+// Olga stays the organizer, and the orders stay as they are.
+type QuietStep = Step where it is not :take_over | :place_or_remove(_) | :disable_or_enable_bo
 
-type Steps = List<Step> where it.size <= 6
+// With so few numbers, a step often enters what's saved already, or what was saved before that.
+type Moves = List<(QuietStep, Few)> where it.size <= 6
 
-// A step that doesn't fit the group order's stage is skipped.
-fn take_step(olga: TestClient, id: Str, step: Step) fails calls.CallError {
-  run = olga.send(Server.runs.one(id))
-  match step {
-    :close_or_reopen if run.stage is :open => close_run(olga, id, lines())
-    :close_or_reopen => reopen_run(olga, id)
-    :arrive(room) => if run.stage is not :open { announce(olga, id, note: "Room {room}") }
-    :set_account(number) =>
-      change_details(olga, id, Details { ..run.details, payment_note: "Account {number}" })
-    :set_price(cents) => if run.stage is :open {
-      quote = Quote { base_price: Money.units(cents) }
-      change_details(olga, id, Details { ..run.details, quote })
-    }
-    :set_relay(is_up) => set_peer("smtp", if is_up { :ok } else { :down }, optional: true)
-    :restart(has_good_settings) => {
-      kill()
-      start([if has_good_settings { "MAIL_FROM=app@example.com" } else { "MAIL_FROM=mistyped" }])
-    }
-  }
-}
-
-test "a member who goes by their newest mail does what their screen says" (steps: Steps) {
+test "a member who goes by their newest mail does what their screen says" (moves: Moves) {
   set_time_limit(5m)
-  opening: List<Step> = [
-    each(Step.set_relay(true), Step.set_relay(false), Step.restart(false)),
-    :close_or_reopen,
-  ]
-  mending: List<Step> = [:set_relay(true), :restart(true)]
+  opening = [each(mail_conditions), Step.close_or_reopen]
   play(() => {
-    ((olga, id), ann) = (started(), joined("ann"))
-    order(ann, id, lines(m: 1))
+    var story = new_story()
+    change_details(story.client(:olga), story.id, tee)  // so that there's no note on how to pay
     since = checkpoint()
-    for step in opening + steps + mending {
-      take_step(olga, id, step)
-      wait(1s)
-    }
-
+    for step in opening { take_slowly(edit story, step) }
+    for (step, number) in moves { take_slowly(edit story, step, number: number) }
+    for step in mending { take_slowly(edit story, step) }
     wait(20m)
-    (newest, run) = (mail_to("ann", since), ann.send(Server.runs.one(id)))
+    (newest, run) = (letters_to("ann", since).last() else "", story.seen_by(:ann))
     share = Money.units(run.my_order?.share else panic("Ann has ordered"))
     expect newest.contains("Your share is") == (run.stage is not :open)
     expect run.stage is :open or newest.contains("is {share} USD. {run.details.payment_note}\n")
     expect newest.contains("ready to collect. {run.pickup_note}\n") == (run.stage is :arrived)
   })
+}
+
+fn take_slowly(edit story: Story, step: Step, number: Int? = none) fails calls.CallError {
+  story.take_step(step, number: number)
+  wait(1s)
 }

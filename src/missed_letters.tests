@@ -9,11 +9,11 @@ import ./club {
   tee, with_two_orders,
 }
 import ./handout { OrderRef }
-import ./late_letters { expect_current }
 import ./people { id_of }
-import ./runs
-import ./slow_relay { Stall, StallPlan, Stalls, play }
-import ./takeover_mail { Person, Step, Story, new_story }
+import ./slow_relay { Stall, StallPlan, Stalls, play_with_slow_relay }
+import ./story {
+  Person, Step, Story, expect_current, is_takeover, mail_conditions, mending, new_story,
+}
 
 with scenarios, Stalls = StallPlan {}
 
@@ -23,7 +23,7 @@ fn Club.set_account(self, number: Int) fails CallError {
 
 test "a disabled member is sent nothing, and then one letter as things stand, however much later" {
   set_time_limit(2m)
-  play(() => {
+  play_with_slow_relay(() => {
     club = with_two_orders()
     (since, has_paid) = (checkpoint(), each(false, true))
     set_peer("smtp", :down)
@@ -54,7 +54,7 @@ test "a disabled member is sent nothing, and then one letter as things stand, ho
 }
 
 test "a member who is enabled gets only the newest letter that they missed, if there is one" {
-  play(() => {
+  play_with_slow_relay(() => {
     club = with_two_orders()
     close_run(club.olga, club.id, lines())
     wait(20s)
@@ -75,7 +75,7 @@ test "a member who is enabled gets only the newest letter that they missed, if t
 
 test "a letter that's stalled as its member is disabled is held if it can be, and comes once" {
   set_time_limit(2m)
-  play(() => {
+  play_with_slow_relay(() => {
     club = with_two_orders()
     (since, stall) = (checkpoint(), each(Stall.greeting, Stall.last_line))
     Stalls.plan([stall, stall])
@@ -95,7 +95,7 @@ test "a letter that's stalled as its member is disabled is held if it can be, an
 
 test "if two people enable a member as how to pay changes, his last letter has the new account" {
   set_time_limit(2m)
-  play(() => {
+  play_with_slow_relay(() => {
     club = with_two_orders()
     disable(club.ada, "bo")
     close_run(club.olga, club.id, lines())
@@ -117,7 +117,7 @@ test "if two people enable a member as how to pay changes, his last letter has t
 
 test "a buyer who was disabled at a takeover hears of it once, and is warned if he's unpaid" {
   set_time_limit(2m)
-  play(() => {
+  play_with_slow_relay(() => {
     club = with_two_orders()
     (bos, had_paid, has_paid) = (club.shirt("bo", 0).order, each(false, true), each(false, true))
     close_run(club.olga, club.id, lines())
@@ -164,11 +164,8 @@ fn take_steps(edit story: Story, steps: [Step]) fails CallError {
 
 fn first_lines(letters: [Text]) -> List<Text> { letters.map(letter => Text(letter.cut('\n').0)) }
 
-fn is_takeover(letter: Str) -> Bool { letter.contains("taken over") }
-
 fn compare_with_ann(earlier: [Step], meanwhile: [Step], flips_paid: Bool) {
-  mending: List<Step> = [:set_relay(true), :restart(true)]
-  play(() => {
+  play_with_slow_relay(() => {
     var story = new_story()
     take_steps(edit story, earlier)
     story.take_step(:disable_or_enable_bo)
@@ -177,12 +174,15 @@ fn compare_with_ann(earlier: [Step], meanwhile: [Step], flips_paid: Bool) {
     wait(20m)
     expect letters_to("bo", since).is_empty()
 
-    (organizer, abe) =
-      (copy story.clients[Int(story.organizer)], copy story.clients[Int(Person.abe)])
-    seen = organizer.send(Server.runs.one(story.id))
+    (organizer, seen) = (story.client(story.organizer), story.seen_by(story.organizer))
     has_paid = flips_paid and seen.stage is not :open and story.buyers.has(:bo)
     if has_paid {
-      bos = OrderRef { run_id: story.id, buyer_id: id_of(abe, "bo"), reopenings: seen.reopenings }
+      bos = OrderRef {
+        run_id: story.id,
+        buyer_id: id_of(organizer, "bo"),
+        reopenings: seen.reopenings,
+      }
+
       organizer.send(Server.handout.set_paid(bos, true))
     }
 
@@ -198,7 +198,7 @@ fn compare_with_ann(earlier: [Step], meanwhile: [Step], flips_paid: Bool) {
     bos_news = bos.filter(letter => not is_takeover(letter))
     expect first_lines(bos_news) == first_lines(anns_news[max(anns_news.size - 1, 0)..])
 
-    run = story.clients[Int(Person.bo)].send(Server.runs.one(story.id))
+    run = story.seen_by(:bo)
     letter = bos.last() else return
     if is_takeover(letter) {
       expect bos_news.is_empty()
@@ -221,7 +221,7 @@ test "whatever happens while a member is disabled, they then get what's newest, 
   flips_paid: Bool,
 ) {
   set_time_limit(5m)
-  mail = each(Step.set_relay(true), Step.set_relay(false), Step.restart(false))
+  mail = each(mail_conditions)
   closing = List.filled(each(0, 1), Step.close_or_reopen)
   compare_with_ann([mail] + earlier + closing, meanwhile, flips_paid)
 }

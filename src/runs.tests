@@ -1,4 +1,3 @@
-import calls
 import test_tabs { BoundingBox, BrowserTab, css, open_tab }
 import server/scenarios { anonymous, becomes_true, wait }
 import ../share/details { Design }

@@ -28,7 +28,7 @@ pub fn StallPlan.hangs_on(self, commands: [u8]) -> Bool {
   @hung_names.any(name => commands.contains("RCPT TO:<{name}@"))
 }
 
-pub fn play(scene: fn()) {
+pub fn play_with_slow_relay(scene: fn()) {
   usual = scenarios.mail_relay_address("smtp")
   usual_port = net.Port.of(usual.cut(':').1?.to_int() else -1) else panic("it has a port")
   settings =

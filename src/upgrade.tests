@@ -39,7 +39,7 @@ fn age_the_data(disabled_id: Str) {
   }
 }
 
-fn play(scene: fn()) {
+fn play_with_upgrades(scene: fn()) {
   settings = usual_settings()
   scenarios.run(main_on_older_data, settings: settings.map(it => it[..]), scene)
 }
@@ -51,7 +51,7 @@ fn upgrade(disabled_id: Str) {
 
 test "older invitations end when any admin is disabled, even before the upgrade" {
   set_time_limit(2m)
-  play(() => {
+  play_with_upgrades(() => {
     ((_, ada_id), (max, _), (_, olga_id)) =
       (invited("ada", :admin), invited("max", :admin), invited("olga", :organizer))
     (eves, fays, guss) =
@@ -81,7 +81,7 @@ test "older invitations end when any admin is disabled, even before the upgrade"
 }
 
 test "older letters go in order, even one about a group order that has been deleted" {
-  play(() => {
+  play_with_upgrades(() => {
     club = with_two_orders()
     (id, olga, ada) = (club.id, club.olga, club.ada)
     (since, olga_id) = (checkpoint(), id_of(ada, "olga"))
@@ -108,7 +108,7 @@ test "older letters go in order, even one about a group order that has been dele
 test "an older letter waits for a disabled member, and is corrected" {
   set_time_limit(2m)
   (has_surcharges, later_steps) = (each(false, true), each(0..=2))
-  play(() => {
+  play_with_upgrades(() => {
     club = if has_surcharges { with_a_big_order() } else { with_two_orders() }
     (id, olga, bo_id, since) = (club.id, club.olga, id_of(club.ada, "bo"), checkpoint())
     set_peer("smtp", :down)
