@@ -7,8 +7,8 @@ import ../share/details { Details }
 import ./account { joined, mailed_code, signed_in }
 import ./artwork { logo }
 import ./club {
-  announce, change_details, close_run, disable, lines, order, reopen_run, seen_tee, take_over_run,
-  tee,
+  announce, change_details, close_run, disable, lines, order, order_for_guest, reopen_run, seen_tee,
+  take_over_run, tee,
 }
 import ./main { play }
 import ./people { id_of, invited }
@@ -113,7 +113,7 @@ fn go_through_each_stage(organizer: TestClient, member: TestClient) {
   buyer = copy organizer.send(Server.roster.get(id)).buyers[0]
   organizer.send(Server.orders.remove(id, buyer.id, Seen.of(buyer.shirts)))
   order(member, id, lines(m: 10))
-  organizer.send(Server.orders.add_guest(id, Seen.of(tee.quote.surcharges), "A guest", lines(s: 1)))
+  order_for_guest(organizer, id, "A guest", lines(s: 1))
   close_run(organizer, id, lines(l: 1))
   reopen_run(organizer, id)
   close_run(organizer, id, lines(l: 1))

@@ -6,8 +6,8 @@ import ../share/prices { Break }
 import ../share/sizes { Line }
 import ./account { joined, signed_in }
 import ./club {
-  change_details, close_run, lines, order, placing, reopen_run, seen_bill, spares_field, started,
-  tee,
+  change_details, close_run, disable, lines, order, order_for_guest, placing, reopen_run, seen_bill,
+  spares_field, started, tee, with_two_orders,
 }
 import ./main { play }
 import ./people { invited }
@@ -71,9 +71,7 @@ test "once it's closed, no order, price or size changes until it's reopened" {
     expect olga.send(Server.orders.remove(id, anns.id, Seen.of(anns.shirts))) fails e
       and e.message == closed
     expect close_run(olga, id, lines()) fails e and e.message == closed
-    expect olga.send(
-      Server.orders.add_guest(id, Seen.of(tee.quote.surcharges), "Gran", lines(s: 1))
-    ) fails e and e.message == closed
+    expect order_for_guest(olga, id, "Gran", lines(s: 1)) fails e and e.message == closed
     for wanted in [
       Details { ..tee, sizes: ["M"] },
       Details { ..tee, quote: Quote { base_price: 9 } },
@@ -112,6 +110,24 @@ test "a Close that arrives late doesn't undo a reopening" {
     close_run(olga, id, lines())
     reopen_run(olga, id)
     expect olga.send(late) fails e and e.code == "changed_elsewhere"
+  })
+}
+
+test "a stale closing is told what has changed, and may leave out the disabled members' shirts" {
+  play(() => {
+    club = with_two_orders()
+    seen = Seen.of(FinalBill { ..seen_bill(club.olga, club.id).value, disabled_shirts: 0 })
+    stale = Server.closing.close(club.id, seen, lines())
+    order_for_guest(club.olga, club.id, "Gil", lines(s: 1))
+    expect club.olga.send(stale) fails e
+      and e.message == "The bill has changed. Look it over, and try again."
+    disable(club.ada, "bo")
+    expect club.olga.send(stale) fails e
+      and e.message
+        == "The number of disabled members' shirts has changed. Look it over, and try again."
+
+    close_run(club.olga, club.id, lines())
+    expect ["ann", "bo", "Gil"].map(name => club.buyer(name).share) == [5250, 2625, 2625]
   })
 }
 

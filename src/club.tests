@@ -13,7 +13,7 @@ import ./people { id_of, invited }
 import ./roster { Buyer }
 import ./runs
 import ./setup { Contents }
-import ./state { Stage }
+import ./state { Stage, UserName }
 import ./takeover
 
 // $20 each, $16 from 12 shirts and $12.50 from 24, with $25 for setting up.
@@ -52,6 +52,11 @@ pub fn change_details(organizer: TestClient, id: Str, wanted: Details) fails Cal
   _ = organizer.send(Server.setup.update(id, Edit.of(saved, wanted)))
 }
 
+pub fn set_payment_note(organizer: TestClient, id: Str, payment_note: Note) fails CallError {
+  saved = organizer.send(Server.setup.to_edit(id))
+  change_details(organizer, id, Details { ..saved, payment_note })
+}
+
 pub fn lines(s: Count = 0, m: Count = 0, l: Count = 0) -> Lines {
   [
     Line { size: "S", quantity: s },
@@ -81,6 +86,22 @@ pub fn order(buyer: TestClient, id: Str, wanted: Lines) fails CallError {
   run = buyer.send(Server.runs.one(id))
   saved = sizes.tally(run.details.sizes, (run.my_order?.shirts else []).map(shirt => shirt.size))
   _ = buyer.send(Server.orders.place(id, Seen.of(run.details.quote), Edit.of(saved, wanted)))
+}
+
+// This is for the tee, which has no surcharges.
+pub fn order_for_guest(organizer: TestClient, id: Str, name: UserName, wanted: Lines)
+    fails CallError {
+  organizer.send(Server.orders.add_guest(id, Seen.of(tee.quote.surcharges), name, wanted))
+}
+
+pub fn remove_order(organizer: TestClient, id: Str, name: Str) fails CallError {
+  buyer = buyer_named(organizer, id, name)
+  organizer.send(Server.orders.remove(id, buyer.id, Seen.of(buyer.shirts)))
+}
+
+fn buyer_named(organizer: TestClient, id: Str, name: Str) -> Buyer {
+  buyers = organizer.send(Server.roster.get(id)).buyers
+  buyers.first_where(it => it.name == name) else panic("they have ordered")
 }
 
 pub fn seen_standing(viewer: TestClient, id: Str) -> Seen<Standing> {
@@ -136,6 +157,10 @@ pub fn letters_to(name: Str, since: Checkpoint) -> List<Text> {
   since.outgoing_calls("MAIL {name}@example.com").map(letter => letter.body)
 }
 
+pub fn subjects_to(name: Str, since: Checkpoint) -> List<Text> {
+  since.outgoing_calls("MAIL {name}@example.com").map(letter => letter.header("subject"))
+}
+
 // In the dialog for closing.
 pub fn spares_field(size: Str) -> Text { css("dialog [aria-label='How many {size}']") }
 
@@ -181,9 +206,7 @@ pub fn at_the_handout(spares: Lines = lines(m: 2, l: 1), stage: Stage = :arrived
   club = new_club()
   order(club.ann, club.id, lines(s: 1, m: 2))
   order(club.bo, club.id, lines(m: 6, l: 3))
-  club.olga.send(
-    Server.orders.add_guest(club.id, Seen.of(tee.quote.surcharges), "Gil", lines(l: 9))
-  )
+  order_for_guest(club.olga, club.id, "Gil", lines(l: 9))
   if stage is not :open { close_run(club.olga, club.id, spares) }
   if stage is :arrived { announce(club.olga, club.id) }
   club
@@ -206,10 +229,7 @@ pub fn Club.replace_olga(self) fails CallError {
 }
 
 // The rest read Olga's roster.
-pub fn Club.buyer(self, name: Str) -> Buyer {
-  buyers = @olga.send(Server.roster.get(@id)).buyers
-  buyers.first_where(it => it.name == name) else panic("they have ordered")
-}
+pub fn Club.buyer(self, name: Str) -> Buyer { buyer_named(@olga, @id, name) }
 
 pub fn Club.shirt(self, name: Str, position: Size) -> ShirtRef {
   reopenings = @olga.send(Server.runs.one(@id)).reopenings

@@ -1,10 +1,9 @@
 // What an organizer is shown about buyers who have been disabled.
-import calls { CallError, Seen }
+import calls { CallError }
 import test_tabs { BrowserTab, css }
 import server/scenarios { wait }
-import ./club { Club, disable, enable, lines, order, share_of, tee, with_two_orders }
+import ./club { Club, disable, enable, lines, order, order_for_guest, share_of, with_two_orders }
 import ./main { play }
-import ./orders
 import ./runs
 
 with scenarios, test_tabs
@@ -60,9 +59,7 @@ test "there's no warning once a disabled buyer's order is removed" {
 test "the mark and the warning go when he's enabled, and a guest is never marked" {
   play(() => {
     club = with_a_stranger()
-    club.olga.send(
-      Server.orders.add_guest(club.id, Seen.of(tee.quote.surcharges), "gran", lines(s: 1))
-    )
+    order_for_guest(club.olga, club.id, "gran", lines(s: 1))
     disable(club.ada, "bo")
     desk = club.olga.open_tab("/shirts/{club.id}?tab=orders")
     expect names(desk) == marked + ["gran Guest"]

@@ -70,6 +70,21 @@ test "a role that's given after the invitation ends it too, unless it has been a
   })
 }
 
+test "an invitation belongs to whoever last sent it or changed its role" {
+  play(() => {
+    ((ada, _), (max, _), first) =
+      (invited("ada", :admin), invited("max", :admin), signed_in("admin"))
+    for name in ["eve", "fay"] { _ = invite(ada, name, :admin) }
+    max.send(Server.people.set_role(id_of(max, "eve"), :organizer))
+    _ = invite(max, "fay", :admin)
+    disable(first, "ada")
+    expect role_of(first, "eve") == :organizer and role_of(first, "fay") == :admin
+    expect first.send(Server.people.list()).count(person => person.is_invited) == 2
+    disable(first, "max")
+    expect role_of(first, "eve") is none and role_of(first, "fay") is none
+  })
+}
+
 test "an invitation that's accepted just as its admin is disabled is either accepted or gone" {
   set_time_limit(2m)
   play(() => {

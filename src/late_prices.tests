@@ -5,11 +5,12 @@ import server/scenarios { checkpoint, wait }
 import ../share/details { Details }
 import ../share/prices { Fee, Price }
 import ./club {
-  Club, big_tee, change_details, letters_to, lines, share_of, tee, with_a_big_order,
-  with_two_orders,
+  Club, at_the_handout, big_tee, change_details, close_run, letters_to, lines, share_of, tee,
+  with_a_big_order, with_two_orders,
 }
 import ./main { play }
 import ./orders
+import ./runs
 import ./setup
 
 with scenarios
@@ -120,5 +121,34 @@ test "a late edit is refused if it raises any one share, even though the whole b
     deadline: Moment? = each(none, some(Clock.now() + 1h))
     change_details(olga, id, Details { ..rises[1], deadline })
     expect share_of(bo, id) == 3133
+  })
+}
+
+test "a late edit can take away the spares' saving, and the design can change after the closing" {
+  play(() => {
+    Club { id, olga, ann, .. } = at_the_handout(stage: :open)
+    var wanted = Details { ..tee, deadline: Clock.now() + 1m }
+    change_details(olga, id, wanted)
+    wait(1m)
+    expect ann.send(Server.runs.one(id)).my_order is some(mine)
+      and (mine.share, mine.best_share) == (5158, 4644)
+
+    _ = wanted.quote.breaks.pop()
+    change_details(olga, id, wanted)
+    expect close_run(olga, id, lines(m: 2, l: 1)) fails e
+      and e.message.contains("wouldn't lower the bill")
+    wait(20s)
+    since = checkpoint()
+    close_run(olga, id, lines())
+    wait(20s)
+    for (name, share) in [("ann", "51.58"), ("bo", "154.71")] {
+      expect letters_to(name, since) is [letter] and letter.contains("Your share is {share} USD.")
+    }
+
+    wanted.design.title = "Summer tee"
+    change_details(olga, id, wanted)
+    wait(20s)
+    expect ann.send(Server.runs.one(id)).details.design.title == "Summer tee"
+    expect since.outgoing_calls("MAIL").size == 2
   })
 }

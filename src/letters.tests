@@ -1,16 +1,17 @@
-import calls { Seen }
+import calls
 import server/scenarios { checkpoint, set_peer, start, wait }
 import ../share/details { Details }
 import ../share/prices { Money, Quote }
 import ./account { joined, signed_in }
 import ./club {
-  announce, change_details, close_run, disable, letters_to, lines, order, reopen_run, started, tee,
+  Club, announce, change_details, close_run, disable, letters_to, lines, order, remove_order,
+  reopen_run, set_payment_note, started, subjects_to, tee, with_two_orders,
 }
 import ./handout
 import ./main { play }
-import ./orders
 import ./people { invited }
 import ./roster
+import ./setup
 import ./story { Step, Story, mail_conditions, mending, new_story }
 
 with scenarios
@@ -57,10 +58,48 @@ test "a member is told of new prices, a reopening and the removal of their order
     wait(20s)
     expect letters_to("ann", since) is [_, _, letter] and letter.contains("don't pay yet")
 
-    anns = copy olga.send(Server.roster.get(id)).buyers[0]
-    olga.send(Server.orders.remove(id, anns.id, Seen.of(anns.shirts)))
+    remove_order(olga, id, "ann")
     wait(20s)
     expect letters_to("ann", since) is [_, _, _, letter] and letter.contains("removed your order")
+  })
+}
+
+test "each kind of news has its own subject and words" {
+  play(() => {
+    Club { id, olga, .. } = with_two_orders()
+    since = checkpoint()
+    var cheaper = olga.send(Server.setup.to_edit(id))
+    cheaper.quote.base_price = 18
+    for step in 0..6 {
+      match step {
+        0 => change_details(olga, id, cheaper)
+        1 => close_run(olga, id, lines())
+        2 => set_payment_note(olga, id, "Olga, account 222")
+        3 => announce(olga, id)
+        4 => reopen_run(olga, id)
+        else => remove_order(olga, id, "ann")
+      }
+
+      wait(20s)
+    }
+
+    expect subjects_to("ann", since) == [
+      "The prices have changed", "The order has closed", "How to pay has changed",
+      "The shirts are here", "The order has reopened", "Your order was removed",
+    ]
+
+    bodies: List<Text> = [
+      "The printer's prices for Club tee have changed. Please look over your order.",
+      "The order for Club tee has closed.\n\nYour share is 52.67 USD. Olga, account 111",
+      "The order for Club tee has closed.\n\nYour share is 52.67 USD. Olga, account 222",
+      "Your order of Club tee is ready to collect. At the clubhouse\n\n"
+        + "Your share is 52.67 USD. Olga, account 222",
+      "The order for Club tee has reopened. Your share may change, so don't pay yet.",
+      "The organizer has removed your order of Club tee.",
+    ]
+
+    expect letters_to("ann", since)
+      == bodies.map(body => "{body}\n\nhttps://app.example/shirts/{id}\n")
   })
 }
 

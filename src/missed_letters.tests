@@ -1,15 +1,15 @@
 // Letters wait while their member is disabled, and are brought up to date when they're enabled.
-import calls { CallError }
+import calls { CallError, Seen }
 import tasks
 import server/scenarios { checkpoint, kill, set_peer, start, wait }
-import ../share/details { Details }
 import ../share/prices { Money }
 import ./club {
-  Club, change_details, close_run, disable, enable, letters_to, lines, set_disabled, take_over_run,
-  tee, with_two_orders,
+  Club, close_run, disable, enable, letters_to, lines, remove_order, set_disabled, set_payment_note,
+  subjects_to, take_over_run, tee, with_two_orders,
 }
 import ./handout { OrderRef }
-import ./people { id_of }
+import ./people { id_of, invited }
+import ./setup { Contents }
 import ./slow_relay { Stall, StallPlan, Stalls, play_with_slow_relay }
 import ./story {
   Person, Step, Story, expect_current, is_takeover, mail_conditions, mending, new_story,
@@ -18,7 +18,7 @@ import ./story {
 with scenarios, Stalls = StallPlan {}
 
 fn Club.set_account(self, number: Int) fails CallError {
-  change_details(@olga, @id, Details { ..tee, payment_note: "Olga, account {number}" })
+  set_payment_note(@olga, @id, "Olga, account {number}")
 }
 
 test "a disabled member is sent nothing, and then one letter as things stand, however much later" {
@@ -140,6 +140,60 @@ test "a buyer who was disabled at a takeover hears of it once, and is warned if 
     enable(club.ada, "olga")
     wait(20s)
     expect since.outgoing_calls("MAIL").size == 3
+  })
+}
+
+test "a buyer who missed two takeovers hears of each in turn, and is sent to the last organizer" {
+  play_with_slow_relay(() => {
+    (club, (max, _)) = (with_two_orders(), invited("max", :admin))
+    close_run(club.olga, club.id, lines())
+    wait(20s)
+    since = checkpoint()
+    disable(club.ada, "bo")
+    club.replace_olga()
+    disable(max, "ada")
+    take_over_run(max, club.id)
+    set_payment_note(max, club.id, "Max, account 333")
+    enable(max, "bo")
+    wait(20s)
+    [first, second, news] = letters_to("bo", since) else panic("Bo should have three letters")
+    expect first.starts_with("ada has taken over Club tee from olga")
+    expect second.starts_with("max has taken over Club tee from ada")
+    expect [first, second].all(letter => letter.contains("Ask max before you pay."))
+    expect subjects_to("bo", since)[..2].all(it => it == "A group order has a new organizer")
+    expect news.contains("Your share is 28.33 USD. Max, account 333")
+  })
+}
+
+test "a member who is enabled hears that his order was removed, though the group order is gone" {
+  play_with_slow_relay(() => {
+    (Club { id, olga, ada, .. }, since) = (with_two_orders(), checkpoint())
+    disable(ada, "bo")
+    for name in ["ann", "bo"] { remove_order(olga, id, name) }
+    seen = Contents { details: olga.send(Server.setup.to_edit(id)), artwork_version: none }
+    olga.send(Server.setup.delete(id, Seen.of(seen)))
+    enable(ada, "bo")
+    wait(20s)
+    expect letters_to("bo", since) is [letter] and letter.contains("has removed your order")
+  })
+}
+
+test "a letter that the relay refused is sent again only once its member has been disabled" {
+  play_with_slow_relay(() => {
+    club = with_two_orders()
+    set_peer("smtp", :status(550))
+    close_run(club.olga, club.id, lines())
+    wait(20s)
+    set_peer("smtp", :ok)
+    since = checkpoint()
+    enable(club.ada, "bo")
+    wait(20m)
+    expect letters_to("bo", since).is_empty()
+
+    disable(club.ada, "bo")
+    enable(club.ada, "bo")
+    wait(20s)
+    expect letters_to("bo", since) is [letter] and letter.contains("28.33 USD. Olga, account 111")
   })
 }
 

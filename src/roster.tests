@@ -2,7 +2,7 @@ import calls { Seen }
 import test_tabs { css }
 import server/scenarios { TestClient, anonymous, checkpoint, wait }
 import ./account { joined, mailed_code, signed_in }
-import ./club { close_run, letters_to, lines, order, started, tee }
+import ./club { close_run, letters_to, lines, order, order_for_guest, started, tee }
 import ./main { play }
 import ./orders
 import ./people { invited }
@@ -88,9 +88,7 @@ test "nobody else sees the roster, or adds or removes an order" with test_tabs {
       expect other.send(Server.roster.get(id)) fails e and e.kind is :forbidden
       expect other.send(Server.orders.remove(id, anns.id, Seen.of(anns.shirts))) fails e
         and e.kind is :forbidden
-      expect other.send(
-        Server.orders.add_guest(id, Seen.of(tee.quote.surcharges), "Gran", lines(s: 1))
-      ) fails e and e.kind is :forbidden
+      expect order_for_guest(other, id, "Gran", lines(s: 1)) fails e and e.kind is :forbidden
       tab = other.open_tab("/shirts/{id}?tab=orders")
       expect tab.is_visible("1 shirt") and not tab.is_visible("Orders")
     }
@@ -111,7 +109,7 @@ test "the organizer tells three Sams apart, and nobody else learns an address" w
     (since, sams) = (checkpoint(), [member_named("Sam", "sam1"), member_named("Sam", "sam2")])
     order(ann, id, lines(m: 2))
     for sam in sams { order(sam, id, lines(s: 1)) }
-    olga.send(Server.orders.add_guest(id, Seen.of(tee.quote.surcharges), "Sam", lines(s: 1)))
+    order_for_guest(olga, id, "Sam", lines(s: 1))
     close_run(olga, id, lines())
     tab = olga.open_tab("/shirts/{id}?tab=orders")
     expect tab.texts(css("td:first-child"))

@@ -1,16 +1,15 @@
-import calls { Edit, Seen }
+import calls { Edit }
 import tasks
 import test_tabs { css }
 import server/scenarios { PeerResponse, checkpoint, set_peer, wait }
 import ../share/details { Details }
 import ./account { joined, signed_in }
 import ./club {
-  announce, change_details, close_run, disable, enable, letters_to, lines, order, reopen_run,
-  take_over_run, tee, with_two_orders,
+  announce, change_details, close_run, disable, enable, letters_to, lines, order, order_for_guest,
+  reopen_run, set_payment_note, take_over_run, tee, with_two_orders,
 }
 import ./handout { OrderRef }
 import ./main { play }
-import ./orders
 import ./people { id_of, invited }
 import ./roster
 import ./runs
@@ -179,7 +178,7 @@ test "unpaid buyers are warned off the old account if the group order has ever c
     club = with_two_orders()
     (id, olga, steps) = (club.id, club.olga, each(0..=2))
     order(olga, id, lines(s: 1))
-    olga.send(Server.orders.add_guest(id, Seen.of(tee.quote.surcharges), "Gran", lines(s: 1)))
+    order_for_guest(olga, id, "Gran", lines(s: 1))
     if steps >= 1 { close_run(olga, id, lines()) }
     if steps >= 2 { reopen_run(olga, id) }
 
@@ -191,6 +190,28 @@ test "unpaid buyers are warned off the old account if the group order has ever c
     for name in ["olga", "ann", "bo"] {
       expect letters_to(name, since) is [letter] and letter.contains("Don't use") == (steps > 0)
     }
+  })
+}
+
+test "an admin who has ordered isn't mailed about her own takeover" with scenarios {
+  play(() => {
+    club = with_two_orders()
+    order(club.ada, club.id, lines(s: 1))
+    close_run(club.olga, club.id, lines())
+    expect ["ann", "bo", "ada"].map(name => club.buyer(name).share) == [5250, 2625, 2625]
+    wait(20s)
+    since = checkpoint()
+    club.replace_olga()
+    set_payment_note(club.ada, club.id, "Ada, account 222")
+    wait(20s)
+    for name in ["ann", "bo"] {
+      expect letters_to(name, since) is [warning, correction]
+        and warning.contains("ada has taken over")
+        and correction.contains("Ada, account 222")
+    }
+
+    expect letters_to("olga", since) is [letter] and letter.contains("ada has taken over")
+    expect letters_to("ada", since).is_empty()
   })
 }
 

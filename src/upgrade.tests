@@ -1,20 +1,17 @@
 // Starts the server on data like that of an earlier release.
-import calls { Seen }
+import calls
 import server/members
 import server/rules
 import server/saved_state
 import server/scenarios { checkpoint, kill, set_peer, start, wait }
-import ../share/details { Details }
 import ./club {
-  change_details, close_run, disable, enable, letters_to, lines, order, reopen_run, seen_tee, tee,
-  with_a_big_order, with_two_orders,
+  close_run, disable, enable, letters_to, lines, order, remove_order, reopen_run, seen_tee,
+  set_payment_note, tee, with_a_big_order, with_two_orders,
 }
 import ./invitations { accept, invite, role_of }
 import ./main { usual_settings }
 import ./older_letters
-import ./orders
 import ./people { id_of, invited }
-import ./roster
 import ./setup
 import ./state { database }
 
@@ -88,12 +85,11 @@ test "older letters go in order, even one about a group order that has been dele
     set_peer("smtp", :down)
     unwanted_id = olga.send(Server.setup.start(tee))
     order(club.cy, unwanted_id, lines(s: 1))
-    cys = copy olga.send(Server.roster.get(unwanted_id)).buyers[0]
-    olga.send(Server.orders.remove(unwanted_id, cys.id, Seen.of(cys.shirts)))
+    remove_order(olga, unwanted_id, "cy")
     olga.send(Server.setup.delete(unwanted_id, seen_tee()))
     close_run(olga, id, lines())
     club.replace_olga()
-    change_details(ada, id, Details { ..tee, payment_note: "Ada, account 222" })
+    set_payment_note(ada, id, "Ada, account 222")
     upgrade(olga_id)
     set_peer("smtp", :ok)
     wait(20m)
@@ -114,14 +110,10 @@ test "an older letter waits for a disabled member, and is corrected" {
     set_peer("smtp", :down)
     close_run(olga, id, lines(), surcharges: if has_surcharges { 200 } else { 0 })
     disable(olga, "bo")
-    saved = olga.send(Server.setup.to_edit(id))
-    change_details(olga, id, Details { ..saved, payment_note: "Olga, account 222" })
+    set_payment_note(olga, id, "Olga, account 222")
     if later_steps >= 1 { reopen_run(olga, id) }
 
-    if later_steps >= 2 {
-      bos = copy olga.send(Server.roster.get(id)).buyers[1]
-      olga.send(Server.orders.remove(id, bo_id, Seen.of(bos.shirts)))
-    }
+    if later_steps >= 2 { remove_order(olga, id, "bo") }
 
     upgrade(bo_id)
     set_peer("smtp", :ok)
