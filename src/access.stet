@@ -2,13 +2,42 @@
 // test the user themselves.
 
 import calls
-import server/backend { User }
+import server/backend { Staff, User }
 import server/members { Member }
 import server/private_rows
 import ./roles { Role }
 import ./rules { inside }
 import ./state { Run, Shirt, State }
 import ./valid
+
+// ## Roles
+
+// Every admin is an organizer too.
+pub fn is_organizer(user: User) -> Bool { user.role >= Role.organizer.rank() }
+
+pub fn is_admin(user: User) -> Bool { user.role >= Role.admin.rank() }
+
+// An invitee isn't an admin until they accept.
+pub fn is_accepted_admin(member: Member) -> Bool {
+  member.role >= Role.admin.rank() and not member.invited
+}
+
+// They'll be an organizer or an admin if they accept.
+pub fn is_staff_invitee(member: Member) -> Bool {
+  member.invited and member.role >= Role.organizer.rank()
+}
+
+// This tells the page which buttons to offer. Stet's `members` refuses the other changes by itself.
+pub fn may_change_account(staff: Staff, member: Member) -> Bool {
+  member.role < staff.role
+    or (member.role == staff.role and staff.role >= Role.admin.rank() and member.id != staff.id)
+}
+
+pub fn check_may_give_roles(staff: Staff) {
+  if staff.role < Role.admin.rank() { fail calls.forbidden("You aren't allowed to do that.") }
+}
+
+// ## Group orders
 
 // Every member may know of every group order. The newest comes first.
 pub fn run_ids(db: State, _user: User) -> List<Text> {
@@ -17,12 +46,17 @@ pub fn run_ids(db: State, _user: User) -> List<Text> {
   db.runs.all().keys().reversed()
 }
 
-pub fn may_start_run(user: User) -> Bool { user.role >= Role.organizer.rank() }
+pub fn may_start_run(user: User) -> Bool { is_organizer(user) }
 
 pub fn check_may_start_run(user: User) {
   if not may_start_run(user) {
     fail calls.forbidden("Only an organizer can start a group order.")
   }
+}
+
+// Saving the file also needs `run_to_manage`.
+pub fn check_may_upload(user: User) {
+  if not is_organizer(user) { fail calls.forbidden("Only an organizer can add artwork.") }
 }
 
 pub fn run(db: State, _user: User, id: Str) -> Run {
@@ -32,7 +66,7 @@ pub fn run(db: State, _user: User, id: Str) -> Run {
 
 // Someone who is no longer an organizer loses their group orders too.
 pub fn manages(user: User, saved: Run) -> Bool {
-  saved.organizer_id == user.id and may_start_run(user)
+  saved.organizer_id == user.id and is_organizer(user)
 }
 
 pub fn run_to_manage(db: State, user: User, id: Str) -> Run {
@@ -53,7 +87,7 @@ pub fn may_read_notes(db: State, user: User, id: Str, saved: Run) -> Bool {
 pub fn may_take_over(user: User, organizer: Member?) -> Bool {
   is_at_work =
     organizer is some(member) and not member.disabled and member.role >= Role.organizer.rank()
-  user.role >= Role.admin.rank() and not is_at_work
+  is_admin(user) and not is_at_work
 }
 
 const has_closed = "This group order has closed."
@@ -86,6 +120,8 @@ pub fn run_to_order_from(db: State, user: User, id: Str, now: Moment) -> Run {
   saved
 }
 
+// ## Sizes
+
 // The shirts in one order, or none of them if the user may not see those. No query or mutation has
 // another way to anyone's sizes.
 pub fn shirts(db: State, user: User, run_id: Str, buyer_id: Str) -> List<Shirt> {
@@ -99,8 +135,8 @@ pub fn shirts(db: State, user: User, run_id: Str, buyer_id: Str) -> List<Shirt> 
   }
 
   // This runs for each order, and `get` would copy all of the spares every time.
-  is_organizer = db.runs.read(run_id, saved => manages(user, saved)) == true
-  if buyer_id != user.id and not is_organizer { return [] }
+  is_its_organizer = db.runs.read(run_id, saved => manages(user, saved)) == true
+  if buyer_id != user.id and not is_its_organizer { return [] }
   stored = db.shirts.get((run_id, buyer_id)) else return []
   stored.read(private_rows.read_as(buyer_id)) else panic("shirts are their buyer's")
 }

@@ -12,7 +12,7 @@ export mutation upload(
   picture: calls.Upload<5_000_000>,
 ) -> After<NewArtwork, ()> {
   // This keeps a member's file from reaching the disk at all.
-  if not access.may_start_run(user) { fail calls.forbidden("Only an organizer can add artwork.") }
+  access.check_may_upload(user)
   After(NewArtwork { run_id: id, picture })
 }
 

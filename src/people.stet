@@ -5,14 +5,13 @@
 // Nothing here sets a password or an address, since whoever can do that can sign in as anyone, and
 // read what's private to them. People choose their own passwords, by a link that's mailed to them.
 import server/backend { After, Staff, Tx }
-import server/members { Member }
+import server/members
 import server/password_reset
 import server/rules
-import ./account
+import ./access
 import ./account { UserName }
 import ./account_mail
 import ./letters
-import ./roles
 import ./roles { Role }
 import ./state { database, State }
 
@@ -46,8 +45,7 @@ export query list(staff: Staff) -> List<Person> {
     role: roles.with_rank(member.role),
     is_invited: member.invited,
     is_disabled: member.disabled,
-    may_change: member.role < staff.role
-      or (member.role == staff.role and staff.role >= Role.admin.rank() and member.id != staff.id),
+    may_change: access.may_change_account(staff, member),
   })
 }
 
@@ -63,7 +61,7 @@ data Invitation { name: UserName, email: Text, role: Role }
 
 Invitation is backend.Change {
   fn save(self, staff: Staff, edit db: State, edit tx: Tx) {
-    if @role is not :member { roles.check_at_least(staff.role, :admin) }
+    if @role is not :member { access.check_may_give_roles(staff) }
     member = password_reset.invite(edit tx, @email, members.as_staff(staff), database)
     members.set_role(edit tx, member.id, @role.rank(), members.as_staff(staff), database)
     db.names.put(member.id, @name)
@@ -87,12 +85,12 @@ export mutation withdraw(staff: Staff, edit db: State, edit tx: Tx, id: Text) {
 }
 
 export mutation set_role(staff: Staff, edit db: State, edit tx: Tx, id: Text, role: Role) {
-  roles.check_at_least(staff.role, :admin)
+  access.check_may_give_roles(staff)
   was = tx.members.get(id)
   members.set_role(edit tx, id, role.rank(), members.as_staff(staff), database)
   if was is some(member) and member.role != role.rank() {
     if member.invited { record_giver(edit db, tx, id, role) }
-    if is_admin(member) { end_invitations_from(staff, edit db, edit tx, id) }
+    if access.is_accepted_admin(member) { end_invitations_from(staff, edit db, edit tx, id) }
   }
 }
 
@@ -107,7 +105,7 @@ export mutation set_disabled(
 ) {
   if is_disabled {
     members.disable(edit tx, id, members.as_staff(staff), database)
-    if tx.members.get(id) is some(member) and is_admin(member) {
+    if tx.members.get(id) is some(member) and access.is_accepted_admin(member) {
       end_invitations_from(staff, edit db, edit tx, id)
     }
   } else {
@@ -117,18 +115,12 @@ export mutation set_disabled(
   }
 }
 
-// An invitee isn't one until they accept.
-fn is_admin(member: Member) -> Bool { member.role >= Role.admin.rank() and not member.invited }
-
-fn is_staff_invitee(member: Member) -> Bool {
-  member.invited and member.role >= Role.organizer.rank()
-}
-
 // Otherwise an admin could get back in by inviting a second address. If it isn't known who gave an
 // invitation its role, it may have been this admin.
 fn end_invitations_from(staff: Staff, edit db: State, edit tx: Tx, admin_id: Str) {
   for member in tx.members.list().items {
-    if is_staff_invitee(member) and (db.role_givers.get(member.id) else admin_id) == admin_id {
+    if access.is_staff_invitee(member)
+        and (db.role_givers.get(member.id) else admin_id) == admin_id {
       withdraw(staff, edit db, edit tx, member.id)
     }
   }
@@ -139,9 +131,9 @@ fn end_invitations_from(staff: Staff, edit db: State, edit tx: Tx, admin_id: Str
 pub fn end_older_invitations() {
   database.change(rules.no_caller(), (db, tx) => {
     everyone = tx.members.list().items
-    if not everyone.any(member => is_admin(member) and member.disabled) { return }
+    if not everyone.any(member => access.is_accepted_admin(member) and member.disabled) { return }
     for member in everyone {
-      if is_staff_invitee(member) and not db.role_givers.has(member.id) {
+      if access.is_staff_invitee(member) and not db.role_givers.has(member.id) {
         members.withdraw_invitation(edit tx, member.id, members.allowed_by_app(), database)
       }
     }
