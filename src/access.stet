@@ -6,7 +6,7 @@ import server/backend { Staff, User }
 import server/members { Member }
 import server/private_rows
 import ./roles { Role }
-import ./rules { inside }
+import ./rules { anyones_shirts }
 import ./state { Run, Shirt, State }
 import ./valid
 
@@ -131,7 +131,7 @@ pub fn shirts(db: State, user: User, run_id: Str, buyer_id: Str) -> List<Shirt> 
 
   // Those two get all of them.
   claim if buyer_id == user.id or (db.runs.row(run_id) is some(saved) and manages(user, saved)) {
-    result == inside(db.shirts.row((run_id, buyer_id)))
+    result == anyones_shirts(db.shirts.row((run_id, buyer_id)))
   }
 
   // This runs for each order, and `get` would copy all of the spares every time.
@@ -145,7 +145,8 @@ pub fn shirts(db: State, user: User, run_id: Str, buyer_id: Str) -> List<Shirt> 
 pub fn shirts_by_order(db: State, user: User, run_id: Str) -> List<List<Shirt>> {
   claim succeeds == (db.runs.row(run_id) is some(saved) and manages(user, saved))
   claim if succeeds {
-    result == db.orders_in(run_id).map(order => inside(db.shirts.row((run_id, order.buyer_id))))
+    result
+      == db.orders_in(run_id).map(order => anyones_shirts(db.shirts.row((run_id, order.buyer_id))))
   }
 
   _ = run_to_manage(db, user, run_id)
@@ -157,7 +158,7 @@ pub fn all_shirts(db: State, user: User, run_id: Str) -> List<Shirt> {
   claim if succeeds and valid.orders_match_shirts(db) {
     every key: (Text, Text) {
       if key.0 == run_id {
-        every shirt in inside(db.shirts.row(key)) { result.has(shirt) }
+        every shirt in anyones_shirts(db.shirts.row(key)) { result.has(shirt) }
       }
     }
   }

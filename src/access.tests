@@ -69,7 +69,8 @@ const only_for_organizers: List<Text> = [
   "/_calls/closing/*", "/_calls/takeover/take_over", "/_calls/artwork/*", "/_calls/handout/*",
 ]
 
-// List what a lower role may use after `except`, so that a route that's added later is refused too.
+// What an organizer may use comes after `except`, so that a route that's added later is refused
+// too.
 const only_for_admins = """
   /_calls/people/* except /_calls/people/list /_calls/people/invite /_calls/people/withdraw
   /_calls/people/set_disabled
@@ -90,7 +91,7 @@ fn set_up_users(name: Str) -> Customer {
   take_over_run(admin, stranded_id)
   Customer {
     people: [user],
-    staff: [copy admin, copy clerk],  // They may see every user's data.
+    staff: [copy admin, copy clerk],  // The test doesn't check what these two see.
     staff_only: only_for_organizers,
     refused: [(signed_out, "/_calls/account/my_name"), (clerk, only_for_admins)],
     leavers: [(leaver, admin.new_call(Server.people.set_disabled(leaver_id, true)))],

@@ -16,9 +16,7 @@ export query is_staff(user: User) -> Bool { access.is_organizer(user) }
 export query is_admin(user: User) -> Bool { access.is_admin(user) }
 
 // The page calls this twice: the first call mails a code, and the second brings it. Without that, a
-// stranger could take someone's address, and be given their records by staff who go by it. The
-// function that's passed last runs in the transaction that adds the user. It can refuse them or
-// save rows.
+// stranger could order under someone else's address, which is how the roster tells members apart.
 export mutation join(
   edit session: Session,
   name: UserName,

@@ -7,7 +7,7 @@ import ../share/details { Note }
 import ../share/sizes { SizeName }
 import ./access
 import ./letters
-import ./rules { inside, stock }
+import ./rules { anyones_shirts, stock }
 import ./state { Run, Shirt, State }
 
 // An order as the organizer's screen shows it. Its shirts keep their places, even in a swap, unless
@@ -56,7 +56,7 @@ export mutation swap(
   wanted: SizeName,
 ) {
   spec key = (shirt.order.run_id, shirt.order.buyer_id)
-  spec had = inside((old db).shirts.row(key))
+  spec had = anyones_shirts((old db).shirts.row(key))
 
   // It goes through just when it should.
   claim succeeds
@@ -72,7 +72,7 @@ export mutation swap(
   // That shirt has the new size and keeps its tick, and nobody else's order changes.
   claim if succeeds {
     swapped = Shirt { ..had[shirt.position], size: wanted }
-    inside(db.shirts.row(key)) == had.with_item_at(shirt.position, swapped)
+    anyones_shirts(db.shirts.row(key)) == had.with_item_at(shirt.position, swapped)
       and db.shirts.differs_only_at((old db).shirts, key)
       and identical(db.orders, (old db).orders)
   }
@@ -88,7 +88,7 @@ export mutation swap(
   claim if succeeds
       and (old db).runs.row(key.0) is some(was)
       and db.runs.row(key.0) is some(saved) {
-    has = inside(db.shirts.row(key))
+    has = anyones_shirts(db.shirts.row(key))
     every size: SizeName {
       stock(has, saved.spares, size) == stock(had, was.spares, size)
     }

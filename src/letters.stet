@@ -23,7 +23,7 @@ pub fn tell_everyone(edit db: State, edit tx: Tx, organizer: User, run_id: Str, 
 
 spec fn is_share_of(db: State, run_id: Str, order: Order, share: Int) -> Bool {
   orders = db.orders_in(run_id)
-  shirts = orders.map(it => rules.inside(db.shirts.row((run_id, it.buyer_id))))
+  shirts = orders.map(it => rules.anyones_shirts(db.shirts.row((run_id, it.buyer_id))))
   db.runs.row(run_id) is some(run)
     and if run.shares(orders, shirts) returns owed {
       any at in 0..orders.size { identical(orders[at], order) and share == owed[at] }

@@ -5,7 +5,7 @@ import ./account { joined, signed_in }  // so that stet eval has them
 // Starts the server and runs a scene.
 pub fn play(scene: fn()) { scenarios.run(main, settings: usual_settings(), scene) }
 
-// Put any settings that the server needs here, as in "LIMIT=5".
+// These add the first admin, and send the mail to a simulated relay.
 pub fn usual_settings() -> List<Text> {
   [
     "ADMIN_EMAIL=admin@example.com",

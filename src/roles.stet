@@ -1,9 +1,9 @@
 // Each account has one role, which is saved as its rank (`user.role`). An export that takes `Staff`
-// in place of `User` refuses anyone whose rank is below the staff's.
+// in place of `User` refuses anyone whose rank is below an organizer's.
 
 pub type Role = member | organizer | admin
 
-// The gap is for roles that you add later, since a saved rank can't change its meaning.
+// Ranks are saved, so these numbers can't change.
 pub table Role.rank(self) -> Int {
   :member    => 0
   :organizer => 1

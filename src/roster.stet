@@ -43,13 +43,13 @@ pub fn shown_to(user: User, db: State, accounts: Members, id: Str) -> Roster {
   claim if succeeds and db.runs.row(id) is some(run) and not result.buyers.is_empty() {
     result.buyers.sum(buyer => buyer.share)
       == run.bill() + db.orders_in(id).sum(order => {
-        run.surcharges_on(rules.inside(db.shirts.row((id, order.buyer_id))))
+        run.surcharges_on(rules.anyones_shirts(db.shirts.row((id, order.buyer_id))))
       })
   }
 
   // Each buyer's share, and their surcharges, are worked out from their own shirts.
   claim if succeeds and db.runs.row(id) is some(run) {
-    own = result.buyers.map(buyer => rules.inside(db.shirts.row((id, buyer.id))))
+    own = result.buyers.map(buyer => rules.anyones_shirts(db.shirts.row((id, buyer.id))))
     result.buyers.map(buyer => buyer.share) == run.shares(db.orders_in(id), own)
       and result.buyers.map(buyer => buyer.surcharges) == own.map(its => run.surcharges_on(its))
   }
@@ -58,7 +58,8 @@ pub fn shown_to(user: User, db: State, accounts: Members, id: Str) -> Roster {
   claim if succeeds {
     every row in result.by_size {
       row.ordered == db.orders_in(id).sum(order => {
-        rules.inside(db.shirts.row((id, order.buyer_id))).count(shirt => shirt.size == row.size)
+        rules.anyones_shirts(db.shirts.row((id, order.buyer_id)))
+          .count(shirt => shirt.size == row.size)
       })
     }
   }

@@ -18,7 +18,7 @@ import ./setup
 import ./state { database }
 import ./takeover
 
-// To keep one user from filling the server, add `calls_per_tenant` (`stet doc OVERLOAD`).
+// This sets no `calls_per_tenant`, so one user can send any number of calls, as README.md says.
 pub fn config() -> http.Config {
   http.Config {
     logged_params: ["id"],  // The log shows each mutation's id, so it mustn't be a secret.

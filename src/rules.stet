@@ -19,16 +19,20 @@ fn organizes(db: State, tx: Tx, run_id: Str) -> Bool {
 
 fn is_open(db: State, run_id: Str) -> Bool { db.runs.get(run_id)?.stage == :open }
 
-pub fn inside(stored: Private<List<Shirt>>?) -> List<Shirt> {
+// Reads an order's private sizes without asking who wants them, so it's only for rules and claims.
+// Queries and mutations use `access.shirts`, and the claim in main.stet keeps them from this.
+pub fn anyones_shirts(stored: Private<List<Shirt>>?) -> List<Shirt> {
   row = stored else return []
   row.read(private_rows.read_as(row.owner)) else panic("a row's owner can read it")
 }
 
-fn sizes_in(stored: Private<List<Shirt>>?) -> List<SizeName> { inside(stored).map(it => it.size) }
+fn sizes_in(stored: Private<List<Shirt>>?) -> List<SizeName> {
+  anyones_shirts(stored).map(it => it.size)
+}
 
 fn have_same_sizes(one: Private<List<Shirt>>?, other: Private<List<Shirt>>?) -> Bool {
-  spec a = inside(one)
-  spec b = inside(other)
+  spec a = anyones_shirts(one)
+  spec b = anyones_shirts(other)
   claim result == (a.size == b.size and every at in 0..a.size { a[at].size == b[at].size })
 
   sizes_in(one) == sizes_in(other)
@@ -136,7 +140,7 @@ pub fn prices_rise_only_if_free_to_leave(before: State, after: State, tx: Tx) ->
     (agreed, asked) = (was.details.quote, run.details.quote)
     if can_withdraw or run.count == 0 or asked == agreed { return true }
     orders = after.orders_in(id)
-    shirts = orders.map(order => inside(after.shirts.get((id, order.buyer_id))))
+    shirts = orders.map(order => anyones_shirts(after.shirts.get((id, order.buyer_id))))
     at_old_prices = Run { ..run, details: was.details, spares: [] }.shares(orders, shirts)
     at_new_prices = Run { ..run, spares: [] }.shares(orders, shirts)
     asked.currency == agreed.currency and not shares.has_rise(at_old_prices, at_new_prices)
@@ -163,7 +167,7 @@ pub fn closed_is_settled(before: State, after: State) -> Bool {
   same_surcharges = after.shirts.all_changes(before.shirts, (key, old_shirts, new_shirts) => {
     if is_open(before, key.0) or have_same_sizes(old_shirts, new_shirts) { return true }
     was = before.runs.get(key.0) else return false
-    was.surcharges_on(inside(old_shirts)) == was.surcharges_on(inside(new_shirts))
+    was.surcharges_on(anyones_shirts(old_shirts)) == was.surcharges_on(anyones_shirts(new_shirts))
   })
 
   same_bill and same_orders and same_surcharges
@@ -201,7 +205,7 @@ fn has_resized_shirt(before: State, after: State, run_id: Str) -> Bool {
 // order's shirts may change with it, or two of them could claim the same spare.
 fn is_swap(before: State, after: State, key: (Text, Text)) -> Bool {
   (some(was), some(run)) = (before.runs.get(key.0), after.runs.get(key.0)) else return false
-  (had, has) = (inside(before.shirts.get(key)), inside(after.shirts.get(key)))
+  (had, has) = (anyones_shirts(before.shirts.get(key)), anyones_shirts(after.shirts.get(key)))
   was.stage is :arrived
     and run.stage is :arrived
     and is_trade(had, has, was.spares, run.spares)
@@ -291,7 +295,7 @@ fn order_matches_shirts(db: State, key: (Text, Text)) -> Bool {
   shirts = db.shirts.get(key) else return false
   key == (order.run_id, order.buyer_id)
     and shirts.owner == order.buyer_id
-    and inside(shirts).size == order.count
+    and anyones_shirts(shirts).size == order.count
 }
 
 // ## Ticking off
@@ -302,10 +306,10 @@ fn may_tick(db: State, tx: Tx, run_id: Str) -> Bool {
 
 // The positions of the shirts that have been collected.
 fn collected(stored: Private<List<Shirt>>?) -> List<Int> {
-  claim result.is_empty() == every shirt in inside(stored) { not shirt.is_collected }
+  claim result.is_empty() == every shirt in anyones_shirts(stored) { not shirt.is_collected }
 
   var positions = List<Int>()
-  for position, shirt in inside(stored) {
+  for position, shirt in anyones_shirts(stored) {
     if shirt.is_collected { positions.push(position) }
   }
 
@@ -337,5 +341,5 @@ pub fn no_ticks_while_open(before: State, after: State) -> Bool {
 fn is_closed_or_unticked(db: State, key: (Text, Text)) -> Bool {
   if not is_open(db, key.0) { return true }
   db.orders.get(key)?.is_paid != true
-    and inside(db.shirts.get(key)).all(shirt => not shirt.is_collected)
+    and anyones_shirts(db.shirts.get(key)).all(shirt => not shirt.is_collected)
 }

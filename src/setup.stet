@@ -4,7 +4,7 @@ import server/backend { Tx, User }
 import ../share/details { Details }
 import ./access
 import ./letters
-import ./rules { inside }
+import ./rules { anyones_shirts }
 import ./shares
 import ./state { Run, State }
 
@@ -32,7 +32,7 @@ export mutation update(
   // Nobody is held to a higher share than they had.
   claim if succeeds and (old db).runs.row(id) is some(was) and db.runs.row(id) is some(saved) {
     orders = (old db).orders_in(id)
-    shirts = orders.map(order => inside((old db).shirts.row((id, order.buyer_id))))
+    shirts = orders.map(order => anyones_shirts((old db).shirts.row((id, order.buyer_id))))
     if was.shares(orders, shirts) returns agreed and saved.shares(orders, shirts) returns asked {
       access.order_refusal(saved, tx.now) is none
         or every at in 0..orders.size { asked[at] <= agreed[at] }

@@ -1,6 +1,6 @@
 // What's true of all the saved rows at once. A new server starts out like this, and `State.rules`
 // proves that every change keeps it so.
-import ./rules { inside }
+import ./rules { anyones_shirts }
 import ./state { State }
 
 pub spec fn is_valid(db: State) -> Bool {
@@ -16,7 +16,7 @@ pub spec fn orders_match_shirts(db: State) -> Bool {
       order.run_id == key.0
         and order.buyer_id == key.1
         and db.shirts.row(key)?.owner == key.1
-        and inside(db.shirts.row(key)).size == order.count
+        and anyones_shirts(db.shirts.row(key)).size == order.count
     } else {
       db.shirts.row(key) is none
     }
@@ -26,7 +26,7 @@ pub spec fn orders_match_shirts(db: State) -> Bool {
 // Every shirt is in a group order that exists, and in one of its sizes.
 pub spec fn sizes_are_offered(db: State) -> Bool {
   every key: (Text, Text) {
-    every shirt in inside(db.shirts.row(key)) {
+    every shirt in anyones_shirts(db.shirts.row(key)) {
       db.runs.row(key.0) is some(run) and run.details.sizes.has(shirt.size)
     }
   }
@@ -36,7 +36,7 @@ pub spec fn open_runs_have_no_ticks(db: State) -> Bool {
   every key: (Text, Text) {
     if db.runs.row(key.0)?.stage == :open {
       db.orders.row(key)?.is_paid != true
-        and every shirt in inside(db.shirts.row(key)) { not shirt.is_collected }
+        and every shirt in anyones_shirts(db.shirts.row(key)) { not shirt.is_collected }
     }
   }
 }

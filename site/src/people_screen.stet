@@ -1,4 +1,4 @@
-// The staff's list of accounts. For anyone else the query is refused, and they get the error page.
+// The list of accounts, for organizers and admins. Anyone else gets the error page.
 import ../../src/account
 import ../../src/people { Person }
 import ../../src/roles { Role }
