@@ -5,6 +5,7 @@ import test_tabs
 import server/scenarios { Reply, TestClient, anonymous, set_peer, start, wait }
 import server/two_worlds
 import ../share/prices { Quote, Surcharge }
+import ./account { signed_in }
 import ./artwork { logo }
 import ./club {
   Club, announce, close_run, lines, new_club, order, placing, seen_bill, set_disabled, tee,
@@ -21,6 +22,10 @@ const quote = Quote { ..tee.quote, surcharges: [Surcharge { size: "S", amount: 2
 // Bo, an admin, another group order's organizer, and a visitor.
 data Outsiders {
   clients: List<TestClient>,
+
+  // This is the first admin, who sent the invitations. With Ada in that place, the test finds no
+  // arguments for withdrawing one.
+  admin: TestClient,
   omars_id: Text,  // This group order stays open, so Bo can always withdraw from it.
 }
 
@@ -30,7 +35,8 @@ fn with_outsiders() -> (Club, Outsiders) fails calls.CallError {
   omars_id = omar.send(Server.setup.start(tee))
   order(club.bo, club.id, lines(m: 1))
   order(club.bo, omars_id, lines(m: 1))
-  (club, Outsiders { clients: [club.bo, club.ada, omar, anonymous()], omars_id })
+  admin = signed_in("admin")
+  (club, Outsiders { clients: [club.bo, admin, omar, anonymous()], admin, omars_id })
 }
 
 // She has to be demoted before the scene ends.
@@ -39,8 +45,8 @@ fn Outsiders.and_olga(self, club: Club) -> Outsiders {
 }
 
 // The tee is still saved under her name afterward.
-fn Club.demote_olga(self) fails calls.CallError {
-  @ada.send(Server.people.set_role(id_of(@ada, "olga"), :member))
+fn Outsiders.demote_olga(self) fails calls.CallError {
+  @admin.send(Server.people.set_role(id_of(@admin, "olga"), :member))
 }
 
 // Sends the calls whose arguments the test can't make up.
@@ -78,7 +84,7 @@ test "only its organizer can tell which sizes a member has ordered, at any stage
     )
     if stage is :arrived { announce(club.olga, club.id, note: "Here") }
 
-    club.demote_olga()
+    outsiders.demote_olga()
     club.pry(outsiders)
   })
 }
@@ -124,7 +130,7 @@ test "disabling and enabling people doesn't tell who has ordered, though letters
     close_run(club.olga, club.id, lines())
     for name in ["ann", "cy"] {
       for is_disabled in [true, false] {
-        set_disabled(club.ada, name, is_disabled)
+        set_disabled(outsiders.admin, name, is_disabled)
         if is_relay_back { set_peer("smtp", :ok, optional: true) }
         wait(5s)
         for outsider in outsiders.clients { _ = outsider.post_call(Server.people.list()) }
@@ -147,7 +153,7 @@ test "an outsider's page is sent nothing when someone is disabled or enabled, bu
     for name in ["ann", "cy"] {
       had = tabs.map(tab => tab.received_text().size)
       for is_disabled in [true, false] {
-        set_disabled(club.ada, name, is_disabled)
+        set_disabled(outsiders.admin, name, is_disabled)
         wait(3s)
       }
 
@@ -191,7 +197,7 @@ test "only its organizer can tell whether someone has paid or collected" {
         Server.handout.set_collected(ShirtRef { order: anns, position: 0 }, true)
       ),
     )
-    club.demote_olga()
+    outsiders.demote_olga()
     club.pry(outsiders)
   })
 }
@@ -211,7 +217,7 @@ test "only its organizer and the buyer can tell that a shirt has been swapped" {
       outsiders: outsiders.clients,
       () => club.olga.post_call(Server.handout.swap(anns, Seen.of("M"), "L")),
     )
-    club.demote_olga()
+    outsiders.demote_olga()
     club.pry(outsiders)
   })
 }
