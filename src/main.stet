@@ -13,11 +13,11 @@ import server/http
 import server/private_rows
 import server/saved_state
 import ./access
-import ./older_letters
 import ./people
 import ./privacy
 import ./routes
 import ./state { database }
+import ./upgrade
 
 // Apart from the rules, only access.shirts can look at anyone's sizes.
 claim never uses private_rows.read_as except [access.shirts, state.State.rules]
@@ -32,8 +32,7 @@ fn main() {
     // After a deploy, a returning visitor then downloads only what has changed in the scripts.
     earlier_pages.remember(edit page, database.upload_folder().path)
     people.add_first_admin()
-    people.end_older_invitations()
-    older_letters.move_all()
+    upgrade.before_serving()
 
     // Up to four cores serve requests. They share what's provided above, and each has its own
     // copy of anything that's created inside this call (stet doc SERVICE.cores).

@@ -182,7 +182,7 @@ fn save_sent(edit db: State, edit tx: Tx, delivery: Delivery, sent: Letter?) {
   deliver(db, edit tx, to)
 }
 
-pub table news_subject(news: News) -> Str {
+table news_subject(news: News) -> Str {
   :repriced         => "The prices have changed"
   :closed           => "The order has closed"
   :reopened         => "The order has reopened"

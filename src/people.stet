@@ -7,7 +7,6 @@
 import server/backend { After, Staff, Tx }
 import server/members
 import server/password_reset
-import server/rules
 import ./access
 import ./account { UserName }
 import ./account_mail
@@ -124,18 +123,4 @@ fn end_invitations_from(staff: Staff, edit db: State, edit tx: Tx, admin_id: Str
       withdraw(staff, edit db, edit tx, member.id)
     }
   }
-}
-
-// An earlier release may have disabled an admin, and left her invitations open. The invitees' names
-// stay saved, where nothing shows them, since only staff may change those.
-pub fn end_older_invitations() {
-  database.change(rules.no_caller(), (db, tx) => {
-    everyone = tx.members.list().items
-    if not everyone.any(member => access.is_accepted_admin(member) and member.disabled) { return }
-    for member in everyone {
-      if access.is_staff_invitee(member) and not db.role_givers.has(member.id) {
-        members.withdraw_invitation(edit tx, member.id, members.allowed_by_app(), database)
-      }
-    }
-  })
 }

@@ -7,7 +7,6 @@ import ./account_mail
 import ./artwork
 import ./closing
 import ./handout
-import ./older_letters
 import ./orders
 import ./outbox
 import ./people
@@ -17,6 +16,7 @@ import ./runs
 import ./setup
 import ./state { database }
 import ./takeover
+import ./upgrade
 
 // This sets no `calls_per_tenant`, so one user can send any number of calls, as README.md says.
 pub fn config() -> http.Config {
@@ -43,8 +43,7 @@ pub fn add(edit router: backend.Router) {
   router.background(() => account_mail.send_codes(database))
   router.background(() => account_mail.send_links(database))
   router.background(() => outbox.send_all())
-  router.background(() => older_letters.move_other_news())
-  router.background(() => older_letters.move_other_takeovers())
+  upgrade.add_tasks(edit router)
 }
 
 // Says who sent each request.

@@ -1,7 +1,4 @@
 // Starts the server on data like that of an earlier release.
-import calls
-import server/members
-import server/rules
 import server/saved_state
 import server/scenarios { checkpoint, kill, set_peer, start, wait }
 import ./club {
@@ -10,10 +7,8 @@ import ./club {
 }
 import ./invitations { accept, invite, role_of }
 import ./main { usual_settings }
-import ./older_letters
 import ./people { id_of, invited }
 import ./setup
-import ./state { database }
 
 with scenarios
 
@@ -30,10 +25,49 @@ fn age_the_data(disabled_id: Str) {
   with saved_state.Store = database.open(state.store_options) {
     database.change(rules.no_caller(), (db, tx) => {
       for id in db.role_givers.all().keys() { db.role_givers.remove(id) }
-      older_letters.put_back(edit db, edit tx)
+      put_back(edit db, edit tx)
       members.disable(edit tx, disabled_id, members.allowed_by_app(), database)
     })
   }
+}
+
+// Puts the waiting letters in jobs, as an earlier release did. That left a disabled member's letter
+// as it was, so here it asks for account 111.
+fn put_back(edit db: State, edit tx: Tx) {
+  for (key, unsent) in db.unsent.all().to_list() {
+    (run_id, member_id) = key
+    to = tx.members.get(member_id)?.name else panic("a letter is to a member")
+    for letter in unsent.takeovers {
+      (subject, text) = ("A group order has a new organizer", letter.announcement + letter.warning)
+      OlderTakeovers {}.add(edit tx, run_id, OlderLetter { to, subject, text, run_id })
+    }
+
+    if unsent.news is some(letter) {
+      older = OlderLetter { to, subject: older_subject(letter.news), text: letter.text, run_id }
+      is_disabled = tx.members.get(member_id)?.disabled == true
+      OlderNews {}.add(
+        edit tx,
+        "{run_id}/{member_id}",
+        if is_disabled { outdated(older) } else { older },
+      )
+    }
+
+    db.unsent.remove(key)
+  }
+}
+
+fn outdated(letter: OlderLetter) -> OlderLetter {
+  text = "The order for Club tee has closed.\n\nYour share is 28.33 USD. Olga, account 111"
+  OlderLetter { ..letter, subject: "The order has closed", text }
+}
+
+table older_subject(news: News) -> Str {
+  :repriced         => "The prices have changed"
+  :closed           => "The order has closed"
+  :reopened         => "The order has reopened"
+  :arrived          => "The shirts are here"
+  :new_payment_note => "How to pay has changed"
+  :removed          => "Your order was removed"
 }
 
 fn play_with_upgrades(scene: fn()) {
@@ -41,7 +75,7 @@ fn play_with_upgrades(scene: fn()) {
   scenarios.run(main_on_older_data, settings: settings.map(it => it[..]), scene)
 }
 
-fn upgrade(disabled_id: Str) {
+fn start_upgraded(disabled_id: Str) {
   kill()
   start(["OLDER={disabled_id}"])
 }
@@ -54,10 +88,10 @@ test "older invitations end when any admin is disabled, even before the upgrade"
     (eves, fays, guss) =
       (invite(max, "eve", :admin), invite(max, "fay", :organizer), invite(max, "gus", :member))
     if each(false, true) {
-      upgrade(ada_id)
+      start_upgraded(ada_id)
     } else {
       // Neither an organizer nor an invitee can have given a role.
-      upgrade(olga_id)
+      start_upgraded(olga_id)
       disable(max, "olga")
       disable(max, "eve")
       expect role_of(max, "eve") == :admin and role_of(max, "fay") == :organizer
@@ -90,7 +124,7 @@ test "older letters go in order, even one about a group order that has been dele
     close_run(olga, id, lines())
     club.replace_olga()
     set_payment_note(ada, id, "Ada, account 222")
-    upgrade(olga_id)
+    start_upgraded(olga_id)
     set_peer("smtp", :ok)
     wait(20m)
     expect letters_to("ann", since) is [warning, correction]
@@ -99,6 +133,11 @@ test "older letters go in order, even one about a group order that has been dele
     expect letters_to("olga", since) is [letter] and letter.contains("ada has taken over")
     expect letters_to("cy", since) is [letter] and letter.contains("removed your order")
   })
+}
+
+test "an older letter's subject tells its news, and only a takeover's tells none" {
+  for news in News.all { expect news_in(older_subject(news)) == news }
+  expect news_in("A group order has a new organizer") is none
 }
 
 test "an older letter waits for a disabled member, and is corrected" {
@@ -115,7 +154,7 @@ test "an older letter waits for a disabled member, and is corrected" {
 
     if later_steps >= 2 { remove_order(olga, id, "bo") }
 
-    upgrade(bo_id)
+    start_upgraded(bo_id)
     set_peer("smtp", :ok)
     wait(20m)
     anns = if later_steps == 0 { "56.67 USD. Olga, account 222" } else { "don't pay yet" }
