@@ -13,6 +13,7 @@ import server/members { Member, Members }
 import ./account_mail
 import ./mail_settings { Mailer }
 import ./state { News, NewsLetter, State, TakeoverLetter, Unsent, database }
+import ./wording { Letter }
 
 data Recipient { run_id: Text, member_id: Text }
 Recipient is Json { is_saved = true }
@@ -36,7 +37,7 @@ Deliveries is jobs.Queue {
 // Adds a job for their next letter, if one may go.
 fn deliver(db: State, edit tx: Tx, to: Recipient) {
   letter = next_letter(db, tx.members, to) else return
-  Deliveries {}.add(edit tx, to.owner(), Delivery { to, digest: letter.digest() })
+  Deliveries {}.add(edit tx, to.owner(), Delivery { to, digest: digest_of(letter) })
 }
 
 fn change(edit db: State, to: Recipient, make_edit: fn(edit Unsent)) {
@@ -49,13 +50,36 @@ fn change(edit db: State, to: Recipient, make_edit: fn(edit Unsent)) {
 pub fn set_news(edit db: State, edit tx: Tx, run_id: Str, member_id: Str, letter: NewsLetter?) {
   to = Recipient { run_id, member_id }
   change(edit db, to, unsent => { unsent.news = letter })
-  if db.unsent.read(to.key(), unsent => unsent.takeovers.is_empty()) == false {
+  if has_takeover_waiting(db, to) {
     // The job that's sending a takeover's letter has to stay, to save that it was sent.
     Deliveries {}.retry_now_for(edit tx, to.owner())
   } else {
     Deliveries {}.remove_for(edit tx, to.owner())
     deliver(db, edit tx, to)
   }
+}
+
+// Someone with no letters waiting has no row.
+fn has_takeover_waiting(db: State, to: Recipient) -> Bool {
+  db.unsent.read(to.key(), unsent => not unsent.takeovers.is_empty()) else false
+}
+
+// Takes back this group order's waiting news that `is_outdated`, and returns whose it was.
+pub fn recall_news(
+  edit db: State,
+  edit tx: Tx,
+  run_id: Str,
+  is_outdated: fn(News) -> Bool,
+) -> Set<Text> {
+  var member_ids = Set<Text>()
+  for key in db.unsent.all().under(run_id).keys() {
+    if db.unsent.get(key)?.news is some(letter) and is_outdated(letter.news) {
+      set_news(edit db, edit tx, run_id, key.1, none)
+      member_ids.add(key.1)
+    }
+  }
+
+  member_ids
 }
 
 pub fn add_takeover(
@@ -70,6 +94,11 @@ pub fn add_takeover(
   deliver(db, edit tx, to)
 }
 
+// The ids of the group orders that this member has letters waiting about.
+pub fn runs_waiting_for(db: State, member_id: Str) -> List<Text> {
+  db.unsent.all().keys().filter(key => key.1 == member_id).map(key => key.0)
+}
+
 // Sends what has waited for a member who was disabled, once `refresh` has brought it up to date.
 pub fn resume(edit db: State, edit tx: Tx, run_id: Str, member_id: Str, refresh: fn(edit Unsent)) {
   to = Recipient { run_id, member_id }
@@ -79,20 +108,9 @@ pub fn resume(edit db: State, edit tx: Tx, run_id: Str, member_id: Str, refresh:
 
 // ## Sending
 
-type Letter = takeover(TakeoverLetter) | news(NewsLetter)
-
-fn Letter.subject(self) -> Str {
-  if self is :news(it) { news_subject(it.news) } else { "A group order has a new organizer" }
+fn digest_of(letter: Letter) -> Text {
+  codec.hex(sha256.sha256("{letter.subject()}\n{letter.text()}"))
 }
-
-fn Letter.text(self) -> Text {
-  match self {
-    :takeover(it) => it.announcement + it.warning
-    :news(it) => it.text
-  }
-}
-
-fn Letter.digest(self) -> Text { codec.hex(sha256.sha256("{@subject()}\n{@text()}")) }
 
 // The news goes last, since it's kept up to date, and nothing may wait for a letter that can be
 // given up.
@@ -139,7 +157,7 @@ pub fn send_all() {
 fn send_next(mailer: Mailer, site_url: Href, job: jobs.Job<Delivery>) -> Letter? {
   to = job.value.to
   letter = try next_letter(database.state(), database.members(), to)
-  if letter.digest() != job.value.digest { return none }
+  if digest_of(letter) != job.value.digest { return none }
 
   // Nobody may miss a takeover, so its job gets a fresh set of tries in place of its last.
   if letter is :takeover(_) and job.is_last_try { fail jobs.again_in(1s) }
@@ -180,15 +198,6 @@ fn save_sent(edit db: State, edit tx: Tx, delivery: Delivery, sent: Letter?) {
   })
 
   deliver(db, edit tx, to)
-}
-
-table news_subject(news: News) -> Str {
-  :repriced         => "The prices have changed"
-  :closed           => "The order has closed"
-  :reopened         => "The order has reopened"
-  :arrived          => "The shirts are here"
-  :new_payment_note => "How to pay has changed"
-  :removed          => "Your order was removed"
 }
 
 fn mail_for(letter: Letter, mailer: Mailer, email: Str, link: Href) -> smtp.Mail {

@@ -9,6 +9,7 @@ import ./account
 import ./letters
 import ./outbox
 import ./state { News, NewsLetter, State, TakeoverLetter, database }
+import ./wording
 
 // Call this before serving, so that no newer letter can overtake an older one.
 pub fn before_serving() {
@@ -140,12 +141,16 @@ fn as_takeover(db: State, letter: OlderLetter, member_id: Str) -> TakeoverLetter
 
 // Those releases didn't replace a letter while its member was disabled.
 fn corrected(db: State, run_id: Str, member_id: Str, letter: NewsLetter) -> NewsLetter? {
-  if not letters.says_how_to_pay(letter.news) { return letter }
+  if not wording.says_how_to_pay(letter.news) { return letter }
   run = try db.runs.get(run_id)
-  order = db.orders.get((run_id, member_id)) else return letters.write(run, false, :removed, 0)
-  if run.stage is :open { return letters.write(run, false, :reopened, letter.share) }
+  order =
+    db.orders.get((run_id, member_id)) else return wording.news_letter(run, false, :removed, 0)
+  if run.stage is :open {
+    return wording.news_letter(run, false, :reopened, letter.share)
+  }
+
   has_current_note =
     letter.text.ends_with("{run.details.quote.currency.code}. {run.details.payment_note}")
   if letter.share is none and has_current_note { return letter }
-  letters.write(run, order.is_paid, letter.news, letter.share)
+  wording.news_letter(run, order.is_paid, letter.news, letter.share)
 }
