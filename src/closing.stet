@@ -7,6 +7,7 @@ import ../share/sizes { Lines }
 import ./access
 import ./letters
 import ./orders
+import ./shares
 import ./state { Run, Stage, State }
 
 // What the organizer's decision rests on. If an order comes in meanwhile, or the shirts arrive,
@@ -43,7 +44,7 @@ export mutation close(
   wanted_spares: Lines,
 ) {
   run = access.open_run_to_manage(db, user, id)
-  surcharges = run.surcharges_on(access.all_shirts(db, user, id))
+  surcharges = shares.surcharges_on(run, access.all_shirts(db, user, id))
   disabled_shirts = seen.value.disabled_shirts.map(_ => count_disabled_shirts(db, tx, id))
   seen.check_unchanged(
     FinalBill { standing: standing(run), surcharges, disabled_shirts },

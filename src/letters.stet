@@ -5,6 +5,7 @@ import ./access
 import ./account
 import ./outbox
 import ./rules
+import ./shares
 import ./state { News, Order, Run, State, TakeoverLetter }
 import ./wording { says_how_to_pay }
 
@@ -27,7 +28,7 @@ pub fn tell_everyone(
 
   run = db.runs.get(run_id) else return
   orders = db.orders_in(run_id)
-  owed = run.shares(orders, access.shirts_by_order(db, organizer, run_id))
+  owed = shares.of_orders(run, orders, access.shirts_by_order(db, organizer, run_id))
   for at, order in orders {
     if among is some(ids) and not ids.has(order.buyer_id) { continue }
     queue(edit db, edit tx, run, order, news, owed[at])
@@ -38,7 +39,7 @@ spec fn is_share_of(db: State, run_id: Str, order: Order, share: Int) -> Bool {
   orders = db.orders_in(run_id)
   shirts = orders.map(it => rules.anyones_shirts(db.shirts.row((run_id, it.buyer_id))))
   db.runs.row(run_id) is some(run)
-    and if run.shares(orders, shirts) returns owed {
+    and if shares.of_orders(run, orders, shirts) returns owed {
       any at in 0..orders.size { identical(orders[at], order) and share == owed[at] }
     }
 }

@@ -7,6 +7,7 @@ import ./access
 import ./account
 import ./rules
 import ./runs { ShownShirt }
+import ./shares
 import ./state { Order, Run, Shirt, State, database }
 import ./valid { is_valid }
 
@@ -43,15 +44,16 @@ pub fn shown_to(user: User, db: State, accounts: Members, id: Str) -> Roster {
   claim if succeeds and db.runs.row(id) is some(run) and not result.buyers.is_empty() {
     result.buyers.sum(buyer => buyer.share)
       == run.bill() + db.orders_in(id).sum(order => {
-        run.surcharges_on(rules.anyones_shirts(db.shirts.row((id, order.buyer_id))))
+        shares.surcharges_on(run, rules.anyones_shirts(db.shirts.row((id, order.buyer_id))))
       })
   }
 
   // Each buyer's share, and their surcharges, are worked out from their own shirts.
   claim if succeeds and db.runs.row(id) is some(run) {
     own = result.buyers.map(buyer => rules.anyones_shirts(db.shirts.row((id, buyer.id))))
-    result.buyers.map(buyer => buyer.share) == run.shares(db.orders_in(id), own)
-      and result.buyers.map(buyer => buyer.surcharges) == own.map(its => run.surcharges_on(its))
+    result.buyers.map(buyer => buyer.share) == shares.of_orders(run, db.orders_in(id), own)
+      and result.buyers.map(buyer => buyer.surcharges)
+        == own.map(its => shares.surcharges_on(run, its))
   }
 
   // Each size has the shirts that people chose in it.
@@ -98,10 +100,10 @@ fn buyers(
   shirts: [List<Shirt>],
 ) -> List<Buyer> {
   claim result.map(buyer => buyer.id) == orders.map(order => order.buyer_id)
-  claim result.map(buyer => buyer.share) == run.shares(orders, shirts)
-  claim result.map(buyer => buyer.surcharges) == shirts.map(own => run.surcharges_on(own))
+  claim result.map(buyer => buyer.share) == shares.of_orders(run, orders, shirts)
+  claim result.map(buyer => buyer.surcharges) == shirts.map(own => shares.surcharges_on(run, own))
 
-  owed = run.shares(orders, shirts)
+  owed = shares.of_orders(run, orders, shirts)
   var listed = List<Buyer>()
   for at, order in orders {
     member = accounts.get(order.buyer_id)
@@ -113,7 +115,7 @@ fn buyers(
       is_disabled: member?.disabled == true,
       shirts: runs.shown_shirts(shirts[at]),
       share: owed[at],
-      surcharges: run.surcharges_on(shirts[at]),
+      surcharges: shares.surcharges_on(run, shirts[at]),
       is_paid: order.is_paid,
     })
   }

@@ -141,8 +141,9 @@ pub fn prices_rise_only_if_free_to_leave(before: State, after: State, tx: Tx) ->
     if can_withdraw or run.count == 0 or asked == agreed { return true }
     orders = after.orders_in(id)
     shirts = orders.map(order => anyones_shirts(after.shirts.get((id, order.buyer_id))))
-    at_old_prices = Run { ..run, details: was.details, spares: [] }.shares(orders, shirts)
-    at_new_prices = Run { ..run, spares: [] }.shares(orders, shirts)
+    at_old_prices =
+      shares.of_orders(Run { ..run, details: was.details, spares: [] }, orders, shirts)
+    at_new_prices = shares.of_orders(Run { ..run, spares: [] }, orders, shirts)
     asked.currency == agreed.currency and not shares.has_rise(at_old_prices, at_new_prices)
   })
 }
@@ -167,7 +168,8 @@ pub fn closed_is_settled(before: State, after: State) -> Bool {
   same_surcharges = after.shirts.all_changes(before.shirts, (key, old_shirts, new_shirts) => {
     if is_open(before, key.0) or have_same_sizes(old_shirts, new_shirts) { return true }
     was = before.runs.get(key.0) else return false
-    was.surcharges_on(anyones_shirts(old_shirts)) == was.surcharges_on(anyones_shirts(new_shirts))
+    shares.surcharges_on(was, anyones_shirts(old_shirts))
+      == shares.surcharges_on(was, anyones_shirts(new_shirts))
   })
 
   same_bill and same_orders and same_surcharges

@@ -76,8 +76,8 @@ fn my_order(run: Run, orders: [Order], buyer_id: Str, shirts: [Shirt]) -> MyOrde
   claim if result is some(mine) {
     any at in 0..orders.size {
       orders[at].buyer_id == buyer_id
-        and mine.share == run.parts(orders)[at] + mine.surcharges
-        and mine.surcharges == run.surcharges_on(shirts)
+        and mine.share == shares.parts_of_bill(run, orders)[at] + mine.surcharges
+        and mine.surcharges == shares.surcharges_on(run, shirts)
         and mine.is_paid == orders[at].is_paid
     }
   }
@@ -86,11 +86,11 @@ fn my_order(run: Run, orders: [Order], buyer_id: Str, shirts: [Shirt]) -> MyOrde
   claim if result is some(mine) { mine.best_share <= mine.share }
 
   at = try orders.find_where(order => order.buyer_id == buyer_id)
-  (quote, counts) = (run.details.quote, state.counts_of(orders))
+  (quote, counts) = (run.details.quote, shares.counts_of(orders))
   best_bill = quote.bill(run.count + quote.best_spares(run.count))
-  (parts, at_best) = (run.parts(orders), shares.split(best_bill, counts))
+  (parts, at_best) = (shares.parts_of_bill(run, orders), shares.split(best_bill, counts))
   proof shares.lower_bill_hurts_nobody(best_bill, run.bill(), counts, at)
-  surcharges = run.surcharges_on(shirts)
+  surcharges = shares.surcharges_on(run, shirts)
   MyOrder {
     shirts: shown_shirts(shirts),
     share: parts[at] + surcharges,

@@ -33,7 +33,8 @@ export mutation update(
   claim if succeeds and (old db).runs.row(id) is some(was) and db.runs.row(id) is some(saved) {
     orders = (old db).orders_in(id)
     shirts = orders.map(order => anyones_shirts((old db).shirts.row((id, order.buyer_id))))
-    if was.shares(orders, shirts) returns agreed and saved.shares(orders, shirts) returns asked {
+    if shares.of_orders(was, orders, shirts) returns agreed
+        and shares.of_orders(saved, orders, shirts) returns asked {
       access.order_refusal(saved, tx.now) is none
         or every at in 0..orders.size { asked[at] <= agreed[at] }
     }
@@ -86,8 +87,10 @@ export mutation delete(user: User, edit db: State, id: Text, seen: Seen<Contents
 fn check_no_late_rise(db: State, user: User, id: Str, run: Run, wanted: Details, now: Moment) {
   if wanted.quote == run.details.quote or not wanted.is_past_deadline(now) { return }
   (orders, shirts) = (db.orders_in(id), access.shirts_by_order(db, user, id))
-  (agreed, asked) =
-    (run.shares(orders, shirts), Run { ..run, details: wanted }.shares(orders, shirts))
+  (agreed, asked) = (
+    shares.of_orders(run, orders, shirts),
+    shares.of_orders(Run { ..run, details: wanted }, orders, shirts),
+  )
   is_new_currency = run.count > 0 and wanted.quote.currency != run.details.quote.currency
   if is_new_currency or shares.has_rise(agreed, asked) {
     fail calls.invalid(

@@ -10,7 +10,6 @@ import ../share/prices { Count, max_count }
 import ../share/sizes { SizeName }
 import ./roles { Role }
 import ./rules
-import ./shares { split }
 import ./valid { is_valid }
 
 // A form shows the message that follows each `where`.
@@ -36,65 +35,6 @@ pub data Run {
 
 // The part of the bill that everyone shares, which is all of it but the surcharges.
 pub fn Run.bill(self) -> Size { @details.quote.bill(@count + @spares.size) }
-
-// Each order's part of `bill`, in cents.
-pub fn Run.parts(self, orders: [Order]) -> List<Int> {
-  claim result.size == orders.size
-  claim if not orders.is_empty() { result.sum() == @details.quote.bill(@count + @spares.size) }
-
-  // Each shirt costs an equal part of the bill, rounded down or up to a cent.
-  spec ordered = orders.sum(order => order.count)
-  claim every at in 0..orders.size {
-    own = orders[at].count
-    own * (@bill() / ordered) <= result[at] <= own * @bill().ceil_div(ordered)
-  }
-
-  // This lets other proofs compare the parts of two bills.
-  claim result == split(@bill(), counts_of(orders))
-
-  split(@bill(), counts_of(orders))
-}
-
-pub fn Run.surcharges_on(self, shirts: [Shirt]) -> Int {
-  shirts.sum(shirt => @details.quote.surcharge(shirt.size))
-}
-
-// What each of the run's `orders` owes, in cents. `shirts` has each order's.
-pub fn Run.shares(self, orders: [Order], shirts: [List<Shirt>]) -> List<Int> {
-  require shirts.size == orders.size
-  claim result.size == orders.size
-
-  // Each buyer pays the surcharges on their own shirts, and none of anyone else's.
-  claim every at in 0..orders.size {
-    result[at] == @parts(orders)[at] + shirts[at].sum(shirt => @details.quote.surcharge(shirt.size))
-  }
-
-  // Together they pay the whole bill.
-  claim if not orders.is_empty() {
-    result.sum() == @bill() + shirts.sum(own => @surcharges_on(own))
-  }
-
-  var owed = List<Int>()
-  for at, part in @parts(orders) { owed.push(part + @surcharges_on(shirts[at])) }
-  owed
-}
-
-pub fn counts_of(orders: [Order]) -> List<Size> { orders.map(order => Size(order.count)) }
-
-// Nobody pays more because spares were bought. `State.invariants` sees to the first `require`.
-pub proof fn spares_hurt_nobody(run: Run, orders: [Order], shirts: [List<Shirt>], person: Size) {
-  require rules.has_fair_spares(run) and counts_of(orders).sum() == run.count
-  require person < orders.size and shirts.size == orders.size
-
-  spec unpadded = Run { ..run, spares: [] }
-  claim if run.shares(orders, shirts) returns owed
-      and unpadded.shares(orders, shirts) returns plain {
-    owed[person] <= plain[person]
-  }
-
-  plain_bill = run.details.quote.bill(run.count)
-  shares.lower_bill_hurts_nobody(run.bill(), plain_bill, counts_of(orders), person)
-}
 
 // One person's order. Its sizes are in a table of their own, so that splitting the bill never
 // reads them.

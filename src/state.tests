@@ -1,6 +1,7 @@
 // These tests break each rule on purpose. The mutations never do, so nothing else would notice if a
 // rule were weakened or removed.
 import ./club { tee }
+import ./shares
 
 const now = Moment.epoch()
 
@@ -277,7 +278,7 @@ test "orders that were saved without turns keep their shares" {
   for buyer_id in ["cy", "bo"] { force_order(edit db, "tee", buyer_id, ["M"]) }
   orders = db.orders_in("tee")
   expect orders.map(order => order.buyer_id) == ["ann", "bo", "cy"]
-  expect db.runs.get("tee") is some(run) and run.parts(orders) == [2834, 2833, 2833]
+  expect db.runs.get("tee") is some(run) and shares.parts_of_bill(run, orders) == [2834, 2833, 2833]
 }
 
 test "spares are bought only if they make the bill strictly lower" {

@@ -8,6 +8,7 @@ import ./access
 import ./account
 import ./letters
 import ./outbox
+import ./shares
 import ./state { News, NewsLetter, State, TakeoverLetter, database }
 import ./wording
 
@@ -83,21 +84,21 @@ fn move_letters_of_existing_runs() {
         take_jobs(OlderNews {}, edit tx, "{run_id}/{member_id}", edit found)
       }
 
-      shares = known_shares(db, run_id)
-      for job in found.sorted_by(job => job.added_at) { move(edit db, edit tx, job.value, shares) }
+      owed = known_shares(db, run_id)
+      for job in found.sorted_by(job => job.added_at) { move(edit db, edit tx, job.value, owed) }
     }
   })
 }
 
 // By buyer. Nothing here may read sizes, so there are none if any size has a surcharge.
 fn known_shares(db: State, run_id: Str) -> Map<Text, Int> {
-  var shares = Map<Text, Int>()
+  var owed = Map<Text, Int>()
   if db.runs.get(run_id) is some(run) and not run.details.quote.has_surcharges() {
     orders = db.orders_in(run_id)
-    for at, part in run.parts(orders) { shares[orders[at].buyer_id] = part }
+    for at, part in shares.parts_of_bill(run, orders) { owed[orders[at].buyer_id] = part }
   }
 
-  shares
+  owed
 }
 
 fn take_jobs<Q: jobs.Queue of OlderLetter>(
@@ -116,10 +117,10 @@ fn move_when_due<Q: jobs.Queue of OlderLetter>(queue: Q) {
   queue.run(database, :exact, _ => (), (db, tx, letter, _) => move(edit db, edit tx, letter, Map()))
 }
 
-fn move(edit db: State, edit tx: Tx, letter: OlderLetter, shares: Map<Text, Int>) {
+fn move(edit db: State, edit tx: Tx, letter: OlderLetter, owed: Map<Text, Int>) {
   member = tx.members.by_name(letter.to) else return
   if news_in(letter.subject) is some(news) {
-    moved = NewsLetter { news, share: shares.get(member.id), text: letter.text }
+    moved = NewsLetter { news, share: owed.get(member.id), text: letter.text }
     current = corrected(db, letter.run_id, member.id, moved)
     outbox.set_news(edit db, edit tx, letter.run_id, member.id, current)
   } else {
