@@ -1,5 +1,5 @@
 // The rules that every change has to follow. Each function says whether going from `before` to
-// `after` keeps one of them. `State.rules` names them, and says which are proved.
+// `after` keeps one of them. rule_list.stet names them, and says which are proved.
 import server/private_rows { Private }
 import server/saved_state { Tx }
 import ../share/details { Details }

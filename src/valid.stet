@@ -1,4 +1,4 @@
-// What's true of all the saved rows at once. A new server starts out like this, and `State.rules`
+// What's true of all the saved rows at once. A new server starts out like this, and rule_list.stet
 // proves that every change keeps it so.
 import ./rules { anyones_shirts }
 import ./state { State }
