@@ -5,6 +5,7 @@ import server/backend { Tx, User }
 import server/private_rows { Private }
 import ../share/details { Note }
 import ../share/sizes { SizeName }
+import ../share/spare_sizes
 import ./access
 import ./letters
 import ./rules { anyones_shirts, stock }
@@ -111,7 +112,7 @@ export mutation swap(
     message: "That shirt's size has changed. Look it over, and try again.",
   )
   if given_back == wanted { fail calls.invalid("That shirt is in {wanted} already.") }
-  if sizes.swap_refusal(given_back, run.details.quote) is some(reason) {
+  if spare_sizes.swap_refusal(given_back, run.details.quote) is some(reason) {
     fail calls.invalid(reason)
   }
 

@@ -2,6 +2,7 @@
 // every proved rule, so this checks that each fair request is accepted, and does what was asked.
 import calls { Seen }
 import server/scenarios { TestClient, kill, start, wait }
+import ../share/costs
 import ../share/details { Details }
 import ../share/prices { Money, Surcharge }
 import ./account { signed_in }
@@ -286,7 +287,7 @@ fn Club.expect_same(self, model: Model) fails calls.CallError {
   // The page works out the whole bill like this.
   quote = @olga.send(Server.runs.one(@id)).details.quote
   ordered = listed.by_size.map(row => sizes.Line { size: row.size, quantity: row.ordered })
-  expect quote.bill(count + model.spares.size) + sizes.surcharges_on(ordered, quote) == owed.sum()
+  expect quote.bill(count + model.spares.size) + costs.surcharges_on(ordered, quote) == owed.sum()
 
   at_best = model.deal(List.filled_by(25, spares => model.bill(count + spares)).min() else 0)
   for member in Member.all {

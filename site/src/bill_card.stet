@@ -1,4 +1,5 @@
 // The bill, line by line, and how it's split.
+import ../../share/costs
 import ../../share/prices { Count, Quote }
 import ../../share/sizes { Line }
 import ../../src/runs { ShownRun }
@@ -58,7 +59,7 @@ pub view Bill(quote: Quote, count: Count, spares: Count, ordered: [Line]?) {
         </div>
       }
       <div>
-        <dt>"Whole bill"</dt><dd>{money(@shared + sizes.surcharges_on(lines, quote), quote)}</dd>
+        <dt>"Whole bill"</dt><dd>{money(@shared + costs.surcharges_on(lines, quote), quote)}</dd>
       </div>
     } else {
       <div><dt>"Total{before_surcharges(quote)}"</dt><dd>{money(@shared, quote)}</dd></div>

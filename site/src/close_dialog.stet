@@ -2,8 +2,10 @@
 import calls
 import editing { Draft }
 import widgets/dialog
+import ../../share/costs
 import ../../share/prices { Count }
 import ../../share/sizes { Lines }
+import ../../share/spare_sizes
 import ../../src/closing { FinalBill, Standing }
 import ../../src/runs { ShownRun }
 import ./bill_card { Bill }
@@ -26,13 +28,13 @@ pub view CloseDialog(run: ShownRun, ordered: Lines, disabled_shirts: Int, on.can
   live suggested = @quote.best_spares(run.count)
   live decision = calls.deciding_on(FinalBill {
     standing: standing(run),
-    surcharges: sizes.surcharges_on(ordered, @quote),
+    surcharges: costs.surcharges_on(ordered, @quote),
     disabled_shirts,
   })
 
   // As a preset, the suggestion follows the orders only until the organizer changes it.
   var draft = Draft<Lines>.blank()
-    .preset((edit new) => new.set(sizes.for_spares(@suggested, ordered, @quote)))
+    .preset((edit new) => new.set(spare_sizes.suggest(@suggested, ordered, @quote)))
   live chosen = Count.of(size_steppers.total(@draft)) else prices.max_count
   live is_allowed = @chosen == 0 or @quote.is_lowered_by(run.count, @chosen)
 
@@ -63,7 +65,7 @@ pub view CloseDialog(run: ShownRun, ordered: Lines, disabled_shirts: Int, on.can
             type="button"
             class="link end"
             on.click={@draft.set(
-              sizes.for_spares(if @chosen == 0 { @suggested } else { 0 }, ordered, @quote)
+              spare_sizes.suggest(if @chosen == 0 { @suggested } else { 0 }, ordered, @quote)
             )}
           >
             if @chosen == 0 { "Add the spares" } else { "Leave them out" }

@@ -4,6 +4,7 @@ import editing { Draft }
 import icons
 import widgets/dialog
 import widgets/toasts
+import ../../share/costs
 import ../../share/sizes { Lines }
 import ../../src/orders
 import ../../src/runs { MyOrder, ShownRun }
@@ -137,9 +138,9 @@ view OrderForm(run: ShownRun) {
 view Estimate(run: ShownRun, wanted: Lines) {
   live quote = run.details.quote
   live others = run.count - (run.my_order?.shirts.size else 0)
-  live extra = sizes.surcharges_on(wanted, @quote)
+  live extra = costs.surcharges_on(wanted, @quote)
 
-  if sizes.estimate(wanted, @others, @quote) is some(cents) {
+  if costs.estimate(wanted, @others, @quote) is some(cents) {
     <p class="estimate" role="status">
       "If you saved now, you'd pay about " <strong>{money(cents, @quote)}</strong>
       if @extra > 0 { ", including {money(@extra, @quote)} in surcharges" }

@@ -2,6 +2,7 @@
 import calls
 import widgets/dialog
 import ../../share/sizes { SizeName }
+import ../../share/spare_sizes
 import ../../src/handout { ShirtRef }
 import ../../src/roster { Buyer, SizeCount }
 import ../../src/runs { ShownRun }
@@ -33,7 +34,7 @@ pub view SwapDialog(run: ShownRun, buyer: Buyer, counts: List<SizeCount>, on.clo
         </div>
       </fieldset>
       if buyer.shirts.get(@chosen) is some(shirt) {
-        if sizes.swap_refusal(shirt.size, run.details.quote) is some(reason) {
+        if spare_sizes.swap_refusal(shirt.size, run.details.quote) is some(reason) {
           <p class="alert warning">{reason}</p>
         } else {
           <Spares
