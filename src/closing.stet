@@ -3,12 +3,12 @@ import calls { Seen }
 import server/backend { Tx, User }
 import ../share/details { Note }
 import ../share/prices { Count, Quote }
-import ../share/sizes { Lines }
+import ../share/sizes { Lines, SizeName }
 import ./access
 import ./letters
 import ./orders
 import ./shares
-import ./state { Run, Stage, State }
+import ./state { Run, Shirt, Stage, State }
 
 // What the organizer's decision rests on. If an order comes in meanwhile, or the shirts arrive,
 // they're asked again.
@@ -24,15 +24,15 @@ fn standing(run: Run) -> Standing {
   }
 }
 
-// A change of size can alter the whole bill and leave the count as it was. `surcharges` is
-// everyone's, in cents. `disabled_shirts` is how many she was told are disabled members'. That's
-// only advice, so a call that leaves it out isn't asked again.
-pub data FinalBill { standing: Standing, surcharges: Int, disabled_shirts: Int? = none }
+// What she looks over before she closes.
+pub data Preview {
+  standing: Standing,
 
-fn count_disabled_shirts(db: State, tx: Tx, id: Str) -> Int {
-  db.orders_in(id)
-    .filter(order => tx.members.get(order.buyer_id)?.disabled == true)
-    .sum(order => order.count)
+  // Everyone's, in cents. A change of size can alter these and leave the count as it was.
+  surcharges: Int,
+
+  // How many shirts are disabled members'. That's only advice, so a call may leave it out.
+  disabled_shirts: Int? = none,
 }
 
 export mutation close(
@@ -40,27 +40,47 @@ export mutation close(
   edit db: State,
   edit tx: Tx,
   id: Text,
-  seen: Seen<FinalBill>,
+  seen: Seen<Preview>,
   wanted_spares: Lines,
 ) {
   run = access.open_run_to_manage(db, user, id)
-  surcharges = shares.surcharges_on(run, access.all_shirts(db, user, id))
-  disabled_shirts = seen.value.disabled_shirts.map(_ => count_disabled_shirts(db, tx, id))
-  seen.check_unchanged(
-    FinalBill { standing: standing(run), surcharges, disabled_shirts },
-    message: if disabled_shirts == seen.value.disabled_shirts {
-      "The bill has changed. Look it over, and try again."
-    } else {
-      "The number of disabled members' shirts has changed. Look it over, and try again."
-    },
-  )
+  check_same_disabled_shirts(db, tx, id, seen)
+  check_same_bill(run, access.all_shirts(db, user, id), seen)
   if run.count == 0 {
     fail calls.invalid("Nobody has ordered yet, so there's nothing to close.")
   }
 
-  orders.check_offered(run, wanted_spares)
-  if sizes.total(wanted_spares) > prices.max_count { fail calls.invalid("That's too many spares.") }
-  spares = sizes.one_by_one(wanted_spares)
+  db.runs.put(id, Run { ..run, stage: :closed, spares: spares_for(run, wanted_spares) })
+  letters.tell_everyone(edit db, edit tx, user, id, :closed)
+}
+
+fn check_same_disabled_shirts(db: State, tx: Tx, id: Str, seen: Seen<Preview>) {
+  if seen.value.disabled_shirts is none { return }
+  disabled_shirts = db.orders_in(id)
+    .filter(order => tx.members.get(order.buyer_id)?.disabled == true)
+    .sum(order => order.count)
+  seen.check_unchanged(
+    Preview { ..seen.value, disabled_shirts },
+    message: "The number of disabled members' shirts has changed. Look it over, and try again.",
+  )
+}
+
+fn check_same_bill(run: Run, shirts: [Shirt], seen: Seen<Preview>) {
+  seen.check_unchanged(
+    Preview {
+      ..seen.value,
+      standing: standing(run),
+      surcharges: shares.surcharges_on(run, shirts),
+    },
+    message: "The bill has changed. Look it over, and try again.",
+  )
+}
+
+// Gives a size for each spare, or refuses spares that the club may not buy.
+fn spares_for(run: Run, wanted: Lines) -> List<SizeName> {
+  orders.check_offered(run, wanted)
+  if sizes.total(wanted) > prices.max_count { fail calls.invalid("That's too many spares.") }
+  spares = sizes.one_by_one(wanted)
   if spares.first_where(size => run.details.quote.surcharge(size) > 0) is some(size) {
     fail calls.invalid("{size} has a surcharge, so spares can't be bought in it.")
   }
@@ -71,8 +91,7 @@ export mutation close(
     )
   }
 
-  db.runs.put(id, Run { ..run, stage: :closed, spares })
-  letters.tell_everyone(edit db, edit tx, user, id, :closed)
+  spares
 }
 
 export mutation reopen(user: User, edit db: State, edit tx: Tx, id: Text, seen: Seen<Standing>) {

@@ -6,8 +6,8 @@ import ../share/prices { Break }
 import ../share/sizes { Line }
 import ./account { joined, signed_in }
 import ./club {
-  change_details, close_run, disable, lines, order, order_for_guest, placing, reopen_run, seen_bill,
-  spares_field, started, tee, with_two_orders,
+  change_details, close_run, disable, lines, order, order_for_guest, placing, reopen_run,
+  seen_preview, spares_field, started, tee, with_two_orders,
 }
 import ./main { play }
 import ./people { invited }
@@ -106,7 +106,7 @@ test "a Close that arrives late doesn't undo a reopening" {
   play(() => {
     (olga, id) = started()
     order(olga, id, lines(m: 1))
-    late = Server.closing.close(id, seen_bill(olga, id), lines())
+    late = Server.closing.close(id, seen_preview(olga, id), lines())
     close_run(olga, id, lines())
     reopen_run(olga, id)
     expect olga.send(late) fails e and e.code == "changed_elsewhere"
@@ -116,7 +116,7 @@ test "a Close that arrives late doesn't undo a reopening" {
 test "a stale closing is told what has changed, and may leave out the disabled members' shirts" {
   play(() => {
     club = with_two_orders()
-    seen = Seen.of(FinalBill { ..seen_bill(club.olga, club.id).value, disabled_shirts: 0 })
+    seen = Seen.of(Preview { ..seen_preview(club.olga, club.id).value, disabled_shirts: 0 })
     stale = Server.closing.close(club.id, seen, lines())
     order_for_guest(club.olga, club.id, "Gil", lines(s: 1))
     expect club.olga.send(stale) fails e
@@ -135,7 +135,7 @@ test "if an order races the closing, just one of them goes through" {
   play(() => {
     ((olga, id), bo) = (started(), joined("bo"))
     order(olga, id, lines(m: 11))
-    closing = Server.closing.close(id, seen_bill(olga, id), lines(m: 1))
+    closing = Server.closing.close(id, seen_preview(olga, id), lines(m: 1))
     simulate(only: [], () => {
       replies = tasks.map_index(2, i => if i == 0 {
         olga.post_call(closing)

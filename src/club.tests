@@ -6,7 +6,7 @@ import ../share/details { Design, Details, Note }
 import ../share/prices { Break, Count, Quote, Surcharge }
 import ../share/sizes { Line, Lines, SizeName }
 import ./account { joined }
-import ./closing { FinalBill, Standing }
+import ./closing { Preview, Standing }
 import ./handout { OrderRef, ShirtRef }
 import ./orders
 import ./people { id_of, invited }
@@ -117,13 +117,15 @@ pub fn seen_standing(viewer: TestClient, id: Str) -> Seen<Standing> {
 
 // `surcharges` is everyone's, in cents. These don't read it from the roster, since the tests of
 // access and privacy take each call in a scene for part of what they check.
-pub fn seen_bill(viewer: TestClient, id: Str, surcharges: Int = 0) -> Seen<FinalBill> {
-  Seen.of(FinalBill { standing: seen_standing(viewer, id).value, surcharges })
+pub fn seen_preview(viewer: TestClient, id: Str, surcharges: Int = 0) -> Seen<Preview> {
+  Seen.of(Preview { standing: seen_standing(viewer, id).value, surcharges })
 }
 
 pub fn close_run(organizer: TestClient, id: Str, spares: Lines, surcharges: Int = 0)
     fails CallError {
-  organizer.send(Server.closing.close(id, seen_bill(organizer, id, surcharges: surcharges), spares))
+  organizer.send(
+    Server.closing.close(id, seen_preview(organizer, id, surcharges: surcharges), spares)
+  )
 }
 
 pub fn reopen_run(organizer: TestClient, id: Str) fails CallError {

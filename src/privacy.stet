@@ -10,7 +10,7 @@ import ../share/prices { Quote, Surcharges }
 import ../share/sizes { Lines, SizeName }
 import ./access
 import ./artwork
-import ./closing { FinalBill, Standing }
+import ./closing { Preview, Standing }
 import ./handout { OrderRef, ShirtRef }
 import ./orders
 import ./people
@@ -225,7 +225,7 @@ pub type OrganizersCall =
   | remove_artwork(Seen<Text?>)
   | add_guest(Seen<Surcharges>, UserName, Lines)
   | remove_order(Text, Seen<List<ShownShirt>>)
-  | close(Seen<FinalBill>, Lines)
+  | close(Seen<Preview>, Lines)
   | reopen(Seen<Standing>)
   | announce_arrival(Edit<Note>)
   | set_paid(OrderRef, Bool)

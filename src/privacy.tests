@@ -8,7 +8,7 @@ import ../share/prices { Quote, Surcharge }
 import ./account { signed_in }
 import ./artwork { logo }
 import ./club {
-  Club, announce, close_run, lines, new_club, order, placing, seen_bill, set_disabled, tee,
+  Club, announce, close_run, lines, new_club, order, placing, seen_preview, set_disabled, tee,
 }
 import ./main { play }
 import ./people { id_of, invited }
@@ -167,7 +167,7 @@ test "only its organizer can tell the spares' sizes" {
   two_worlds.run(play, worlds => {
     (club, outsiders) = with_outsiders()
     order(club.ann, club.id, lines(m: 9))
-    seen = seen_bill(club.olga, club.id)
+    seen = seen_preview(club.olga, club.id)
     _ = worlds.secretly_either(
       owner: club.olga,
       outsiders: outsiders.clients,

@@ -6,7 +6,7 @@ import server/scenarios { wait }
 import ./account { joined, signed_in }
 import ./closing
 import ./club {
-  Club, big_lines, big_tee, change_details, close_run, enable, order, seen_bill, share_of,
+  Club, big_lines, big_tee, change_details, close_run, enable, order, seen_preview, share_of,
   spares_field, started, with_a_big_order,
 }
 import ./main { play }
@@ -86,7 +86,7 @@ test "if a change of size alters the whole bill, the closing asks her to look ag
 test "if a change of size races the closing, just one of them goes through" {
   play(() => {
     Club { id, olga, bo, .. } = with_a_big_order()
-    closing = Server.closing.close(id, seen_bill(olga, id, surcharges: 200), big_lines())
+    closing = Server.closing.close(id, seen_preview(olga, id, surcharges: 200), big_lines())
     change = Server.orders.place(
       id,
       Seen.of(big_tee.quote),

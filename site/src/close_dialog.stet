@@ -6,7 +6,7 @@ import ../../share/costs
 import ../../share/prices { Count }
 import ../../share/sizes { Lines }
 import ../../share/spare_sizes
-import ../../src/closing { FinalBill, Standing }
+import ../../src/closing { Preview, Standing }
 import ../../src/runs { ShownRun }
 import ./bill_card { Bill }
 import ./price_card { SparesAdvice }
@@ -26,7 +26,7 @@ pub fn standing(run: ShownRun) -> Standing {
 pub view CloseDialog(run: ShownRun, ordered: Lines, disabled_shirts: Int, on.cancel, on.done) {
   live quote = run.details.quote
   live suggested = @quote.best_spares(run.count)
-  live decision = calls.deciding_on(FinalBill {
+  live decision = calls.deciding_on(Preview {
     standing: standing(run),
     surcharges: costs.surcharges_on(ordered, @quote),
     disabled_shirts,
