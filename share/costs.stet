@@ -12,7 +12,7 @@ pub fn estimate(wanted: Lines, others: Count, quote: Quote) -> Int? {
   spec shirts = total(wanted)
   claim (result is not none) == (1 <= shirts <= max_per_order and others + shirts <= max_count)
 
-  // `Run.parts` has the same bounds, so this is out by no more than a cent a shirt.
+  // `shares.parts_of_bill` has the same bounds, so this is out by no more than a cent a shirt.
   claim if result is some(cents) {
     (bill, all) = (quote.bill(others + shirts), others + shirts)
     shirts * (bill / all) <= cents - surcharges_on(wanted, quote) <= shirts * bill.ceil_div(all)
